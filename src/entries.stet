@@ -6,7 +6,7 @@ pub spec fn times(entries: [Text], entry: Text) -> Int { entries.count(other => 
 
 // How often an entry belongs in the merged list, given how often each version has it. A change that
 // both sides made counts once.
-pub fn wanted(base: Size, mine: Size, file: Size) -> Int {
+fn wanted(base: Size, mine: Size, file: Size) -> Int {
   claim result >= 0
   claim if mine == base { result == file }
   claim if file == base or file == mine { result == mine }
@@ -20,12 +20,15 @@ pub fn wanted(base: Size, mine: Size, file: Size) -> Int {
   file + mine - base
 }
 
+pub spec fn merged_times(base: Int, mine: Int, file: Int) -> Int {
+  added = max(max(mine - base, file - base), 0)
+  removed = max(max(base - mine, base - file), 0)
+  base + added - removed
+}
+
 pub spec fn is_merge(base: [Text], mine: [Text], file: [Text], merged: [Text]) -> Bool {
   every entry: Text {
-    (loaded, saved, found) = (times(base, entry), times(mine, entry), times(file, entry))
-    added = max(max(saved - loaded, found - loaded), 0)
-    removed = max(max(loaded - saved, loaded - found), 0)
-    times(merged, entry) == loaded + added - removed
+    times(merged, entry) == merged_times(times(base, entry), times(mine, entry), times(file, entry))
   }
 }
 

@@ -1,0 +1,182 @@
+// Decides what a window's save does to the settings. Throughout the program, `base` is what the
+// window loaded or last saved, `mine` is what it saves now, and `file` is what the shared file has.
+import ./entries { merged_times, times }
+
+// A setting's place, such as /window/width.
+pub type Key = Text
+
+// Each Text is JSON in its one normal spelling, so that respelling a value isn't a change.
+pub type Value =
+  | section  // an object, whose members are settings of their own
+  | single(Text)
+  | set(List<Text>)
+  | list(List<Text>)
+
+pub type Settings = Map<Key, Value>
+
+// The number of the group that each key is in, if any.
+pub type Grouping = Map<Key, Int>
+
+// The part of a change that clashed, and is left for the user to settle.
+pub type Held = value | order
+
+pub data Merged { settings: Settings, held: Map<Key, Held> }
+
+data Outcome { value: Value?, held: Held? = none }
+
+pub fn merge(base: Settings, mine: Settings, file: Settings, grouping: Grouping) -> Merged {
+  // A window never undoes a setting that it didn't change, or makes a clash of it.
+  claim every key: Key {
+    if mine.get(key) == base.get(key) {
+      result.settings.get(key) == file.get(key) and not result.held.has(key)
+    }
+  }
+
+  // A group comes whole from the window or whole from the file.
+  claim every a: Key, b: Key {
+    if grouping.has(a) and grouping.get(b) == grouping.get(a) {
+      result.settings.get(a) == file.get(a) or result.settings.get(b) == mine.get(b)
+    }
+  }
+
+  // A list or a set only gains an entry that this window added.
+  claim every key: Key, entry: Text {
+    if times_in(mine.get(key), entry) <= times_in(base.get(key), entry) {
+      times_in(result.settings.get(key), entry) <= times_in(file.get(key), entry)
+    }
+  }
+
+  // Each change is made or held.
+  claim every key: Key {
+    mine.get(key) == base.get(key)
+      or result.held.get(key) == :value
+      or has_change(base.get(key), mine.get(key), file.get(key), result.settings.get(key))
+  }
+
+  // A change is only held if someone else changed that setting or its group.
+  claim every key, _ in result.held {
+    file.get(key) != base.get(key) or any other, group in grouping {
+      grouping.get(key) == group and file.get(other) != base.get(other)
+    }
+  }
+
+  contested = changed_groups(base, file, grouping)
+  changed = changed_keys(base, mine)
+  var settings = copy file, held = Map<Key, Held>()
+  for at, key in changed {
+    invariant every done: Key {
+      if changed[..at].has(done) {
+        expected = outcome_at(done, base, mine, file, grouping, contested)
+        settings.get(done) == expected.value and held.get(done) == expected.held
+      } else {
+        settings.get(done) == file.get(done) and not held.has(done)
+      }
+    }
+
+    invariant every done in changed[..at] {
+      held.get(done) == :value
+        or has_change(base.get(done), mine.get(done), file.get(done), settings.get(done))
+    }
+
+    outcome = outcome_at(key, base, mine, file, grouping, contested)
+    if outcome.value is some(value) { settings[key] = value } else { _ = settings.swap_remove(key) }
+    if outcome.held is some(part) { held[key] = part }
+  }
+
+  Merged { settings, held }
+}
+
+// The keys that were removed, and then those that were added or given another value.
+pub fn changed_keys(before: Settings, after: Settings) -> List<Key> {
+  claim every key: Key { result.has(key) == (after.get(key) != before.get(key)) }
+
+  before.keys().filter(key => not after.has(key))
+    + after.keys().filter(key => after.get(key) != before.get(key))
+}
+
+fn changed_groups(base: Settings, file: Settings, grouping: Grouping) -> Set<Int> {
+  claim every key, group in grouping { file.get(key) == base.get(key) or result.has(group) }
+  claim every found in result {
+    any key, group in grouping { group == found and file.get(key) != base.get(key) }
+  }
+
+  var groups = Set<Int>()
+  for key, group in grouping {
+    if file.get(key) != base.get(key) { groups.add(group) }
+  }
+
+  groups
+}
+
+// What becomes of a key that the window changed. The file has changed the `contested` groups.
+fn outcome_at(
+  key: Key,
+  base: Settings,
+  mine: Settings,
+  file: Settings,
+  grouping: Grouping,
+  contested: Set<Int>,
+) -> Outcome {
+  claim result.held == :value
+    or has_change(base.get(key), mine.get(key), file.get(key), result.value)
+
+  group = grouping.get(key) else return merge_value(base.get(key), mine.get(key), file.get(key))
+  if contested.has(group) { return Outcome { value: file.get(key), held: :value } }
+  Outcome { value: mine.get(key) }
+}
+
+fn merge_value(base: Value?, mine: Value?, file: Value?) -> Outcome {
+  claim if file == base or file == mine { result.value == mine and result.held is none }
+  claim if result.held == :value {
+    result.value == file
+  } else {
+    has_change(base, mine, file, result.value)
+  }
+
+  if file == base or file == mine { return Outcome { value: mine } }
+  if is_set(base) and is_set(mine) and is_set(file) {
+    merged = entries.merge_set(entries_of(base), entries_of(mine), entries_of(file))
+    return Outcome { value: unless_removed(:set(merged), mine, file) }
+  }
+
+  if is_list(base) and is_list(mine) and is_list(file) {
+    merged = entries.merge_list(entries_of(base), entries_of(mine), entries_of(file))
+    return Outcome {
+      value: unless_removed(:list(merged.entries), mine, file),
+      held: if merged.is_clash { :order } else { none },
+    }
+  }
+
+  Outcome { value: file, held: :value }
+}
+
+// Many applications leave out an empty list, so a missing one counts as empty.
+fn is_set(value: Value?) -> Bool { value is none | some(:set(_)) }
+fn is_list(value: Value?) -> Bool { value is none | some(:list(_)) }
+
+fn entries_of(value: Value?) -> List<Text> {
+  if value is some(:set(found) | :list(found)) { found } else { [] }
+}
+
+fn unless_removed(take merged: Value, mine: Value?, file: Value?) -> Value? {
+  if (mine is none or file is none) and entries_of(merged).is_empty() { none } else { merged }
+}
+
+spec fn times_in(value: Value?, entry: Text) -> Int {
+  if value is some(:set(found) | :list(found)) { times(found, entry) } else { 0 }
+}
+
+// The merged value is the window's, or has both sides' additions and removals.
+spec fn has_change(base: Value?, mine: Value?, file: Value?, merged: Value?) -> Bool {
+  merged == mine
+    or (mine is none | some(:set(_) | :list(_))
+      and merged is none | some(:set(_) | :list(_))
+      and has_both_changes(base, mine, file, merged))
+}
+
+spec fn has_both_changes(base: Value?, mine: Value?, file: Value?, merged: Value?) -> Bool {
+  every entry: Text {
+    times_in(merged, entry)
+      == merged_times(times_in(base, entry), times_in(mine, entry), times_in(file, entry))
+  }
+}
