@@ -1,9 +1,7 @@
 // Decides what a window's save does to the settings. Throughout the program, `base` is what the
 // window loaded or last saved, `mine` is what it saves now, and `file` is what the shared file has.
 import ./entries { merged_times, times }
-
-// A setting's place, such as /window/width.
-pub type Key = Text
+import ./keys { Key }
 
 // Each Text is JSON in its one normal spelling, so that respelling a value isn't a change.
 pub type Value =

@@ -1,0 +1,195 @@
+// A settings file as it's written, which can be read as settings and edited one setting at a time.
+import scan
+import ./keys { Key }
+import ./merge { Settings }
+import ./syntax { Block, Item, Node }
+
+pub type Document { lead: Text, root: Block, closing: Text, layout: Layout }
+
+// How to lay out the members of an object that has none to imitate.
+data Layout { line_end: Text, indent: Text }
+
+pub data Malformed { reason: Text }
+
+pub fn parse(bytes: [u8]) -> Document {
+  text = bytes.utf8() else fail Malformed { reason: "it isn't UTF-8" }
+  parse_text(text) catch e {
+    fail Malformed {
+      reason: match e {
+        scan.ParseError(at) => "line {at.line}, column {at.column}: {at.message}"
+        TooDeep(_) => "it's nested too deeply"
+      },
+    }
+  }
+}
+
+pub const empty_text = "\{}\n"
+
+pub fn empty() -> Document {
+  parse(empty_text) catch _ { panic("an empty object is JSON") }
+}
+
+fn parse_text(text: Str) -> Document {
+  var input = scan.new(text)
+  _ = input.eat("\u{feff}")
+  _ = syntax.parse_gap(edit input)
+  lead = copy input.text_since(0)
+  :object(root) =
+    syntax.parse_node(edit input) else fail input.error_at(lead.size, "expected an object")
+
+  closing = syntax.parse_gap(edit input)
+  if not input.is_at_end() { fail input.error("expected the end of the file") }
+
+  layout = Layout {
+    line_end: if text.contains("\r\n") { "\r\n" } else { "\n" },
+    indent: indent_of(root) else "  ",
+  }
+
+  Document { lead, root, closing, layout }
+}
+
+fn indent_of(block: Block) -> Text? {
+  gap = spacing(try block.items.first())
+  gap.cut('\n').1
+}
+
+pub fn Document.text(self) -> Text {
+  var out = copy @lead
+  Node.object(@root).write(edit out)
+  out + @closing
+}
+
+// Every array is read as a list here, and rules.stet then says what it really is.
+pub fn Document.settings(self) -> Settings {
+  var settings: Settings = Map()
+  for name, at in @root.by_name { add_settings(edit settings, "/{name}", @root.items[at].node) }
+  settings
+}
+
+// Just the settings at these keys and below them.
+pub fn Document.settings_within(self, roots: [Key]) -> Settings {
+  var settings: Settings = Map()
+  for root in roots {
+    if @node_at(root) is some(node) { add_settings(edit settings, root, node) }
+  }
+
+  settings
+}
+
+fn add_settings(edit settings: Settings, key: Key, node: Node) {
+  match node {
+    :scalar(_) => settings[key] = :single(node.normal())
+    :array(block) => settings[key] = :list(present(block).map(item => item.node.normal()))
+    :object(block) => {
+      settings[key] = :section
+      for name, at in block.by_name {
+        add_settings(edit settings, "{key}/{name}", block.items[at].node)
+      }
+    }
+  }
+}
+
+fn present(block: Block) -> List<Item> { block.items.filter(item => not item.is_removed) }
+
+pub fn Document.node_at(self, key: Key) -> Node? { find(@root, keys.steps(key)) }
+
+fn find(block: Block, steps: [Text]) -> Node? {
+  node = block.items[try block.by_name.get(steps[0])].node
+  if steps.size == 1 { return node }
+  :object(inner) = node else return none
+  find(inner, steps[1..])
+}
+
+fn Document.array_at(self, key: Key) -> Block {
+  if @node_at(key) is some(:array(block)) { block } else { Block {} }
+}
+
+// The entries in the order that they're written. It's empty if the setting isn't an array.
+pub fn Document.entries_at(self, key: Key) -> List<Text> {
+  present(@array_at(key)).map(item => item.node.normal())
+}
+
+// Any sections that are missing on the way to the key are added.
+pub fn Document.put(edit self, key: Key, take node: Node) {
+  put_below(edit @root, keys.steps(key), node, @layout.indent, @layout.line_end)
+}
+
+// `margin` starts a line at the depth of the block's own braces.
+fn put_below(edit block: Block, steps: [Text], take node: Node, indent: Str, margin: Str) {
+  name = steps[0]
+  if not block.by_name.has(name) {
+    if block.items.is_empty() and block.closing.is_blank() { block.closing = margin }
+    lead = later_spacing(block) else margin + indent
+    block.by_name[name] = block.items.size
+    block.items.push(Item { lead, label: syntax.label_for(name), node: :object(Block {}) })
+  }
+
+  edit member = block.items[block.by_name[name]]
+  if steps.size == 1 {
+    member.node = node
+    return
+  }
+
+  :object(inner) = edit member.node else panic("a setting is only put inside a section")
+  put_below(edit inner, steps[1..], node, indent, margin + indent)
+}
+
+// Makes the setting an array of these entries, each spelled as it is here or else in `donor`.
+pub fn Document.put_entries(edit self, key: Key, entries: [Text], donor: Document) {
+  (own, donated) = (@array_at(key), donor.array_at(key))
+  style = if own.items.is_empty() and own.closing.is_blank() { donated } else { own }
+  var pool = present(own) + present(donated), unused = Map<Text, List<Size>>()
+  for at, item in reverse pool { unused.get_or_insert(item.node.normal(), []).push(at) }
+
+  var items = List<Item>()
+  for entry in entries {
+    edit item = pool[unused[entry].pop() else panic("each entry comes from one of the two arrays")]
+    items.push(item)
+    item.lead = ""
+  }
+
+  for at, edit item in items {
+    if not item.lead.is_blank() { continue }
+    usual = if at == 0 {
+      style.items.first().map(first => spacing(first))
+    } else {
+      later_spacing(style)
+    }
+
+    if usual is some(lead) { item.lead = lead }
+  }
+
+  // The comments above a removed entry may be about something else, so they stay.
+  for item in pool[..present(own).size] {
+    if not item.lead.is_blank() { items.push(Item { ..item, is_removed: true }) }
+  }
+
+  closing = if items.is_empty() and style.closing.is_blank() { "" } else { style.closing }
+  @put(key, :array(Block { items, closing, has_last_comma: style.has_last_comma }))
+}
+
+// The space before an item, without its comments and blank lines.
+fn spacing(item: Item) -> Text {
+  gap = item.lead[item.lead.trim_end().size..]
+  (before, some(indent)) = gap.cut_last('\n') else return gap
+  if before.ends_with("\r") { "\r\n{indent}" } else { "\n{indent}" }
+}
+
+// The space that suits an item after the block's first.
+fn later_spacing(block: Block) -> Text? {
+  gap = spacing(try block.items.last())
+  if block.items.size == 1 and gap.is_empty() { " " } else { gap }
+}
+
+pub fn Document.remove(edit self, key: Key) { remove_below(edit @root, keys.steps(key)) }
+
+fn remove_below(edit block: Block, steps: [Text]) {
+  edit member = block.items[block.by_name[steps[0]]]
+  if steps.size > 1 {
+    :object(inner) = edit member.node else panic("only a setting that's there is removed")
+    return remove_below(edit inner, steps[1..])
+  }
+
+  member.is_removed = true
+  _ = block.by_name.swap_remove(steps[0])
+}
