@@ -59,7 +59,7 @@ pub fn Document.text(self) -> Text {
   out + @closing
 }
 
-// Every array is read as a list here, and rules.stet then says what it really is.
+// Every array is read as a list here, and treatments.stet then says what it really is.
 pub fn Document.settings(self) -> Settings {
   var settings: Settings = Map()
   for name, at in @root.by_name { add_settings(edit settings, "/{name}", @root.items[at].node) }

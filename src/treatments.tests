@@ -1,0 +1,36 @@
+fn settings_of(text: Str) -> Settings { document.parse(text).settings() }
+
+test "an array is a list unless it's all numbers or the rules say otherwise" {
+  rules = parse(`{"sets": ["/s\\"], "lists": ["/l"], "singles": ["/o"], /* a comment */ }`)
+  found = rules.classify(
+    settings_of(`{"s\\": [2, 1, 2], "l": [1], "o": [true], "n": [-1, 2], "t": [true]}`)
+  )
+  expect found.values()
+    == [:set(["1", "2"]), :list(["1"]), :single("[true]"), :single("[-1,2]"), :list(["true"])]
+}
+
+test "mistakes in the rules are refused" {
+  text = each(
+    "",
+    `{"set": []}`,
+    `{"sets": ["a"]}`,
+    `{"sets": ["/a"], "lists": ["/a"]}`,
+    `{"groups": {"g": ["/a"], "g": ["/b"]}}`,
+  )
+  expect parse(text) fails Malformed { .. }
+}
+
+test "a group covers what's below its members, and groups that overlap become one" {
+  rules = parse(`{"groups": {"g": ["/a/x", "/b"], "h": ["/a"], "i": ["/c"]}}`)
+  settings = settings_of(`{"a": {"x": 1, "y": 1}, "ab": 1, "b": 1, "c": 1}`)
+  Groups { grouping, by_number } = rules.groups_for(settings, settings, settings)
+  expect by_number[grouping["/a/y"]] == Group { name: "g + h", roots: ["/b", "/a"] }
+  expect grouping["/b"] == grouping["/a/y"] and grouping["/c"] != grouping["/b"]
+  expect not grouping.has("/ab")
+}
+
+test "a section that became a value is a group" {
+  before = settings_of(`{"a": {"x": 1}, "b": {"x": 1}}`)
+  groups = defaults().groups_for(before, settings_of(`{"a": null}`), before)
+  expect groups.grouping.keys() == ["/a", "/a/x"]
+}
