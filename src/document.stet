@@ -184,7 +184,8 @@ fn later_spacing(block: Block) -> Text? {
 pub fn Document.remove(edit self, key: Key) { remove_below(edit @root, keys.steps(key)) }
 
 fn remove_below(edit block: Block, steps: [Text]) {
-  edit member = block.items[block.by_name[steps[0]]]
+  at = block.by_name[steps[0]]
+  edit member = block.items[at]
   if steps.size > 1 {
     :object(inner) = edit member.node else panic("only a setting that's there is removed")
     return remove_below(edit inner, steps[1..])
@@ -192,4 +193,9 @@ fn remove_below(edit block: Block, steps: [Text]) {
 
   member.is_removed = true
   _ = block.by_name.swap_remove(steps[0])
+
+  // On one line, the next member closes up to the brace as this one did.
+  if block.items[at].lead.is_empty() and edit block.items.get(at + 1) is some(next) and next.lead == " " {
+    next.lead = ""
+  }
 }

@@ -1,0 +1,39 @@
+// Generated settings files. They use few names and entries, so that versions often overlap.
+
+pub const rules_text = `{"sets": ["/b", "/a/b"], "groups": {"pair": ["/c/a", "/d"]}}`
+
+pub type Name = a | b | c | d
+pub type Leaf = number(Bool) | names(List<Name>) | numbers(List<Bool>)
+pub type Member = leaf(Leaf) | section(Map<Name, Leaf>)
+
+pub table Gap | text: Str {
+  tight | ""
+  lines | "\n  "
+  line_comment | " // note\r\n"
+  block_comment | "/* a\n */ "
+}
+
+pub data Sample { members: Map<Name, Member>, gap: Gap }
+
+pub fn Sample.text(self) -> Text {
+  object_text(@members, @gap, member => match member {
+    :leaf(leaf) => leaf_text(leaf, @gap)
+    :section(inner) => object_text(inner, @gap, leaf => leaf_text(leaf, @gap))
+  })
+}
+
+fn object_text<T>(members: Map<Name, T>, gap: Gap, text_of: fn(T) -> Text) -> Text {
+  "\{{spaced(members.map((name, value) => "\"{name.name}\":{text_of(value)}"), gap)}}"
+}
+
+fn leaf_text(leaf: Leaf, gap: Gap) -> Text {
+  match leaf {
+    :number(is_one) => digit(is_one)
+    :names(names) => "[{spaced(names.map(name => "\"{name.name}\""), gap)}]"
+    :numbers(bits) => "[{spaced(bits.map(digit), gap)}]"
+  }
+}
+
+fn digit(is_one: Bool) -> Text { if is_one { "1" } else { "0" } }
+
+fn spaced(items: [Text], gap: Gap) -> Text { gap.text + items.join(",{gap.text}") + gap.text }

@@ -1,0 +1,47 @@
+import ./samples { Sample }
+
+// The file's new text, or none if it's left alone.
+fn saved(base: Str, mine: Str, file: Str) -> Text? {
+  rules = treatments.parse(samples.rules_text)
+  combine(parse(base, rules), parse(mine, rules), parse(file, rules), rules).rewritten?.document
+    .text()
+}
+
+test "a new layout, spelling or order of a set isn't a change" {
+  expect saved(`{"a": 1, "b": ["x", "y"]}`, `{"b":["y","\u0078"],"a":1.0}`, `{"a": 2}`) is none
+}
+
+test "only what changed is rewritten" {
+  expect saved(`{"a": 1, "e": 1}`, `{"a":2.50,"e":1}`, `{"e" : 2, /* why */ "a": 1,}`)
+    == `{"e" : 2, /* why */ "a": 2.50,}`
+}
+
+test "a set keeps the file's order, with new members last" {
+  expect saved(`{"b": ["y", "z"]}`, `{"b": ["a", "z"]}`, `{"b": ["z", "y", "m"]}`)
+    == `{"b": ["z", "m", "a"]}`
+}
+
+test "a removed section stays just for what another window put in it" {
+  expect saved(`{"a": {"x": 1}}`, `{}`, `{"a": {"x": 1, "y": 1}}`) == `{"a": {"y": 1}}`
+  expect saved(`{"a": {"x": 1}}`, `{}`, `{"a": {"x": 1}}`) == `{}`
+  expect saved(`{"a": {}}`, `{}`, `{"a": {"y": 1}}`) is none
+  expect saved(`{"a": {"x": 1}}`, `{"a": {"x": 1, "y": 1}}`, `{}`)
+    == "\{\n  \"a\": \{\n    \"y\": 1\n  }\n}"
+}
+
+test "a change inside a section doesn't overwrite the value that replaced it" {
+  expect saved(`{"a": {"x": 1}}`, `{"a": {"x": 1, "y": 1}}`, `{"a": false}`) is none
+}
+
+test "any three versions merge, with the group whole" (base: Sample, mine: Sample, file: Sample) {
+  merged = saved(base.text(), mine.text(), file.text()) else return
+  pairs = [merged, mine.text(), file.text()].map(text => document.parse(text)
+    .settings_within(["/c/a", "/d"]))
+  expect pairs[1..].has(pairs[0])
+}
+
+test "a window that's alone saves just what it has" (base: Sample, mine: Sample) {
+  rules = treatments.parse(samples.rules_text)
+  merged = saved(base.text(), mine.text(), base.text()) else base.text()
+  expect parse(merged, rules).settings == parse(mine.text(), rules).settings
+}
