@@ -1,0 +1,134 @@
+// The list of changes that couldn't be merged, and wait for the user to take or drop them.
+import ./document
+import ./entries
+import ./keys { Key }
+import ./merge { Settings, Value }
+import ./treatments { Group, Rules }
+import ./versions { Combined, Version }
+
+// What a window wanted for one setting or one group.
+pub data Offer {
+  subject: Group,
+  part: merge.Held,
+  excerpt: Text,  // a settings file with just the subject's values
+}
+
+// A number is never reused, so one that she has read can't come to mean another value.
+pub data Clash { number: Int, windows: List<Int>, offer: Offer }
+
+pub data Clashes { list: List<Clash> = [], last_number: Int = 0 }
+
+pub table Refusal | message: Str {
+  splits_group    | "it would change only part of a group"
+  section_is_gone | "the section that it belongs in has become a value"
+}
+
+// Adds what a window's save left held. The window's earlier offers move on to its latest values,
+// and windows that want the same thing share one entry.
+pub fn Clashes.record(
+  edit self,
+  window: Int,
+  combined: Combined,
+  mine: Version,
+  file: Version,
+  rules: Rules,
+) {
+  var subjects = Set<(Group, merge.Held)>(), by_meaning = Map<Meaning, Size>()
+  for at, edit clash in @list {
+    by_meaning[clash.offer.meaning(rules)] = at
+    if clash.windows.has(window) { subjects.add((clash.offer.subject, clash.offer.part)) }
+    clash.windows.retain(other => other != window)
+  }
+
+  for key, part in combined.held {
+    subject = combined.groups.grouping.get(key).map(number => combined.groups.by_number[number])
+    subjects.add((subject else Group { name: key, roots: [key] }, part))
+  }
+
+  for (subject, part) in subjects {
+    offer = Offer { subject, part, excerpt: excerpt(mine, subject.roots) }
+    if by_meaning.get(offer.meaning(rules)) is some(at) {
+      @list[at].windows.push_unique(window)
+    } else if not offer.is_met(file, rules) {
+      @last_number += 1
+      @list.push(Clash { number: @last_number, windows: [window], offer })
+    }
+  }
+
+  @list.retain(clash => not clash.windows.is_empty())
+  @forget_met(file, rules)
+}
+
+// A clash is over once the file has what it offers.
+pub fn Clashes.forget_met(edit self, file: Version, rules: Rules) {
+  @list.retain(clash => not clash.offer.is_met(file, rules))
+}
+
+fn excerpt(version: Version, roots: [Key]) -> Text {
+  var part = document.empty()
+  for root in roots {
+    if version.document.node_at(root) is some(node) { part.put(root, node) }
+  }
+
+  part.text()
+}
+
+fn Offer.version(self, rules: Rules) -> Version {
+  versions.parse(@excerpt, rules) catch e { panic("a clash's excerpt is broken: {e.reason}") }
+}
+
+// An offer without its spelling.
+data Meaning { roots: List<Key>, part: merge.Held, values: List<(Key, Value)> }
+
+fn Offer.meaning(self, rules: Rules) -> Meaning {
+  settings = @version(rules).settings
+  values = settings.keys().sorted().map(key => (key, settings[key]))
+  Meaning { roots: @subject.roots, part: @part, values }
+}
+
+// What the file has for the subject.
+pub fn Offer.current(self, file: Version, rules: Rules) -> Settings {
+  rules.classify(file.document.settings_within(@subject.roots))
+}
+
+// What the file would have for the subject if the offer were taken.
+pub fn Offer.proposed(self, file: Version, rules: Rules) -> Settings {
+  offered = @current(@version(rules), rules)
+  if @part is :value { return offered }
+
+  var settings = @current(file, rules)
+  for key, edit value in settings {
+    if value is :list(found) and offered.get(key) is some(:list(preferred)) {
+      value = :list(entries.reorder(preferred, found))
+    }
+  }
+
+  settings
+}
+
+fn Offer.is_met(self, file: Version, rules: Rules) -> Bool {
+  @proposed(file, rules) == @current(file, rules)
+}
+
+// Returns the file with the offer taken, or none if that changes nothing.
+pub fn Offer.apply(self, file: Version, rules: Rules) -> Version? {
+  var target = copy file.settings
+  target.retain((key, _) => not covers(@subject, key))
+  for key, value in @proposed(file, rules) {
+    if keys.parents(key).any(parent => target.get(parent) is not none | some(:section)) {
+      fail Refusal.section_is_gone
+    }
+
+    target[key] = value
+  }
+
+  changed = merge.changed_keys(file.settings, target)
+  for group in rules.groups {
+    is_whole = group.roots.all(root => covers(@subject, root))
+    if not is_whole and changed.any(key => covers(group, key)) { fail Refusal.splits_group }
+  }
+
+  file.rewrite(target, @version(rules).document, rules)
+}
+
+fn covers(group: Group, key: Key) -> Bool { group.roots.any(root => keys.is_within(key, root)) }
