@@ -1,0 +1,44 @@
+import system { FakeDisk }
+
+with Fs, Disk, FileInfo, FileControl = FakeDisk.new()
+
+const next = Ledger { last_window: 1 }
+
+fn replace_file(place: Place) {
+  var turn = open(place)
+  turn.commit_with_file(next, copy "old".bytes, "new")
+}
+
+test "whenever the power fails, the file and the ledger change together" {
+  io.save("s", "old")
+  place = places.locate("s")
+  changes = each(0..=30)
+  Disk.power_loss_after = changes
+  has_finished = {
+    replace_file(place)
+    true
+  } catch _ {
+    false
+  }
+
+  Disk.restart(each(0..8))
+  is_new = io.read_text("s") == "new"
+  expect is_new or (io.read_text("s") == "old" and not has_finished)
+  expect has_finished or changes < 30
+
+  io.save("s", "edited by hand")
+  expect (open(place).ledger == next) == is_new
+  expect io.read_text("s") == "edited by hand" and not io.exists(place.draft())
+}
+
+test "an edit that didn't take the lock isn't overwritten" {
+  io.save("s", "edited by hand")
+  place = places.locate("s")
+  expect replace_file(place) fails Overtaken {}
+  expect open(place).ledger == Ledger {} and io.read_text("s") == "edited by hand"
+}
+
+test "a damaged ledger isn't taken for an empty one" {
+  Fs.files["s.windows/ledger.json"] = []
+  expect open(places.locate("s")) fails Unreadable { .. }
+}
