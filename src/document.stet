@@ -195,7 +195,9 @@ fn remove_below(edit block: Block, steps: [Text]) {
   _ = block.by_name.swap_remove(steps[0])
 
   // On one line, the next member closes up to the brace as this one did.
-  if block.items[at].lead.is_empty() and edit block.items.get(at + 1) is some(next) and next.lead == " " {
+  if block.items[at].lead.is_empty()
+      and edit block.items.get(at + 1) is some(next)
+      and next.lead == " " {
     next.lead = ""
   }
 }

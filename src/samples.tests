@@ -6,10 +6,10 @@ pub type Name = a | b | c | d
 pub type Leaf = number(Bool) | names(List<Name>) | numbers(List<Bool>)
 pub type Member = leaf(Leaf) | section(Map<Name, Leaf>)
 
-pub table Gap | text: Str {
-  tight | ""
-  lines | "\n  "
-  line_comment | " // note\r\n"
+pub table Gap   | text: Str {
+  tight         | ""
+  lines         | "\n  "
+  line_comment  | " // note\r\n"
   block_comment | "/* a\n */ "
 }
 
@@ -34,6 +34,8 @@ fn leaf_text(leaf: Leaf, gap: Gap) -> Text {
   }
 }
 
-fn digit(is_one: Bool) -> Text { if is_one { "1" } else { "0" } }
+fn digit(is_one: Bool) -> Text {
+  if is_one { "1" } else { "0" }
+}
 
 fn spaced(items: [Text], gap: Gap) -> Text { gap.text + items.join(",{gap.text}") + gap.text }

@@ -68,6 +68,10 @@ pub fn Store.commit(edit self, take ledger: Ledger) {
 // A program that doesn't take the lock has changed the file, or is writing it. Nothing was saved.
 pub data Overtaken {}
 
+pub fn is_overtaken(place: Place, was: List<u8>?) -> Bool {
+  io.is_open_for_writing(place.file()) == true or places.read_if_exists(place.file()) != was
+}
+
 // Also replaces the shared file, which had the bytes `was`, or was missing.
 pub fn Store.commit_with_file(edit self, take ledger: Ledger, was: List<u8>?, text: Str) {
   (file, draft) = (@place.file(), @place.draft())
@@ -80,7 +84,7 @@ pub fn Store.commit_with_file(edit self, take ledger: Ledger, was: List<u8>?, te
   io.stage(file, text, at: draft)
   io.sync_parent(draft)
   write_ledger(@place, Saved { ledger: @ledger, after_rename: ledger })
-  if io.is_open_for_writing(file) == true or places.read_if_exists(file) != was {
+  if is_overtaken(@place, was) {
     _ = recover(@place)
     fail Overtaken {}
   }

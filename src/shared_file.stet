@@ -1,0 +1,54 @@
+// Reads the shared file and its rules, which people and other programs may edit at any time.
+import io
+import tasks
+import ./document
+import ./places { Place, Unreadable }
+import ./store { Overtaken, Store }
+import ./treatments { Rules }
+import ./versions { Version }
+
+pub data SharedFile { bytes: List<u8>?, version: Version, rules: Rules }
+
+// A missing or blank file has no settings.
+pub fn load(place: Place) -> SharedFile {
+  rules = load_rules(place)
+  bytes = places.read_if_exists(place.file())
+  if bytes is some(written) and not written.trim().is_empty() {
+    version = versions.parse(written, rules) catch e {
+      check_is_finished(place, bytes)
+      fail Unreadable { path: place.file().display(), reason: e.reason }
+    }
+
+    return SharedFile { bytes, version, rules }
+  }
+
+  check_is_finished(place, bytes)
+  SharedFile { bytes, version: Version { document: document.empty(), settings: Map() }, rules }
+}
+
+// A file looks blank or broken for a moment while another program rewrites it in place.
+fn check_is_finished(place: Place, bytes: List<u8>?) {
+  if store.is_overtaken(place, bytes) { fail Overtaken {} }
+}
+
+fn load_rules(place: Place) -> Rules {
+  bytes = places.read_if_exists(place.rules()) else return treatments.defaults()
+  treatments.parse(bytes) catch e {
+    fail Unreadable { path: place.rules().display(), reason: e.reason }
+  }
+}
+
+// Does the work under the lock, and starts it again if a program that ignores the lock gets in its
+// way.
+pub fn take_turn<T: Owned, E>(place: Place, work: fn(edit Store) -> T fails E | Overtaken) -> T {
+  for _ in 0..30 {
+    {
+      var turn = store.open(place)
+      return work(edit turn)
+    } catch Overtaken {} {}
+
+    if tasks.sleep(100ms) is not :woke { break }
+  }
+
+  fail io.error(place.file(), :busy)
+}

@@ -1,0 +1,108 @@
+// A window is one running copy of the application, with a private copy of the settings file.
+import io
+import ./places { Place, Unreadable }
+import ./processes { Pid, ProcessId }
+import ./shared_file { take_turn }
+import ./store { Store, Window }
+import ./versions
+
+// Returns the number of the process's window, which is new unless it had one.
+pub fn open(place: Place, owner: ProcessId) -> Int {
+  take_turn(place, turn => {
+    window = copy turn.ledger.windows.first_where(known => known.owners.has(owner))
+      else add(edit turn, owner)
+
+    // The ledger is written first, so after a crash it may have a window that has no copy yet.
+    if not io.exists(place.copy_file(window.number)) {
+      io.make_private_folders(place.copy_folder(window.number))
+      io.save(place.copy_file(window.number), window.base)
+    }
+
+    window.number
+  })
+}
+
+fn add(edit turn: Store, owner: ProcessId) -> Window {
+  base = shared_file.load(turn.place).version.document.text()
+  var ledger = copy turn.ledger
+  ledger.last_window += 1
+
+  // If the ledger was deleted by hand, older windows may still be using their folders.
+  while io.exists(turn.place.copy_folder(ledger.last_window)) { ledger.last_window += 1 }
+
+  window = Window { number: ledger.last_window, owners: [owner], base }
+  ledger.windows.push(window)
+  turn.commit(ledger)
+  window
+}
+
+// The latest window of a process with this pid, whether or not that's still running.
+pub fn find(place: Place, pid: Pid) -> Int? {
+  if not io.exists(place.state()) { return none }
+  turn = store.open(place)
+  turn.ledger.windows.last_where(window => window.owners.any(owner => owner.pid == pid))?.number
+}
+
+// Merges what has changed in the window's copy since it was loaded or last saved.
+pub fn save(place: Place, number: Int) { take_turn(place, turn => merge_copy(edit turn, number)) }
+
+fn merge_copy(edit turn: Store, number: Int) {
+  place = copy turn.place
+  var ledger = copy turn.ledger
+
+  // Another command may have closed it meanwhile.
+  at = ledger.windows.find_where(window => window.number == number) else return
+  path = place.copy_file(number)
+  bytes = places.read_if_exists(path) else return
+  if bytes == ledger.windows[at].base.bytes { return }
+
+  // If a power cut took the copy back to before this merge, that would look like another change.
+  io.sync(path)
+  io.sync_parent(path)
+
+  shared = shared_file.load(place)
+  mine = versions.parse(bytes, shared.rules) catch e {
+    fail Unreadable { path: path.display(), reason: e.reason }
+  }
+
+  base = versions.parse(ledger.windows[at].base, shared.rules) catch e {
+    fail Unreadable { path: place.ledger().display(), reason: e.reason }
+  }
+
+  combined = versions.combine(base, mine, shared.version, shared.rules)
+  ledger.clashes.record(
+    number,
+    combined,
+    mine,
+    combined.rewritten else shared.version,
+    shared.rules,
+  )
+
+  // The base isn't the merged file, since the application hasn't seen the others' changes.
+  ledger.windows[at].base = mine.document.text()
+  if combined.rewritten is some(merged) {
+    turn.commit_with_file(ledger, shared.bytes, merged.document.text())
+  } else {
+    turn.commit(ledger)
+  }
+}
+
+pub fn close(place: Place, number: Int) {
+  take_turn(place, turn => {
+    merge_copy(edit turn, number)
+    forget(edit turn, number)
+  })
+}
+
+// Closes the window without merging its copy.
+pub fn discard(place: Place, number: Int) { take_turn(place, turn => forget(edit turn, number)) }
+
+// Any other files that the application put beside its copy are left there.
+fn forget(edit turn: Store, number: Int) {
+  io.remove(turn.place.copy_file(number))
+  _ = io.remove_folder_if_empty(turn.place.copy_folder(number))
+
+  var ledger = copy turn.ledger
+  ledger.windows.retain(window => window.number != number)
+  turn.commit(ledger)
+}
