@@ -23,6 +23,10 @@ pub table Refusal | message: Str {
   section_is_gone | "the section that it belongs in has become a value"
 }
 
+pub Refusal is Shown {
+  fn text(self) -> Text { "that can't be taken, since {@message}" }
+}
+
 // Adds what a window's save left held. The window's earlier offers move on to its latest values,
 // and windows that want the same thing share one entry.
 pub fn Clashes.record(

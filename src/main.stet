@@ -3,20 +3,30 @@ import cli
 import io
 import ./places { Place }
 import ./processes { Pid }
+import ./settling
 import ./windows
 
 // Lets several copies of an application save one JSON settings file, by merging each one's changes.
 type Action =
-  | open(file: cli.File, Owner)     // make a private copy for a process, and print its path
-  | save(file: cli.File, Owner)     // merge the changes in a process's copy
-  | close(file: cli.File, Owner)    // merge them, and remove the copy
-  | discard(file: cli.File, Owner)  // remove the copy without merging it
+  | open(file: cli.File, Owner)          // make a private copy for a process, and print its path
+  | save(file: cli.File, Owner)          // merge the changes in a process's copy
+  | close(file: cli.File, Owner)         // merge them, and remove the copy
+  | discard(file: cli.File, Owner)       // remove the copy without merging it
+  | clashes(file: cli.File)              // list the changes that are waiting to be settled
+  | accept(file: cli.File, number: Int)  // put a clash's value in the file
+  | drop(file: cli.File, Dropped)        // forget clashes, and keep what the file has
 
 data Owner {
   pid: Pid,  // the process that uses the copy
 }
 
-Action is cli.Cli
+data Dropped {
+  numbers: List<Int>,
+  all: Bool,  // drop every clash
+} where all == numbers.is_empty(), "give either the clashes' numbers or --all"
+
+Action is cli.Cli { accept as "take" }
+Dropped is cli.Cli { numbers as "NUMBER" }
 Owner is cli.Cli { pid as "--pid PID" }
 
 data Refused { message: Text }
@@ -36,6 +46,19 @@ fn with_window<E>(file: cli.File, owner: Owner, work: fn(Place, Int) fails E) {
     else fail Refused { message: "process {owner.pid} has no copy of {file.text()}" }
 
   work(place, number)
+  mention_clashes(place, number)
+}
+
+fn mention_clashes(place: Place, window: Int) {
+  count = settling.count_from(place, window)
+  if count == 0 { return }
+  io.print_error(
+    "manywin: {count.with_noun("clash", "clashes")} to settle; see `manywin clashes {place.file().display()}`"
+  )
+}
+
+fn print_lines(lines: [Text]) {
+  for line in lines { Console.print(line) }
 }
 
 fn perform(action: Action) -> u8 {
@@ -44,6 +67,11 @@ fn perform(action: Action) -> u8 {
     :save(file, owner) => with_window(file, owner, windows.save)
     :close(file, owner) => with_window(file, owner, windows.close)
     :discard(file, owner) => with_window(file, owner, windows.discard)
+    :clashes(file) => print_lines(settling.report(places.locate(file.path())))
+    :accept(file, number) => settling.accept(places.locate(file.path()), number)
+    :drop(file, dropped) => {
+      settling.drop(places.locate(file.path()), if dropped.all { none } else { dropped.numbers })
+    }
   }
 
   0

@@ -114,3 +114,54 @@ test "two windows at once act as if they took turns" with scenarios, Machine = m
     check_concurrent("save s --pid 901", "close s --pid 902")
   })
 }
+
+fn with_clashes(scene: fn()) {
+  with_windows(`{"theme": "plain", "w": {"x": 0, "size": 0}, "l": ["a", "b", "c"]}`, () => {
+    write_file("s.rules", `{"groups": {"geometry": ["/w"]}}`)
+    save_as(1, `{"theme": "dark", "w": {"x": 1, "size": 0}, "l": ["a", "c", "b"]}`)
+    save_as(2, `{"theme": "light", "w": {"x": 0, "size": 2}, "l": ["b", "a", "c"]}`)
+    save_as(3, `{"w": {"x": 0, "size": 0}, "l": ["a", "b", "c"]}`)
+    scene()
+  })
+}
+
+test "clashes are listed by setting, and taken or dropped by number"
+    with scenarios, Machine = machine() {
+  with_clashes(() => {
+    expect run_command("close s --pid 902").stderr.starts_with("manywin: 3 clashes to settle")
+    expect succeed("clashes s").lines() == [
+      "/theme",
+      `  in the file: "dark"`,
+      `  [1] from window 2: "light"`,
+      "  [4] from window 3: not set",
+      "geometry",
+      "  in the file: /w/x = 1, /w/size = 0",
+      "  [2] from window 2: /w/x = 0, /w/size = 2",
+      "/l",
+      `  in the file: ["a","c","b"]`,
+      `  [3] as ordered by window 2: ["b","a","c"]`,
+    ]
+
+    for command in ["take s 2", "take s 3", "drop s 1 4"] { _ = succeed(command) }
+    expect read_file("s") == `{"theme": "dark", "w": {"x": 0, "size": 2}, "l": ["b", "a", "c"]}`
+    expect succeed("clashes s") == ""
+  })
+}
+
+test "a wrong number settles nothing" with scenarios, Machine = machine() {
+  with_clashes(() => {
+    before = succeed("clashes s")
+    expect run_command("take s 9").exit_code == 1 and run_command("drop s 1 9").exit_code == 1
+    expect run_command("drop s").exit_code == 2 and run_command("drop s 1 --all").exit_code == 2
+    expect succeed("clashes s") == before
+    _ = succeed("drop s --all")
+    expect succeed("clashes s") == ""
+  })
+}
+
+test "settling takes turns with a save" with scenarios, Machine = machine() {
+  with_clashes(() => {
+    write_copy(3, `{"new": 1, "w": {"x": 0, "size": 0}, "l": ["a", "b"]}`)
+    check_concurrent("take s 3", "save s --pid 903")
+  })
+}

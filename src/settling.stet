@@ -1,0 +1,101 @@
+// Shows the list of clashes, and carries out what the user decides about them.
+import io
+import printf
+import ./clashes { Clash, Clashes, Offer }
+import ./keys
+import ./merge { Settings, Value }
+import ./places { Place }
+import ./shared_file { SharedFile, take_turn }
+
+pub data NoSuchClash { number: Int }
+
+pub NoSuchClash is Shown {
+  fn text(self) -> Text {
+    "there's no clash {@number}; it may have been settled or replaced"
+  }
+}
+
+// A heading for each setting or group, with the file's value and then each value that's waiting.
+pub fn report(place: Place) -> List<Text> {
+  if not io.exists(place.state()) { return [] }
+  take_turn(place, turn => {
+    shared = shared_file.load(place)
+    var waiting = copy turn.ledger.clashes
+    waiting.forget_met(shared.version, shared.rules)
+
+    var lines = List<Text>()
+    for subject, rivals in waiting.list.group_by(clash => clash.offer.subject) {
+      current = rivals[0].offer.current(shared.version, shared.rules)
+      lines.push(subject.name)
+      lines.push("  in the file: {describe(current, subject.name)}")
+      for clash in rivals { lines.push(describe_clash(clash, shared)) }
+    }
+
+    lines.map(line => printf.replace_control_chars(line))
+  })
+}
+
+fn describe_clash(clash: Clash, shared: SharedFile) -> Text {
+  windows = clash.windows.map(number => "window {number}").join(" and ")
+  source = if clash.offer.part is :order { "as ordered by" } else { "from" }
+  proposed = clash.offer.proposed(shared.version, shared.rules)
+  "  [{clash.number}] {source} {windows}: {describe(proposed, clash.offer.subject.name)}"
+}
+
+fn describe(settings: Settings, heading: Str) -> Text {
+  if settings.is_empty() { return "not set" }
+  filled_sections = Set.of(settings.keys().flat_map(key => keys.parents(key)))
+  parts = settings.filter_map((key, value) => {
+    if filled_sections.has(key) { return none }
+    if key == heading { as_json(value) } else { "{key} = {as_json(value)}" }
+  })
+
+  parts.join(", ")
+}
+
+fn as_json(value: Value) -> Text {
+  match value {
+    :section => `{}`
+    :single(text) => text
+    :set(entries) | :list(entries) => "[{entries.join(",")}]"
+  }
+}
+
+// How many clashes have a value from this window.
+pub fn count_from(place: Place, window: Int) -> Int {
+  take_turn(place, turn => turn.ledger.clashes.list.count(clash => clash.windows.has(window)))
+}
+
+// Puts the clash's value in the file.
+pub fn accept(place: Place, number: Int) {
+  if not io.exists(place.state()) { fail NoSuchClash { number } }
+  take_turn(place, turn => {
+    var ledger = copy turn.ledger
+    offer = remove(edit ledger.clashes, number)
+    shared = shared_file.load(place)
+    settled = offer.apply(shared.version, shared.rules) else return turn.commit(ledger)
+    ledger.clashes.forget_met(settled, shared.rules)
+    turn.commit_with_file(ledger, shared.bytes, settled.document.text())
+  })
+}
+
+// Keeps the file's values. With none, it drops every clash.
+pub fn drop(place: Place, numbers: List<Int>?) {
+  if not io.exists(place.state()) { fail NoSuchClash { number: numbers?.first() else return } }
+
+  take_turn(place, turn => {
+    var ledger = copy turn.ledger
+    if numbers is some(chosen) {
+      for number in Set.of(chosen) { _ = remove(edit ledger.clashes, number) }
+    } else {
+      ledger.clashes.list.clear()
+    }
+
+    turn.commit(ledger)
+  })
+}
+
+fn remove(edit waiting: Clashes, number: Int) -> Offer {
+  at = waiting.list.find_where(clash => clash.number == number) else fail NoSuchClash { number }
+  waiting.list.remove(at).offer
+}
