@@ -8,13 +8,15 @@ import ./windows
 
 // Lets several copies of an application save one JSON settings file, by merging each one's changes.
 type Action =
-  | open(file: cli.File, Owner)          // make a private copy for a process, and print its path
-  | save(file: cli.File, Owner)          // merge the changes in a process's copy
-  | close(file: cli.File, Owner)         // merge them, and remove the copy
-  | discard(file: cli.File, Owner)       // remove the copy without merging it
-  | clashes(file: cli.File)              // list the changes that are waiting to be settled
-  | accept(file: cli.File, number: Int)  // put a clash's value in the file
-  | drop(file: cli.File, Dropped)        // forget clashes, and keep what the file has
+  | open(file: cli.File, Owner)           // make a private copy for a process, and print its path
+  | save(file: cli.File, Owner)           // merge the changes in a process's copy
+  | close(file: cli.File, Owner)          // merge them, and remove the copy
+  | status(file: cli.File)                // list the open windows
+  | recover(file: cli.File)               // merge and close the windows whose processes are gone
+  | discard(file: cli.File, window: Int)  // close a window without merging its copy
+  | clashes(file: cli.File)               // list the changes that are waiting to be settled
+  | accept(file: cli.File, number: Int)   // put a clash's value in the file
+  | drop(file: cli.File, Dropped)         // forget clashes, and keep what the file has
 
 data Owner {
   pid: Pid,  // the process that uses the copy
@@ -35,18 +37,41 @@ Refused is Shown {
   fn text(self) -> Text { @message }
 }
 
+fn locate(file: cli.File) -> Place { places.locate(file.path()) }
+
 fn open(place: Place, pid: Pid) {
   owner = processes.identify(pid) else fail Refused { message: "process {pid} isn't running" }
+  _ = recover(place)
   Console.print(place.copy_file(windows.open(place, owner)).display())
 }
 
 fn with_window<E>(file: cli.File, owner: Owner, work: fn(Place, Int) fails E) {
-  place = places.locate(file.path())
+  place = locate(file)
   number = windows.find(place, owner.pid)
     else fail Refused { message: "process {owner.pid} has no copy of {file.text()}" }
 
   work(place, number)
   mention_clashes(place, number)
+}
+
+// Returns false if a window is left. That doesn't stop a new one from opening.
+fn recover(place: Place) -> Bool {
+  problems = windows.close_abandoned(place)
+  for problem in problems { io.print_error("manywin: {problem}") }
+  problems.is_empty()
+}
+
+fn discard(place: Place, number: Int) {
+  if not windows.all(place).any(window => window.number == number) {
+    fail Refused { message: "there's no window {number}" }
+  }
+
+  windows.discard(place, number)
+}
+
+fn print_status(place: Place) {
+  if io.exists(place.rules()) { Console.print("rules: {place.rules().display()}") }
+  for window in windows.all(place) { Console.print(windows.describe(place, window)) }
 }
 
 fn mention_clashes(place: Place, window: Int) {
@@ -57,20 +82,18 @@ fn mention_clashes(place: Place, window: Int) {
   )
 }
 
-fn print_lines(lines: [Text]) {
-  for line in lines { Console.print(line) }
-}
-
 fn perform(action: Action) -> u8 {
   match action {
-    :open(file, owner) => open(places.locate(file.path()), owner.pid)
+    :open(file, owner) => open(locate(file), owner.pid)
     :save(file, owner) => with_window(file, owner, windows.save)
     :close(file, owner) => with_window(file, owner, windows.close)
-    :discard(file, owner) => with_window(file, owner, windows.discard)
-    :clashes(file) => print_lines(settling.report(places.locate(file.path())))
-    :accept(file, number) => settling.accept(places.locate(file.path()), number)
+    :status(file) => print_status(locate(file))
+    :recover(file) => if not recover(locate(file)) { return 1 }
+    :discard(file, window) => discard(locate(file), window)
+    :clashes(file) => for line in settling.report(locate(file)) { Console.print(line) }
+    :accept(file, number) => settling.accept(locate(file), number)
     :drop(file, dropped) => {
-      settling.drop(places.locate(file.path()), if dropped.all { none } else { dropped.numbers })
+      settling.drop(locate(file), if dropped.all { none } else { dropped.numbers })
     }
   }
 

@@ -1,4 +1,5 @@
 // These tests run the real main on a simulated machine, whose settings file is called s.
+import json
 import sim
 import unix { FakeMachine, ProcessInfo }
 import server/scenarios {
@@ -97,7 +98,7 @@ test "a copy that's deleted or discarded changes nothing" with scenarios, Machin
     remove_file("s.windows/1/s")
     write_copy(2, `{"a": 2}`)
     _ = succeed("close s --pid 901")
-    _ = succeed("discard s --pid 902")
+    _ = succeed("discard s 2")
     expect read_file("s") == `{"a": 0}`
     expect run_command("save s --pid 902")
       == CommandResult { exit_code: 1, stderr: "manywin: process 902 has no copy of s\n" }
@@ -163,5 +164,87 @@ test "settling takes turns with a save" with scenarios, Machine = machine() {
   with_clashes(() => {
     write_copy(3, `{"new": 1, "w": {"x": 0, "size": 0}, "l": ["a", "b"]}`)
     check_concurrent("take s 3", "save s --pid 903")
+  })
+}
+
+test "after a reboot, the next window starts with what the old ones had saved"
+    with scenarios, Machine = machine() {
+  with_windows(`{"a": 0}`, () => {
+    write_copy(1, `{"a"`)
+    write_copy(2, `{"a": 2}`)
+    _ = succeed("recover s")
+    expect read_file("s") == `{"a": 0}`
+    expect succeed("status s").contains("window 3 (process 903, nothing to merge)")
+
+    // The new process even has an old one's pid and start time.
+    write_file(boot_id, "second\n")
+    opened = run_command("open s --pid 901")
+    expect opened.exit_code == 0 and opened.stderr.starts_with("manywin: window 1 has quit, but")
+    expect read_file("s.windows/4/s") == `{"a": 2}` and read_file("s.windows/1/s") == `{"a"`
+    expect succeed("status s").starts_with("window 1 (has quit, not merged yet)")
+
+    expect run_command("recover s").exit_code == 1
+    _ = succeed("discard s 1")
+    _ = succeed("recover s")
+    expect succeed("status s").lines().size == 1
+  })
+}
+
+test "whatever fails, a command happens whole or not at all" with scenarios, Machine = machine() {
+  set_time_limit(120s)
+  with_windows(`{"a": 0, "l": []}`, () => {
+    save_as(1, `{"a": 1, "l": []}`)
+    save_as(2, `{"a": 2, "l": []}`)
+    write_copy(3, `{"a": 3, "l": ["x"]}`)
+    check_all_or_nothing(each("save s --pid 903", "take s 1"), reads: ["status s", "clashes s"])
+  })
+}
+
+type WindowNumber = Int where 1 <= it <= 3
+type Step = add | remove(u8) | to_front(u8) | move_and_resize(Bool, Bool) | take_clashes
+
+data Preferences is json.Json { recent: List<Text> = [], x: Int = 0, width: Int = 0 }
+
+test "three windows never lose an entry, bring one back or mix a group" (
+  steps: List<(WindowNumber, Step)>,
+) with scenarios, Machine = machine() {
+  set_time_limit(120s)
+  start = Preferences { recent: ["a", "b", "c"] }
+  with_windows(json.encode(start), () => {
+    write_file("s.rules", `{"groups": {"geometry": ["/x", "/width"]}}`)
+    var in_memory = List.filled(3, start)
+    var wanted = Set.of(start.recent)
+    var geometries = Set.of([(0, 0)])
+    for at, (window, step) in steps {
+      edit own = in_memory[window - 1]
+      match step {
+        :add => {
+          own.recent.insert(0, "file {at}")
+          wanted.add("file {at}")
+        }
+        :remove(_) | :to_front(_) if own.recent.is_empty() => {}
+        :remove(index) => _ = wanted.swap_remove(own.recent.remove(Int(index) % own.recent.size))
+        :to_front(index) => {
+          entry = own.recent.remove(Int(index) % own.recent.size)
+          own.recent.insert(0, entry)
+        }
+        :move_and_resize(moves, resizes) => {
+          if moves { own.x = at + 1 }
+          if resizes { own.width = at + 1 }
+          geometries.add((own.x, own.width))
+        }
+        :take_clashes => for line in succeed("clashes s").lines() {
+          if line.strip_prefix("  [") is some(rest)
+              and succeed("clashes s").contains("  [{rest.cut(']').0}]") {
+            _ = succeed("take s {rest.cut(']').0}")
+          }
+        }
+      }
+
+      save_as(window, json.encode(own))
+      file = json.decode<Preferences>(read_file("s") else panic("the file is gone"))
+      expect file.recent.sorted() == wanted.keys().sorted()
+      expect geometries.has((file.x, file.width))
+    }
   })
 }

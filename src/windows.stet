@@ -38,9 +38,7 @@ fn add(edit turn: Store, owner: ProcessId) -> Window {
 
 // The latest window of a process with this pid, whether or not that's still running.
 pub fn find(place: Place, pid: Pid) -> Int? {
-  if not io.exists(place.state()) { return none }
-  turn = store.open(place)
-  turn.ledger.windows.last_where(window => window.owners.any(owner => owner.pid == pid))?.number
+  all(place).last_where(window => window.owners.any(owner => owner.pid == pid))?.number
 }
 
 // Merges what has changed in the window's copy since it was loaded or last saved.
@@ -105,4 +103,42 @@ fn forget(edit turn: Store, number: Int) {
   var ledger = copy turn.ledger
   ledger.windows.retain(window => window.number != number)
   turn.commit(ledger)
+}
+
+pub fn all(place: Place) -> List<Window> {
+  if not io.exists(place.state()) { return [] }
+  take_turn(place, turn => copy turn.ledger.windows)
+}
+
+fn running_owner(window: Window) -> Pid? {
+  for owner in reverse window.owners {
+    if owner.is_running() { return owner.pid }
+  }
+
+  none
+}
+
+// Closes the windows whose processes are gone, and returns what went wrong for each that's left.
+pub fn close_abandoned(place: Place) -> List<Text> {
+  var problems = List<Text>()
+  for window in all(place) {
+    if running_owner(window) is not none { continue }
+    close(place, window.number) catch e {
+      problems.push("window {window.number} has quit, but can't be merged: {e}")
+    }
+  }
+
+  problems
+}
+
+pub fn describe(place: Place, window: Window) -> Text {
+  path = place.copy_file(window.number)
+  owner = if running_owner(window) is some(pid) { "process {pid}" } else { "has quit" }
+  state = match places.read_if_exists(path) {
+    none => "copy missing"
+    some(bytes) if bytes == window.base.bytes => "nothing to merge"
+    some(_) => "not merged yet"
+  }
+
+  "window {window.number} ({owner}, {state}): {path.display()}"
 }
