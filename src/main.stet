@@ -1,6 +1,8 @@
 // manywin lets several copies of an application share one settings file.
 import cli
 import io
+import unix
+import ./launcher
 import ./places { Place }
 import ./processes { Pid }
 import ./settling
@@ -8,6 +10,8 @@ import ./windows
 
 // Lets several copies of an application save one JSON settings file, by merging each one's changes.
 type Action =
+  // run a program on a private copy, whose path replaces {}
+  | run(file: cli.File, command: cli.Rest)
   | open(file: cli.File, Owner)           // make a private copy for a process, and print its path
   | save(file: cli.File, Owner)           // merge the changes in a process's copy
   | close(file: cli.File, Owner)          // merge them, and remove the copy
@@ -39,10 +43,23 @@ Refused is Shown {
 
 fn locate(file: cli.File) -> Place { places.locate(file.path()) }
 
-fn open(place: Place, pid: Pid) {
+fn open_window(place: Place, pid: Pid) -> Int {
   owner = processes.identify(pid) else fail Refused { message: "process {pid} isn't running" }
   _ = recover(place)
-  Console.print(place.copy_file(windows.open(place, owner)).display())
+  windows.open(place, owner)
+}
+
+fn open(place: Place, pid: Pid) {
+  Console.print(place.copy_file(open_window(place, pid)).display())
+}
+
+fn run(place: Place, words: [Text]) -> u8 {
+  command = if words is ["--", ..] { words[1..] } else { words }
+  [program, ..] = command else return cli.report(cli.invalid("manywin", "run needs a program"))
+  window = open_window(place, Process.pid())
+  exit_code = launcher.run(place, window, program, command[1..])
+  mention_clashes(place, window)
+  exit_code
 }
 
 fn with_window<E>(file: cli.File, owner: Owner, work: fn(Place, Int) fails E) {
@@ -84,6 +101,7 @@ fn mention_clashes(place: Place, window: Int) {
 
 fn perform(action: Action) -> u8 {
   match action {
+    :run(file, command) => return run(locate(file), command.texts())
     :open(file, owner) => open(locate(file), owner.pid)
     :save(file, owner) => with_window(file, owner, windows.save)
     :close(file, owner) => with_window(file, owner, windows.close)

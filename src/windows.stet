@@ -142,3 +142,14 @@ pub fn describe(place: Place, window: Window) -> Text {
 
   "window {window.number} ({owner}, {state}): {path.display()}"
 }
+
+pub fn set_owners(place: Place, number: Int, owners: [ProcessId]) {
+  take_turn(place, turn => {
+    var ledger = copy turn.ledger
+    for edit window in ledger.windows {
+      if window.number == number { window.owners = owners }
+    }
+
+    turn.commit(ledger)
+  })
+}
