@@ -1,6 +1,7 @@
 // manywin lets several copies of an application share one settings file.
 import cli
 import io
+import system
 import unix
 import ./launcher
 import ./places { Place }
@@ -50,7 +51,8 @@ fn open_window(place: Place, pid: Pid) -> Int {
 }
 
 fn open(place: Place, pid: Pid) {
-  Console.print(place.copy_file(open_window(place, pid)).display())
+  path = place.copy_file(open_window(place, pid))
+  io.write_stdout(system.raw_name_bytes("{path.display()}\n"))
 }
 
 fn run(place: Place, words: [Text]) -> u8 {

@@ -7,7 +7,9 @@ import system
 pub type Place { folder: Text, name: Text }
 
 pub fn locate(given: Path) -> Place {
-  if io.stat(given) is some(found) and found.kind is not :file { fail io.error(given, :not_file) }
+  if io.stat(given) is some(found) and found.kind is not :file {
+    fail io.error(given, if found.kind is :folder { :is_folder } else { :not_file })
+  }
 
   target = file_details.resolve_link(given).display()
   start = target.find_last('/').map(slash => slash + 1) else 0

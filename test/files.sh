@@ -33,6 +33,10 @@ until [ -e started ]; do sleep 0.01; done
 wait
 same "$(cat link.json)" '{"a": 3, "b": 1}'
 
+# The printed path works even if it isn't UTF-8, and a folder isn't a settings file.
+same "$(cat "$("$PROGRAM" open "$(printf 'caf\351')" --pid $$)")" '{}'
+"$PROGRAM" open dotfiles --pid $$ 2>&1 | grep -q folder
+
 # Twenty windows open and quit at the same time.
 echo '{"recent": ["old"]}' > many.json
 for n in $(seq 20); do
