@@ -60,7 +60,7 @@ fn run(place: Place, words: [Text]) -> u8 {
   [program, ..] = command else return cli.report(cli.invalid("manywin", "run needs a program"))
   window = open_window(place, Process.pid())
   exit_code = launcher.run(place, window, program, command[1..])
-  mention_clashes(place, window)
+  mention_clashes(place)
   exit_code
 }
 
@@ -70,13 +70,14 @@ fn with_window<E>(file: cli.File, owner: Owner, work: fn(Place, Int) fails E) {
     else fail Refused { message: "process {owner.pid} has no copy of {file.text()}" }
 
   work(place, number)
-  mention_clashes(place, number)
+  mention_clashes(place)
 }
 
 // Returns false if a window is left. That doesn't stop a new one from opening.
 fn recover(place: Place) -> Bool {
   problems = windows.close_abandoned(place)
   for problem in problems { io.print_error("manywin: {problem}") }
+  mention_clashes(place)
   problems.is_empty()
 }
 
@@ -93,8 +94,8 @@ fn print_status(place: Place) {
   for window in windows.all(place) { Console.print(windows.describe(place, window)) }
 }
 
-fn mention_clashes(place: Place, window: Int) {
-  count = settling.count_from(place, window)
+fn mention_clashes(place: Place) {
+  count = settling.count(place)
   if count == 0 { return }
   io.print_error(
     "manywin: {count.with_noun("clash", "clashes")} to settle; see `manywin clashes {place.file().display()}`"

@@ -129,7 +129,7 @@ fn with_clashes(scene: fn()) {
 test "clashes are listed by setting, and taken or dropped by number"
     with scenarios, Machine = machine() {
   with_clashes(() => {
-    expect run_command("close s --pid 902").stderr.starts_with("manywin: 3 clashes to settle")
+    expect run_command("close s --pid 902").stderr.starts_with("manywin: 4 clashes to settle")
     expect succeed("clashes s").lines() == [
       "/theme",
       `  in the file: "dark"`,
@@ -190,6 +190,17 @@ test "after a reboot, the next window starts with what the old ones had saved"
   })
 }
 
+test "a recovered window's clash is mentioned until it's settled"
+    with scenarios, Machine = machine() {
+  with_windows(`{"a": 0}`, () => {
+    for window in 1..=2 { write_copy(window, "\{\"a\": {window}}") }
+    write_file(boot_id, "second\n")
+    expect run_command("recover s").stderr.starts_with("manywin: 1 clash to settle")
+    write_file("s", `{"a": 2}`)
+    expect succeed("clashes s") == "" and run_command("recover s") == CommandResult {}
+  })
+}
+
 test "whatever fails, a command happens whole or not at all" with scenarios, Machine = machine() {
   set_time_limit(120s)
   with_windows(`{"a": 0, "l": []}`, () => {
@@ -197,6 +208,28 @@ test "whatever fails, a command happens whole or not at all" with scenarios, Mac
     save_as(2, `{"a": 2, "l": []}`)
     write_copy(3, `{"a": 3, "l": ["x"]}`)
     check_all_or_nothing(each("save s --pid 903", "take s 1"), reads: ["status s", "clashes s"])
+  })
+}
+
+test "an interrupted close loses nothing, and brings nothing back"
+    with scenarios, Machine = machine() {
+  set_time_limit(120s)
+  with_windows(`{"l": []}`, () => {
+    write_copy(1, `{"l": ["x"]}`)
+    _ = simulate(() => run_command("close s --pid 901"))
+    was_merged = read_file("s") == `{"l": ["x"]}`
+    if was_merged { write_file("s", `{"l": []}`) }
+    write_file(boot_id, "second\n")
+    _ = succeed("recover s")
+    expect read_file("s") == if was_merged { `{"l": []}` } else { `{"l": ["x"]}` }
+  })
+}
+
+test "an interrupted open can be repeated" with scenarios, Machine = machine() {
+  set_time_limit(120s)
+  with_file(`{"a": 0}`, () => {
+    _ = simulate(() => run_command("open s --pid 901"))
+    expect read_file(succeed("open s --pid 901").trim()) == `{"a": 0}`
   })
 }
 

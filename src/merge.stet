@@ -44,6 +44,19 @@ pub fn merge(base: Settings, mine: Settings, file: Settings, grouping: Grouping)
     }
   }
 
+  // It only loses an entry that this window removed.
+  claim every key: Key, entry: Text {
+    if times_in(mine.get(key), entry) >= times_in(base.get(key), entry) {
+      times_in(result.settings.get(key), entry) >= times_in(file.get(key), entry)
+    }
+  }
+
+  // A single value that someone else has set, changed or removed is never overwritten.
+  claim every key: Key {
+    is_single = base.get(key) is some(:single(_)) or file.get(key) is some(:single(_))
+    if is_single and file.get(key) != base.get(key) { result.settings.get(key) == file.get(key) }
+  }
+
   // Each change is made or held.
   claim every key: Key {
     mine.get(key) == base.get(key)

@@ -20,11 +20,14 @@ pub fn report(place: Place) -> List<Text> {
   if not io.exists(place.state()) { return [] }
   take_turn(place, turn => {
     shared = shared_file.load(place)
-    var waiting = copy turn.ledger.clashes
-    waiting.forget_met(shared.version, shared.rules)
+
+    // She may have settled some by editing the file.
+    var ledger = copy turn.ledger
+    ledger.clashes.forget_met(shared.version, shared.rules)
+    turn.commit(ledger)
 
     var lines = List<Text>()
-    for subject, rivals in waiting.list.group_by(clash => clash.offer.subject) {
+    for subject, rivals in turn.ledger.clashes.list.group_by(clash => clash.offer.subject) {
       current = rivals[0].offer.current(shared.version, shared.rules)
       lines.push(subject.name)
       lines.push("  in the file: {describe(current, subject.name)}")
@@ -61,9 +64,9 @@ fn as_json(value: Value) -> Text {
   }
 }
 
-// How many clashes have a value from this window.
-pub fn count_from(place: Place, window: Int) -> Int {
-  take_turn(place, turn => turn.ledger.clashes.list.count(clash => clash.windows.has(window)))
+pub fn count(place: Place) -> Int {
+  if not io.exists(place.state()) { return 0 }
+  take_turn(place, turn => turn.ledger.clashes.list.size)
 }
 
 // Puts the clash's value in the file.

@@ -16,6 +16,9 @@ pub fn open(place: Place, owner: ProcessId) -> Int {
     if not io.exists(place.copy_file(window.number)) {
       io.make_private_folders(place.copy_folder(window.number))
       io.save(place.copy_file(window.number), window.base)
+    } else {
+      // An earlier open may have stopped before its copy reached the disk.
+      io.sync(place.copy_folder(window.number))
     }
 
     window.number
