@@ -15,3 +15,20 @@ SPEC.md is silent on these. Each has the answer that the program gives today.
 5. No change of mine is lost: it's in the file, or in the list of clashes until I settle it.
 6. Windows that save at once, a crash or a power cut never leave my file half written, or a save half counted.
 7. A file or a copy that can't be read is never taken for an empty one, or overwritten.
+
+## Other rules
+- Comments, layout and the order of names aren't settings. The shared file's are kept, and a window's edits to them aren't merged. A removed setting takes along the comments inside it and at the end of its line.
+- A window doesn't see the others' changes until it's opened again. Defaults that an application writes into its copy count as changes.
+- A missing or blank shared file has no settings. A missing copy has no changes, and a blank copy is broken.
+- A file that gives one name twice, or is nested over 1,000 deep, is refused.
+- A missing list or set counts as an empty one. An entry is known by its whole value, so editing one removes it and adds another. Removing an entry wins over moving it.
+- If two windows add at the start of a list, the later one's entries come first. At the end, they come last.
+- A setting that's an object in one version and a value in another is merged as a group. Groups that overlap become one.
+- A window's waiting value follows its later saves, under a new number. A clash ends by itself once the file has that value. Taking one leaves other windows' values for that setting in the list.
+- `take` is refused if it would change only part of a group, or if the setting's object has become a value.
+- Opening twice from one process gives the same copy. Closing leaves any other files that the application put beside it.
+- A merge keeps the file's mode and symbolic links to it, but not its other hard links. A read-only file isn't replaced.
+- Edits made without manywin are kept, unless one lands in the instant before the merged file is renamed into place. If another program keeps the file open for writing, a merge gives up after about three seconds, and the copy is kept.
+- `run` waits for every process that its program leaves running, since many editors fork. After SIGTERM or SIGHUP it waits only for the program itself, as it does after Ctrl-C once that has exited. The window then stays open for the rest.
+- `run` passes on SIGTERM, SIGHUP, SIGUSR1 and SIGUSR2, and leaves SIGINT and SIGQUIT to the terminal. Its program survives if it's killed.
+- All of a file's windows have to belong to one user, on one machine and in one pid namespace. Elsewhere's would be taken to have quit.
