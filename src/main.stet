@@ -46,7 +46,7 @@ fn locate(file: cli.File) -> Place { places.locate(file.path()) }
 
 fn open_window(place: Place, pid: Pid) -> Int {
   owner = processes.identify(pid) else fail Refused { message: "process {pid} isn't running" }
-  _ = recover(place)
+  _ = close_abandoned(place)
   windows.open(place, owner)
 }
 
@@ -74,11 +74,16 @@ fn with_window<E>(file: cli.File, owner: Owner, work: fn(Place, Int) fails E) {
 }
 
 // Returns false if a window is left. That doesn't stop a new one from opening.
-fn recover(place: Place) -> Bool {
+fn close_abandoned(place: Place) -> Bool {
   problems = windows.close_abandoned(place)
   for problem in problems { io.print_error("manywin: {problem}") }
-  mention_clashes(place)
   problems.is_empty()
+}
+
+fn recover(place: Place) -> u8 {
+  is_complete = close_abandoned(place)
+  mention_clashes(place)
+  if is_complete { 0 } else { 1 }
 }
 
 fn discard(place: Place, number: Int) {
@@ -109,7 +114,7 @@ fn perform(action: Action) -> u8 {
     :save(file, owner) => with_window(file, owner, windows.save)
     :close(file, owner) => with_window(file, owner, windows.close)
     :status(file) => print_status(locate(file))
-    :recover(file) => if not recover(locate(file)) { return 1 }
+    :recover(file) => return recover(locate(file))
     :discard(file, window) => discard(locate(file), window)
     :clashes(file) => for line in settling.report(locate(file)) { Console.print(line) }
     :accept(file, number) => settling.accept(locate(file), number)
