@@ -22,7 +22,7 @@ fn Place.beside(self, name: Str) -> Path { system.any_path("{@folder}/{name}") }
 
 pub fn Place.file(self) -> Path { @beside(@name) }
 pub fn Place.rules(self) -> Path { @beside("{@name}.rules") }
-pub fn Place.draft(self) -> Path { @beside(".{@name}.merged") }
+pub fn Place.draft(self) -> Path { @beside(".{@name}.manywin-draft") }
 pub fn Place.state(self) -> Path { @beside("{@name}.windows") }
 pub fn Place.ledger(self) -> Path { @beside("{@name}.windows/ledger.json") }
 pub fn Place.copy_folder(self, window: Int) -> Path { @beside("{@name}.windows/{window}") }
