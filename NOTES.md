@@ -31,4 +31,4 @@ SPEC.md is silent on these. Each has the answer that the program gives today.
 - Edits made without manywin are kept, unless one lands in the instant before the merged file is renamed into place. If another program keeps the file open for writing, a merge gives up after about three seconds, and the copy is kept.
 - `run` waits for every process that its program leaves running, since many editors fork. After SIGTERM or SIGHUP it waits only for the program itself, as it does after Ctrl-C once that has exited. The window then stays open for the rest.
 - `run` passes on SIGTERM, SIGHUP, SIGUSR1 and SIGUSR2, and leaves SIGINT and SIGQUIT to the terminal. Its program survives if it's killed.
-- All of a file's windows have to belong to one user, on one machine and in one pid namespace. Elsewhere's would be taken to have quit.
+- All of a file's windows have to belong to one user, on one machine and in one pid namespace. Any other window would be taken to have quit.

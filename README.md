@@ -67,4 +67,4 @@ Commands exit with 0, even after a clash, with 1 after a failure, and with 2 for
 
 **Checked on every merge:** the new text reads back as exactly the merged settings, or the program stops without saving it.
 
-**Only tested:** reading JSON and the rules, finding a setting's group, the order of a merged list, keeping and settling the clashes, remembering what each window loaded, the lock, recovery from kills and power cuts, and following processes and signals.
+**Only tested:** reading JSON and the rules, finding a setting's group, that two windows' additions and removals don't clash, the order of a merged list, keeping and settling the clashes, remembering what each window loaded, the lock, recovery from kills and power cuts, and following processes and signals.
