@@ -17,7 +17,7 @@ SPEC.md is silent on these. Each has the answer that the program gives today.
 7. A file or a copy that can't be read is never taken for an empty one, or overwritten.
 
 ## Other rules
-- Comments, layout and the order of names aren't settings. The shared file's are kept, and a window's edits to them aren't merged. A removed setting takes along the comments inside it and at the end of its line.
+- Comments, layout and the order of names aren't settings. The shared file's are kept, and a window's edits to them aren't merged. A removed setting or entry takes along the comments inside it and at the end of its line, and a value that becomes another kind takes those inside it. An entry that a window edits keeps the ones that the window left in it. If an array that's a single value keeps its length, its comments keep their places.
 - A window doesn't see the others' changes until it's opened again. Defaults that an application writes into its copy count as changes.
 - A missing or blank shared file has no settings. A missing copy has no changes, and a blank copy is broken.
 - A file that gives one name twice, or is nested over 1,000 deep, is refused.

@@ -1,5 +1,6 @@
 // A settings file as it's written, which can be read as settings and edited one setting at a time.
 import scan
+import ./comments
 import ./keys { Key }
 import ./merge { Settings }
 import ./syntax { Block, Item, Node }
@@ -134,18 +135,47 @@ fn put_below(edit block: Block, steps: [Text], take node: Node, indent: Str, mar
   put_below(edit inner, steps[1..], node, indent, margin + indent)
 }
 
+// Gives the setting the value that it has in `donor`.
+pub fn Document.put_whole(edit self, key: Key, donor: Document) {
+  node = donor.node_at(key) else panic("a new value is the donor's")
+  :array(donated) = node else return @put(key, node)
+  var own = @array_at(key)
+  has_same_places = own.items.size == donated.items.size
+    and (own.items + donated.items).all(item => item.node is :scalar(_))
+  if not has_same_places { return @put_entries(key, donor.entries_at(key), donor) }
+
+  // In a position or a color, a comment is about the place and not the number that's in it.
+  for at, edit item in own.items {
+    if item.node.normal() != donated.items[at].node.normal() { item.node = donated.items[at].node }
+  }
+
+  @put(key, :array(own))
+}
+
 // Makes the setting an array of these entries, each spelled as it is here or else in `donor`.
 pub fn Document.put_entries(edit self, key: Key, entries: [Text], donor: Document) {
   (own, donated) = (@array_at(key), donor.array_at(key))
-  style = if own.items.is_empty() and own.closing.is_blank() { donated } else { own }
+  has_style = not own.items.is_empty() or not own.closing.is_blank()
+  style = if has_style { own } else { donated }
   var pool = present(own) + present(donated), unused = Map<Text, List<Size>>()
   for at, item in reverse pool { unused.get_or_insert(item.node.normal(), []).push(at) }
 
+  chosen =
+    entries.map(entry => unused[entry].pop() else panic("each entry is in one of the arrays"))
+
+  // Editing an entry removes it and adds another, which may keep the first one's comments.
+  own_count = present(own).size
+  var freed: comments.Tally = Map()
+  for _, places in unused {
+    for at in places {
+      if at < own_count { comments.add_attached(edit freed, pool[at]) }
+    }
+  }
+
   var items = List<Item>()
-  for entry in entries {
-    edit item = pool[unused[entry].pop() else panic("each entry comes from one of the two arrays")]
-    items.push(item)
-    item.lead = ""
+  for at in chosen {
+    items.push(if at < own_count { pool[at] } else { comments.strip_item(pool[at], edit freed) })
+    pool[at].lead = ""
   }
 
   for at, edit item in items {
@@ -160,11 +190,12 @@ pub fn Document.put_entries(edit self, key: Key, entries: [Text], donor: Documen
   }
 
   // The comments above a removed entry may be about something else, so they stay.
-  for item in pool[..present(own).size] {
+  for item in pool[..own_count] {
     if not item.lead.is_blank() { items.push(Item { ..item, is_removed: true }) }
   }
 
-  closing = if items.is_empty() and style.closing.is_blank() { "" } else { style.closing }
+  var closing = if has_style { own.closing } else { comments.strip(donated.closing, edit freed) }
+  if items.is_empty() and closing.is_blank() { closing = "" }
   @put(key, :array(Block { items, closing, has_last_comma: style.has_last_comma }))
 }
 

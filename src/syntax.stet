@@ -84,18 +84,18 @@ pub fn label_for(step: Str) -> Text { "\"{step.replace("~1", "/").replace("~0", 
 // Returns the value's normal spelling.
 fn parse_scalar(edit input: scan.Scanner) -> Text {
   start = input.offset()
-  if input.eat("\"") {
-    loop {
-      _ = input.eat_until_one_of(string_stops)
-      if input.next() != '\\' { break }
-      _ = input.next()
-    }
-  } else {
-    input.skip_while(word_bytes)
-  }
-
+  if not skip_string(edit input) { input.skip_while(word_bytes) }
   json.normalize(input.text_since(start)) catch _ {
     fail input.error_at(start, "expected a JSON value")
+  }
+}
+
+pub fn skip_string(edit input: scan.Scanner) -> Bool {
+  if not input.eat("\"") { return false }
+  loop {
+    _ = input.eat_until_one_of(string_stops)
+    if input.next() != '\\' { return true }
+    _ = input.next()
   }
 }
 
@@ -117,7 +117,7 @@ fn parse_remark(edit input: scan.Scanner) -> Text {
   remark
 }
 
-fn skip_comment(edit input: scan.Scanner) -> Bool {
+pub fn skip_comment(edit input: scan.Scanner) -> Bool {
   if input.eat("//") {
     _ = input.eat_until_one_of(line_ends)
     return true
@@ -127,6 +127,12 @@ fn skip_comment(edit input: scan.Scanner) -> Bool {
   _ = input.eat_until_text("*/")
   if not input.eat("*/") { fail input.error("a comment isn't closed") }
   true
+}
+
+pub fn Node.text(self) -> Text {
+  var out = ""
+  @write(edit out)
+  out
 }
 
 pub fn Node.write(self, edit out: Text) {

@@ -5,16 +5,10 @@ fn parse(text: Str) -> Node {
   node
 }
 
-fn written(node: Node) -> Text {
-  var out = ""
-  node.write(edit out)
-  out
-}
-
 const sample =
   "\{ // top\r\n \"a/b\" /* c */ : [1.0 , \"x\\\"//\", ], // r\n \"é\": \{\"n\":null} /* z */ }"
 
-expect written(parse(sample)) == sample
+expect parse(sample).text() == sample
 expect parse(sample).normal() == `{"a/b":[1,"x\"//"],"é":{"n":null}}`
 
 test "what isn't JSON is refused" {
@@ -37,7 +31,7 @@ expect parse("[".repeat(2000)) fails TooDeep {}
 
 test "any JSON reads as the library reads it" (value: json.Sample) {
   text = json.pretty(value.tree().json())
-  expect written(parse(text)) == text and parse(text).normal() == json.normalize(text)
+  expect parse(text).text() == text and parse(text).normal() == json.normalize(text)
 }
 
 test "damaged text is refused, or else kept byte for byte" {
@@ -47,7 +41,7 @@ test "damaged text is refused, or else kept byte for byte" {
       damaged[at] = byte
       text = damaged.utf8() else continue
       node = parse(text) catch _ { continue }
-      expect written(node) == text
+      expect node.text() == text
       expect node.normal() == json.normalize(json.make_strict(text.replace("\r", "\n"), :null))
     }
   }

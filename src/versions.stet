@@ -50,7 +50,7 @@ pub fn Version.rewrite(self, target: Settings, donor: Document, rules: Rules) ->
   for key in changed {
     match complete.get(key) else continue {
       :section => edited.put(key, :object(Block {}))
-      :single(_) => edited.put(key, donor.node_at(key) else panic("a new value is the donor's"))
+      :single(_) => edited.put_whole(key, donor)
       :list(entries) => edited.put_entries(key, entries, donor)
       :set(members) => {
         wanted = Set.of(members)

@@ -16,6 +16,25 @@ test "only what changed is rewritten" {
     == `{"e" : 2, /* why */ "a": 2.50,}`
 }
 
+test "an array that's a single value keeps its comments" {
+  file = "\{\"e\": [\n 1, // x\n 2 // y\n]}"
+  expect saved(file, `{"e":[3,1]}`, file) == "\{\"e\": [\n 3, // x\n 1 // y\n]}"
+  expect saved(file, `{"e":[0,1,2]}`, file) == "\{\"e\": [\n 0,\n 1, // x\n 2 // y\n]}"
+}
+
+test "a new entry doesn't repeat a comment, or bring back one that was deleted" {
+  base = `{"l": [/* mine */ "a"]}`
+  mine = `{"l": [/* mine */ "x", "a"]}`
+  expect saved(base, mine, base) == `{"l": [ "x",/* mine */ "a"]}`
+  expect saved(base, mine, `{"l": ["a"]}`) == `{"l": ["x", "a"]}`
+}
+
+test "an entry that's edited keeps the file's comments, and gains no others" {
+  file = `{"l": [{"key": 1 /* why */}]}`
+  expect saved(file, `{"l": [{"key": 2 /* why */ /* new */}]}`, file)
+    == `{"l": [{"key": 2 /* why */}]}`
+}
+
 test "a set keeps the file's order, with new members last" {
   expect saved(`{"b": ["y", "z"]}`, `{"b": ["a", "z"]}`, `{"b": ["z", "y", "m"]}`)
     == `{"b": ["z", "m", "a"]}`
