@@ -1,6 +1,7 @@
-// Finds the comments in JSON, and keeps a window's out of the shared file.
+// Finds the comments in JSON, keeps a window's out of the shared file, and checks that the shared
+// file's own have survived an edit.
 import scan
-import ./syntax { Item }
+import ./syntax { Block, Item, Node }
 
 // How many times each comment is written.
 pub type Tally = Map<Text, Int>
@@ -61,4 +62,46 @@ pub fn strip_item(item: Item, edit allowed: Tally) -> Item {
     before_comma: strip(item.before_comma, edit allowed),
     remark: strip(item.remark, edit allowed),
   }
+}
+
+// Whether an edit added no comment, and lost none but those that go with what it removed.
+pub fn are_kept(before: Node, after: Node) -> Bool {
+  var had: Tally = Map(), has: Tally = Map(), lasting: Tally = Map()
+  add_all(edit had, before.text())
+  add_all(edit has, after.text())
+  if not had.is_empty() { add_lasting(edit lasting, before, after) }
+  includes(had, has) and includes(has, lasting)
+}
+
+fn includes(whole: Tally, part: Tally) -> Bool {
+  part.all((comment, count) => count <= (whole.get(comment) else 0))
+}
+
+fn add_lasting(edit lasting: Tally, before: Node, after: Node) {
+  match (before, after) {
+    (:object(block), :object(edited)) => {
+      add_loose(edit lasting, block)
+      for name, at in block.by_name {
+        (member, now_at) = (block.items[at], edited.by_name.get(name) else continue)
+        add_all(edit lasting, member.label + member.before_comma + member.remark)
+        add_lasting(edit lasting, member.node, edited.items[now_at].node)
+      }
+    }
+    (:array(block), :array(edited)) => {
+      add_loose(edit lasting, block)
+      var gained = Map<Text, Int>()
+      for item in edited.items { gained.increment(item.node.normal()) }
+      for item in block.items { gained.get_or_insert(item.node.normal(), 0) -= 1 }
+      for item in block.items {
+        if gained[item.node.normal()] >= 0 { add_attached(edit lasting, item) }
+      }
+    }
+    else => {}
+  }
+}
+
+// The comments that stay as long as the block does, whichever of its items are removed.
+fn add_loose(edit tally: Tally, block: Block) {
+  for item in block.items { add_all(edit tally, item.lead) }
+  add_all(edit tally, block.closing)
 }

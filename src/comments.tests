@@ -13,3 +13,27 @@ test "only the allowed comments stay, each as often as it's allowed" {
 test "a line comment that stays still ends" {
   expect stripped("[ // a\n /* b */ /* c */ 1]", "// a") == "[ // a\n  1]"
 }
+
+fn node(text: Str) -> Node {
+  var input = scan.new(text)
+  syntax.parse_node(edit input)
+}
+
+test "a comment can only go with a setting or an entry that's removed" {
+  before = node(`{/* a */ "a": [1 /* one */, 2 /* end */], "b" /* b */: 0}`)
+  expect are_kept(before, before) and are_kept(before, node(`{/* a */}`))
+  expect are_kept(before, node(`{/* a */ "a": [2 /* end */]}`))
+  expect not are_kept(
+    before,
+    node(
+      each(
+        `{}`,
+        `{/* a */ "b": 1}`,
+        `{/* a */ "a": [1 /* end */]}`,
+        `{/* a */ "a": [2]}`,
+        `{/* a */ /* a */}`,
+        `{/* a */ /* new */}`,
+      )
+    ),
+  )
+}

@@ -60,6 +60,12 @@ pub fn Document.text(self) -> Text {
   out + @closing
 }
 
+pub fn Document.has_comments_of(self, earlier: Document) -> Bool {
+  @lead == earlier.lead
+    and @closing == earlier.closing
+    and comments.are_kept(:object(earlier.root), :object(@root))
+}
+
 // Every array is read as a list here, and treatments.stet then says what it really is.
 pub fn Document.settings(self) -> Settings {
   var settings: Settings = Map()

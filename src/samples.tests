@@ -34,7 +34,7 @@ fn leaf_text(leaf: Leaf, gap: Gap) -> Text {
   }
 }
 
-fn digit(is_one: Bool) -> Text {
+pub fn digit(is_one: Bool) -> Text {
   if is_one { "1" } else { "0" }
 }
 

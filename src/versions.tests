@@ -1,3 +1,4 @@
+import ./commented { Comment, Style, Writer }
 import ./samples { Sample }
 
 // The file's new text, or none if it's left alone.
@@ -63,4 +64,47 @@ test "a window that's alone saves just what it has" (base: Sample, mine: Sample)
   rules = treatments.parse(samples.rules_text)
   merged = saved(base.text(), mine.text(), base.text()) else base.text()
   expect parse(merged, rules).settings == parse(mine.text(), rules).settings
+}
+
+// Whether the comment's setting or entry is still there. It's none if that's left open.
+fn is_lasting(comment: Comment, before: Document, after: Document) -> Bool? {
+  if comment.key.is_empty() { return true }
+  now = after.node_at(comment.key) else return false
+  if not comment.is_inside { return true }
+  if (before.node_at(comment.key), now) is not (some(:object(_)), :object(_))
+      | (some(:array(_)), :array(_)) {
+    return false
+  }
+
+  entry = comment.entry else return true
+  (had, has) = (before.entries_at(comment.key), after.entries_at(comment.key))
+  if has.count(one => one == entry) >= had.count(one => one == entry) { return true }
+
+  // Another of the same entry may be the one that left, or a new one may have taken its place.
+  if has.has(entry) or has.size == had.size { none } else { false }
+}
+
+test "a merge keeps the file's comments, except with what it removes, and adds none" (
+  base: Sample?,
+  mine: Sample,
+  file: Sample,
+  styles: List<Style>,
+  has_same_comments: Bool,
+) {
+  var owner = Writer { author: "file", styles }
+  var window = Writer { author: if has_same_comments { "file" } else { "window" }, styles }
+  before = owner.file(file.members)
+  after = saved(base?.text() else before, window.file(mine.members), before) else return
+  expect after.count("<") == owner.comments.count(comment => after.contains(comment.text))
+
+  (written, rewritten) = (document.parse(before), document.parse(after))
+  for comment in owner.comments {
+    stays = is_lasting(comment, written, rewritten) else continue
+    if stays { expect after.count(comment.text) == 1 }
+
+    // A window that has the same comment may have kept it on an entry that it edited.
+    if not stays and not (has_same_comments and comment.entry is not none) {
+      expect not after.contains(comment.text)
+    }
+  }
 }
