@@ -95,16 +95,36 @@ pub fn Offer.current(self, file: Version, rules: Rules) -> Settings {
   rules.classify(file.document.settings_within(@subject.roots))
 }
 
+// The subject's settings as the window had them.
+fn Offer.wanted(self, rules: Rules) -> Settings { @current(@version(rules), rules) }
+
 // What the file would have for the subject if the offer were taken.
 pub fn Offer.proposed(self, file: Version, rules: Rules) -> Settings {
-  offered = @current(@version(rules), rules)
-  if @part is :value { return offered }
+  match @part {
+    :value => @wanted(rules)
+    :order => with_order(@current(file, rules), @subject.roots, @wanted(rules))
+  }
+}
 
-  var settings = @current(file, rules)
-  for key, edit value in settings {
-    if value is :list(found) and offered.get(key) is some(:list(preferred)) {
-      value = :list(entries.reorder(preferred, found))
+// Only the lists that clashed are reordered, and not those in a section that has replaced one.
+fn with_order(take settings: Settings, lists: [Key], wanted: Settings) -> Settings {
+  for key in lists {
+    if settings.get(key) is some(:list(found)) and wanted.get(key) is some(:list(preferred)) {
+      settings[key] = :list(entries.reorder(preferred, found))
     }
+  }
+
+  settings
+}
+
+fn with_values(take settings: Settings, subject: Group, wanted: Settings) -> Settings {
+  settings.retain((key, _) => not covers(subject, key))
+  for key, value in wanted {
+    if keys.parents(key).any(parent => settings.get(parent) is not none | some(:section)) {
+      fail Refusal.section_is_gone
+    }
+
+    settings[key] = value
   }
 
   settings
@@ -116,19 +136,15 @@ fn Offer.is_met(self, file: Version, rules: Rules) -> Bool {
 
 // Returns the file with the offer taken, or none if that changes nothing.
 pub fn Offer.apply(self, file: Version, rules: Rules) -> Version? {
-  var target = copy file.settings
-  target.retain((key, _) => not covers(@subject, key))
-  for key, value in @proposed(file, rules) {
-    if keys.parents(key).any(parent => target.get(parent) is not none | some(:section)) {
-      fail Refusal.section_is_gone
-    }
-
-    target[key] = value
+  target = match @part {
+    :value => with_values(file.settings, @subject, @wanted(rules))
+    :order => with_order(file.settings, @subject.roots, @wanted(rules))
   }
 
   changed = merge.changed_keys(file.settings, target)
   for group in rules.groups {
-    is_whole = group.roots.all(root => covers(@subject, root))
+    // An order alone would mix the file's entries with the window's arrangement of them.
+    is_whole = @part is :value and group.roots.all(root => covers(@subject, root))
     if not is_whole and changed.any(key => covers(group, key)) { fail Refusal.splits_group }
   }
 

@@ -1,4 +1,4 @@
-import ./samples { Sample }
+import ./samples { Sample, Teams, is_under }
 
 data Desk { file: Version, rules: Rules, clashes: Clashes = Clashes {} }
 
@@ -100,4 +100,112 @@ test "taking every clash gives each single value that the window changed" (
       expect not desk.file.settings.has(key)
     }
   }
+}
+
+test "an order isn't taken into a list that has since joined a group" {
+  var desk = Desk(`{"l": ["a", "c", "b", "x"]}`)
+  desk.save(7, `{"l": ["a", "b", "c"]}`, `{"l": ["b", "a", "c"]}`)
+  desk.rules = treatments.parse(`{"groups": {"g": ["/l"]}}`)
+  expect desk.with_first_taken() fails Refusal.splits_group
+}
+
+test "a clash of orders is over once its list has become a section" {
+  var desk = Desk(`{"l": ["a", "c", "b"]}`)
+  desk.save(7, `{"l": ["a", "b", "c"]}`, `{"l": ["b", "a", "c"]}`)
+  desk.file = versions.parse(`{"l": {"m": ["x", "y"]}}`, desk.rules)
+  desk.save(7, `{"l": ["b", "a", "c"]}`, `{"l": {"m": ["y", "x"]}}`)
+  expect desk.clashes.list.map(clash => clash.offer.part) == [:value]
+}
+
+fn part_of(version: Version, is_wanted: fn(Key) -> Bool) -> Settings {
+  var part = copy version.settings
+  part.retain((key, _) => is_wanted(key))
+  part
+}
+
+fn with_sorted_lists(take settings: Settings) -> Settings {
+  for _, edit value in settings {
+    if edit value is :list(found) { found.sort() }
+  }
+
+  settings
+}
+
+// Checks what taking the offer does to the file. `mine` is the last save of the offer's window.
+fn Desk.check_taking(self, offer: Offer, mine: Version, may_be_stale: Bool) {
+  roots = offer.subject.roots
+  taken = (offer.apply(@file, @rules) else @file) catch refusal {
+    expect may_be_stale
+    expect match refusal {
+      :splits_group => @rules.groups.any(group => {
+        group.roots.any(root => is_under(root, roots) or roots.any(own => is_under(own, [root])))
+          and (offer.part is :order or not group.roots.all(root => is_under(root, roots)))
+      })
+      :section_is_gone => @file.settings.any((key, value) => {
+        value is not :section and roots.any(root => root != key and is_under(root, [key]))
+      })
+    }
+
+    return
+  }
+
+  // Every other setting is left alone. A section is only made for a setting that needs it.
+  inside = part_of(taken, key => is_under(key, roots))
+  expect part_of(@file, key => not is_under(key, roots)) == part_of(taken, key => {
+    not is_under(key, roots)
+      and (@file.settings.has(key) or not inside.any((inner, _) => is_under(inner, [key])))
+  })
+
+  // She gets what the list of clashes showed her.
+  expect inside == offer.proposed(@file, @rules)
+  match offer.part {
+    :value => expect inside == part_of(mine, key => is_under(key, roots))
+    :order => expect with_sorted_lists(taken.settings) == with_sorted_lists(@file.settings)
+  }
+
+  for group in @rules.groups {
+    wholes = [@file, mine].map(version => part_of(version, key => is_under(key, group.roots)))
+    expect wholes.has(part_of(taken, key => is_under(key, group.roots)))
+  }
+}
+
+// What may happen between a clash and its taking.
+type Event = saved_again(Sample) | replaced_by_hand(Sample) | regrouped(Teams)
+type Events = List<Event> where it.size <= 4
+
+test "taking a clash keeps each group whole, and leaves every other setting alone" (
+  teams: Teams,
+  base: Sample,
+  mine: Sample,
+  file: Sample,
+  events: Events,
+) {
+  rules = treatments.parse(samples.rules_with(teams))
+  var desk = Desk { file: versions.parse(file.text(), rules), rules }, saved = mine.text()
+  desk.save(7, base.text(), saved)
+  for clash in desk.clashes.list {
+    desk.check_taking(clash.offer, versions.parse(saved, desk.rules), may_be_stale: false)
+  }
+
+  for event in events {
+    match event {
+      :saved_again(next) => desk.save(7, replace(edit saved, next.text()), next.text())
+      :replaced_by_hand(next) => desk.file = versions.parse(next.text(), desk.rules)
+      :regrouped(next) => desk.rules = treatments.parse(samples.rules_with(next))
+    }
+
+    for clash in desk.clashes.list {
+      desk.check_taking(clash.offer, versions.parse(saved, desk.rules), may_be_stale: true)
+    }
+  }
+}
+
+// Generated files seldom have three orders of one list, so these are written out.
+test "taking an order changes nothing else, in a group or out of one" (teams: Teams) {
+  var desk = Desk(`{"a": {"a": ["a", "c", "b", "x"], "c": ["y", "z"]}, "c": 1}`)
+  saved = `{"a": {"a": ["b", "a", "c", "gone"], "c": ["z", "y"]}, "c": 0}`
+  desk.save(7, `{"a": {"a": ["a", "b", "c", "gone"], "c": ["z", "y"]}, "c": 0}`, saved)
+  desk.rules = treatments.parse(samples.rules_with(teams))
+  [clash] = desk.clashes.list else panic("only the order clashes")
+  desk.check_taking(clash.offer, versions.parse(saved, desk.rules), not teams.is_empty())
 }

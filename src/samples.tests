@@ -39,3 +39,29 @@ pub fn digit(is_one: Bool) -> Text {
 }
 
 fn spaced(items: [Text], gap: Gap) -> Text { gap.text + items.join(",{gap.text}") + gap.text }
+
+pub table Spot | key: Str {
+  a            | "/a"
+  b            | "/b"
+  c            | "/c"
+  a_a          | "/a/a"
+  a_b          | "/a/b"
+  c_a          | "/c/a"
+}
+
+// Generated groups, which may overlap, nest, or hold a list, a set or a section.
+pub type Teams = List<List<Spot>> where it.size <= 3
+
+pub fn rules_with(teams: Teams) -> Text {
+  var groups = List<Text>()
+  for number, team in teams {
+    groups.push("\"g{number}\": [{team.map(spot => "\"{spot.key}\"").join(",")}]")
+  }
+
+  "\{\"sets\": [\"/b\", \"/a/b\"], \"groups\": \{{groups.join(",")}}}"
+}
+
+// This is the tests' own, so that it doesn't share a mistake with keys.stet.
+pub fn is_under(key: Str, roots: [Text]) -> Bool {
+  roots.any(root => "{key}/".starts_with("{root}/"))
+}
