@@ -26,6 +26,7 @@ SPEC.md is silent on these. Each has the answer that the program gives today.
 - A setting that's an object in one version and a value in another is merged as a group. Groups that overlap become one.
 - A window's waiting value follows its later saves, under a new number. A clash ends by itself once the file has that value. Taking one leaves other windows' values for that setting in the list.
 - `take` is refused if it would change only part of a group, as the order of a list in one is, or if the setting's object has become a value.
+- While a clash in the ledger is damaged, merges, `clashes` and `take` are refused, with its number. `drop` removes it.
 - Opening twice from one process gives the same copy. Closing leaves any other files that the application put beside it.
 - A merge keeps the file's mode and symbolic links to it, but not its other hard links. A read-only file isn't replaced.
 - Edits made without manywin are kept, unless one lands in the instant before the merged file is renamed into place. If another program keeps the file open for writing, a merge gives up after about three seconds, and the copy is kept.

@@ -51,10 +51,12 @@ pub fn Clashes.record(
 
   for (subject, part) in subjects {
     offer = Offer { subject, part, excerpt: excerpt(mine, subject.roots) }
-    if by_meaning.get(offer.meaning(rules)) is some(at) {
+    meaning = offer.meaning(rules)
+    if by_meaning.get(meaning) is some(at) {
       @list[at].windows.push_unique(window)
     } else if not offer.is_met(file, rules) {
       @last_number += 1
+      by_meaning[meaning] = @list.size
       @list.push(Clash { number: @last_number, windows: [window], offer })
     }
   }
@@ -77,17 +79,23 @@ fn excerpt(version: Version, roots: [Key]) -> Text {
   part.text()
 }
 
+// Whether an offer that was read from the ledger can be used. The other methods rely on it.
+pub fn Offer.is_intact(self) -> Bool {
+  _ = document.parse(@excerpt) catch _ { return false }
+  @subject.roots.all(root => root.starts_with("/"))
+}
+
 fn Offer.version(self, rules: Rules) -> Version {
   versions.parse(@excerpt, rules) catch e { panic("a clash's excerpt is broken: {e.reason}") }
 }
 
-// An offer without its spelling.
+// An offer without its spelling or its subject's name, which can differ from one merge to the next.
 data Meaning { roots: List<Key>, part: merge.Held, values: List<(Key, Value)> }
 
 fn Offer.meaning(self, rules: Rules) -> Meaning {
   settings = @version(rules).settings
   values = settings.keys().sorted().map(key => (key, settings[key]))
-  Meaning { roots: @subject.roots, part: @part, values }
+  Meaning { roots: @subject.roots.sorted(), part: @part, values }
 }
 
 // What the file has for the subject.

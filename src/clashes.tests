@@ -40,6 +40,13 @@ test "two windows share an entry, which stays when one of them moves on" {
   expect desk.clashes.list.map(clash => clash.windows) == [[8]]
 }
 
+test "a group is listed once, even when one of its parts has become a section" {
+  var desk = Desk(`{"d": 1}`)
+  desk.save(7, `{"d": 0}`, `{"d": 2}`)
+  desk.save(7, `{"d": 2}`, `{"d": {"x": 2}}`)
+  expect desk.numbers() == [2]
+}
+
 test "taking a group takes all of it" {
   var desk = Desk(`{"c": {"a": 0, "x": 1}, "d": 1}`)
   desk.save(7, `{"c": {"a": 0}}`, `{"c": {"a": 2}}`)

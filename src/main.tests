@@ -160,6 +160,21 @@ test "a wrong number settles nothing" with scenarios, Machine = machine() {
   })
 }
 
+test "a damaged clash is reported, and can be dropped" with scenarios, Machine = machine() {
+  with_clashes(() => {
+    ledger = read_file("s.windows/ledger.json") else panic("the clashes are in the ledger")
+    (whole, damaged) = each((`light\"`, "light"), (`["/theme"]`, `[""]`))
+    write_file("s.windows/ledger.json", ledger.replace(whole, damaged))
+    write_copy(1, `{}`)
+    before = read_file("s")
+    outcome = run_command(each("clashes s", "take s 2", "close s --pid 901"))
+    expect outcome.exit_code == 1 and outcome.stderr.contains("ledger.json: clash 1 is damaged")
+    expect read_file("s") == before and read_file("s.windows/1/s") == `{}`
+    _ = succeed("drop s 1 4")
+    _ = succeed("take s 2")
+  })
+}
+
 test "settling takes turns with a save" with scenarios, Machine = machine() {
   with_clashes(() => {
     write_copy(3, `{"new": 1, "w": {"x": 0, "size": 0}, "l": ["a", "b"]}`)

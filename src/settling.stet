@@ -19,6 +19,7 @@ pub NoSuchClash is Shown {
 pub fn report(place: Place) -> List<Text> {
   if not io.exists(place.state()) { return [] }
   take_turn(place, turn => {
+    turn.check_clashes()
     shared = shared_file.load(place)
 
     // She may have settled some by editing the file.
@@ -27,22 +28,25 @@ pub fn report(place: Place) -> List<Text> {
     turn.commit(ledger)
 
     var lines = List<Text>()
-    for subject, rivals in turn.ledger.clashes.list.group_by(clash => clash.offer.subject) {
+    for _, rivals in turn.ledger.clashes.list.group_by(
+      clash => clash.offer.subject.roots.sorted()
+    ) {
+      heading = rivals[0].offer.subject.name
       current = rivals[0].offer.current(shared.version, shared.rules)
-      lines.push(subject.name)
-      lines.push("  in the file: {describe(current, subject.name)}")
-      for clash in rivals { lines.push(describe_clash(clash, shared)) }
+      lines.push(heading)
+      lines.push("  in the file: {describe(current, heading)}")
+      for clash in rivals { lines.push(describe_clash(clash, heading, shared)) }
     }
 
     lines.map(line => printf.replace_control_chars(line))
   })
 }
 
-fn describe_clash(clash: Clash, shared: SharedFile) -> Text {
+fn describe_clash(clash: Clash, heading: Str, shared: SharedFile) -> Text {
   windows = clash.windows.map(number => "window {number}").join(" and ")
   source = if clash.offer.part is :order { "as ordered by" } else { "from" }
   proposed = clash.offer.proposed(shared.version, shared.rules)
-  "  [{clash.number}] {source} {windows}: {describe(proposed, clash.offer.subject.name)}"
+  "  [{clash.number}] {source} {windows}: {describe(proposed, heading)}"
 }
 
 fn describe(settings: Settings, heading: Str) -> Text {
@@ -73,6 +77,7 @@ pub fn count(place: Place) -> Int {
 pub fn accept(place: Place, number: Int) {
   if not io.exists(place.state()) { fail NoSuchClash { number } }
   take_turn(place, turn => {
+    turn.check_clashes()
     var ledger = copy turn.ledger
     offer = remove(edit ledger.clashes, number)
     shared = shared_file.load(place)

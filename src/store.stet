@@ -60,6 +60,13 @@ fn read_ledger(place: Place) -> Saved {
 
 fn write_ledger(place: Place, saved: Saved) { io.save(place.ledger(), json.encode(saved)) }
 
+// Reading every offer takes time, so only the commands that use them ask. That also lets her drop a
+// damaged one.
+pub fn Store.check_clashes(self) {
+  damaged = @ledger.clashes.list.first_where(clash => not clash.offer.is_intact()) else return
+  fail Unreadable { path: @place.ledger().display(), reason: "clash {damaged.number} is damaged" }
+}
+
 pub fn Store.commit(edit self, take ledger: Ledger) {
   if ledger != @ledger { write_ledger(@place, Saved { ledger }) }
   @ledger = ledger

@@ -61,6 +61,7 @@ fn merge_copy(edit turn: Store, number: Int) {
   io.sync(path)
   io.sync_parent(path)
 
+  turn.check_clashes()
   shared = shared_file.load(place)
   mine = versions.parse(bytes, shared.rules) catch e {
     fail Unreadable { path: path.display(), reason: e.reason }

@@ -1,0 +1,240 @@
+// Follows the list of clashes on a fake disk, while several windows come and go.
+import random
+import system { FakeDisk }
+import ./clashes { Refusal }
+import ./keys { Key }
+import ./processes { ProcessId }
+import ./samples { Leaf, Member, Name, Sample, Teams, is_under }
+import ./store
+import ./versions
+import ./windows
+
+with Fs, Disk, FileInfo, FileControl = FakeDisk.new()
+
+type Members = Map<Name, Member>
+
+fn text_of(members: Members) -> Text { Sample { members, gap: :tight }.text() }
+
+fn any_leaf(edit rng: random.Rng) -> Leaf {
+  if rng.chance(0.5) { return :number(rng.chance(0.5)) }
+  :names(rng.sample(Name.all, rng.below(5)))
+}
+
+// The list at /d only ever has its entries swapped, so that orders often clash.
+fn change(edit members: Members, edit rng: random.Rng) {
+  (name, inner) = (Name.all[rng.below(3)], Name.all[rng.below(2)])
+  match rng.below(8) {
+    0 => _ = members.swap_remove(name)
+    1 | 2 => members[name] = :leaf(any_leaf(edit rng))
+    3 | 4 => if edit members.get(:d) is some(:leaf(:names(names))) {
+      names.swap(rng.below(4), rng.below(4))
+    }
+    else => {
+      var section = if members.get(name) is some(:section(found)) { copy found } else { Map() }
+      if rng.chance(0.2) {
+        _ = section.swap_remove(inner)
+      } else {
+        section[inner] = any_leaf(edit rng)
+      }
+
+      members[name] = :section(section)
+    }
+  }
+}
+
+fn name_of(word: Str) -> Name {
+  Name.from_name(word) else panic("samples have no other names")
+}
+
+fn members_of(settings: Settings) -> Members {
+  var members: Members = Map()
+  for key, value in settings {
+    names = keys.steps(key).map(step => name_of(step))
+    leaf: Leaf = match value {
+      :section => {
+        members[names[0]] = :section(Map())
+        continue
+      }
+      :single(text) => :number(text == "1")
+      :list(found) | :set(found) => :names(found.map(entry => name_of(entry.trim_chars("\""))))
+    }
+
+    if edit members.get(names[0]) is some(:section(section)) {
+      section[names[1]] = leaf
+    } else {
+      members[names[0]] = :leaf(leaf)
+    }
+  }
+
+  members
+}
+
+// A change that a window saved and the file doesn't have: to a setting, or to the order of a pair
+// of its entries.
+data Debt { window: Int, key: Key, pair: (Text, Text)? = none }
+
+type Office {
+  place: Place,
+  latest: Map<Int, Settings> = Map(),  // what each window last saved, even after it has closed
+  debts: Set<Debt> = Set(),
+  shown: Map<Int, Offer> = Map(),  // what each clash's number has stood for
+}
+
+fn Office.file(self) -> Settings { shared_file.load(@place).version.settings }
+fn Office.waiting(self) -> List<Clash> { copy store.open(@place).ledger.clashes.list }
+
+fn Office.read(self, text: Str) -> Settings {
+  versions.parse(text, shared_file.load(@place).rules).settings
+}
+
+fn Office.open(edit self, seat: Int) -> Int {
+  window = windows.open(@place, ProcessId { pid: 1, start_time: seat, boot: "" })
+  @latest[window] = @file()
+  window
+}
+
+fn entries_in(value: Value?) -> List<Text>? {
+  match value {
+    none => []
+    some(:list(found) | :set(found)) => found
+    some(_) => none
+  }
+}
+
+fn is_in_order(value: Value?, pair: (Text, Text)) -> Bool? {
+  :list(found) = try value else return none
+  (try found.find(pair.0)) < (try found.find(pair.1))
+}
+
+fn has_entry_changes(base: Value?, mine: Value?, file: Value?) -> Bool? {
+  (before, after, now) = (try entries_in(base), try entries_in(mine), try entries_in(file))
+  (before + after).all(
+    entry => before.has(entry) == after.has(entry) or now.has(entry) == after.has(entry)
+  )
+}
+
+fn Office.save(edit self, window: Int, members: Members, closes: Bool) {
+  (base, mine, before) = (copy @latest[window], @read(text_of(members)), @file())
+  io.save(@place.copy_file(window), text_of(members))
+  if closes { windows.close(@place, window) } else { windows.save(@place, window) }
+  @latest[window] = mine
+
+  after = @file()
+  for key in base.keys() + mine.keys() {
+    (was, value) = (base.get(key), mine.get(key))
+    if was == value { continue }
+    is_merged_by_entry = entries_in(before.get(key)) is not none
+      and has_entry_changes(was, value, after.get(key)) == true
+    if not is_merged_by_entry { @debts.add(Debt { window, key }) }
+    found = entries_in(value) else []
+    for at, first in found {
+      for second in found[at + 1..] {
+        if is_in_order(was, (first, second)) == false {
+          @debts.add(Debt { window, key, pair: (first, second) })
+        }
+      }
+    }
+  }
+}
+
+fn Office.is_unpaid(self, debt: Debt, file: Settings) -> Bool {
+  (mine, now) = (@latest[debt.window].get(debt.key), file.get(debt.key))
+  if debt.pair is some(pair) {
+    return is_in_order(mine, pair) == true and is_in_order(now, pair) == false
+  }
+
+  // A removed section stays for what another window has put in it.
+  now != mine and not (mine is none and now == :section)
+}
+
+fn answers(clash: Clash, debt: Debt) -> Bool {
+  clash.windows.has(debt.window)
+    and is_under(debt.key, clash.offer.subject.roots)
+    and (clash.offer.part is :value or debt.pair is not none)
+}
+
+fn Office.settle(edit self, clash: Clash, takes: Bool) {
+  if takes {
+    accept(@place, clash.number) catch Refusal(_) { return }
+  } else {
+    drop(@place, [clash.number])
+  }
+
+  expect not @waiting().any(other => other.number == clash.number)
+  @debts.retain(debt => not answers(clash, debt))
+}
+
+fn within(settings: Settings, roots: [Key]) -> Settings {
+  var part = copy settings
+  part.retain((key, _) => is_under(key, roots))
+  part
+}
+
+fn Office.check(edit self) {
+  (file, waiting) = (@file(), @waiting())
+  @debts = Set.of(@debts.keys().filter(debt => @is_unpaid(debt, file)))
+  for debt in @debts { expect waiting.any(clash => answers(clash, debt)) }
+
+  var values = Set<(List<Key>, Bool, List<(Key, Value)>)>()
+  for clash in waiting {
+    expect @shown.get_or_insert(clash.number, clash.offer) == clash.offer
+
+    // It has its windows' latest values, and no other clash repeats them.
+    roots = clash.offer.subject.roots.sorted()
+    offered = within(@read(clash.offer.excerpt), roots)
+    expect not clash.windows.is_empty()
+    for window in clash.windows { expect within(@latest[window], roots) == offered }
+    meaning =
+      (roots, clash.offer.part is :order, offered.keys().sorted().map(key => (key, offered[key])))
+    expect not values.has(meaning)
+    values.add(meaning)
+  }
+}
+
+// The report has a heading for each setting or group, and a line for each value that's waiting.
+fn Office.check_report(self) {
+  lines = report(@place)
+  (file, waiting) = (@file(), @waiting())
+  subjects = Set.of(waiting.map(clash => clash.offer.subject.roots.sorted()))
+  expect lines.size == 2 * subjects.size + waiting.size
+  for clash in waiting {
+    expect lines.any(line => line.starts_with("  [{clash.number}] "))
+    roots = clash.offer.subject.roots
+    expect within(@read(clash.offer.excerpt), roots) != within(file, roots)
+  }
+}
+
+// A seed chooses the steps, since it takes a long run for clashes to pile up and interfere.
+test "each change is in the file or in the list of clashes, until she settles it" (
+  teams: Teams,
+  seed: u64,
+) {
+  set_time_limit(120s)
+  var rng = random.new(seed), office = Office { place: places.locate("s") }
+  io.save("s.rules", samples.rules_with(teams))
+  io.save("s", `{"a": {"a": 0, "b": ["a"]}, "b": ["a", "b"], "c": 0, "d": ["a", "b", "c", "d"]}`)
+  var seats = [0, 1, 2].map(seat => office.open(seat))
+  for _ in 0..30 {
+    (seat, step) = (rng.below(3), rng.below(10))
+    match step {
+      0 | 1 => if rng.choice(office.waiting()) is some(clash) {
+        office.settle(clash, takes: step == 0)
+      }
+      2 => {
+        var members = members_of(office.file())
+        change(edit members, edit rng)
+        io.save("s", text_of(members))
+        office.check()
+        office.check_report()
+      }
+      else => {
+        var members = members_of(office.latest[seats[seat]])
+        for _ in 0..=rng.below(2) { change(edit members, edit rng) }
+        office.save(seats[seat], members, closes: step == 3)
+        if step == 3 { seats[seat] = office.open(seat) }
+      }
+    }
+
+    office.check()
+  }
+}
