@@ -2,6 +2,7 @@
 import json
 import sim
 import unix { FakeMachine, ProcessInfo }
+import ./model { Edit, Few, Model, Subject }
 import server/scenarios {
   CommandResult, check_all_or_nothing, check_concurrent, read_file, remove_file, run_command,
   write_file,
@@ -17,6 +18,8 @@ fn machine() -> FakeMachine {
     ),
   }
 }
+
+with Machine = machine()
 
 fn with_file(text: Str, scene: fn()) {
   scenarios.run(main, autostart: false, files: [("s", text), (boot_id, "first\n")], scene)
@@ -46,7 +49,7 @@ fn save_as(window: Int, text: Str) {
   _ = succeed("save s --pid 90{window}")
 }
 
-test "the last window to quit doesn't erase the rest" with scenarios, Machine = machine() {
+test "the last window to quit doesn't erase the rest" with scenarios {
   with_windows(`{"a": 0, "b": 0, "l": ["x"]}`, () => {
     write_copy(1, `{"a": 1, "b": 0, "l": []}`)
     write_copy(2, `{"a": 0, "b": 2, "l": ["x", "y"]}`)
@@ -60,7 +63,7 @@ test "the last window to quit doesn't erase the rest" with scenarios, Machine = 
   })
 }
 
-test "a change that was saved once isn't made again" with scenarios, Machine = machine() {
+test "a change that was saved once isn't made again" with scenarios {
   with_file(`{"l": []}`, () => {
     _ = succeed("open s --pid 901")
     save_as(1, `{"l": ["x"]}`)
@@ -70,7 +73,7 @@ test "a change that was saved once isn't made again" with scenarios, Machine = m
   })
 }
 
-test "a missing file is only made by a change" with scenarios, Machine = machine() {
+test "a missing file is only made by a change" with scenarios {
   with_windows("", () => {
     remove_file("s")
     save_as(1, `{ }`)
@@ -80,7 +83,7 @@ test "a missing file is only made by a change" with scenarios, Machine = machine
   })
 }
 
-test "nothing is saved or removed while a file is broken" with scenarios, Machine = machine() {
+test "nothing is saved or removed while a file is broken" with scenarios {
   with_windows(`{"a": 0}`, () => {
     write_copy(1, `{"a": 1}`)
     (path, broken) =
@@ -93,7 +96,7 @@ test "nothing is saved or removed while a file is broken" with scenarios, Machin
   })
 }
 
-test "a copy that's deleted or discarded changes nothing" with scenarios, Machine = machine() {
+test "a copy that's deleted or discarded changes nothing" with scenarios {
   with_windows(`{"a": 0}`, () => {
     remove_file("s.windows/1/s")
     write_copy(2, `{"a": 2}`)
@@ -108,7 +111,7 @@ test "a copy that's deleted or discarded changes nothing" with scenarios, Machin
   })
 }
 
-test "two windows at once act as if they took turns" with scenarios, Machine = machine() {
+test "two windows at once act as if they took turns" with scenarios {
   with_windows(`{"a": 0, "l": []}`, () => {
     write_copy(1, `{"a": 1, "l": ["x"]}`)
     write_copy(2, `{"a": 2, "l": ["y"]}`)
@@ -126,8 +129,7 @@ fn with_clashes(scene: fn()) {
   })
 }
 
-test "clashes are listed by setting, and taken or dropped by number"
-    with scenarios, Machine = machine() {
+test "clashes are listed by setting, and taken or dropped by number" with scenarios {
   with_clashes(() => {
     expect run_command("close s --pid 902").stderr.starts_with("manywin: 4 clashes to settle")
     expect succeed("clashes s").lines() == [
@@ -149,7 +151,7 @@ test "clashes are listed by setting, and taken or dropped by number"
   })
 }
 
-test "a wrong number settles nothing" with scenarios, Machine = machine() {
+test "a wrong number settles nothing" with scenarios {
   with_clashes(() => {
     before = succeed("clashes s")
     expect run_command("take s 9").exit_code == 1 and run_command("drop s 1 9").exit_code == 1
@@ -160,7 +162,7 @@ test "a wrong number settles nothing" with scenarios, Machine = machine() {
   })
 }
 
-test "a damaged clash is reported, and can be dropped" with scenarios, Machine = machine() {
+test "a damaged clash is reported, and can be dropped" with scenarios {
   with_clashes(() => {
     ledger = read_file("s.windows/ledger.json") else panic("the clashes are in the ledger")
     (whole, damaged) = each((`light\"`, "light"), (`["/theme"]`, `[""]`))
@@ -175,15 +177,14 @@ test "a damaged clash is reported, and can be dropped" with scenarios, Machine =
   })
 }
 
-test "settling takes turns with a save" with scenarios, Machine = machine() {
+test "settling takes turns with a save" with scenarios {
   with_clashes(() => {
     write_copy(3, `{"new": 1, "w": {"x": 0, "size": 0}, "l": ["a", "b"]}`)
     check_concurrent("take s 3", "save s --pid 903")
   })
 }
 
-test "after a reboot, the next window starts with what the old ones had saved"
-    with scenarios, Machine = machine() {
+test "after a reboot, the next window starts with what the old ones had saved" with scenarios {
   with_windows(`{"a": 0}`, () => {
     write_copy(1, `{"a"`)
     write_copy(2, `{"a": 2}`)
@@ -205,8 +206,7 @@ test "after a reboot, the next window starts with what the old ones had saved"
   })
 }
 
-test "a recovered window's clash is mentioned until it's settled"
-    with scenarios, Machine = machine() {
+test "a recovered window's clash is mentioned until it's settled" with scenarios {
   with_windows(`{"a": 0}`, () => {
     for window in 1..=2 { write_copy(window, "\{\"a\": {window}}") }
     write_file(boot_id, "second\n")
@@ -216,7 +216,7 @@ test "a recovered window's clash is mentioned until it's settled"
   })
 }
 
-test "whatever fails, a command happens whole or not at all" with scenarios, Machine = machine() {
+test "whatever fails, a command happens whole or not at all" with scenarios {
   set_time_limit(120s)
   with_windows(`{"a": 0, "l": []}`, () => {
     save_as(1, `{"a": 1, "l": []}`)
@@ -226,8 +226,7 @@ test "whatever fails, a command happens whole or not at all" with scenarios, Mac
   })
 }
 
-test "an interrupted close loses nothing, and brings nothing back"
-    with scenarios, Machine = machine() {
+test "an interrupted close loses nothing, and brings nothing back" with scenarios {
   set_time_limit(120s)
   with_windows(`{"l": []}`, () => {
     write_copy(1, `{"l": ["x"]}`)
@@ -240,7 +239,7 @@ test "an interrupted close loses nothing, and brings nothing back"
   })
 }
 
-test "an interrupted open can be repeated" with scenarios, Machine = machine() {
+test "an interrupted open can be repeated" with scenarios {
   set_time_limit(120s)
   with_file(`{"a": 0}`, () => {
     _ = simulate(() => run_command("open s --pid 901"))
@@ -255,7 +254,7 @@ data Preferences is json.Json { recent: List<Text> = [], x: Int = 0, width: Int 
 
 test "three windows never lose an entry, bring one back or mix a group" (
   steps: List<(WindowNumber, Step)>,
-) with scenarios, Machine = machine() {
+) with scenarios {
   set_time_limit(120s)
   start = Preferences { recent: ["a", "b", "c"] }
   with_windows(json.encode(start), () => {
@@ -294,5 +293,159 @@ test "three windows never lose an entry, bring one back or mix a group" (
       expect file.recent.sorted() == wanted.keys().sorted()
       expect geometries.has((file.x, file.width))
     }
+  })
+}
+
+// One of the values that `clashes` lists. It has no subject if it's an order.
+data Listed { number: Int, subject: Subject?, windows: List<Int>, value: Text }
+
+fn listed_clashes() -> List<Listed> {
+  var listed = List<Listed>(), subject: Subject? = none
+  for line in succeed("clashes s").lines() {
+    if not line.starts_with(" ") {
+      subject = copy Subject.all.first_where(one => one.heading == line)
+      expect subject is not none or line == "/recent"
+    }
+
+    (number, some(rest)) = (line.strip_prefix("  [") else continue).cut(']') else continue
+    (source, some(value)) = rest.cut_text(": ") else panic("each clash has a value")
+    expect source.starts_with(" as ordered by") == (subject is none)
+    listed.push(Listed {
+      number: number.to_int() else panic("each clash has a number"),
+      subject,
+      windows: source.words().filter_map(word => word.to_int()),
+      value,
+    })
+  }
+
+  listed
+}
+
+// A process, and the window that it opened last.
+data Seat {
+  window: Int,
+  base: Text,  // It may have an empty section, which `mine` then removes by leaving it out.
+  mine: model.Preferences,
+  is_dead: Bool = false,
+}
+
+type Ending = unsaved | saved | closed | killed
+
+type Event = in_window(WindowNumber, Edit, Ending) | by_hand(Edit) | settled(Few, Bool) | recovered
+
+data Day { model: Model, seats: Map<Int, Seat> = Map(), last_window: Int = 0 }
+
+fn shared_preferences() -> model.Preferences {
+  json.decode<model.Preferences>(read_file("s") else panic("the file is gone"))
+}
+
+fn Day.merge(edit self, pid: Int) {
+  edit seat = @seats[pid]
+  @model.save(seat.window, json.decode<model.Preferences>(seat.base), seat.mine)
+  seat.base = seat.mine.text()
+}
+
+// The oldest goes first.
+fn Day.merge_the_dead(edit self) {
+  for pid in @seats.keys().sorted_by(pid => @seats[pid].window) {
+    if not @seats[pid].is_dead { continue }
+    @merge(pid)
+    _ = @seats.swap_remove(pid)
+  }
+}
+
+fn Day.open(edit self, pid: Int) {
+  @merge_the_dead()
+  @last_window += 1
+  expect succeed("open s --pid {pid}").ends_with("/s.windows/{@last_window}/s\n")
+  base = read_file("s.windows/{@last_window}/s") else panic("a window has a copy")
+  expect base == read_file("s")
+  @seats[pid] = Seat { window: @last_window, base, mine: shared_preferences() }
+}
+
+fn Day.work(edit self, pid: Int, change: Edit, ending: Ending) {
+  if @seats.get(pid)?.is_dead else true { @open(pid) }
+  @seats[pid].mine.apply(change)
+  write_copy(@seats[pid].window, @seats[pid].mine.text())
+  match ending {
+    :unsaved => {}
+    :saved | :closed => {
+      (seat, before, had) = (copy @seats[pid], read_file("s"), shared_preferences())
+      _ = succeed("{if ending is :saved { "save" } else { "close" }} s --pid {pid}")
+      if json.normalize(seat.mine.text()) == json.normalize(seat.base) {
+        expect read_file("s") == before
+      }
+
+      // If only one side changed the list, it has that side's order.
+      loaded = json.decode<model.Preferences>(seat.base).recent
+      if had.recent == loaded { expect shared_preferences().recent == seat.mine.recent }
+      if seat.mine.recent == loaded { expect shared_preferences().recent == had.recent }
+      @merge(pid)
+      if ending is :closed { _ = @seats.swap_remove(pid) }
+    }
+    :killed => {
+      // Another process has its pid now.
+      edit process = Machine.processes[pid]
+      process.start_time = process.start_time.map(time => time + 1)
+      @seats[pid].is_dead = true
+    }
+  }
+}
+
+fn Day.live_through(edit self, event: Event) {
+  match event {
+    :in_window(number, change, ending) => @work(900 + number, change, ending)
+    :by_hand(change) => {
+      @model.file = shared_preferences()
+      @model.file.apply(change)
+      write_file("s", @model.file.text())
+      @model.forget_met()
+    }
+    :settled(choice, takes) => {
+      listed = listed_clashes()
+      if listed.is_empty() { return }
+      clash = listed[choice % listed.size]
+      _ = succeed("{if takes { "take" } else { "drop" }} s {clash.number}")
+      if clash.subject is some(subject) { @model.settle(clash.windows[0], subject, takes) }
+    }
+    :recovered => {
+      _ = succeed("recover s")
+      @merge_the_dead()
+    }
+  }
+
+  expect shared_preferences().without_order() == @model.file.without_order()
+  var waiting = Set<(Int, Subject, Text)>()
+  for clash in listed_clashes() {
+    subject = clash.subject else continue
+    for window in clash.windows { waiting.add((window, subject, clash.value)) }
+  }
+
+  expect waiting == Set.of(
+    @model.waiting.map(((window, subject), mine) => (window, subject, mine.shown(subject)))
+  )
+}
+
+type Events = List<Event> where it.size <= 40
+
+test "windows that save, close, die and reopen agree with a plain model" (events: Events)
+    with scenarios {
+  set_time_limit(120s)
+  start = model.Preferences {
+    recent: ["file 0", "file 1", "file 0", "file 2"],
+    spelling: model.Spelling { language: 1, words: ["word 1", "word 0"] },
+  }
+
+  with_file(start.text(), () => {
+    write_file("s.rules", model.rules_text)
+    var day = Day { model: Model { file: start } }
+    for pid in 901..=903 { day.open(pid) }
+    for event in events { day.live_through(event) }
+
+    // Whatever is still in a copy is merged after a reboot.
+    write_file(boot_id, "second\n")
+    for _, edit seat in day.seats { seat.is_dead = true }
+    day.live_through(:recovered)
+    expect succeed("status s").lines().size == 1
   })
 }

@@ -53,10 +53,19 @@ fn recover(place: Place) -> Ledger {
 
 fn read_ledger(place: Place) -> Saved {
   bytes = places.read_if_exists(place.ledger()) else return Saved { ledger: Ledger {} }
-  json.decode_saved<Saved>(bytes) catch e {
+  saved = json.decode_saved<Saved>(bytes) catch e {
     fail Unreadable { path: place.ledger().display(), reason: "{e}" }
   }
+
+  if not saved.ledger.can_count_on() or saved.after_rename?.can_count_on() == false {
+    fail Unreadable { path: place.ledger().display(), reason: "its numbering is damaged" }
+  }
+
+  saved
 }
+
+// Counting one at a time never gets this far, so only damage could make the next number overflow.
+fn Ledger.can_count_on(self) -> Bool { max(@last_window, @clashes.last_number) < 1 << 62 }
 
 fn write_ledger(place: Place, saved: Saved) { io.save(place.ledger(), json.encode(saved)) }
 

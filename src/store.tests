@@ -42,3 +42,11 @@ test "a damaged ledger isn't taken for an empty one" {
   Fs.files["s.windows/ledger.json"] = []
   expect open(places.locate("s")) fails Unreadable { .. }
 }
+
+test "a ledger whose next number would overflow is refused" {
+  Fs.files["s.windows/ledger.json"] = each(
+    `{"ledger": {"last_window": 9223372036854775807}}`,
+    `{"ledger": {}, "after_rename": {"clashes": {"last_number": 9223372036854775807}}}`,
+  ).bytes
+  expect open(places.locate("s")) fails Unreadable { reason: "its numbering is damaged", .. }
+}

@@ -1,0 +1,131 @@
+// What SPEC.md and NOTES.md ask, for one small application. It shares no code with the program.
+import json { Json }
+
+pub const rules_text =
+  `{"sets": ["/spelling/words"], "groups": {"geometry": ["/window/x", "/window/width"]}}`
+
+// The settings that change as a whole.
+pub table Subject | heading: Str {
+  theme           | "/theme"
+  language        | "/spelling/language"
+  geometry        | "geometry"
+}
+
+pub data Spelling is Json { language: Int = 0, words: List<Text> = [] }
+pub data Geometry is Json { x: Int = 0, width: Int = 0 }
+
+// The application leaves out an empty list, a language of 0 and an empty section.
+pub data Preferences is Json {
+  theme: Int = 0,
+  recent: List<Text> = [],
+  spelling: Spelling = Spelling {},
+  window: Geometry = Geometry {},
+}
+
+pub fn Preferences.text(self) -> Text {
+  var spelling = List<Text>(), members = List<Text>()
+  if @spelling.language != 0 { spelling.push("\"language\": {@spelling.language}") }
+  if not @spelling.words.is_empty() { spelling.push("\"words\": {json.encode(@spelling.words)}") }
+  members.push("\"theme\": {@theme}")
+  members.push("\"window\": {json.encode(@window)}")
+  if not @recent.is_empty() { members.push("\"recent\": {json.encode(@recent)}") }
+  if not spelling.is_empty() { members.push("\"spelling\": \{{spelling.join(", ")}}") }
+  "\{{members.join(", ")}}"
+}
+
+// As the list of clashes shows it.
+pub fn Preferences.shown(self, subject: Subject) -> Text {
+  match subject {
+    :theme => "{@theme}"
+    :language => if @spelling.language == 0 { "not set" } else { "{@spelling.language}" }
+    :geometry => "/window/x = {@window.x}, /window/width = {@window.width}"
+  }
+}
+
+fn Preferences.adopt(edit self, subject: Subject, from: Preferences) {
+  match subject {
+    :theme => @theme = from.theme
+    :language => @spelling.language = from.spelling.language
+    :geometry => @window = from.window
+  }
+}
+
+pub fn Preferences.without_order(self) -> Preferences {
+  spelling = Spelling { ..@spelling, words: @spelling.words.sorted() }
+  Preferences { ..self, recent: @recent.sorted(), spelling }
+}
+
+// There are few values, so that entries repeat and windows sometimes agree.
+pub type Few = Int where 0 <= it <= 3
+
+pub type Edit =
+  | set_theme(Few)
+  | set_language(Few)
+  | move_window(Few)
+  | resize_window(Few)
+  | add_recent(Few)
+  | remove_recent(Few)
+  | to_front(Few)
+  | toggle_word(Few)
+  | reset_spelling
+
+pub fn Preferences.apply(edit self, change: Edit) {
+  match change {
+    :set_theme(value) => @theme = value
+    :set_language(value) => @spelling.language = value
+    :move_window(value) => @window.x = value
+    :resize_window(value) => @window.width = value
+    :add_recent(value) => @recent.insert(0, "file {value}")
+    :remove_recent(at) => if at < @recent.size { _ = @recent.remove(at) }
+    :to_front(at) => if at < @recent.size {
+      entry = @recent.remove(at)
+      @recent.insert(0, entry)
+    }
+    :toggle_word(value) => match @spelling.words.find("word {value}") {
+      some(at) => _ = @spelling.words.remove(at)
+      none => @spelling.words.insert(0, "word {value}")
+    }
+    :reset_spelling => @spelling = Spelling {}
+  }
+}
+
+// Makes the window's additions and removals, less those that the file has had already.
+fn merge_entries(base: [Text], mine: [Text], edit file: List<Text>) {
+  for entry in Set.of(base + mine) {
+    before = base.count(one => one == entry)
+    own = mine.count(one => one == entry) - before
+    others = file.count(one => one == entry) - before
+    for _ in max(others, 0)..own { file.push(entry) }
+    for _ in max(-others, 0)..-own { _ = file.remove(file.find(entry) else panic("it's there")) }
+  }
+}
+
+// The order of a list isn't modeled, nor are clashes of orders.
+pub data Model { file: Preferences, waiting: Map<(Int, Subject), Preferences> = Map() }
+
+pub fn Model.save(edit self, window: Int, base: Preferences, mine: Preferences) {
+  merge_entries(base.recent, mine.recent, edit @file.recent)
+  merge_entries(base.spelling.words, mine.spelling.words, edit @file.spelling.words)
+  for subject in Subject.all {
+    if mine.shown(subject) == base.shown(subject) { continue }
+    if @file.shown(subject) == base.shown(subject) { @file.adopt(subject, mine) }
+    @waiting[(window, subject)] = mine
+  }
+
+  @forget_met()
+}
+
+pub fn Model.forget_met(edit self) {
+  file = copy @file
+  @waiting.retain(((_, subject), wanted) => wanted.shown(subject) != file.shown(subject))
+}
+
+// Settles the window's value, and that of each window that wants the same.
+pub fn Model.settle(edit self, window: Int, subject: Subject, takes: Bool) {
+  chosen = copy @waiting[(window, subject)]
+  @waiting.retain(((_, other), wanted) => {
+    other != subject or wanted.shown(subject) != chosen.shown(subject)
+  })
+
+  if takes { @file.adopt(subject, chosen) }
+}
