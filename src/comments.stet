@@ -1,7 +1,7 @@
 // Finds the comments in JSON, keeps a window's out of the shared file, and checks that the shared
 // file's own have survived an edit.
 import scan
-import ./syntax { Block, Item, Node }
+import ./syntax { Block, Item }
 
 // How many times each comment is written.
 pub type Tally = Map<Text, Int>
@@ -65,10 +65,10 @@ pub fn strip_item(item: Item, edit allowed: Tally) -> Item {
 }
 
 // Whether an edit added no comment, and lost none but those that go with what it removed.
-pub fn are_kept(before: Node, after: Node) -> Bool {
+pub fn are_kept(before: Block, after: Block) -> Bool {
   var had: Tally = Map(), has: Tally = Map(), lasting: Tally = Map()
-  add_all(edit had, before.text())
-  add_all(edit has, after.text())
+  add_all(edit had, before.object_text())
+  add_all(edit has, after.object_text())
   if not had.is_empty() { add_lasting(edit lasting, before, after) }
   includes(had, has) and includes(has, lasting)
 }
@@ -77,26 +77,27 @@ fn includes(whole: Tally, part: Tally) -> Bool {
   part.all((comment, count) => count <= (whole.get(comment) else 0))
 }
 
-fn add_lasting(edit lasting: Tally, before: Node, after: Node) {
-  match (before, after) {
-    (:object(block), :object(edited)) => {
-      add_loose(edit lasting, block)
-      for name, at in block.by_name {
-        (member, now_at) = (block.items[at], edited.by_name.get(name) else continue)
-        add_all(edit lasting, member.label + member.before_comma + member.remark)
-        add_lasting(edit lasting, member.node, edited.items[now_at].node)
-      }
+fn add_lasting(edit lasting: Tally, before: Block, after: Block) {
+  add_loose(edit lasting, before)
+  for name, at in before.by_name {
+    now_at = after.by_name.get(name) else continue
+    member = before.items[at]
+    add_all(edit lasting, member.label + member.before_comma + member.remark)
+    match (member.node, after.items[now_at].node) {
+      (:object(had), :object(has)) => add_lasting(edit lasting, had, has)
+      (:array(had), :array(has)) => add_lasting_of_array(edit lasting, had, has)
+      else => {}
     }
-    (:array(block), :array(edited)) => {
-      add_loose(edit lasting, block)
-      var gained = Map<Text, Int>()
-      for item in edited.items { gained.increment(item.node.normal()) }
-      for item in block.items { gained.get_or_insert(item.node.normal(), 0) -= 1 }
-      for item in block.items {
-        if gained[item.node.normal()] >= 0 { add_attached(edit lasting, item) }
-      }
-    }
-    else => {}
+  }
+}
+
+fn add_lasting_of_array(edit lasting: Tally, before: Block, after: Block) {
+  add_loose(edit lasting, before)
+  var gained = Map<Text, Int>()
+  for item in after.items { gained.increment(item.node.normal()) }
+  for item in before.items { gained.get_or_insert(item.node.normal(), 0) -= 1 }
+  for item in before.items {
+    if gained[item.node.normal()] >= 0 { add_attached(edit lasting, item) }
   }
 }
 

@@ -14,18 +14,19 @@ test "a line comment that stays still ends" {
   expect stripped("[ // a\n /* b */ /* c */ 1]", "// a") == "[ // a\n  1]"
 }
 
-fn node(text: Str) -> Node {
+fn object(text: Str) -> Block {
   var input = scan.new(text)
-  syntax.parse_node(edit input)
+  :object(block) = syntax.parse_node(edit input) else panic("each sample is an object")
+  block
 }
 
 test "a comment can only go with a setting or an entry that's removed" {
-  before = node(`{/* a */ "a": [1 /* one */, 2 /* end */], "b" /* b */: 0}`)
-  expect are_kept(before, before) and are_kept(before, node(`{/* a */}`))
-  expect are_kept(before, node(`{/* a */ "a": [2 /* end */]}`))
+  before = object(`{/* a */ "a": [1 /* one */, 2 /* end */], "b" /* b */: 0}`)
+  expect are_kept(before, before) and are_kept(before, object(`{/* a */}`))
+  expect are_kept(before, object(`{/* a */ "a": [2 /* end */]}`))
   expect not are_kept(
     before,
-    node(
+    object(
       each(
         `{}`,
         `{/* a */ "b": 1}`,

@@ -54,16 +54,10 @@ fn indent_of(block: Block) -> Text? {
   gap.cut('\n').1
 }
 
-pub fn Document.text(self) -> Text {
-  var out = copy @lead
-  Node.object(@root).write(edit out)
-  out + @closing
-}
+pub fn Document.text(self) -> Text { @lead + @root.object_text() + @closing }
 
 pub fn Document.has_comments_of(self, earlier: Document) -> Bool {
-  @lead == earlier.lead
-    and @closing == earlier.closing
-    and comments.are_kept(:object(earlier.root), :object(@root))
+  @lead == earlier.lead and @closing == earlier.closing and comments.are_kept(earlier.root, @root)
 }
 
 // Every array is read as a list here, and treatments.stet then says what it really is.

@@ -135,12 +135,18 @@ pub fn Node.text(self) -> Text {
   out
 }
 
-pub fn Node.write(self, edit out: Text) {
+fn Node.write(self, edit out: Text) {
   match self {
     :scalar(text) => out.add(text)
     :array(block) => block.write(edit out, "[", "]")
     :object(block) => block.write(edit out, "\{", "}")
   }
+}
+
+pub fn Block.object_text(self) -> Text {
+  var out = ""
+  @write(edit out, "\{", "}")
+  out
 }
 
 fn Block.write(self, edit out: Text, opener: Str, closer: Str) {
