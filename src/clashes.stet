@@ -126,7 +126,7 @@ fn with_order(take settings: Settings, lists: [Key], wanted: Settings) -> Settin
 }
 
 fn with_values(take settings: Settings, subject: Group, wanted: Settings) -> Settings {
-  settings.retain((key, _) => not covers(subject, key))
+  settings.retain((key, _) => not subject.covers(key))
   for key, value in wanted {
     if keys.parents(key).any(parent => settings.get(parent) is not none | some(:section)) {
       fail Refusal.section_is_gone
@@ -152,11 +152,9 @@ pub fn Offer.apply(self, file: Version, rules: Rules) -> Version? {
   changed = merge.changed_keys(file.settings, target)
   for group in rules.groups {
     // An order alone would mix the file's entries with the window's arrangement of them.
-    is_whole = @part is :value and group.roots.all(root => covers(@subject, root))
-    if not is_whole and changed.any(key => covers(group, key)) { fail Refusal.splits_group }
+    is_whole = @part is :value and group.roots.all(root => @subject.covers(root))
+    if not is_whole and changed.any(key => group.covers(key)) { fail Refusal.splits_group }
   }
 
   file.rewrite(target, @version(rules).document, rules)
 }
-
-fn covers(group: Group, key: Key) -> Bool { group.roots.any(root => keys.is_within(key, root)) }

@@ -2,8 +2,8 @@
 import graph
 import json { Json }
 import ./document { Malformed }
-import ./keys { Key }
-import ./merge { Grouping, Settings }
+import ./keys { Key, is_at_or_below, is_below }
+import ./merge { Grouping, Settings, Value }
 
 type Pointer = Text where it.starts_with("/"), "has to start with a slash, as in /window/width"
 
@@ -18,6 +18,16 @@ type Treatment = single | set | list
 
 // The settings at and below `roots`, which change together.
 pub data Group { name: Text, roots: List<Key> }
+
+pub spec fn is_in(key: Key, group: Group) -> Bool {
+  any root in group.roots { is_at_or_below(key, root) }
+}
+
+pub fn Group.covers(self, key: Key) -> Bool {
+  claim result == is_in(key, self)
+
+  @roots.any(root => keys.is_within(key, root))
+}
 
 pub type Rules { arrays: Map<Key, Treatment>, pub readonly groups: List<Group> }
 
@@ -76,12 +86,52 @@ fn usual_treatment(entries: [Text]) -> Treatment {
 
 pub data Groups { grouping: Grouping, by_number: Map<Int, Group> }
 
+// The setting is a section in one version and a value in another.
+pub spec fn is_reshaped(key: Key, base: Settings, mine: Settings, file: Settings) -> Bool {
+  (base.get(key) == :section or mine.get(key) == :section or file.get(key) == :section)
+    and (is_value(base.get(key)) or is_value(mine.get(key)) or is_value(file.get(key)))
+}
+
+spec fn is_value(value: Value?) -> Bool { value is not none | some(:section) }
+
 // The groups for one merge. Beside the declared ones, a setting that's a section in one version and
 // a value in another is a group with all that's in it. Groups that overlap become one.
 pub fn Rules.groups_for(self, base: Settings, mine: Settings, file: Settings) -> Groups {
+  // All of a declared group's settings get one number.
+  claim every group in @groups, a: Key, b: Key {
+    if is_in(a, group)
+        and (base.has(a) or mine.has(a) or file.has(a))
+        and is_in(b, group)
+        and (base.has(b) or mine.has(b) or file.has(b)) {
+      result.grouping.has(a) and result.grouping.get(b) == result.grouping.get(a)
+    }
+  }
+
+  // No setting is put in a group without a reason.
+  claim every key, _ in result.grouping {
+    any group in @groups { is_in(key, group) } or any root: Key {
+      is_at_or_below(key, root) and is_reshaped(root, base, mine, file)
+    }
+  }
+
+  // The group that a clash is listed under covers the setting that clashed.
+  claim every key, number in result.grouping {
+    result.by_number.get(number) is some(group) and is_in(key, group)
+  }
+
   all_keys = Set.of(base.keys() + mine.keys() + file.keys())
-  var parts = copy @groups
+  parts = @groups + reshaped(all_keys, base, mine, file)
+  prove every at in 0..@groups.size { parts[at] == @groups[at] }
+  join(parts, all_keys)
+}
+
+fn reshaped(all_keys: Set<Key>, base: Settings, mine: Settings, file: Settings) -> List<Group> {
+  claim every part in result, root in part.roots { is_reshaped(root, base, mine, file) }
+
+  var parts = List<Group>()
   for key in all_keys {
+    invariant every part in parts, root in part.roots { is_reshaped(root, base, mine, file) }
+
     values = [base.get(key), mine.get(key), file.get(key)]
     if values.any(value => value is some(:section))
         and values.any(value => value is some(:single(_) | :set(_) | :list(_))) {
@@ -89,37 +139,187 @@ pub fn Rules.groups_for(self, base: Settings, mine: Settings, file: Settings) ->
     }
   }
 
-  var owners = Map<Key, Size>(), joined = graph.UnionFind.new()
-  for number, part in parts {
-    for root in part.roots { owners[root] = number }
-  }
-
-  for number, part in parts {
-    for root in part.roots {
-      _ = joined.union(number, outermost_owner(owners, root) else panic("each root has an owner"))
-    }
-  }
-
-  var groups = Groups { grouping: Map(), by_number: Map() }
-  for number, part in parts {
-    edit group = groups.by_number.get_or_insert(joined.find(number), Group { name: "", roots: [] })
-    group.name.add(if group.name.is_empty() { part.name } else { " + {part.name}" })
-    for root in part.roots {
-      if not keys.parents(root).any(parent => owners.has(parent)) { group.roots.push_unique(root) }
-    }
-  }
-
-  for key in all_keys {
-    if outermost_owner(owners, key) is some(number) { groups.grouping[key] = joined.find(number) }
-  }
-
-  groups
+  parts
 }
 
-fn outermost_owner(owners: Map<Key, Size>, key: Key) -> Size? {
-  for parent in keys.parents(key) {
-    if owners.get(parent) is some(number) { return number }
+// For each root, the position of a part that has it.
+type Owners = Map<Key, Size>
+
+spec fn are_owners(owners: Owners, parts: [Group]) -> Bool {
+  every root, at in owners { at < parts.size and parts[at].roots.has(root) }
+    and every part in parts, root in part.roots { owners.has(root) }
+}
+
+fn join(parts: [Group], all_keys: Set<Key>) -> Groups {
+  claim every part in parts, a in all_keys, b in all_keys {
+    if is_in(a, part) and is_in(b, part) {
+      result.grouping.has(a) and result.grouping.get(b) == result.grouping.get(a)
+    }
   }
 
-  owners.get(key)
+  claim every key, _ in result.grouping {
+    any part in parts { is_in(key, part) }
+  }
+
+  claim every key, number in result.grouping {
+    result.by_number.get(number) is some(group) and is_in(key, group)
+  }
+
+  owners = owners_of(parts)
+  numbers = numbers_of(parts, owners)
+  by_number = joined_groups(parts, owners, numbers)
+  grouping = grouping_of(all_keys, owners, numbers)
+  prove every at, part in parts, key in all_keys {
+    if is_in(key, part) { grouping.get(key) == numbers[at] }
+  } by {
+    prove every root in part.roots {
+      if is_at_or_below(key, root) { grouping.get(key) == numbers[at] }
+    } by {
+      prove every top: Key {
+        if is_outermost(top, root, owners) { is_outermost(top, key, owners) }
+      } by {
+        if key != root { keys.below_is_transitive(key, root, top) }
+      }
+    }
+  }
+
+  Groups { grouping, by_number }
+}
+
+fn owners_of(parts: [Group]) -> Owners {
+  claim are_owners(result, parts)
+
+  var owners: Owners = Map()
+  for at, part in parts {
+    invariant every root, owner in owners { owner < parts.size and parts[owner].roots.has(root) }
+    invariant every done in parts[..at], root in done.roots { owners.has(root) }
+
+    for nth, root in part.roots {
+      invariant every known, owner in owners {
+        owner < parts.size and parts[owner].roots.has(known)
+      }
+
+      invariant every done in parts[..at], known in done.roots { owners.has(known) }
+      invariant every known in part.roots[..nth] { owners.has(known) }
+
+      owners[root] = at
+    }
+  }
+
+  owners
+}
+
+// Numbers the parts, so that those that overlap have the same number.
+fn numbers_of(parts: [Group], owners: Owners) -> List<Size> {
+  proved require are_owners(owners, parts)
+  claim result.size == parts.size
+  claim every at, part in parts, root in part.roots {
+    any top, owner in owners {
+      is_outermost(top, root, owners) and result[owner] == result[at]
+    }
+  }
+
+  var joined = graph.UnionFind.new()
+  for at, part in parts {
+    invariant every done in 0..at, root in parts[done].roots {
+      is_joined(joined, done, root, owners)
+    }
+
+    for nth, root in part.roots {
+      invariant every done in 0..at, known in parts[done].roots {
+        is_joined(joined, done, known, owners)
+      }
+
+      invariant every known in part.roots[..nth] { is_joined(joined, at, known, owners) }
+
+      top = outermost_root(owners, root) else panic("each root has an owner")
+      _ = joined.union(at, owners[top])
+    }
+  }
+
+  joined.labels(parts.size)
+}
+
+spec fn is_joined(joined: graph.UnionFind, at: Int, root: Key, owners: Owners) -> Bool {
+  any top, owner in owners {
+    is_outermost(top, root, owners) and joined.smallest_in_set(owner) == joined.smallest_in_set(at)
+  }
+}
+
+fn joined_groups(parts: [Group], owners: Owners, numbers: [Size]) -> Map<Int, Group> {
+  require numbers.size == parts.size
+  claim every at, part in parts, root in part.roots {
+    if is_outermost(root, root, owners) { has_root(result, numbers[at], root) }
+  }
+
+  var by_number = Map<Int, Group>()
+  for at, part in parts {
+    invariant every done in 0..at, root in parts[done].roots {
+      if is_outermost(root, root, owners) { has_root(by_number, numbers[done], root) }
+    }
+
+    edit group = by_number.get_or_insert(numbers[at], Group { name: "", roots: [] })
+    group.name.add(if group.name.is_empty() { part.name } else { " + {part.name}" })
+    add_outermost(edit group.roots, part.roots, owners)
+  }
+
+  by_number
+}
+
+fn add_outermost(edit known: List<Key>, roots: [Key], owners: Owners) {
+  claim every root in old known { known.has(root) }
+  claim every root in roots {
+    if is_outermost(root, root, owners) { known.has(root) }
+  }
+
+  for at, next in roots {
+    invariant every root in old known { known.has(root) }
+    invariant every root in roots[..at] {
+      if is_outermost(root, root, owners) { known.has(root) }
+    }
+
+    if outermost_root(owners, next) == next { known.push_unique(next) }
+  }
+}
+
+spec fn has_root(by_number: Map<Int, Group>, number: Int, root: Key) -> Bool {
+  by_number.get(number) is some(group) and group.roots.has(root)
+}
+
+fn grouping_of(all_keys: Set<Key>, owners: Owners, numbers: [Size]) -> Grouping {
+  proved require every _, owner in owners { owner < numbers.size }
+  claim every key in all_keys, top, owner in owners {
+    if is_outermost(top, key, owners) { result.get(key) == numbers[owner] }
+  }
+
+  claim every key, number in result {
+    any top, owner in owners { is_outermost(top, key, owners) and number == numbers[owner] }
+  }
+
+  var grouping: Grouping = Map()
+  for key in all_keys {
+    if outermost_root(owners, key) is some(top) { grouping[key] = numbers[owners[top]] }
+  }
+
+  grouping
+}
+
+// Of the roots that the key is at or below, `top` is the shortest.
+spec fn is_outermost(top: Key, key: Key, owners: Owners) -> Bool {
+  owners.has(top) and is_at_or_below(key, top) and every other: Key {
+    if is_below(top, other) { not owners.has(other) }
+  }
+}
+
+fn outermost_root(owners: Owners, key: Key) -> Key? {
+  claim every top: Key { (result == top) == is_outermost(top, key, owners) }
+
+  sections = keys.parents(key)
+  for at, parent in sections {
+    invariant every outer in sections[..at] { not owners.has(outer) }
+
+    if owners.has(parent) { return parent }
+  }
+
+  if owners.has(key) { key } else { none }
 }

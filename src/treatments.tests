@@ -1,3 +1,5 @@
+import ./samples { Sample, Teams, is_under }
+
 fn settings_of(text: Str) -> Settings { document.parse(text).settings() }
 
 test "an array is a list unless it's all numbers or the rules say otherwise" {
@@ -33,4 +35,39 @@ test "a section that became a value is a group" {
   before = settings_of(`{"a": {"x": 1}, "b": {"x": 1}}`)
   groups = defaults().groups_for(before, settings_of(`{"a": null}`), before)
   expect groups.grouping.keys() == ["/a", "/a/x"]
+}
+
+// The roots of every part that overlaps these roots, directly or through other parts.
+fn reach(take roots: List<Text>, parts: [List<Text>]) -> List<Text> {
+  for _ in parts {
+    for part in parts {
+      if part.any(root => is_under(root, roots)) or roots.any(root => is_under(root, part)) {
+        for root in part { roots.push_unique(root) }
+      }
+    }
+  }
+
+  roots
+}
+
+test "two settings share a group only if a chain of overlapping groups links them" (
+  teams: Teams,
+  files: [Sample; 3],
+) {
+  all = files.map(file => settings_of(file.text()))
+  all_keys = Set.of(all.flat_map(settings => settings.keys()))
+  var parts = teams.map(team => team.map(spot => copy spot.key))
+  for key in all_keys {
+    values = all.filter_map(settings => settings.get(key))
+    if 0 < values.count(value => value is :section) < values.size { parts.push([key]) }
+  }
+
+  grouping = parse(samples.rules_with(teams)).groups_for(all[0], all[1], all[2]).grouping
+  for key in all_keys {
+    linked = reach(parts.filter(part => is_under(key, part)).flat_map(part => part), parts)
+    for other in all_keys {
+      expect (grouping.has(key) and grouping.get(other) == grouping.get(key))
+        == is_under(other, linked)
+    }
+  }
 }
