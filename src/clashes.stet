@@ -144,6 +144,8 @@ fn Offer.is_met(self, file: Version, rules: Rules) -> Bool {
 
 // Returns the file with the offer taken, or none if that changes nothing.
 pub fn Offer.apply(self, file: Version, rules: Rules) -> Version? {
+  proved require rules.has_classified(file.settings)
+
   target = match @part {
     :value => with_values(file.settings, @subject, @wanted(rules))
     :order => with_order(file.settings, @subject.roots, @wanted(rules))

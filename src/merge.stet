@@ -71,6 +71,13 @@ pub fn merge(base: Settings, mine: Settings, file: Settings, grouping: Grouping)
     }
   }
 
+  // A merge doesn't make a list out of anything else.
+  claim every key: Key {
+    if result.settings.get(key) is some(:list(_)) {
+      mine.get(key) is some(:list(_)) or file.get(key) is some(:list(_))
+    }
+  }
+
   contested = changed_groups(base, file, grouping)
   changed = changed_keys(base, mine)
   var settings = copy file, held = Map<Key, Held>()
@@ -173,12 +180,12 @@ fn unless_removed(take merged: Value, mine: Value?, file: Value?) -> Value? {
   if (mine is none or file is none) and entries_of(merged).is_empty() { none } else { merged }
 }
 
-spec fn times_in(value: Value?, entry: Text) -> Int {
+pub spec fn times_in(value: Value?, entry: Text) -> Int {
   if value is some(:set(found) | :list(found)) { times(found, entry) } else { 0 }
 }
 
 // The merged value is the window's, or has both sides' additions and removals.
-spec fn has_change(base: Value?, mine: Value?, file: Value?, merged: Value?) -> Bool {
+pub spec fn has_change(base: Value?, mine: Value?, file: Value?, merged: Value?) -> Bool {
   merged == mine
     or (mine is none | some(:set(_) | :list(_))
       and merged is none | some(:set(_) | :list(_))

@@ -66,9 +66,12 @@ fn key_for(pointer: Str) -> Key {
 
 // Turns the lists that are really sets or single values into those.
 pub fn Rules.classify(self, take settings: Settings) -> Settings {
+  claim every key: Key { @reads_as(key, (old settings).get(key), result.get(key)) }
+  claim @has_classified(result)
+
   for key, edit value in settings {
     :list(entries) = value else continue
-    match @arrays.get(key) else usual_treatment(entries) {
+    match @treatment(key, entries) {
       :single => value = :single("[{entries.join(",")}]")
       :set => value = :set(Set.of(entries).keys().sorted())
       :list => {}
@@ -78,13 +81,35 @@ pub fn Rules.classify(self, take settings: Settings) -> Settings {
   settings
 }
 
-// An array of numbers is usually a position or a color, which merging by entry would ruin.
-fn usual_treatment(entries: [Text]) -> Treatment {
-  is_numbers = not entries.is_empty() and entries.all(entry => entry[0] is '0'..='9' | '-')
-  if is_numbers { :single } else { :list }
+pub spec fn Rules.reads_as(self, key: Key, written: Value?, read: Value?) -> Bool {
+  some(:list(entries)) = written else return read == written
+  match @treatment(key, entries) {
+    :single => read is some(:single(_))
+    :set => read is some(:set(_))
+    :list => read == written
+  }
 }
 
-pub data Groups { grouping: Grouping, by_number: Map<Int, Group> }
+// Each list that's left is really a list.
+pub spec fn Rules.has_classified(self, settings: Settings) -> Bool {
+  every key, value in settings {
+    if value is :list(entries) { @treatment(key, entries) is :list }
+  }
+}
+
+// An array of numbers is usually a position or a color, which merging by entry would ruin.
+fn Rules.treatment(self, key: Key, entries: [Text]) -> Treatment {
+  if @arrays.get(key) is some(declared) { return declared }
+  if not entries.is_empty() and entries.all(entry => is_number(entry)) { :single } else { :list }
+}
+
+pub fn is_number(entry: Text) -> Bool { entry.get(0) is some('0'..='9' | '-') }
+
+pub type Groups { pub readonly grouping: Grouping, pub readonly by_number: Map<Int, Group> }
+  // The group that a clash is listed under covers the setting that clashed.
+  claim every key, number in @grouping {
+    @by_number.get(number) is some(group) and is_in(key, group)
+  }
 
 // The setting is a section in one version and a value in another.
 pub spec fn is_reshaped(key: Key, base: Settings, mine: Settings, file: Settings) -> Bool {
@@ -112,11 +137,6 @@ pub fn Rules.groups_for(self, base: Settings, mine: Settings, file: Settings) ->
     any group in @groups { is_in(key, group) } or any root: Key {
       is_at_or_below(key, root) and is_reshaped(root, base, mine, file)
     }
-  }
-
-  // The group that a clash is listed under covers the setting that clashed.
-  claim every key, number in result.grouping {
-    result.by_number.get(number) is some(group) and is_in(key, group)
   }
 
   all_keys = Set.of(base.keys() + mine.keys() + file.keys())
@@ -159,10 +179,6 @@ fn join(parts: [Group], all_keys: Set<Key>) -> Groups {
 
   claim every key, _ in result.grouping {
     any part in parts { is_in(key, part) }
-  }
-
-  claim every key, number in result.grouping {
-    result.by_number.get(number) is some(group) and is_in(key, group)
   }
 
   owners = owners_of(parts)

@@ -1,14 +1,17 @@
 // Carries a merge of settings back into the text of the shared file.
 import ./document { Document }
-import ./keys { Key }
-import ./merge { Held, Settings }
+import ./entries { merged_times }
+import ./keys { Key, is_at_or_below, is_below }
+import ./merge { Held, Settings, Value, times_in }
 import ./syntax { Block }
-import ./treatments { Groups, Rules }
+import ./treatments { Groups, Rules, is_in, is_number, is_reshaped }
 
 // One version of the settings file, both as it's written and as what it means.
 pub data Version { document: Document, settings: Settings }
 
 pub fn parse(bytes: [u8], rules: Rules) -> Version {
+  claim if succeeds { rules.has_classified(result.settings) }
+
   written = document.parse(bytes)
   Version { settings: rules.classify(written.settings()), document: written }
 }
@@ -20,7 +23,71 @@ pub data Combined {
 }
 
 pub fn combine(base: Version, mine: Version, file: Version, rules: Rules) -> Combined {
-  claim if mine.settings == base.settings { result.rewritten is none }
+  proved require rules.has_classified(mine.settings), rules.has_classified(file.settings)
+  claim if mine.settings == base.settings { result.rewritten is none and result.held.is_empty() }
+
+  // A window never undoes a setting that it didn't change, or makes a clash of it.
+  claim every key: Key {
+    if mine.at(key) == base.at(key) {
+      stands(settings_after(file, result.rewritten), key, file.at(key)) and not result.held.has(key)
+    }
+  }
+
+  // A single value that someone else has set, changed or removed is never overwritten.
+  claim every key: Key {
+    is_single = base.at(key) is some(:single(_)) or file.at(key) is some(:single(_))
+    if is_single and file.at(key) != base.at(key) {
+      stands(settings_after(file, result.rewritten), key, file.at(key))
+    }
+  }
+
+  // Each group in the rules comes whole from the window or whole from the file.
+  claim every group in rules.groups, a: Key, b: Key {
+    after = settings_after(file, result.rewritten)
+    if is_in(a, group) and is_in(b, group) {
+      stands(after, a, file.at(a)) or stands(after, b, mine.at(b))
+    }
+  }
+
+  // A list or a set only gains an entry that this window added.
+  claim every key: Key, entry: Text {
+    now = settings_after(file, result.rewritten).get(key)
+    if times_in(mine.at(key), entry) <= times_in(base.at(key), entry) {
+      times_in(now, entry) <= times_in(file.at(key), entry)
+    }
+  }
+
+  // It only loses an entry that this window removed.
+  claim every key: Key, entry: Text {
+    now = settings_after(file, result.rewritten).get(key)
+    if times_in(mine.at(key), entry) >= times_in(base.at(key), entry) {
+      times_in(now, entry) >= times_in(file.at(key), entry) or is_uncounted(now, entry)
+    }
+  }
+
+  // Each change is made or held.
+  claim every key: Key {
+    after = settings_after(file, result.rewritten)
+    mine.at(key) == base.at(key)
+      or result.held.get(key) == :value
+      or stands(after, key, mine.at(key))
+      or has_entry_changes(base.at(key), mine.at(key), file.at(key), after.get(key))
+  }
+
+  // A change is only held if someone else changed that setting, or it's in a group that they
+  // changed.
+  claim every key, _ in result.held {
+    grouping = result.groups.grouping
+    file.at(key) != base.at(key) or any other, number in grouping {
+      grouping.get(key) == number and file.at(other) != base.at(other)
+    }
+  }
+
+  claim every key, _ in result.groups.grouping {
+    any group in rules.groups { is_in(key, group) } or any root: Key {
+      is_at_or_below(key, root) and is_reshaped(root, base.settings, mine.settings, file.settings)
+    }
+  }
 
   groups = rules.groups_for(base.settings, mine.settings, file.settings)
   merged = merge.merge(base.settings, mine.settings, file.settings, groups.grouping)
@@ -31,10 +98,56 @@ pub fn combine(base: Version, mine: Version, file: Version, rules: Rules) -> Com
   }
 }
 
+pub spec fn Version.at(self, key: Key) -> Value? { @settings.get(key) }
+
+// A list that's left with just numbers is read back as a single value, which has no entries.
+spec fn is_uncounted(value: Value?, entry: Text) -> Bool {
+  value is some(:single(_)) and is_number(entry)
+}
+
+// The window has a list or a set, and the file now has both sides' additions and removals.
+spec fn has_entry_changes(base: Value?, mine: Value?, file: Value?, now: Value?) -> Bool {
+  mine is none | some(:set(_) | :list(_)) and every entry: Text {
+    is_uncounted(now, entry)
+      or times_in(now, entry)
+        == merged_times(times_in(base, entry), times_in(mine, entry), times_in(file, entry))
+  }
+}
+
+// The file's settings once a rewrite is saved.
+pub spec fn settings_after(file: Version, rewritten: Version?) -> Settings {
+  if rewritten is some(version) { version.settings } else { file.settings }
+}
+
+// The setting has this value. In place of none, it may be a section that other settings are in.
+pub spec fn stands(settings: Settings, key: Key, value: Value?) -> Bool {
+  settings.get(key) == value
+    or (value is none and settings.get(key) == :section and has_members(settings, key))
+}
+
+spec fn has_members(settings: Settings, section: Key) -> Bool {
+  any key, _ in settings { is_below(key, section) }
+}
+
+// The same, except that a list may be read back as something else, as one of just numbers is.
+pub spec fn is_written(settings: Settings, key: Key, value: Value?, rules: Rules) -> Bool {
+  if value is some(:list(_)) {
+    rules.reads_as(key, value, settings.get(key))
+  } else {
+    stands(settings, key, value)
+  }
+}
+
 // Edits the text until it has the target's settings, with new values spelled as `donor` spells
 // them. Returns none if it has them already.
 pub fn Version.rewrite(self, target: Settings, donor: Document, rules: Rules) -> Version? {
+  proved require rules.has_classified(@settings)
   claim if target == @settings { result is none }
+  claim every key: Key {
+    is_written(settings_after(self, result), key, target.get(key), rules)
+  }
+
+  claim rules.has_classified(settings_after(self, result))
 
   if target == @settings { return none }
   complete = with_sections(target)
@@ -69,9 +182,21 @@ pub fn Version.rewrite(self, target: Settings, donor: Document, rules: Rules) ->
 
 // A section that one window removed has to stay if another window has put something in it.
 fn with_sections(settings: Settings) -> Settings {
+  claim every key: Key { stands(result, key, settings.get(key)) }
+
   var complete: Settings = Map()
   for key, value in settings {
+    invariant every done, wanted in settings { _rest.has(done) or complete.get(done) == wanted }
+    invariant every added, found in complete { is_due(settings, added, found) }
+
+    spec earlier = complete
     for parent in keys.parents(key) {
+      invariant every done: Key {
+        if earlier.has(done) { complete.has(done) }
+      }
+
+      invariant every added, found in complete { is_due(settings, added, found) }
+
       if settings.get(parent) is not none | some(:section) { panic("a setting is inside a value") }
       complete[parent] = :section
     }
@@ -80,4 +205,9 @@ fn with_sections(settings: Settings) -> Settings {
   }
 
   complete
+}
+
+spec fn is_due(settings: Settings, key: Key, value: Value) -> Bool {
+  settings.get(key) == value
+    or (value is :section and not settings.has(key) and has_members(settings, key))
 }
