@@ -1,10 +1,12 @@
 // The list of changes that couldn't be merged, and wait for the user to take or drop them.
+part proofs/clashes
+
 import ./document
 import ./entries
 import ./keys { Key }
-import ./merge { Settings, Value }
-import ./treatments { Group, Rules }
-import ./versions { Combined, Version }
+import ./merge { Settings, Value, times_in }
+import ./treatments { Group, Rules, is_in }
+import ./versions { Combined, Version, settings_after, stands }
 
 // What a window wanted for one setting or one group.
 pub data Offer {
@@ -104,7 +106,12 @@ pub fn Offer.current(self, file: Version, rules: Rules) -> Settings {
 }
 
 // The subject's settings as the window had them.
-fn Offer.wanted(self, rules: Rules) -> Settings { @current(@version(rules), rules) }
+fn Offer.wanted(self, rules: Rules) -> Settings {
+  claim rules.has_classified(result)
+  claim every key, _ in result { is_in(key, @subject) }
+
+  @current(@version(rules), rules)
+}
 
 // What the file would have for the subject if the offer were taken.
 pub fn Offer.proposed(self, file: Version, rules: Rules) -> Settings {
@@ -116,7 +123,15 @@ pub fn Offer.proposed(self, file: Version, rules: Rules) -> Settings {
 
 // Only the lists that clashed are reordered, and not those in a section that has replaced one.
 fn with_order(take settings: Settings, lists: [Key], wanted: Settings) -> Settings {
+  claim every other: Key {
+    is_reordered((old settings).get(other), result.get(other), lists.has(other))
+  }
+
   for key in lists {
+    invariant every other: Key {
+      is_reordered((old settings).get(other), settings.get(other), lists.has(other))
+    }
+
     if settings.get(key) is some(:list(found)) and wanted.get(key) is some(:list(preferred)) {
       settings[key] = :list(entries.reorder(preferred, found))
     }
@@ -125,7 +140,24 @@ fn with_order(take settings: Settings, lists: [Key], wanted: Settings) -> Settin
   settings
 }
 
+spec fn is_reordered(before: Value?, after: Value?, may_differ: Bool) -> Bool {
+  after == before or (may_differ and has_same_entries(before, after))
+}
+
+spec fn has_same_entries(before: Value?, after: Value?) -> Bool {
+  before is some(:list(_))
+    and after is some(:list(_))
+    and every entry: Text { times_in(after, entry) == times_in(before, entry) }
+}
+
 fn with_values(take settings: Settings, subject: Group, wanted: Settings) -> Settings {
+  proved require every key, _ in wanted { is_in(key, subject) }
+  claim if succeeds {
+    every key: Key {
+      result.get(key) == if is_in(key, subject) { wanted.get(key) } else { (old settings).get(key) }
+    }
+  }
+
   settings.retain((key, _) => not subject.covers(key))
   for key, value in wanted {
     if keys.parents(key).any(parent => settings.get(parent) is not none | some(:section)) {
@@ -146,17 +178,64 @@ fn Offer.is_met(self, file: Version, rules: Rules) -> Bool {
 pub fn Offer.apply(self, file: Version, rules: Rules) -> Version? {
   proved require rules.has_classified(file.settings)
 
+  // Every other setting is left alone.
+  claim if succeeds {
+    every key: Key {
+      is_in(key, @subject) or stands(settings_after(file, result), key, file.at(key))
+    }
+  }
+
+  // She gets all of the value that the list of clashes shows.
+  claim if succeeds and @part is :value {
+    every key: Key {
+      if is_in(key, @subject) {
+        stands(settings_after(file, result), key, @proposed(file, rules).get(key))
+      }
+    }
+  }
+
+  // Taking an order changes nothing but the order of a list, so no entry leaves or comes back.
+  claim if succeeds and @part is :order {
+    every key: Key {
+      after = settings_after(file, result)
+      stands(after, key, file.at(key)) or has_same_entries(file.at(key), after.get(key))
+    }
+  }
+
+  // Each group in the rules stays as it is, or comes whole from the offer.
+  claim if succeeds {
+    every group in rules.groups, a: Key, b: Key {
+      after = settings_after(file, result)
+      if is_in(a, group) and is_in(b, group) {
+        stands(after, a, file.at(a)) or stands(after, b, @wanted(rules).get(b))
+      }
+    }
+  }
+
   target = match @part {
     :value => with_values(file.settings, @subject, @wanted(rules))
     :order => with_order(file.settings, @subject.roots, @wanted(rules))
   }
 
-  changed = merge.changed_keys(file.settings, target)
-  for group in rules.groups {
-    // An order alone would mix the file's entries with the window's arrangement of them.
-    is_whole = @part is :value and group.roots.all(root => @subject.covers(root))
-    if not is_whole and changed.any(key => group.covers(key)) { fail Refusal.splits_group }
+  proof if @part is :order { lists_stay_lists(rules, file.settings, target) }
+  replaced = if @part is :value { @subject } else { none }
+  check_groups(rules.groups, replaced, merge.changed_keys(file.settings, target))
+  file.rewrite(target, @version(rules).document, rules)
+}
+
+// A change may only touch the groups that it replaces whole. An order replaces none, since it would
+// mix the file's entries with the window's arrangement of them.
+fn check_groups(groups: [Group], replaced: Group?, changed: [Key]) {
+  claim if succeeds {
+    every group in groups, key in changed, other: Key {
+      if is_in(key, group) and is_in(other, group) {
+        replaced is some(subject) and is_in(other, subject)
+      }
+    }
   }
 
-  file.rewrite(target, @version(rules).document, rules)
+  for group in groups {
+    is_whole = replaced is some(subject) and group.roots.all(root => subject.covers(root))
+    if not is_whole and changed.any(key => group.covers(key)) { fail Refusal.splits_group }
+  }
 }

@@ -1,7 +1,7 @@
 // A settings file as it's written, which can be read as settings and edited one setting at a time.
 import scan
 import ./comments
-import ./keys { Key }
+import ./keys { Key, is_at_or_below }
 import ./merge { Settings }
 import ./syntax { Block, Item, Node }
 
@@ -69,8 +69,16 @@ pub fn Document.settings(self) -> Settings {
 
 // Just the settings at these keys and below them.
 pub fn Document.settings_within(self, roots: [Key]) -> Settings {
+  claim every key, _ in result {
+    any root in roots { is_at_or_below(key, root) }
+  }
+
   var settings: Settings = Map()
   for root in roots {
+    invariant every key, _ in settings {
+      any known in roots { is_at_or_below(key, known) }
+    }
+
     if @node_at(root) is some(node) { add_settings(edit settings, root, node) }
   }
 
@@ -78,13 +86,29 @@ pub fn Document.settings_within(self, roots: [Key]) -> Settings {
 }
 
 fn add_settings(edit settings: Settings, key: Key, node: Node) {
+  claim every added, _ in settings {
+    (old settings).has(added) or key.is_empty() or is_at_or_below(added, key)
+  }
+
   match node {
     :scalar(_) => settings[key] = :single(node.normal())
     :array(block) => settings[key] = :list(present(block).map(item => item.node.normal()))
     :object(block) => {
       settings[key] = :section
       for name, at in block.by_name {
-        add_settings(edit settings, "{key}/{name}", block.items[at].node)
+        invariant every added, _ in settings {
+          (old settings).has(added) or key.is_empty() or is_at_or_below(added, key)
+        }
+
+        member: Key = "{key}/{name}"
+        prove key.is_empty() or keys.is_below(member, key)
+        prove every inner: Key {
+          if keys.is_below(inner, member) and not key.is_empty() { keys.is_below(inner, key) }
+        } by {
+          keys.below_is_transitive(inner, member, key)
+        }
+
+        add_settings(edit settings, member, block.items[at].node)
       }
     }
   }

@@ -1,0 +1,27 @@
+part of clashes
+
+// Whether an array is read as a list depends on its entries, and not on their order.
+proof fn lists_stay_lists(rules: Rules, before: Settings, after: Settings) {
+  require rules.has_classified(before)
+  require every key: Key { is_reordered(before.get(key), after.get(key), true) }
+  claim rules.has_classified(after)
+
+  prove every key, value in after {
+    if value is :list(has) and before.get(key) is some(:list(had)) {
+      every entry: Text { has.has(entry) == had.has(entry) } and has.is_empty() == had.is_empty()
+    }
+  } by {
+    if value is :list(has) and before.get(key) is some(:list(had)) { same_members(has, had) }
+  }
+}
+
+proof fn same_members(a: List<Text>, b: List<Text>) {
+  require every entry: Text { entries.times(a, entry) == entries.times(b, entry) }
+  claim every entry: Text { a.has(entry) == b.has(entry) }
+  claim a.is_empty() == b.is_empty()
+
+  prove every entry in a { entries.times(b, entry) > 0 }
+  prove every entry in b { entries.times(a, entry) > 0 }
+  prove a.is_empty() or b.has(a[0])
+  prove b.is_empty() or a.has(b[0])
+}
