@@ -39,37 +39,183 @@ pub fn Clashes.record(
   file: Version,
   rules: Rules,
 ) {
-  var subjects = Set<(Group, merge.Held)>(), by_meaning = Map<Meaning, Size>()
-  for at, edit clash in @list {
-    by_meaning[clash.offer.meaning(rules)] = at
-    if clash.windows.has(window) { subjects.add((clash.offer.subject, clash.offer.part)) }
-    clash.windows.retain(other => other != window)
-  }
-
-  for key, part in combined.held {
-    subject = combined.groups.grouping.get(key).map(number => combined.groups.by_number[number])
-    subjects.add((subject else Group { name: key, roots: [key] }, part))
-  }
-
-  for (subject, part) in subjects {
-    offer = Offer { subject, part, excerpt: excerpt(mine, subject.roots) }
-    meaning = offer.meaning(rules)
-    if by_meaning.get(meaning) is some(at) {
-      @list[at].windows.push_unique(window)
-    } else if not offer.is_met(file, rules) {
-      @last_number += 1
-      by_meaning[meaning] = @list.size
-      @list.push(Clash { number: @last_number, windows: [window], offer })
+  // Each change that was held is in an offer of this window's.
+  claim every key, part in combined.held {
+    any subject: Group {
+      is_in(key, subject) and is_offered(@list, window, subject, part, mine, file, rules)
     }
+  }
+
+  // So is each setting that it had waiting, with its latest value.
+  claim every clash in old @list {
+    if clash.windows.has(window) {
+      is_offered(@list, window, clash.offer.subject, clash.offer.part, mine, file, rules)
+    }
+  }
+
+  // Another window's offer stays, under its number, unless the file now has it.
+  claim every clash in old @list, other in clash.windows {
+    other == window or is_over(clash.offer, file, rules) or is_kept(@list, clash, other)
+  }
+
+  subjects = @subjects_of(window, combined)
+  var by_meaning = @withdraw(window, rules)
+  spec withdrawn = @list
+  for at, (subject, part) in subjects {
+    invariant is_index(by_meaning, @list, rules)
+    invariant every clash in withdrawn, other in clash.windows { is_kept(@list, clash, other) }
+    invariant every done in subjects[..at] {
+      is_offered(@list, window, done.0, done.1, mine, file, rules)
+    }
+
+    @add(window, offer_of(mine, subject, part), edit by_meaning, file, rules)
   }
 
   @list.retain(clash => not clash.windows.is_empty())
   @forget_met(file, rules)
 }
 
+// The list has this clash's number and offer, for this window.
+spec fn is_kept(list: [Clash], clash: Clash, window: Int) -> Bool {
+  any kept in list {
+    kept.number == clash.number and kept.offer == clash.offer and kept.windows.has(window)
+  }
+}
+
+// What `mine` has for the subject is in the list or in the file, though maybe spelled differently.
+spec fn is_offered(
+  list: [Clash],
+  window: Int,
+  subject: Group,
+  part: merge.Held,
+  mine: Version,
+  file: Version,
+  rules: Rules,
+) -> Bool {
+  offer_of(mine, subject, part) returns _
+    and is_listed_or_met(list, window, offer_of(mine, subject, part), file, rules)
+}
+
+spec fn is_listed_or_met(
+  list: [Clash],
+  window: Int,
+  offer: Offer,
+  file: Version,
+  rules: Rules,
+) -> Bool {
+  any same: Offer {
+    offer.meaning(rules) returns _
+      and has_meaning(same, offer.meaning(rules), rules)
+      and (is_over(same, file, rules) or is_listed(list, window, same))
+  }
+}
+
+spec fn is_listed(list: [Clash], window: Int, offer: Offer) -> Bool {
+  any clash in list { clash.offer == offer and clash.windows.has(window) }
+}
+
+spec fn has_meaning(offer: Offer, meaning: Meaning, rules: Rules) -> Bool {
+  offer.meaning(rules) returns _ and offer.meaning(rules) == meaning
+}
+
+spec fn is_over(offer: Offer, file: Version, rules: Rules) -> Bool {
+  offer.is_met(file, rules) returns _ and offer.is_met(file, rules)
+}
+
+// What the window had waiting, and then what its save left held.
+fn Clashes.subjects_of(self, window: Int, combined: Combined) -> List<(Group, merge.Held)> {
+  claim every clash in @list {
+    if clash.windows.has(window) { result.has((clash.offer.subject, clash.offer.part)) }
+  }
+
+  claim every key, part in combined.held {
+    any found in result { is_in(key, found.0) and found.1 == part }
+  }
+
+  var subjects = Set<(Group, merge.Held)>()
+  for at, clash in @list {
+    invariant every done in @list[..at] {
+      if done.windows.has(window) { subjects.has((done.offer.subject, done.offer.part)) }
+    }
+
+    if clash.windows.has(window) { subjects.add((clash.offer.subject, clash.offer.part)) }
+  }
+
+  for key, part in combined.held {
+    invariant every done in @list {
+      if done.windows.has(window) { subjects.has((done.offer.subject, done.offer.part)) }
+    }
+
+    invariant every done, held in combined.held {
+      _rest.has(done) or any found in subjects { is_in(done, found.0) and found.1 == held }
+    }
+
+    subjects.add((combined.groups.subject_of(key), part))
+  }
+
+  subjects.keys()
+}
+
+// Where each offer is in the list.
+type Index = Map<Meaning, Size>
+
+spec fn is_index(index: Index, list: [Clash], rules: Rules) -> Bool {
+  every meaning, at in index {
+    at < list.size and has_meaning(list[at].offer, meaning, rules)
+  }
+}
+
+// Takes the window's name off its offers. They stay for now, so that one it renews keeps its
+// number.
+fn Clashes.withdraw(edit self, window: Int, rules: Rules) -> Index {
+  claim is_index(result, @list, rules)
+  claim every clash in old @list, other in clash.windows {
+    other == window or is_kept(@list, clash, other)
+  }
+
+  var index: Index = Map()
+  for at, clash in @list {
+    invariant is_index(index, @list, rules)
+
+    index[clash.offer.meaning(rules)] = at
+  }
+
+  for edit clash in @list { clash.windows.retain(other => other != window) }
+  index
+}
+
+fn Clashes.add(
+  edit self,
+  window: Int,
+  take offer: Offer,
+  edit index: Index,
+  file: Version,
+  rules: Rules,
+) {
+  proved require is_index(index, @list, rules)
+  claim is_index(index, @list, rules)
+  claim every clash in old @list, other in clash.windows { is_kept(@list, clash, other) }
+  claim is_listed_or_met(@list, window, old offer, file, rules)
+
+  meaning = offer.meaning(rules)
+  if index.get(meaning) is some(at) {
+    @list[at].windows.push_unique(window)
+  } else if not offer.is_met(file, rules) {
+    @last_number += 1
+    index[meaning] = @list.size
+    @list.push(Clash { number: @last_number, windows: [window], offer })
+  }
+}
+
 // A clash is over once the file has what it offers.
 pub fn Clashes.forget_met(edit self, file: Version, rules: Rules) {
+  claim every clash in old @list { @list.has(clash) or is_over(clash.offer, file, rules) }
+
   @list.retain(clash => not clash.offer.is_met(file, rules))
+}
+
+fn offer_of(version: Version, subject: Group, part: merge.Held) -> Offer {
+  Offer { subject, part, excerpt: excerpt(version, subject.roots) }
 }
 
 fn excerpt(version: Version, roots: [Key]) -> Text {

@@ -111,6 +111,14 @@ pub type Groups { pub readonly grouping: Grouping, pub readonly by_number: Map<I
     @by_number.get(number) is some(group) and is_in(key, group)
   }
 
+// The setting's group, or else the setting by itself.
+pub fn Groups.subject_of(self, key: Key) -> Group {
+  claim is_in(key, result)
+
+  number = @grouping.get(key) else return Group { name: key, roots: [key] }
+  @by_number[number]
+}
+
 // The setting is a section in one version and a value in another.
 pub spec fn is_reshaped(key: Key, base: Settings, mine: Settings, file: Settings) -> Bool {
   (base.get(key) == :section or mine.get(key) == :section or file.get(key) == :section)
