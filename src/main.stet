@@ -7,7 +7,11 @@ import ./launcher
 import ./places { Place }
 import ./processes { Pid }
 import ./settling
+import ./store { Store }
 import ./windows
+
+// Only a save and a take replace the shared file, and each has a claim about what it writes.
+claim never uses Store.commit_with_file except [windows.merge_copy, settling.accept]
 
 // Lets several copies of an application save one JSON settings file, by merging each one's changes.
 type Action =

@@ -6,6 +6,7 @@ import ./keys
 import ./merge { Settings, Value }
 import ./places { Place }
 import ./shared_file { SharedFile, take_turn }
+import ./store { Store }
 
 pub data NoSuchClash { number: Int }
 
@@ -77,6 +78,12 @@ pub fn count(place: Place) -> Int {
 pub fn accept(place: Place, number: Int) {
   if not io.exists(place.state()) { fail NoSuchClash { number } }
   take_turn(place, turn => {
+    claim before Store.commit_with_file(_, _, _, text) {
+      any Offer.apply(_, _, _) returned taken {
+        taken is some(version) and text == version.document.text()
+      }
+    }
+
     turn.check_clashes()
     var ledger = copy turn.ledger
     offer = remove(edit ledger.clashes, number)

@@ -174,7 +174,9 @@ pub fn Version.rewrite(self, target: Settings, donor: Document, rules: Rules) ->
   }
 
   // Editing text isn't proved, so what's about to be saved is read back first.
-  reread = parse(edited.text(), rules) catch e { panic("the merged text is broken: {e.reason}") }
+  text = edited.text()
+  reread = parse(text, rules) catch e { panic("the merged text is broken: {e.reason}") }
+  if reread.document.text() != text { panic("the merged text isn't written as it was read") }
   if reread.settings != rules.classify(complete) { panic("the merged text has other settings") }
   if not reread.document.has_comments_of(@document) { panic("the merged text has other comments") }
   reread

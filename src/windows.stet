@@ -1,5 +1,6 @@
 // A window is one running copy of the application, with a private copy of the settings file.
 import io
+import ./clashes { Clashes }
 import ./places { Place, Unreadable }
 import ./processes { Pid, ProcessId }
 import ./shared_file { take_turn }
@@ -48,6 +49,20 @@ pub fn find(place: Place, pid: Pid) -> Int? {
 pub fn save(place: Place, number: Int) { take_turn(place, turn => merge_copy(edit turn, number)) }
 
 fn merge_copy(edit turn: Store, number: Int) {
+  // The file is only replaced by what the merge made of it, so never if the window changed nothing.
+  claim before Store.commit_with_file(_, _, _, text) {
+    any versions.combine(_, _, _, _) returned combined {
+      combined.rewritten is some(merged) and text == merged.document.text()
+    }
+  }
+
+  // A save only counts once its clashes are recorded, and with the file if the merge changed that.
+  claim before Store.commit_with_file(_, _, _, _) { Clashes.record returned _ }
+  claim before Store.commit(_, _) {
+    Clashes.record returned _
+      and every versions.combine(_, _, _, _) returned combined { combined.rewritten is none }
+  }
+
   place = copy turn.place
   var ledger = copy turn.ledger
 
@@ -91,6 +106,9 @@ fn merge_copy(edit turn: Store, number: Int) {
 
 pub fn close(place: Place, number: Int) {
   take_turn(place, turn => {
+    // A copy that couldn't be merged is kept.
+    claim before forget(_, closed) { merge_copy(_, closed) returned _ }
+
     merge_copy(edit turn, number)
     forget(edit turn, number)
   })
