@@ -4,11 +4,12 @@ set -eu
 
 size=${SIZE:-30000}
 
-# Every single value is $1. The list starts with $2, and the set lacks the multiples of $3.
+# Every single value is $1, and half of them have a comment. The list starts with $2, and the set
+# lacks the multiples of $3.
 settings() {
   awk -v size="$size" -v value="$1" -v first="$2" -v gap="$3" 'BEGIN {
     print "{"
-    for (n = 1; n <= size; n++) printf "  \"key%d\": %d,\n", n, value
+    for (n = 1; n <= size; n++) printf "  \"key%d\": %d,%s\n", n, value, n % 2 ? " // about " n : ""
     printf "  \"recent\": [\"file%d\"", first
     for (n = 1; n <= size; n++) if (n != first) printf ", \"file%d\"", n
     printf "],\n  \"words\": [\"word\""
