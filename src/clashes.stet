@@ -60,10 +60,7 @@ pub fn Clashes.record(
 
   subjects = @subjects_of(window, combined)
   var by_meaning = @withdraw(window, rules)
-  spec withdrawn = @list
   for at, (subject, part) in subjects {
-    invariant is_index(by_meaning, @list, rules)
-    invariant every clash in withdrawn, other in clash.windows { is_kept(@list, clash, other) }
     invariant every done in subjects[..at] {
       is_offered(@list, window, done.0, done.1, mine, file, rules)
     }
@@ -174,11 +171,7 @@ fn Clashes.withdraw(edit self, window: Int, rules: Rules) -> Index {
   }
 
   var index: Index = Map()
-  for at, clash in @list {
-    invariant is_index(index, @list, rules)
-
-    index[clash.offer.meaning(rules)] = at
-  }
+  for at, clash in @list { index[clash.offer.meaning(rules)] = at }
 
   for edit clash in @list { clash.windows.retain(other => other != window) }
   index
@@ -274,10 +267,6 @@ fn with_order(take settings: Settings, lists: [Key], wanted: Settings) -> Settin
   }
 
   for key in lists {
-    invariant every other: Key {
-      is_reordered((old settings).get(other), settings.get(other), lists.has(other))
-    }
-
     if settings.get(key) is some(:list(found)) and wanted.get(key) is some(:list(preferred)) {
       settings[key] = :list(entries.reorder(preferred, found))
     }

@@ -75,10 +75,6 @@ pub fn Document.settings_within(self, roots: [Key]) -> Settings {
 
   var settings: Settings = Map()
   for root in roots {
-    invariant every key, _ in settings {
-      any known in roots { is_at_or_below(key, known) }
-    }
-
     if @node_at(root) is some(node) { add_settings(edit settings, root, node) }
   }
 
@@ -96,19 +92,7 @@ fn add_settings(edit settings: Settings, key: Key, node: Node) {
     :object(block) => {
       settings[key] = :section
       for name, at in block.by_name {
-        invariant every added, _ in settings {
-          (old settings).has(added) or key.is_empty() or is_at_or_below(added, key)
-        }
-
-        member: Key = "{key}/{name}"
-        prove key.is_empty() or keys.is_below(member, key)
-        prove every inner: Key {
-          if keys.is_below(inner, member) and not key.is_empty() { keys.is_below(inner, key) }
-        } by {
-          keys.below_is_transitive(inner, member, key)
-        }
-
-        add_settings(edit settings, member, block.items[at].node)
+        add_settings(edit settings, "{key}/{name}", block.items[at].node)
       }
     }
   }

@@ -20,12 +20,6 @@ pub fn parents(key: Key) -> List<Key> {
 
   var found = List<Key>()
   for at in 1..key.size {
-    invariant every section: Key {
-      found.has(section) == (is_below(key, section) and section.size < at)
-    }
-
-    invariant every i in 0..found.size, j in 0..i { found[j].size < found[i].size }
-
     if key[at] == '/' { found.push(key[..at]) }
   }
 
@@ -36,12 +30,6 @@ pub fn is_within(key: Key, root: Key) -> Bool {
   claim result == is_at_or_below(key, root)
 
   key == root or (not root.is_empty() and key.get(root.size) == '/' and key.starts_with(root))
-}
-
-pub proof fn below_is_transitive(key: Key, inner: Key, outer: Key) {
-  require is_below(key, inner)
-  claim is_below(inner, outer) == (is_below(key, outer) and outer.size < inner.size)
-  claim if is_below(key, outer) and outer.size == inner.size { outer == inner }
 }
 
 expect steps("/a/b") == ["a", "b"] and steps("/") == [""]

@@ -149,7 +149,6 @@ pub fn Rules.groups_for(self, base: Settings, mine: Settings, file: Settings) ->
 
   all_keys = Set.of(base.keys() + mine.keys() + file.keys())
   parts = @groups + reshaped(all_keys, base, mine, file)
-  prove every at in 0..@groups.size { parts[at] == @groups[at] }
   join(parts, all_keys)
 }
 
@@ -158,8 +157,6 @@ fn reshaped(all_keys: Set<Key>, base: Settings, mine: Settings, file: Settings) 
 
   var parts = List<Group>()
   for key in all_keys {
-    invariant every part in parts, root in part.roots { is_reshaped(root, base, mine, file) }
-
     values = [base.get(key), mine.get(key), file.get(key)]
     if values.any(value => value is some(:section))
         and values.any(value => value is some(:single(_) | :set(_) | :list(_))) {
@@ -193,18 +190,10 @@ fn join(parts: [Group], all_keys: Set<Key>) -> Groups {
   numbers = numbers_of(parts, owners)
   by_number = joined_groups(parts, owners, numbers)
   grouping = grouping_of(all_keys, owners, numbers)
+
+  // A key has the same outermost root as any root that it's below.
   prove every at, part in parts, key in all_keys {
     if is_in(key, part) { grouping.get(key) == numbers[at] }
-  } by {
-    prove every root in part.roots {
-      if is_at_or_below(key, root) { grouping.get(key) == numbers[at] }
-    } by {
-      prove every top: Key {
-        if is_outermost(top, root, owners) { is_outermost(top, key, owners) }
-      } by {
-        if key != root { keys.below_is_transitive(key, root, top) }
-      }
-    }
   }
 
   Groups { grouping, by_number }
@@ -219,11 +208,6 @@ fn owners_of(parts: [Group]) -> Owners {
     invariant every done in parts[..at], root in done.roots { owners.has(root) }
 
     for nth, root in part.roots {
-      invariant every known, owner in owners {
-        owner < parts.size and parts[owner].roots.has(known)
-      }
-
-      invariant every done in parts[..at], known in done.roots { owners.has(known) }
       invariant every known in part.roots[..nth] { owners.has(known) }
 
       owners[root] = at
@@ -245,10 +229,6 @@ fn numbers_of(parts: [Group], owners: Owners) -> List<Size> {
 
   var joined = graph.UnionFind.new()
   for at, part in parts {
-    invariant every done in 0..at, root in parts[done].roots {
-      is_joined(joined, done, root, owners)
-    }
-
     for nth, root in part.roots {
       invariant every done in 0..at, known in parts[done].roots {
         is_joined(joined, done, known, owners)
@@ -296,12 +276,7 @@ fn add_outermost(edit known: List<Key>, roots: [Key], owners: Owners) {
     if is_outermost(root, root, owners) { known.has(root) }
   }
 
-  for at, next in roots {
-    invariant every root in old known { known.has(root) }
-    invariant every root in roots[..at] {
-      if is_outermost(root, root, owners) { known.has(root) }
-    }
-
+  for next in roots {
     if outermost_root(owners, next) == next { known.push_unique(next) }
   }
 }

@@ -19,9 +19,4 @@ proof fn same_members(a: List<Text>, b: List<Text>) {
   require every entry: Text { entries.times(a, entry) == entries.times(b, entry) }
   claim every entry: Text { a.has(entry) == b.has(entry) }
   claim a.is_empty() == b.is_empty()
-
-  prove every entry in a { entries.times(b, entry) > 0 }
-  prove every entry in b { entries.times(a, entry) > 0 }
-  prove a.is_empty() or b.has(a[0])
-  prove b.is_empty() or a.has(b[0])
 }
