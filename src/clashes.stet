@@ -1,7 +1,7 @@
 // The list of changes that couldn't be merged, and wait for the user to take or drop them.
 part proofs/clashes
 
-import ./document
+import ./document { Document }
 import ./entries
 import ./keys { Key }
 import ./merge { Settings, Value, times_in }
@@ -226,15 +226,15 @@ pub fn Offer.is_intact(self) -> Bool {
   @subject.roots.all(root => root.starts_with("/"))
 }
 
-fn Offer.version(self, rules: Rules) -> Version {
-  versions.parse(@excerpt, rules) catch e { panic("a clash's excerpt is broken: {e.reason}") }
+fn Offer.written(self) -> Document {
+  document.parse(@excerpt) catch e { panic("a clash's excerpt is broken: {e.reason}") }
 }
 
 // An offer without its spelling or its subject's name, which can differ from one merge to the next.
 data Meaning { roots: List<Key>, part: merge.Held, values: List<(Key, Value)> }
 
 fn Offer.meaning(self, rules: Rules) -> Meaning {
-  settings = @version(rules).settings
+  settings = rules.classify(@written().settings())
   values = settings.keys().sorted().map(key => (key, settings[key]))
   Meaning { roots: @subject.roots.sorted(), part: @part, values }
 }
@@ -249,7 +249,7 @@ fn Offer.wanted(self, rules: Rules) -> Settings {
   claim rules.has_classified(result)
   claim every key, _ in result { is_in(key, @subject) }
 
-  @current(@version(rules), rules)
+  rules.classify(@written().settings_within(@subject.roots))
 }
 
 // What the file would have for the subject if the offer were taken.
@@ -355,7 +355,7 @@ pub fn Offer.apply(self, file: Version, rules: Rules) -> Version? {
   proof if @part is :order { lists_stay_lists(rules, file.settings, target) }
   replaced = if @part is :value { @subject } else { none }
   check_groups(rules.groups, replaced, merge.changed_keys(file.settings, target))
-  file.rewrite(target, @version(rules).document, rules)
+  file.rewrite(target, @written(), rules)
 }
 
 // A change may only touch the groups that it replaces whole. An order replaces none, since it would
