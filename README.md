@@ -58,13 +58,28 @@ If a process dies first, its copy is merged by the next `open` or `run`, or by `
 Commands exit with 0, even after a clash, with 1 after a failure, and with 2 for a wrong command line. Unless it fails, `run` exits as its program did, by a shell's numbering.
 
 ## How it's checked
-**Proved,** of one merge of settings that have been read and sorted into groups:
-- A window whose settings haven't changed produces no new file.
+The proofs are about one save or one `take`, once the files and the rules have been read. They end at the settings that the new text reads back as, so they rely on the first check under "Checked on every call". In all of them, an object may be kept or made in order to hold another setting.
+
+**Proved of a save:**
+- A window whose settings haven't changed produces no new file and no new clash.
 - A setting that the window didn't change keeps the file's value. So does a single value that someone else changed.
-- A list or a set only gains entries that the window added, and only loses those that it removed. Putting a list in a clash's order adds and removes nothing.
-- Each group comes whole from the window or whole from the file.
-- Each changed value, addition and removal is either made or held back. It's only held back if someone else changed that setting or its group.
+- A list or a set only gains entries that the window added, and only loses those that it removed. If a list is left with just numbers, it reads back as a single value, and the proof doesn't count those.
+- Each group in the rules comes whole from the window or whole from the file, however groups overlap or nest.
+- Each changed value, addition and removal is either made or held back. It's only held back if someone else changed that setting or its group. A setting is only in a group if the rules say so, or if it's at or below one that changed between an object and a value.
+- The list of clashes gets the window's offer for whatever was held back, and a fresh one for whatever that window had waiting. Other windows' offers stay, under their numbers. An offer is only left out if it's found to be in the file already. Copying a window's values into an offer, and comparing offers with each other and with the file, are only tested.
 
-**Checked on every merge:** the new text reads back as exactly the merged settings, or the program stops without saving it.
+**Proved of a `take` that isn't refused:**
+- Every setting outside the clash is left alone.
+- Taking a value gives the file all of that value. Taking an order adds and removes nothing.
+- Each group in the rules stays as it is, or comes whole from the offer.
 
-**Only tested:** reading JSON and the rules, finding a setting's group, that two windows' additions and removals don't clash, the order of a merged list, keeping and settling the clashes, remembering what each window loaded, the lock, recovery from kills and power cuts, and following processes and signals.
+**Proved of the commands:** only a save or a `take` asks for the shared file to be replaced, and only with the text of its result. A save isn't counted before its clashes have been recorded, or without the file if it changed that. `close` only removes a copy after its merge has succeeded. That they pass on the right versions and the right ledger is only tested.
+
+**Checked on every call,** or the program stops without saving:
+- The new text reads back as exactly the settings that the save or `take` chose.
+- It has each of the file's comments, except those that go with a setting or an entry that was removed or replaced, and it has no others. Where a comment stands is only tested, by examples.
+
+**Only tested:**
+- With generated inputs: reading JSON, that two windows' additions and removals don't clash, that groups are only joined if they overlap, and when a `take` is refused. The order of a merged list is tried for every two orders of four entries.
+- With generated runs of three windows and edits by hand: that each change stays in the file or the list through later saves, closes, takes and drops, and that the commands agree with a plain model while windows save, close, die and reopen.
+- With examples, simulated faults and real processes: reading the rules, the layout of a merged file, damaged files, the lock, recovery from kills and power cuts, and following processes and signals.
