@@ -61,7 +61,7 @@ Commands exit with 0, even after a clash, with 1 after a failure, and with 2 for
 The proofs are about one save or one `take`, once the files and the rules have been read. They end at the settings that the new text reads back as, so they rely on the first check under "Checked on every call". In all of them, an object may be kept or made in order to hold another setting.
 
 **Proved of a save:**
-- A window whose settings haven't changed produces no new file and no new clash.
+- A window whose settings haven't changed produces no new file, and has nothing held back.
 - A setting that the window didn't change keeps the file's value. So does a single value that someone else changed.
 - A list or a set only gains entries that the window added, and only loses those that it removed. If a list is left with just numbers, it reads back as a single value, and the proof doesn't count those.
 - Each group in the rules comes whole from the window or whole from the file, however groups overlap or nest.

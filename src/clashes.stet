@@ -70,6 +70,11 @@ pub fn Clashes.record(
 
   @list.retain(clash => not clash.windows.is_empty())
   @forget_met(file, rules)
+
+  // Tidying up only removed offers that no window wants, or that the file has.
+  prove every (subject, part) in subjects {
+    is_offered(@list, window, subject, part, mine, file, rules)
+  }
 }
 
 // The list has this clash's number and offer, for this window.
