@@ -229,12 +229,10 @@ fn numbers_of(parts: [Group], owners: Owners) -> List<Size> {
 
   var joined = graph.UnionFind.new()
   for at, part in parts {
-    for nth, root in part.roots {
+    for root in part.roots {
       invariant every done in 0..at, known in parts[done].roots {
         is_joined(joined, done, known, owners)
       }
-
-      invariant every known in part.roots[..nth] { is_joined(joined, at, known, owners) }
 
       top = outermost_root(owners, root) else panic("each root has an owner")
       _ = joined.union(at, owners[top])
@@ -314,9 +312,7 @@ fn outermost_root(owners: Owners, key: Key) -> Key? {
   claim every top: Key { (result == top) == is_outermost(top, key, owners) }
 
   sections = keys.parents(key)
-  for at, parent in sections {
-    invariant every outer in sections[..at] { not owners.has(outer) }
-
+  for parent in sections {
     if owners.has(parent) { return parent }
   }
 
