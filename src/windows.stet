@@ -63,13 +63,22 @@ fn merge_copy(edit turn: Store, number: Int) {
       and every versions.combine(_, _, _, _) returned combined { combined.rewritten is none }
   }
 
+  // It only succeeds if the copy's changes were committed, or it has looked and found none.
+  claim if succeeds {
+    Store.commit returned _
+      or Store.commit_with_file returned _
+      or any read_copy(_, read) returned found {
+        read == number and has_no_changes(turn.ledger.windows, number, found)
+      }
+  }
+
   place = copy turn.place
   var ledger = copy turn.ledger
 
   // Another command may have closed it meanwhile.
   at = ledger.windows.find_where(window => window.number == number) else return
   path = place.copy_file(number)
-  bytes = places.read_if_exists(path) else return
+  bytes = read_copy(place, number) else return
   if bytes == ledger.windows[at].base.bytes { return }
 
   // If a power cut took the copy back to before this merge, that would look like another change.
@@ -102,6 +111,15 @@ fn merge_copy(edit turn: Store, number: Int) {
   } else {
     turn.commit(ledger)
   }
+}
+
+fn read_copy(place: Place, number: Int) -> List<u8>? {
+  places.read_if_exists(place.copy_file(number))
+}
+
+spec fn has_no_changes(windows: [Window], number: Int, found: List<u8>?) -> Bool {
+  some(bytes) = found else return true
+  any window in windows { window.number == number and bytes == window.base.bytes }
 }
 
 pub fn close(place: Place, number: Int) {
@@ -156,7 +174,7 @@ pub fn close_abandoned(place: Place) -> List<Text> {
 pub fn describe(place: Place, window: Window) -> Text {
   path = place.copy_file(window.number)
   owner = if running_owner(window) is some(pid) { "process {pid}" } else { "has quit" }
-  state = match places.read_if_exists(path) {
+  state = match read_copy(place, window.number) {
     none => "copy missing"
     some(bytes) if bytes == window.base.bytes => "nothing to merge"
     some(_) => "not merged yet"
