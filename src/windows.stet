@@ -75,10 +75,14 @@ fn merge_copy(edit turn: Store, number: Int) {
   place = copy turn.place
   var ledger = copy turn.ledger
 
-  // Another command may have closed it meanwhile.
-  at = ledger.windows.find_where(window => window.number == number) else return
+  // There's no copy if another command has closed the window meanwhile.
   path = place.copy_file(number)
   bytes = read_copy(place, number) else return
+  at = ledger.windows.find_where(window => window.number == number) else fail Unreadable {
+    path: place.ledger().display(),
+    reason: "it has no window {number}, so {path.display()} has to be merged by hand",
+  }
+
   if bytes == ledger.windows[at].base.bytes { return }
 
   // If a power cut took the copy back to before this merge, that would look like another change.
