@@ -86,6 +86,11 @@ same "$(exit_code "$PROGRAM" run s.json ./editor)" 126
 same "$(exit_code "$PROGRAM" run s.json sh -c 'kill -KILL $$')" 137
 same "$("$PROGRAM" status s.json)" ''
 
+# A script that becomes `run` shares its window, whose changes count even if nothing can be started.
+same "$(exit_code sh -c 'echo "{\"edited\": 1}" > "$("$PROGRAM" open s.json --pid $$)"
+  exec "$PROGRAM" run s.json ./missing')" 127
+grep -q edited s.json
+
 # An editor that dies halfway through a save erases nothing.
 cp s.json before
 same "$(exit_code "$PROGRAM" run s.json truncate -s 0 {})" 1
