@@ -13,6 +13,9 @@ import ./windows
 // Only a save and a take replace the shared file, and each has a claim about what it writes.
 claim never uses Store.commit_with_file except [windows.merge_copy, settling.accept]
 
+// A copy is only removed without being merged if she asks for that.
+claim never uses windows.discard except [discard]
+
 // Lets several copies of an application save one JSON settings file, by merging each one's changes.
 type Action =
   // run a program on a private copy, whose path replaces {}
