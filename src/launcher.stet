@@ -27,8 +27,8 @@ pub fn run(place: Place, window: Int, program: Str, arguments: [Text]) -> u8 {
     // The watch starts first, so that no save is missed.
     var watch = start_watch(place, window)
     child = start(place.copy_file(window), program, arguments) catch e {
-      windows.discard(place, window)
       io.print_error("manywin: can't run {program}: {e.reason}")
+      windows.close(place, window)
       return e.exit_code
     }
 
