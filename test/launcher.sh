@@ -56,6 +56,10 @@ touch quit-forked
 wait "$helper"
 grep -q 'forked finished' s.json
 
+# A reader that the shell started for `run` only ends after `run` does, as with `> >(tee log)`.
+mkfifo pipe
+timeout -s KILL 20 sh -c 'cat pipe & exec "$PROGRAM" run s.json true > pipe'
+
 # An editor outlives its helper, and keeps its window until it quits.
 outlive() {
   signal=$1
