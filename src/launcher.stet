@@ -6,7 +6,7 @@ import sockets
 import tasks
 import unix
 import ./places { Place, Unreadable }
-import ./processes { Pid }
+import ./processes { Pid, ProcessId }
 import ./windows
 
 // The terminal sends SIGINT and SIGQUIT to the application itself, so those are only waited out.
@@ -17,6 +17,7 @@ type Launch {
   place: Place,
   window: Int,
   child: exec.ChildId,
+  bystanders: List<ProcessId>,  // the children that a shell left us when it became this program
   exit_code: u8? = none,
   is_asked_to_stop: Bool = false,
 }
@@ -26,24 +27,24 @@ pub fn run(place: Place, window: Int, program: Str, arguments: [Text]) -> u8 {
   sockets.receive_signals(received, signals => {
     // The watch starts first, so that no save is missed.
     var watch = start_watch(place, window)
-    child = start(place.copy_file(window), program, arguments) catch e {
+    var launch = start(place, window, program, arguments) catch NotStarted(e) {
       io.print_error("manywin: can't run {program}: {e.reason}")
       windows.close(place, window)
       return e.exit_code
     }
 
-    var launch = Launch { place, window, child }
     launch.supervise(edit watch, signals)
   })
 }
 
 data NotStarted { exit_code: u8 = 126, reason: Text }
 
-fn start(copy_file: Path, program: Str, arguments: [Text]) -> exec.ChildId {
+fn start(place: Place, window: Int, program: Str, arguments: [Text]) -> Launch {
   // Many editors fork and let their first process exit. As a subreaper, we inherit the rest.
   if Exec.adopt_orphans() is :failed(reason) { fail NotStarted { reason: "{reason}" } }
+  bystanders = identify_all(running_orphans())
 
-  path = copy_file.display()
+  path = place.copy_file(window).display()
   options = exec.Start {
     input: :inherit,
     output: :inherit,
@@ -56,7 +57,7 @@ fn start(copy_file: Path, program: Str, arguments: [Text]) -> exec.ChildId {
   // It's detached so that her editor survives if this helper is killed.
   command = exec.any_program(program, arguments.map(argument => with_path(argument, path)))
   match exec.start_detached(command, options) {
-    :started(child) => child
+    :started(child) => Launch { place, window, child, bystanders }
     :not_runnable => fail NotStarted { reason: "it isn't a program" }
     :failed(:missing) => fail NotStarted { exit_code: 127, reason: "there's no such program" }
     :failed(reason) => fail NotStarted { reason: "{reason}" }
@@ -80,7 +81,7 @@ fn Launch.supervise(
   @share_window([Exec.pid(@child)])
   loop {
     if @exit_code is none and Exec.has_ended(@child) { @exit_code = exit_code_of(@child) }
-    orphans = running_orphans()
+    orphans = running_orphans().filter(pid => not @is_bystander(pid))
     if @exit_code is some(code) {
       if orphans.is_empty() {
         windows.close(@place, @window)
@@ -99,6 +100,10 @@ fn Launch.supervise(
     if signal is some(kind) { @handle(kind) }
     if has_saved { @save() }
   }
+}
+
+fn Launch.is_bystander(self, pid: Int) -> Bool {
+  @bystanders.any(known => known.pid == pid and known.is_running())
 }
 
 fn Launch.handle(edit self, signal: unix.SignalKind) {
@@ -120,12 +125,13 @@ fn Launch.save(self) {
 
 // Keeps other commands from closing the window under these processes, should this one be killed.
 fn Launch.share_window(self, pids: [Int]) {
-  {
-    owners = ([Process.pid()] + pids).filter_map(pid => processes.identify(try Pid.of(pid)))
-    windows.set_owners(@place, @window, owners)
-  } catch e {
+  windows.set_owners(@place, @window, identify_all([Process.pid()] + pids)) catch e {
     io.print_error("manywin: can't record who uses window {@window}: {e}")
   }
+}
+
+fn identify_all(pids: [Int]) -> List<ProcessId> {
+  pids.filter_map(pid => processes.identify(try Pid.of(pid)))
 }
 
 fn exit_code_of(child: exec.ChildId) -> u8 {
