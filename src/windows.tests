@@ -1,6 +1,10 @@
 import system { FakeDisk }
+import tasks
+import unix { FakeMachine, FakeProcess, ProcessInfo }
 
 with Fs, Disk, FileInfo, FileControl = FakeDisk.new()
+with Process = FakeProcess {}
+with Machine = FakeMachine {}
 
 fn process(pid: Pid) -> ProcessId { ProcessId { pid, start_time: 5, boot: "first" } }
 
@@ -20,4 +24,34 @@ test "a window that another command has closed can be closed again" {
   number = open(place, process(901))
   for _ in 0..2 { close(place, number) }
   expect all(place).is_empty()
+}
+
+fn start_process(pid: Pid) -> ProcessId {
+  Machine.processes[pid] = ProcessInfo { name: "editor", parent: 1, memory: none, start_time: 5 }
+  process(pid)
+}
+
+test "a window that changes hands during a recovery stays open" {
+  Fs.files["/proc/sys/kernel/random/boot_id"] = "first".bytes
+  io.save("s", `{"a": 0}`)
+  place = places.locate("s")
+  io.save(place.copy_file(open(place, process(901))), `{"a": 1}`)
+  number = open(place, start_process(902))
+
+  // The dead window's merge waits for the writer. Meanwhile `run` leaves its window to an orphan.
+  _ = tasks.all(
+    () => {
+      _writer = io.open_to_write("s")
+      _ = tasks.sleep(1s)
+    },
+    () => { expect close_abandoned(place).is_empty() },
+    () => {
+      _ = tasks.sleep(550ms)
+      set_owners(place, number, [start_process(903)])
+      _ = Machine.processes.swap_remove(902)
+    },
+  )
+
+  expect io.read_text("s") == `{"a": 1}`
+  expect all(place).map(window => window.number) == [number] and io.exists(place.copy_file(number))
 }
