@@ -164,6 +164,13 @@ fn running_owner(window: Window) -> Pid? {
 
 // Closes the windows whose processes are gone, and returns what went wrong for each that's left.
 pub fn close_abandoned(place: Place) -> List<Text> {
+  // A window is judged by the owners that it has while the lock is held, since `run` changes them.
+  claim before merge_copy(turn, closed) {
+    any running_owner(window) returned owner {
+      owner is none and window.number == closed and turn.ledger.windows.has(window)
+    }
+  }
+
   var problems = List<Text>()
   for window in all(place) {
     if running_owner(window) is not none { continue }
