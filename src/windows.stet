@@ -127,13 +127,15 @@ spec fn has_no_changes(windows: [Window], number: Int, found: List<u8>?) -> Bool
 }
 
 pub fn close(place: Place, number: Int) {
-  take_turn(place, turn => {
-    // A copy that couldn't be merged is kept.
-    claim before forget(_, closed) { merge_copy(_, closed) returned _ }
+  take_turn(place, turn => merge_and_forget(edit turn, number))
+}
 
-    merge_copy(edit turn, number)
-    forget(edit turn, number)
-  })
+fn merge_and_forget(edit turn: Store, number: Int) {
+  // A copy that couldn't be merged is kept.
+  claim before forget(_, closed) { merge_copy(_, closed) returned _ }
+
+  merge_copy(edit turn, number)
+  forget(edit turn, number)
 }
 
 // Closes the window without merging its copy.
@@ -174,12 +176,19 @@ pub fn close_abandoned(place: Place) -> List<Text> {
   var problems = List<Text>()
   for window in all(place) {
     if running_owner(window) is not none { continue }
-    close(place, window.number) catch e {
+    close_if_abandoned(place, window.number) catch e {
       problems.push("window {window.number} has quit, but can't be merged: {e}")
     }
   }
 
   problems
+}
+
+fn close_if_abandoned(place: Place, number: Int) {
+  take_turn(place, turn => {
+    window = turn.ledger.windows.first_where(known => known.number == number) else return
+    if running_owner(window) is none { merge_and_forget(edit turn, number) }
+  })
 }
 
 pub fn describe(place: Place, window: Window) -> Text {
