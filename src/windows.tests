@@ -1,3 +1,4 @@
+import file_details
 import system { FakeDisk }
 import tasks
 import unix { FakeMachine, FakeProcess, ProcessInfo }
@@ -54,4 +55,22 @@ test "a window that changes hands during a recovery stays open" {
 
   expect io.read_text("s") == `{"a": 1}`
   expect all(place).map(window => window.number) == [number] and io.exists(place.copy_file(number))
+}
+
+fn is_link(path: Path) -> Bool { file_details.metadata(path, false)?.kind == :link }
+
+test "a file that has become a link isn't replaced" {
+  io.save("s", `{"a": 0}`)
+  place = places.locate("s")
+  number = open(place, process(901))
+  io.rename("s", "moved")
+  file_details.make_symlink("moved", "s")
+  io.save(place.copy_file(number), `{"a": 1}`)
+  expect close(place, number) fails Unreadable { path: "/here/s", .. }
+  expect is_link("s") and io.exists(place.copy_file(number))
+}
+
+test "a link to rules that aren't there isn't taken for no rules" {
+  file_details.make_symlink("moved", "s.rules")
+  expect open(places.locate("s"), process(901)) fails Unreadable { path: "/here/s.rules", .. }
 }
