@@ -74,3 +74,32 @@ test "a link to rules that aren't there isn't taken for no rules" {
   file_details.make_symlink("moved", "s.rules")
   expect open(places.locate("s"), process(901)) fails Unreadable { path: "/here/s.rules", .. }
 }
+
+test "whichever file becomes a link, a merge goes through it or is refused" {
+  io.save("s", `{"x": 0, "y": 0}`)
+  io.save("s.rules", `{"groups": {"g": ["/x", "/y"]}}`)
+  place = places.locate("s")
+  number = open(place, process(901))
+  io.save(place.copy_file(number), `{"x": 1, "y": 0, "new": 1}`)
+  io.save("s", `{"x": 0, "y": 2}`)
+
+  paths = [place.file(), place.rules(), place.ledger(), place.copy_file(number)]
+  (path, is_broken) = (paths[each(0..4)], each(false, true))
+  io.rename(path, "moved")
+  file_details.make_symlink(if is_broken { "/here/nowhere" } else { "/here/moved" }, path)
+
+  // A link at the file's own name leads to another lock and another ledger.
+  if is_broken or path.display() == "/here/s" {
+    expect save(place, number) fails Unreadable { path: path.display(), .. }
+    expect is_link(path)
+    io.rename("moved", path)
+    expect io.read_text("s") == `{"x": 0, "y": 2}`
+    save(place, number)
+  } else {
+    save(place, number)
+    expect is_link(path)
+  }
+
+  expect io.read_text("s") == `{"x": 0, "y": 2, "new": 1}`
+  expect store.open(place).ledger.clashes.list.size == 1
+}
