@@ -36,5 +36,13 @@ pub Unreadable is Shown {
 }
 
 pub fn read_if_exists(path: Path) -> List<u8>? {
-  io.read(path) catch io.Error { reason: :missing, .. } { return none }
+  io.read(path) catch io.Error { reason: :missing, .. } {
+    if is_link(path) {
+      fail Unreadable { path: path.display(), reason: "it's a broken link" }
+    }
+
+    return none
+  }
 }
+
+pub fn is_link(path: Path) -> Bool { file_details.metadata(path, false)?.kind == :link }

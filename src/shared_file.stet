@@ -11,6 +11,11 @@ pub data SharedFile { bytes: List<u8>?, version: Version, rules: Rules }
 
 // A missing or blank file has no settings.
 pub fn load(place: Place) -> SharedFile {
+  // Its target has its own lock, ledger and rules, and a merge here would replace the link.
+  if places.is_link(place.file()) {
+    fail Unreadable { path: place.file().display(), reason: "it has been replaced by a link" }
+  }
+
   rules = load_rules(place)
   bytes = places.read_if_exists(place.file())
   if bytes is some(written) and not written.trim().is_empty() {

@@ -57,8 +57,6 @@ test "a window that changes hands during a recovery stays open" {
   expect all(place).map(window => window.number) == [number] and io.exists(place.copy_file(number))
 }
 
-fn is_link(path: Path) -> Bool { file_details.metadata(path, false)?.kind == :link }
-
 test "a file that has become a link isn't replaced" {
   io.save("s", `{"a": 0}`)
   place = places.locate("s")
@@ -67,7 +65,7 @@ test "a file that has become a link isn't replaced" {
   file_details.make_symlink("moved", "s")
   io.save(place.copy_file(number), `{"a": 1}`)
   expect close(place, number) fails Unreadable { path: "/here/s", .. }
-  expect is_link("s") and io.exists(place.copy_file(number))
+  expect places.is_link("s") and io.exists(place.copy_file(number))
 }
 
 test "a link to rules that aren't there isn't taken for no rules" {
@@ -91,13 +89,13 @@ test "whichever file becomes a link, a merge goes through it or is refused" {
   // A link at the file's own name leads to another lock and another ledger.
   if is_broken or path.display() == "/here/s" {
     expect save(place, number) fails Unreadable { path: path.display(), .. }
-    expect is_link(path)
+    expect places.is_link(path)
     io.rename("moved", path)
     expect io.read_text("s") == `{"x": 0, "y": 2}`
     save(place, number)
   } else {
     save(place, number)
-    expect is_link(path)
+    expect places.is_link(path)
   }
 
   expect io.read_text("s") == `{"x": 0, "y": 2, "new": 1}`
