@@ -111,6 +111,29 @@ test "a copy that's deleted or discarded changes nothing" with scenarios {
   })
 }
 
+test "an object that's declared a single value comes whole from one window" with scenarios {
+  with_windows(`{"w": {"x": 0, "y": 0}}`, () => {
+    write_file("s.rules", `{"singles": ["/w"]}`)
+    save_as(1, `{"w": {"x": 1, "y": 0}}`)
+    save_as(2, `{"w": {"x": 0, "y": 2}}`)
+    expect read_file("s") == `{"w": {"x": 1, "y": 0}}`
+    _ = succeed("take s 1")
+    expect read_file("s") == `{"w": {"x": 0, "y": 2}}`
+  })
+}
+
+test "a rule that can't be followed is refused, and not ignored" with scenarios {
+  with_windows(`{"~at": 0, "at": [0, 0], "size": 0}`, () => {
+    saved = `{"~at": 1, "at": [1, 0], "size": 0}`
+    save_as(1, saved)
+    write_file("s.rules", `{"groups": {"g": ["X", "/size"]}}`.replace("X", each("/at/0", "/~at")))
+    write_copy(2, `{"~at": 0, "at": [0, 0], "size": 2}`)
+    outcome = run_command("close s --pid 902")
+    expect outcome.exit_code == 1 and outcome.stderr.contains("/s.rules: ")
+    expect read_file("s") == saved
+  })
+}
+
 test "two windows at once act as if they took turns" with scenarios {
   with_windows(`{"a": 0, "l": []}`, () => {
     write_copy(1, `{"a": 1, "l": ["x"]}`)
