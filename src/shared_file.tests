@@ -1,0 +1,73 @@
+// Sets the rules, read as plain JSON Pointers, beside what a save does to the file.
+import json
+import system { FakeDisk }
+import ./processes { ProcessId }
+import ./samples { Sample }
+import ./syntax { Node }
+import ./windows
+
+with Fs, Disk, FileInfo, FileControl = FakeDisk.new()
+
+table Spot | pointer: Str {
+  a        | "/a"
+  b        | "/b"
+  a_a      | "/a/a"
+  a_0      | "/a/0"
+  b_1      | "/b/1"
+  c_a      | "/c/a"
+  c_a_0    | "/c/a/0"
+}
+
+type Spots = List<Spot> where it.size <= 3
+
+data Found { value: Text? = none, is_in_array: Bool = false }
+
+fn look_up(node: Node, steps: [Text]) -> Found {
+  [step, ..] = steps else return Found { value: node.normal() }
+  match node {
+    :object(block) if block.by_name.get(step) is some(at) =>
+      look_up(block.items[at].node, steps[1..])
+    :array(block) if step.to_int() is some(at) and not block.items.is_empty() => {
+      Found { value: block.items.get(at)?.node.normal(), is_in_array: true }
+    }
+    else => Found {}
+  }
+}
+
+fn found_in(text: Str, spots: [Spot]) -> List<Found> {
+  written = document.parse(text)
+  spots.map(spot => {
+    steps = spot.pointer[1..].split('/').map(step => copy step)
+    look_up(written.node_at("/{steps[0]}") else return Found {}, steps[1..])
+  })
+}
+
+fn as_json(spots: [Spot]) -> Text { json.encode(spots.map(spot => copy spot.pointer)) }
+
+test "whatever a group or a single names comes whole from one side, or the rules are refused" (
+  group: Spots,
+  singles: Spots,
+  base: Sample,
+  mine: Sample,
+  file: Sample,
+) {
+  place = places.locate("s")
+  io.save("s", base.text())
+  number = windows.open(place, ProcessId { pid: 1, start_time: 1, boot: "" })
+  io.save(place.copy_file(number), mine.text() + "\n")
+  io.save("s", file.text())
+  io.save("s.rules", "\{\"singles\": {as_json(singles)}, \"groups\": \{\"g\": {as_json(group)}}}")
+
+  if [mine, file].any(side => found_in(side.text(), group + singles).any(one => one.is_in_array)) {
+    expect windows.save(place, number) fails Unreadable { path: "/here/s.rules", .. }
+    expect io.read_text("s") == file.text()
+    return
+  }
+
+  windows.save(place, number)
+  merged = io.read_text("s")
+  expect [mine, file].any(side => found_in(side.text(), group) == found_in(merged, group))
+  for single in singles {
+    expect [mine, file].any(side => found_in(side.text(), [single]) == found_in(merged, [single]))
+  }
+}
