@@ -134,6 +134,16 @@ test "a rule that can't be followed is refused, and not ignored" with scenarios 
   })
 }
 
+test "an array isn't taken if a group has since named a place in it" with scenarios {
+  with_windows(`{"at": null, "size": 0}`, () => {
+    save_as(1, `{"at": false, "size": 1}`)
+    save_as(2, `{"at": [2], "size": 0}`)
+    write_file("s.rules", `{"groups": {"g": ["/at/0", "/size"]}}`)
+    expect run_command("take s 1").stderr.contains("/s.rules: /at/0 is inside an array")
+    expect read_file("s") == `{"at": false, "size": 1}`
+  })
+}
+
 test "two windows at once act as if they took turns" with scenarios {
   with_windows(`{"a": 0, "l": []}`, () => {
     write_copy(1, `{"a": 1, "l": ["x"]}`)

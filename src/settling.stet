@@ -89,6 +89,7 @@ pub fn accept(place: Place, number: Int) {
     offer = remove(edit ledger.clashes, number)
     shared = shared_file.load(place)
     settled = offer.apply(shared.version, shared.rules) else return turn.commit(ledger)
+    shared_file.check_rules_fit(place, shared.rules, settled)
     ledger.clashes.forget_met(settled, shared.rules)
     turn.commit_with_file(ledger, shared.bytes, settled.document.text())
   })

@@ -24,6 +24,7 @@ pub fn load(place: Place) -> SharedFile {
       fail Unreadable { path: place.file().display(), reason: e.reason }
     }
 
+    check_rules_fit(place, rules, version)
     return SharedFile { bytes, version, rules }
   }
 
@@ -39,6 +40,12 @@ fn check_is_finished(place: Place, bytes: List<u8>?) {
 fn load_rules(place: Place) -> Rules {
   bytes = places.read_if_exists(place.rules()) else return treatments.defaults()
   treatments.parse(bytes) catch e {
+    fail Unreadable { path: place.rules().display(), reason: e.reason }
+  }
+}
+
+pub fn check_rules_fit(place: Place, rules: Rules, version: Version) {
+  rules.check_fit(version.document) catch e {
     fail Unreadable { path: place.rules().display(), reason: e.reason }
   }
 }

@@ -1,11 +1,13 @@
 // The rules file, which says how settings are treated where their JSON doesn't show it.
 import graph
 import json { Json }
-import ./document { Malformed }
+import ./document { Document, Malformed }
 import ./keys { Key, is_at_or_below, is_below }
 import ./merge { Grouping, Settings, Value }
 
-type Pointer = Text where it.starts_with("/"), "has to start with a slash, as in /window/width"
+type Pointer = Text
+  where it.starts_with("/"), "has to start with a slash, as in /window/width",
+    it.count("~") == it.count("~0") + it.count("~1"), "has to spell a ~ in a name as ~0"
 
 data RulesFile is Json {
   singles: List<Pointer> = [],
@@ -46,6 +48,13 @@ pub fn parse(bytes: [u8]) -> Rules {
     rules.groups.push(Group { name, roots: pointers.map(pointer => key_for(pointer)) })
   }
 
+  // A single value may be an object, whose members then change together as a group's do.
+  for key in written.singles.map(pointer => key_for(pointer)) {
+    if not rules.groups.any(group => group.covers(key)) {
+      rules.groups.push(Group { name: key, roots: [key] })
+    }
+  }
+
   rules
 }
 
@@ -62,6 +71,19 @@ fn Rules.declare(edit self, pointers: [Pointer], treatment: Treatment) {
 fn key_for(pointer: Str) -> Key {
   quoted = json.normalize(json.quote(pointer)) catch _ { panic("a quoted string is JSON") }
   quoted[1..quoted.size - 1]
+}
+
+// An array's entries aren't settings, so a rule about one would do nothing. Only a file can show
+// whether the 0 in /a/0 is a position or a name.
+pub fn Rules.check_fit(self, written: Document) {
+  for key in @arrays.keys() + @groups.flat_map(group => group.roots) {
+    for parent in keys.parents(key) {
+      is_position = keys.steps(key[parent.size..])[0].parse_digits(10) is not none
+      if is_position and not written.entries_at(parent).is_empty() {
+        fail Malformed { reason: "{key} is inside an array, so name all of {parent}" }
+      }
+    }
+  }
 }
 
 // Turns the lists that are really sets or single values into those.

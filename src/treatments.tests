@@ -16,10 +16,18 @@ test "mistakes in the rules are refused" {
     "",
     `{"set": []}`,
     `{"sets": ["a"]}`,
+    `{"sets": ["/a~"]}`,
+    `{"sets": ["/~~0"]}`,
     `{"sets": ["/a"], "lists": ["/a"]}`,
     `{"groups": {"g": ["/a"], "g": ["/b"]}}`,
   )
   expect parse(text) fails Malformed { .. }
+}
+
+test "a number in a pointer may be a name, but not a position" {
+  rules = parse(`{"sets": ["/~0~1/0/words"]}`)
+  rules.check_fit(document.parse(each(`{"~/": {"0": {"words": ["a"]}}}`, `{"~/": []}`)))
+  expect rules.check_fit(document.parse(`{"~/": [{}]}`)) fails Malformed { .. }
 }
 
 test "a group covers what's below its members, and groups that overlap become one" {

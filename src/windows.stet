@@ -95,6 +95,7 @@ fn merge_copy(edit turn: Store, number: Int) {
     fail Unreadable { path: path.display(), reason: e.reason }
   }
 
+  shared_file.check_rules_fit(place, shared.rules, mine)
   base = versions.parse(ledger.windows[at].base, shared.rules) catch e {
     fail Unreadable { path: place.ledger().display(), reason: e.reason }
   }
