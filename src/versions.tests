@@ -36,6 +36,11 @@ test "an entry that's edited keeps the file's comments, and gains no others" {
     == `{"l": [{"key": 2 /* why */}]}`
 }
 
+test "the end of a comment isn't copied as if it were indentation" {
+  expect saved(`{"a": 1}`, `{"a": 1, "e": 2}`, "\{// page\u{c}\r\"a\": 1}")
+    == "\{// page\u{c}\r\"a\": 1,\r\"e\": 2}"
+}
+
 test "a set keeps the file's order, with new members last" {
   expect saved(`{"b": ["y", "z"]}`, `{"b": ["a", "z"]}`, `{"b": ["z", "y", "m"]}`)
     == `{"b": ["z", "m", "a"]}`
