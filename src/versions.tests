@@ -113,3 +113,13 @@ test "a merge keeps the file's comments, except with what it removes, and adds n
     }
   }
 }
+
+test "whatever a line comment ends with, a merge adds settings and entries beside it" {
+  comment = "// note{Char(u8(each(0..128)))}".replace("\n", "").replace("\r", "")
+  gap = comment + each("\n", "\r\n", "\r", " \r\t")
+  file = `{@"a": {@"x": 1}, @"e": [@"x"], @"l": [@]}`.replace("@", gap)
+  mine = `{"a": {"x": 1, "y": 2}, "e": ["w", "x", "y"], "l": ["z"], "new": {"n": 0}}`
+  merged = saved(file, mine, file) else panic("the window changed something")
+  expect document.parse(merged).settings() == document.parse(mine).settings()
+  expect merged.count(comment) == 6
+}
