@@ -209,7 +209,7 @@ pub fn Document.put_entries(edit self, key: Key, entries: [Text], donor: Documen
 
 // The space before an item, without its comments and blank lines.
 fn spacing(item: Item) -> Text {
-  gap = item.lead[item.lead.trim_end().size..]
+  gap = syntax.trailing_space(item.lead)
   (before, some(indent)) = gap.cut_last('\n') else return gap
   if before.ends_with("\r") { "\r\n{indent}" } else { "\n{indent}" }
 }

@@ -107,6 +107,12 @@ pub fn parse_gap(edit input: scan.Scanner) -> Text {
   input.text_since(start)
 }
 
+// `trim_end` knows more kinds of space than JSON does, and a line comment may end with those.
+pub fn trailing_space(gap: Str) -> Str {
+  last = gap.bytes.find_last_where(byte => not spaces.has(byte)) else return gap
+  gap[last + 1..]
+}
+
 fn parse_remark(edit input: scan.Scanner) -> Text {
   var ahead = copy input
   ahead.skip_while(indentation)
