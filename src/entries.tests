@@ -14,6 +14,11 @@ test "both sides' additions stay by their neighbors" {
   expect merged("", "x", "y") == "yx"
 }
 
+test "an entry added at the start comes first, even if the rest were cleared" {
+  expect merged("ab", "xab", "y") == "xy"
+  expect merged("ab", "abx", "y") == "yx"
+}
+
 test "a removed entry stays out, even if the window moved it or added beside it" {
   expect merged("abc", "abxc", "ac") == "axc"
   expect merged("abc", "bac", "ac") == "ac"
