@@ -51,6 +51,18 @@ test "if only one side changed, the list is that side's" (
   expect merged(base, changed, changed) == changed
 }
 
+fn some_of(word: Str) -> Text { letters(word).filter(_ => each(true, false)).join("") }
+
+test "whatever either side removes, the later window's new first and last entries are outermost" {
+  (first, own, last) = (some_of("x"), some_of("abc"), some_of("z"))
+  (before, theirs, after) = (some_of("p"), some_of("abc"), some_of("q"))
+  inner = before + letters(theirs).filter(letter => own.contains(letter)).join("") + after
+
+  // A window that kept no entry doesn't show which end it added to.
+  expected = if own.is_empty() { inner + first + last } else { first + inner + last }
+  expect merged("abc", first + own + last, before + theirs + after) == expected
+}
+
 fn orders_of(word: Str) -> List<Text> {
   if word.is_empty() { return [""] }
   letters(word).flat_map(first => orders_of(word.replace(first, "")).map(rest => first + rest))
