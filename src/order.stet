@@ -20,9 +20,8 @@ pub fn merge(base: [Text], mine: [Text], file: [Text]) -> Proposal {
   )
 
   is_clash = agreed is none
-  var merged = agreed else file_order
-  merged = weave(merged, in_file.keys().filter(one => common.has(one) or not in_base.has(one)))
-  merged = weave(merged, in_mine.keys().filter(one => common.has(one) or not in_base.has(one)))
+  removed = in_base.difference(common)
+  merged = weave(weave(agreed else file_order, in_file.keys(), removed), in_mine.keys(), removed)
   Proposal { entries: merged.map(one => one.entry), is_clash }
 }
 
@@ -30,7 +29,7 @@ pub fn merge(base: [Text], mine: [Text], file: [Text]) -> Proposal {
 pub fn follow(preferred: [Text], file: [Text]) -> List<Text> {
   in_file = occurrences(file)
   known = occurrences(preferred).keys().filter(one => in_file.has(one))
-  weave(known, in_file.keys()).map(one => one.entry)
+  weave(known, in_file.keys(), Set()).map(one => one.entry)
 }
 
 fn occurrences(entries: [Text]) -> Set<Occurrence> {
@@ -97,15 +96,16 @@ fn positions(order: [Occurrence]) -> Map<Occurrence, Int> {
 
 // Adds the entries of `side` that aren't placed yet, each after the one that it follows in `side`.
 // Those at its very start or end go to the very start or end, as recent files and histories need.
-fn weave(placed: [Occurrence], side: [Occurrence]) -> List<Occurrence> {
+// The `removed` ones aren't added, but still show where its end is.
+fn weave(placed: [Occurrence], side: [Occurrence], removed: Set<Occurrence>) -> List<Occurrence> {
   in_placed = positions(placed)
   var gaps = List.filled(placed.size + 1, List<Occurrence>()), gap = 0
-  last_placed = side.find_last_where(one => in_placed.has(one)) else -1
+  last_known = side.find_last_where(one => in_placed.has(one) or removed.has(one)) else -1
   for at, one in side {
     if in_placed.get(one) is some(position) {
       gap = position + 1
-    } else {
-      gaps[if at > last_placed { placed.size } else { gap }].push(one)
+    } else if not removed.has(one) {
+      gaps[if at > last_known { placed.size } else { gap }].push(one)
     }
   }
 
