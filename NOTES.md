@@ -2,10 +2,14 @@
 
 ## Open questions
 SPEC.md is silent on these. Each has the answer that the program gives today.
+- **When is an entry the same entry?** When its whole value is, so editing one removes it and adds another. If one window removes `{"path": "a", "line": 1}` and an older one changes its line, that path is back in the list, with no clash. If two edit it, it's there twice. The rules could name a member that identifies an entry. Until then, such a list can be declared a single value.
+- **What if two windows add one entry, and she removes it before the second saves?** It counts as that window's addition, so it's back. Preventing that would mean remembering removals, and also refusing an entry that she really did add again.
+- **Must it survive the deletion of `FILE.windows/` while a window is open?** It doesn't. Numbers start again at 1, so a new window can get the old one's path, and take its stale settings for changes. A random name for each copy's folder would prevent that.
 - **Which file format?** One JSON object, with comments and trailing commas allowed, as editors write it. INI, TOML and YAML are refused.
 - **Who wins a clash until it's settled?** The window that saved first. The later value waits in the list.
 - **How short is the short list?** It has one heading for each setting or group, at most one value from each window, and no repeats. It has no cap, since a cap would lose a change.
-- **What if two rules meet, as when a group holds a list?** The group stays whole. So if she takes an older window's group by hand, she gets its list as it's shown, even with an entry that was removed. The same goes for an array that's a single value, and for a list that another window replaced with something that isn't a list.
+- **What if two rules meet, as when a group holds a list?** The group stays whole. So if she takes an older window's group by hand, she gets its list as it's shown, even with an entry that was removed. The same goes for an array that's a single value, as a list becomes if it's left with just numbers, and for a list that another window replaced with something that isn't a list.
+- **Should taking the removal of an object's last setting remove the object?** It doesn't, so `{}` is left, even if that window removed the object too. A `take` never touches anything outside its clash.
 
 ## Rules that must always hold
 1. A window that changed nothing leaves my file exactly as it found it.
@@ -19,17 +23,19 @@ SPEC.md is silent on these. Each has the answer that the program gives today.
 ## Other rules
 - Comments, layout and the order of names aren't settings. The shared file's are kept, and a window's edits to them aren't merged. A removed setting or entry takes along the comments inside it and at the end of its line, and a value that becomes another kind takes those inside it. An entry that a window edits keeps the ones that the window left in it. If an array that's a single value keeps its length, its comments keep their places.
 - A window doesn't see the others' changes until it's opened again. Defaults that an application writes into its copy count as changes.
-- A missing or blank shared file has no settings. A missing copy has no changes, and a blank copy is broken.
+- A missing or blank shared file has no settings. A missing copy has no changes, and a blank copy is broken. So is a link that leads nowhere, in place of the rules, the ledger or a copy.
 - A file that gives one name twice, or is nested over 1,000 deep, is refused.
-- A missing list or set counts as an empty one. An entry is known by its whole value, so editing one removes it and adds another. Removing an entry wins over moving it.
-- If two windows add at the start of a list, the later one's entries come first. At the end, they come last.
+- Outside a group, a missing list or set counts as an empty one. Removing an entry wins over moving it.
+- If two windows add at the start of a list, the later one's entries come first. At the end, they come last. So they do if that window kept none of the list's entries.
 - A setting that's an object in one version and a value in another is merged as a group. Groups that overlap become one.
 - A window's waiting value follows its later saves, under a new number. A clash ends by itself once the file has that value. Taking one leaves other windows' values for that setting in the list.
 - `take` is refused if it would change only part of a group, as the order of a list in one is, or if the setting's object has become a value.
 - While a clash in the ledger is damaged, merges, `clashes` and `take` are refused, with its number. `drop` removes it.
+- A copy whose window isn't in the ledger, as after that was deleted, is reported and kept, but can't be merged.
 - Opening twice from one process gives the same copy. Closing leaves any other files that the application put beside it.
-- A merge keeps the file's mode and symbolic links to it, but not its other hard links. A read-only file isn't replaced.
+- A merge keeps the file's mode and symbolic links to it, but not its other hard links. A read-only file isn't replaced. If the file itself is replaced by a link, the windows that were open can't merge until it's put back, and their copies are kept.
 - Edits made without manywin are kept, unless one lands in the instant before the merged file is renamed into place. If another program keeps the file open for writing, a merge gives up after about three seconds, and the copy is kept.
-- `run` waits for every process that its program leaves running, since many editors fork. After SIGTERM or SIGHUP it waits only for the program itself, as it does after Ctrl-C once that has exited. The window then stays open for the rest.
+- `run` waits for every process that its program leaves running, since many editors fork, but not for the children that it had when it started. After SIGTERM or SIGHUP it waits only for the program itself, as it does after Ctrl-C once that has exited. The window then stays open for the rest.
+- `run` sees a save when a file in the copy's folder is closed or renamed into place. An application that keeps its copy open is merged when it exits.
 - `run` passes on SIGTERM, SIGHUP, SIGUSR1 and SIGUSR2, and leaves SIGINT and SIGQUIT to the terminal. Its program survives if it's killed.
 - All of a file's windows have to belong to one user, on one machine and in one pid namespace. Any other window would be taken to have quit.

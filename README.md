@@ -29,12 +29,12 @@ To keep the file's value, use `drop FILE NUMBER...` or `drop FILE --all`.
 ## How settings are treated
 | Kind | Which settings | How it's merged | It clashes if |
 |-|-|-|-|
-| Single value | Strings, numbers, booleans, null, and arrays of just numbers | Whole | Two windows changed it differently |
+| Single value | Strings, numbers, booleans, null, arrays of just numbers, and any array or object that you declare | Whole | Two windows changed it differently |
 | Ordered list | Other arrays | Additions, removals and moves all count | No order honors both windows' moves. Only the order waits |
 | Set | Those that you declare | Additions and removals count, and order doesn't | Never, while it stays an array |
 | Group | Those that you declare | All of it from one window | Two windows changed any parts of it, and disagree |
 
-An object's members are settings of their own. To say otherwise, write `settings.json.rules` beside the file, or beside its target if it's a link. Each part is optional. Names are JSON Pointers, and one in a group covers all that's below it.
+An object's members are settings of their own. To say otherwise, write `settings.json.rules` beside the file, or beside its target if it's a link. Each part is optional. Names are JSON Pointers, and one in a group covers all that's below it. A name can't reach inside an array, as `/position/0` would: merges are refused until you name the whole array.
 
 ```json
 {
@@ -64,7 +64,7 @@ The proofs are about one save or one `take`, once the files and the rules have b
 - A window whose settings haven't changed produces no new file, and has nothing held back.
 - A setting that the window didn't change keeps the file's value. So does a single value that someone else changed.
 - A list or a set only gains entries that the window added, and only loses those that it removed. If a list is left with just numbers, it reads back as a single value, and the proof doesn't count those.
-- Each group in the rules comes whole from the window or whole from the file, however groups overlap or nest.
+- Each group in the rules comes whole from the window or whole from the file, however groups overlap or nest. Reading a declared single value as a group, and refusing a name inside an array, are only tested.
 - Each changed value, addition and removal is either made or held back. It's only held back if someone else changed that setting or its group. A setting is only in a group if the rules say so, or if it's at or below one that changed between an object and a value.
 - The list of clashes gets the window's offer for whatever was held back, and a fresh one for whatever that window had waiting. Other windows' offers stay, under their numbers. An offer is only left out if it's found to be in the file already. Copying a window's values into an offer, and comparing offers with each other and with the file, are only tested.
 
@@ -73,13 +73,13 @@ The proofs are about one save or one `take`, once the files and the rules have b
 - Taking a value gives the file all of that value. Taking an order adds and removes nothing.
 - Each group in the rules stays as it is, or comes whole from the offer.
 
-**Proved of the commands:** only a save or a `take` asks for the shared file to be replaced, and only with the text of its result. A save isn't counted before its clashes have been recorded, or without the file if it changed that. `close` only removes a copy after its merge has succeeded. That they pass on the right versions and the right ledger is only tested.
+**Proved of the commands:** only a save or a `take` asks for the shared file to be replaced, and only with the text of its result. A save isn't counted before its clashes have been recorded, or without the file if it changed that. `close` only removes a copy after its merge has succeeded, and a merge only succeeds if it commits, or finds the copy missing or unchanged. Only `discard` skips the merge. A recovery only merges a window whose owners, as the ledger has them under the lock, were found to have quit. Telling whether a process has quit is only tested, as is passing on the right versions and the right ledger.
 
 **Checked on every call,** or the program stops without saving:
 - The new text reads back as exactly the settings that the save or `take` chose.
 - It has each of the file's comments, except those that go with a setting or an entry that was removed or replaced, and it has no others. Where a comment stands is only tested, by examples.
 
 **Only tested:**
-- With generated inputs: reading JSON, that two windows' additions and removals don't clash, that groups are only joined if they overlap, and when a `take` is refused. The order of a merged list is tried for every two orders of four entries.
+- With generated inputs: reading JSON, that two windows' additions and removals don't clash, that groups are only joined if they overlap, that whatever a group or a single names comes whole from one side, and when a `take` is refused. The order of a merged list is tried for every two orders of four entries.
 - With generated runs of three windows and edits by hand: that each change stays in the file or the list through later saves, closes, takes and drops, and that the commands agree with a plain model while windows save, close, die and reopen.
-- With examples, simulated faults and real processes: reading the rules, the layout of a merged file, damaged files, the lock, recovery from kills and power cuts, and following processes and signals.
+- With examples, simulated faults and real processes: reading the rules, the layout of a merged file, damaged files, links, the lock, recovery from kills and power cuts, and following processes and signals.
