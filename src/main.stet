@@ -14,6 +14,7 @@ import ./windows
 claim never uses Store.commit_with_file except [windows.merge_copy, settling.accept]
 
 // A copy is only removed without being merged if she asks for that.
+claim never uses windows.forget except [windows.merge_and_forget, windows.discard]
 claim never uses windows.discard except [discard]
 
 // Lets several copies of an application save one JSON settings file, by merging each one's changes.
