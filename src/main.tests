@@ -4,8 +4,8 @@ import sim
 import unix { FakeMachine, ProcessInfo }
 import ./model { Edit, Few, Model, Subject }
 import server/scenarios {
-  CommandResult, check_all_or_nothing, check_concurrent, read_file, remove_file, run_command,
-  write_file,
+  CommandResult, check_all_or_nothing, check_concurrent, main_host, read_file, remove_file,
+  run_command, write_file,
 }
 
 const boot_id = "/proc/sys/kernel/random/boot_id"
@@ -31,18 +31,31 @@ fn succeed(command: Str) -> Text {
   outcome.stdout
 }
 
+// The path of the window's copy, whose folder is named for the window's number.
+fn copy_of(window: Int) -> Text {
+  paths = main_host().edit_disk(disk => disk.files.keys()).filter(path => {
+    path.ends_with("/s")
+      and path.trim_prefix("s.windows/").split_in(number_ends).first() == "{window}"
+  })
+
+  [path] = paths else panic("an open window has one copy")
+  path
+}
+
+const number_ends = ascii_set("-/")
+
 // Process 901 gets window 1, and so on.
 fn with_windows(text: Str, scene: fn()) {
   with_file(text, () => {
     for window in 1..=3 {
-      expect succeed("open s --pid 90{window}").ends_with("/s.windows/{window}/s\n")
+      expect succeed("open s --pid 90{window}").ends_with("/{copy_of(window)}\n")
     }
 
     scene()
   })
 }
 
-fn write_copy(window: Int, text: Str) { write_file("s.windows/{window}/s", text) }
+fn write_copy(window: Int, text: Str) { write_file(copy_of(window), text) }
 
 fn save_as(window: Int, text: Str) {
   write_copy(window, text)
@@ -54,12 +67,13 @@ test "the last window to quit doesn't erase the rest" with scenarios {
     write_copy(1, `{"a": 1, "b": 0, "l": []}`)
     write_copy(2, `{"a": 0, "b": 2, "l": ["x", "y"]}`)
     write_copy(3, `{"l":["x"],"b":0,"a":0}`)
+    first = copy_of(1)
     for window in 1..=3 {
       expect run_command("close s --pid 90{window}") == CommandResult {}
     }
 
     expect read_file("s") == `{"a": 1, "b": 2, "l": ["y"]}`
-    expect read_file("s.windows/1/s") is none
+    expect read_file(first) is none
   })
 }
 
@@ -86,19 +100,19 @@ test "a missing file is only made by a change" with scenarios {
 test "nothing is saved or removed while a file is broken" with scenarios {
   with_windows(`{"a": 0}`, () => {
     write_copy(1, `{"a": 1}`)
-    (path, broken) =
-      each(("s", `{"a"`), ("s.rules", "["), ("s.windows/1/s", ""), ("s.windows/ledger.json", ""))
+    damage = [("s", `{"a"`), ("s.rules", "["), (copy_of(1), ""), ("s.windows/ledger.json", "")]
+    (path, broken) = damage[each(0..4)]
     write_file(path, broken)
-    before = (read_file("s"), read_file("s.windows/1/s"))
+    before = (read_file("s"), read_file(copy_of(1)))
     outcome = run_command("close s --pid 901")
     expect outcome.exit_code == 1 and outcome.stderr.contains("/{path}: ")
-    expect (read_file("s"), read_file("s.windows/1/s")) == before
+    expect (read_file("s"), read_file(copy_of(1))) == before
   })
 }
 
 test "a copy that's deleted or discarded changes nothing" with scenarios {
   with_windows(`{"a": 0}`, () => {
-    remove_file("s.windows/1/s")
+    remove_file(copy_of(1))
     write_copy(2, `{"a": 2}`)
     _ = succeed("close s --pid 901")
     _ = succeed("discard s 2")
@@ -204,7 +218,7 @@ test "a damaged clash is reported, and can be dropped" with scenarios {
     before = read_file("s")
     outcome = run_command(each("clashes s", "take s 2", "close s --pid 901"))
     expect outcome.exit_code == 1 and outcome.stderr.contains("ledger.json: clash 1 is damaged")
-    expect read_file("s") == before and read_file("s.windows/1/s") == `{}`
+    expect read_file("s") == before and read_file(copy_of(1)) == `{}`
     _ = succeed("drop s 1 4")
     _ = succeed("take s 2")
   })
@@ -229,7 +243,7 @@ test "after a reboot, the next window starts with what the old ones had saved" w
     write_file(boot_id, "second\n")
     opened = run_command("open s --pid 901")
     expect opened.exit_code == 0 and opened.stderr.starts_with("manywin: window 1 has quit, but")
-    expect read_file("s.windows/4/s") == `{"a": 2}` and read_file("s.windows/1/s") == `{"a"`
+    expect read_file(copy_of(4)) == `{"a": 2}` and read_file(copy_of(1)) == `{"a"`
     expect succeed("status s").starts_with("window 1 (has quit, not merged yet)")
 
     expect run_command("recover s").exit_code == 1
@@ -390,8 +404,8 @@ fn Day.merge_the_dead(edit self) {
 fn Day.open(edit self, pid: Int) {
   @merge_the_dead()
   @last_window += 1
-  expect succeed("open s --pid {pid}").ends_with("/s.windows/{@last_window}/s\n")
-  base = read_file("s.windows/{@last_window}/s") else panic("a window has a copy")
+  expect succeed("open s --pid {pid}").ends_with("/{copy_of(@last_window)}\n")
+  base = read_file(copy_of(@last_window)) else panic("a window has a copy")
   expect base == read_file("s")
   @seats[pid] = Seat { window: @last_window, base, mine: shared_preferences() }
 }
