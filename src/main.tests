@@ -125,6 +125,29 @@ test "a copy that's deleted or discarded changes nothing" with scenarios {
   })
 }
 
+test "an older window's save isn't merged as a new window's, once the ledger is gone"
+    with scenarios {
+  loaded = `{"theme": "plain", "recent": ["a", "b"]}`
+  with_file(loaded, () => {
+    older = succeed("open s --pid 901").trim()
+    _ = succeed("open s --pid 902")
+    write_copy(2, `{"theme": "dark", "recent": ["b"]}`)
+    _ = succeed("close s --pid 902")
+    for path in [copy_of(1), "s.windows/ledger.json"] { remove_file(path) }
+    main_host().edit_disk(disk => disk.folders.retain((path, _) => not path.contains("s.windows")))
+
+    _ = succeed("open s --pid 903")
+    expect succeed("status s").starts_with("window 1 (process 903, ")
+    write_file(older.trim_prefix("/here/"), loaded)
+    _ = succeed("close s --pid 903")
+    expect read_file("s") == `{"theme": "dark", "recent": ["b"]}`
+
+    outcome = run_command(each("save s --pid 901", "close s --pid 901"))
+    expect outcome.exit_code == 1 and outcome.stderr.contains("{older} has to be merged by hand")
+    expect read_file(older) == loaded
+  })
+}
+
 test "an object that's declared a single value comes whole from one window" with scenarios {
   with_windows(`{"w": {"x": 0, "y": 0}}`, () => {
     write_file("s.rules", `{"singles": ["/w"]}`)
