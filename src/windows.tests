@@ -1,4 +1,5 @@
 import file_details
+import json
 import system { FakeDisk }
 import tasks
 import unix { FakeMachine, FakeProcess, ProcessInfo }
@@ -100,4 +101,96 @@ test "whichever file becomes a link, a merge goes through it or is refused" {
 
   expect io.read_text("s") == `{"x": 0, "y": 2, "new": 1}`
   expect store.open(place).ledger.clashes.list.size == 1
+}
+
+type Seat = Int where 0 <= it <= 2
+type Loss = ledger | everything | all_but_the_folder
+type Step = write(Seat) | save(Seat) | reopen(Seat, Ending) | hand_over(Seat) | delete(Loss)
+type Ending = closed | discarded | killed
+type Steps = List<Step> where it.size <= 30
+
+// What an application knows of its window. Each write adds an entry that no other window has.
+data Editor {
+  window: Int,
+  owner: ProcessId,
+  entries: List<Text>,
+  unmerged: List<Text> = [],
+  on_disk: Text?,
+  is_lost: Bool = false,  // It was opened before a deletion.
+}
+
+fn text_with(entries: [Text]) -> Text { "\{\"l\": {json.encode(entries)}}" }
+
+fn file_entries() -> List<Text> { json.decode<Map<Text, List<Text>>>(io.read_text("s"))["l"] }
+
+fn start_editor(place: Place, pid: Pid) -> Editor {
+  window = open(place, process(pid))
+  Editor { window, owner: process(pid), entries: file_entries(), on_disk: io.read_text("s") }
+}
+
+// Runs a save or a close, and returns the entries that it should have put in the file.
+fn Editor.merge<E>(edit self, place: Place, command: fn() fails E | Unreadable) -> List<Text> {
+  if @is_lost and @on_disk is not none {
+    expect command() fails Unreadable { path: "/here/s.windows/ledger.json", .. }
+    expect io.read_text(place.copy_file(@window)) == @on_disk
+    return []
+  }
+
+  command()
+  if @is_lost { [] } else { replace(edit @unmerged, []) }
+}
+
+test "whatever is deleted, a window only ever acts on its own copy" (steps: Steps) {
+  set_time_limit(120s)
+  io.save("s", text_with([]))
+  place = places.locate("s")
+  var editors = [1, 2, 3].map(pid => start_editor(place, pid)), merged = List<Text>()
+  var paths = Set.of(editors.map(editor => place.copy_file(editor.window).display()))
+  for at, step in steps {
+    match step {
+      :write(seat) => {
+        edit editor = editors[seat]
+        editor.entries.push("entry {at}")
+        editor.unmerged.push("entry {at}")
+        editor.on_disk = text_with(editor.entries)
+        io.make_private_folders(place.copy_folder(editor.window))
+        io.save(place.copy_file(editor.window), text_with(editor.entries))
+      }
+      :save(seat) => {
+        window = editors[seat].window
+        merged += editors[seat].merge(place, () => save(place, window))
+      }
+      :reopen(seat, ending) => {
+        window = editors[seat].window
+        match ending {
+          :closed => merged += editors[seat].merge(place, () => close(place, window))
+          :discarded => discard(place, window)
+          :killed => {}
+        }
+
+        editors[seat] = start_editor(place, 100 + at)
+        path = place.copy_file(editors[seat].window).display()
+        expect not paths.has(path)
+        paths.add(path)
+      }
+      :hand_over(seat) => {
+        editors[seat].owner = process(100 + at)
+        set_owners(place, editors[seat].window, [editors[seat].owner])
+      }
+      :delete(loss) => {
+        io.remove_tree(if loss is :ledger { place.ledger() } else { place.state() })
+        if loss is :all_but_the_folder { io.make_private_folders(place.state()) }
+        for edit editor in editors {
+          editor.is_lost = true
+          if loss is not :ledger { editor.on_disk = none }
+        }
+      }
+    }
+
+    expect file_entries().sorted() == merged.sorted()
+    for editor in editors {
+      expect read_copy(place, editor.window)?.utf8_lossy() == editor.on_disk
+      expect find(place, editor.owner.pid) == if editor.is_lost { none } else { editor.window }
+    }
+  }
 }
