@@ -4,7 +4,6 @@
 SPEC.md is silent on these. Each has the answer that the program gives today.
 - **When is an entry the same entry?** When its whole value is, so editing one removes it and adds another. If one window removes `{"path": "a", "line": 1}` and an older one changes its line, that path is back in the list, with no clash. If two edit it, it's there twice. The rules could name a member that identifies an entry. Until then, such a list can be declared a single value.
 - **What if two windows add one entry, and she removes it before the second saves?** It counts as that window's addition, so it's back. Preventing that would mean remembering removals, and also refusing an entry that she really did add again.
-- **Must it survive the deletion of `FILE.windows/` while a window is open?** It doesn't. Numbers start again at 1, so a new window can get the old one's path, and take its stale settings for changes. A random name for each copy's folder would prevent that.
 - **Which file format?** One JSON object, with comments and trailing commas allowed, as editors write it. INI, TOML and YAML are refused.
 - **Who wins a clash until it's settled?** The window that saved first. The later value waits in the list.
 - **How short is the short list?** It has one heading for each setting or group, at most one value from each window, and no repeats. It has no cap, since a cap would lose a change.
@@ -19,6 +18,7 @@ SPEC.md is silent on these. Each has the answer that the program gives today.
 5. No change of mine is lost: it's in the file, or in the list of clashes until I settle it.
 6. Windows that save at once, a crash or a power cut never leave my file half written, or a save half counted.
 7. A file or a copy that can't be read is never taken for an empty one, or overwritten.
+8. One window's copy is never merged or removed as another's.
 
 ## Other rules
 - Comments, layout and the order of names aren't settings. The shared file's are kept, and a window's edits to them aren't merged. A removed setting or entry takes along the comments inside it and at the end of its line, and a value that becomes another kind takes those inside it. An entry that a window edits keeps the ones that the window left in it. If an array that's a single value keeps its length, its comments keep their places.
@@ -31,7 +31,8 @@ SPEC.md is silent on these. Each has the answer that the program gives today.
 - A window's waiting value follows its later saves, under a new number. A clash ends by itself once the file has that value. Taking one leaves other windows' values for that setting in the list.
 - `take` is refused if it would change only part of a group, as the order of a list in one is, or if the setting's object has become a value.
 - While a clash in the ledger is damaged, merges, `clashes` and `take` are refused, with its number. `drop` removes it.
-- A copy whose window isn't in the ledger, as after that was deleted, is reported and kept, but can't be merged.
+- A copy's path is `FILE.windows/NUMBER-TAG/FILE`, with a random tag. A window from before there were tags keeps `FILE.windows/NUMBER/FILE`.
+- If the ledger or all of `FILE.windows/` is deleted, numbers start again at 1, skipping those that still have a folder. An older window's copy is then kept, and reported as needing a merge by hand, with exit 1. `save` and `close` can't tell which is their process's, so they name every such copy.
 - Opening twice from one process gives the same copy. Closing leaves any other files that the application put beside it.
 - A merge keeps the file's mode and symbolic links to it, but not its other hard links. A read-only file isn't replaced. If the file itself is replaced by a link, the windows that were open can't merge until it's put back, and their copies are kept.
 - Edits made without manywin are kept, unless one lands in the instant before the merged file is renamed into place. If another program keeps the file open for writing, a merge gives up after about three seconds, and the copy is kept.

@@ -5,7 +5,7 @@ import io
 import sockets
 import tasks
 import unix
-import ./places { Place, Unreadable }
+import ./places { Place, Unreadable, WindowId }
 import ./processes { Pid, ProcessId }
 import ./windows
 
@@ -15,7 +15,7 @@ const received: List<unix.SignalKind> = forwarded + [:int, :quit, :chld]
 
 type Launch {
   place: Place,
-  window: Int,
+  window: WindowId,
   child: exec.ChildId,
   bystanders: List<ProcessId>,  // the children that a shell left us when it became this program
   exit_code: u8? = none,
@@ -23,7 +23,7 @@ type Launch {
 }
 
 // Returns the application's exit code, or a shell's code for a program that can't be started.
-pub fn run(place: Place, window: Int, program: Str, arguments: [Text]) -> u8 {
+pub fn run(place: Place, window: WindowId, program: Str, arguments: [Text]) -> u8 {
   sockets.receive_signals(received, signals => {
     // The watch starts first, so that no save is missed.
     var watch = start_watch(place, window)
@@ -39,7 +39,7 @@ pub fn run(place: Place, window: Int, program: Str, arguments: [Text]) -> u8 {
 
 data NotStarted { exit_code: u8 = 126, reason: Text }
 
-fn start(place: Place, window: Int, program: Str, arguments: [Text]) -> Launch {
+fn start(place: Place, window: WindowId, program: Str, arguments: [Text]) -> Launch {
   // Many editors fork and let their first process exit. As a subreaper, we inherit the rest.
   if Exec.adopt_orphans() is :failed(reason) { fail NotStarted { reason: "{reason}" } }
   bystanders = identify_all(running_orphans())
@@ -126,7 +126,7 @@ fn Launch.save(self) {
 // Keeps other commands from closing the window under these processes, should this one be killed.
 fn Launch.share_window(self, pids: [Int]) {
   windows.set_owners(@place, @window, identify_all([Process.pid()] + pids)) catch e {
-    io.print_error("manywin: can't record who uses window {@window}: {e}")
+    io.print_error("manywin: can't record who uses window {@window.number}: {e}")
   }
 }
 
@@ -158,7 +158,7 @@ fn running_orphans() -> List<Int> {
   }
 }
 
-fn start_watch(place: Place, window: Int) -> file_watch.TreeWatch? {
+fn start_watch(place: Place, window: WindowId) -> file_watch.TreeWatch? {
   file_watch.watch_tree(place.copy_folder(window), []) catch e {
     report_no_watch(e)
     return none

@@ -4,7 +4,7 @@ import io
 import system
 import unix
 import ./launcher
-import ./places { Place }
+import ./places { Place, WindowId }
 import ./processes { Pid }
 import ./settling
 import ./store { Store }
@@ -52,7 +52,7 @@ Refused is Shown {
 
 fn locate(file: cli.File) -> Place { places.locate(file.path()) }
 
-fn open_window(place: Place, pid: Pid) -> Int {
+fn open_window(place: Place, pid: Pid) -> WindowId {
   owner = processes.identify(pid) else fail Refused { message: "process {pid} isn't running" }
   _ = close_abandoned(place)
   windows.open(place, owner)
@@ -72,12 +72,15 @@ fn run(place: Place, words: [Text]) -> u8 {
   exit_code
 }
 
-fn with_window<E>(file: cli.File, owner: Owner, work: fn(Place, Int) fails E) {
+fn with_window<E>(file: cli.File, owner: Owner, work: fn(Place, WindowId) fails E) {
   place = locate(file)
-  number = windows.find(place, owner.pid)
-    else fail Refused { message: "process {owner.pid} has no copy of {file.text()}" }
+  window = windows.find(place, owner.pid) else {
+    // Only the ledger said whose a copy was, so any that it has lost may be this process's.
+    lost = windows.lost_copies(place).map(path => "; {path.display()} has to be merged by hand")
+    fail Refused { message: "process {owner.pid} has no copy of {file.text()}{lost.join("")}" }
+  }
 
-  work(place, number)
+  work(place, window)
   mention_clashes(place)
 }
 
@@ -95,11 +98,10 @@ fn recover(place: Place) -> u8 {
 }
 
 fn discard(place: Place, number: Int) {
-  if not windows.all(place).any(window => window.number == number) {
-    fail Refused { message: "there's no window {number}" }
-  }
+  window = windows.all(place).first_where(known => known.number == number)?.id()
+    else fail Refused { message: "there's no window {number}" }
 
-  windows.discard(place, number)
+  windows.discard(place, window)
 }
 
 fn print_status(place: Place) {

@@ -148,6 +148,24 @@ test "an older window's save isn't merged as a new window's, once the ledger is 
   })
 }
 
+const untagged_ledger = `
+  {"ledger": {"last_window": 1, "windows": [
+    {"number": 1, "owners": [{"pid": 901, "start_time": 5, "boot": "first"}], "base": "{\"a\": 0}"}
+  ]}}
+  `
+
+test "a window that was opened before there were tags still works" with scenarios {
+  with_file(`{"a": 0, "b": 0}`, () => {
+    write_file("s.windows/ledger.json", untagged_ledger)
+    write_file("s.windows/1/s", `{"a": 1}`)
+    _ = succeed("open s --pid 902")
+    save_as(2, `{"a": 0, "b": 2}`)
+    expect succeed("open s --pid 901") == "/here/s.windows/1/s\n"
+    _ = succeed("close s --pid 901")
+    expect read_file("s") == `{"a": 1, "b": 2}` and read_file("s.windows/1/s") is none
+  })
+}
+
 test "an object that's declared a single value comes whole from one window" with scenarios {
   with_windows(`{"w": {"x": 0, "y": 0}}`, () => {
     write_file("s.rules", `{"singles": ["/w"]}`)

@@ -25,8 +25,32 @@ pub fn Place.rules(self) -> Path { @beside("{@name}.rules") }
 pub fn Place.draft(self) -> Path { @beside(".{@name}.manywin-draft") }
 pub fn Place.state(self) -> Path { @beside("{@name}.windows") }
 pub fn Place.ledger(self) -> Path { @beside("{@name}.windows/ledger.json") }
-pub fn Place.copy_folder(self, window: Int) -> Path { @beside("{@name}.windows/{window}") }
-pub fn Place.copy_file(self, window: Int) -> Path { @beside("{@name}.windows/{window}/{@name}") }
+
+// Numbers start again if the ledger is deleted, so a random tag tells a window from an older one
+// with its number. A window has no tag if a release from before tags opened it.
+pub data WindowId { number: Int, tag: Int? }
+
+// This is also the name of its folder.
+pub fn WindowId.name(self) -> Text {
+  if @tag is some(tag) { "{@number}-{tag.hex(16)}" } else { "{@number}" }
+}
+
+pub fn Place.copy_folder(self, window: WindowId) -> Path {
+  @beside("{@name}.windows/{window.name()}")
+}
+
+pub fn Place.copy_file(self, window: WindowId) -> Path {
+  @beside("{@name}.windows/{window.name()}/{@name}")
+}
+
+// The windows that have a folder, whether or not the ledger has them.
+pub fn Place.windows_on_disk(self) -> List<WindowId> {
+  io.list_names(@state()).filter_map(name => {
+    (number, tag) = name.cut('-')
+    window = WindowId { number: try number.parse_digits(10), tag: tag?.parse_digits(16) }
+    if window.name() == name { window } else { none }
+  })
+}
 
 // A file has something in it that can't be used.
 pub data Unreadable { path: Text, reason: Text }

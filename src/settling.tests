@@ -3,6 +3,7 @@ import random
 import system { FakeDisk }
 import ./clashes { Refusal }
 import ./keys { Key }
+import ./places { WindowId }
 import ./processes { ProcessId }
 import ./samples { Leaf, Member, Name, Sample, Teams, is_under }
 import ./store
@@ -87,9 +88,9 @@ fn Office.read(self, text: Str) -> Settings {
   versions.parse(text, shared_file.load(@place).rules).settings
 }
 
-fn Office.open(edit self, seat: Int) -> Int {
+fn Office.open(edit self, seat: Int) -> WindowId {
   window = windows.open(@place, ProcessId { pid: 1, start_time: seat, boot: "" })
-  @latest[window] = @file()
+  @latest[window.number] = @file()
   window
 }
 
@@ -113,10 +114,11 @@ fn has_entry_changes(base: Value?, mine: Value?, file: Value?) -> Bool? {
   )
 }
 
-fn Office.save(edit self, window: Int, members: Members, closes: Bool) {
+fn Office.save(edit self, id: WindowId, members: Members, closes: Bool) {
+  window = id.number
   (base, mine, before) = (copy @latest[window], @read(text_of(members)), @file())
-  io.save(@place.copy_file(window), text_of(members))
-  if closes { windows.close(@place, window) } else { windows.save(@place, window) }
+  io.save(@place.copy_file(id), text_of(members))
+  if closes { windows.close(@place, id) } else { windows.save(@place, id) }
   @latest[window] = mine
 
   after = @file()
@@ -228,7 +230,7 @@ test "each change is in the file or in the list of clashes, until she settles it
         office.check_report()
       }
       else => {
-        var members = members_of(office.latest[seats[seat]])
+        var members = members_of(office.latest[seats[seat].number])
         for _ in 0..=rng.below(2) { change(edit members, edit rng) }
         office.save(seats[seat], members, closes: step == 3)
         if step == 3 { seats[seat] = office.open(seat) }

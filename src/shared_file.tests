@@ -53,18 +53,18 @@ test "whatever a group or a single names comes whole from one side, or the rules
 ) {
   place = places.locate("s")
   io.save("s", base.text())
-  number = windows.open(place, ProcessId { pid: 1, start_time: 1, boot: "" })
-  io.save(place.copy_file(number), mine.text() + "\n")
+  window = windows.open(place, ProcessId { pid: 1, start_time: 1, boot: "" })
+  io.save(place.copy_file(window), mine.text() + "\n")
   io.save("s", file.text())
   io.save("s.rules", "\{\"singles\": {as_json(singles)}, \"groups\": \{\"g\": {as_json(group)}}}")
 
   if [mine, file].any(side => found_in(side.text(), group + singles).any(one => one.is_in_array)) {
-    expect windows.save(place, number) fails Unreadable { path: "/here/s.rules", .. }
+    expect windows.save(place, window) fails Unreadable { path: "/here/s.rules", .. }
     expect io.read_text("s") == file.text()
     return
   }
 
-  windows.save(place, number)
+  windows.save(place, window)
   merged = io.read_text("s")
   expect [mine, file].any(side => found_in(side.text(), group) == found_in(merged, group))
   for single in singles {

@@ -9,14 +9,17 @@ import io
 import json { Json }
 import unix
 import ./clashes { Clashes }
-import ./places { Place, Unreadable }
+import ./places { Place, Unreadable, WindowId }
 import ./processes { ProcessId }
 
 pub data Window {
   number: Int,
+  tag: Int? = none,
   owners: List<ProcessId>,  // It's in use as long as any of these runs.
   base: Text,               // what it loaded or last saved
 }
+
+pub fn Window.id(self) -> WindowId { WindowId { number: @number, tag: @tag } }
 
 pub data Ledger { windows: List<Window> = [], last_window: Int = 0, clashes: Clashes = Clashes {} }
 

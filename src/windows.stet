@@ -1,28 +1,29 @@
 // A window is one running copy of the application, with a private copy of the settings file.
+import clock
 import io
 import ./clashes { Clashes }
-import ./places { Place, Unreadable }
+import ./places { Place, Unreadable, WindowId }
 import ./processes { Pid, ProcessId }
 import ./shared_file { take_turn }
 import ./store { Store, Window }
 import ./versions
 
-// Returns the number of the process's window, which is new unless it had one.
-pub fn open(place: Place, owner: ProcessId) -> Int {
+// Returns the process's window, which is new unless it had one.
+pub fn open(place: Place, owner: ProcessId) -> WindowId {
   take_turn(place, turn => {
     window = copy turn.ledger.windows.first_where(known => known.owners.has(owner))
       else add(edit turn, owner)
 
     // The ledger is written first, so after a crash it may have a window that has no copy yet.
-    if not io.exists(place.copy_file(window.number)) {
-      io.make_private_folders(place.copy_folder(window.number))
-      io.save(place.copy_file(window.number), window.base)
+    if not io.exists(place.copy_file(window.id())) {
+      io.make_private_folders(place.copy_folder(window.id()))
+      io.save(place.copy_file(window.id()), window.base)
     } else {
       // An earlier open may have stopped before its copy reached the disk.
-      io.sync(place.copy_folder(window.number))
+      io.sync(place.copy_folder(window.id()))
     }
 
-    window.number
+    window.id()
   })
 }
 
@@ -32,23 +33,25 @@ fn add(edit turn: Store, owner: ProcessId) -> Window {
   ledger.last_window += 1
 
   // If the ledger was deleted by hand, older windows may still be using their folders.
-  while io.exists(turn.place.copy_folder(ledger.last_window)) { ledger.last_window += 1 }
+  in_use = Set.of(turn.place.windows_on_disk().map(id => id.number))
+  while in_use.has(ledger.last_window) { ledger.last_window += 1 }
 
-  window = Window { number: ledger.last_window, owners: [owner], base }
+  tag = clock.random_id(Int.max_value())
+  window = Window { number: ledger.last_window, tag, owners: [owner], base }
   ledger.windows.push(window)
   turn.commit(ledger)
   window
 }
 
 // The latest window of a process with this pid, whether or not that's still running.
-pub fn find(place: Place, pid: Pid) -> Int? {
-  all(place).last_where(window => window.owners.any(owner => owner.pid == pid))?.number
+pub fn find(place: Place, pid: Pid) -> WindowId? {
+  all(place).last_where(window => window.owners.any(owner => owner.pid == pid))?.id()
 }
 
 // Merges what has changed in the window's copy since it was loaded or last saved.
-pub fn save(place: Place, number: Int) { take_turn(place, turn => merge_copy(edit turn, number)) }
+pub fn save(place: Place, id: WindowId) { take_turn(place, turn => merge_copy(edit turn, id)) }
 
-fn merge_copy(edit turn: Store, number: Int) {
+fn merge_copy(edit turn: Store, id: WindowId) {
   // The file is only replaced by what the merge made of it, so never if the window changed nothing.
   claim before Store.commit_with_file(_, _, _, text) {
     any versions.combine(_, _, _, _) returned combined {
@@ -68,7 +71,7 @@ fn merge_copy(edit turn: Store, number: Int) {
     Store.commit returned _
       or Store.commit_with_file returned _
       or any read_copy(_, read) returned found {
-        read == number and has_no_changes(turn.ledger.windows, number, found)
+        read == id and has_no_changes(turn.ledger.windows, id, found)
       }
   }
 
@@ -76,11 +79,11 @@ fn merge_copy(edit turn: Store, number: Int) {
   var ledger = copy turn.ledger
 
   // There's no copy if another command has closed the window meanwhile.
-  path = place.copy_file(number)
-  bytes = read_copy(place, number) else return
-  at = ledger.windows.find_where(window => window.number == number) else fail Unreadable {
+  path = place.copy_file(id)
+  bytes = read_copy(place, id) else return
+  at = ledger.windows.find_where(window => window.id() == id) else fail Unreadable {
     path: place.ledger().display(),
-    reason: "it has no window {number}, so {path.display()} has to be merged by hand",
+    reason: "it has no window {id.name()}, so {path.display()} has to be merged by hand",
   }
 
   if bytes == ledger.windows[at].base.bytes { return }
@@ -102,7 +105,7 @@ fn merge_copy(edit turn: Store, number: Int) {
 
   combined = versions.combine(base, mine, shared.version, shared.rules)
   ledger.clashes.record(
-    number,
+    id.number,
     combined,
     mine,
     combined.rewritten else shared.version,
@@ -118,43 +121,51 @@ fn merge_copy(edit turn: Store, number: Int) {
   }
 }
 
-fn read_copy(place: Place, number: Int) -> List<u8>? {
-  places.read_if_exists(place.copy_file(number))
-}
+fn read_copy(place: Place, id: WindowId) -> List<u8>? { places.read_if_exists(place.copy_file(id)) }
 
-spec fn has_no_changes(windows: [Window], number: Int, found: List<u8>?) -> Bool {
+spec fn has_no_changes(windows: [Window], id: WindowId, found: List<u8>?) -> Bool {
   some(bytes) = found else return true
-  any window in windows { window.number == number and bytes == window.base.bytes }
+  any window in windows { window.id() == id and bytes == window.base.bytes }
 }
 
-pub fn close(place: Place, number: Int) {
-  take_turn(place, turn => merge_and_forget(edit turn, number))
+pub fn close(place: Place, id: WindowId) {
+  take_turn(place, turn => merge_and_forget(edit turn, id))
 }
 
-fn merge_and_forget(edit turn: Store, number: Int) {
+fn merge_and_forget(edit turn: Store, id: WindowId) {
   // A copy that couldn't be merged is kept.
   claim before forget(_, closed) { merge_copy(_, closed) returned _ }
 
-  merge_copy(edit turn, number)
-  forget(edit turn, number)
+  merge_copy(edit turn, id)
+  forget(edit turn, id)
 }
 
 // Closes the window without merging its copy.
-pub fn discard(place: Place, number: Int) { take_turn(place, turn => forget(edit turn, number)) }
+pub fn discard(place: Place, id: WindowId) { take_turn(place, turn => forget(edit turn, id)) }
 
 // Any other files that the application put beside its copy are left there.
-fn forget(edit turn: Store, number: Int) {
-  io.remove(turn.place.copy_file(number))
-  _ = io.remove_folder_if_empty(turn.place.copy_folder(number))
+fn forget(edit turn: Store, id: WindowId) {
+  io.remove(turn.place.copy_file(id))
+  _ = io.remove_folder_if_empty(turn.place.copy_folder(id))
 
   var ledger = copy turn.ledger
-  ledger.windows.retain(window => window.number != number)
+  ledger.windows.retain(window => window.id() != id)
   turn.commit(ledger)
 }
 
 pub fn all(place: Place) -> List<Window> {
   if not io.exists(place.state()) { return [] }
   take_turn(place, turn => copy turn.ledger.windows)
+}
+
+// The copies whose windows aren't in the ledger, as after that was deleted.
+pub fn lost_copies(place: Place) -> List<Path> {
+  if not io.exists(place.state()) { return [] }
+  take_turn(place, turn => {
+    known = Set.of(turn.ledger.windows.map(window => window.id()))
+    lost = place.windows_on_disk().filter(id => not known.has(id))
+    lost.map(id => place.copy_file(id)).filter(path => io.exists(path))
+  })
 }
 
 fn running_owner(window: Window) -> Pid? {
@@ -170,14 +181,14 @@ pub fn close_abandoned(place: Place) -> List<Text> {
   // A window is judged by the owners that it has while the lock is held, since `run` changes them.
   claim before merge_copy(turn, closed) {
     any running_owner(window) returned owner {
-      owner is none and window.number == closed and turn.ledger.windows.has(window)
+      owner is none and window.id() == closed and turn.ledger.windows.has(window)
     }
   }
 
   var problems = List<Text>()
   for window in all(place) {
     if running_owner(window) is not none { continue }
-    close_if_abandoned(place, window.number) catch e {
+    close_if_abandoned(place, window.id()) catch e {
       problems.push("window {window.number} has quit, but can't be merged: {e}")
     }
   }
@@ -185,17 +196,17 @@ pub fn close_abandoned(place: Place) -> List<Text> {
   problems
 }
 
-fn close_if_abandoned(place: Place, number: Int) {
+fn close_if_abandoned(place: Place, id: WindowId) {
   take_turn(place, turn => {
-    window = turn.ledger.windows.first_where(known => known.number == number) else return
-    if running_owner(window) is none { merge_and_forget(edit turn, number) }
+    window = turn.ledger.windows.first_where(known => known.id() == id) else return
+    if running_owner(window) is none { merge_and_forget(edit turn, id) }
   })
 }
 
 pub fn describe(place: Place, window: Window) -> Text {
-  path = place.copy_file(window.number)
+  path = place.copy_file(window.id())
   owner = if running_owner(window) is some(pid) { "process {pid}" } else { "has quit" }
-  state = match read_copy(place, window.number) {
+  state = match read_copy(place, window.id()) {
     none => "copy missing"
     some(bytes) if bytes == window.base.bytes => "nothing to merge"
     some(_) => "not merged yet"
@@ -204,11 +215,11 @@ pub fn describe(place: Place, window: Window) -> Text {
   "window {window.number} ({owner}, {state}): {path.display()}"
 }
 
-pub fn set_owners(place: Place, number: Int, owners: [ProcessId]) {
+pub fn set_owners(place: Place, id: WindowId, owners: [ProcessId]) {
   take_turn(place, turn => {
     var ledger = copy turn.ledger
     for edit window in ledger.windows {
-      if window.number == number { window.owners = owners }
+      if window.id() == id { window.owners = owners }
     }
 
     turn.commit(ledger)

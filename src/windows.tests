@@ -13,18 +13,18 @@ fn process(pid: Pid) -> ProcessId { ProcessId { pid, start_time: 5, boot: "first
 test "a copy that the ledger has lost is reported and kept" {
   io.save("s", `{"a": 0}`)
   place = places.locate("s")
-  number = open(place, process(901))
-  io.save(place.copy_file(number), `{"a": 1}`)
+  window = open(place, process(901))
+  io.save(place.copy_file(window), `{"a": 1}`)
   io.remove(place.ledger())
-  expect save(place, number) fails Unreadable { .. }
-  expect close(place, number) fails Unreadable { .. }
-  expect io.read_text(place.copy_file(number)) == `{"a": 1}` and io.read_text("s") == `{"a": 0}`
+  expect save(place, window) fails Unreadable { .. }
+  expect close(place, window) fails Unreadable { .. }
+  expect io.read_text(place.copy_file(window)) == `{"a": 1}` and io.read_text("s") == `{"a": 0}`
 }
 
 test "a window that another command has closed can be closed again" {
   place = places.locate("s")
-  number = open(place, process(901))
-  for _ in 0..2 { close(place, number) }
+  window = open(place, process(901))
+  for _ in 0..2 { close(place, window) }
   expect all(place).is_empty()
 }
 
@@ -38,7 +38,7 @@ test "a window that changes hands during a recovery stays open" {
   io.save("s", `{"a": 0}`)
   place = places.locate("s")
   io.save(place.copy_file(open(place, process(901))), `{"a": 1}`)
-  number = open(place, start_process(902))
+  window = open(place, start_process(902))
 
   // The dead window's merge waits for the writer. Meanwhile `run` leaves its window to an orphan.
   _ = tasks.all(
@@ -49,24 +49,24 @@ test "a window that changes hands during a recovery stays open" {
     () => { expect close_abandoned(place).is_empty() },
     () => {
       _ = tasks.sleep(550ms)
-      set_owners(place, number, [start_process(903)])
+      set_owners(place, window, [start_process(903)])
       _ = Machine.processes.swap_remove(902)
     },
   )
 
   expect io.read_text("s") == `{"a": 1}`
-  expect all(place).map(window => window.number) == [number] and io.exists(place.copy_file(number))
+  expect all(place).map(known => known.id()) == [window] and io.exists(place.copy_file(window))
 }
 
 test "a file that has become a link isn't replaced" {
   io.save("s", `{"a": 0}`)
   place = places.locate("s")
-  number = open(place, process(901))
+  window = open(place, process(901))
   io.rename("s", "moved")
   file_details.make_symlink("moved", "s")
-  io.save(place.copy_file(number), `{"a": 1}`)
-  expect close(place, number) fails Unreadable { path: "/here/s", .. }
-  expect places.is_link("s") and io.exists(place.copy_file(number))
+  io.save(place.copy_file(window), `{"a": 1}`)
+  expect close(place, window) fails Unreadable { path: "/here/s", .. }
+  expect places.is_link("s") and io.exists(place.copy_file(window))
 }
 
 test "a link to rules that aren't there isn't taken for no rules" {
@@ -78,24 +78,24 @@ test "whichever file becomes a link, a merge goes through it or is refused" {
   io.save("s", `{"x": 0, "y": 0}`)
   io.save("s.rules", `{"groups": {"g": ["/x", "/y"]}}`)
   place = places.locate("s")
-  number = open(place, process(901))
-  io.save(place.copy_file(number), `{"x": 1, "y": 0, "new": 1}`)
+  window = open(place, process(901))
+  io.save(place.copy_file(window), `{"x": 1, "y": 0, "new": 1}`)
   io.save("s", `{"x": 0, "y": 2}`)
 
-  paths = [place.file(), place.rules(), place.ledger(), place.copy_file(number)]
+  paths = [place.file(), place.rules(), place.ledger(), place.copy_file(window)]
   (path, is_broken) = (paths[each(0..4)], each(false, true))
   io.rename(path, "moved")
   file_details.make_symlink(if is_broken { "/here/nowhere" } else { "/here/moved" }, path)
 
   // A link at the file's own name leads to another lock and another ledger.
   if is_broken or path.display() == "/here/s" {
-    expect save(place, number) fails Unreadable { path: path.display(), .. }
+    expect save(place, window) fails Unreadable { path: path.display(), .. }
     expect places.is_link(path)
     io.rename("moved", path)
     expect io.read_text("s") == `{"x": 0, "y": 2}`
-    save(place, number)
+    save(place, window)
   } else {
-    save(place, number)
+    save(place, window)
     expect places.is_link(path)
   }
 
@@ -111,7 +111,7 @@ type Steps = List<Step> where it.size <= 30
 
 // What an application knows of its window. Each write adds an entry that no other window has.
 data Editor {
-  window: Int,
+  window: WindowId,
   owner: ProcessId,
   entries: List<Text>,
   unmerged: List<Text> = [],
