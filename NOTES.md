@@ -31,7 +31,7 @@ SPEC.md is silent on these. Each has the answer that the program gives today.
 - A window's waiting value follows its later saves, under a new number. A clash ends by itself once the file has that value. Taking one leaves other windows' values for that setting in the list.
 - `take` is refused if it would change only part of a group, as the order of a list in one is, or if the setting's object has become a value.
 - While a clash in the ledger is damaged, merges, `clashes` and `take` are refused, with its number. `drop` removes it.
-- A copy's path is `FILE.windows/NUMBER-TAG/FILE`, with a random tag. A window from before there were tags keeps `FILE.windows/NUMBER/FILE`.
+- A copy's path is `FILE.windows/NUMBER-TAG/FILE`, with a random tag. A window from before there were tags keeps `FILE.windows/NUMBER/FILE`. A `run` from then that's still running refuses the newer ledger, so its copy is merged by the first `open`, `run` or `recover` after it quits.
 - If the ledger or all of `FILE.windows/` is deleted, numbers start again at 1, skipping those that still have a folder. An older window's copy is then kept, and reported as needing a merge by hand, with exit 1. `save` and `close` can't tell which is their process's, so they name every such copy.
 - Opening twice from one process gives the same copy. Closing leaves any other files that the application put beside it.
 - A merge keeps the file's mode and symbolic links to it, but not its other hard links. A read-only file isn't replaced. If the file itself is replaced by a link, the windows that were open can't merge until it's put back, and their copies are kept.
