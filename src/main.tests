@@ -239,6 +239,74 @@ test "clashes are listed by setting, and taken or dropped by number" with scenar
   })
 }
 
+fn with_panel(scene: fn()) {
+  with_windows(`{"p": {"w": 1, "tabs": ["a", "b"]}}`, () => {
+    write_file("s.rules", `{"groups": {"panel": ["/p"]}}`)
+    scene()
+  })
+}
+
+// `returning` is how the message names the entries.
+fn expect_take_refused(number: Int, returning: Str) {
+  before = (read_file("s"), read_file("s.windows/ledger.json"))
+  outcome = run_command("take s {number}")
+  expect outcome.exit_code == 1 and outcome.stderr.contains("would bring back {returning}, which")
+  expect outcome.stderr.contains("--restore")
+  expect (read_file("s"), read_file("s.windows/ledger.json")) == before
+}
+
+test "an older window's group isn't taken with an entry that was removed" with scenarios {
+  with_panel(() => {
+    save_as(2, `{"p": {"w": 1, "tabs": ["b"]}}`)
+    save_as(1, `{"p": {"w": 2, "tabs": ["a", "b"]}}`)
+    expect_take_refused(1, `"a" to /p/tabs`)
+    expect succeed("clashes s").lines() == [
+      "panel",
+      `  in the file: /p/w = 1, /p/tabs = ["b"]`,
+      `  [1] from window 1: /p/w = 2, /p/tabs = ["a","b"]`,
+    ]
+  })
+}
+
+test "an addition that's still waiting is taken, even after a later save" with scenarios {
+  with_panel(() => {
+    save_as(2, `{"p": {"w": 5, "tabs": ["a", "b"]}}`)
+    save_as(1, `{"p": {"w": 1, "tabs": ["a", "b", "c"]}}`)
+    save_as(1, `{"p": {"w": 2, "tabs": ["a", "b", "c"]}}`)
+    _ = succeed("take s 2")
+    expect read_file("s") == `{"p": {"w": 2, "tabs": ["a", "b", "c"]}}`
+  })
+}
+
+test "an addition that was merged and then removed isn't taken" with scenarios {
+  with_panel(() => {
+    save_as(1, `{"p": {"w": 1, "tabs": ["a", "b", "c"]}}`)
+    write_file("s", `{"p": {"w": 1, "tabs": ["a", "b"]}}`)
+    save_as(1, `{"p": {"w": 2, "tabs": ["a", "b", "c"]}}`)
+    expect_take_refused(1, `"c" to /p/tabs`)
+  })
+}
+
+test "a list that was false for a while isn't taken with a removed entry" with scenarios {
+  with_windows(`{"l": ["a", "b"]}`, () => {
+    save_as(2, `{"l": false}`)
+    save_as(1, `{"l": ["a", "b", "c"]}`)
+    expect_take_refused(1, `"a", "b" to /l`)
+    save_as(2, `{"l": ["b"]}`)
+    expect_take_refused(1, `"a" to /l`)
+  })
+}
+
+test "a position has no entries to bring back" with scenarios {
+  with_windows(`{"at": [10, 20], "size": [800, 600]}`, () => {
+    write_file("s.rules", `{"groups": {"geometry": ["/at", "/size"]}}`)
+    save_as(2, `{"at": [30, 40], "size": [800, 600]}`)
+    save_as(1, `{"at": [10, 20], "size": [900, 600]}`)
+    _ = succeed("take s 1")
+    expect read_file("s") == `{"at": [10, 20], "size": [900, 600]}`
+  })
+}
+
 test "a wrong number settles nothing" with scenarios {
   with_clashes(() => {
     before = succeed("clashes s")
