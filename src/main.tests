@@ -561,7 +561,16 @@ fn Day.live_through(edit self, event: Event) {
       listed = listed_clashes()
       if listed.is_empty() { return }
       clash = listed[choice % listed.size]
-      _ = succeed("{if takes { "take" } else { "drop" }} s {clash.number}")
+      command = "{if takes { "take" } else { "drop" }} s {clash.number}"
+      if takes
+          and clash.subject is some(subject)
+          and @model.would_bring_back(clash.windows, subject) {
+        before = (read_file("s"), listed_clashes())
+        expect run_command(command).exit_code == 1 and (read_file("s"), listed_clashes()) == before
+        return
+      }
+
+      _ = succeed(command)
       if clash.subject is some(subject) { @model.settle(clash.windows[0], subject, takes) }
     }
     :recovered => {
@@ -590,6 +599,7 @@ test "windows that save, close, die and reopen agree with a plain model" (events
   start = model.Preferences {
     recent: ["file 0", "file 1", "file 0", "file 2"],
     spelling: model.Spelling { language: 1, words: ["word 1", "word 0"] },
+    window: model.Geometry { tabs: ["tab 0", "tab 1", "tab 0"] },
   }
 
   with_file(start.text(), () => {
@@ -602,6 +612,7 @@ test "windows that save, close, die and reopen agree with a plain model" (events
     write_file(boot_id, "second\n")
     for _, edit seat in day.seats { seat.is_dead = true }
     day.live_through(:recovered)
+    for choice in 0..=3 { day.live_through(:settled(choice, true)) }
     expect succeed("status s").lines().size == 1
   })
 }

@@ -1,8 +1,10 @@
 // What SPEC.md and NOTES.md ask, for one small application. It shares no code with the program.
 import json { Json }
 
-pub const rules_text =
-  `{"sets": ["/spelling/words"], "groups": {"geometry": ["/window/x", "/window/width"]}}`
+pub const rules_text = `
+  {"sets": ["/spelling/words"],
+   "groups": {"geometry": ["/window/x", "/window/width", "/window/tabs"]}}
+  `
 
 // The settings that change as a whole.
 pub table Subject | heading: Str {
@@ -12,7 +14,7 @@ pub table Subject | heading: Str {
 }
 
 pub data Spelling is Json { language: Int = 0, words: List<Text> = [] }
-pub data Geometry is Json { x: Int = 0, width: Int = 0 }
+pub data Geometry is Json { x: Int = 0, width: Int = 0, tabs: List<Text> = [] }
 
 // The application leaves out an empty list, a language of 0 and an empty section.
 pub data Preferences is Json {
@@ -38,7 +40,8 @@ pub fn Preferences.shown(self, subject: Subject) -> Text {
   match subject {
     :theme => "{@theme}"
     :language => if @spelling.language == 0 { "not set" } else { "{@spelling.language}" }
-    :geometry => "/window/x = {@window.x}, /window/width = {@window.width}"
+    :geometry => "/window/x = {@window.x}, /window/width = {@window.width}, "
+      + "/window/tabs = {json.encode(@window.tabs)}"
   }
 }
 
@@ -63,6 +66,8 @@ pub type Edit =
   | set_language(Few)
   | move_window(Few)
   | resize_window(Few)
+  | open_tab(Few)
+  | close_tab(Few)
   | add_recent(Few)
   | remove_recent(Few)
   | to_front(Few)
@@ -75,6 +80,8 @@ pub fn Preferences.apply(edit self, change: Edit) {
     :set_language(value) => @spelling.language = value
     :move_window(value) => @window.x = value
     :resize_window(value) => @window.width = value
+    :open_tab(value) => @window.tabs.push("tab {value}")
+    :close_tab(at) => if at < @window.tabs.size { _ = @window.tabs.remove(at) }
     :add_recent(value) => @recent.insert(0, "file {value}")
     :remove_recent(at) => if at < @recent.size { _ = @recent.remove(at) }
     :to_front(at) => if at < @recent.size {
@@ -101,7 +108,11 @@ fn merge_entries(base: [Text], mine: [Text], edit file: List<Text>) {
 }
 
 // The order of a list isn't modeled, nor are clashes of orders.
-pub data Model { file: Preferences, waiting: Map<(Int, Subject), Preferences> = Map() }
+pub data Model {
+  file: Preferences,
+  waiting: Map<(Int, Subject), Preferences> = Map(),
+  opened: List<(Int, Text)> = [],  // the tabs that each window added in saves that are waiting
+}
 
 pub fn Model.save(edit self, window: Int, base: Preferences, mine: Preferences) {
   merge_entries(base.recent, mine.recent, edit @file.recent)
@@ -112,12 +123,33 @@ pub fn Model.save(edit self, window: Int, base: Preferences, mine: Preferences) 
     @waiting[(window, subject)] = mine
   }
 
+  for tab in Set.of(base.window.tabs + mine.window.tabs) {
+    more = mine.window.tabs.count(one => one == tab) - base.window.tabs.count(one => one == tab)
+    for _ in 0..more { @opened.push((window, tab)) }
+    for _ in 0..-more { _ = @opened.remove(@opened.find((window, tab)) else break) }
+  }
+
   @forget_met()
 }
 
 pub fn Model.forget_met(edit self) {
   file = copy @file
   @waiting.retain(((_, subject), wanted) => wanted.shown(subject) != file.shown(subject))
+  @forget_tabs()
+}
+
+fn Model.forget_tabs(edit self) {
+  waiting = copy @waiting
+  @opened.retain(((window, _)) => waiting.has((window, :geometry)))
+}
+
+// Whether taking the value that these windows share would bring back a tab.
+pub fn Model.would_bring_back(self, windows: [Int], subject: Subject) -> Bool {
+  wanted = @waiting[(windows[0], subject)].window.tabs
+  subject is :geometry and wanted.any(tab => {
+    lacking = wanted.count(one => one == tab) - @file.window.tabs.count(one => one == tab)
+    windows.all(window => @opened.count(one => one == (window, tab)) < lacking)
+  })
 }
 
 // Settles the window's value, and that of each window that wants the same.
@@ -127,5 +159,6 @@ pub fn Model.settle(edit self, window: Int, subject: Subject, takes: Bool) {
     other != subject or wanted.shown(subject) != chosen.shown(subject)
   })
 
+  @forget_tabs()
   if takes { @file.adopt(subject, chosen) }
 }

@@ -74,10 +74,15 @@ fn members_of(settings: Settings) -> Members {
 // of its entries.
 data Debt { window: Int, key: Key, pair: (Text, Text)? = none }
 
+// An entry that a window added in a save that may still be waiting. It certainly is if the file
+// lacked the entry after that save.
+data Addition { window: Int, key: Key, entry: Text, is_certain: Bool }
+
 type Office {
   place: Place,
   latest: Map<Int, Settings> = Map(),  // what each window last saved, even after it has closed
   debts: Set<Debt> = Set(),
+  additions: List<Addition> = [],
   shown: Map<Int, Offer> = Map(),  // what each clash's number has stood for
 }
 
@@ -102,6 +107,16 @@ fn entries_in(value: Value?) -> List<Text>? {
   }
 }
 
+// The entries that `after` has and `before` lacks. No list here repeats one.
+fn gained(before: Settings, after: Settings) -> List<(Key, Text)> {
+  after.keys().flat_map(key => {
+    had = entries_in(before.get(key)) else []
+    (entries_in(after.get(key)) else [])
+      .filter(entry => not had.has(entry))
+      .map(entry => (key, entry))
+  })
+}
+
 fn is_in_order(value: Value?, pair: (Text, Text)) -> Bool? {
   :list(found) = try value else return none
   (try found.find(pair.0)) < (try found.find(pair.1))
@@ -122,6 +137,13 @@ fn Office.save(edit self, id: WindowId, members: Members, closes: Bool) {
   @latest[window] = mine
 
   after = @file()
+  (removed, merged, lacking) = (gained(mine, base), gained(before, after), gained(after, mine))
+  @additions.retain(one => one.window != window or not removed.has((one.key, one.entry)))
+  for (key, entry) in gained(base, mine) {
+    if merged.has((key, entry)) { continue }
+    @additions.push(Addition { window, key, entry, is_certain: lacking.has((key, entry)) })
+  }
+
   for key in base.keys() + mine.keys() {
     (was, value) = (base.get(key), mine.get(key))
     if was == value { continue }
@@ -155,15 +177,23 @@ fn answers(clash: Clash, debt: Debt) -> Bool {
     and (clash.offer.part is :value or debt.pair is not none)
 }
 
+fn holds(clash: Clash, addition: Addition) -> Bool {
+  answers(clash, Debt { window: addition.window, key: addition.key })
+}
+
 fn Office.settle(edit self, clash: Clash, takes: Bool) {
   if takes {
+    before = @file()
     accept(@place, clash.number) catch Refusal(_) { return }
+    own = @additions.filter(one => holds(clash, one)).map(one => (one.key, one.entry))
+    for entry in gained(before, @file()) { expect own.has(entry) }
   } else {
     drop(@place, [clash.number])
   }
 
   expect not @waiting().any(other => other.number == clash.number)
   @debts.retain(debt => not answers(clash, debt))
+  @additions.retain(one => not holds(clash, one))
 }
 
 fn within(settings: Settings, roots: [Key]) -> Settings {
@@ -176,6 +206,7 @@ fn Office.check(edit self) {
   (file, waiting) = (@file(), @waiting())
   @debts = Set.of(@debts.keys().filter(debt => @is_unpaid(debt, file)))
   for debt in @debts { expect waiting.any(clash => answers(clash, debt)) }
+  @additions.retain(one => waiting.any(clash => holds(clash, one)))
 
   var values = Set<(List<Key>, Bool, List<(Key, Value)>)>()
   for clash in waiting {
