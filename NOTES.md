@@ -7,15 +7,14 @@ SPEC.md is silent on these. Each has the answer that the program gives today.
 - **Which file format?** One JSON object, with comments and trailing commas allowed, as editors write it. INI, TOML and YAML are refused.
 - **Who wins a clash until it's settled?** The window that saved first. The later value waits in the list.
 - **How short is the short list?** It has one heading for each setting or group, at most one value from each window, and no repeats. It has no cap, since a cap would lose a change.
-- **What if two rules meet, as when a group holds a list?** The group stays whole. So if she takes an older window's group by hand, she gets its list as it's shown, even with an entry that was removed. The same goes for an array that's a single value, as a list becomes if it's left with just numbers, and for a list that another window replaced with something that isn't a list.
 - **Should taking the removal of an object's last setting remove the object?** It doesn't, so `{}` is left, even if that window removed the object too. A `take` never touches anything outside its clash.
 
 ## Rules that must always hold
 1. A window that changed nothing leaves my file exactly as it found it.
 2. A window never undoes a setting that it didn't change.
-3. An entry that I removed from a list or a set never returns because an older window still remembered it.
+3. An entry that I removed from a list or a set never returns because an older window still remembered it, even by a `take`, unless I give that `--restore`.
 4. A group, such as window position and size, always comes whole from one window.
-5. No change of mine is lost: it's in the file, or in the list of clashes until I settle it.
+5. No change of mine is lost: it's in the file, or in the list of clashes until I settle it. A `take` that's refused changes nothing.
 6. Windows that save at once, a crash or a power cut never leave my file half written, or a save half counted.
 7. A file or a copy that can't be read is never taken for an empty one, or overwritten.
 8. One window's copy is never merged or removed as another's.
@@ -29,7 +28,9 @@ SPEC.md is silent on these. Each has the answer that the program gives today.
 - If two windows add at the start of a list, the later one's entries come first. At the end, they come last. So they do if that window kept none of the list's entries.
 - A setting that's an object in one version and a value in another is merged as a group. Groups that overlap become one.
 - A window's waiting value follows its later saves, under a new number. A clash ends by itself once the file has that value. Taking one leaves other windows' values for that setting in the list.
-- `take` is refused if it would change only part of a group, as the order of a list in one is, or if the setting's object has become a value.
+- `take` is refused if it would change only part of a group, as the order of a list in one is, or if the setting's object has become a value. `--restore` doesn't change that, and those reasons are given first.
+- The waiting value decides what's a list or a set for `take`, even inside an object that's declared a single value. One of just numbers is a single value, unless it's declared otherwise. The file's array counts whatever its kind, and if there's none, the file lacks every entry.
+- A repeated entry counts each time, but an addition that two of a clash's windows both made counts once. An addition stops waiting once its window removes the entry, or any of that window's clashes that holds it is taken or dropped. A clash from before additions were recorded has none.
 - While a clash in the ledger is damaged, merges, `clashes` and `take` are refused, with its number. `drop` removes it.
 - A copy's path is `FILE.windows/NUMBER-TAG/FILE`, with a random tag. A window from before there were tags keeps `FILE.windows/NUMBER/FILE`. A `run` from then that's still running refuses the newer ledger, so its copy is merged by the first `open`, `run` or `recover` after it quits.
 - If the ledger or all of `FILE.windows/` is deleted, numbers start again at 1, skipping those that still have a folder. An older window's copy is then kept, and reported as needing a merge by hand, with exit 1. `save` and `close` can't tell which is their process's, so they name every such copy.

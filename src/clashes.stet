@@ -1,6 +1,7 @@
 // The list of changes that couldn't be merged, and wait for the user to take or drop them.
 part proofs/clashes
 
+import ./additions { Additions, Scope }
 import ./document { Document }
 import ./entries
 import ./keys { Key }
@@ -18,7 +19,20 @@ pub data Offer {
 // A number is never reused, so one that she has read can't come to mean another value.
 pub data Clash { number: Int, windows: List<Int>, offer: Offer }
 
-pub data Clashes { list: List<Clash> = [], last_number: Int = 0 }
+pub data Clashes { list: List<Clash> = [], last_number: Int = 0, added: Additions = Additions {} }
+
+// Where these clashes' additions are. An order has none.
+pub fn scope_of(list: [Clash]) -> Scope {
+  var scope: Scope = Set()
+  for clash in list {
+    if clash.offer.part is :order { continue }
+    for window in clash.windows {
+      for root in clash.offer.subject.roots { scope.add((window, root)) }
+    }
+  }
+
+  scope
+}
 
 pub table Refusal | message: Str {
   splits_group    | "it would change only part of a group"
@@ -35,6 +49,7 @@ pub fn Clashes.record(
   edit self,
   window: Int,
   combined: Combined,
+  base: Version,
   mine: Version,
   file: Version,
   rules: Rules,
@@ -58,6 +73,7 @@ pub fn Clashes.record(
     other == window or is_over(clash.offer, file, rules) or is_kept(@list, clash, other)
   }
 
+  @added.note(window, base, mine, combined.held)
   subjects = @subjects_of(window, combined)
   var by_meaning = @withdraw(window, rules)
   for at, (subject, part) in subjects {
@@ -210,6 +226,7 @@ pub fn Clashes.forget_met(edit self, file: Version, rules: Rules) {
   claim every clash in old @list { @list.has(clash) or is_over(clash.offer, file, rules) }
 
   @list.retain(clash => not clash.offer.is_met(file, rules))
+  @added.forget_outside(scope_of(@list))
 }
 
 fn offer_of(version: Version, subject: Group, part: merge.Held) -> Offer {

@@ -8,10 +8,10 @@ fn Desk.new(file: Str) -> Desk {
 }
 
 fn Desk.save(edit self, window: Int, base: Str, saved: Str) {
-  mine = versions.parse(saved, @rules)
-  combined = versions.combine(versions.parse(base, @rules), mine, @file, @rules)
+  (loaded, mine) = (versions.parse(base, @rules), versions.parse(saved, @rules))
+  combined = versions.combine(loaded, mine, @file, @rules)
   if combined.rewritten is some(file) { @file = file }
-  @clashes.record(window, combined, mine, @file, @rules)
+  @clashes.record(window, combined, loaded, mine, @file, @rules)
 }
 
 fn Desk.numbers(self) -> List<Int> { @clashes.list.map(clash => clash.number) }

@@ -84,6 +84,17 @@ fn select(base: [Text], mine: [Text], file: [Text], proposed: [Text]) -> List<Te
   selected
 }
 
+// Leaves out one entry for each that's in `others`.
+pub fn without(entries: [Text], others: [Text]) -> List<Text> {
+  var unmatched = tally(others), left = List<Text>()
+  for next in entries {
+    count = count_in(unmatched, next)
+    if count > 0 { unmatched[next] = count - 1 } else { left.push(next) }
+  }
+
+  left
+}
+
 fn tally(entries: [Text]) -> Map<Text, Size> {
   claim every entry: Text { count_in(result, entry) == times(entries, entry) }
 

@@ -28,11 +28,16 @@ type Action =
   | recover(file: cli.File)               // merge and close the windows whose processes are gone
   | discard(file: cli.File, window: Int)  // close a window without merging its copy
   | clashes(file: cli.File)               // list the changes that are waiting to be settled
-  | accept(file: cli.File, number: Int)   // put a clash's value in the file
-  | drop(file: cli.File, Dropped)         // forget clashes, and keep what the file has
+  // put a clash's value in the file
+  | accept(file: cli.File, number: Int, Taking)
+  | drop(file: cli.File, Dropped)  // forget clashes, and keep what the file has
 
 data Owner {
   pid: Pid,  // the process that uses the copy
+}
+
+data Taking {
+  restore: Bool,  // take it even if that brings back entries that were removed
 }
 
 data Dropped {
@@ -127,7 +132,7 @@ fn perform(action: Action) -> u8 {
     :recover(file) => return recover(locate(file))
     :discard(file, window) => discard(locate(file), window)
     :clashes(file) => for line in settling.report(locate(file)) { Console.print(line) }
-    :accept(file, number) => settling.accept(locate(file), number)
+    :accept(file, number, taking) => settling.accept(locate(file), number, taking.restore)
     :drop(file, dropped) => {
       settling.drop(locate(file), if dropped.all { none } else { dropped.numbers })
     }

@@ -194,7 +194,8 @@ test "an array isn't taken if a group has since named a place in it" with scenar
     save_as(1, `{"at": false, "size": 1}`)
     save_as(2, `{"at": [2], "size": 0}`)
     write_file("s.rules", `{"groups": {"g": ["/at/0", "/size"]}}`)
-    expect run_command("take s 1").stderr.contains("/s.rules: /at/0 is inside an array")
+    outcome = run_command(each("take s 1", "take s 1 --restore"))
+    expect outcome.stderr.contains("/s.rules: /at/0 is inside an array")
     expect read_file("s") == `{"at": false, "size": 1}`
   })
 }
@@ -265,6 +266,9 @@ test "an older window's group isn't taken with an entry that was removed" with s
       `  in the file: /p/w = 1, /p/tabs = ["b"]`,
       `  [1] from window 1: /p/w = 2, /p/tabs = ["a","b"]`,
     ]
+
+    _ = succeed("take s 1 --restore")
+    expect read_file("s") == `{"p": {"w": 2, "tabs": ["a", "b"]}}` and succeed("clashes s") == ""
   })
 }
 
@@ -273,7 +277,7 @@ test "an addition that's still waiting is taken, even after a later save" with s
     save_as(2, `{"p": {"w": 5, "tabs": ["a", "b"]}}`)
     save_as(1, `{"p": {"w": 1, "tabs": ["a", "b", "c"]}}`)
     save_as(1, `{"p": {"w": 2, "tabs": ["a", "b", "c"]}}`)
-    _ = succeed("take s 2")
+    _ = succeed(each("take s 2", "take s 2 --restore"))
     expect read_file("s") == `{"p": {"w": 2, "tabs": ["a", "b", "c"]}}`
   })
 }
@@ -561,13 +565,14 @@ fn Day.live_through(edit self, event: Event) {
       listed = listed_clashes()
       if listed.is_empty() { return }
       clash = listed[choice % listed.size]
-      command = "{if takes { "take" } else { "drop" }} s {clash.number}"
+      var command = "{if takes { "take" } else { "drop" }} s {clash.number}"
       if takes
           and clash.subject is some(subject)
           and @model.would_bring_back(clash.windows, subject) {
         before = (read_file("s"), listed_clashes())
         expect run_command(command).exit_code == 1 and (read_file("s"), listed_clashes()) == before
-        return
+        if choice == 0 { return }
+        command += " --restore"
       }
 
       _ = succeed(command)

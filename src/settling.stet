@@ -1,6 +1,7 @@
 // Shows the list of clashes, and carries out what the user decides about them.
 import io
 import printf
+import ./additions { Additions }
 import ./clashes { Clash, Clashes, Offer }
 import ./keys
 import ./merge { Settings, Value }
@@ -74,8 +75,8 @@ pub fn count(place: Place) -> Int {
   take_turn(place, turn => turn.ledger.clashes.list.size)
 }
 
-// Puts the clash's value in the file.
-pub fn accept(place: Place, number: Int) {
+// Puts the clash's value in the file. Only with `restore` may that bring back a removed entry.
+pub fn accept(place: Place, number: Int, restore: Bool) {
   if not io.exists(place.state()) { fail NoSuchClash { number } }
   take_turn(place, turn => {
     claim before Store.commit_with_file(_, _, _, text) {
@@ -86,10 +87,16 @@ pub fn accept(place: Place, number: Int) {
 
     turn.check_clashes()
     var ledger = copy turn.ledger
-    offer = remove(edit ledger.clashes, number)
+    clash = remove(edit ledger.clashes, [number])[0]
     shared = shared_file.load(place)
-    settled = offer.apply(shared.version, shared.rules) else return turn.commit(ledger)
+    settled = clash.offer.apply(shared.version, shared.rules) else return turn.commit(ledger)
     shared_file.check_rules_fit(place, shared.rules, settled)
+
+    // This comes last, so that she's only told of --restore where it would work.
+    if not restore {
+      turn.ledger.clashes.added.check_taking(clash.windows, shared.version, settled)
+    }
+
     ledger.clashes.forget_met(settled, shared.rules)
     turn.commit_with_file(ledger, shared.bytes, settled.document.text())
   })
@@ -102,16 +109,24 @@ pub fn drop(place: Place, numbers: List<Int>?) {
   take_turn(place, turn => {
     var ledger = copy turn.ledger
     if numbers is some(chosen) {
-      for number in Set.of(chosen) { _ = remove(edit ledger.clashes, number) }
+      _ = remove(edit ledger.clashes, Set.of(chosen).keys())
     } else {
       ledger.clashes.list.clear()
+      ledger.clashes.added = Additions {}
     }
 
     turn.commit(ledger)
   })
 }
 
-fn remove(edit waiting: Clashes, number: Int) -> Offer {
-  at = waiting.list.find_where(clash => clash.number == number) else fail NoSuchClash { number }
-  waiting.list.remove(at).offer
+// Their additions stop waiting too, even where another clash of the same window overlaps them.
+fn remove(edit waiting: Clashes, numbers: [Int]) -> List<Clash> {
+  var removed = List<Clash>()
+  for number in numbers {
+    at = waiting.list.find_where(clash => clash.number == number) else fail NoSuchClash { number }
+    removed.push(waiting.list.remove(at))
+  }
+
+  waiting.added.forget_inside(clashes.scope_of(removed))
+  removed
 }

@@ -1,6 +1,7 @@
 // Follows the list of clashes on a fake disk, while several windows come and go.
 import random
 import system { FakeDisk }
+import ./additions { WouldBringBack }
 import ./clashes { Refusal }
 import ./keys { Key }
 import ./places { WindowId }
@@ -181,12 +182,36 @@ fn holds(clash: Clash, addition: Addition) -> Bool {
   answers(clash, Debt { window: addition.window, key: addition.key })
 }
 
+// Takes the clash, with --restore if it needs that. Returns false if it's refused for another
+// reason.
+fn Office.accept(self, clash: Clash) -> Bool {
+  (before, waiting) = (@file(), @waiting())
+  var named = List<(Key, Text)>()
+  accept(@place, clash.number, restore: false) catch e {
+    expect @file() == before and @waiting() == waiting
+    WouldBringBack(refusal) = e else {
+      expect accept(@place, clash.number, restore: true) fails Refusal(_)
+      return false
+    }
+
+    for key, returning in refusal.entries { named += returning.map(entry => (key, entry)) }
+    accept(@place, clash.number, restore: true)
+  }
+
+  // Each new entry was either named in a refusal, or added by one of the clash's windows.
+  new_entries = gained(before, @file())
+  expect named.all(entry => new_entries.has(entry))
+  for entry in new_entries {
+    own = @additions.filter(one => holds(clash, one) and (one.key, one.entry) == entry)
+    expect if named.has(entry) { not own.any(one => one.is_certain) } else { not own.is_empty() }
+  }
+
+  true
+}
+
 fn Office.settle(edit self, clash: Clash, takes: Bool) {
   if takes {
-    before = @file()
-    accept(@place, clash.number) catch Refusal(_) { return }
-    own = @additions.filter(one => holds(clash, one)).map(one => (one.key, one.entry))
-    for entry in gained(before, @file()) { expect own.has(entry) }
+    if not @accept(clash) { return }
   } else {
     drop(@place, [clash.number])
   }

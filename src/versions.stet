@@ -100,6 +100,17 @@ pub fn combine(base: Version, mine: Version, file: Version, rules: Rules) -> Com
 
 pub spec fn Version.at(self, key: Key) -> Value? { @settings.get(key) }
 
+// What the array there holds, even if it's a single value, as a list of just numbers is. A set has
+// each member once.
+pub fn Version.entries_at(self, key: Key) -> List<Text> {
+  value = @settings.get(key) else return []
+  match value {
+    :list(found) | :set(found) => found
+    :single(_) => @document.entries_at(key)
+    :section => []
+  }
+}
+
 // A list that's left with just numbers is read back as a single value, which has no entries.
 spec fn is_uncounted(value: Value?, entry: Text) -> Bool {
   value is some(:single(_)) and is_number(entry)

@@ -107,6 +107,7 @@ fn merge_copy(edit turn: Store, id: WindowId) {
   ledger.clashes.record(
     id.number,
     combined,
+    base,
     mine,
     combined.rewritten else shared.version,
     shared.rules,
