@@ -37,6 +37,14 @@ same "$(cat link.json)" '{"a": 3, "b": 1}'
 same "$(cat "$("$PROGRAM" open "$(printf 'caf\351')" --pid $$)")" '{}'
 "$PROGRAM" open dotfiles --pid $$ 2>&1 | grep -q folder
 
+# A named pipe in place of the rules is refused, and not waited for.
+echo '{"a":1}' > piped.json
+mkfifo piped.json.rules
+code=0
+timeout -s KILL 20 "$PROGRAM" run piped.json true 2> err || code=$?
+same "$code $(cat piped.json)" '1 {"a":1}'
+grep -q piped.json.rules err
+
 # Twenty windows open and quit at the same time.
 echo '{"recent": ["old"]}' > many.json
 for n in $(seq 20); do
