@@ -22,7 +22,7 @@ SPEC.md is silent on these. Each has the answer that the program gives today.
 ## Other rules
 - Comments, layout and the order of names aren't settings. The shared file's are kept, and a window's edits to them aren't merged. A removed setting or entry takes along the comments inside it and at the end of its line, and a value that becomes another kind takes those inside it. An entry that a window edits keeps the ones that the window left in it. If an array that's a single value keeps its length, its comments keep their places.
 - A window doesn't see the others' changes until it's opened again. Defaults that an application writes into its copy count as changes.
-- A missing or blank shared file has no settings. A missing copy has no changes, and a blank copy is broken. So is a link that leads nowhere, in place of the rules, the ledger or a copy.
+- A missing or blank shared file has no settings. A missing copy has no changes, and a blank copy is broken. So is a link that leads nowhere, in place of the rules, the ledger or a copy. A command that uses one of those exits at once, with 1 and its path, if it's anything but a regular file or a link to one.
 - A file that gives one name twice, or is nested over 1,000 deep, is refused.
 - Outside a group, a missing list or set counts as an empty one. Removing an entry wins over moving it.
 - If two windows add at the start of a list, the later one's entries come first. At the end, they come last. So they do if that window kept none of the list's entries.

@@ -7,14 +7,18 @@ import system
 pub type Place { folder: Text, name: Text }
 
 pub fn locate(given: Path) -> Place {
-  if io.stat(given) is some(found) and found.kind is not :file {
-    fail io.error(given, if found.kind is :folder { :is_folder } else { :not_file })
-  }
-
+  check_kind(given)
   target = file_details.resolve_link(given).display()
   start = target.find_last('/').map(slash => slash + 1) else 0
   folder = io.real_path(system.any_path(if start == 0 { "." } else { target[..start] }))
   Place { folder: folder.trim_suffix("/"), name: target[start..] }
+}
+
+// Reading a pipe or a device could wait forever.
+fn check_kind(path: Path) {
+  if io.stat(path) is some(found) and found.kind is not :file {
+    fail io.error(path, if found.kind is :folder { :is_folder } else { :not_file })
+  }
 }
 
 // The path is the user's own, with its links resolved, so no file's contents can choose it.
@@ -60,6 +64,7 @@ pub Unreadable is Shown {
 }
 
 pub fn read_if_exists(path: Path) -> List<u8>? {
+  check_kind(path)
   io.read(path) catch io.Error { reason: :missing, .. } {
     if is_link(path) {
       fail Unreadable { path: path.display(), reason: "it's a broken link" }

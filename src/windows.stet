@@ -15,7 +15,7 @@ pub fn open(place: Place, owner: ProcessId) -> WindowId {
       else add(edit turn, owner)
 
     // The ledger is written first, so after a crash it may have a window that has no copy yet.
-    if not io.exists(place.copy_file(window.id())) {
+    if read_copy(place, window.id()) is none {
       io.make_private_folders(place.copy_folder(window.id()))
       io.save(place.copy_file(window.id()), window.base)
     } else {
