@@ -86,8 +86,17 @@ fn select(base: [Text], mine: [Text], file: [Text], proposed: [Text]) -> List<Te
 
 // Leaves out one entry for each that's in `others`.
 pub fn without(entries: [Text], others: [Text]) -> List<Text> {
+  claim every entry: Text {
+    times(result, entry) == max(times(entries, entry) - times(others, entry), 0)
+  }
+
   var unmatched = tally(others), left = List<Text>()
-  for next in entries {
+  for at, next in entries {
+    invariant every entry: Text {
+      extra = times(entries[..at], entry) - times(others, entry)
+      times(left, entry) == max(extra, 0) and count_in(unmatched, entry) == max(-extra, 0)
+    }
+
     count = count_in(unmatched, next)
     if count > 0 { unmatched[next] = count - 1 } else { left.push(next) }
   }

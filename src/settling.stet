@@ -85,6 +85,18 @@ pub fn accept(place: Place, number: Int, restore: Bool) {
       }
     }
 
+    // Without --restore, what's written was checked against the additions of this clash's windows.
+    claim before Store.commit_with_file(store, _, _, text) {
+      restore
+        or any Additions.check_taking(added, windows, _, taken) returned _ {
+          text == taken.document.text()
+            and added == store.ledger.clashes.added
+            and store.ledger.clashes.list.any(
+              clash => clash.number == number and clash.windows == windows
+            )
+        }
+    }
+
     turn.check_clashes()
     var ledger = copy turn.ledger
     clash = remove(edit ledger.clashes, [number])[0]

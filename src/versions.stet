@@ -103,6 +103,10 @@ pub spec fn Version.at(self, key: Key) -> Value? { @settings.get(key) }
 // What the array there holds, even if it's a single value, as a list of just numbers is. A set has
 // each member once.
 pub fn Version.entries_at(self, key: Key) -> List<Text> {
+  claim every entry: Text {
+    @at(key) is some(:single(_)) or entries.times(result, entry) == times_in(@at(key), entry)
+  }
+
   value = @settings.get(key) else return []
   match value {
     :list(found) | :set(found) => found
