@@ -33,3 +33,27 @@ grep -q 'clashes to settle' err
 "$PROGRAM" drop s.json --all
 
 settings 1 "$size" 2 | sed 's/"key1": 1/"key1": 2/; s/"file1", "file2"/"file2", "file1"/' | cmp - s.json
+
+# A group has a long list and many short ones. One window empties them, and an older one adds to each.
+tabs() {
+  awk -v size="$size" -v entries="$1" 'BEGIN {
+    printf "{\"p\": {\"long\": ["
+    for (n = 1; n <= size && entries != ""; n++) printf "\"tab%d\", ", n
+    printf "%s]", entries
+    for (n = 1; n <= size; n++) printf ", \"l%d\": [%s]", n, entries
+    print "}}"
+  }'
+}
+
+echo '{"groups": {"panel": ["/p"]}}' > t.json.rules
+tabs '"old"' > t.json
+older=$("$PROGRAM" open t.json --pid $$)
+tabs '' > t.json
+tabs '"old", "new"' > "$older"
+"$PROGRAM" close t.json --pid $$ 2> /dev/null
+if "$PROGRAM" take t.json 1 2> err; then exit 1; fi
+[ "$(grep -o '"[a-z0-9]*"' err | wc -l)" = $((size * 2 + 1)) ]
+"$PROGRAM" take t.json 1 --restore
+cmp t.json - <<END
+$(tabs '"old", "new"')
+END
