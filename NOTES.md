@@ -1,14 +1,5 @@
 # Notes
 
-## Open questions
-SPEC.md is silent on these. Each has the answer that the program gives today.
-- **When is an entry the same entry?** When its whole value is, so editing one removes it and adds another. If one window removes `{"path": "a", "line": 1}` and an older one changes its line, that path is back in the list, with no clash. If two edit it, it's there twice. The rules could name a member that identifies an entry. Until then, such a list can be declared a single value.
-- **What if two windows add one entry, and she removes it before the second saves?** It counts as that window's addition, so it's back. Preventing that would mean remembering removals, and also refusing an entry that she really did add again.
-- **Which file format?** One JSON object, with comments and trailing commas allowed, as editors write it. INI, TOML and YAML are refused.
-- **Who wins a clash until it's settled?** The window that saved first. The later value waits in the list.
-- **How short is the short list?** It has one heading for each setting or group, at most one value from each window, and no repeats. It has no cap, since a cap would lose a change.
-- **Should taking the removal of an object's last setting remove the object?** It doesn't, so `{}` is left, even if that window removed the object too. A `take` never touches anything outside its clash.
-
 ## Rules that must always hold
 1. A window that changed nothing leaves my file exactly as it found it.
 2. A window never undoes a setting that it didn't change.
@@ -20,6 +11,12 @@ SPEC.md is silent on these. Each has the answer that the program gives today.
 8. One window's copy is never merged or removed as another's.
 
 ## Other rules
+- The format is JSON alone: one object, with comments and trailing commas allowed. INI, TOML and YAML are refused.
+- The longest file name that works is 240 bytes, since a merge's draft adds 15 to it, and most file systems allow 255. A longer one is refused.
+- An entry is known by its whole value, so editing one removes it and adds another.
+- An entry that two windows each added counts as each one's own addition. So it's back if I remove it before the second of them saves.
+- The first save wins until I settle the clash. The list of clashes has no cap. It has one heading for each setting or group, at most one value from each window, and no repeats.
+- Taking the removal of an object's last setting leaves `{}`, even if that window removed the object too.
 - Comments, layout and the order of names aren't settings. The shared file's are kept, and a window's edits to them aren't merged. A removed setting or entry takes along the comments inside it and at the end of its line, and a value that becomes another kind takes those inside it. An entry that a window edits keeps the ones that the window left in it. If an array that's a single value keeps its length, its comments keep their places.
 - A window doesn't see the others' changes until it's opened again. Defaults that an application writes into its copy count as changes.
 - A missing or blank shared file has no settings. A missing copy has no changes, and a blank copy is broken. So is a link that leads nowhere, in place of the rules, the ledger or a copy. A command that uses one of those exits at once, with 1 and its path, if it's anything but a regular file or a link to one.

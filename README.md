@@ -26,6 +26,8 @@ Both changed the theme, so the file kept the first value and the other is waitin
 
 To keep the file's value, use `drop FILE NUMBER...` or `drop FILE --all`.
 
+An older window's value may have a list or a set with entries that you've since removed, as when a group holds your tabs. `take` refuses that, names the entries and keeps the clash. It only lets in entries that one of the clash's windows added in a save that's still waiting. To take the value with all of its entries, use `take FILE NUMBER --restore`.
+
 ## How settings are treated
 | Kind | Which settings | How it's merged | It clashes if |
 |-|-|-|-|
@@ -44,6 +46,8 @@ An object's members are settings of their own. To say otherwise, write `settings
   "groups": {"geometry": ["/window/position", "/window/size"]}
 }
 ```
+
+**An entry is known by its whole value,** so editing an object in a list removes one entry and adds another. If one window removes `{"path": "a", "line": 1}` and an older one changes its line, that path is back in the list, with no clash. If two windows edit it differently, it's there twice. The way around that is to declare the list under `"singles"`. Two windows' changes to it then clash, and you choose one whole list. A single value has no entries, so `take` won't warn you of any that it brings back.
 
 ## From an application or a script
 
@@ -73,6 +77,11 @@ The proofs are about one save or one `take`, once the files and the rules have b
 - Taking a value gives the file all of that value. Taking an order adds and removes nothing.
 - Each group in the rules stays as it is, or comes whole from the offer.
 
+**Proved of the entries that a `take` adds:**
+- A save records a window's additions to an array only if that change was held back, and its removals cancel them. Other windows' records are left alone.
+- Without `--restore`, the file is only replaced after a check against the records of that clash's windows. The check passes exactly when each list and set has no entry more often than the file's array does, plus what one of those windows is recorded as adding.
+- Forgetting the records when their clash ends is only tested, as is reading the entries of an array that's a single value.
+
 **Proved of the commands:** only a save or a `take` asks for the shared file to be replaced, and only with the text of its result. A save isn't counted before its clashes have been recorded, or without the file if it changed that. `close` only removes a copy after its merge has succeeded, and a merge only succeeds if it commits, or finds the copy missing or unchanged. Only `discard` skips the merge. A recovery only merges a window whose owners, as the ledger has them under the lock, were found to have quit. Telling whether a process has quit is only tested, as is passing on the right versions and the right ledger.
 
 **Checked on every call,** or the program stops without saving:
@@ -80,6 +89,7 @@ The proofs are about one save or one `take`, once the files and the rules have b
 - It has each of the file's comments, except those that go with a setting or an entry that was removed or replaced, and it has no others. Where a comment stands is only tested, by examples.
 
 **Only tested:**
-- With generated inputs: reading JSON, that two windows' additions and removals don't clash, that groups are only joined if they overlap, that whatever a group or a single names comes whole from one side, and when a `take` is refused. The order of a merged list is tried for every two orders of four entries.
-- With generated runs of three windows and edits by hand: that each change stays in the file or the list through later saves, closes, takes and drops, and that the commands agree with a plain model while windows save, close, die and reopen.
-- With examples, simulated faults and real processes: reading the rules, the layout of a merged file, damaged files, links, the lock, recovery from kills and power cuts, and following processes and signals.
+- With generated inputs: reading JSON, that two windows' additions and removals don't clash, that groups are only joined if they overlap, that whatever a group or a single names comes whole from one side, and when a `take` is refused for splitting a group or lacking its object. The order of a merged list is tried for every two orders of four entries.
+- With generated runs of three windows and edits by hand: that each change stays in the file or the list through later saves, closes, takes and drops, that a `take` brings back only the entries that its refusal named, and that the commands agree with a plain model while windows save, close, die and reopen.
+- With generated deletions of the ledger or its folder: that no path is given out twice, and a window only ever acts on its own copy.
+- With examples, simulated faults and real processes: reading the rules, the layout of a merged file, damaged files, ledgers from earlier releases, links, pipes and devices, the lock, recovery from kills and power cuts, and following processes and signals.
