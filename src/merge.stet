@@ -105,7 +105,7 @@ pub fn merge(base: Settings, mine: Settings, file: Settings, grouping: Grouping)
 }
 
 // The keys that were removed, and then those that were added or given another value.
-pub fn changed_keys(before: Settings, after: Settings) -> List<Key> {
+pub fn changed_keys<V: Equal + Copy>(before: Map<Key, V>, after: Map<Key, V>) -> List<Key> {
   claim every key: Key { result.has(key) == (after.get(key) != before.get(key)) }
 
   before.keys().filter(key => not after.has(key))

@@ -1,0 +1,132 @@
+// A keyed list knows its entries by one of their members. Throughout the program, `by` is that
+// member's name, spelled as a step of a key.
+import json
+import scan
+import ./entries { without }
+import ./keys { Key }
+import ./merge { changed_keys }
+import ./syntax { Node }
+
+// The member that each keyed list goes by.
+pub type Keying = Map<Key, Text>
+
+// An identity is spelled as in a heading: [file="a.txt"]. That isn't JSON, so it can't be mistaken
+// for an entry that's known by its whole value.
+pub fn identity_of(entry: Node, by: Text) -> Text? {
+  :object(block) = entry else return none
+  value = block.items[try block.by_name.get(by)].node
+  :scalar(spelling) = value else return none
+  if spelling.get(0) is some('"' | '0'..='9' | '-') { "[{by}={value.normal()}]" } else { none }
+}
+
+fn parse(entry: Str) -> Node {
+  var input = scan.new(entry)
+  syntax.parse_node(edit input) catch _ { panic("an entry is JSON") }
+}
+
+// Each value is JSON in its normal spelling, as a whole entry is.
+type Members = Map<Text, Text>
+
+fn members_of(entry: Node) -> Members {
+  :object(block) = entry else panic("only an object has an identity")
+  Map.of_pairs(block.by_name.map((name, at) => (name, block.items[at].node.normal())))
+}
+
+fn entry_of(members: Members) -> Text {
+  written = members.map((name, value) => syntax.label_for(name) + value).join(",")
+  json.normalize("\{{written}}") catch e { panic("an entry's members aren't JSON: {e}") }
+}
+
+// A list that has no identity twice, taken apart.
+data Split {
+  names: List<Text>,  // what each entry is known by: its identity, or else its whole value
+  by_identity: Map<Text, Members>,
+}
+
+fn split(list: [Text], by: Text) -> Split? {
+  var parts = Split { names: [], by_identity: Map() }
+  for entry in list {
+    node = parse(entry)
+    if identity_of(node, by) is some(identity) {
+      if parts.by_identity.has(identity) { return none }
+      parts.by_identity[identity] = members_of(node)
+      parts.names.push(identity)
+    } else {
+      parts.names.push(entry)
+    }
+  }
+
+  parts
+}
+
+fn Split.joined(self) -> List<Text> {
+  @names.map(name => if @by_identity.get(name) is some(members) { entry_of(members) } else { name })
+}
+
+// An entry of a keyed list, or one of its members.
+pub data Spot { by: Text, identity: Text, member: Text? = none }
+
+// The parts of a window's change to a keyed list that clashed.
+pub data Waiting { spots: List<Spot> = [], has_order: Bool = false }
+
+pub data Merged { entries: List<Text>, waiting: Waiting }
+
+// Returns none if a version has one identity twice.
+pub fn merge_list(base: [Text], mine: [Text], file: [Text], by: Text) -> Merged? {
+  (merged, waiting) = merge_split(try split(base, by), try split(mine, by), try split(file, by), by)
+  Merged { entries: merged.joined(), waiting }
+}
+
+fn merge_split(base: Split, mine: Split, file: Split, by: Text) -> (Split, Waiting) {
+  var by_identity = copy file.by_identity, spots = List<Spot>(), staying = List<Text>()
+  for identity in changed_keys(base.by_identity, mine.by_identity) {
+    outcome = merge_entry(
+      base.by_identity.get(identity),
+      mine.by_identity.get(identity),
+      file.by_identity.get(identity),
+    )
+
+    spots += outcome.held.map(member => Spot { by, identity, member })
+    if outcome.entry is some(members) {
+      by_identity[identity] = members
+      if not mine.by_identity.has(identity) { staying.push(identity) }
+    } else {
+      _ = by_identity.swap_remove(identity)
+    }
+  }
+
+  // An entry whose removal waits keeps its place, as it would if the file had added it.
+  merged = entries.merge_list(without(base.names, staying), mine.names, file.names)
+  (Split { names: merged.entries, by_identity }, Waiting { spots, has_order: merged.is_clash })
+}
+
+data Outcome {
+  entry: Members?,
+  held: List<Text?> = [],  // the members that wait, or none for the whole entry
+}
+
+// What becomes of an entry that the window added, edited or removed.
+fn merge_entry(base: Members?, mine: Members?, file: Members?) -> Outcome {
+  if mine is some(wanted) and file is some(current) {
+    return merge_members(base else Map(), wanted, current)
+  }
+
+  if file == base or file == mine { return Outcome { entry: mine } }
+  Outcome { entry: file, held: [none] }
+}
+
+fn merge_members(base: Members, mine: Members, file: Members) -> Outcome {
+  var members = copy file, held = List<Text?>()
+  for name in changed_keys(base, mine) {
+    if file.get(name) == mine.get(name) { continue }
+    if file.get(name) != base.get(name) {
+      held.push(name)
+    } else if mine.get(name) is some(value) {
+      members[name] = value
+    } else {
+      _ = members.swap_remove(name)
+    }
+  }
+
+  Outcome { entry: members, held }
+}
