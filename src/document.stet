@@ -1,6 +1,8 @@
 // A settings file as it's written, which can be read as settings and edited one setting at a time.
 import scan
 import ./comments
+import ./entries { without }
+import ./keyed
 import ./keys { Key, is_at_or_below }
 import ./merge { Settings }
 import ./syntax { Block, Item, Node }
@@ -205,6 +207,70 @@ pub fn Document.put_entries(edit self, key: Key, entries: [Text], donor: Documen
   var closing = if has_style { own.closing } else { comments.strip(donated.closing, edit freed) }
   if items.is_empty() and closing.is_blank() { closing = "" }
   @put(key, :array(Block { items, closing, has_last_comma: style.has_last_comma }))
+}
+
+// As `put_entries`, but an entry that only changes its members is edited where it's written. Each
+// new member is one that `donor` has for that identity.
+pub fn Document.put_keyed(edit self, key: Key, entries: [Text], by: Text, donor: Document) {
+  var own = @array_at(key), arriving = Map<Text, List<Text>>(), leaving = Map<Text, Int>()
+  had = own.items.map(item => item.node.normal())
+  for entry in without(had, entries) { leaving.increment(entry) }
+  for entry in reverse without(entries, had) {
+    arriving.get_or_insert(keyed.name_of(entry, by), []).push(entry)
+  }
+
+  // If the donor repeats an identity, only the whole value tells which of them is meant.
+  donated = donor.array_at(key).items
+  var sources = Map<Text, Size>()
+  for at, item in donated {
+    sources[item.node.normal()] = at
+    if keyed.identity_of(item.node, by) is some(identity) { sources[identity] = at }
+  }
+
+  for at, edit item in own.items {
+    edit left = leaving.get(had[at]) else continue
+    identity = keyed.identity_of(item.node, by) else continue
+    edit successors = arriving.get(identity) else continue
+    if left == 0 { continue }
+    wanted = successors.pop() else continue
+    left -= 1
+    source = donated[sources.get(wanted) else sources[identity]].node
+    item.node = with_members(item.node, keyed.parse(wanted), source)
+  }
+
+  is_done =
+    @node_at(key) is some(:array(_)) and own.items.map(item => item.node.normal()) == entries
+  @put(key, :array(own))
+  if not is_done { @put_entries(key, entries, donor) }
+}
+
+// Edits an entry as a small file of its own, so that it keeps its comments and layout.
+fn with_members(entry: Node, wanted: Node, source: Node) -> Node {
+  (before, donor) = (of_entry(entry), of_entry(source))
+  (had, has) = (before.settings(), of_entry(wanted).settings())
+  var edited = copy before
+  for key, _ in donor.settings() {
+    value = has.get(key) else continue
+    if had.get(key) == value { continue }
+    if value is :section {
+      edited.put(key, :object(Block {}))
+    } else {
+      edited.put_whole(key, donor)
+    }
+  }
+
+  // This comes second, since a new member copies the spacing that a removal may close up.
+  for key in reverse had.keys() {
+    if not has.has(key) and edited.node_at(key) is not none { edited.remove(key) }
+  }
+
+  if not edited.has_comments_of(before) { panic("an edited entry has other comments") }
+  :object(edited.root)
+}
+
+fn of_entry(entry: Node) -> Document {
+  :object(root) = entry else panic("only an object has an identity")
+  Document { lead: "", root, closing: "", layout: Layout { line_end: "", indent: "" } }
 }
 
 // The space before an item, without its comments and blank lines.

@@ -37,3 +37,34 @@ test "entries keep their spelling and their comments" {
     == "\{\"l\": [\n 2,\n 3,\n 1 // one\n]}"
   expect with_entries("\{\"l\": [\n 1\n]}", [], `{}`) == `{"l": []}`
 }
+
+// Gives the keyed list in `text` the entries that the donor has.
+fn with_keyed(text: Str, donor: Str) -> Text {
+  source = parse("\{\"l\": {donor}}")
+  whole = edited("\{\"l\": {text}}", document => {
+    document.put_keyed("/l", source.entries_at("/l"), "id", source)
+  })
+
+  whole[6..whole.size - 1]
+}
+
+test "an edited entry of a keyed list keeps its comments and layout, and gains no comments" {
+  list = "[\n  // work\n  \{ \"x\" : 1, /* keep */ \"id\": 1.0 }, // notes\n\n  \{\"id\": 2}\n]"
+  expect with_keyed(list, `[{"id":1,/* new */"x":2.50},{"id":2}]`) == list.replace("1,", "2.50,")
+  expect with_keyed(`[{"id": 1, /* a */ "x": 1}, 5]`, `[6, {"id": 1, "x": 2}]`)
+    == `[6, {"id": 1, /* a */ "x": 2}]`
+}
+
+test "members are added and removed, and keep the comments inside them" {
+  expect with_keyed(`[{"x": 1, "id": 1}]`, `[{"id": 1, "z": {"b": 1, /* new */ "a": []}, "y": 2}]`)
+    == `[{"id": 1, "z": {"b": 1, "a": []}, "y": 2}]`
+  list = `[{"id": 1, "at": {/* top */ "y": 5}, "marks": [/* first */ "a"]}]`
+  expect with_keyed(list, `[{"id": 1, "at": {"y": 6}, "marks": ["a", "b"]}]`)
+    == list.replace("5", "6").replace(`"a"`, `"a", "b"`)
+}
+
+test "of a repeated identity, only the entries that change are edited" {
+  list = `[{"id": 1, /* a */ "x": 1}, {"id": 1, /* b */ "x": 2}, {"id": 1, /* c */ "x": 2}]`
+  expect with_keyed(list, `[{"id": 1, "x": 1}, {"id": 1, "x": 3}, {"id": 1, "x": 2}]`)
+    == list.replace(`b */ "x": 2`, `b */ "x": 3`)
+}

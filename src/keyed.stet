@@ -19,7 +19,10 @@ pub fn identity_of(entry: Node, by: Text) -> Text? {
   if spelling.get(0) is some('"' | '0'..='9' | '-') { "[{by}={value.normal()}]" } else { none }
 }
 
-fn parse(entry: Str) -> Node {
+// What an entry is known by: its identity, or else its whole value.
+pub fn name_of(entry: Text, by: Text) -> Text { identity_of(parse(entry), by) else entry }
+
+pub fn parse(entry: Str) -> Node {
   var input = scan.new(entry)
   syntax.parse_node(edit input) catch _ { panic("an entry is JSON") }
 }
@@ -38,10 +41,7 @@ fn entry_of(members: Members) -> Text {
 }
 
 // A list that has no identity twice, taken apart.
-data Split {
-  names: List<Text>,  // what each entry is known by: its identity, or else its whole value
-  by_identity: Map<Text, Members>,
-}
+data Split { names: List<Text>, by_identity: Map<Text, Members> }
 
 fn split(list: [Text], by: Text) -> Split? {
   var parts = Split { names: [], by_identity: Map() }
