@@ -621,3 +621,63 @@ test "windows that save, close, die and reopen agree with a plain model" (events
     expect succeed("status s").lines().size == 1
   })
 }
+
+const by_file = `{"keys": {"/recent": "file"}}`
+
+fn recent(entries: Str) -> Text { "\{\"recent\": [{entries}]}" }
+
+// Three windows have loaded a keyed list of these entries.
+fn with_recent(entries: Str, scene: fn()) {
+  with_windows(recent(entries), () => {
+    write_file("s.rules", by_file)
+    scene()
+  })
+}
+
+fn expect_recent(entries: Str) {
+  expect json.normalize(try read_file("s")) == json.normalize(recent(entries))
+}
+
+test "a keyed list's edits, moves, additions and removals all count" with scenarios {
+  with_recent(`{"file":"a","line":1,"pin":false},"a",{"file":"b","line":1},{"file":"c"}`, () => {
+    save_as(2, recent(`{"file":"a","line":1,"pin":true},"a",{"file":"b","line":4}`))
+    save_as(
+      1,
+      recent(
+        `{"file":"d"},{"file":"b","line":1},{"file":"a","line":9,"pin":false},"a",{"file":"c"}`
+      ),
+    )
+    expect_recent(`{"file":"d"},{"file":"b","line":4},{"file":"a","line":9,"pin":true},"a"`)
+    expect succeed("clashes s") == ""
+  })
+}
+
+test "a keyed list that repeats an identity is one value" with scenarios {
+  with_recent(`{"file":"a","line":1},{"file":"a","line":2},{"file":"b","line":1}`, () => {
+    first = `{"file":"a","line":1},{"file":"a","line":2},{"file":"b","line":5}`
+    second = `{"file":"a","line":2},{"file":"b","line":1}`
+    save_as(2, recent(first))
+    save_as(1, recent(second))
+    expect_recent(first)
+    expect succeed("clashes s").lines()
+      == ["/recent", "  in the file: [{first}]", "  [1] from window 1: [{second}]"]
+  })
+}
+
+test "a missing keyed list is an empty one, even beside a repeated identity" with scenarios {
+  with_recent("", () => {
+    save_as(1, `{}`)
+    save_as(2, recent(`{"file":1},{"file":1}`))
+    save_as(3, `{}`)
+    expect_recent(`{"file":1},{"file":1}`)
+    expect succeed("clashes s") == ""
+  })
+}
+
+test "a keyed list can't be a set too" with scenarios {
+  with_file(recent(""), () => {
+    write_file("s.rules", `{"keys": {"/recent": "file"}, "sets": ["/recent"]}`)
+    outcome = run_command("open s --pid 901")
+    expect outcome.exit_code == 1 and outcome.stderr.contains("/recent is given two treatments")
+  })
+}

@@ -1,6 +1,7 @@
 // Decides what a window's save does to the settings. Throughout the program, `base` is what the
 // window loaded or last saved, `mine` is what it saves now, and `file` is what the shared file has.
 import ./entries { merged_times, times }
+import ./keyed { Keying }
 import ./keys { Key }
 
 // Each Text is JSON in its one normal spelling, so that respelling a value isn't a change.
@@ -22,7 +23,13 @@ pub data Merged { settings: Settings, held: Map<Key, Held> }
 
 data Outcome { value: Value?, held: Held? = none }
 
-pub fn merge(base: Settings, mine: Settings, file: Settings, grouping: Grouping) -> Merged {
+pub fn merge(
+  base: Settings,
+  mine: Settings,
+  file: Settings,
+  grouping: Grouping,
+  keying: Keying = Map(),
+) -> Merged {
   // A window never undoes a setting that it didn't change, or makes a clash of it.
   claim every key: Key {
     if mine.get(key) == base.get(key) {
@@ -84,7 +91,7 @@ pub fn merge(base: Settings, mine: Settings, file: Settings, grouping: Grouping)
   for at, key in changed {
     invariant every done: Key {
       if changed[..at].has(done) {
-        expected = outcome_at(done, base, mine, file, grouping, contested)
+        expected = outcome_at(done, base, mine, file, grouping, contested, keying)
         settings.get(done) == expected.value and held.get(done) == expected.held
       } else {
         settings.get(done) == file.get(done) and not held.has(done)
@@ -96,7 +103,7 @@ pub fn merge(base: Settings, mine: Settings, file: Settings, grouping: Grouping)
         or has_change(base.get(done), mine.get(done), file.get(done), settings.get(done))
     }
 
-    outcome = outcome_at(key, base, mine, file, grouping, contested)
+    outcome = outcome_at(key, base, mine, file, grouping, contested, keying)
     if outcome.value is some(value) { settings[key] = value } else { _ = settings.swap_remove(key) }
     if outcome.held is some(part) { held[key] = part }
   }
@@ -134,16 +141,18 @@ fn outcome_at(
   file: Settings,
   grouping: Grouping,
   contested: Set<Int>,
+  keying: Keying,
 ) -> Outcome {
   claim result.held == :value
     or has_change(base.get(key), mine.get(key), file.get(key), result.value)
 
-  group = grouping.get(key) else return merge_value(base.get(key), mine.get(key), file.get(key))
+  group = grouping.get(key)
+    else return merge_value(base.get(key), mine.get(key), file.get(key), keying.get(key))
   if contested.has(group) { return Outcome { value: file.get(key), held: :value } }
   Outcome { value: mine.get(key) }
 }
 
-fn merge_value(base: Value?, mine: Value?, file: Value?) -> Outcome {
+fn merge_value(base: Value?, mine: Value?, file: Value?, key_member: Text? = none) -> Outcome {
   claim if file == base or file == mine { result.value == mine and result.held is none }
   claim if result.held == :value {
     result.value == file
@@ -158,6 +167,7 @@ fn merge_value(base: Value?, mine: Value?, file: Value?) -> Outcome {
   }
 
   if is_list(base) and is_list(mine) and is_list(file) {
+    if key_member is some(by) { return merge_keyed(base, mine, file, by) }
     merged = entries.merge_list(entries_of(base), entries_of(mine), entries_of(file))
     return Outcome {
       value: unless_removed(:list(merged.entries), mine, file),
@@ -166,6 +176,26 @@ fn merge_value(base: Value?, mine: Value?, file: Value?) -> Outcome {
   }
 
   Outcome { value: file, held: :value }
+}
+
+fn merge_keyed(base: Value?, mine: Value?, file: Value?, by: Text) -> Outcome {
+  (had, wanted, current) = (entries_of(base), entries_of(mine), entries_of(file))
+  if keyed.merge_list(had, wanted, current, by) is some(merged) {
+    return Outcome {
+      value: unless_removed(:list(merged.entries), mine, file),
+      held: if not merged.waiting.spots.is_empty() {
+        :value
+      } else if merged.waiting.has_order {
+        :order
+      } else {
+        none
+      },
+    }
+  }
+
+  // An identity is repeated, so the list is one value.
+  if current == had { return Outcome { value: mine } }
+  Outcome { value: file, held: if wanted == had or wanted == current { none } else { :value } }
 }
 
 // Many applications leave out an empty list, so a missing one counts as empty.

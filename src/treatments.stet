@@ -2,6 +2,7 @@
 import graph
 import json { Json }
 import ./document { Document, Malformed }
+import ./keyed { Keying }
 import ./keys { Key, is_at_or_below, is_below }
 import ./merge { Grouping, Settings, Value }
 
@@ -13,6 +14,7 @@ data RulesFile is Json {
   singles: List<Pointer> = [],
   sets: List<Pointer> = [],
   lists: List<Pointer> = [],
+  keys: Map<Pointer, Text> = Map(),
   groups: Map<Text, List<Pointer>> = Map(),
 }
 
@@ -31,9 +33,13 @@ pub fn Group.covers(self, key: Key) -> Bool {
   @roots.any(root => keys.is_within(key, root))
 }
 
-pub type Rules { arrays: Map<Key, Treatment>, pub readonly groups: List<Group> }
+pub type Rules {
+  arrays: Map<Key, Treatment>,
+  pub readonly keying: Keying,
+  pub readonly groups: List<Group>,
+}
 
-pub fn defaults() -> Rules { Rules { arrays: Map(), groups: [] } }
+pub fn defaults() -> Rules { Rules { arrays: Map(), keying: Map(), groups: [] } }
 
 pub fn parse(bytes: [u8]) -> Rules {
   written = json.decode_strict<RulesFile>(json.make_strict(bytes, :null)) catch e {
@@ -43,7 +49,11 @@ pub fn parse(bytes: [u8]) -> Rules {
   var rules = defaults()
   rules.declare(written.singles, :single)
   rules.declare(written.sets, :set)
-  rules.declare(written.lists, :list)
+  rules.declare(written.lists + written.keys.keys(), :list)
+  for pointer, member in written.keys {
+    rules.keying[key_for(pointer)] = key_for(member).replace("~", "~0").replace("/", "~1")
+  }
+
   for name, pointers in written.groups {
     rules.groups.push(Group { name, roots: pointers.map(pointer => key_for(pointer)) })
   }

@@ -20,8 +20,19 @@ test "mistakes in the rules are refused" {
     `{"sets": ["/~~0"]}`,
     `{"sets": ["/a"], "lists": ["/a"]}`,
     `{"groups": {"g": ["/a"], "g": ["/b"]}}`,
+    `{"keys": {"a": "id"}}`,
+    `{"keys": {"/a": 1}}`,
+    `{"keys": {"/a": "id", "/a": "file"}}`,
+    `{"keys": {"/a": "id"}, "singles": ["/a"]}`,
   )
   expect parse(text) fails Malformed { .. }
+}
+
+test "a keyed list is a list, whatever it holds, and can't be inside an array" {
+  rules = parse(`{"keys": {"/l": "~/\"", "/m/0": "id"}, "lists": ["/l"]}`)
+  expect rules.keying["/l"] == `~0~1\"`
+  expect rules.classify(settings_of(`{"m": {"0": [1]}}`))["/m/0"] == :list(["1"])
+  expect rules.check_fit(document.parse(`{"m": [[]]}`)) fails Malformed { .. }
 }
 
 test "a number in a pointer may be a name, but not a position" {

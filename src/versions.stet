@@ -90,7 +90,7 @@ pub fn combine(base: Version, mine: Version, file: Version, rules: Rules) -> Com
   }
 
   groups = rules.groups_for(base.settings, mine.settings, file.settings)
-  merged = merge.merge(base.settings, mine.settings, file.settings, groups.grouping)
+  merged = merge.merge(base.settings, mine.settings, file.settings, groups.grouping, rules.keying)
   Combined {
     rewritten: file.rewrite(merged.settings, mine.document, rules),
     held: merged.held,
@@ -179,7 +179,10 @@ pub fn Version.rewrite(self, target: Settings, donor: Document, rules: Rules) ->
     match complete.get(key) else continue {
       :section => edited.put(key, :object(Block {}))
       :single(_) => edited.put_whole(key, donor)
-      :list(entries) => edited.put_entries(key, entries, donor)
+      :list(entries) => match rules.keying.get(key) {
+        some(by) => edited.put_keyed(key, entries, by, donor)
+        none => edited.put_entries(key, entries, donor)
+      }
       :set(members) => {
         wanted = Set.of(members)
         in_written_order = Set.of(edited.entries_at(key) + donor.entries_at(key)).keys()
