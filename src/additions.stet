@@ -1,14 +1,36 @@
 // Tells the entries that a window added, in saves that are still waiting, from those that it only
 // remembered. A waiting value has both kinds, and taking it mustn't bring back the second.
+import json { Json }
 import ./entries { times, without }
+import ./keyed { Keying, names_of }
 import ./keys { Key }
-import ./merge { Held, times_in }
+import ./merge { Held }
 import ./versions { Version }
 
-// For a window's number and an array, each entry as often as it was added.
-pub data Additions { waiting: Map<(Int, Key), List<Text>> = Map() }
+// These have whole values whatever the rules are, since a list may gain or lose its key meanwhile.
+pub data Additions {
+  // For a window's number and an array, each entry as often as it was added.
+  waiting: Map<(Int, Key), List<Text>> = Map(),
+  // Where those include objects, the objects that left the array. In a keyed list, an addition that
+  // has the identity of one of them was only an edit.
+  replaced: Map<(Int, Key), List<Text>> = Map(),
+}
+
+pub Additions is Json { omits_defaults = true }
 
 fn Additions.of(self, window: Int, key: Key) -> List<Text> { @waiting.get((window, key)) else [] }
+
+// An earlier release didn't record these, so any of its additions may have been an edit.
+fn Additions.replaced_in(self, window: Int, key: Key) -> List<Text> {
+  @replaced.get((window, key)) else @of(window, key)
+}
+
+// What the window's additions are known by, leaving out its edits to a keyed list.
+fn Additions.new_in(self, window: Int, key: Key, keying: Keying) -> List<Text> {
+  by = keying.get(key) else return @of(window, key)
+  edited = keyed.identities_of(@replaced_in(window, key), by)
+  without(names_of(@of(window, key), key, keying), edited)
+}
 
 spec fn Additions.times_added(self, window: Int, key: Key, entry: Text) -> Int {
   if @waiting.get((window, key)) is some(added) { times(added, entry) } else { 0 }
@@ -19,7 +41,14 @@ spec fn times_at(version: Version, key: Key, entry: Text) -> Int {
 }
 
 // A save's additions only wait if it's held, but its removals undo earlier additions either way.
-pub fn Additions.note(edit self, window: Int, base: Version, mine: Version, held: Map<Key, Held>) {
+pub fn Additions.note(
+  edit self,
+  window: Int,
+  base: Version,
+  mine: Version,
+  held: Map<Key, Held>,
+  keying: Keying,
+) {
   claim every other: Int, key: Key, entry: Text {
     before = (old self).times_added(other, key, entry)
     @times_added(other, key, entry)
@@ -43,8 +72,20 @@ pub fn Additions.note(edit self, window: Int, base: Version, mine: Version, held
     if not is_held and not @waiting.has((window, key)) { continue }
 
     (had, has) = (base.entries_at(key), mine.entries_at(key))
-    var added = without(@of(window, key), without(had, has))
+    removed = without(had, has)
+    var added = without(@of(window, key), removed)
     if is_held { added += without(has, had) }
+    if added.any(is_object) {
+      gone = (@replaced_in(window, key) + without(removed, @of(window, key))).filter(is_object)
+      @replaced[(window, key)] = if keying.get(key) is some(by) {
+        keyed.counterparts(gone, added, by)
+      } else {
+        gone
+      }
+    } else {
+      _ = @replaced.swap_remove((window, key))
+    }
+
     if added.is_empty() {
       _ = @waiting.swap_remove((window, key))
     } else {
@@ -52,6 +93,8 @@ pub fn Additions.note(edit self, window: Int, base: Version, mine: Version, held
     }
   }
 }
+
+fn is_object(entry: Text) -> Bool { entry.starts_with("\{") }
 
 spec fn after_save(
   before: Int,
@@ -74,10 +117,12 @@ fn covers(scope: Scope, window: Int, key: Key) -> Bool {
 
 pub fn Additions.forget_inside(edit self, scope: Scope) {
   @waiting.retain(((window, key), _) => not covers(scope, window, key))
+  @replaced.retain(((window, key), _) => not covers(scope, window, key))
 }
 
 pub fn Additions.forget_outside(edit self, scope: Scope) {
   @waiting.retain(((window, key), _) => covers(scope, window, key))
+  @replaced.retain(((window, key), _) => covers(scope, window, key))
 }
 
 pub data WouldBringBack { entries: Map<Key, List<Text>> }
@@ -90,16 +135,18 @@ pub WouldBringBack is Shown {
 }
 
 // Fails if a list or a set in `taken` has an entry that the file lacks and `windows` didn't add.
-pub fn Additions.check_taking(self, windows: [Int], file: Version, taken: Version) {
-  claim succeeds == every key: Key, entry: Text { @may_take(windows, file, taken, key, entry) }
+pub fn Additions.check_taking(self, windows: [Int], file: Version, taken: Version, keying: Keying) {
+  claim succeeds
+    == every key: Key, entry: Text { @may_take(windows, file, taken, keying, key, entry) }
 
   var by_key = Map<Key, List<Text>>()
   changed = merge.changed_keys(file.settings, taken.settings)
   for at, key in changed {
-    invariant by_key.is_empty()
-      == every done in changed[..at], entry: Text { @may_take(windows, file, taken, done, entry) }
+    invariant by_key.is_empty() == every done in changed[..at], entry: Text {
+      @may_take(windows, file, taken, keying, done, entry)
+    }
 
-    returning = @returning(windows, file, taken, key)
+    returning = @returning(windows, file, taken, keying, key)
     if not returning.is_empty() { by_key[key] = returning }
   }
 
@@ -111,14 +158,16 @@ fn Additions.returning(
   windows: [Int],
   file: Version,
   taken: Version,
+  keying: Keying,
   key: Key,
 ) -> List<Text> {
   claim every entry: Text {
-    result.has(entry) != @may_take(windows, file, taken, key, entry)
+    result.has(entry) != @may_take(windows, file, taken, keying, key, entry)
   }
 
   some(:list(wanted) | :set(wanted)) = taken.settings.get(key) else return []
-  without(wanted, file.entries_at(key) + @of_any(windows, key))
+  allowed = names_of(file.entries_at(key), key, keying) + @of_any(windows, key, keying)
+  without(names_of(wanted, key, keying), allowed)
 }
 
 // The file has the entry as often already, or would with the additions of one of these windows.
@@ -127,25 +176,35 @@ spec fn Additions.may_take(
   windows: [Int],
   file: Version,
   taken: Version,
+  keying: Keying,
   key: Key,
   entry: Text,
 ) -> Bool {
-  lacking = times_in(taken.at(key), entry) - times_at(file, key, entry)
-  lacking <= 0 or any window in windows { lacking <= @times_added(window, key, entry) }
+  some(:list(wanted) | :set(wanted)) = taken.at(key) else return true
+  lacking = times(names_of(wanted, key, keying), entry)
+    - times(names_of(file.entries_at(key), key, keying), entry)
+  lacking <= 0 or any window in windows { lacking <= @times_new(window, key, keying, entry) }
+}
+
+spec fn Additions.times_new(self, window: Int, key: Key, keying: Keying, name: Text) -> Int {
+  by = keying.get(key) else return @times_added(window, key, name)
+  edits = times(keyed.identities_of(@replaced_in(window, key), by), name)
+  max(times(names_of(@of(window, key), key, keying), name) - edits, 0)
 }
 
 // As in a merge, an addition that two windows both made counts once.
-fn Additions.of_any(self, windows: [Int], key: Key) -> List<Text> {
+fn Additions.of_any(self, windows: [Int], key: Key, keying: Keying) -> List<Text> {
   claim every window in windows, entry: Text {
-    times(result, entry) >= @times_added(window, key, entry)
+    times(result, entry) >= @times_new(window, key, keying, entry)
   }
 
   claim every entry: Text {
-    times(result, entry) == 0
-      or any window in windows { times(result, entry) == @times_added(window, key, entry) }
+    times(result, entry) == 0 or any window in windows {
+      times(result, entry) == @times_new(window, key, keying, entry)
+    }
   }
 
   var added = List<Text>()
-  for window in windows { added += without(@of(window, key), added) }
+  for window in windows { added += without(@new_in(window, key, keying), added) }
   added
 }

@@ -151,6 +151,58 @@ test "another refusal comes first, and --restore doesn't override it" {
   expect settling.accept(place(), 1, restore: each(false, true)) fails Refusal.splits_group
 }
 
+const grouped_and_keyed = `{"groups": {"g": ["/w", "/l"]}, "keys": {"/l": "id"}}`
+
+// Reads "a1 b2" as entries with those ids and lines.
+fn tabs(words: Str) -> Text {
+  "[{words.words().map(word => "\{\"id\":\"{word[..1]}\",\"line\":{word[1..]}}").join(",")}]"
+}
+
+test "a keyed list's entries come back by identity, even if its rule is newer than the clash" {
+  (loaded, current, saves, returning) = each(
+    ("a1 b1", "a1 b5", "a1 b1", ""),
+    ("a1 b1", "b1", "a9 b1", `[id="a"]`),
+    ("a1 b1", "b1", "a9 b1,a1 b1", `[id="a"]`),
+    ("a1 b1", "b1", "a9 b1 c1,a8 b1 c2", `[id="a"]`),
+    ("a1", "a5", "a2 c1,a3 c2", ""),
+    ("a1", "", "a2,,a3", ""),
+    ("a1 a2", "a1", "a1 a3", `[id="a"]`),
+  )
+
+  start(each(grouped, grouped_and_keyed), tabs(loaded), tabs(current))
+  for saved in saves.split(',') { save(1, tabs(saved)) }
+  io.save("s.rules", grouped_and_keyed)
+  expect refused_for(numbers()[0]) == returning
+}
+
+test "adding an identity again counts, while another addition is waiting" {
+  start(grouped_and_keyed, tabs("a1"), tabs(""))
+  for saved in ["a2 c1", "c1", "a3 c1"] { save(1, tabs(saved)) }
+  expect refused_for(3) == ""
+}
+
+test "once the key is removed, an edit is an addition again" {
+  start(grouped_and_keyed, tabs("a1 b1"), tabs("b2"))
+  save(1, tabs("a2 b1 c1"))
+  io.save("s.rules", grouped)
+  expect refused_for(1) == `{"id":"b","line":1}`
+}
+
+test "an addition that an earlier release recorded may have been an edit" {
+  start(grouped, tabs("a1"), tabs(""))
+  save(1, `[{"id":"a","line":2},{"other":1}]`)
+  var ledger = copy store.open(place()).ledger
+  ledger.clashes.added.replaced.clear()
+  {
+    var turn = store.open(place())
+    turn.commit(ledger)
+  }
+
+  io.save("s.rules", grouped_and_keyed)
+  if each(false, true) { save(1, `[{"id":"a","line":3},{"other":1},{"id":"c"}]`) }
+  expect refused_for(numbers()[0]) == `[id="a"]`
+}
+
 const older_ledger = `
   {"ledger": {"last_window": 1, "clashes": {"last_number": 1, "list": [
     {"number": 1, "windows": [1], "offer": {

@@ -73,7 +73,7 @@ pub fn Clashes.record(
     other == window or is_over(clash.offer, file, rules) or is_kept(@list, clash, other)
   }
 
-  @added.note(window, base, mine, combined.held)
+  @added.note(window, base, mine, combined.held, rules.keying)
   subjects = @subjects_of(window, combined)
   var by_meaning = @withdraw(window, rules)
   for at, (subject, part) in subjects {

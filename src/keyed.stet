@@ -22,6 +22,29 @@ pub fn identity_of(entry: Node, by: Text) -> Text? {
 // What an entry is known by: its identity, or else its whole value.
 pub fn name_of(entry: Text, by: Text) -> Text { identity_of(parse(entry), by) else entry }
 
+// The same for each entry of the array at `key`, which needn't be a keyed list.
+pub fn names_of(list: [Text], key: Key, keying: Keying) -> List<Text> {
+  claim keying.has(key) or result == list
+
+  by = keying.get(key) else return copy list
+  list.map(entry => name_of(entry, by))
+}
+
+pub fn identities_of(list: [Text], by: Text) -> List<Text> {
+  list.filter_map(entry => identity_of(parse(entry), by))
+}
+
+// For each of `others` in turn, the next entry of `list` that's known by the same name, if any.
+pub fn counterparts(list: [Text], others: [Text], by: Text) -> List<Text> {
+  var unused = list.reversed().group_by(entry => name_of(entry, by)), found = List<Text>()
+  for other in others {
+    edit same = unused.get(name_of(other, by)) else continue
+    found.push(same.pop() else continue)
+  }
+
+  found
+}
+
 pub fn parse(entry: Str) -> Node {
   var input = scan.new(entry)
   syntax.parse_node(edit input) catch _ { panic("an entry is JSON") }

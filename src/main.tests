@@ -661,6 +661,8 @@ test "a keyed list that repeats an identity is one value" with scenarios {
     expect_recent(first)
     expect succeed("clashes s").lines()
       == ["/recent", "  in the file: [{first}]", "  [1] from window 1: [{second}]"]
+    _ = succeed("take s 1")
+    expect_recent(second)
   })
 }
 
@@ -681,3 +683,27 @@ test "a keyed list can't be a set too" with scenarios {
     expect outcome.exit_code == 1 and outcome.stderr.contains("/recent is given two treatments")
   })
 }
+
+test "a keyed list in a group comes whole, and an edit doesn't bring an entry back" with scenarios {
+  with_windows(panel(1, `{"file":"a","line":1},{"file":"b","line":1}`), () => {
+    write_file("s.rules", `{"keys": {"/p/tabs": "file"}, "groups": {"panel": ["/p"]}}`)
+    moved = panel(1, `{"file":"a","line":1},{"file":"b","line":5}`)
+    resized = panel(2, `{"file":"a","line":1},{"file":"b","line":1}`)
+    save_as(2, moved)
+    save_as(1, resized)
+    expect read_file("s") == moved
+    _ = succeed("take s 1")
+    expect read_file("s") == resized
+
+    write_file("s", panel(2, `{"file":"b","line":1}`))
+    save_as(1, panel(2, `{"file":"a","line":9},{"file":"b","line":1}`))
+    expect_take_refused(2, `[file="a"] to /p/tabs`)
+    expect succeed("clashes s").lines() == [
+      "panel",
+      `  in the file: /p/w = 2, /p/tabs = [{"file":"b","line":1}]`,
+      `  [2] from window 1: /p/w = 2, /p/tabs = [{"file":"a","line":9},{"file":"b","line":1}]`,
+    ]
+  })
+}
+
+fn panel(width: Int, tabs: Str) -> Text { "\{\"p\":\{\"w\":{width},\"tabs\":[{tabs}]}}" }

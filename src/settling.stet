@@ -88,7 +88,7 @@ pub fn accept(place: Place, number: Int, restore: Bool) {
     // Without --restore, what's written was checked against the additions of this clash's windows.
     claim before Store.commit_with_file(store, _, _, text) {
       restore
-        or any Additions.check_taking(added, windows, _, taken) returned _ {
+        or any Additions.check_taking(added, windows, _, taken, _) returned _ {
           text == taken.document.text()
             and added == store.ledger.clashes.added
             and store.ledger.clashes.list.any(
@@ -106,7 +106,9 @@ pub fn accept(place: Place, number: Int, restore: Bool) {
 
     // This comes last, so that she's only told of --restore where it would work.
     if not restore {
-      turn.ledger.clashes.added.check_taking(clash.windows, shared.version, settled)
+      turn.ledger.clashes.added.check_taking(
+        clash.windows, shared.version, settled, shared.rules.keying,
+      )
     }
 
     ledger.clashes.forget_met(settled, shared.rules)
