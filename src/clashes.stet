@@ -4,28 +4,50 @@ part proofs/clashes
 import ./additions { Additions, Scope }
 import ./document { Document }
 import ./entries
+import ./keyed { Keying, Spot }
 import ./keys { Key }
-import ./merge { Settings, Value, times_in }
+import ./merge { Held, Settings, Value, times_in }
+import ./spots
+import ./syntax { Block, Item, Node }
 import ./treatments { Group, Rules, is_in }
 import ./versions { Combined, Version, settings_after, stands }
+
+// How much of its subject an offer is for. Only a value's subject can be more than one list.
+pub type Part = value | order | entry(Spot)
+
+fn parts_of(held: Held) -> List<Part> {
+  match held {
+    :value => [:value]
+    :order => [:order]
+    :keyed(waiting) => {
+      waiting.spots.map(spot => Part.entry(spot))
+        + if waiting.has_order { [Part.order] } else { [] }
+    }
+  }
+}
 
 // What a window wanted for one setting or one group.
 pub data Offer {
   subject: Group,
-  part: merge.Held,
+  part: Part,
   excerpt: Text,  // a settings file with just the subject's values
 }
 
 // A number is never reused, so one that she has read can't come to mean another value.
 pub data Clash { number: Int, windows: List<Int>, offer: Offer }
 
+// The windows whose additions a take may let in. A lone entry that the file lacks is never theirs.
+pub fn Clash.adders(self) -> List<Int> {
+  if @offer.part is :entry(_) { [] } else { @windows }
+}
+
 pub data Clashes { list: List<Clash> = [], last_number: Int = 0, added: Additions = Additions {} }
 
-// Where these clashes' additions are. An order has none.
+// Where these clashes' additions are. Only a whole value has any.
 pub fn scope_of(list: [Clash]) -> Scope {
   var scope: Scope = Set()
   for clash in list {
-    if clash.offer.part is :order { continue }
+    if clash.offer.part is not :value { continue }
     for window in clash.windows {
       for root in clash.offer.subject.roots { scope.add((window, root)) }
     }
@@ -37,6 +59,9 @@ pub fn scope_of(list: [Clash]) -> Scope {
 pub table Refusal | message: Str {
   splits_group    | "it would change only part of a group"
   section_is_gone | "the section that it belongs in has become a value"
+  list_is_gone    | "the list that it belongs in has become something else"
+  entry_is_gone   | "the file no longer has its entry"
+  is_ambiguous    | "the file has that identity twice"
 }
 
 pub Refusal is Shown {
@@ -55,7 +80,7 @@ pub fn Clashes.record(
   rules: Rules,
 ) {
   // Each change that was held is in an offer of this window's.
-  claim every key, part in combined.held {
+  claim every key, held in combined.held, part in parts_of(held) {
     any subject: Group {
       is_in(key, subject) and is_offered(@list, window, subject, part, mine, file, rules)
     }
@@ -74,7 +99,7 @@ pub fn Clashes.record(
   }
 
   @added.note(window, base, mine, combined.held, rules.keying)
-  subjects = @subjects_of(window, combined)
+  subjects = widen(@subjects_of(window, combined), mine)
   var by_meaning = @withdraw(window, rules)
   for at, (subject, part) in subjects {
     invariant every done in subjects[..at] {
@@ -105,7 +130,7 @@ spec fn is_offered(
   list: [Clash],
   window: Int,
   subject: Group,
-  part: merge.Held,
+  part: Part,
   mine: Version,
   file: Version,
   rules: Rules,
@@ -141,16 +166,16 @@ spec fn is_over(offer: Offer, file: Version, rules: Rules) -> Bool {
 }
 
 // What the window had waiting, and then what its save left held.
-fn Clashes.subjects_of(self, window: Int, combined: Combined) -> List<(Group, merge.Held)> {
+fn Clashes.subjects_of(self, window: Int, combined: Combined) -> List<(Group, Part)> {
   claim every clash in @list {
     if clash.windows.has(window) { result.has((clash.offer.subject, clash.offer.part)) }
   }
 
-  claim every key, part in combined.held {
+  claim every key, held in combined.held, part in parts_of(held) {
     any found in result { is_in(key, found.0) and found.1 == part }
   }
 
-  var subjects = Set<(Group, merge.Held)>()
+  var subjects = Set<(Group, Part)>()
   for at, clash in @list {
     invariant every done in @list[..at] {
       if done.windows.has(window) { subjects.has((done.offer.subject, done.offer.part)) }
@@ -164,14 +189,32 @@ fn Clashes.subjects_of(self, window: Int, combined: Combined) -> List<(Group, me
       if done.windows.has(window) { subjects.has((done.offer.subject, done.offer.part)) }
     }
 
-    invariant every done, held in combined.held {
-      _rest.has(done) or any found in subjects { is_in(done, found.0) and found.1 == held }
+    invariant every done, held in combined.held, one in parts_of(held) {
+      _rest.has(done) or any found in subjects { is_in(done, found.0) and found.1 == one }
     }
 
-    subjects.add((combined.groups.subject_of(key), part))
+    for one in parts_of(part) { subjects.add((combined.groups.subject_of(key), one)) }
   }
 
   subjects.keys()
+}
+
+// A member only waits by itself while the window has its entry, and that isn't waiting whole. An
+// entry only does while its identity tells which one it is.
+fn widen(subjects: [(Group, Part)], mine: Version) -> List<(Group, Part)> {
+  all = Set.of(subjects.filter(((_, part)) => part is :entry(_)))
+  subjects.map(((subject, part)) => {
+    :entry(spot) = part else return (subject, part)
+    count = mine.positions(subject.roots[0], spot).size
+    whole = (subject, Part.entry(spot.entry()))
+    if count > 1 {
+      (subject, :value)
+    } else if count == 0 or all.has(whole) {
+      whole
+    } else {
+      (subject, part)
+    }
+  })
 }
 
 // Where each offer is in the list.
@@ -229,31 +272,50 @@ pub fn Clashes.forget_met(edit self, file: Version, rules: Rules) {
   @added.forget_outside(scope_of(@list))
 }
 
-fn offer_of(version: Version, subject: Group, part: merge.Held) -> Offer {
-  Offer { subject, part, excerpt: excerpt(version, subject.roots) }
+fn offer_of(version: Version, subject: Group, part: Part) -> Offer {
+  Offer { subject, part, excerpt: excerpt(version, subject.roots, part) }
 }
 
-fn excerpt(version: Version, roots: [Key]) -> Text {
-  var part = document.empty()
+fn excerpt(version: Version, roots: [Key], part: Part) -> Text {
+  var written = document.empty()
   for root in roots {
-    if version.document.node_at(root) is some(node) { part.put(root, node) }
+    if part is :entry(spot) {
+      items = version.entries_for(root, spot).map(node => Item { node })
+      written.put(root, :array(Block { items }))
+    } else if version.document.node_at(root) is some(node) {
+      written.put(root, node)
+    }
   }
 
-  part.text()
+  written.text()
 }
 
 // Whether an offer that was read from the ledger can be used. The other methods rely on it.
 pub fn Offer.is_intact(self) -> Bool {
-  _ = document.parse(@excerpt) catch _ { return false }
-  @subject.roots.all(root => root.starts_with("/"))
+  written = document.parse(@excerpt) catch _ { return false }
+  if not @subject.roots.all(root => root.starts_with("/")) { return false }
+  :entry(spot) = @part else return true
+  [key] = @subject.roots else return false
+  match written.items_at(key) {
+    [] => spot.member is none
+    [item] => keyed.identity_of(item.node, spot.by) == spot.identity
+    else => false
+  }
 }
 
 fn Offer.written(self) -> Document {
   document.parse(@excerpt) catch e { panic("a clash's excerpt is broken: {e.reason}") }
 }
 
+// The window's entry, if the offer is for one or for its member.
+fn Offer.entry(self) -> Node? { @written().items_at(@subject.roots[0]).first()?.node }
+
+pub fn Offer.heading(self) -> Text {
+  if @part is :entry(spot) { spots.heading(@subject.roots[0], spot) } else { @subject.name }
+}
+
 // An offer without its spelling or its subject's name, which can differ from one merge to the next.
-data Meaning { roots: List<Key>, part: merge.Held, values: List<(Key, Value)> }
+data Meaning { roots: List<Key>, part: Part, values: List<(Key, Value)> }
 
 fn Offer.meaning(self, rules: Rules) -> Meaning {
   settings = rules.classify(@written().settings())
@@ -263,7 +325,8 @@ fn Offer.meaning(self, rules: Rules) -> Meaning {
 
 // What the file has for the subject.
 pub fn Offer.current(self, file: Version, rules: Rules) -> Settings {
-  rules.classify(file.document.settings_within(@subject.roots))
+  :entry(spot) = @part else return rules.classify(file.document.settings_within(@subject.roots))
+  spots.as_setting(@subject.roots[0], spot, file.entries_for(@subject.roots[0], spot))
 }
 
 // The subject's settings as the window had them.
@@ -279,6 +342,8 @@ pub fn Offer.proposed(self, file: Version, rules: Rules) -> Settings {
   match @part {
     :value => @wanted(rules)
     :order => with_order(@current(file, rules), @subject.roots, @wanted(rules))
+    :entry(spot) =>
+      spots.as_setting(@subject.roots[0], spot, if @entry() is some(entry) { [entry] } else { [] })
   }
 }
 
@@ -317,11 +382,25 @@ fn with_values(take settings: Settings, subject: Group, wanted: Settings) -> Set
 
   settings.retain((key, _) => not subject.covers(key))
   for key, value in wanted {
-    if keys.parents(key).any(parent => settings.get(parent) is not none | some(:section)) {
-      fail Refusal.section_is_gone
-    }
-
+    check_sections(settings, key)
     settings[key] = value
+  }
+
+  settings
+}
+
+fn check_sections(settings: Settings, key: Key) {
+  if keys.parents(key).any(parent => settings.get(parent) is not none | some(:section)) {
+    fail Refusal.section_is_gone
+  }
+}
+
+fn with_spot(file: Version, key: Key, spot: Spot, wanted: Node?) -> Settings {
+  var settings = copy file.settings
+  list = spots.with_taken(file, key, spot, wanted)
+  if list != file.document.entries_at(key) {
+    check_sections(settings, key)
+    settings[key] = :list(list)
   }
 
   settings
@@ -372,12 +451,13 @@ pub fn Offer.apply(self, file: Version, rules: Rules) -> Version? {
   target = match @part {
     :value => with_values(file.settings, @subject, @wanted(rules))
     :order => with_order(file.settings, @subject.roots, @wanted(rules))
+    :entry(spot) => with_spot(file, @subject.roots[0], spot, @entry())
   }
 
   proof if @part is :order { lists_stay_lists(rules, file.settings, target) }
   replaced = if @part is :value { @subject } else { none }
   check_groups(rules.groups, replaced, merge.changed_keys(file.settings, target))
-  file.rewrite(target, @written(), rules)
+  file.rewrite(target, @written(), rules, rules.keying)
 }
 
 // A change may only touch the groups that it replaces whole. An order replaces none, since it would

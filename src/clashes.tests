@@ -151,6 +151,7 @@ fn Desk.check_taking(self, offer: Offer, mine: Version, may_be_stale: Bool) {
       :section_is_gone => @file.settings.any((key, value) => {
         value is not :section and roots.any(root => root != key and is_under(root, [key]))
       })
+      else => false  // The rest are about keyed lists.
     }
 
     return
@@ -168,6 +169,7 @@ fn Desk.check_taking(self, offer: Offer, mine: Version, may_be_stale: Bool) {
   match offer.part {
     :value => expect inside == part_of(mine, key => is_under(key, roots))
     :order => expect with_sorted_lists(taken.settings) == with_sorted_lists(@file.settings)
+    :entry(_) => panic("these rules have no keys")
   }
 
   for group in @rules.groups {

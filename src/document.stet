@@ -104,7 +104,9 @@ fn present(block: Block) -> List<Item> { block.items.filter(item => not item.is_
 
 pub fn Document.node_at(self, key: Key) -> Node? { find(@root, keys.steps(key)) }
 
-fn find(block: Block, steps: [Text]) -> Node? {
+fn find(block: Block, steps: [Text]) -> read Node? {
+  from block
+
   node = block.items[try block.by_name.get(steps[0])].node
   if steps.size == 1 { return node }
   :object(inner) = node else return none
@@ -113,6 +115,13 @@ fn find(block: Block, steps: [Text]) -> Node? {
 
 fn Document.array_at(self, key: Key) -> Block {
   if @node_at(key) is some(:array(block)) { block } else { Block {} }
+}
+
+// It's empty if the setting isn't an array.
+pub fn Document.items_at(self, key: Key) -> [Item] {
+  from self
+
+  if find(@root, keys.steps(key)) is some(:array(block)) { block.items } else { [] }
 }
 
 // The entries in the order that they're written. It's empty if the setting isn't an array.

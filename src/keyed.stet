@@ -5,7 +5,7 @@ import scan
 import ./entries { without }
 import ./keys { Key }
 import ./merge { changed_keys }
-import ./syntax { Node }
+import ./syntax { Block, Node }
 
 // The member that each keyed list goes by.
 pub type Keying = Map<Key, Text>
@@ -88,6 +88,38 @@ fn Split.joined(self) -> List<Text> {
 
 // An entry of a keyed list, or one of its members.
 pub data Spot { by: Text, identity: Text, member: Text? = none }
+
+pub fn Spot.entry(self) -> Spot { Spot { ..self, member: none } }
+
+pub fn Spot.value_in(self, entry: Node) -> Text? {
+  members_of(entry).get(@member else return entry.normal())
+}
+
+// Returns the entry with what `source` has at this spot.
+pub fn Spot.put_into(self, entry: Text, source: Node) -> Text {
+  name = @member else return source.normal()
+  var members = members_of(parse(entry))
+  if @value_in(source) is some(value) {
+    members[name] = value
+  } else {
+    _ = members.swap_remove(name)
+  }
+
+  entry_of(members)
+}
+
+// As much of the entry as it takes to tell its identity and its value at this spot.
+pub fn Spot.cut_from(self, entry: Node) -> Node {
+  (some(member), :object(block)) = (@member, entry) else return entry
+  var part = Block {}
+  for name in [@by, member] {
+    at = block.by_name.get(name) else continue
+    part.by_name[name] = part.items.size
+    part.items.push(block.items[at])
+  }
+
+  :object(part)
+}
 
 // The parts of a window's change to a keyed list that clashed.
 pub data Waiting { spots: List<Spot> = [], has_order: Bool = false }

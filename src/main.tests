@@ -707,3 +707,145 @@ test "a keyed list in a group comes whole, and an edit doesn't bring an entry ba
 }
 
 fn panel(width: Int, tabs: Str) -> Text { "\{\"p\":\{\"w\":{width},\"tabs\":[{tabs}]}}" }
+
+fn expect_listed(lines: [Str]) { expect succeed("clashes s").lines() == lines }
+
+// The take is refused even with --restore, and changes nothing.
+fn expect_misfit(number: Int, reason: Str) {
+  before = (read_file("s"), read_file("s.windows/ledger.json"))
+  for flag in ["", " --restore"] {
+    expect run_command("take s {number}{flag}")
+      == CommandResult { exit_code: 1, stderr: "manywin: that can't be taken, since {reason}\n" }
+  }
+
+  expect (read_file("s"), read_file("s.windows/ledger.json")) == before
+}
+
+const commented_entries = `
+    // work
+    {"file": "a", "line": 1, /* keep */ "pin": false}, // notes
+    { "file": "b", "line": 1 }
+  `
+
+test "only the member that clashes waits, and taking it changes nothing else" with scenarios {
+  with_recent(commented_entries, () => {
+    save_as(2, recent(`{"file":"a","line":5,"pin":false},{"file":"b","line":1}`))
+    save_as(1, recent(`{"file":"a","line":9,"pin":true},{"file":"b","line":1}`))
+    merged = commented_entries.replace("1, /*", "5, /*").replace("false", "true")
+    expect read_file("s") == recent(merged)
+    expect_listed([`/recent[file="a"]/line`, "  in the file: 5", "  [1] from window 1: 9"])
+    save_as(2, recent(`{"file":"a","line":5,"pin":false},{"file":"b","line":3}`))
+    _ = succeed("take s 1")
+    expect read_file("s") == recent(merged.replace("5", "9").replace("1", "3"))
+    expect_listed([])
+  })
+}
+
+test "an edit to an entry that was removed waits whole, and needs --restore" with scenarios {
+  with_recent(`{"file":"a","line":1},{"file":"b","line":1}`, () => {
+    save_as(3, recent(`{"file":"b","line":1}`))
+    save_as(1, recent(`{"file":"a","line":7},{"file":"b","line":2}`))
+    save_as(2, recent(`{"file":"a","line":9},{"file":"b","line":1}`))
+    expect_recent(`{"file":"b","line":2}`)
+    expect_listed([
+      `/recent[file="a"]`,
+      "  in the file: not set",
+      `  [1] from window 1: {"file":"a","line":7}`,
+      `  [2] from window 2: {"file":"a","line":9}`,
+    ])
+
+    expect_take_refused(1, `[file="a"] to /recent`)
+    _ = succeed("take s 1 --restore")
+    expect_recent(`{"file":"b","line":2},{"file":"a","line":7}`)
+    _ = succeed("take s 2")
+    expect_recent(`{"file":"b","line":2},{"file":"a","line":9}`)
+    expect_listed([])
+  })
+}
+
+test "a removal that waits replaces that window's clashes on the entry's members" with scenarios {
+  with_recent(`{"file":3,"line":1},{"file":4},{"file":5}`, () => {
+    save_as(2, recent(`{"file":3,"line":5},{"file":4},{"file":5}`))
+    save_as(1, recent(`{"file":3,"line":9},{"file":4},{"file":5}`))
+    expect_listed(["/recent[file=3]/line", "  in the file: 5", "  [1] from window 1: 9"])
+    save_as(1, recent(`{"file":4}`))
+    expect_recent(`{"file":3,"line":5},{"file":4}`)
+    expect_listed([
+      "/recent[file=3]",
+      `  in the file: {"file":3,"line":5}`,
+      "  [2] from window 1: not set",
+    ])
+
+    _ = succeed("take s 2")
+    expect_recent(`{"file":4}`)
+    expect_listed([])
+  })
+}
+
+test "two additions of one identity merge, and a member isn't taken without it" with scenarios {
+  with_recent(`{"file":"a"}`, () => {
+    save_as(2, recent(`{"file":"c","marks":["x"]},{"file":"a"}`))
+    save_as(1, recent(`{"file":"c","marks":["y"],"pin":true},{"file":"a"}`))
+    expect_recent(`{"file":"c","marks":["x"],"pin":true},{"file":"a"}`)
+    (heading, waiting) = (`/recent[file="c"]/marks`, `  [1] from window 1: ["y"]`)
+    expect_listed([heading, `  in the file: ["x"]`, waiting])
+    save_as(2, recent(`{"file":"a"}`))
+    _ = succeed("take s 2")
+    expect_misfit(1, "the file no longer has its entry")
+    expect_listed([heading, "  in the file: not set", waiting])
+  })
+}
+
+// Window 1 has a member of "a" waiting as clash 1, and all of "b" as clash 2.
+fn with_waiting_entries(scene: fn()) {
+  with_recent(`{"file":"a","x/y":1},{"file":"b","x/y":1}`, () => {
+    save_as(2, recent(`{"file":"a","x/y":2}`))
+    save_as(1, recent(`{"file":"a"},{"file":"b","x/y":3}`))
+    scene()
+  })
+}
+
+test "nothing is taken for an identity that the file has twice" with scenarios {
+  with_waiting_entries(() => {
+    write_file("s", recent(`{"file":"a","x/y":2},{"file":"a"},{"file":"b"},{"file":"b"}`))
+    for number in 1..=2 { expect_misfit(number, "the file has that identity twice") }
+    expect succeed("clashes s").lines()[..3]
+      == [`/recent[file="a"]/x~1y`, "  in the file: 2 and not set", "  [1] from window 1: not set"]
+
+    write_file("s", recent(`{"file":"b"},{"file":"a","x/y":2},{"file":"b"}`))
+    _ = succeed("take s 1")
+    expect_recent(`{"file":"b"},{"file":"a"},{"file":"b"}`)
+  })
+}
+
+test "an entry is restored to a missing list, but doesn't replace another value" with scenarios {
+  with_waiting_entries(() => {
+    write_file("s", each(`{"recent": false}`, `{"recent": {}}`))
+    expect_misfit(2, "the list that it belongs in has become something else")
+    write_file("s", `{}`)
+    _ = succeed("take s 2 --restore")
+    expect_recent(`{"file":"b","x/y":3}`)
+  })
+}
+
+test "a window that repeats a waiting identity has its whole list wait" with scenarios {
+  with_waiting_entries(() => {
+    entries = `{"file":"a"},{"file":"a"},{"file":"b"},{"file":"b"}`
+    save_as(1, recent(entries))
+    expect_listed([
+      "/recent",
+      `  in the file: [{"file":"a","x/y":2}]`,
+      "  [3] from window 1: [{entries}]",
+    ])
+  })
+}
+
+test "a damaged clash on an entry is reported" with scenarios {
+  with_waiting_entries(() => {
+    ledger = read_file("s.windows/ledger.json") else panic("the clashes are in the ledger")
+    (whole, damaged) =
+      each((`[file=\"a\"]`, "[file=1]"), (`["/recent"]`, "[]"), (`[{\"file\":\"a\"}]`, "[]"))
+    write_file("s.windows/ledger.json", ledger.replace(whole, damaged))
+    expect run_command("take s 1").stderr.contains("clash 1 is damaged")
+  })
+}

@@ -17,7 +17,7 @@ pub type Settings = Map<Key, Value>
 pub type Grouping = Map<Key, Int>
 
 // The part of a change that clashed, and is left for the user to settle.
-pub type Held = value | order
+pub type Held = value | order | keyed(keyed.Waiting)
 
 pub data Merged { settings: Settings, held: Map<Key, Held> }
 
@@ -183,13 +183,7 @@ fn merge_keyed(base: Value?, mine: Value?, file: Value?, by: Text) -> Outcome {
   if keyed.merge_list(had, wanted, current, by) is some(merged) {
     return Outcome {
       value: unless_removed(:list(merged.entries), mine, file),
-      held: if not merged.waiting.spots.is_empty() {
-        :value
-      } else if merged.waiting.has_order {
-        :order
-      } else {
-        none
-      },
+      held: if merged.waiting == keyed.Waiting {} { none } else { :keyed(merged.waiting) },
     }
   }
 

@@ -3,7 +3,8 @@ import io
 import printf
 import ./additions { Additions }
 import ./clashes { Clash, Clashes, Offer }
-import ./keys
+import ./keyed { Spot }
+import ./keys { Key }
 import ./merge { Settings, Value }
 import ./places { Place }
 import ./shared_file { SharedFile, take_turn }
@@ -30,10 +31,8 @@ pub fn report(place: Place) -> List<Text> {
     turn.commit(ledger)
 
     var lines = List<Text>()
-    for _, rivals in turn.ledger.clashes.list.group_by(
-      clash => clash.offer.subject.roots.sorted()
-    ) {
-      heading = rivals[0].offer.subject.name
+    for _, rivals in turn.ledger.clashes.list.group_by(clash => place_of(clash.offer)) {
+      heading = rivals[0].offer.heading()
       current = rivals[0].offer.current(shared.version, shared.rules)
       lines.push(heading)
       lines.push("  in the file: {describe(current, heading)}")
@@ -42,6 +41,11 @@ pub fn report(place: Place) -> List<Text> {
 
     lines.map(line => printf.replace_control_chars(line))
   })
+}
+
+// The offers for one place share a heading.
+fn place_of(offer: Offer) -> (List<Key>, Spot?) {
+  (offer.subject.roots.sorted(), if offer.part is :entry(spot) { spot } else { none })
 }
 
 fn describe_clash(clash: Clash, heading: Str, shared: SharedFile) -> Text {
@@ -92,7 +96,7 @@ pub fn accept(place: Place, number: Int, restore: Bool) {
           text == taken.document.text()
             and added == store.ledger.clashes.added
             and store.ledger.clashes.list.any(
-              clash => clash.number == number and clash.windows == windows
+              clash => clash.number == number and clash.adders() == windows
             )
         }
     }
@@ -107,7 +111,10 @@ pub fn accept(place: Place, number: Int, restore: Bool) {
     // This comes last, so that she's only told of --restore where it would work.
     if not restore {
       turn.ledger.clashes.added.check_taking(
-        clash.windows, shared.version, settled, shared.rules.keying,
+        clash.adders(),
+        shared.version,
+        settled,
+        shared.rules.keying,
       )
     }
 

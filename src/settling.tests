@@ -3,7 +3,6 @@ import random
 import system { FakeDisk }
 import ./additions { WouldBringBack }
 import ./clashes { Refusal }
-import ./keys { Key }
 import ./places { WindowId }
 import ./processes { ProcessId }
 import ./samples { Leaf, Member, Name, Sample, Teams, is_under }

@@ -1,19 +1,50 @@
 // Carries a merge of settings back into the text of the shared file.
 import ./document { Document }
 import ./entries { merged_times }
+import ./keyed { Keying, Spot }
 import ./keys { Key, is_at_or_below, is_below }
 import ./merge { Held, Settings, Value, times_in }
-import ./syntax { Block }
+import ./syntax { Block, Node }
 import ./treatments { Groups, Rules, is_in, is_number, is_reshaped }
 
 // One version of the settings file, both as it's written and as what it means.
-pub data Version { document: Document, settings: Settings }
+pub data Version {
+  document: Document,
+  settings: Settings,
+  indexes: Map<(Key, Text), Index> = Map(),  // for a list and its key, so as not to search it
+}
+
+// Where the entries with each identity are.
+type Index = Map<Text, List<Size>>
+
+fn index_of(written: Document, key: Key, by: Text) -> Index {
+  var index: Index = Map()
+  for at, item in written.items_at(key) {
+    if keyed.identity_of(item.node, by) is some(identity) {
+      index.get_or_insert(identity, []).push(at)
+    }
+  }
+
+  index
+}
+
+// Where the list at `key` has the spot's identity.
+pub fn Version.positions(self, key: Key, spot: Spot) -> List<Size> {
+  if @indexes.get((key, spot.by)) is some(index) { return index.get(spot.identity) else [] }
+  index_of(@document, key, spot.by).get(spot.identity) else []
+}
+
+// Those entries, without the members that the spot isn't about.
+pub fn Version.entries_for(self, key: Key, spot: Spot) -> List<Node> {
+  @positions(key, spot).map(at => spot.cut_from(@document.items_at(key)[at].node))
+}
 
 pub fn parse(bytes: [u8], rules: Rules) -> Version {
   claim if succeeds { rules.has_classified(result.settings) }
 
   written = document.parse(bytes)
-  Version { settings: rules.classify(written.settings()), document: written }
+  indexes = Map.of_pairs(rules.keying.map((key, by) => ((key, by), index_of(written, key, by))))
+  Version { settings: rules.classify(written.settings()), document: written, indexes }
 }
 
 pub data Combined {
@@ -92,7 +123,7 @@ pub fn combine(base: Version, mine: Version, file: Version, rules: Rules) -> Com
   groups = rules.groups_for(base.settings, mine.settings, file.settings)
   merged = merge.merge(base.settings, mine.settings, file.settings, groups.grouping, rules.keying)
   Combined {
-    rewritten: file.rewrite(merged.settings, mine.document, rules),
+    rewritten: file.rewrite(merged.settings, mine.document, rules, rules.keying),
     held: merged.held,
     groups,
   }
@@ -155,7 +186,13 @@ pub spec fn is_written(settings: Settings, key: Key, value: Value?, rules: Rules
 
 // Edits the text until it has the target's settings, with new values spelled as `donor` spells
 // them. Returns none if it has them already.
-pub fn Version.rewrite(self, target: Settings, donor: Document, rules: Rules) -> Version? {
+pub fn Version.rewrite(
+  self,
+  target: Settings,
+  donor: Document,
+  rules: Rules,
+  keying: Keying,
+) -> Version? {
   proved require rules.has_classified(@settings)
   claim if target == @settings { result is none }
   claim every key: Key {
@@ -179,7 +216,7 @@ pub fn Version.rewrite(self, target: Settings, donor: Document, rules: Rules) ->
     match complete.get(key) else continue {
       :section => edited.put(key, :object(Block {}))
       :single(_) => edited.put_whole(key, donor)
-      :list(entries) => match rules.keying.get(key) {
+      :list(entries) => match keying.get(key) {
         some(by) => edited.put_keyed(key, entries, by, donor)
         none => edited.put_entries(key, entries, donor)
       }
