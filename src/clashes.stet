@@ -30,7 +30,8 @@ fn parts_of(held: Held) -> List<Part> {
 pub data Offer {
   subject: Group,
   part: Part,
-  excerpt: Text,  // a settings file with just the subject's values
+  excerpt: Text,             // a settings file with just the subject's values
+  key_member: Text? = none,  // what an order's list was keyed by
 }
 
 // A number is never reused, so one that she has read can't come to mean another value.
@@ -106,7 +107,7 @@ pub fn Clashes.record(
       is_offered(@list, window, done.0, done.1, mine, file, rules)
     }
 
-    @add(window, offer_of(mine, subject, part), edit by_meaning, file, rules)
+    @add(window, offer_of(mine, subject, part, rules), edit by_meaning, file, rules)
   }
 
   @list.retain(clash => not clash.windows.is_empty())
@@ -135,8 +136,8 @@ spec fn is_offered(
   file: Version,
   rules: Rules,
 ) -> Bool {
-  offer_of(mine, subject, part) returns _
-    and is_listed_or_met(list, window, offer_of(mine, subject, part), file, rules)
+  offer_of(mine, subject, part, rules) returns _
+    and is_listed_or_met(list, window, offer_of(mine, subject, part, rules), file, rules)
 }
 
 spec fn is_listed_or_met(
@@ -272,8 +273,9 @@ pub fn Clashes.forget_met(edit self, file: Version, rules: Rules) {
   @added.forget_outside(scope_of(@list))
 }
 
-fn offer_of(version: Version, subject: Group, part: Part) -> Offer {
-  Offer { subject, part, excerpt: excerpt(version, subject.roots, part) }
+fn offer_of(version: Version, subject: Group, part: Part, rules: Rules) -> Offer {
+  key_member = if part is :order and subject.roots is [key] { rules.keying.get(key) } else { none }
+  Offer { subject, part, excerpt: excerpt(version, subject.roots, part), key_member }
 }
 
 fn excerpt(version: Version, roots: [Key], part: Part) -> Text {
@@ -310,6 +312,14 @@ fn Offer.written(self) -> Document {
 // The window's entry, if the offer is for one or for its member.
 fn Offer.entry(self) -> Node? { @written().items_at(@subject.roots[0]).first()?.node }
 
+// A list that has lost its key still goes by the one that it had when it clashed.
+pub fn Offer.keying(self, rules: Rules) -> Keying {
+  var keying = copy rules.keying
+  key_member = if @part is :entry(spot) { spot.by } else { @key_member }
+  if key_member is some(by) and @subject.roots is [key] and not keying.has(key) { keying[key] = by }
+  keying
+}
+
 pub fn Offer.heading(self) -> Text {
   if @part is :entry(spot) { spots.heading(@subject.roots[0], spot) } else { @subject.name }
 }
@@ -318,7 +328,15 @@ pub fn Offer.heading(self) -> Text {
 data Meaning { roots: List<Key>, part: Part, values: List<(Key, Value)> }
 
 fn Offer.meaning(self, rules: Rules) -> Meaning {
-  settings = rules.classify(@written().settings())
+  var settings = rules.classify(@written().settings())
+
+  // An edit isn't a move, so it doesn't make another order.
+  if @part is :order {
+    for key, edit value in settings {
+      if value is :list(found) { value = :list(keyed.names_of(found, key, @keying(rules))) }
+    }
+  }
+
   values = settings.keys().sorted().map(key => (key, settings[key]))
   Meaning { roots: @subject.roots.sorted(), part: @part, values }
 }
@@ -341,21 +359,27 @@ fn Offer.wanted(self, rules: Rules) -> Settings {
 pub fn Offer.proposed(self, file: Version, rules: Rules) -> Settings {
   match @part {
     :value => @wanted(rules)
-    :order => with_order(@current(file, rules), @subject.roots, @wanted(rules))
+    :order => with_order(@current(file, rules), @subject.roots, @wanted(rules), @keying(rules))
     :entry(spot) =>
       spots.as_setting(@subject.roots[0], spot, if @entry() is some(entry) { [entry] } else { [] })
   }
 }
 
 // Only the lists that clashed are reordered, and not those in a section that has replaced one.
-fn with_order(take settings: Settings, lists: [Key], wanted: Settings) -> Settings {
+fn with_order(take settings: Settings, lists: [Key], wanted: Settings, keying: Keying) -> Settings {
   claim every other: Key {
     is_reordered((old settings).get(other), result.get(other), lists.has(other))
   }
 
   for key in lists {
     if settings.get(key) is some(:list(found)) and wanted.get(key) is some(:list(preferred)) {
-      settings[key] = :list(entries.reorder(preferred, found))
+      own = if keying.get(key) is some(by) {
+        keyed.counterparts(found, preferred, by)
+      } else {
+        preferred
+      }
+
+      settings[key] = :list(entries.reorder(own, found))
     }
   }
 
@@ -450,7 +474,7 @@ pub fn Offer.apply(self, file: Version, rules: Rules) -> Version? {
 
   target = match @part {
     :value => with_values(file.settings, @subject, @wanted(rules))
-    :order => with_order(file.settings, @subject.roots, @wanted(rules))
+    :order => with_order(file.settings, @subject.roots, @wanted(rules), @keying(rules))
     :entry(spot) => with_spot(file, @subject.roots[0], spot, @entry())
   }
 

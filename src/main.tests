@@ -849,3 +849,31 @@ test "a damaged clash on an entry is reported" with scenarios {
     expect run_command("take s 1").stderr.contains("clash 1 is damaged")
   })
 }
+
+// Reads "a1 b2" as entries with those files and lines.
+fn files(words: Str) -> Text {
+  words.words().map(word => "\{\"file\":\"{word[..1]}\",\"line\":{word[1..]}}").join(",")
+}
+
+test "an order goes by identity and changes no member, even as its rule comes or goes"
+    with scenarios {
+  (first_rules, last_rules) = each((by_file, by_file), (`{}`, by_file), (by_file, `{}`))
+  with_recent(files("a1 b1 c1"), () => {
+    write_file("s.rules", first_rules)
+    save_as(2, recent(files("a1 c1 b1")))
+    save_as(1, recent(files("b1 a1 c1")))
+    write_file("s.rules", by_file)
+    save_as(2, recent(files("a2 c2 b2")))
+    save_as(1, recent(files("b1 a1 c1").replace("}", `,"pin":true}`)))
+    write_file("s", recent(files("a2 c2 b2")))
+    write_file("s.rules", last_rules)
+    expect_listed([
+      "/recent",
+      "  in the file: [{files("a2 c2 b2")}]",
+      "  [1] as ordered by window 1: [{files("b2 a2 c2")}]",
+    ])
+
+    _ = succeed("take s 1")
+    expect_recent(files("b2 a2 c2"))
+  })
+}
