@@ -44,6 +44,14 @@ pub fn Clash.adders(self) -> List<Int> {
 
 pub data Clashes { list: List<Clash> = [], last_number: Int = 0, added: Additions = Additions {} }
 
+// The list of each waiting entry or member, with the key that it clashed under.
+pub fn Clashes.keyed_lists(self) -> List<(Key, Text)> {
+  @list.filter_map(clash => {
+    :entry(spot) = clash.offer.part else return none
+    (clash.offer.subject.roots[0], spot.by)
+  })
+}
+
 // Where these clashes' additions are. Only a whole value has any.
 pub fn scope_of(list: [Clash]) -> Scope {
   var scope: Scope = Set()
@@ -63,6 +71,7 @@ pub table Refusal | message: Str {
   list_is_gone    | "the list that it belongs in has become something else"
   entry_is_gone   | "the file no longer has its entry"
   is_ambiguous    | "the file has that identity twice"
+  makes_a_repeat  | "it would give the list one identity twice"
 }
 
 pub Refusal is Shown {
@@ -419,11 +428,15 @@ fn check_sections(settings: Settings, key: Key) {
   }
 }
 
-fn with_spot(file: Version, key: Key, spot: Spot, wanted: Node?) -> Settings {
+fn with_spot(file: Version, key: Key, spot: Spot, wanted: Node?, rules: Rules) -> Settings {
   var settings = copy file.settings
-  list = spots.with_taken(file, key, spot, wanted)
-  if list != file.document.entries_at(key) {
+  (had, list) = (file.document.entries_at(key), spots.with_taken(file, key, spot, wanted))
+  if list != had {
     check_sections(settings, key)
+    if rules.keying.get(key) is some(by) {
+      spots.check_repeats(keyed.identities_of(had, by), keyed.identities_of(list, by))
+    }
+
     settings[key] = :list(list)
   }
 
@@ -475,13 +488,15 @@ pub fn Offer.apply(self, file: Version, rules: Rules) -> Version? {
   target = match @part {
     :value => with_values(file.settings, @subject, @wanted(rules))
     :order => with_order(file.settings, @subject.roots, @wanted(rules), @keying(rules))
-    :entry(spot) => with_spot(file, @subject.roots[0], spot, @entry())
+    :entry(spot) => with_spot(file, @subject.roots[0], spot, @entry(), rules)
   }
 
   proof if @part is :order { lists_stay_lists(rules, file.settings, target) }
   replaced = if @part is :value { @subject } else { none }
   check_groups(rules.groups, replaced, merge.changed_keys(file.settings, target))
-  file.rewrite(target, @written(), rules, rules.keying)
+  var keying = @keying(rules)
+  if @part is :entry(spot) { keying[@subject.roots[0]] = spot.by }
+  file.rewrite(target, @written(), rules, keying)
 }
 
 // A change may only touch the groups that it replaces whole. An order replaces none, since it would

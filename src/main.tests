@@ -877,3 +877,45 @@ test "an order goes by identity and changes no member, even as its rule comes or
     expect_recent(files("b2 a2 c2"))
   })
 }
+
+test "a member and an entry can still be listed, renewed and taken without the rule"
+    with scenarios {
+  with_recent(`{"file":"a","line":1},{"file":"b","line":1}`, () => {
+    write_file("s", recent(`{"file":"a", /* why */ "line":2}`))
+    saved = files("a3 b3")
+    save_as(1, recent(saved))
+    before = succeed("clashes s")
+    write_file("s.rules", each(`{}`, `{"sets": ["/recent"]}`))
+    save_as(1, "\{\"other\": 1, \"recent\": [{saved}]}")
+    expect succeed("clashes s") == before
+    _ = succeed("take s 1")
+    expect_take_refused(2, `[file="b"] to /recent`)
+    _ = succeed("take s 2 --restore")
+    expect read_file("s")
+      == `{"recent": [{"file":"a", /* why */ "line":3}, {"file":"b","line":3}], "other": 1}`
+  })
+}
+
+test "a member or an entry isn't taken into a list that has joined a group" with scenarios {
+  with_waiting_entries(() => {
+    write_file("s.rules", each(`{"singles": ["/recent"]}`, `{"groups": {"g": ["/recent"]}}`))
+    expect_misfit(each(1, 2), "it would change only part of a group")
+  })
+}
+
+test "a take doesn't repeat an identity under a new key" with scenarios {
+  with_recent(files("a1 b1 c3"), () => {
+    save_as(2, recent(files("a2 c3")))
+    save_as(1, recent(files("a3 b3 c3")))
+    write_file("s.rules", `{"keys": {"/recent": "line"}}`)
+    for number in 1..=2 {
+      expect_misfit(number, "it would give the list one identity twice")
+    }
+
+    // The member that waits is now the identity, so taking it adds an entry.
+    write_file("s", recent(files("a2")))
+    expect_take_refused(1, "[line=3] to /recent")
+    _ = succeed("take s 1 --restore")
+    expect_recent(files("a3"))
+  })
+}

@@ -23,7 +23,7 @@ pub fn report(place: Place) -> List<Text> {
   if not io.exists(place.state()) { return [] }
   take_turn(place, turn => {
     turn.check_clashes()
-    shared = shared_file.load(place)
+    shared = shared_file.load(place, turn.ledger.clashes)
 
     // She may have settled some by editing the file.
     var ledger = copy turn.ledger
@@ -104,7 +104,7 @@ pub fn accept(place: Place, number: Int, restore: Bool) {
     turn.check_clashes()
     var ledger = copy turn.ledger
     clash = remove(edit ledger.clashes, [number])[0]
-    shared = shared_file.load(place)
+    shared = shared_file.load(place, turn.ledger.clashes)
     settled = clash.offer.apply(shared.version, shared.rules) else return turn.commit(ledger)
     shared_file.check_rules_fit(place, shared.rules, settled)
 
@@ -114,7 +114,7 @@ pub fn accept(place: Place, number: Int, restore: Bool) {
         clash.adders(),
         shared.version,
         settled,
-        shared.rules.keying,
+        clash.offer.keying(shared.rules),
       )
     }
 

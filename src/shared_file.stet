@@ -1,6 +1,7 @@
 // Reads the shared file and its rules, which people and other programs may edit at any time.
 import io
 import tasks
+import ./clashes { Clashes }
 import ./document
 import ./places { Place, Unreadable }
 import ./store { Overtaken, Store }
@@ -9,14 +10,15 @@ import ./versions { Version }
 
 pub data SharedFile { bytes: List<u8>?, version: Version, rules: Rules }
 
-// A missing or blank file has no settings.
-pub fn load(place: Place) -> SharedFile {
+// A missing or blank file has no settings. It's indexed for the clashes that are `waiting`.
+pub fn load(place: Place, waiting: Clashes = Clashes {}) -> SharedFile {
   // Its target has its own lock, ledger and rules, and a merge here would replace the link.
   if places.is_link(place.file()) {
     fail Unreadable { path: place.file().display(), reason: "it has been replaced by a link" }
   }
 
-  rules = load_rules(place)
+  var rules = load_rules(place)
+  rules.looked_up.extend(waiting.keyed_lists())
   bytes = places.read_if_exists(place.file())
   if bytes is some(written) and not written.trim().is_empty() {
     version = versions.parse(written, rules) catch e {

@@ -1,5 +1,6 @@
 // Shows and takes a waiting change to one entry of a keyed list, or to one of its members.
 import ./clashes { Refusal }
+import ./entries { times, without }
 import ./keyed { Spot }
 import ./keys { Key }
 import ./merge { Settings }
@@ -31,4 +32,13 @@ pub fn with_taken(file: Version, key: Key, spot: Spot, wanted: Node?) -> List<Te
   }
 
   list
+}
+
+// Under a key that's newer than the clash, another entry may have the identity that a take gives.
+pub fn check_repeats(before: [Text], after: [Text]) {
+  claim succeeds
+    == every identity: Text { times(after, identity) <= max(times(before, identity), 1) }
+
+  repeats = without(after, before + without(Set.of(after).keys(), before))
+  if not repeats.is_empty() { fail Refusal.makes_a_repeat }
 }

@@ -36,6 +36,9 @@ pub fn Group.covers(self, key: Key) -> Bool {
 pub type Rules {
   arrays: Map<Key, Treatment>,
   pub readonly keying: Keying,
+  // the lists to index, each with a key that it has or had
+  pub looked_up: Set<(Key, Text)> = Set(),
+
   pub readonly groups: List<Group>,
 }
 
@@ -51,7 +54,9 @@ pub fn parse(bytes: [u8]) -> Rules {
   rules.declare(written.sets, :set)
   rules.declare(written.lists + written.keys.keys(), :list)
   for pointer, member in written.keys {
-    rules.keying[key_for(pointer)] = key_for(member).replace("~", "~0").replace("/", "~1")
+    (key, by) = (key_for(pointer), key_for(member).replace("~", "~0").replace("/", "~1"))
+    rules.keying[key] = by
+    rules.looked_up.add((key, by))
   }
 
   for name, pointers in written.groups {

@@ -43,7 +43,7 @@ pub fn parse(bytes: [u8], rules: Rules) -> Version {
   claim if succeeds { rules.has_classified(result.settings) }
 
   written = document.parse(bytes)
-  indexes = Map.of_pairs(rules.keying.map((key, by) => ((key, by), index_of(written, key, by))))
+  indexes = Map.of(rules.looked_up.keys(), ((key, by)) => ((key, by), index_of(written, key, by)))
   Version { settings: rules.classify(written.settings()), document: written, indexes }
 }
 

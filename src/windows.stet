@@ -93,7 +93,7 @@ fn merge_copy(edit turn: Store, id: WindowId) {
   io.sync_parent(path)
 
   turn.check_clashes()
-  shared = shared_file.load(place)
+  shared = shared_file.load(place, ledger.clashes)
   mine = versions.parse(bytes, shared.rules) catch e {
     fail Unreadable { path: path.display(), reason: e.reason }
   }
