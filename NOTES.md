@@ -31,7 +31,7 @@
 - `take` is refused if it would change only part of a group, as the order of a list in one is, or if the setting's object has become a value. `--restore` doesn't change that, and those reasons are given first.
 - The waiting value decides what's a list or a set for `take`, even inside an object that's declared a single value. One of just numbers is a single value, unless it's declared otherwise. The file's array counts whatever its kind, and if there's none, the file lacks every entry.
 - A repeated entry counts each time, but an addition that two of a clash's windows both made counts once. An addition stops waiting once its window removes the entry, or any of that window's clashes that holds it is taken or dropped. A clash from before additions were recorded has none.
-- In a keyed list, an identity that's there twice counts twice for "would bring back". An addition that was waiting before the rule was added counts, unless that window's waiting saves also removed or edited an entry with its identity. The release before keyed lists didn't record those, so its additions need `--restore`.
+- In a keyed list, an identity that's there twice counts twice for "would bring back". An addition that was waiting before the rule was added counts, unless that window's waiting saves also removed or edited an entry with its identity. The release before keyed lists didn't record those, so its additions need `--restore`, as do those that were made under another key.
 - A window's waiting member becomes its waiting entry once that window removes the entry. Either becomes its waiting list once the window has that identity twice. A member's removal stops waiting once the file has no such entry.
 - While the file has an identity twice, its clashes show both values, joined by "and". In a heading, the names of both members are spelled as in a JSON Pointer.
 - A waiting member or entry keeps the key that it clashed under, even if the rule is changed or removed. So does a waiting order, while the list has no other key, until its window saves again. An edit doesn't give a waiting order a new number.

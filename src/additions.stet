@@ -11,24 +11,27 @@ import ./versions { Version }
 pub data Additions {
   // For a window's number and an array, each entry as often as it was added.
   waiting: Map<(Int, Key), List<Text>> = Map(),
-  // Where those include objects, the objects that left the array. In a keyed list, an addition that
-  // has the identity of one of them was only an edit.
-  replaced: Map<(Int, Key), List<Text>> = Map(),
+  replaced: Map<(Int, Key), Replaced> = Map(),  // wherever those include objects
 }
+
+// The objects that left an array. In a keyed list, an addition that has the identity of one of them
+// was only an edit. If the list had a key then, they're only those that matter under that key.
+data Replaced { objects: List<Text>, by: Text? }
 
 pub Additions is Json { omits_defaults = true }
 
 fn Additions.of(self, window: Int, key: Key) -> List<Text> { @waiting.get((window, key)) else [] }
 
-// An earlier release didn't record these, so any of its additions may have been an edit.
-fn Additions.replaced_in(self, window: Int, key: Key) -> List<Text> {
-  @replaced.get((window, key)) else @of(window, key)
+// Without a record that suits this key, as from an earlier release, any addition may be an edit.
+fn Additions.replaced_in(self, window: Int, key: Key, by: Text?) -> List<Text> {
+  known = @replaced.get((window, key)) else return @of(window, key)
+  if known.by is none or known.by == by { known.objects } else { @of(window, key) }
 }
 
 // What the window's additions are known by, leaving out its edits to a keyed list.
 fn Additions.new_in(self, window: Int, key: Key, keying: Keying) -> List<Text> {
   by = keying.get(key) else return @of(window, key)
-  edited = keyed.identities_of(@replaced_in(window, key), by)
+  edited = keyed.identities_of(@replaced_in(window, key, by), by)
   without(names_of(@of(window, key), key, keying), edited)
 }
 
@@ -76,12 +79,13 @@ pub fn Additions.note(
     var added = without(@of(window, key), removed)
     if is_held { added += without(has, had) }
     if added.any(is_object) {
-      gone = (@replaced_in(window, key) + without(removed, @of(window, key))).filter(is_object)
-      @replaced[(window, key)] = if keying.get(key) is some(by) {
-        keyed.counterparts(gone, added, by)
-      } else {
-        gone
-      }
+      by = keying.get(key)
+      var objects = @replaced_in(window, key, by) + without(removed, @of(window, key))
+      objects.retain(is_object)
+
+      // An identity that has left the list can be added again.
+      if by is some(member) { objects = keyed.counterparts(objects, added, member) }
+      @replaced[(window, key)] = Replaced { objects, by }
     } else {
       _ = @replaced.swap_remove((window, key))
     }
@@ -188,7 +192,7 @@ spec fn Additions.may_take(
 
 spec fn Additions.times_new(self, window: Int, key: Key, keying: Keying, name: Text) -> Int {
   by = keying.get(key) else return @times_added(window, key, name)
-  edits = times(keyed.identities_of(@replaced_in(window, key), by), name)
+  edits = times(keyed.identities_of(@replaced_in(window, key, by), by), name)
   max(times(names_of(@of(window, key), key, keying), name) - edits, 0)
 }
 

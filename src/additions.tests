@@ -181,6 +181,13 @@ test "adding an identity again counts, while another addition is waiting" {
   expect refused_for(3) == ""
 }
 
+test "an edit that changed the identity under another key is still an edit" {
+  start(grouped_and_keyed.replace("id", "line"), tabs("a1"), tabs(""))
+  save(1, tabs("a2"))
+  io.save("s.rules", grouped_and_keyed)
+  expect refused_for(1) == `[id="a"]`
+}
+
 test "once the key is removed, an edit is an addition again" {
   start(grouped_and_keyed, tabs("a1 b1"), tabs("b2"))
   save(1, tabs("a2 b1 c1"))
