@@ -15,7 +15,17 @@ import ./versions { Combined, Version, settings_after, stands }
 // How much of its subject an offer is for. Only a value's subject can be more than one list.
 pub type Part = value | order | entry(Spot)
 
+spec fn has_part(held: Held, part: Part) -> Bool {
+  match part {
+    :value => held is :value
+    :order => held is :order or (held is :keyed(waiting) and waiting.has_order)
+    :entry(spot) => held is :keyed(waiting) and waiting.spots.has(spot)
+  }
+}
+
 fn parts_of(held: Held) -> List<Part> {
+  claim every part: Part { result.has(part) == has_part(held, part) }
+
   match held {
     :value => [:value]
     :order => [:order]
@@ -90,16 +100,23 @@ pub fn Clashes.record(
   rules: Rules,
 ) {
   // Each change that was held is in an offer of this window's.
-  claim every key, held in combined.held, part in parts_of(held) {
-    any subject: Group {
-      is_in(key, subject) and is_offered(@list, window, subject, part, mine, file, rules)
+  claim every key, held in combined.held, part: Part {
+    if has_part(held, part) {
+      any subject: Group, wide: Part {
+        is_in(key, subject)
+          and includes(wide, part)
+          and is_offered(@list, window, subject, wide, mine, file, rules)
+      }
     }
   }
 
   // So is each setting that it had waiting, with its latest value.
   claim every clash in old @list {
     if clash.windows.has(window) {
-      is_offered(@list, window, clash.offer.subject, clash.offer.part, mine, file, rules)
+      any wide: Part {
+        includes(wide, clash.offer.part)
+          and is_offered(@list, window, clash.offer.subject, wide, mine, file, rules)
+      }
     }
   }
 
@@ -110,6 +127,26 @@ pub fn Clashes.record(
 
   @added.note(window, base, mine, combined.held, rules.keying)
   subjects = widen(@subjects_of(window, combined), mine)
+  @renew(window, subjects, mine, file, rules)
+}
+
+// Makes these the window's only offers.
+fn Clashes.renew(
+  edit self,
+  window: Int,
+  subjects: [(Group, Part)],
+  mine: Version,
+  file: Version,
+  rules: Rules,
+) {
+  claim every (subject, part) in subjects {
+    is_offered(@list, window, subject, part, mine, file, rules)
+  }
+
+  claim every clash in old @list, other in clash.windows {
+    other == window or is_over(clash.offer, file, rules) or is_kept(@list, clash, other)
+  }
+
   var by_meaning = @withdraw(window, rules)
   for at, (subject, part) in subjects {
     invariant every done in subjects[..at] {
@@ -121,11 +158,6 @@ pub fn Clashes.record(
 
   @list.retain(clash => not clash.windows.is_empty())
   @forget_met(file, rules)
-
-  // Tidying up only removed offers that no window wants, or that the file has.
-  prove every (subject, part) in subjects {
-    is_offered(@list, window, subject, part, mine, file, rules)
-  }
 }
 
 // The list has this clash's number and offer, for this window.
@@ -181,8 +213,10 @@ fn Clashes.subjects_of(self, window: Int, combined: Combined) -> List<(Group, Pa
     if clash.windows.has(window) { result.has((clash.offer.subject, clash.offer.part)) }
   }
 
-  claim every key, held in combined.held, part in parts_of(held) {
-    any found in result { is_in(key, found.0) and found.1 == part }
+  claim every key, held in combined.held, part: Part {
+    if has_part(held, part) {
+      any subject: Group { is_in(key, subject) and result.has((subject, part)) }
+    }
   }
 
   var subjects = Set<(Group, Part)>()
@@ -199,32 +233,66 @@ fn Clashes.subjects_of(self, window: Int, combined: Combined) -> List<(Group, Pa
       if done.windows.has(window) { subjects.has((done.offer.subject, done.offer.part)) }
     }
 
-    invariant every done, held in combined.held, one in parts_of(held) {
-      _rest.has(done) or any found in subjects { is_in(done, found.0) and found.1 == one }
+    invariant every done, held in combined.held, one: Part {
+      _rest.has(done)
+        or not has_part(held, one)
+        or any subject: Group { is_in(done, subject) and subjects.has((subject, one)) }
     }
 
-    for one in parts_of(part) { subjects.add((combined.groups.subject_of(key), one)) }
+    add_parts(edit subjects, combined.groups.subject_of(key), part)
   }
 
   subjects.keys()
 }
 
+fn add_parts(edit subjects: Set<(Group, Part)>, subject: Group, held: Held) {
+  claim every known in old subjects { subjects.has(known) }
+  claim every part: Part {
+    if has_part(held, part) { subjects.has((subject, part)) }
+  }
+
+  for part in parts_of(held) { subjects.add((copy subject, part)) }
+}
+
+// A list includes its entries, and an entry its members.
+spec fn includes(wide: Part, part: Part) -> Bool {
+  wide == part
+    or (part is :entry(spot) and (wide is :value or wide == :entry(Spot { ..spot, member: none })))
+}
+
 // A member only waits by itself while the window has its entry, and that isn't waiting whole. An
 // entry only does while its identity tells which one it is.
 fn widen(subjects: [(Group, Part)], mine: Version) -> List<(Group, Part)> {
-  all = Set.of(subjects.filter(((_, part)) => part is :entry(_)))
-  subjects.map(((subject, part)) => {
-    :entry(spot) = part else return (subject, part)
-    count = mine.positions(subject.roots[0], spot).size
-    whole = (subject, Part.entry(spot.entry()))
-    if count > 1 {
-      (subject, :value)
-    } else if count == 0 or all.has(whole) {
-      whole
-    } else {
-      (subject, part)
+  claim every (subject, part) in subjects {
+    any wide: Part { includes(wide, part) and result.has((subject, wide)) }
+  }
+
+  spots_waiting = Set.of(subjects.filter(((_, part)) => part is :entry(_)))
+  var widened = List<(Group, Part)>()
+  for at, (subject, part) in subjects {
+    invariant every done in subjects[..at] {
+      any wide: Part { includes(wide, done.1) and widened.has((done.0, wide)) }
     }
-  })
+
+    widened.push((subject, widest(subject, part, spots_waiting, mine)))
+  }
+
+  widened
+}
+
+fn widest(subject: Group, part: Part, waiting: Set<(Group, Part)>, mine: Version) -> Part {
+  claim includes(result, part)
+
+  :entry(spot) = part else return part
+  count = mine.positions(subject.roots[0], spot).size
+  whole = Part.entry(spot.entry())
+  if count > 1 {
+    :value
+  } else if count == 0 or waiting.has((subject, whole)) {
+    whole
+  } else {
+    part
+  }
 }
 
 // Where each offer is in the list.

@@ -2,7 +2,7 @@
 // member's name, spelled as a step of a key.
 import json
 import scan
-import ./entries { without }
+import ./entries { merged_times, times, without }
 import ./keys { Key }
 import ./merge { changed_keys }
 import ./syntax { Block, Node }
@@ -53,6 +53,8 @@ pub fn parse(entry: Str) -> Node {
 // Each value is JSON in its normal spelling, as a whole entry is.
 type Members = Map<Text, Text>
 
+type ByIdentity = Map<Text, Members>
+
 fn members_of(entry: Node) -> Members {
   :object(block) = entry else panic("only an object has an identity")
   Map.of_pairs(block.by_name.map((name, at) => (name, block.items[at].node.normal())))
@@ -64,7 +66,11 @@ fn entry_of(members: Members) -> Text {
 }
 
 // A list that has no identity twice, taken apart.
-data Split { names: List<Text>, by_identity: Map<Text, Members> }
+data Split { names: List<Text>, by_identity: ByIdentity }
+
+spec fn Split.lists_once(self, identity: Text) -> Bool {
+  times(@names, identity) == if @by_identity.has(identity) { 1 } else { 0 }
+}
 
 fn split(list: [Text], by: Text) -> Split? {
   var parts = Split { names: [], by_identity: Map() }
@@ -133,26 +139,120 @@ pub fn merge_list(base: [Text], mine: [Text], file: [Text], by: Text) -> Merged?
 }
 
 fn merge_split(base: Split, mine: Split, file: Split, by: Text) -> (Split, Waiting) {
-  var by_identity = copy file.by_identity, spots = List<Spot>(), staying = List<Text>()
-  for identity in changed_keys(base.by_identity, mine.by_identity) {
-    outcome = merge_entry(
-      base.by_identity.get(identity),
-      mine.by_identity.get(identity),
-      file.by_identity.get(identity),
-    )
-
-    spots += outcome.held.map(member => Spot { by, identity, member })
-    if outcome.entry is some(members) {
-      by_identity[identity] = members
-      if not mine.by_identity.has(identity) { staying.push(identity) }
-    } else {
-      _ = by_identity.swap_remove(identity)
+  // An identity is listed once if its entry is kept, and otherwise not at all.
+  claim every identity: Text {
+    if base.lists_once(identity) and mine.lists_once(identity) and file.lists_once(identity) {
+      result.0.lists_once(identity)
     }
   }
 
+  // Any other entry is counted as in an ordered list.
+  claim every name: Text {
+    base.by_identity.has(name)
+      or times(result.0.names, name)
+        == merged_times(times(base.names, name), times(mine.names, name), times(file.names, name))
+  }
+
+  claim is_merge(
+    base.by_identity, mine.by_identity, file.by_identity, result.0.by_identity, result.1.spots, by,
+  )
+
+  (by_identity, spots) = merge_entries(base.by_identity, mine.by_identity, file.by_identity, by)
+
   // An entry whose removal waits keeps its place, as it would if the file had added it.
+  staying =
+    base.by_identity.keys().filter(one => by_identity.has(one) and not mine.by_identity.has(one))
   merged = entries.merge_list(without(base.names, staying), mine.names, file.names)
   (Split { names: merged.entries, by_identity }, Waiting { spots, has_order: merged.is_clash })
+}
+
+spec fn is_merge(
+  base: ByIdentity,
+  mine: ByIdentity,
+  file: ByIdentity,
+  merged: ByIdentity,
+  spots: [Spot],
+  by: Text,
+) -> Bool {
+  every identity: Text {
+    undoes_nothing(base.get(identity), mine.get(identity), file.get(identity), merged.get(identity))
+  }
+    and every identity: Text, name: Text {
+      // Each addition, edit and removal is made, or else it waits.
+      not is_unmade(name, base.get(identity), mine.get(identity), merged.get(identity))
+        or spots.has(Spot { by, identity })
+        or spots.has(Spot { by, identity, member: name })
+    }
+    and every spot in spots {
+      // Nothing waits unless both sides changed that entry.
+      had = base.get(spot.identity)
+      mine.get(spot.identity) != had and file.get(spot.identity) != had
+    }
+}
+
+spec fn undoes_nothing(base: Members?, mine: Members?, file: Members?, merged: Members?) -> Bool {
+  // An entry only arrives if this window added it, so an edit never brings one back. It only leaves
+  // if this window removed it, and nobody else had edited it.
+  is_kept = if file is none {
+    mine is not none and base is none
+  } else {
+    mine is not none or file != base
+  }
+
+  // A member only changes if this window changed it, and nobody else had.
+  (merged is not none) == is_kept and every name: Text {
+    (had, current) = (member_in(base, name), member_in(file, name))
+    member_in(merged, name) == current
+      or (current == had and member_in(merged, name) == member_in(mine, name))
+  }
+}
+
+spec fn is_unmade(name: Text, base: Members?, mine: Members?, merged: Members?) -> Bool {
+  member_in(mine, name) != member_in(base, name)
+    and member_in(mine, name) != member_in(merged, name)
+}
+
+spec fn member_in(entry: Members?, name: Text) -> Text? { (try entry).get(name) }
+
+fn merge_entries(
+  base: ByIdentity,
+  mine: ByIdentity,
+  file: ByIdentity,
+  by: Text,
+) -> (ByIdentity, List<Spot>) {
+  claim is_merge(base, mine, file, result.0, result.1, by)
+
+  var merged = copy file, spots = List<Spot>()
+  changed = changed_keys(base, mine)
+  for at, identity in changed {
+    invariant every done: Text {
+      if changed[..at].has(done) {
+        undoes_nothing(base.get(done), mine.get(done), file.get(done), merged.get(done))
+      } else {
+        identical(merged.get(done), file.get(done))
+      }
+    }
+
+    invariant every done in changed[..at], name: Text {
+      not is_unmade(name, base.get(done), mine.get(done), merged.get(done))
+        or spots.has(Spot { by, identity: done })
+        or spots.has(Spot { by, identity: done, member: name })
+    }
+
+    invariant every spot in spots {
+      changed.has(spot.identity) and file.get(spot.identity) != base.get(spot.identity)
+    }
+
+    outcome = merge_entry(base.get(identity), mine.get(identity), file.get(identity))
+    spots += outcome.held.map(member => Spot { by, identity, member })
+    if outcome.entry is some(members) {
+      merged[identity] = members
+    } else {
+      _ = merged.swap_remove(identity)
+    }
+  }
+
+  (merged, spots)
 }
 
 data Outcome {
@@ -162,6 +262,12 @@ data Outcome {
 
 // What becomes of an entry that the window added, edited or removed.
 fn merge_entry(base: Members?, mine: Members?, file: Members?) -> Outcome {
+  claim undoes_nothing(base, mine, file, result.entry)
+  claim result.held.is_empty() or file != base
+  claim every name: Text {
+    not is_unmade(name, base, mine, result.entry) or result.held.has(none) or result.held.has(name)
+  }
+
   if mine is some(wanted) and file is some(current) {
     return merge_members(base else Map(), wanted, current)
   }
@@ -171,8 +277,30 @@ fn merge_entry(base: Members?, mine: Members?, file: Members?) -> Outcome {
 }
 
 fn merge_members(base: Members, mine: Members, file: Members) -> Outcome {
+  claim result.entry is some(merged) and every name: Text {
+    merged.get(name)
+      == if file.get(name) == base.get(name) { mine.get(name) } else { file.get(name) }
+  }
+
+  // Only a member that two windows changed differently waits.
+  claim every name: Text {
+    result.held.has(name) or not is_clash(name, base, mine, file)
+  }
+
+  claim every held in result.held { held is some(name) and is_clash(name, base, mine, file) }
+
   var members = copy file, held = List<Text?>()
-  for name in changed_keys(base, mine) {
+  changed = changed_keys(base, mine)
+  for at, name in changed {
+    invariant every done: Text {
+      is_made = changed[..at].has(done) and file.get(done) == base.get(done)
+      members.get(done) == if is_made { mine.get(done) } else { file.get(done) }
+    }
+
+    invariant every done: Text {
+      held.has(done) == (changed[..at].has(done) and is_clash(done, base, mine, file))
+    }
+
     if file.get(name) == mine.get(name) { continue }
     if file.get(name) != base.get(name) {
       held.push(name)
@@ -184,4 +312,9 @@ fn merge_members(base: Members, mine: Members, file: Members) -> Outcome {
   }
 
   Outcome { entry: members, held }
+}
+
+spec fn is_clash(name: Text, base: Members, mine: Members, file: Members) -> Bool {
+  (had, wanted, current) = (base.get(name), mine.get(name), file.get(name))
+  wanted != had and current != had and current != wanted
 }

@@ -44,16 +44,16 @@ pub fn merge(
     }
   }
 
-  // A list or a set only gains an entry that this window added.
+  // A list or a set only gains an entry that this window added. keyed.stet says so of keyed lists.
   claim every key: Key, entry: Text {
-    if times_in(mine.get(key), entry) <= times_in(base.get(key), entry) {
+    if not keying.has(key) and times_in(mine.get(key), entry) <= times_in(base.get(key), entry) {
       times_in(result.settings.get(key), entry) <= times_in(file.get(key), entry)
     }
   }
 
   // It only loses an entry that this window removed.
   claim every key: Key, entry: Text {
-    if times_in(mine.get(key), entry) >= times_in(base.get(key), entry) {
+    if not keying.has(key) and times_in(mine.get(key), entry) >= times_in(base.get(key), entry) {
       times_in(result.settings.get(key), entry) >= times_in(file.get(key), entry)
     }
   }
@@ -69,6 +69,14 @@ pub fn merge(
     mine.get(key) == base.get(key)
       or result.held.get(key) == :value
       or has_change(base.get(key), mine.get(key), file.get(key), result.settings.get(key))
+      or is_keyed_merge(
+        base.get(key),
+        mine.get(key),
+        file.get(key),
+        keying.get(key),
+        result.settings.get(key),
+        result.held.get(key),
+      )
   }
 
   // A change is only held if someone else changed that setting or its group.
@@ -101,6 +109,19 @@ pub fn merge(
     invariant every done in changed[..at] {
       held.get(done) == :value
         or has_change(base.get(done), mine.get(done), file.get(done), settings.get(done))
+        or is_keyed_merge(
+          base.get(done),
+          mine.get(done),
+          file.get(done),
+          keying.get(done),
+          settings.get(done),
+          held.get(done),
+        )
+    }
+
+    invariant every done: Key, entry: Text {
+      keying.has(done)
+        or is_one_sided(base.get(done), mine.get(done), file.get(done), settings.get(done), entry)
     }
 
     outcome = outcome_at(key, base, mine, file, grouping, contested, keying)
@@ -143,8 +164,22 @@ fn outcome_at(
   contested: Set<Int>,
   keying: Keying,
 ) -> Outcome {
+  claim every entry: Text {
+    keying.has(key)
+      or grouping.has(key)
+      or is_one_sided(base.get(key), mine.get(key), file.get(key), result.value, entry)
+  }
+
   claim result.held == :value
     or has_change(base.get(key), mine.get(key), file.get(key), result.value)
+    or is_keyed_merge(
+      base.get(key),
+      mine.get(key),
+      file.get(key),
+      keying.get(key),
+      result.value,
+      result.held,
+    )
 
   group = grouping.get(key)
     else return merge_value(base.get(key), mine.get(key), file.get(key), keying.get(key))
@@ -158,6 +193,7 @@ fn merge_value(base: Value?, mine: Value?, file: Value?, key_member: Text? = non
     result.value == file
   } else {
     has_change(base, mine, file, result.value)
+      or is_keyed_merge(base, mine, file, key_member, result.value, result.held)
   }
 
   if file == base or file == mine { return Outcome { value: mine } }
@@ -192,6 +228,22 @@ fn merge_keyed(base: Value?, mine: Value?, file: Value?, by: Text) -> Outcome {
   Outcome { value: file, held: if wanted == had or wanted == current { none } else { :value } }
 }
 
+// The list has what merging by identity gave, and what that left waiting is held.
+pub spec fn is_keyed_merge(
+  base: Value?,
+  mine: Value?,
+  file: Value?,
+  key_member: Text?,
+  merged: Value?,
+  held: Held?,
+) -> Bool {
+  some(by) = key_member else return false
+  keyed.merge_list(entries_of(base), entries_of(mine), entries_of(file), by) returns _
+    and keyed.merge_list(entries_of(base), entries_of(mine), entries_of(file), by) is some(found)
+    and (merged == :list(found.entries) or (merged is none and found.entries.is_empty()))
+    and (held == :keyed(found.waiting) or (held is none and found.waiting == keyed.Waiting {}))
+}
+
 // Many applications leave out an empty list, so a missing one counts as empty.
 fn is_set(value: Value?) -> Bool { value is none | some(:set(_)) }
 fn is_list(value: Value?) -> Bool { value is none | some(:list(_)) }
@@ -206,6 +258,19 @@ fn unless_removed(take merged: Value, mine: Value?, file: Value?) -> Value? {
 
 pub spec fn times_in(value: Value?, entry: Text) -> Int {
   if value is some(:set(found) | :list(found)) { times(found, entry) } else { 0 }
+}
+
+// The entry only comes or goes in the file as it did in the window.
+spec fn is_one_sided(
+  base: Value?,
+  mine: Value?,
+  file: Value?,
+  merged: Value?,
+  entry: Text,
+) -> Bool {
+  own = times_in(mine, entry) - times_in(base, entry)
+  made = times_in(merged, entry) - times_in(file, entry)
+  (own > 0 or made <= 0) and (own < 0 or made >= 0)
 }
 
 // The merged value is the window's, or has both sides' additions and removals.

@@ -39,6 +39,7 @@ pub fn check_repeats(before: [Text], after: [Text]) {
   claim succeeds
     == every identity: Text { times(after, identity) <= max(times(before, identity), 1) }
 
-  repeats = without(after, before + without(Set.of(after).keys(), before))
-  if not repeats.is_empty() { fail Refusal.makes_a_repeat }
+  for identity in without(after, before) {
+    if after.count(other => other == identity) > 1 { fail Refusal.makes_a_repeat }
+  }
 }

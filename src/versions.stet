@@ -3,7 +3,7 @@ import ./document { Document }
 import ./entries { merged_times }
 import ./keyed { Keying, Spot }
 import ./keys { Key, is_at_or_below, is_below }
-import ./merge { Held, Settings, Value, times_in }
+import ./merge { Held, Settings, Value, is_keyed_merge, times_in }
 import ./syntax { Block, Node }
 import ./treatments { Groups, Rules, is_in, is_number, is_reshaped }
 
@@ -80,10 +80,11 @@ pub fn combine(base: Version, mine: Version, file: Version, rules: Rules) -> Com
     }
   }
 
-  // A list or a set only gains an entry that this window added.
+  // A list or a set only gains an entry that this window added. keyed.stet says so of keyed lists.
   claim every key: Key, entry: Text {
     now = settings_after(file, result.rewritten).get(key)
-    if times_in(mine.at(key), entry) <= times_in(base.at(key), entry) {
+    if not rules.keying.has(key)
+        and times_in(mine.at(key), entry) <= times_in(base.at(key), entry) {
       times_in(now, entry) <= times_in(file.at(key), entry)
     }
   }
@@ -91,7 +92,8 @@ pub fn combine(base: Version, mine: Version, file: Version, rules: Rules) -> Com
   // It only loses an entry that this window removed.
   claim every key: Key, entry: Text {
     now = settings_after(file, result.rewritten).get(key)
-    if times_in(mine.at(key), entry) >= times_in(base.at(key), entry) {
+    if not rules.keying.has(key)
+        and times_in(mine.at(key), entry) >= times_in(base.at(key), entry) {
       times_in(now, entry) >= times_in(file.at(key), entry) or is_uncounted(now, entry)
     }
   }
@@ -103,6 +105,16 @@ pub fn combine(base: Version, mine: Version, file: Version, rules: Rules) -> Com
       or result.held.get(key) == :value
       or stands(after, key, mine.at(key))
       or has_entry_changes(base.at(key), mine.at(key), file.at(key), after.get(key))
+      or any merged: Value? {
+        is_keyed_merge(
+          base.at(key),
+          mine.at(key),
+          file.at(key),
+          rules.keying.get(key),
+          merged,
+          result.held.get(key),
+        ) and is_written(after, key, merged, rules)
+      }
   }
 
   // A change is only held if someone else changed that setting, or it's in a group that they
