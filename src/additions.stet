@@ -44,6 +44,7 @@ spec fn times_at(version: Version, key: Key, entry: Text) -> Int {
 }
 
 // A save's additions only wait if it's held, but its removals undo earlier additions either way.
+// In a keyed list, an addition that's edited goes on waiting with its new value.
 pub fn Additions.note(
   edit self,
   window: Int,
@@ -54,12 +55,14 @@ pub fn Additions.note(
 ) {
   claim every other: Int, key: Key, entry: Text {
     before = (old self).times_added(other, key, entry)
-    @times_added(other, key, entry)
-      == if other == window and mine.at(key) != base.at(key) {
-        after_save(before, base, mine, key, entry, held)
-      } else {
-        before
-      }
+    is_keyed_merge = other == window and keying.has(key) and held.get(key) != :value
+    is_keyed_merge
+      or @times_added(other, key, entry)
+        == if other == window and mine.at(key) != base.at(key) {
+          after_save(before, base, mine, key, entry, held)
+        } else {
+          before
+        }
   }
 
   changed = Set.of(merge.changed_keys(base.settings, mine.settings))
@@ -67,8 +70,10 @@ pub fn Additions.note(
     invariant every other: Int, done: Key, entry: Text {
       before = (old self).times_added(other, done, entry)
       is_done = other == window and changed.has(done) and not _rest.has(done)
-      @times_added(other, done, entry)
-        == if is_done { after_save(before, base, mine, done, entry, held) } else { before }
+      is_keyed_merge = other == window and keying.has(done) and held.get(done) != :value
+      is_keyed_merge
+        or @times_added(other, done, entry)
+          == if is_done { after_save(before, base, mine, done, entry, held) } else { before }
     }
 
     is_held = held.get(key) == :value
@@ -77,9 +82,14 @@ pub fn Additions.note(
     (had, has) = (base.entries_at(key), mine.entries_at(key))
     removed = without(had, has)
     var added = without(@of(window, key), removed)
-    if is_held { added += without(has, had) }
+    by = keying.get(key)
+    if is_held {
+      added += without(has, had)
+    } else if by is some(member) {
+      added += keyed.counterparts(without(has, had), without(@of(window, key), added), member)
+    }
+
     if added.any(is_object) {
-      by = keying.get(key)
       var objects = @replaced_in(window, key, by) + without(removed, @of(window, key))
       objects.retain(is_object)
 

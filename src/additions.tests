@@ -181,6 +181,12 @@ test "adding an identity again counts, while another addition is waiting" {
   expect refused_for(3) == ""
 }
 
+test "an addition that's waiting in a whole list still counts once it's edited" {
+  start(`{"keys": {"/l": "id"}}`, tabs("a1 b1"), tabs("b2"))
+  for saved in ["a1 b1 c1 c1", "a2 b1 c1", "a3 b1 c2"] { save(1, tabs(saved), width: 0) }
+  expect refused_for(3) == `[id="a"]`
+}
+
 test "an edit that changed the identity under another key is still an edit" {
   start(grouped_and_keyed.replace("id", "line"), tabs("a1"), tabs(""))
   save(1, tabs("a2"))
