@@ -33,6 +33,7 @@ An older window's value may have a list or a set with entries that you've since 
 |-|-|-|-|
 | Single value | Strings, numbers, booleans, null, arrays of just numbers, and any array or object that you declare | Whole | Two windows changed it differently |
 | Ordered list | Other arrays | Additions, removals and moves all count | No order honors both windows' moves. Only the order waits |
+| Keyed list | Those that you declare | As an ordered list, but by identity, and each entry by its members | As an ordered list does, or two windows changed one member differently, or one edited an entry that another removed |
 | Set | Those that you declare | Additions and removals count, and order doesn't | Never, while it stays an array |
 | Group | Those that you declare | All of it from one window | Two windows changed any parts of it, and disagree |
 
@@ -43,11 +44,39 @@ An object's members are settings of their own. To say otherwise, write `settings
   "sets": ["/spelling/words"],
   "lists": ["/rulers"],
   "singles": ["/terminal/command"],
+  "keys": {"/recent": "file"},
   "groups": {"geometry": ["/window/position", "/window/size"]}
 }
 ```
 
-**An entry is known by its whole value,** so editing an object in a list removes one entry and adds another. If one window removes `{"path": "a", "line": 1}` and an older one changes its line, that path is back in the list, with no clash. If two windows edit it differently, it's there twice. The way around that is to declare the list under `"singles"`. Two windows' changes to it then clash, and you choose one whole list. A single value has no entries, so `take` won't warn you of any that it brings back.
+**Without a key, an entry is known by its whole value,** so editing an object in a list removes one entry and adds another. If one window removes `{"path": "a", "line": 1}` and an older one changes its line, that path is back in the list, with no clash. If two windows edit it differently, it's there twice. So give such a list a key. If you declare it under `"singles"` instead, two windows' changes to it clash, and you choose one whole list. A single value has no entries, so `take` won't warn you of any that it brings back.
+
+## Keyed lists
+Under `"keys"`, name the member that tells a list's entries apart. Its value is an entry's *identity*, if it's a string or a number. Any other entry is known by its whole value. A keyed list can't also be a set or a single value.
+
+Here the inner editor pins a.txt, moves its cursor and removes b.txt. The outer one moves both cursors:
+
+    echo '{"keys": {"/recent": "file"}}' > editor.json.rules
+    echo '{"recent": [{"file": "a.txt", "line": 1, "pin": false}, {"file": "b.txt", "line": 1}]}' > editor.json
+    manywin run editor.json sh -c '
+      manywin run editor.json sed -i "s/1, .*]/5, \"pin\": true}]/" {}
+      sed -i "s/1/9/g" "$MANYWIN_FILE"'
+    cat editor.json    # {"recent": [{"file": "a.txt", "line": 5, "pin": true}]}
+    manywin clashes editor.json
+    # /recent[file="a.txt"]/line
+    #   in the file: 5
+    #   [1] from window 1: 9
+    # /recent[file="b.txt"]
+    #   in the file: not set
+    #   [2] from window 1: {"file":"b.txt","line":9}
+    manywin take editor.json 1              # changes just that line
+    manywin take editor.json 2 --restore    # puts b.txt back, at the end
+
+- Each member is a single value, even an array or an object. An edited entry keeps its place, its comments and its layout. Changing its identity removes it and adds another.
+- If two windows add one identity, there's one entry with the members of both.
+- An edit to an entry that the file no longer has waits as that whole entry. So does the removal of one that someone else has edited. That window then has no clashes on its members.
+- A member can't be taken once the file lacks its entry, even with `--restore`. Neither a member nor an entry can while the file has that identity twice.
+- If the file or the window has an identity twice, or had at its last save, that save treats the list as one value. In a group, the list comes whole from one window. Either way, `take` goes by identity to tell what it would bring back.
 
 ## From an application or a script
 
@@ -67,29 +96,36 @@ The proofs are about one save or one `take`, once the files and the rules have b
 **Proved of a save:**
 - A window whose settings haven't changed produces no new file, and has nothing held back.
 - A setting that the window didn't change keeps the file's value. So does a single value that someone else changed.
-- A list or a set only gains entries that the window added, and only loses those that it removed. If a list is left with just numbers, it reads back as a single value, and the proof doesn't count those.
+- A set or a list with no key only gains entries that the window added, and only loses those that it removed. If a list is left with just numbers, it reads back as a single value, and the proof doesn't count those.
 - Each group in the rules comes whole from the window or whole from the file, however groups overlap or nest. Reading a declared single value as a group, and refusing a name inside an array, are only tested.
-- Each changed value, addition and removal is either made or held back. It's only held back if someone else changed that setting or its group. A setting is only in a group if the rules say so, or if it's at or below one that changed between an object and a value.
-- The list of clashes gets the window's offer for whatever was held back, and a fresh one for whatever that window had waiting. Other windows' offers stay, under their numbers. An offer is only left out if it's found to be in the file already. Copying a window's values into an offer, and comparing offers with each other and with the file, are only tested.
+- Each changed value, addition and removal is either made or held back, or else its list is keyed and gets what the merge by identity gave, as below. It's only held back if someone else changed that setting or its group. A setting is only in a group if the rules say so, or if it's at or below one that changed between an object and a value.
+- The list of clashes gets the window's offer for whatever was held back, and a fresh one for whatever that window had waiting. A member's may be for its whole entry or list, and an entry's for its list. Other windows' offers stay, under their numbers. An offer is only left out if it's found to be in the file already. Copying a window's values into an offer, and comparing offers with each other and with the file, are only tested.
+
+**Proved of a merge by identity,** between taking the entries apart into members and putting them together again. Those two steps are only tested, as are noticing a repeated identity and the order of the entries:
+- An entry only arrives if the window added it, so an edit never brings one back. It only leaves if the window removed it and nobody else had edited it.
+- A member only changes if the window changed it and nobody else had.
+- Each addition, edit and removal is made or waits. An entry or its member only waits if both sides changed that entry.
+- Each identity is listed once if its entry is kept, and otherwise not at all. Other entries are counted as in an ordered list.
 
 **Proved of a `take` that isn't refused:**
 - Every setting outside the clash is left alone.
-- Taking a value gives the file all of that value. Taking an order adds and removes nothing.
+- Taking a value gives the file all of that value. Taking an order adds and removes nothing, and changes no member. What taking a member or an entry does inside its list is only tested.
 - Each group in the rules stays as it is, or comes whole from the offer.
 
 **Proved of the entries that a `take` adds:**
-- A save records a window's additions to an array only if that change was held back, and its removals cancel them. Other windows' records are left alone.
-- Without `--restore`, the file is only replaced after a check against the records of that clash's windows. The check passes exactly when each list and set has no entry more often than the file's array does, plus what one of those windows is recorded as adding.
+- A save records a window's additions to an array only if that change was held back, and its removals cancel them. Other windows' records are left alone. For a keyed list, that's only proved of a save that's held back whole, and telling edits from additions is only tested.
+- Without `--restore`, the file is only replaced after a check against the records of that clash's windows. The check passes exactly when each list and set has no entry more often than the file's array does, plus what one of those windows is recorded as adding. A keyed list's entries are counted by identity, and no record counts for a lone entry or member. Reading an identity is only tested.
 - Forgetting the records when their clash ends is only tested, as is reading the entries of an array that's a single value.
 
 **Proved of the commands:** only a save or a `take` asks for the shared file to be replaced, and only with the text of its result. A save isn't counted before its clashes have been recorded, or without the file if it changed that. `close` only removes a copy after its merge has succeeded, and a merge only succeeds if it commits, or finds the copy missing or unchanged. Only `discard` skips the merge. A recovery only merges a window whose owners, as the ledger has them under the lock, were found to have quit. Telling whether a process has quit is only tested, as is passing on the right versions and the right ledger.
 
 **Checked on every call,** or the program stops without saving:
 - The new text reads back as exactly the settings that the save or `take` chose.
-- It has each of the file's comments, except those that go with a setting or an entry that was removed or replaced, and it has no others. Where a comment stands is only tested, by examples.
+- It has each of the file's comments, except those that go with a setting or an entry that was removed or replaced, and it has no others. That an edited entry of a keyed list keeps the comments inside it is checked too. Where a comment stands is only tested, by examples.
 
 **Only tested:**
 - With generated inputs: reading JSON, that two windows' additions and removals don't clash, that groups are only joined if they overlap, that whatever a group or a single names comes whole from one side, and when a `take` is refused for splitting a group or lacking its object. The order of a merged list is tried for every two orders of four entries.
 - With generated runs of three windows and edits by hand: that each change stays in the file or the list through later saves, closes, takes and drops, that a `take` brings back only the entries that its refusal named, and that the commands agree with a plain model while windows save, close, die and reopen.
+- With generated runs on a keyed list: that its members and clashes agree with a plain model, and that no identity doubles or returns and no edit is lost, while identities repeat and the rules change.
 - With generated deletions of the ledger or its folder: that no path is given out twice, and a window only ever acts on its own copy.
 - With examples, simulated faults and real processes: reading the rules, the layout of a merged file, damaged files, ledgers from earlier releases, links, pipes and devices, the lock, recovery from kills and power cuts, and following processes and signals.
