@@ -2,7 +2,7 @@
 // remembered. A waiting value has both kinds, and taking it mustn't bring back the second.
 import json { Json }
 import ./entries { times, without }
-import ./keyed { Keying, names_of }
+import ./keyed { Keying, Spot, names_of }
 import ./keys { Key }
 import ./merge { Held }
 import ./versions { Version }
@@ -132,6 +132,15 @@ fn covers(scope: Scope, window: Int, key: Key) -> Bool {
 pub fn Additions.forget_inside(edit self, scope: Scope) {
   @waiting.retain(((window, key), _) => not covers(scope, window, key))
   @replaced.retain(((window, key), _) => not covers(scope, window, key))
+}
+
+// These entries of keyed lists were settled by themselves.
+pub fn Additions.forget_entries(edit self, settled: [(Int, Key, Spot)]) {
+  for (window, key, by), same in settled.group_by(((window, key, spot)) => (window, key, spot.by)) {
+    edit added = @waiting.get((window, key)) else continue
+    identities = Set.of(same.map(((_, _, spot)) => spot.identity))
+    added.retain(entry => not identities.has(keyed.name_of(entry, by)))
+  }
 }
 
 pub fn Additions.forget_outside(edit self, scope: Scope) {

@@ -187,6 +187,20 @@ test "an addition that's waiting in a whole list still counts once it's edited" 
   expect refused_for(3) == `[id="a"]`
 }
 
+test "an addition that was settled as a lone entry doesn't count for the whole list" {
+  start(`{"keys": {"/l": "id"}}`, tabs("b1"), tabs("b2"))
+  for saved in ["b1 c1 c1", "b1 c1", "b1 c2"] { save(1, tabs(saved), width: 0) }
+  expect numbers() == [3, 4] and refused_for(4) == `[id="c"]`
+  if each(false, true) {
+    settling.drop(place(), [4])
+  } else {
+    settling.accept(place(), 4, restore: true)
+  }
+
+  io.save("s", text_of(9, tabs("b2")))
+  expect refused_for(3) == `[id="c"]`
+}
+
 test "an edit that changed the identity under another key is still an edit" {
   start(grouped_and_keyed.replace("id", "line"), tabs("a1"), tabs(""))
   save(1, tabs("a2"))

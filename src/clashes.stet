@@ -52,6 +52,12 @@ pub fn Clash.adders(self) -> List<Int> {
   if @offer.part is :entry(_) { [] } else { @windows }
 }
 
+// The entry that it holds for each of its windows, if it's for a whole one.
+pub fn Clash.whole_entries(self) -> List<(Int, Key, Spot)> {
+  (:entry(spot), [key]) = (@offer.part, @offer.subject.roots) else return []
+  if spot.member is none { @windows.map(window => (window, key, spot)) } else { [] }
+}
+
 pub data Clashes { list: List<Clash> = [], last_number: Int = 0, added: Additions = Additions {} }
 
 // The list of each waiting entry or member, with the key that it clashed under.

@@ -149,5 +149,6 @@ fn remove(edit waiting: Clashes, numbers: [Int]) -> List<Clash> {
   }
 
   waiting.added.forget_inside(clashes.scope_of(removed))
+  waiting.added.forget_entries(removed.flat_map(clash => clash.whole_entries()))
   removed
 }
