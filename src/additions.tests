@@ -201,6 +201,13 @@ test "an addition that was settled as a lone entry doesn't count for the whole l
   expect refused_for(3) == `[id="c"]`
 }
 
+test "a record of an addition that's damaged doesn't count" {
+  start(grouped_and_keyed, tabs(""), tabs(""))
+  save(1, tabs("c1"))
+  io.save(place().ledger(), io.read_text(place().ledger()).replace(`["{\"id`, `["{id`))
+  expect refused_for(1) == `[id="c"]`
+}
+
 test "an edit that changed the identity under another key is still an edit" {
   start(grouped_and_keyed.replace("id", "line"), tabs("a1"), tabs(""))
   save(1, tabs("a2"))

@@ -19,8 +19,14 @@ pub fn identity_of(entry: Node, by: Text) -> Text? {
   if spelling.get(0) is some('"' | '0'..='9' | '-') { "[{by}={value.normal()}]" } else { none }
 }
 
+// Some entries come from the ledger, where damage may have left one that isn't JSON.
+fn identity_in(entry: Str, by: Text) -> Text? {
+  var input = scan.new(entry)
+  identity_of(syntax.parse_node(edit input) catch _ { return none }, by)
+}
+
 // What an entry is known by: its identity, or else its whole value.
-pub fn name_of(entry: Text, by: Text) -> Text { identity_of(parse(entry), by) else entry }
+pub fn name_of(entry: Text, by: Text) -> Text { identity_in(entry, by) else entry }
 
 // The same for each entry of the array at `key`, which needn't be a keyed list.
 pub fn names_of(list: [Text], key: Key, keying: Keying) -> List<Text> {
@@ -31,7 +37,7 @@ pub fn names_of(list: [Text], key: Key, keying: Keying) -> List<Text> {
 }
 
 pub fn identities_of(list: [Text], by: Text) -> List<Text> {
-  list.filter_map(entry => identity_of(parse(entry), by))
+  list.filter_map(entry => identity_in(entry, by))
 }
 
 // For each of `others` in turn, the next entry of `list` that's known by the same name, if any.
