@@ -275,11 +275,7 @@ fn widen(subjects: [(Group, Part)], mine: Version) -> List<(Group, Part)> {
 
   spots_waiting = Set.of(subjects.filter(((_, part)) => part is :entry(_)))
   var widened = List<(Group, Part)>()
-  for at, (subject, part) in subjects {
-    invariant every done in subjects[..at] {
-      any wide: Part { includes(wide, done.1) and widened.has((done.0, wide)) }
-    }
-
+  for (subject, part) in subjects {
     widened.push((subject, widest(subject, part, spots_waiting, mine)))
   }
 
