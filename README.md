@@ -114,7 +114,7 @@ The proofs are about one save or one `take`, once the files and the rules have b
 
 **Proved of the entries that a `take` adds:**
 - A save records a window's additions to an array only if that change was held back, and its removals cancel them. Other windows' records are left alone. For a keyed list, that's only proved of a save that's held back whole, and telling edits from additions is only tested.
-- Without `--restore`, the file is only replaced after a check against the records of that clash's windows. The check passes exactly when each list and set has no entry more often than the file's array does, plus what one of those windows is recorded as adding. A keyed list's entries are counted by identity, and no record counts for a lone entry or member. Reading an identity is only tested.
+- Without `--restore`, the file is only replaced after a check against the records of that clash's windows. The check passes exactly when each list and set has no entry more often than the file's array does, plus what one of those windows is recorded as adding. A keyed list's entries are counted by identity, and no record counts for a lone entry or member. Reading an identity, and choosing the key to read it by, are only tested.
 - Forgetting the records when their clash ends is only tested, as is reading the entries of an array that's a single value.
 
 **Proved of the commands:** only a save or a `take` asks for the shared file to be replaced, and only with the text of its result. A save isn't counted before its clashes have been recorded, or without the file if it changed that. `close` only removes a copy after its merge has succeeded, and a merge only succeeds if it commits, or finds the copy missing or unchanged. Only `discard` skips the merge. A recovery only merges a window whose owners, as the ledger has them under the lock, were found to have quit. Telling whether a process has quit is only tested, as is passing on the right versions and the right ledger.

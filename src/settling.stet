@@ -96,7 +96,12 @@ pub fn accept(place: Place, number: Int, restore: Bool) {
           text == taken.document.text()
             and added == store.ledger.clashes.added
             and store.ledger.clashes.list.any(
-              clash => clash.number == number and clash.adders() == windows
+              clash => clash.number == number
+                and if clash.offer.part is :entry(_) {
+                  windows.is_empty()
+                } else {
+                  clash.windows == windows
+                }
             )
         }
     }
