@@ -1,24 +1,29 @@
 # Notes
 
+## Open questions
+- Should "latest" win even where that brings back a removed entry? Its ticket doesn't name rules 3 and 10, so they stand. A covered group or list that `take` would refuse without `--restore` still waits, and so does an edit to a keyed entry that the file no longer has.
+- Should a covered keyed list that clashes as one value, because an identity is repeated, always be replaced? Rule 11 stands, so it waits if that would undo a member that its window didn't change, or drop an entry that someone else added.
+
 ## Rules that must always hold
 1. A window that changed nothing leaves my file exactly as it found it.
-2. A window never undoes a setting that it didn't change.
+2. A window never undoes a setting that it didn't change, except in a group that it wins by "latest".
 3. An entry that I removed from a list or a set never returns because an older window still remembered it, even by a `take`, unless I give that `--restore`.
 4. A group, such as window position and size, always comes whole from one window.
-5. No change of mine is lost: it's in the file, or in the list of clashes until I settle it. A `take` that's refused changes nothing.
+5. No change of mine is lost: it's in the file, or in the list of clashes until I settle it, unless "latest" covers it and a later save replaces it. A `take` that's refused changes nothing.
 6. Windows that save at once, a crash or a power cut never leave my file half written, or a save half counted.
 7. A file or a copy that can't be read is never taken for an empty one, or overwritten.
 8. One window's copy is never merged or removed as another's.
 9. No save or `take` gives a keyed list one identity twice, unless the file or that window already had it twice.
 10. Without `--restore`, an entry that I removed from a keyed list never returns because an older window edited it.
-11. A save never undoes a member that its window didn't change, and each edit or removal is in the file or in the list of clashes.
+11. A save never undoes a member that its window didn't change, except in a group that it wins by "latest", and each edit or removal is in the file or in the list of clashes.
+12. A window only wins a setting or a group that "latest" covers, and that it changed in that save.
 
 ## Other rules
 - The format is JSON alone: one object, with comments and trailing commas allowed. INI, TOML and YAML are refused.
 - The longest file name that works is 240 bytes, since a merge's draft adds 15 to it, and most file systems allow 255. A longer one is refused.
 - An entry with no identity is known by its whole value, so editing one removes it and adds another. It may be repeated in a keyed list, which is still merged by entry. A keyed list may also be under "lists".
 - An entry that two windows each added counts as each one's own addition. So it's back if I remove it before the second of them saves.
-- The first save wins until I settle the clash. The list of clashes has no cap. It has one heading for each setting or group, at most one value from each window, and no repeats.
+- Outside "latest", the first save wins until I settle the clash. The list of clashes has no cap. It has one heading for each setting or group, at most one value from each window, and no repeats.
 - Taking the removal of an object's last setting leaves `{}`, even if that window removed the object too.
 - Comments, layout and the order of names aren't settings. The shared file's are kept, and a window's edits to them aren't merged. A removed setting or entry takes along the comments inside it and at the end of its line, and a value that becomes another kind takes those inside it. An entry that a window edits keeps the ones that the window left in it. If an array that's a single value keeps its length, its comments keep their places.
 - A window doesn't see the others' changes until it's opened again. Defaults that an application writes into its copy count as changes.
@@ -30,12 +35,16 @@
 - A window's waiting value follows its later saves, under a new number. A clash ends by itself once the file has that value. Taking one leaves other windows' values for that setting in the list.
 - `take` is refused if it would change only part of a group, as the order of a list in one is, or if the setting's object has become a value. `--restore` doesn't change that, and those reasons are given first.
 - The waiting value decides what's a list or a set for `take`, even inside an object that's declared a single value. One of just numbers is a single value, unless it's declared otherwise. The file's array counts whatever its kind, and if there's none, the file lacks every entry.
-- A repeated entry counts each time, but an addition that two of a clash's windows both made counts once. An addition stops waiting once its window removes the entry, or any of that window's clashes that holds it is taken or dropped. A clash from before additions were recorded has none.
+- A repeated entry counts each time, but an addition that two of a clash's windows both made counts once. An addition stops waiting once its window removes the entry, or wins that list whole, or any of that window's clashes that holds it is taken or dropped. A clash from before additions were recorded has none.
 - In a keyed list, an identity that's there twice counts twice for "would bring back". An addition that was waiting before the rule was added counts, unless that window's waiting saves also removed or edited an entry with its identity. The release before keyed lists didn't record those, so its additions need `--restore`, as do those that were made under another key.
 - A window's waiting member becomes its waiting entry once that window removes the entry. Either becomes its waiting list once the window has that identity twice. A member's removal stops waiting once the file has no such entry.
 - While the file has an identity twice, its clashes show both values, joined by "and". In a heading, the names of both members are spelled as in a JSON Pointer.
 - A waiting member or entry keeps the key that it clashed under, even if the rule is changed or removed. So does a waiting order, while the list has no other key, until its window saves again. An edit doesn't give a waiting order a new number.
 - Even with `--restore`, taking a member or an entry is refused if the list is now in a group, or has become something other than an array, or if it would repeat an identity under a new key.
+- "latest" covers a group only if it covers each of the group's names, and those of any group that overlaps it. Otherwise all of it clashes as before. That goes too for an object that's declared a single value, or is a value in another version.
+- In a covered keyed list, removing an entry wins over an earlier edit to it. To tell what a whole list would undo, repeats of an identity are matched by counting from the front.
+- A waiting order that's covered is won once its window adds, removes or moves an entry of that list, and a waiting whole list once its window changes it at all, even if that change merges by itself. An edit to a keyed entry wins no order and no other member. A waiting group that's no longer one, or a waiting entry that the file has again, is only won a setting or a member at a time.
+- A window that wins the removal of an object's last setting removes the object too, if its copy lacks it.
 - While a clash in the ledger is damaged, merges, `clashes` and `take` are refused, with its number. `drop` removes it.
 - A copy's path is `FILE.windows/NUMBER-TAG/FILE`, with a random tag. A window from before there were tags keeps `FILE.windows/NUMBER/FILE`. A `run` from then that's still running refuses the newer ledger, so its copy is merged by the first `open`, `run` or `recover` after it quits.
 - If the ledger or all of `FILE.windows/` is deleted, numbers start again at 1, skipping those that still have a folder. An older window's copy is then kept, and reported as needing a merge by hand, with exit 1. `save` and `close` can't tell which is their process's, so they name every such copy.
