@@ -16,6 +16,7 @@ data RulesFile is Json {
   lists: List<Pointer> = [],
   keys: Map<Pointer, Text> = Map(),
   groups: Map<Text, List<Pointer>> = Map(),
+  latest: List<Pointer> = [],
 }
 
 type Treatment = single | set | list
@@ -40,6 +41,7 @@ pub type Rules {
   pub looked_up: Set<(Key, Text)> = Set(),
 
   pub readonly groups: List<Group>,
+  pub readonly latest: Set<Key> = Set(),  // The latest save wins at and below these.
 }
 
 pub fn defaults() -> Rules { Rules { arrays: Map(), keying: Map(), groups: [] } }
@@ -50,6 +52,7 @@ pub fn parse(bytes: [u8]) -> Rules {
   }
 
   var rules = defaults()
+  rules.latest.extend(written.latest.map(pointer => key_for(pointer)))
   rules.declare(written.singles, :single)
   rules.declare(written.sets, :set)
   rules.declare(written.lists + written.keys.keys(), :list)
@@ -91,7 +94,7 @@ fn key_for(pointer: Str) -> Key {
 // An array's entries aren't settings, so a rule about one would do nothing. Only a file can show
 // whether the 0 in /a/0 is a position or a name.
 pub fn Rules.check_fit(self, written: Document) {
-  for key in @arrays.keys() + @groups.flat_map(group => group.roots) {
+  for key in @arrays.keys() + @groups.flat_map(group => group.roots) + @latest.keys() {
     for parent in keys.parents(key) {
       is_position = keys.steps(key[parent.size..])[0].parse_digits(10) is not none
       if is_position and not written.entries_at(parent).is_empty() {
@@ -99,6 +102,16 @@ pub fn Rules.check_fit(self, written: Document) {
       }
     }
   }
+}
+
+pub spec fn is_covered(key: Key, rules: Rules) -> Bool {
+  any name in rules.latest { is_at_or_below(key, name) }
+}
+
+pub fn Rules.is_latest(self, key: Key) -> Bool {
+  claim result == is_covered(key, self)
+
+  @latest.has(key) or keys.parents(key).any(parent => @latest.has(parent))
 }
 
 // Turns the lists that are really sets or single values into those.

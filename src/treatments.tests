@@ -24,6 +24,10 @@ test "mistakes in the rules are refused" {
     `{"keys": {"/a": 1}}`,
     `{"keys": {"/a": "id", "/a": "file"}}`,
     `{"keys": {"/a": "id"}, "singles": ["/a"]}`,
+    `{"latest": ["a"]}`,
+    `{"latest": [""]}`,
+    `{"latest": ["/a~"]}`,
+    `{"latest": "/a"}`,
   )
   expect parse(text) fails Malformed { .. }
 }
@@ -39,6 +43,14 @@ test "a number in a pointer may be a name, but not a position" {
   rules = parse(`{"sets": ["/~0~1/0/words"]}`)
   rules.check_fit(document.parse(each(`{"~/": {"0": {"words": ["a"]}}}`, `{"~/": []}`)))
   expect rules.check_fit(document.parse(`{"~/": [{}]}`)) fails Malformed { .. }
+}
+
+test "a name under latest covers what's below it, and can't be inside an array" {
+  rules = parse(`{"latest": ["/a/0", "/q\""], "sets": ["/q\""]}`)
+  expect ["/a/0", "/a/0/b/c", `/q\"`].all(key => rules.is_latest(key))
+  expect not ["/a", "/a/00", "/q"].any(key => rules.is_latest(key))
+  rules.check_fit(document.parse(`{"a": {"0": 1}}`))
+  expect rules.check_fit(document.parse(`{"a": [1]}`)) fails Malformed { .. }
 }
 
 test "a group covers what's below its members, and groups that overlap become one" {
