@@ -134,6 +134,12 @@ pub fn Additions.forget_inside(edit self, scope: Scope) {
   @replaced.retain(((window, key), _) => not covers(scope, window, key))
 }
 
+// The file now has the window's whole value for these settings.
+pub fn Additions.forget_won(edit self, winner: Int, won: Set<Key>) {
+  @waiting.retain(((window, key), _) => window != winner or not won.has(key))
+  @replaced.retain(((window, key), _) => window != winner or not won.has(key))
+}
+
 // These entries of keyed lists were settled by themselves.
 pub fn Additions.forget_entries(edit self, settled: [(Int, Key, Spot)]) {
   for (window, key, by), same in settled.group_by(((window, key, spot)) => (window, key, spot.by)) {
@@ -176,7 +182,7 @@ pub fn Additions.check_taking(self, windows: [Int], file: Version, taken: Versio
   if not by_key.is_empty() { fail WouldBringBack { entries: by_key } }
 }
 
-fn Additions.returning(
+pub fn Additions.returning(
   self,
   windows: [Int],
   file: Version,

@@ -132,6 +132,7 @@ pub fn Clashes.record(
   }
 
   @added.note(window, base, mine, combined.held, rules.keying)
+  @added.forget_won(window, combined.won.values)
   subjects = widen(@subjects_of(window, combined), mine)
   @renew(window, subjects, mine, file, rules)
 }

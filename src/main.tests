@@ -919,3 +919,25 @@ test "a take doesn't repeat an identity under a new key" with scenarios {
     expect_recent(files("a3"))
   })
 }
+
+test "the latest change wins at a save, a close or a recovery, and only once" with scenarios {
+  with_windows(`{"lastDir":"/a","font":11}`, () => {
+    write_file("s.rules", `{"latest":["/lastDir"]}`)
+    save_as(2, `{"lastDir":"/b","font":11}`)
+    save_as(1, `{"lastDir":"/c","font":11}`)
+    expect read_file("s") == `{"lastDir":"/c","font":11}`
+    save_as(2, `{"lastDir":"/d","font":11}`)
+    save_as(1, `{"lastDir":"/c","font":14}`)
+    expect read_file("s") == `{"lastDir":"/d","font":14}`
+
+    write_copy(1, `{"lastDir":"/e","font":14}`)
+    expect run_command("close s --pid 901") == CommandResult {}
+    expect read_file("s") == `{"lastDir":"/e","font":14}`
+
+    write_copy(3, `{"lastDir":"/f","font":11}`)
+    write_file(boot_id, "second\n")
+    expect run_command("recover s") == CommandResult {}
+    expect read_file("s") == `{"lastDir":"/f","font":14}`
+    expect_listed([])
+  })
+}

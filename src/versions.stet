@@ -1,8 +1,10 @@
 // Carries a merge of settings back into the text of the shared file.
+import ./clashes { Clashes }
 import ./document { Document }
 import ./entries { merged_times }
 import ./keyed { Keying, Spot }
 import ./keys { Key, is_at_or_below, is_below }
+import ./latest { Save, Won }
 import ./merge { Held, Settings, Value, is_keyed_merge, times_in }
 import ./syntax { Block, Node }
 import ./treatments { Groups, Rules, is_in, is_number, is_reshaped }
@@ -50,10 +52,18 @@ pub fn parse(bytes: [u8], rules: Rules) -> Version {
 pub data Combined {
   rewritten: Version?,  // none if the file is to be left as it is
   held: Map<Key, Held>,
+  won: Won,
   groups: Groups,
 }
 
-pub fn combine(base: Version, mine: Version, file: Version, rules: Rules) -> Combined {
+pub fn combine(
+  base: Version,
+  mine: Version,
+  file: Version,
+  rules: Rules,
+  window: Int,
+  waiting: Clashes,
+) -> Combined {
   proved require rules.has_classified(mine.settings), rules.has_classified(file.settings)
   claim if mine.settings == base.settings { result.rewritten is none and result.held.is_empty() }
 
@@ -133,10 +143,13 @@ pub fn combine(base: Version, mine: Version, file: Version, rules: Rules) -> Com
   }
 
   groups = rules.groups_for(base.settings, mine.settings, file.settings)
-  merged = merge.merge(base.settings, mine.settings, file.settings, groups.grouping, rules.keying)
+  var merged =
+    merge.merge(base.settings, mine.settings, file.settings, groups.grouping, rules.keying)
+  won = Save { window, base, mine, file, rules, groups, waiting }.win(edit merged)
   Combined {
     rewritten: file.rewrite(merged.settings, mine.document, rules, rules.keying),
     held: merged.held,
+    won,
     groups,
   }
 }

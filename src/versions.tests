@@ -4,8 +4,14 @@ import ./samples { Sample }
 // The file's new text, or none if it's left alone.
 fn saved(base: Str, mine: Str, file: Str) -> Text? {
   rules = treatments.parse(samples.rules_text)
-  combine(parse(base, rules), parse(mine, rules), parse(file, rules), rules).rewritten?.document
-    .text()
+  combine(
+    parse(base, rules),
+    parse(mine, rules),
+    parse(file, rules),
+    rules,
+    1,
+    Clashes {},
+  ).rewritten?.document.text()
 }
 
 test "a new layout, spelling or order of a set isn't a change" {

@@ -1,0 +1,74 @@
+// Lets a window win the clashes of its save that "latest" covers. That never brings back an entry
+// which the window only remembered, so such a change waits as any other does.
+import ./additions { Additions }
+import ./clashes { Clashes }
+import ./keys { Key }
+import ./merge { Held, Merged, Settings }
+import ./treatments { Groups, Rules }
+import ./versions { Version }
+
+pub data Save {
+  window: Int,
+  base: read Version,
+  mine: read Version,
+  file: read Version,
+  rules: read Rules,
+  groups: read Groups,
+  waiting: read Clashes,  // from before this save
+}
+
+// The settings that got the window's whole value.
+pub data Won { values: Set<Key> = Set() }
+
+// Puts what the window wins into the merged settings, and stops holding it.
+pub fn Save.win(self, edit merged: Merged) -> Won {
+  if @rules.latest.is_empty() { return Won {} }
+
+  values = @values_won(merged.held)
+  put_values(edit merged.settings, values, @mine.settings)
+  merged.held.retain((key, _) => not values.has(key))
+  Won { values }
+}
+
+fn Save.values_won(self, held: Map<Key, Held>) -> Set<Key> {
+  var clashing = copy held
+  clashing.retain((key, part) => part is :value and @rules.is_latest(key))
+
+  // These are the additions that a `take` would count, if the values were left waiting.
+  var added = copy @waiting.added
+  added.note(@window, @base, @mine, clashing, @rules.keying)
+
+  var values = Set<Key>()
+  for key, _ in clashing {
+    if not @groups.grouping.has(key) and not @brings_back(key, added) { values.add(key) }
+  }
+
+  numbers = @groups_won(clashing.keys(), added)
+  for key, number in @groups.grouping {
+    if numbers.has(number) { values.add(key) }
+  }
+
+  values
+}
+
+// A group comes whole from one window, so it's won whole or not at all.
+fn Save.groups_won(self, clashing: [Key], added: Additions) -> Set<Int> {
+  var numbers = Set.of(clashing.filter_map(key => @groups.grouping.get(key)))
+  numbers.retain(number => @groups.by_number[number].roots.all(root => @rules.is_latest(root)))
+  for key, number in @groups.grouping {
+    if numbers.has(number) and @brings_back(key, added) { _ = numbers.swap_remove(number) }
+  }
+
+  numbers
+}
+
+fn Save.brings_back(self, key: Key, added: Additions) -> Bool {
+  not added.returning([@window], @file, @mine, @rules.keying, key).is_empty()
+}
+
+fn put_values(edit settings: Settings, won: Set<Key>, mine: Settings) {
+  settings.retain((key, _) => mine.has(key) or not won.has(key))
+  for key, value in mine {
+    if won.has(key) { settings[key] = value }
+  }
+}

@@ -1,0 +1,161 @@
+// Saves under "latest", on a fake disk.
+import io
+import system { FakeDisk }
+import ./additions { WouldBringBack }
+import ./places { Place, Unreadable, WindowId }
+import ./processes { ProcessId }
+import ./settling
+import ./windows
+
+with Fs, Disk, FileInfo, FileControl = FakeDisk.new()
+
+fn place() -> Place { places.locate("s") }
+
+fn window(number: Int) -> WindowId {
+  windows.open(place(), ProcessId { pid: 1, start_time: number, boot: "" })
+}
+
+fn save(text: Str, number: Int = 1) {
+  io.save(place().copy_file(window(number)), text)
+  windows.save(place(), window(number))
+}
+
+// Windows 1 and 2 load the first text, and then the file gets the second.
+fn start(rules: Str, loaded: Str, current: Str) {
+  io.save("s.rules", rules)
+  io.save("s", loaded)
+  for number in 1..=2 { _ = window(number) }
+  io.save("s", current)
+}
+
+fn expect_file(text: Str, waiting: Str = "") {
+  expect io.read_text("s").words().list().join("") == text
+  expect settling.report(place()).filter(line => not line.starts_with(" ")).join(" ") == waiting
+}
+
+test "a covered setting is won, and another clashes in the same save" {
+  start(
+    `{"latest":["/lastDir"]}`,
+    `{"lastDir":"/a","lastDirs":1,"theme":"plain"}`,
+    `{"lastDir":"/b","lastDirs":2,"theme":"dark"}`,
+  )
+  save(`{"lastDir":"/c","lastDirs":3,"theme":"plain"}`)
+  expect io.read_text("s") == `{"lastDir":"/c","lastDirs":2,"theme":"dark"}`
+  expect settling.report(place()) == ["/lastDirs", "  in the file: 2", "  [1] from window 1: 3"]
+}
+
+test "a removal wins and loses as any other change does" {
+  start(
+    `{"latest":["/find"]}`,
+    `{"find":{"text":"a","wrap":1,"folder":"/a"}}`,
+    `{"find":{"text":"b","wrap":2}}`,
+  )
+  save(`{"find":{"wrap":1,"folder":"/c"}}`)
+  expect_file(`{"find":{"wrap":2,"folder":"/c"}}`)
+  save(`{}`, 2)
+  expect_file(`{}`)
+  save(`{"find":{"wrap":3,"folder":"/c"}}`)
+  expect_file(`{"find":{"wrap":3}}`)
+}
+
+test "a name inside an array is refused" {
+  start(`{}`, `{"position":[0,0],"font":11}`, `{"position":[0,0],"font":11}`)
+  io.save("s.rules", `{"latest":["/position/0"]}`)
+  expect save(`{"position":[0,0],"font":14}`) fails Unreadable {
+    reason: "/position/0 is inside an array, so name all of /position",
+    ..,
+  }
+}
+
+const geometry = `
+  {"window": {
+    "position": [1920, 0], // in pixels
+    "size": [1200, 900],
+    "zoom": 2
+  }}
+  `
+
+test "a covered group is replaced whole, with the file's comments and layout" {
+  start(
+    `{"groups":{"geometry":["/window/position","/window/size"]},"latest":["/window"]}`,
+    `{"window":{"position":[0,0],"size":[800,600],"zoom":1}}`,
+    geometry,
+  )
+  save(`{"window":{"position":[3840,0],"size":[800,600],"zoom":1}}`)
+  won = geometry.replace("1920", "3840").replace("1200, 900", "800, 600")
+  expect io.read_text("s") == won
+  save(`{"window":{"position":[0,0],"size":[800,600],"zoom":3}}`, 2)
+  expect io.read_text("s") == won.replace("2", "3") and settling.count(place()) == 0
+}
+
+test "a group that's only partly covered clashes whole, even if the rest isn't set" {
+  (rules, heading) = each(
+    (`{"groups":{"g":["/a/x","/b"]},"latest":["/a"]}`, "g"),
+    (`{"groups":{"g":["/a/x","/a/y"],"h":["/a/y","/b"]},"latest":["/a"]}`, "g + h"),
+    (`{"singles":["/a"],"latest":["/a/x"]}`, "/a"),
+  )
+  start(rules, `{"a":{"x":0}}`, `{"a":{"x":1}}`)
+  save(`{"a":{"x":2}}`)
+  expect_file(`{"a":{"x":1}}`, heading)
+}
+
+test "an object and a value replace each other only if all of the object is covered" {
+  (current, saved) = each((`{"a":false}`, `{"a":{"x":1,"y":0}}`), (`{"a":{"x":1}}`, `{"a":false}`))
+  name = each("/a", "/a/x")
+  start(`{"latest":["@"]}`.replace("@", name), `{"a":{"x":0,"y":0}}`, current)
+  save(saved)
+  if name == "/a" { expect_file(saved) } else { expect_file(current, "/a") }
+}
+
+const panel_rules = `{"groups":{"g":["/w","/l"]},"latest":["/w","/l"]}`
+
+test "a group waits while it would bring back an entry, and then wins with its additions" {
+  start(panel_rules, `{"w":0,"l":["a","b"]}`, `{"w":9,"l":["b","z"]}`)
+  save(`{"w":1,"l":["a","b","c"]}`)
+  expect_file(`{"w":9,"l":["b","z"]}`, "g")
+  expect settling.accept(place(), 1, restore: false) fails WouldBringBack(_)
+  save(`{"w":1,"l":["b","c","d"]}`)
+  expect_file(`{"w":1,"l":["b","c","d"]}`)
+
+  // Once an addition is in the file, the window only remembers it.
+  io.save("s", `{"w":1,"l":["b","d"]}`)
+  save(`{"w":2,"l":["b","c","d"]}`)
+  expect_file(`{"w":1,"l":["b","d"]}`, "g")
+}
+
+test "a list or a set only replaces another value if the window added all of it" {
+  rules = each(`{"latest":["/l"]}`, `{"latest":["/l"],"sets":["/l"]}`)
+  start(rules, `{"l":["a"]}`, `{"l":false}`)
+  save(`{"l":["a","b"]}`)
+  expect_file(`{"l":false}`, "/l")
+  save(`{"l":["b"]}`)
+  expect_file(`{"l":["b"]}`)
+}
+
+test "an array that's a single value has no entries to bring back" {
+  start(`{"latest":["/l"],"singles":["/l"]}`, `{"l":["a"]}`, `{"l":[]}`)
+  save(`{"l":["a","b"]}`)
+  expect_file(`{"l":["a","b"]}`)
+}
+
+test "an addition that was won doesn't count for an older clash that overlaps it" {
+  start(`{"groups":{"g":["/w","/l"]}}`, `{"w":0,"l":[]}`, `{"w":9,"l":false}`)
+  save(`{"w":1,"l":["c"]}`)
+  io.save("s.rules", `{"latest":["/l"]}`)
+  save(`{"w":1,"l":["c","d"]}`)
+  expect_file(`{"w":9,"l":["c","d"]}`, "g")
+  io.save("s", `{"w":9,"l":["d"]}`)
+  expect settling.accept(place(), 2, restore: false) fails WouldBringBack(_)
+}
+
+test "adding the rule settles nothing, and a win leaves other windows' clashes" {
+  start(`{}`, `{"lastDir":"/a","font":11}`, `{"lastDir":"/b","font":11}`)
+  for number in 1..=2 { save(`{"lastDir":"/c","font":11}`, number) }
+  io.save("s.rules", `{"latest":["/lastDir"]}`)
+  save(`{"lastDir":"/c","font":14}`)
+  expect_file(`{"lastDir":"/b","font":14}`, "/lastDir")
+  expect settling.report(place())[2..] == [`  [1] from window 2 and window 1: "/c"`]
+  save(`{"lastDir":"/d","font":14}`)
+  expect_file(`{"lastDir":"/d","font":14}`, "/lastDir")
+  expect settling.report(place())[2..] == [`  [1] from window 2: "/c"`]
+}
