@@ -324,3 +324,41 @@ spec fn is_clash(name: Text, base: Members, mine: Members, file: Members) -> Boo
   (had, wanted, current) = (base.get(name), mine.get(name), file.get(name))
   wanted != had and current != had and current != wanted
 }
+
+// Gives the window the members and the removals that its merge left waiting.
+pub fn win(merged: Merged, mine: [Text], by: Text) -> Merged {
+  var parts = split(merged.entries, by) else panic("a merge by identity repeats none")
+  wanted = split(mine, by) else panic("a list that repeats an identity isn't merged by it")
+  spots = win_spots(edit parts.by_identity, wanted.by_identity, merged.waiting.spots)
+  gone =
+    merged.waiting.spots.map(spot => spot.identity).filter(one => not parts.by_identity.has(one))
+  parts.names = without(parts.names, gone)
+  Merged { entries: parts.joined(), waiting: Waiting { ..merged.waiting, spots } }
+}
+
+// Returns those that still wait, which are the edits to entries that were removed.
+fn win_spots(edit merged: ByIdentity, mine: ByIdentity, spots: [Spot]) -> List<Spot> {
+  var left = List<Spot>()
+  for spot in spots {
+    if not win_spot(edit merged, mine, spot) { left.push(spot) }
+  }
+
+  left
+}
+
+fn win_spot(edit merged: ByIdentity, mine: ByIdentity, spot: Spot) -> Bool {
+  wanted = mine.get(spot.identity) else {
+    _ = merged.swap_remove(spot.identity)
+    return true
+  }
+
+  name = spot.member else return false
+  edit members = merged[spot.identity]
+  if wanted.get(name) is some(value) {
+    members[name] = value
+  } else {
+    _ = members.swap_remove(name)
+  }
+
+  true
+}

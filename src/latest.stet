@@ -27,6 +27,12 @@ pub fn Save.win(self, edit merged: Merged) -> Won {
   values = @values_won(merged.held)
   put_values(edit merged.settings, values, @mine.settings)
   merged.held.retain((key, _) => not values.has(key))
+  for key, by in @rules.keying {
+    if @rules.is_latest(key) {
+      merged.win_spots(key, by, @mine.settings.get(key), @file.settings.get(key))
+    }
+  }
+
   Won { values }
 }
 

@@ -159,3 +159,54 @@ test "adding the rule settles nothing, and a win leaves other windows' clashes" 
   expect_file(`{"lastDir":"/d","font":14}`, "/lastDir")
   expect settling.report(place())[2..] == [`  [1] from window 2: "/c"`]
 }
+
+const by_id = `{"keys":{"/l":"id"},"latest":["/l"]}`
+
+// Reads "a1 b2p" as entries with those ids and lines, of which the second is pinned.
+fn tabs(words: Str) -> Text {
+  written = words.words().map(word => {
+    pin = if word.ends_with("p") { `,"pin":true` } else { "" }
+    "\{\"id\":\"{word[..1]}\",\"line\":{word[1..2]}{pin}}"
+  })
+
+  "\{\"l\":[{written.join(",")}]}"
+}
+
+test "a keyed list's members and removals win, but an edit brings no entry back" {
+  (loaded, current, saved, merged, waiting) = each(
+    ("a1 b1", "c1 a5p b4", "a9 b1 d1", "c1 a9p b4 d1", ""),
+    ("", "a5p", "a9", "a9p", ""),
+    ("a1 b1", "a5p b4 c1", "b1", "b4 c1", ""),
+    ("a1 b1", "b4", "a9 b9", "b9", `/l[id="a"]`),
+  )
+  start(by_id, tabs(loaded), tabs(current))
+  save(tabs(saved))
+  expect_file(tabs(merged), waiting)
+}
+
+test "a member is won where it's written, and may be removed or put back" {
+  start(by_id, `{"l":[{"id":1,"x":0,"y":0,"z":0}]}`, `{"l": [{"x": 5, /* why */ "id": 1, "y": 5}]}`)
+  save(`{"l":[{"id":1,"x":9,"z":9}]}`)
+  expect io.read_text("s") == `{"l": [{"x": 9, /* why */ "id": 1, "z": 9}]}`
+}
+
+test "a keyed list that the window removed goes with its last entry" {
+  start(by_id, tabs("a1"), tabs("a5"))
+  save(`{"p":1,"q":1}`)
+  expect_file(`{"p":1,"q":1}`)
+}
+
+test "a member that's waiting is only won by another edit to it" {
+  start(`{"keys":{"/l":"id"}}`, tabs("a1 b1 c1"), tabs("a5 b5 c5"))
+  save(tabs("a9 b9"))
+  io.save("s.rules", by_id)
+  save(tabs("a9p b8"))
+  expect_file(tabs("a5p b8 c5"), `/l[id="c"] /l[id="a"]/line`)
+}
+
+test "a keyed list in a covered group comes whole, unless an identity would return" {
+  current = tabs(each("a5p b5 c1", "b5"))
+  start(`{"groups":{"g":["/l"]},` + by_id[1..], tabs("a1 b1"), current)
+  save(tabs("a9 b1"))
+  if current == tabs("b5") { expect_file(current, "g") } else { expect_file(tabs("a9 b1")) }
+}

@@ -217,15 +217,35 @@ fn merge_value(base: Value?, mine: Value?, file: Value?, key_member: Text? = non
 fn merge_keyed(base: Value?, mine: Value?, file: Value?, by: Text) -> Outcome {
   (had, wanted, current) = (entries_of(base), entries_of(mine), entries_of(file))
   if keyed.merge_list(had, wanted, current, by) is some(merged) {
-    return Outcome {
-      value: unless_removed(:list(merged.entries), mine, file),
-      held: if merged.waiting == keyed.Waiting {} { none } else { :keyed(merged.waiting) },
-    }
+    return keyed_outcome(merged, mine, file)
   }
 
   // An identity is repeated, so the list is one value.
   if current == had { return Outcome { value: mine } }
   Outcome { value: file, held: if wanted == had or wanted == current { none } else { :value } }
+}
+
+fn keyed_outcome(merged: keyed.Merged, mine: Value?, file: Value?) -> Outcome {
+  Outcome {
+    value: unless_removed(:list(merged.entries), mine, file),
+    held: if merged.waiting == keyed.Waiting {} { none } else { :keyed(merged.waiting) },
+  }
+}
+
+// Gives the window the members and the removals that are held in the keyed list at `key`.
+pub fn Merged.win_spots(edit self, key: Key, by: Text, mine: Value?, file: Value?) {
+  some(:keyed(waiting)) = @held.get(key) else return
+  if waiting.spots.is_empty() { return }
+
+  merged = keyed.Merged { entries: entries_of(@settings.get(key)), waiting }
+  outcome = keyed_outcome(keyed.win(merged, entries_of(mine), by), mine, file)
+  if outcome.value is some(value) {
+    @settings[key] = value
+  } else {
+    @settings.retain((other, _) => other != key)  // New settings are written in this order.
+  }
+
+  if outcome.held is some(part) { @held[key] = part } else { _ = @held.swap_remove(key) }
 }
 
 // The list has what merging by identity gave, and what that left waiting is held.
