@@ -2,7 +2,7 @@
 
 ## Open questions
 - Should "latest" win even where that brings back a removed entry? Its ticket doesn't name rules 3 and 10, so they stand. A covered group or list that `take` would refuse without `--restore` still waits, and so does an edit to a keyed entry that the file no longer has.
-- Should a covered keyed list that clashes as one value, because an identity is repeated, always be replaced? Rule 11 stands, so it waits if that would undo a member that its window didn't change, or drop an entry that someone else added.
+- Should a covered keyed list that clashes as one value, as when an identity is repeated, always be replaced? Rule 11 stands, so it waits if that would undo a member that its window didn't change, or drop an entry that someone else added.
 
 ## Rules that must always hold
 1. A window that changed nothing leaves my file exactly as it found it.

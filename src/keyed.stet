@@ -362,3 +362,26 @@ fn win_spot(edit merged: ByIdentity, mine: ByIdentity, spot: Spot) -> Bool {
 
   true
 }
+
+// Whether putting the window's whole list in place of the file's would undo a member that the
+// window didn't change, or drop an entry that it never had.
+pub fn would_undo(base: [Text], mine: [Text], file: [Text], by: Text) -> Bool {
+  (in_base, in_mine) = (occurrences(base, by), occurrences(mine, by))
+  occurrences(file, by).any((one, current) => {
+    wanted = in_mine.get(one) else return not in_base.has(one)
+    had = in_base.get(one) else Map()
+    changed_keys(current, wanted).any(name => wanted.get(name) == had.get(name))
+  })
+}
+
+// Repeats are told apart by counting them from the front. An entry with no identity has no members.
+fn occurrences(list: [Text], by: Text) -> Map<(Text, Int), Members> {
+  var seen = Map<Text, Int>(), found = Map<(Text, Int), Members>()
+  for entry in list {
+    name = name_of(entry, by)
+    seen.increment(name)
+    found[(name, seen[name])] = if name == entry { Map() } else { members_of(parse(entry)) }
+  }
+
+  found
+}

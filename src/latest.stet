@@ -2,6 +2,7 @@
 // which the window only remembered, so such a change waits as any other does.
 import ./additions { Additions }
 import ./clashes { Clashes }
+import ./keyed
 import ./keys { Key }
 import ./merge { Held, Merged, Settings }
 import ./treatments { Groups, Rules }
@@ -46,7 +47,8 @@ fn Save.values_won(self, held: Map<Key, Held>) -> Set<Key> {
 
   var values = Set<Key>()
   for key, _ in clashing {
-    if not @groups.grouping.has(key) and not @brings_back(key, added) { values.add(key) }
+    if @groups.grouping.has(key) or @brings_back(key, added) or @undoes_a_member(key) { continue }
+    values.add(key)
   }
 
   numbers = @groups_won(clashing.keys(), added)
@@ -70,6 +72,13 @@ fn Save.groups_won(self, clashing: [Key], added: Additions) -> Set<Int> {
 
 fn Save.brings_back(self, key: Key, added: Additions) -> Bool {
   not added.returning([@window], @file, @mine, @rules.keying, key).is_empty()
+}
+
+// A keyed list clashes as one value if it repeats an identity.
+fn Save.undoes_a_member(self, key: Key) -> Bool {
+  by = @rules.keying.get(key) else return false
+  @mine.settings.get(key) is none | some(:list(_))
+    and keyed.would_undo(@base.entries_at(key), @mine.entries_at(key), @file.entries_at(key), by)
 }
 
 fn put_values(edit settings: Settings, won: Set<Key>, mine: Settings) {

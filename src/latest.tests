@@ -210,3 +210,24 @@ test "a keyed list in a covered group comes whole, unless an identity would retu
   save(tabs("a9 b1"))
   if current == tabs("b5") { expect_file(current, "g") } else { expect_file(tabs("a9 b1")) }
 }
+
+test "a list that repeats an identity is won whole, unless that undoes what it left alone" {
+  (loaded, current, saved, wins) = each(
+    ("a1 b1", "a5 b1", "a9 b1 a2", true),
+    ("a1 a2 b1", "a1 a5 b5", "a1", true),
+    ("a1 b1", "a5p b1", "a9 b1 a2", false),
+    ("a1p b1", "a5 b1", "a9p b1 a2", false),
+    ("a1 b1", "a1 b5", "a9 b1 a2", false),
+    ("a1 b1", "a1 b1 a2", "a9 b1", false),
+    ("a1 b1", "a1", "a9 b9 a2", false),
+  )
+  start(by_id, tabs(loaded), tabs(current))
+  save(tabs(saved))
+  if wins { expect_file(tabs(saved)) } else { expect_file(tabs(current), "/l") }
+}
+
+test "another kind of value wins over a keyed list" {
+  start(by_id, tabs("a1"), tabs("a5 b1"))
+  save(`{"l":false}`)
+  expect_file(`{"l":false}`)
+}
