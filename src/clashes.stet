@@ -446,7 +446,12 @@ pub fn Offer.proposed(self, file: Version, rules: Rules) -> Settings {
 }
 
 // Only the lists that clashed are reordered, and not those in a section that has replaced one.
-fn with_order(take settings: Settings, lists: [Key], wanted: Settings, keying: Keying) -> Settings {
+pub fn with_order(
+  take settings: Settings,
+  lists: [Key],
+  wanted: Settings,
+  keying: Keying,
+) -> Settings {
   claim every other: Key {
     is_reordered((old settings).get(other), result.get(other), lists.has(other))
   }

@@ -18,8 +18,8 @@ pub data Save {
   waiting: read Clashes,  // from before this save
 }
 
-// The settings that got the window's whole value.
-pub data Won { values: Set<Key> = Set() }
+// The settings that got the window's whole value, and the lists that got its order.
+pub data Won { values: Set<Key> = Set(), orders: Set<Key> = Set() }
 
 // Puts what the window wins into the merged settings, and stops holding it.
 pub fn Save.win(self, edit merged: Merged) -> Won {
@@ -34,7 +34,10 @@ pub fn Save.win(self, edit merged: Merged) -> Won {
     }
   }
 
-  Won { values }
+  orders = @orders_won(merged.held)
+  merged.settings = clashes.with_order(merged.settings, orders, @mine.settings, @rules.keying)
+  for key in orders { release_order(edit merged.held, key) }
+  Won { values, orders: Set.of(orders) }
 }
 
 fn Save.values_won(self, held: Map<Key, Held>) -> Set<Key> {
@@ -85,5 +88,21 @@ fn put_values(edit settings: Settings, won: Set<Key>, mine: Settings) {
   settings.retain((key, _) => mine.has(key) or not won.has(key))
   for key, value in mine {
     if won.has(key) { settings[key] = value }
+  }
+}
+
+fn Save.orders_won(self, held: Map<Key, Held>) -> List<Key> {
+  held.keys().filter(key => has_order(held.get(key)) and @rules.is_latest(key))
+}
+
+fn has_order(held: Held?) -> Bool {
+  held == :order or (held is some(:keyed(waiting)) and waiting.has_order)
+}
+
+fn release_order(edit held: Map<Key, Held>, key: Key) {
+  if edit held.get(key) is some(:keyed(waiting)) and not waiting.spots.is_empty() {
+    waiting.has_order = false
+  } else {
+    _ = held.swap_remove(key)
   }
 }

@@ -1,5 +1,6 @@
 // Saves under "latest", on a fake disk.
 import io
+import random
 import system { FakeDisk }
 import ./additions { WouldBringBack }
 import ./places { Place, Unreadable, WindowId }
@@ -230,4 +231,49 @@ test "another kind of value wins over a keyed list" {
   start(by_id, tabs("a1"), tabs("a5 b1"))
   save(`{"l":false}`)
   expect_file(`{"l":false}`)
+}
+
+test "the saving window's order is used, beside its members" {
+  start(
+    `{"keys":{"/recent":"file"},"latest":["/recent","/tabs"]}`,
+    `{"recent":[{"file":"a","line":1,"pin":false},{"file":"b","line":1}],"tabs":["a","b","c"]}`,
+    `{"recent":[{"file":"c","line":1},{"file":"a","line":5,"pin":true},{"file":"b","line":4}],`
+      + `"tabs":["b","a","c","d"]}`,
+  )
+  save(
+    `{"recent":[{"file":"a","line":9,"pin":false},{"file":"b","line":1},{"file":"d","line":1}],`
+      + `"tabs":["a","c","b"]}`
+  )
+  expect_file(
+    `{"recent":[{"file":"c","line":1},{"file":"a","line":9,"pin":true},{"file":"b","line":4},`
+      + `{"file":"d","line":1}],"tabs":["a","c","b","d"]}`
+  )
+}
+
+test "an order is won while an edit to a removed entry waits" {
+  start(by_id, tabs("a1 b1 c1 d1"), tabs("b5 a1 c1"))
+  save(tabs("d9 a1 c1 b1"))
+  expect_file(tabs("a1 c1 b5"), `/l[id="d"]`)
+}
+
+fn letters(word: Str) -> Text {
+  "\{\"l\":[{word.char_list().map(one => "\"{one}\"").join(",")}]}"
+}
+
+test "winning an order gives the same file as taking it" (seed: u64) {
+  var rng = random.new(seed)
+  [loaded, current, saved] = List.filled_by(3, _ => {
+    letters(rng.sample(["a", "a", "b", "c", "d", "e"], 5).join(""))
+  }) else panic("there are three")
+
+  start(`{"latest":["/l"]}`, loaded, current)
+  save(saved)
+  won = io.read_text("s")
+  expect settling.count(place()) == 0
+
+  io.save("s.rules", `{}`)
+  io.save("s", current)
+  save(saved, 2)
+  if settling.count(place()) > 0 { settling.accept(place(), 1, restore: false) }
+  expect io.read_text("s") == won
 }
