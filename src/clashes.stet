@@ -6,6 +6,7 @@ import ./document { Document }
 import ./entries
 import ./keyed { Keying, Spot }
 import ./keys { Key }
+import ./latest { Won }
 import ./merge { Held, Settings, Value, times_in }
 import ./spots
 import ./syntax { Block, Item, Node }
@@ -116,9 +117,12 @@ pub fn Clashes.record(
     }
   }
 
-  // So is each setting that it had waiting, with its latest value.
+  // So is each setting that it had waiting, with its latest value, except for an order that it won.
   claim every clash in old @list {
-    if clash.windows.has(window) {
+    is_won = clash.offer.part is :order
+      and clash.offer.subject.roots is [key]
+      and combined.won.orders.has(key)
+    if clash.windows.has(window) and not is_won {
       any wide: Part {
         includes(wide, clash.offer.part)
           and is_offered(@list, window, clash.offer.subject, wide, mine, file, rules)
@@ -214,10 +218,17 @@ spec fn is_over(offer: Offer, file: Version, rules: Rules) -> Bool {
   offer.is_met(file, rules) returns _ and offer.is_met(file, rules)
 }
 
+// A value that's won ends its clash by being in the file. An order with repeats may not, since
+// following it a second time can move them again.
+fn Clash.goes_on(self, window: Int, won: Won) -> Bool {
+  @windows.has(window)
+    and not (@offer.part is :order and @offer.subject.roots is [key] and won.orders.has(key))
+}
+
 // What the window had waiting, and then what its save left held.
 fn Clashes.subjects_of(self, window: Int, combined: Combined) -> List<(Group, Part)> {
   claim every clash in @list {
-    if clash.windows.has(window) { result.has((clash.offer.subject, clash.offer.part)) }
+    if clash.goes_on(window, combined.won) { result.has((clash.offer.subject, clash.offer.part)) }
   }
 
   claim every key, held in combined.held, part: Part {
@@ -229,15 +240,15 @@ fn Clashes.subjects_of(self, window: Int, combined: Combined) -> List<(Group, Pa
   var subjects = Set<(Group, Part)>()
   for at, clash in @list {
     invariant every done in @list[..at] {
-      if done.windows.has(window) { subjects.has((done.offer.subject, done.offer.part)) }
+      if done.goes_on(window, combined.won) { subjects.has((done.offer.subject, done.offer.part)) }
     }
 
-    if clash.windows.has(window) { subjects.add((clash.offer.subject, clash.offer.part)) }
+    if clash.goes_on(window, combined.won) { subjects.add((clash.offer.subject, clash.offer.part)) }
   }
 
   for key, part in combined.held {
     invariant every done in @list {
-      if done.windows.has(window) { subjects.has((done.offer.subject, done.offer.part)) }
+      if done.goes_on(window, combined.won) { subjects.has((done.offer.subject, done.offer.part)) }
     }
 
     invariant every done, held in combined.held, one: Part {

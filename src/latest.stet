@@ -1,7 +1,7 @@
 // Lets a window win the clashes of its save that "latest" covers. That never brings back an entry
 // which the window only remembered, so such a change waits as any other does.
 import ./additions { Additions }
-import ./clashes { Clashes }
+import ./clashes { Clashes, Part }
 import ./keyed
 import ./keys { Key }
 import ./merge { Held, Merged, Settings }
@@ -35,13 +35,15 @@ pub fn Save.win(self, edit merged: Merged) -> Won {
   }
 
   orders = @orders_won(merged.held)
-  merged.settings = clashes.with_order(merged.settings, orders, @mine.settings, @rules.keying)
+  merged.settings =
+    clashes.with_order(merged.settings, orders.keys(), @mine.settings, @rules.keying)
   for key in orders { release_order(edit merged.held, key) }
-  Won { values, orders: Set.of(orders) }
+  Won { values, orders }
 }
 
 fn Save.values_won(self, held: Map<Key, Held>) -> Set<Key> {
   var clashing = copy held
+  for key in @changed_again(:value) { clashing[key] = :value }
   clashing.retain((key, part) => part is :value and @rules.is_latest(key))
 
   // These are the additions that a `take` would count, if the values were left waiting.
@@ -91,8 +93,27 @@ fn put_values(edit settings: Settings, won: Set<Key>, mine: Settings) {
   }
 }
 
-fn Save.orders_won(self, held: Map<Key, Held>) -> List<Key> {
-  held.keys().filter(key => has_order(held.get(key)) and @rules.is_latest(key))
+fn Save.orders_won(self, held: Map<Key, Held>) -> Set<Key> {
+  clashing = held.keys().filter(key => has_order(held.get(key)))
+    + @changed_again(:order).filter(key => held.get(key) != :value and @is_rearranged(key))
+  Set.of(clashing.filter(key => @rules.is_latest(key)))
+}
+
+// An edit to an entry of a keyed list doesn't make another order.
+fn Save.is_rearranged(self, key: Key) -> Bool {
+  keyed.names_of(@mine.entries_at(key), key, @rules.keying)
+    != keyed.names_of(@base.entries_at(key), key, @rules.keying)
+}
+
+// The settings that had this part waiting, and that the window has now changed. Even if that change
+// merges by itself, as one to a list may, the save would leave their clashes with its new values.
+fn Save.changed_again(self, part: Part) -> List<Key> {
+  @waiting.list.filter_map(clash => {
+    if clash.offer.part != part or not clash.windows.has(@window) { return none }
+    [key] = clash.offer.subject.roots else return none
+    is_changed = @mine.settings.get(key) != @base.settings.get(key)
+    if is_changed and not @groups.grouping.has(key) { key } else { none }
+  })
 }
 
 fn has_order(held: Held?) -> Bool {

@@ -277,3 +277,35 @@ test "winning an order gives the same file as taking it" (seed: u64) {
   if settling.count(place()) > 0 { settling.accept(place(), 1, restore: false) }
   expect io.read_text("s") == won
 }
+
+test "a waiting order is won once its own window changes the list's entries" {
+  start(`{"keys":{"/l":"id"}}`, tabs("a1 b1 c1"), tabs("b1 a1 c1"))
+  save(tabs("a1 c1 b1"))
+  io.save("s.rules", by_id)
+  save(tabs("a1 b1 c1 d1"), 2)
+  save(tabs("a9 c1 b1"))
+  expect_file(tabs("b1 a9 c1 d1"), "/l")
+  saved = each("e1 a9 c1 b1", "c1 a9 b1", "c1 b1")
+  save(tabs(saved))
+  expect_file(tabs("{saved} d1"))
+}
+
+test "a waiting order that's won is over, even if it has repeats" (seed: u64) {
+  var rng = random.new(seed)
+  texts = List.filled_by(4, _ => letters(rng.sample(["a", "a", "b", "b", "c", "d"], 5).join("")))
+  start(`{}`, texts[0], texts[1])
+  save(texts[2])
+  io.save("s.rules", `{"latest":["/l"]}`)
+  save(texts[3])
+  expect texts[3] == texts[2] or settling.count(place()) == 0
+}
+
+test "a waiting list is won by its next change, unless that would bring back an entry" {
+  start(`{}`, letters("a"), `{"l":false}`)
+  save(letters("ab"))
+  io.save("s.rules", `{"latest":["/l"]}`)
+  has_entry = each(true, false)
+  io.save("s", letters(if has_entry { "az" } else { "z" }))
+  save(letters("abc"))
+  if has_entry { expect_file(letters("abc")) } else { expect_file(letters("zc"), "/l") }
+}
