@@ -1,11 +1,14 @@
 // Saves under "latest", on a fake disk.
 import io
+import json
 import random
 import system { FakeDisk }
 import ./additions { WouldBringBack }
 import ./places { Place, Unreadable, WindowId }
 import ./processes { ProcessId }
+import ./samples { Sample, Teams, is_under }
 import ./settling
+import ./store
 import ./windows
 
 with Fs, Disk, FileInfo, FileControl = FakeDisk.new()
@@ -308,4 +311,60 @@ test "a waiting list is won by its next change, unless that would bring back an 
   io.save("s", letters(if has_entry { "az" } else { "z" }))
   save(letters("abc"))
   if has_entry { expect_file(letters("abc")) } else { expect_file(letters("zc"), "/l") }
+}
+
+type Names = List<samples.Spot> where it.size <= 4
+
+fn list_at(version: Version, key: Key) -> List<Text> {
+  if version.settings.get(key) is some(:list(found) | :set(found)) { found } else { [] }
+}
+
+// Whether the window's list has an entry more often than the file and its own additions explain.
+fn remembers(base: Version, mine: Version, file: Version, key: Key) -> Bool {
+  list_at(mine, key).any(entry => {
+    counts = [base, mine, file].map(version => version.entries_at(key).count(one => one == entry))
+    min(counts[0], counts[1]) > counts[2]
+  })
+}
+
+test "a save only differs from one without the rule in its covered clashes" (
+  teams: Teams,
+  names: Names,
+  files: [Sample; 3],
+) {
+  (plain, covered) = (samples.rules_with(teams), names.map(spot => copy spot.key))
+  rules = treatments.parse(plain)
+  [base, mine, file] =
+    files.map(one => versions.parse(one.text(), rules)) else panic("it has three")
+  start(plain, files[0].text(), files[2].text())
+  save(files[1].text())
+  var expected = versions.parse(io.read("s"), rules).settings, left = List<clashes.Offer>()
+  for clash in copy store.open(place()).ledger.clashes.list {
+    roots = clash.offer.subject.roots
+    returns_one = clash.offer.part is :value
+      and mine.settings.any((key, _) => is_under(key, roots) and remembers(base, mine, file, key))
+    if returns_one or not roots.all(root => is_under(root, covered)) {
+      left.push(clash.offer)
+      continue
+    }
+
+    expected.retain((key, _) => not is_under(key, roots))
+    for key, value in clash.offer.proposed(versions.parse(io.read("s"), rules), rules) {
+      expected[key] = value
+    }
+  }
+
+  settling.drop(place(), none)
+  io.save("s", files[2].text())
+  io.save("s.rules", "\{\"latest\": {json.encode(covered)}, {plain[1..]}")
+  save(files[1].text(), 2)
+  expect store.open(place()).ledger.clashes.list.map(clash => clash.offer) == left
+
+  // Unlike a take, the save may also remove a section that it has emptied.
+  found = versions.parse(io.read("s"), rules).settings
+  expected.retain((key, value) => {
+    value is not :section or found.has(key) or mine.settings.has(key) or not base.settings.has(key)
+  })
+
+  expect found == expected
 }

@@ -587,6 +587,7 @@ fn Day.live_through(edit self, event: Event) {
   expect shared_preferences().without_order() == @model.file.without_order()
   var waiting = Set<(Int, Subject, Text)>()
   for clash in listed_clashes() {
+    expect clash.subject is not none or not @model.has_latest
     subject = clash.subject else continue
     for window in clash.windows { waiting.add((window, subject, clash.value)) }
   }
@@ -601,6 +602,15 @@ type Events = List<Event> where it.size <= 40
 test "windows that save, close, die and reopen agree with a plain model" (events: Events)
     with scenarios {
   set_time_limit(120s)
+  check_day(events, has_latest: false)
+}
+
+test "they agree with it too where the latest save wins" (events: Events) with scenarios {
+  set_time_limit(120s)
+  check_day(events, has_latest: true)
+}
+
+fn check_day(events: Events, has_latest: Bool) {
   start = model.Preferences {
     recent: ["file 0", "file 1", "file 0", "file 2"],
     spelling: model.Spelling { language: 1, words: ["word 1", "word 0"] },
@@ -608,8 +618,9 @@ test "windows that save, close, die and reopen agree with a plain model" (events
   }
 
   with_file(start.text(), () => {
-    write_file("s.rules", model.rules_text)
-    var day = Day { model: Model { file: start } }
+    latest = if has_latest { model.latest_part } else { "" }
+    write_file("s.rules", model.rules_text.replace(`"sets"`, latest + `"sets"`))
+    var day = Day { model: Model { file: start, has_latest } }
     for pid in 901..=903 { day.open(pid) }
     for event in events { day.live_through(event) }
 

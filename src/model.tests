@@ -6,6 +6,9 @@ pub const rules_text = `
    "groups": {"geometry": ["/window/x", "/window/width", "/window/tabs"]}}
   `
 
+// These cover all but the theme.
+pub const latest_part = `"latest": ["/spelling", "/window", "/recent"], `
+
 // The settings that change as a whole.
 pub table Subject | heading: Str {
   theme           | "/theme"
@@ -110,6 +113,7 @@ fn merge_entries(base: [Text], mine: [Text], edit file: List<Text>) {
 // The order of a list isn't modeled, nor are clashes of orders.
 pub data Model {
   file: Preferences,
+  has_latest: Bool,
   waiting: Map<(Int, Subject), Preferences> = Map(),
   opened: List<(Int, Text)> = [],  // the tabs that each window added in saves that are waiting
 }
@@ -127,6 +131,15 @@ pub fn Model.save(edit self, window: Int, base: Preferences, mine: Preferences) 
     more = mine.window.tabs.count(one => one == tab) - base.window.tabs.count(one => one == tab)
     for _ in 0..more { @opened.push((window, tab)) }
     for _ in 0..-more { _ = @opened.remove(@opened.find((window, tab)) else break) }
+  }
+
+  for subject in Subject.all {
+    is_covered = @has_latest and subject is not :theme
+    if is_covered
+        and mine.shown(subject) != base.shown(subject)
+        and not @would_bring_back([window], subject) {
+      @file.adopt(subject, mine)
+    }
   }
 
   @forget_met()

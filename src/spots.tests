@@ -125,6 +125,7 @@ fn Desk.edit_by_hand(self, edit rng: random.Rng, may_repeat: Bool) {
 // What the ticket asks of a list that repeats no identity, leaving out its order.
 data Model {
   file: Map<Text, Tab>,
+  is_covered: Bool = false,                 // by "latest"
   waiting: Set<(Int, Text, Text)> = Set(),  // a window, an id, and a member or "" for the entry
 }
 
@@ -140,12 +141,12 @@ fn Model.save(edit self, window: Int, base: [Tab], mine: [Tab]) {
     (had, has) = (find(base, id), find(mine, id))
     if had == has { continue }
     match (has, copy @file.get(id)) {
-      (none, some(current)) if current == had => _ = @file.swap_remove(id)
+      (none, some(current)) if current == had or @is_covered => _ = @file.swap_remove(id)
       (some(added), none) if had is none => @file[id] = added
       (none, _) | (_, none) => @waiting.add((window, id, ""))
       (some(wanted), some(current)) => for name in member_names {
         if shown(had, name) == shown(wanted, name) { continue }
-        if shown(had, name) == shown(current, name) {
+        if shown(had, name) == shown(current, name) or @is_covered {
           set_member(edit @file[id], name, wanted.get(name))
         }
 
@@ -176,9 +177,28 @@ fn Model.settle(edit self, desk: Desk, chosen: Line, takes: Bool) {
 
 test "a keyed list and its clashes agree with a plain model" (seed: u64) {
   set_time_limit(120s)
-  var rng = random.new(seed), desk = Desk(`{"keys": {"/l": "id"}}`)
+  check_with_model(seed, has_latest: false)
+}
+
+test "they agree with it too while latest comes and goes" (seed: u64) {
+  set_time_limit(120s)
+  check_with_model(seed, has_latest: true)
+}
+
+fn covering(rules: Str, is_covered: Bool) -> Text {
+  if is_covered { `{"latest": ["/l"],` + rules[1..] } else { rules }
+}
+
+fn check_with_model(seed: u64, has_latest: Bool) {
+  rules = `{"keys": {"/l": "id"}}`
+  var rng = random.new(seed), desk = Desk(rules)
   var model = Model { file: by_id(read_tabs(desk.place)) }
   for _ in 0..40 {
+    if has_latest and rng.chance(0.2) {
+      model.is_covered = not model.is_covered
+      io.save("s.rules", covering(rules, model.is_covered))
+    }
+
     match rng.below(10) {
       0 => {
         desk.edit_by_hand(edit rng, may_repeat: false)
@@ -249,6 +269,18 @@ fn check_save(base: [Tab], mine: [Tab], before: [Tab], after: [Tab], waiting: [T
   }
 }
 
+// Outside a group, a list that's won whole keeps what others did and its window left alone.
+fn check_whole_list(base: [Tab], mine: [Tab], before: [Tab]) {
+  for id in ids {
+    expect count(before, id) <= max(count(base, id), count(mine, id))
+    (some(current), some(wanted)) = (find(before, id), find(mine, id)) else continue
+    for name in member_names {
+      expect shown(wanted, name) != shown(find(base, id), name)
+        or wanted.get(name) == current.get(name)
+    }
+  }
+}
+
 const rule_choices = [
   `{"keys": {"/l": "id"}}`,
   `{"keys": {"/l": "id"}, "groups": {"g": ["/l"]}}`,
@@ -260,15 +292,24 @@ const rule_choices = [
 
 test "whatever is repeated and however the rules change, no entry doubles or returns" (seed: u64) {
   set_time_limit(120s)
+  check_with_repeats(seed, has_latest: false)
+}
+
+test "nor does one where the latest save wins" (seed: u64) {
+  set_time_limit(120s)
+  check_with_repeats(seed, has_latest: true)
+}
+
+fn check_with_repeats(seed: u64, has_latest: Bool) {
   var rng = random.new(seed), rules = 0, desk = Desk(rule_choices[0]), added = Set<(Int, Text)>()
+  var unmerged = Map<(Int, Text), Int>()  // each window's additions that may still be waiting
   for _ in 0..40 {
+    is_covered = has_latest and rng.chance(0.7)
+    io.save("s.rules", covering(rule_choices[rules], is_covered))
     before = read_tabs(desk.place)
     match rng.below(10) {
       0 => desk.edit_by_hand(edit rng, may_repeat: true)
-      1 => {
-        rules = if rng.chance(0.5) { 0 } else { rng.below(rule_choices.size) }
-        io.save("s.rules", rule_choices[rules])
-      }
+      1 => rules = if rng.chance(0.5) { 0 } else { rng.below(rule_choices.size) }
       2 | 3 | 4 => if rng.choice(listed(desk.place)) is some(line) {
         (lines, restore) = (listed(desk.place), rng.chance(0.3))
         settling.accept(desk.place, line.number, restore) catch e {
@@ -295,8 +336,21 @@ test "whatever is repeated and however the rules change, no entry doubles or ret
           ids.filter(id => count(mine, id) > count(base, id)).map(id => (window, copy id))
         )
         waiting = listed(desk.place).filter(line => line.window == window and not line.is_order)
-        if rules <= 1 {
-          check_save(base, mine, before, read_tabs(desk.place), waiting.map(line => line.heading))
+        after = read_tabs(desk.place)
+        is_won_whole = is_covered and mine != base and after == mine
+        if rules <= 1 and not is_won_whole {
+          check_save(base, mine, before, after, waiting.map(line => line.heading))
+        }
+
+        if rules == 0 and is_won_whole { check_whole_list(base, mine, before) }
+        for id in ids {
+          edit due = unmerged.get_or_insert((window, copy id), 0)
+          due += max(count(mine, id) - count(base, id), 0)
+          gained = max(count(after, id) - count(before, id), 0)
+          if rules <= 1 {
+            expect gained <= due
+            due -= gained
+          }
         }
       }
     }
