@@ -35,11 +35,11 @@ fn Additions.new_in(self, window: Int, key: Key, keying: Keying) -> List<Text> {
   without(names_of(@of(window, key), key, keying), edited)
 }
 
-spec fn Additions.times_added(self, window: Int, key: Key, entry: Text) -> Int {
+pub spec fn Additions.times_added(self, window: Int, key: Key, entry: Text) -> Int {
   if @waiting.get((window, key)) is some(added) { times(added, entry) } else { 0 }
 }
 
-spec fn times_at(version: Version, key: Key, entry: Text) -> Int {
+pub spec fn times_at(version: Version, key: Key, entry: Text) -> Int {
   times(version.entries_at(key), entry)
 }
 
@@ -200,7 +200,7 @@ pub fn Additions.returning(
 }
 
 // The file has the entry as often already, or would with the additions of one of these windows.
-spec fn Additions.may_take(
+pub spec fn Additions.may_take(
   self,
   windows: [Int],
   file: Version,

@@ -482,7 +482,7 @@ pub fn with_order(
   settings
 }
 
-spec fn is_reordered(before: Value?, after: Value?, may_differ: Bool) -> Bool {
+pub spec fn is_reordered(before: Value?, after: Value?, may_differ: Bool) -> Bool {
   after == before or (may_differ and has_same_entries(before, after))
 }
 

@@ -338,12 +338,51 @@ pub fn win(merged: Merged, mine: [Text], by: Text) -> Merged {
 
 // Returns those that still wait, which are the edits to entries that were removed.
 fn win_spots(edit merged: ByIdentity, mine: ByIdentity, spots: [Spot]) -> List<Spot> {
+  claim every identity: Text { is_win(identity, old merged, mine, merged, spots) }
+
+  // Each spot gets what the window has, or is an edit that goes on waiting.
+  claim every spot in spots {
+    if spot.member is none and mine.has(spot.identity) {
+      result.has(spot)
+    } else {
+      has_spot(merged, mine, spot)
+    }
+  }
+
+  claim every spot in result {
+    spots.has(spot) and spot.member is none and mine.has(spot.identity)
+  }
+
   var left = List<Spot>()
   for spot in spots {
     if not win_spot(edit merged, mine, spot) { left.push(spot) }
   }
 
   left
+}
+
+// No entry arrives. An entry only leaves, and a member only changes, if it was waiting.
+spec fn is_win(
+  identity: Text,
+  before: ByIdentity,
+  mine: ByIdentity,
+  after: ByIdentity,
+  spots: [Spot],
+) -> Bool {
+  if not after.has(identity) {
+    return not before.has(identity)
+      or (not mine.has(identity) and any spot in spots { spot.identity == identity })
+  }
+
+  before.has(identity) and every name: Text {
+    member_in(after.get(identity), name) == member_in(before.get(identity), name)
+      or any spot in spots { spot.identity == identity and spot.member == name }
+  }
+}
+
+spec fn has_spot(merged: ByIdentity, mine: ByIdentity, spot: Spot) -> Bool {
+  name = spot.member else return merged.has(spot.identity) == mine.has(spot.identity)
+  member_in(merged.get(spot.identity), name) == member_in(mine.get(spot.identity), name)
 }
 
 fn win_spot(edit merged: ByIdentity, mine: ByIdentity, spot: Spot) -> Bool {

@@ -30,6 +30,8 @@ pub fn merge(
   grouping: Grouping,
   keying: Keying = Map(),
 ) -> Merged {
+  claim if mine == base { result.settings == file and result.held.is_empty() }
+
   // A window never undoes a setting that it didn't change, or makes a clash of it.
   claim every key: Key {
     if mine.get(key) == base.get(key) {
@@ -84,6 +86,19 @@ pub fn merge(
     file.get(key) != base.get(key) or any other, group in grouping {
       grouping.get(key) == group and file.get(other) != base.get(other)
     }
+  }
+
+  // A single value that the window set is written or held, even where a keyed list was.
+  claim every key: Key {
+    if mine.get(key) is some(:single(_)) and mine.get(key) != base.get(key) {
+      result.settings.get(key) == mine.get(key) or result.held.get(key) == :value
+    }
+  }
+
+  // Only a list outside a group is held in part.
+  claim every key, part in result.held {
+    part is :value
+      or (not grouping.has(key) and are_lists(base.get(key), mine.get(key), file.get(key)))
   }
 
   // A merge doesn't make a list out of anything else.
@@ -234,6 +249,15 @@ fn keyed_outcome(merged: keyed.Merged, mine: Value?, file: Value?) -> Outcome {
 
 // Gives the window the members and the removals that are held in the keyed list at `key`.
 pub fn Merged.win_spots(edit self, key: Key, by: Text, mine: Value?, file: Value?) {
+  claim every other: Key {
+    if other == key and (old @held).get(key) is some(:keyed(_)) {
+      @held.get(key) is none | some(:keyed(_))
+    } else {
+      @settings.get(other) == (old @settings).get(other)
+        and @held.get(other) == (old @held).get(other)
+    }
+  }
+
   some(:keyed(waiting)) = @held.get(key) else return
   if waiting.spots.is_empty() { return }
 
@@ -267,6 +291,10 @@ pub spec fn is_keyed_merge(
 // Many applications leave out an empty list, so a missing one counts as empty.
 fn is_set(value: Value?) -> Bool { value is none | some(:set(_)) }
 fn is_list(value: Value?) -> Bool { value is none | some(:list(_)) }
+
+pub spec fn are_lists(base: Value?, mine: Value?, file: Value?) -> Bool {
+  is_list(base) and is_list(mine) and is_list(file)
+}
 
 fn entries_of(value: Value?) -> List<Text> {
   if value is some(:set(found) | :list(found)) { found } else { [] }

@@ -4,10 +4,10 @@ import ./document { Document }
 import ./entries { merged_times }
 import ./keyed { Keying, Spot }
 import ./keys { Key, is_at_or_below, is_below }
-import ./latest { Save, Won }
+import ./latest { Save, Won, is_changed, is_remembered }
 import ./merge { Held, Settings, Value, is_keyed_merge, times_in }
 import ./syntax { Block, Node }
-import ./treatments { Groups, Rules, is_in, is_number, is_reshaped }
+import ./treatments { Groups, Rules, is_covered, is_in, is_number, is_reshaped }
 
 // One version of the settings file, both as it's written and as what it means.
 pub data Version {
@@ -67,17 +67,42 @@ pub fn combine(
   proved require rules.has_classified(mine.settings), rules.has_classified(file.settings)
   claim if mine.settings == base.settings { result.rewritten is none and result.held.is_empty() }
 
-  // A window never undoes a setting that it didn't change, or makes a clash of it.
+  // A window only wins a setting that's covered, and only if it changed that or its group.
   claim every key: Key {
-    if mine.at(key) == base.at(key) {
+    if result.won.has(key) {
+      is_covered(key, rules) and is_changed(key, base, mine, result.groups.grouping)
+    }
+  }
+
+  // It then has its value in the file, and nothing held.
+  claim every key in result.won.values {
+    stands(settings_after(file, result.rewritten), key, mine.at(key)) and not result.held.has(key)
+  }
+
+  // That value has no entry that the window only remembered.
+  claim every key in result.won.values, entry: Text {
+    rules.keying.has(key) or not is_remembered(entry, key, base, mine, file, window, waiting)
+  }
+
+  // Outside a group, a covered single value that the window set always reaches the file.
+  claim every key: Key {
+    is_set = mine.at(key) is some(:single(_)) and mine.at(key) != base.at(key)
+    if is_set and is_covered(key, rules) and not result.groups.grouping.has(key) {
+      stands(settings_after(file, result.rewritten), key, mine.at(key))
+    }
+  }
+
+  // A window never undoes a setting that it didn't change or win, or makes a clash of it.
+  claim every key: Key {
+    if mine.at(key) == base.at(key) and not result.won.values.has(key) {
       stands(settings_after(file, result.rewritten), key, file.at(key)) and not result.held.has(key)
     }
   }
 
-  // A single value that someone else has set, changed or removed is never overwritten.
+  // A single value that someone else has set, changed or removed is only overwritten by a win.
   claim every key: Key {
     is_single = base.at(key) is some(:single(_)) or file.at(key) is some(:single(_))
-    if is_single and file.at(key) != base.at(key) {
+    if is_single and file.at(key) != base.at(key) and not result.won.has(key) {
       stands(settings_after(file, result.rewritten), key, file.at(key))
     }
   }
@@ -90,10 +115,12 @@ pub fn combine(
     }
   }
 
-  // A list or a set only gains an entry that this window added. keyed.stet says so of keyed lists.
+  // A list or a set that isn't won whole only gains an entry that this save added. keyed.stet says
+  // so of keyed lists.
   claim every key: Key, entry: Text {
     now = settings_after(file, result.rewritten).get(key)
     if not rules.keying.has(key)
+        and not result.won.values.has(key)
         and times_in(mine.at(key), entry) <= times_in(base.at(key), entry) {
       times_in(now, entry) <= times_in(file.at(key), entry)
     }
@@ -103,18 +130,21 @@ pub fn combine(
   claim every key: Key, entry: Text {
     now = settings_after(file, result.rewritten).get(key)
     if not rules.keying.has(key)
+        and not result.won.values.has(key)
         and times_in(mine.at(key), entry) >= times_in(base.at(key), entry) {
       times_in(now, entry) >= times_in(file.at(key), entry) or is_uncounted(now, entry)
     }
   }
 
-  // Each change is made or held.
+  // Each change is made or held. keyed.stet says what a win then does to a keyed list.
   claim every key: Key {
     after = settings_after(file, result.rewritten)
     mine.at(key) == base.at(key)
       or result.held.get(key) == :value
       or stands(after, key, mine.at(key))
       or has_entry_changes(base.at(key), mine.at(key), file.at(key), after.get(key))
+      or (result.won.orders.has(key) and has_entries_of(mine.at(key), after.get(key)))
+      or (rules.keying.has(key) and is_covered(key, rules))
       or any merged: Value? {
         is_keyed_merge(
           base.at(key),
@@ -145,13 +175,66 @@ pub fn combine(
   groups = rules.groups_for(base.settings, mine.settings, file.settings)
   var merged =
     merge.merge(base.settings, mine.settings, file.settings, groups.grouping, rules.keying)
+  spec plain = merged
   won = Save { window, base, mine, file, rules, groups, waiting }.win(edit merged)
-  Combined {
-    rewritten: file.rewrite(merged.settings, mine.document, rules, rules.keying),
-    held: merged.held,
-    won,
-    groups,
+  prove every key, _ in groups.grouping {
+    won.values.has(key) or merged.settings.get(key) == plain.settings.get(key)
   }
+
+  prove every a, number in groups.grouping, b: Key {
+    if groups.grouping.get(b) == number {
+      merged.settings.get(a) == file.at(a) or merged.settings.get(b) == mine.at(b)
+    }
+  }
+
+  prove every key: Key {
+    won.values.has(key)
+      or rules.keying.has(key)
+      or clashes.is_reordered(plain.settings.get(key), merged.settings.get(key), true)
+  }
+
+  prove every key: Key, entry: Text {
+    won.values.has(key)
+      or rules.keying.has(key)
+      or times_in(merged.settings.get(key), entry) == times_in(plain.settings.get(key), entry)
+  }
+
+  rewritten = file.rewrite(merged.settings, mine.document, rules, rules.keying)
+  spec written = settings_after(file, rewritten)
+  prove every key: Key {
+    if not won.values.has(key) and not rules.keying.has(key) {
+      has_entries_of(plain.settings.get(key), written.get(key))
+    }
+  } by {
+    keeps_entries(key, merged.settings.get(key), written, mine, file, rules)
+  }
+
+  prove every key: Key {
+    won.has(key)
+      or (rules.keying.has(key) and is_covered(key, rules))
+      or (merged.settings.get(key) == plain.settings.get(key)
+        and merged.held.get(key) == plain.held.get(key))
+  }
+
+  Combined { rewritten, held: merged.held, won, groups }
+}
+
+// A list is only read back as something else if it's left with just numbers.
+proof fn keeps_entries(
+  key: Key,
+  value: Value?,
+  written: Settings,
+  mine: Version,
+  file: Version,
+  rules: Rules,
+) {
+  require rules.has_classified(mine.settings), rules.has_classified(file.settings)
+  require is_written(written, key, value, rules)
+  require if value is some(:list(_)) {
+    mine.at(key) is some(:list(_)) or file.at(key) is some(:list(_))
+  }
+
+  claim has_entries_of(value, written.get(key))
 }
 
 pub spec fn Version.at(self, key: Key) -> Value? { @settings.get(key) }
@@ -182,6 +265,12 @@ spec fn has_entry_changes(base: Value?, mine: Value?, file: Value?, now: Value?)
     is_uncounted(now, entry)
       or times_in(now, entry)
         == merged_times(times_in(base, entry), times_in(mine, entry), times_in(file, entry))
+  }
+}
+
+spec fn has_entries_of(mine: Value?, now: Value?) -> Bool {
+  every entry: Text {
+    is_uncounted(now, entry) or times_in(now, entry) == times_in(mine, entry)
   }
 }
 
