@@ -45,7 +45,8 @@ An object's members are settings of their own. To say otherwise, write `settings
   "lists": ["/rulers"],
   "singles": ["/terminal/command"],
   "keys": {"/recent": "file"},
-  "groups": {"geometry": ["/window/position", "/window/size"]}
+  "groups": {"geometry": ["/window/position", "/window/size"]},
+  "latest": ["/lastDir", "/window", "/recent"]
 }
 ```
 
@@ -78,6 +79,24 @@ Here the inner editor pins a.txt, moves its cursor and removes b.txt. The outer 
 - A member can't be taken once the file lacks its entry, even with `--restore`. Neither a member nor an entry can while the file has that identity twice.
 - If the file or the window has an identity twice, or had at its last save, that save treats the list as one value. In a group, the list comes whole from one window. Either way, `take` goes by identity to tell what it would bring back.
 
+## Letting the latest save win
+Under `"latest"`, name the settings for which the newest value will do. Each name *covers* that setting and all that's below it. Where a save, a close or a recovery would leave a clash on something that's covered, that window's value goes into the file, and the one that it replaces is gone.
+
+    echo '{"latest": ["/lastDir"]}' > app.json.rules
+    echo '{"lastDir": "/home", "font": 11}' > app.json
+    manywin run app.json sh -c '
+      manywin run app.json sed -i "s/home/etc/; s/11/12/" {}
+      sed -i "s/home/srv/; s/11/14/" "$MANYWIN_FILE"'
+    cat app.json    # {"lastDir": "/srv", "font": 12}, and only the font is waiting
+
+- A window only wins what it changed in that save. Removing a setting is a change too.
+- A group is covered if all of its names are. It's replaced whole, even in the parts that the window left alone.
+- In a keyed list, the window wins the members that clashed, and its removal of an entry that someone else edited.
+- If two orders clash, the window's is used, as if you had taken it.
+- Adding the rule settles nothing. A waiting clash stays until you settle it, the file has its value, or its window changes that setting again.
+
+**A win never brings back an entry that you removed.** So a covered group or list still waits if `take` would need `--restore` for it, and so does an edit to a keyed entry that the file no longer has. A keyed list that clashes as one value, as when it repeats an identity, also waits if it would undo a member that the window didn't change, or drop an entry that someone else added.
+
 ## From an application or a script
 
     copy=$(manywin open settings.json --pid $$)
@@ -95,17 +114,24 @@ The proofs are about one save or one `take`, once the files and the rules have b
 
 **Proved of a save:**
 - A window whose settings haven't changed produces no new file, and has nothing held back.
-- A setting that the window didn't change keeps the file's value. So does a single value that someone else changed.
+- A setting that the window didn't change keeps the file's value. So does a single value that someone else changed. This line and the next leave out what the window wins by "latest".
 - A set or a list with no key only gains entries that the window added, and only loses those that it removed. If a list is left with just numbers, it reads back as a single value, and the proof doesn't count those.
 - Each group in the rules comes whole from the window or whole from the file, however groups overlap or nest. Reading a declared single value as a group, and refusing a name inside an array, are only tested.
-- Each changed value, addition and removal is either made or held back, or else its list is keyed and gets what the merge by identity gave, as below. It's only held back if someone else changed that setting or its group. A setting is only in a group if the rules say so, or if it's at or below one that changed between an object and a value.
-- The list of clashes gets the window's offer for whatever was held back, and a fresh one for whatever that window had waiting. A member's may be for its whole entry or list, and an entry's for its list. Other windows' offers stay, under their numbers. An offer is only left out if it's found to be in the file already. Copying a window's values into an offer, and comparing offers with each other and with the file, are only tested.
+- Each changed value, addition and removal is either made or held back, or else its list is keyed and gets what the merge by identity gave, as below, before any win. It's only held back if someone else changed that setting or its group. A setting is only in a group if the rules say so, or if it's at or below one that changed between an object and a value.
+- The list of clashes gets the window's offer for whatever was held back, and a fresh one for whatever that window had waiting, except an order that it won. A member's may be for its whole entry or list, and an entry's for its list. Other windows' offers stay, under their numbers. An offer is only left out if it's found to be in the file already. Copying a window's values into an offer, and comparing offers with each other and with the file, are only tested.
 
-**Proved of a merge by identity,** between taking the entries apart into members and putting them together again. Those two steps are only tested, as are noticing a repeated identity and the order of the entries:
+**Proved of a merge by identity,** before any win, between taking the entries apart into members and putting them together again. Those two steps are only tested, as are noticing a repeated identity and the order of the entries:
 - An entry only arrives if the window added it, so an edit never brings one back. It only leaves if the window removed it and nobody else had edited it.
 - A member only changes if the window changed it and nobody else had.
 - Each addition, edit and removal is made or waits. An entry or its member only waits if both sides changed that entry.
 - Each identity is listed once if its entry is kept, and otherwise not at all. Other entries are counted as in an ordered list.
+
+**Proved of "latest":**
+- A window only wins a value or an order that's covered, and only if it changed that setting or its group in that save.
+- The file gets each value that's won. Outside a group, a covered single value that the window set always gets there. Winning an order adds and removes nothing.
+- A set or a list with no key that's won whole has no entry more often than the file's array does, plus what that window added in this save or is recorded as adding in one that's waiting.
+- After a merge by identity, and between the same two steps, a win adds no entry, and only changes the members and removes the entries that clashed. Each of those becomes as the window has it, and an edit to an entry that was removed goes on waiting.
+- Only tested: that covered removals, groups, lists and orders are won whenever they should be, that a covered change that would leave no clash merges as before, and what a whole keyed list may bring back or undo.
 
 **Proved of a `take` that isn't refused:**
 - Every setting outside the clash is left alone.
@@ -127,5 +153,6 @@ The proofs are about one save or one `take`, once the files and the rules have b
 - With generated inputs: reading JSON, that two windows' additions and removals don't clash, that groups are only joined if they overlap, that whatever a group or a single names comes whole from one side, and when a `take` is refused for splitting a group or lacking its object. The order of a merged list is tried for every two orders of four entries.
 - With generated runs of three windows and edits by hand: that each change stays in the file or the list through later saves, closes, takes and drops, that a `take` brings back only the entries that its refusal named, and that the commands agree with a plain model while windows save, close, die and reopen.
 - With generated runs on a keyed list: that its members and clashes agree with a plain model, and that no identity doubles or returns and no edit is lost, while identities repeat and the rules change.
+- With "latest": both of those models again, the runs with repeats, and generated saves compared with the same save without the rule.
 - With generated deletions of the ledger or its folder: that no path is given out twice, and a window only ever acts on its own copy.
 - With examples, simulated faults and real processes: reading the rules, the layout of a merged file, damaged files, ledgers from earlier releases, links, pipes and devices, the lock, recovery from kills and power cuts, and following processes and signals.
