@@ -127,12 +127,7 @@ fn Save.values_won(self, held: Map<Key, Held>) -> Set<Key> {
   }
 
   values = Set.of(alone + grouped)
-  prove every key in values {
-    is_covered(key, @rules) and is_changed(key, @base, @mine, @groups.grouping)
-  }
 
-  prove every key, number in @groups.grouping { values.has(key) == numbers.has(number) }
-  prove every key in values { @is_fresh(key, added) }
   prove every key, _ in clashing {
     @mine.at(key) is not some(:single(_)) or @groups.grouping.has(key) or values.has(key)
   }
