@@ -95,7 +95,7 @@ Under `"latest"`, name the settings for which the newest value will do. Each nam
 - If two orders clash, the window's is used, as if you had taken it.
 - Adding the rule settles nothing. A waiting clash stays until you settle it, the file has its value, or its window changes that setting again.
 
-**A win never brings back an entry that you removed.** So a covered group or list still waits if `take` would need `--restore` for it, and so does an edit to a keyed entry that the file no longer has. A keyed list that clashes as one value, as when it repeats an identity, also waits if it would undo a member that the window didn't change, or drop an entry that someone else added.
+**A win never brings back an entry that you removed.** So a covered group or list still waits if `take` would need `--restore` for it, and so does an edit to a keyed entry that the file no longer has. A keyed list that clashes as one value, as when it repeats an identity, also waits if it would undo a member that the window didn't change, or drop an entry that someone else added. But an array that's a single value, such as one of just numbers or one inside a keyed entry, has no entries: the winner's replaces it, even with items that you removed.
 
 ## From an application or a script
 
@@ -110,44 +110,59 @@ If a process dies first, its copy is merged by the next `open` or `run`, or by `
 Commands exit with 0, even after a clash, with 1 after a failure, and with 2 for a wrong command line. Unless it fails, `run` exits as its program did, by a shell's numbering.
 
 ## How it's checked
-The proofs are about one save or one `take`, once the files and the rules have been read. They end at the settings that the new text reads back as, so they rely on the first check under "Checked on every call". In all of them, an object may be kept or made in order to hold another setting.
+The proofs are about one save or one `take`. They share these limits:
+- They start once the files and the rules have been read, and end at the settings that the new text reads back as. So they rely on the first check under "Checked on every call".
+- They say what a command does if it finishes, and not that it will finish. It may stop without saving.
+- An array that's a single value has no entries, so nothing here keeps a removed item out of one. That includes a list that's left with just numbers.
+- A single value that you declare is treated as a group. Making it one is only tested.
+- An object may be kept or made in order to hold another setting.
 
 **Proved of a save:**
 - A window whose settings haven't changed produces no new file, and has nothing held back.
-- A setting that the window didn't change keeps the file's value. So does a single value that someone else changed. This line and the next leave out what the window wins by "latest".
-- A set or a list with no key only gains entries that the window added, and only loses those that it removed. If a list is left with just numbers, it reads back as a single value, and the proof doesn't count those.
-- Each group in the rules comes whole from the window or whole from the file, however groups overlap or nest. Reading a declared single value as a group, and refusing a name inside an array, are only tested.
-- Each changed value, addition and removal is either made or held back, or else its list is keyed and gets what the merge by identity gave, as below, before any win. It's only held back if someone else changed that setting or its group. A setting is only in a group if the rules say so, or if it's at or below one that changed between an object and a value.
-- The list of clashes gets the window's offer for whatever was held back, and a fresh one for whatever that window had waiting, except an order that it won. A member's may be for its whole entry or list, and an entry's for its list. Other windows' offers stay, under their numbers. An offer is only left out if it's found to be in the file already. Copying a window's values into an offer, and comparing offers with each other and with the file, are only tested.
+- Except where the window wins by "latest", a setting that it didn't change keeps the file's value. So does a single value that someone else changed.
+- With the same exception, a set or a list with no key only gains entries that the window added, and only loses those that it removed.
+- Each group in the rules comes whole from the window or whole from the file, however groups overlap or nest.
+- Each changed value, addition and removal is either made or held back. Keyed lists have their own rules, below.
+- A change is only held back if someone else changed that setting or its group. A setting is only in a group if the rules say so, or if it's at or below one that changed between an object and a value.
+- Whatever is held back reaches the list of clashes, unless it's found to be in the file already. A member may be listed as its whole entry or list, and an entry as its list.
+- The window's earlier clashes move on to its latest values, except for an order that it won. Other windows' clashes stay, under their numbers, until they're found to be in the file.
+- Only tested: copying a window's values into a clash, and comparing clashes with each other and with the file.
 
-**Proved of a merge by identity,** before any win, between taking the entries apart into members and putting them together again. Those two steps are only tested, as are noticing a repeated identity and the order of the entries:
+**Proved of a keyed list** that's merged by identity, before anything is won by "latest":
 - An entry only arrives if the window added it, so an edit never brings one back. It only leaves if the window removed it and nobody else had edited it.
 - A member only changes if the window changed it and nobody else had.
 - Each addition, edit and removal is made or waits. An entry or its member only waits if both sides changed that entry.
-- Each identity is listed once if its entry is kept, and otherwise not at all. Other entries are counted as in an ordered list.
+- Each entry that's kept is listed once. Those with no identity are added and removed as in an ordered list.
+- Only tested: taking entries apart into members and putting them together again, noticing a repeated identity, and the order of the entries.
 
 **Proved of "latest":**
 - A window only wins a value or an order that's covered, and only if it changed that setting or its group in that save.
-- The file gets each value that's won. Outside a group, a covered single value that the window set always gets there. Winning an order adds and removes nothing.
-- A set or a list with no key that's won whole has no entry more often than the file's array does, plus what that window added in this save or is recorded as adding in one that's waiting.
-- After a merge by identity, and between the same two steps, a win adds no entry, and only changes the members and removes the entries that clashed. Each of those becomes as the window has it, and an edit to an entry that was removed goes on waiting.
-- Only tested: that covered removals, groups, lists and orders are won whenever they should be, that a covered change that would leave no clash merges as before, and what a whole keyed list may bring back or undo.
+- The file gets each value that's won. Winning an order adds and removes nothing.
+- A covered single value that the window set always reaches the file, unless it's in a group or you declared it under `"singles"`.
+- A set or a list with no key that's won whole only gains entries that the window added in this save, or is recorded as adding in one that's still waiting.
+- The step that wins a keyed list's members adds no entry. It gives the window just the members and removals that clashed, and leaves an edit to a removed entry waiting. That the step is run, and that its answer reaches the file and the list of clashes, are only tested.
+- Also only tested: that every other covered change is won whenever it should be, that a won order is the window's, that a change with no clash merges as before, and what a keyed list that's won whole may bring back or undo.
 
 **Proved of a `take` that isn't refused:**
 - Every setting outside the clash is left alone.
 - Taking a value gives the file all of that value. Taking an order adds and removes nothing, and changes no member. What taking a member or an entry does inside its list is only tested.
-- Each group in the rules stays as it is, or comes whole from the offer.
+- Each group in the rules stays as it is, or comes whole from the clash.
 
 **Proved of the entries that a `take` adds:**
-- A save records a window's additions to an array only if that change was held back, and its removals cancel them. Other windows' records are left alone. For a keyed list, that's only proved of a save that's held back whole, and telling edits from additions is only tested.
-- Without `--restore`, the file is only replaced after a check against the records of that clash's windows. The check passes exactly when each list and set has no entry more often than the file's array does, plus what one of those windows is recorded as adding. A keyed list's entries are counted by identity, and no record counts for a lone entry or member. Reading an identity, and choosing the key to read it by, are only tested.
-- Forgetting the records when their clash ends is only tested, as is reading the entries of an array that's a single value.
+- Without `--restore`, a list or a set only gains entries that one of the clash's windows is recorded as adding. The check for that always lets those in. A keyed list's entries are counted by identity, and no record counts for a clash on just one entry or member.
+- A window's additions are only recorded if that change was held back, and its removals cancel them. Other windows' records are left alone. For a keyed list, that's only proved of a save that's held back whole.
+- Only tested: reading an identity, choosing the key to read it by, telling a keyed list's edits from its additions, forgetting the records when their clash ends, and reading the items of an array that's a single value.
 
-**Proved of the commands:** only a save or a `take` asks for the shared file to be replaced, and only with the text of its result. A save isn't counted before its clashes have been recorded, or without the file if it changed that. `close` only removes a copy after its merge has succeeded, and a merge only succeeds if it commits, or finds the copy missing or unchanged. Only `discard` skips the merge. A recovery only merges a window whose owners, as the ledger has them under the lock, were found to have quit. Telling whether a process has quit is only tested, as is passing on the right versions and the right ledger.
+**Proved of the commands:**
+- Only a save or a `take` asks for the shared file to be replaced, and only with the text of its result.
+- A save only counts once its clashes are recorded, together with any change to the file.
+- `close` only removes a copy once it has been merged, or found to be missing or unchanged. Only `discard` skips the merge.
+- A recovery only merges a window whose processes were found, under the lock, to have quit.
+- Only tested: telling whether a process has quit, and giving a merge the right versions of the file and the right ledger.
 
 **Checked on every call,** or the program stops without saving:
 - The new text reads back as exactly the settings that the save or `take` chose.
-- It has each of the file's comments, except those that go with a setting or an entry that was removed or replaced, and it has no others. That an edited entry of a keyed list keeps the comments inside it is checked too. Where a comment stands is only tested, by examples.
+- It has each of the file's comments, except those that go with a setting or an entry that was removed or replaced, and it has no others. That an edited entry of a keyed list keeps the comments inside it is checked too. That last check can stop a correct save, as REVIEWS.md shows. Where a comment stands is only tested, by examples.
 
 **Only tested:**
 - With generated inputs: reading JSON, that two windows' additions and removals don't clash, that groups are only joined if they overlap, that whatever a group or a single names comes whole from one side, and when a `take` is refused for splitting a group or lacking its object. The order of a merged list is tried for every two orders of four entries.
@@ -155,4 +170,4 @@ The proofs are about one save or one `take`, once the files and the rules have b
 - With generated runs on a keyed list: that its members and clashes agree with a plain model, and that no identity doubles or returns and no edit is lost, while identities repeat and the rules change.
 - With "latest": both of those models again, the runs with repeats, and generated saves compared with the same save without the rule.
 - With generated deletions of the ledger or its folder: that no path is given out twice, and a window only ever acts on its own copy.
-- With examples, simulated faults and real processes: reading the rules, the layout of a merged file, damaged files, ledgers from earlier releases, links, pipes and devices, the lock, recovery from kills and power cuts, and following processes and signals.
+- With examples, simulated faults and real processes: reading the rules, refusing a name inside an array, the layout of a merged file, damaged files, ledgers from earlier releases, links, pipes and devices, the lock, recovery from kills and power cuts, and following processes and signals.
