@@ -34,3 +34,65 @@ I saw each of these. README.md, NOTES.md or the ticket allows them, but they cou
 7. **A name that can never match is accepted.** `"latest": ["/recent/*/line"]` or `["/recent/line"]` does nothing, and those lines go on clashing. Only a numbered position is refused.
 
 Too small to count as bugs: a value inside exactly 1,000 objects is refused, where NOTES.md says "over 1,000". `run` drops variables such as `STET_X` from its program's environment, and exits with 126 for a script that has no `#!` line.
+
+## 2027-01-09, second review, at 8b74211
+I looked where the review above didn't, and found two more bugs. Its own bug is still there. I tried these on the built program:
+- Windows that are started by other windows, and lists that repeat an entry.
+- What `run`'s program inherits: limits, odd variables, ignored or blocked signals, and closed streams. Ctrl-C and a hangup on a real terminal, zombies, and a process whose main thread has ended.
+- Writes that fail partway, too few file descriptors, a renamed folder, the file's owner and extended attributes, and another program opening it during 600 saves.
+- 12,000 random runs of two windows, with comments between any two tokens, three kinds of line end and a BOM, looking only for failures and broken JSON. 58 ended in the panic that's quoted above, and nothing else failed.
+- 300 windows in turn on a 1 MB file, each leaving a clash on a large group. The last close took 0.7 s.
+
+### Bug 1: a window that's started from another window can get that window's copy, and both lose changes
+Here an editor goes into the background, and also starts a second window through a launcher script:
+
+    echo '{"theme": "plain", "font": 11}' > s.json
+    cat > one.sh <<'END'
+    loaded=$(cat "$MANYWIN_FILE")
+    sleep 1; echo "$loaded" | sed s/11/14/ > "$MANYWIN_FILE"
+    sleep 2; echo "$loaded" | sed s/11/16/ > "$MANYWIN_FILE"
+    END
+    cat > two.sh <<'END'
+    sleep 0.3
+    exec manywin run s.json sh -c 'sed -i s/plain/dark/ "$MANYWIN_FILE"; sleep 2'
+    END
+    manywin run s.json sh -c 'sh one.sh & sh two.sh &'
+    cat s.json
+
+**Right:** `{"theme": "dark", "font": 16}`. Each editor was started through its own `run`, so each has a private copy, and they changed different settings. That's the result if two.sh is started from outside.
+
+**Seen,** 5 times out of 5: `{"theme": "plain", "font": 14}`, with exit 0 and no clash. Both editors get window 1's copy. The first one's save undoes the theme, which it never changed. When the second quits, the copy and its folder are removed while the first is still running, so its next save fails with "Directory nonexistent". manywin only says, by then, that it "can't watch for saves, so they'll be merged at exit". That breaks rules 2, 5 and 8 in NOTES.md.
+
+It needs the first editor's original process to have exited, as it has when an editor forks. It needs no slow launcher:
+- **New Window.** A forked editor saves, and at once runs `setsid -f manywin run s.json printenv MANYWIN_FILE`. That printed the first editor's path 38 times out of 50.
+- **Restart.** An editor runs `manywin run s.json cat {} &` and exits. The new window had the old copy, without a change that another window had saved, 30 times out of 30.
+- **A script** that the editor started calls `open --pid $$` before and after the editor exits. It gets two different copies, and the second is the editor's.
+
+### Bug 2: when two windows each remove or add a repeated entry, one change is lost, and a removed entry can return
+A toolbar has two separators. The inner window removes the second, and the older one removes the first:
+
+    echo '{"bar": ["cut", "-", "copy", "-", "paste"]}' > t.json
+    manywin run t.json sh -c '
+      manywin run t.json sed -i "s/\"-\", //2" {}
+      sed -i "s/\"-\", //1" "$MANYWIN_FILE"'
+    cat t.json
+
+**Right:** `["cut", "copy", "paste"]`, or at least a clash. These are two different removals, as their neighbors show. SPEC.md says that a removed entry never returns because an older window remembered it, README.md that "additions, removals and moves all count", and NOTES.md that "a repeated entry counts each time". Its exception is only for an addition that both windows made.
+
+**Seen:** `["cut", "copy", "-", "paste"]`, with exit 0 and no clash or warning. The separator that the first save removed is back. That breaks rules 3 and 5. None of these gives a clash either:
+
+| Loaded | First save | Older window's save | The file gets |
+|-|-|-|-|
+| `["cut","copy","-","paste"]` | `["cut","-","copy","-","paste"]` | `["cut","copy","paste"]` | `["cut","copy","-","paste"]`, so both changes are lost |
+| `["-I","a","-I","b"]` | `["-I","b"]` | `["-I","a"]` | `["-I"]` |
+| `["-I","a"]` | `["-I","a","-I","b"]` | `["-I","a","-I","c"]` | `["-I","a","-I","b","c"]` |
+| `[true,false,false]` | `[true,true,false]` | `[true,false,true]` | `[true,true,false]` |
+
+The claims allow this, since they only count how often a list has each value.
+
+### For the owner to decide
+I saw each of these, and the review above doesn't list them.
+1. **Removing an object can leave a piece of it.** One window removes the server `"x": {"host": "h", "port": 1}`, and an older one gives it a `"user"`. The file gets `"x": {"user": "u"}`, with no host and no clash. README.md allows that an object is "made in order to hold another setting". A keyed list's entry would wait instead.
+2. **An editor gets SIGTERM twice** if that's sent to its whole process group, since `run` passes its own on. An editor that saves on the first and quits at once on a second lost that save 19 times out of 20. Without `run`, it never did.
+3. **An array whose places matter grows,** unless it's all numbers or under `"singles"`. Two windows change different colors in `["#000", "#000", "#fff"]`, and the file has four. Two move `[[0, 0], [800, 600]]`, and it has two positions and a size. Neither clashes.
+4. **A first save makes a private file readable by others.** If there's no shared file yet, and the application gives its copy mode 600 because it holds a token, the shared file is still made with 644, under the usual umask.
