@@ -69,6 +69,11 @@ fn open(place: Place, pid: Pid) {
 }
 
 fn run(place: Place, words: [Text]) -> u8 {
+  // A program only starts on a window that was made for it.
+  claim before launcher.run(_, window, _, _) {
+    any windows.add(_, _) returned added { added.id() == window }
+  }
+
   command = if words is ["--", ..] { words[1..] } else { words }
   [program, ..] = command else return cli.report(cli.invalid("manywin", "run needs a program"))
   window = open_window(place, Process.pid())

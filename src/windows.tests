@@ -105,7 +105,17 @@ test "whichever file becomes a link, a merge goes through it or is refused" {
 
 type Seat = Int where 0 <= it <= 2
 type Loss = ledger | everything | all_but_the_folder
-type Step = write(Seat) | save(Seat) | reopen(Seat, Ending) | hand_over(Seat) | delete(Loss)
+
+type Step =
+  | write(Seat)
+  | save(Seat)
+  | reopen(Seat, Ending)
+  | open_again(Seat)
+  | hand_over(Seat)
+  // The first one's `run` inherits the second's process, and the next to start.
+  | inherit(Seat, Seat)
+  | delete(Loss)
+
 type Ending = closed | discarded | killed
 type Steps = List<Step> where it.size <= 30
 
@@ -140,7 +150,7 @@ fn Editor.merge<E>(edit self, place: Place, command: fn() fails E | Unreadable) 
   if @is_lost { [] } else { replace(edit @unmerged, []) }
 }
 
-test "whatever is deleted, a window only ever acts on its own copy" (steps: Steps) {
+test "whatever is deleted or inherited, a window only ever acts on its own copy" (steps: Steps) {
   set_time_limit(120s)
   io.save("s", text_with([]))
   place = places.locate("s")
@@ -173,6 +183,13 @@ test "whatever is deleted, a window only ever acts on its own copy" (steps: Step
         expect not paths.has(path)
         paths.add(path)
       }
+      :open_again(seat) => if not editors[seat].is_lost {
+        expect open(place, editors[seat].owner) == editors[seat].window
+      }
+      :inherit(seat, other) => {
+        inherited = [editors[other].owner, process(101 + at)]
+        set_owners(place, editors[seat].window, [editors[seat].owner] + inherited)
+      }
       :hand_over(seat) => {
         editors[seat].owner = process(100 + at)
         set_owners(place, editors[seat].window, [editors[seat].owner])
@@ -188,6 +205,7 @@ test "whatever is deleted, a window only ever acts on its own copy" (steps: Step
     }
 
     expect file_entries().sorted() == merged.sorted()
+    expect find(place, 101 + at) is none
     for editor in editors {
       expect read_copy(place, editor.window)?.utf8_lossy() == editor.on_disk
       expect find(place, editor.owner.pid) == if editor.is_lost { none } else { editor.window }
