@@ -12,7 +12,7 @@
 5. No change of mine is lost: it's in the file, or in the list of clashes until I settle it, unless "latest" covers it and a later save replaces it. A `take` that's refused changes nothing.
 6. Windows that save at once, a crash or a power cut never leave my file half written, or a save half counted.
 7. A file or a copy that can't be read is never taken for an empty one, or overwritten.
-8. One window's copy is never merged or removed as another's.
+8. Two windows never share a copy, and one window's copy is never merged or removed as another's.
 9. No save or `take` gives a keyed list one identity twice, unless the file or that window already had it twice.
 10. Without `--restore`, an entry that I removed from a keyed list never returns because an older window edited it.
 11. A save never undoes a member that its window didn't change, except in a group that it wins by "latest", and each edit or removal is in the file or in the list of clashes.
@@ -46,8 +46,11 @@
 - A waiting order that's covered is won once its window adds, removes or moves an entry of that list, and a waiting whole list once its window changes it at all, even if that change merges by itself. An edit to a keyed entry wins no order and no other member. A waiting group that's no longer one, or a waiting entry that the file has again, is only won a setting or a member at a time.
 - A window that wins the removal of an object's last setting removes the object too, if its copy lacks it.
 - While a clash in the ledger is damaged, merges, `clashes` and `take` are refused, with its number. `drop` removes it.
-- A copy's path is `FILE.windows/NUMBER-TAG/FILE`, with a random tag. A window from before there were tags keeps `FILE.windows/NUMBER/FILE`. A `run` from then that's still running refuses the newer ledger, so its copy is merged by the first `open`, `run` or `recover` after it quits.
+- A copy's path is `FILE.windows/NUMBER-TAG/FILE`, with a random tag. A window from before there were tags keeps `FILE.windows/NUMBER/FILE`.
+- A `run` from an earlier release that's still running may refuse the newer ledger, so its copy is merged by the first `open`, `run` or `recover` after it quits.
 - If the ledger or all of `FILE.windows/` is deleted, numbers start again at 1, skipping those that still have a folder. An older window's copy is then kept, and reported as needing a merge by hand, with exit 1. `save` and `close` can't tell which is their process's, so they name every such copy.
+- Every `run` gets a new copy of the file as it is then. If a script that had opened a window becomes a `run`, that window is closed as the `run` ends.
+- To `--pid`, a window belongs to the process that opened it, or to its `run` and the program that that started. A process that the program leaves running only keeps the window open, so it can't `save` or `close` it, and gets its own copy from `open`.
 - Opening twice from one process gives the same copy. Closing leaves any other files that the application put beside it.
 - A merge keeps the file's mode and symbolic links to it, but not its other hard links. A read-only file isn't replaced. If the file itself is replaced by a link, the windows that were open can't merge until it's put back, and their copies are kept.
 - Edits made without manywin are kept, unless one lands in the instant before the merged file is renamed into place. If another program keeps the file open for writing, a merge gives up after about three seconds, and the copy is kept.

@@ -78,7 +78,12 @@ fn Launch.supervise(
   edit watch: file_watch.TreeWatch?,
   signals: sockets.SignalQueue,
 ) -> u8 {
-  @share_window([Exec.pid(@child)])
+  for program in identify_all([Exec.pid(@child)]) {
+    windows.set_program(@place, @window, program) catch e {
+      io.print_error("manywin: can't record who uses window {@window.number}: {e}")
+    }
+  }
+
   loop {
     if @exit_code is none and Exec.has_ended(@child) { @exit_code = exit_code_of(@child) }
     orphans = running_orphans().filter(pid => not @is_bystander(pid))

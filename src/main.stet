@@ -5,7 +5,7 @@ import system
 import unix
 import ./launcher
 import ./places { Place, WindowId }
-import ./processes { Pid }
+import ./processes { Pid, ProcessId }
 import ./settling
 import ./store { Store }
 import ./windows
@@ -57,14 +57,14 @@ Refused is Shown {
 
 fn locate(file: cli.File) -> Place { places.locate(file.path()) }
 
-fn open_window(place: Place, pid: Pid) -> WindowId {
-  owner = processes.identify(pid) else fail Refused { message: "process {pid} isn't running" }
-  _ = close_abandoned(place)
-  windows.open(place, owner)
+fn identify(pid: Pid) -> ProcessId {
+  processes.identify(pid) else fail Refused { message: "process {pid} isn't running" }
 }
 
 fn open(place: Place, pid: Pid) {
-  path = place.copy_file(open_window(place, pid))
+  owner = identify(pid)
+  _ = close_abandoned(place)
+  path = place.copy_file(windows.open(place, owner))
   io.write_stdout(system.raw_name_bytes("{path.display()}\n"))
 }
 
@@ -76,8 +76,13 @@ fn run(place: Place, words: [Text]) -> u8 {
 
   command = if words is ["--", ..] { words[1..] } else { words }
   [program, ..] = command else return cli.report(cli.invalid("manywin", "run needs a program"))
-  window = open_window(place, Process.pid())
-  exit_code = launcher.run(place, window, program, command[1..])
+  owner = identify(Process.pid())
+  _ = close_abandoned(place)
+
+  // A script may have opened a window before it became this program. That ends with it too.
+  earlier = windows.opened_by(place, owner)
+  exit_code = launcher.run(place, windows.open_new(place, owner), program, command[1..])
+  if earlier is some(window) { windows.close(place, window) }
   mention_clashes(place)
   exit_code
 }

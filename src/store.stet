@@ -15,11 +15,18 @@ import ./processes { ProcessId }
 pub data Window {
   number: Int,
   tag: Int? = none,
-  owners: List<ProcessId>,  // It's in use as long as any of these runs.
-  base: Text,               // what it loaded or last saved
+  owners: List<ProcessId>,     // It's in use as long as any of these runs. The first one opened it.
+  program: ProcessId? = none,  // the one that `run` started
+  base: Text,                  // what it loaded or last saved
 }
 
 pub fn Window.id(self) -> WindowId { WindowId { number: @number, tag: @tag } }
+
+// The processes whose window it is. Its other owners are whatever its program left running, which
+// may be scripts or other windows, so they only keep it open.
+pub fn Window.users(self) -> List<ProcessId> {
+  @owners.filter(owner => owner == @owners[0] or owner == @program)
+}
 
 pub data Ledger { windows: List<Window> = [], last_window: Int = 0, clashes: Clashes = Clashes {} }
 

@@ -11,20 +11,35 @@ import ./versions
 // Returns the process's window, which is new unless it had one.
 pub fn open(place: Place, owner: ProcessId) -> WindowId {
   take_turn(place, turn => {
-    window = copy turn.ledger.windows.first_where(known => known.owners.has(owner))
-      else add(edit turn, owner)
-
-    // The ledger is written first, so after a crash it may have a window that has no copy yet.
-    if read_copy(place, window.id()) is none {
-      io.make_private_folders(place.copy_folder(window.id()))
-      io.save(place.copy_file(window.id()), window.base)
-    } else {
-      // An earlier open may have stopped before its copy reached the disk.
-      io.sync(place.copy_folder(window.id()))
-    }
-
+    window = window_of(turn.ledger.windows, owner) else add(edit turn, owner)
+    make_copy(place, window)
     window.id()
   })
+}
+
+// Returns a new window, even if the process has one.
+pub fn open_new(place: Place, owner: ProcessId) -> WindowId {
+  take_turn(place, turn => {
+    window = add(edit turn, owner)
+    make_copy(place, window)
+    window.id()
+  })
+}
+
+// A process that has become a `run` may have two, and then it keeps the one that it had.
+fn window_of(windows: [Window], user: ProcessId) -> Window? {
+  copy windows.first_where(window => window.users().has(user))
+}
+
+// The ledger is written first, so after a crash it may have a window that has no copy yet.
+fn make_copy(place: Place, window: Window) {
+  if read_copy(place, window.id()) is none {
+    io.make_private_folders(place.copy_folder(window.id()))
+    io.save(place.copy_file(window.id()), window.base)
+  } else {
+    // An earlier open may have stopped before its copy reached the disk.
+    io.sync(place.copy_folder(window.id()))
+  }
 }
 
 fn add(edit turn: Store, owner: ProcessId) -> Window {
@@ -43,9 +58,15 @@ fn add(edit turn: Store, owner: ProcessId) -> Window {
   window
 }
 
-// The latest window of a process with this pid, whether or not that's still running.
+// The window of the latest process with this pid, whether or not that's still running.
 pub fn find(place: Place, pid: Pid) -> WindowId? {
-  all(place).last_where(window => window.owners.any(owner => owner.pid == pid))?.id()
+  windows = all(place)
+  users = windows.flat_map(window => window.users())
+  window_of(windows, try users.last_where(user => user.pid == pid))?.id()
+}
+
+pub fn opened_by(place: Place, process: ProcessId) -> WindowId? {
+  all(place).first_where(window => window.owners.first() == process)?.id()
 }
 
 // Merges what has changed in the window's copy since it was loaded or last saved.
@@ -221,6 +242,19 @@ pub fn set_owners(place: Place, id: WindowId, owners: [ProcessId]) {
     var ledger = copy turn.ledger
     for edit window in ledger.windows {
       if window.id() == id { window.owners = owners }
+    }
+
+    turn.commit(ledger)
+  })
+}
+
+pub fn set_program(place: Place, id: WindowId, program: ProcessId) {
+  take_turn(place, turn => {
+    var ledger = copy turn.ledger
+    for edit window in ledger.windows {
+      if window.id() != id { continue }
+      window.owners.push(program)
+      window.program = program
     }
 
     turn.commit(ledger)

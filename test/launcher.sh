@@ -90,7 +90,7 @@ same "$(exit_code "$PROGRAM" run s.json ./editor)" 126
 same "$(exit_code "$PROGRAM" run s.json sh -c 'kill -KILL $$')" 137
 same "$("$PROGRAM" status s.json)" ''
 
-# A script that becomes `run` shares its window, whose changes count even if nothing can be started.
+# If a script becomes `run`, its own window's changes count, even if nothing can be started.
 same "$(exit_code sh -c 'echo "{\"edited\": 1}" > "$("$PROGRAM" open s.json --pid $$)"
   exec "$PROGRAM" run s.json ./missing')" 127
 grep -q edited s.json
