@@ -17,6 +17,7 @@
 10. Without `--restore`, an entry that I removed from a keyed list never returns because an older window edited it.
 11. A save never undoes a member that its window didn't change, except in a group that it wins by "latest", and each edit or removal is in the file or in the list of clashes.
 12. A window only wins a setting or a group that "latest" covers, and that it changed in that save.
+13. Comments never stop a valid save or `take`.
 
 ## Other rules
 - The format is JSON alone: one object, with comments and trailing commas allowed. INI, TOML and YAML are refused.
@@ -25,7 +26,7 @@
 - An entry that two windows each added counts as each one's own addition. So it's back if I remove it before the second of them saves.
 - Outside "latest", the first save wins until I settle the clash. The list of clashes has no cap. It has one heading for each setting or group, at most one value from each window, and no repeats.
 - Taking the removal of an object's last setting leaves `{}`, even if that window removed the object too.
-- Comments, layout and the order of names aren't settings. The shared file's are kept, and a window's edits to them aren't merged. A removed setting or entry takes along the comments inside it and at the end of its line, and a value that becomes another kind takes those inside it. An entry that a window edits keeps the ones that the window left in it. If an array that's a single value keeps its length, its comments keep their places.
+- Comments, layout and the order of names aren't settings. The shared file's are kept, and a window's edits to them aren't merged. A removed setting or entry takes along the comments inside it and at the end of its line, and a value that becomes another kind takes those inside it. The comments above a removed entry stay in its place. An entry that a window edits keeps the ones that the window left in it. If an array that's a single value keeps its length, its comments keep their places.
 - A window doesn't see the others' changes until it's opened again. Defaults that an application writes into its copy count as changes.
 - A missing or blank shared file has no settings. A missing copy has no changes, and a blank copy is broken. So is a link that leads nowhere, in place of the rules, the ledger or a copy. A command that uses one of those exits at once, with 1 and its path, if it's anything but a regular file or a link to one.
 - A file that gives one name twice, or is nested over 1,000 deep, is refused.

@@ -118,7 +118,15 @@ test "comments never stop a save or a take, or change what it does to the settin
   for _ in 0..5 {
     var plain = List.filled_by(3, _ => any_file(edit rng))
     if rng.chance(0.3) { plain[2] = plain[0] }
-    commented = plain.map(text => with_comments(text, edit rng))
+    var commented = plain.map(text => with_comments(text, edit rng))
+
+    // Comments are often the same. Only their numbers have these digits.
+    if rng.chance(0.5) {
+      for edit text in commented {
+        for digit in 3..=9 { text = text.replace("{digit}", "") }
+      }
+    }
+
     for rules in rule_choices {
       expect saved_and_taken(rules, commented).map(version => version.settings)
         == saved_and_taken(rules, plain).map(version => version.settings)

@@ -90,7 +90,7 @@ fn add_settings(edit settings: Settings, key: Key, node: Node) {
 
   match node {
     :scalar(_) => settings[key] = :single(node.normal())
-    :array(block) => settings[key] = :list(present(block).map(item => item.node.normal()))
+    :array(block) => settings[key] = :list(block.present().map(item => item.node.normal()))
     :object(block) => {
       settings[key] = :section
       for name, at in block.by_name {
@@ -99,8 +99,6 @@ fn add_settings(edit settings: Settings, key: Key, node: Node) {
     }
   }
 }
-
-fn present(block: Block) -> List<Item> { block.items.filter(item => not item.is_removed) }
 
 pub fn Document.node_at(self, key: Key) -> Node? { find(@root, keys.steps(key)) }
 
@@ -126,7 +124,7 @@ pub fn Document.items_at(self, key: Key) -> [Item] {
 
 // The entries in the order that they're written. It's empty if the setting isn't an array.
 pub fn Document.entries_at(self, key: Key) -> List<Text> {
-  present(@array_at(key)).map(item => item.node.normal())
+  @array_at(key).present().map(item => item.node.normal())
 }
 
 // Any sections that are missing on the way to the key are added.
@@ -176,14 +174,14 @@ pub fn Document.put_entries(edit self, key: Key, entries: [Text], donor: Documen
   (own, donated) = (@array_at(key), donor.array_at(key))
   has_style = not own.items.is_empty() or not own.closing.is_blank()
   style = if has_style { own } else { donated }
-  var pool = present(own) + present(donated), unused = Map<Text, List<Size>>()
+  var pool = own.present() + donated.present(), unused = Map<Text, List<Size>>()
   for at, item in reverse pool { unused.get_or_insert(item.node.normal(), []).push(at) }
 
   chosen =
     entries.map(entry => unused[entry].pop() else panic("each entry is in one of the arrays"))
 
   // Editing an entry removes it and adds another, which may keep the first one's comments.
-  own_count = present(own).size
+  own_count = own.present().size
   var freed: comments.Tally = Map()
   for _, places in unused {
     for at in places {
@@ -191,31 +189,44 @@ pub fn Document.put_entries(edit self, key: Key, entries: [Text], donor: Documen
     }
   }
 
-  var items = List<Item>()
-  for at in chosen {
-    items.push(if at < own_count { pool[at] } else { comments.strip_item(pool[at], edit freed) })
-    pool[at].lead = ""
-  }
+  above_removed = comments_left(pool[..own_count], Set.of(chosen))
+  var items = copy above_removed.get(-1) else []
+  for nth, at in chosen {
+    var item = if at < own_count {
+      copy pool[at]
+    } else {
+      comments.strip_item(pool[at], edit freed)
+    }
 
-  for at, edit item in items {
-    if not item.lead.is_blank() { continue }
-    usual = if at == 0 {
+    usual = if nth == 0 {
       style.items.first().map(first => spacing(first))
     } else {
       later_spacing(style)
     }
 
-    if usual is some(lead) { item.lead = lead }
-  }
-
-  // The comments above a removed entry may be about something else, so they stay.
-  for item in pool[..own_count] {
-    if not item.lead.is_blank() { items.push(Item { ..item, is_removed: true }) }
+    if item.lead.is_blank() and usual is some(lead) { item.lead = lead }
+    items.push(item)
+    items.extend(above_removed.get(at) else continue)
   }
 
   var closing = if has_style { own.closing } else { comments.strip(donated.closing, edit freed) }
   if items.is_empty() and closing.is_blank() { closing = "" }
   @put(key, :array(Block { items, closing, has_last_comma: style.has_last_comma }))
+}
+
+// The comments above a removed entry may be about something else, so they stay. They're listed
+// under the last entry before them that's kept, or under -1 if there's none.
+fn comments_left(items: [Item], kept: Set<Size>) -> Map<Int, List<Item>> {
+  var left = Map<Int, List<Item>>(), last_kept = -1
+  for at, item in items {
+    if kept.has(at) {
+      last_kept = at
+    } else if not item.lead.is_blank() {
+      left.get_or_insert(last_kept, []).push(Item { ..item, is_removed: true })
+    }
+  }
+
+  left
 }
 
 // As `put_entries`, but an entry that only changes its members is edited where it's written. Each

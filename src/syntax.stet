@@ -22,6 +22,9 @@ pub data Item {
   is_removed: Bool = false,  // If so, only the comments in `lead` are written.
 }
 
+// An edit leaves a removed item in `items`, for the comments above it.
+pub fn Block.present(self) -> List<Item> { @items.filter(item => not item.is_removed) }
+
 const spaces = ascii_set(" \t\r\n")
 const indentation = ascii_set(" \t")
 const line_ends = ascii_set("\r\n")
