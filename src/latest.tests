@@ -4,6 +4,7 @@ import json
 import random
 import system { FakeDisk }
 import ./additions { WouldBringBack }
+import ./document
 import ./places { Place, Unreadable, WindowId }
 import ./processes { ProcessId }
 import ./samples { Sample, Teams, is_under }
@@ -367,4 +368,62 @@ test "a save only differs from one without the rule in its covered clashes" (
   })
 
   expect found == expected
+}
+
+// Mostly separators and other plain entries. Under a key, the objects have identities.
+fn any_bar(edit rng: random.Rng) -> List<Text> {
+  rng.sample([`"-"`, `"-"`, `"-"`, `"a"`, `"a"`, `"b"`, `{"id":1}`, `{"id":2}`], rng.below(7))
+}
+
+fn bar_text(bar: [Text]) -> Text { "\{\"l\":[{bar.join(",")}]}" }
+fn file_bar() -> List<Text> { document.parse(io.read("s")).entries_at("/l") }
+
+fn changes_a_repeat(base: [Text], side: [Text], other: [Text]) -> Bool {
+  (base + side).any(entry => {
+    counts = [base, side, other].map(list => list.count(one => one == entry))
+    counts[0] != counts[1] and counts.any(count => count > 1)
+  })
+}
+
+fn is_waiting_whole(window: Int, bar: [Text]) -> Bool {
+  store.open(place()).ledger.clashes.list.any(clash => {
+    clash.windows.has(window)
+      and clash.offer.part is :value
+      and document.parse(clash.offer.excerpt).entries_at("/l") == bar
+  })
+}
+
+test "adding or removing a repeat is in the file or waiting, and no later save undoes it" (
+  seed: u64,
+) {
+  set_time_limit(120s)
+  var rng = random.new(seed)
+  loaded = any_bar(edit rng)
+  start(`{}`, bar_text(loaded), bar_text(loaded))
+  var saved = List.filled(2, loaded)
+  for step in 0..12 {
+    io.save("s.rules", [`{}`, `{"latest":["/l"]}`, `{"keys":{"/l":"id"}}`, by_id][rng.below(4)])
+    seat = rng.below(2)
+    (base, before) = (copy saved[seat], file_bar())
+    (was_waiting, only_adds) = (is_waiting_whole(seat + 1, base), rng.chance(0.4))
+    mine = if only_adds { base + ["\"new {step}\""] } else { any_bar(edit rng) }
+    saved[seat] = mine
+    save(bar_text(mine), seat + 1)
+
+    (after, is_waiting) = (file_bar(), is_waiting_whole(seat + 1, mine))
+    if changes_a_repeat(base, before, mine) { expect after == before }
+    if changes_a_repeat(base, mine, before) { expect after == mine or is_waiting }
+
+    // A list that waits goes on waiting, and no other does.
+    if was_waiting and only_adds {
+      expect is_waiting and after.filter(entry => entry != mine.last()) == before
+    }
+
+    if is_waiting and not was_waiting {
+      expect before != base
+      expect changes_a_repeat(base, before, mine) or changes_a_repeat(base, mine, before)
+    }
+
+    if rng.chance(0.2) { settling.drop(place(), none) }
+  }
 }

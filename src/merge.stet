@@ -60,6 +60,20 @@ pub fn merge(
     }
   }
 
+  // Repeats can't be told apart, so a list in which one was added or removed is never mixed with
+  // another. The file's stays as it is, and the window's is written whole or held whole.
+  claim every key: Key, entry: Text {
+    (had, wanted, current) = (base.get(key), mine.get(key), file.get(key))
+    if are_lists(had, wanted, current)
+        and entries_of(wanted) != entries_of(current)
+        and has_no_identity(entry, keying.get(key)) {
+      (not is_recounted(entry, had, current, wanted) or result.settings.get(key) == current)
+        and (not is_recounted(entry, had, wanted, current)
+          or result.settings.get(key) == wanted
+          or result.held.get(key) == :value)
+    }
+  }
+
   // A single value that someone else has set, changed or removed is never overwritten.
   claim every key: Key {
     is_single = base.get(key) is some(:single(_)) or file.get(key) is some(:single(_))
@@ -306,6 +320,17 @@ fn unless_removed(take merged: Value, mine: Value?, file: Value?) -> Value? {
 
 pub spec fn times_in(value: Value?, entry: Text) -> Int {
   if value is some(:set(found) | :list(found)) { times(found, entry) } else { 0 }
+}
+
+// The entry is repeated in one of the three versions, and `side` has changed how often it's there.
+pub spec fn is_recounted(entry: Text, base: Value?, side: Value?, other: Value?) -> Bool {
+  times_in(side, entry) != times_in(base, entry)
+    and (times_in(base, entry) > 1 or times_in(side, entry) > 1 or times_in(other, entry) > 1)
+}
+
+spec fn has_no_identity(entry: Text, key_member: Text?) -> Bool {
+  some(by) = key_member else return true
+  keyed.name_of(entry, by) returns _ and keyed.name_of(entry, by) == entry
 }
 
 // The entry only comes or goes in the file as it did in the window.

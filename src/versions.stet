@@ -5,7 +5,7 @@ import ./entries { merged_times }
 import ./keyed { Keying, Spot }
 import ./keys { Key, is_at_or_below, is_below }
 import ./latest { Save, Won, is_changed, is_remembered }
-import ./merge { Held, Settings, Value, is_keyed_merge, times_in }
+import ./merge { Held, Settings, Value, is_keyed_merge, is_recounted, times_in }
 import ./syntax { Block, Node }
 import ./treatments { Groups, Rules, is_covered, is_in, is_number, is_reshaped }
 
@@ -133,6 +133,18 @@ pub fn combine(
         and not result.won.values.has(key)
         and times_in(mine.at(key), entry) >= times_in(base.at(key), entry) {
       times_in(now, entry) >= times_in(file.at(key), entry) or is_uncounted(now, entry)
+    }
+  }
+
+  // Outside a group, no save undoes the adding or removing of a repeated entry, even by a win.
+  claim every key: Key, entry: Text {
+    if file.at(key) is some(:list(_))
+        and mine.at(key) is none | some(:list(_) | :single(_))
+        and not rules.keying.has(key)
+        and not result.groups.grouping.has(key)
+        and is_recounted(entry, base.at(key), file.at(key), mine.at(key)) {
+      after = settings_after(file, result.rewritten)
+      after.get(key) == file.at(key) or (file.at(key) == :list([]) and has_entries_of(none, after.get(key)))
     }
   }
 
