@@ -464,15 +464,16 @@ fn listed_clashes() -> List<Listed> {
   for line in succeed("clashes s").lines() {
     if not line.starts_with(" ") {
       subject = copy Subject.all.first_where(one => one.heading == line)
-      expect subject is not none or line == "/recent"
+      expect subject is not none
     }
 
     (number, some(rest)) = (line.strip_prefix("  [") else continue).cut(']') else continue
     (source, some(value)) = rest.cut_text(": ") else panic("each clash has a value")
-    expect source.starts_with(" as ordered by") == (subject is none)
+    is_order = source.starts_with(" as ordered by")
+    expect not is_order or subject == :recent
     listed.push(Listed {
       number: number.to_int() else panic("each clash has a number"),
-      subject,
+      subject: if is_order { none } else { subject },
       windows: source.words().filter_map(word => word.to_int()),
       value,
     })
@@ -493,25 +494,45 @@ type Ending = unsaved | saved | closed | killed
 
 type Event = in_window(WindowNumber, Edit, Ending) | by_hand(Edit) | settled(Few, Bool) | recovered
 
-data Day { model: Model, seats: Map<Int, Seat> = Map(), last_window: Int = 0 }
+data Day {
+  model: Model,
+  seats: Map<Int, Seat> = Map(),
+  last_window: Int = 0,
+  // the windows that changed their list while all of it was waiting
+  may_wait_in_order: Set<Int> = Set(),
+}
 
 fn shared_preferences() -> model.Preferences {
   json.decode<model.Preferences>(read_file("s") else panic("the file is gone"))
 }
 
+fn seen() -> model.Seen {
+  json.decode<model.Seen>(read_file("s") else panic("the file is gone"))
+}
+
+// The real merge has just been made.
 fn Day.merge(edit self, pid: Int) {
   edit seat = @seats[pid]
-  @model.save(seat.window, json.decode<model.Preferences>(seat.base), seat.mine)
+  base = json.decode<model.Preferences>(seat.base)
+  if @model.waiting.has((seat.window, :recent)) and base.recent != seat.mine.recent {
+    @may_wait_in_order.add(seat.window)
+  }
+
+  @model.save(seat.window, base, seat.mine, seen())
   seat.base = seat.mine.text()
 }
 
-// The oldest goes first.
+// The oldest goes first. Each is saved to see the list's order after it, and that's then undone.
 fn Day.merge_the_dead(edit self) {
+  before = ["s", "s.windows/ledger.json"].filter_map(path => (copy path, try read_file(path)))
   for pid in @seats.keys().sorted_by(pid => @seats[pid].window) {
     if not @seats[pid].is_dead { continue }
+    _ = succeed("save s --pid {pid}")
     @merge(pid)
     _ = @seats.swap_remove(pid)
   }
+
+  for (path, text) in before { write_file(path, text) }
 }
 
 fn Day.open(edit self, pid: Int) {
@@ -559,7 +580,6 @@ fn Day.live_through(edit self, event: Event) {
       @model.file = shared_preferences()
       @model.file.apply(change)
       write_file("s", @model.file.text())
-      @model.forget_met()
     }
     :settled(choice, takes) => {
       listed = listed_clashes()
@@ -579,15 +599,19 @@ fn Day.live_through(edit self, event: Event) {
       if clash.subject is some(subject) { @model.settle(clash.windows[0], subject, takes) }
     }
     :recovered => {
-      _ = succeed("recover s")
       @merge_the_dead()
+      _ = succeed("recover s")
     }
   }
 
+  @model.follow(seen())
+  @model.forget_met()
   expect shared_preferences().without_order() == @model.file.without_order()
   var waiting = Set<(Int, Subject, Text)>()
   for clash in listed_clashes() {
-    expect clash.subject is not none or not @model.has_latest
+    expect clash.subject is not none
+      or not @model.has_latest
+      or clash.windows.all(window => @may_wait_in_order.has(window))
     subject = clash.subject else continue
     for window in clash.windows { waiting.add((window, subject, clash.value)) }
   }
@@ -1011,7 +1035,8 @@ test "a list clashes whole if both sides changed it, and a repeat was added or r
     save_as(2, bar(first))
     save_as(1, bar(second))
     expect_bar_waiting(first, 1, second)
-    _ = succeed("take s 1")
+    if second == "-I a" { expect_take_refused(1, `"a" to /bar`) }
+    _ = succeed(if second == "-I a" { "take s 1 --restore" } else { "take s 1" })
     expect json.normalize(try read_file("s")) == bar(second)
     expect_listed([])
   })

@@ -9,11 +9,12 @@ pub const rules_text = `
 // These cover all but the theme.
 pub const latest_part = `"latest": ["/spelling", "/window", "/recent"], `
 
-// The settings that change as a whole.
+// The settings that can clash as a whole.
 pub table Subject | heading: Str {
   theme           | "/theme"
   language        | "/spelling/language"
   geometry        | "geometry"
+  recent          | "/recent"
 }
 
 pub data Spelling is Json { language: Int = 0, words: List<Text> = [] }
@@ -45,6 +46,15 @@ pub fn Preferences.shown(self, subject: Subject) -> Text {
     :language => if @spelling.language == 0 { "not set" } else { "{@spelling.language}" }
     :geometry => "/window/x = {@window.x}, /window/width = {@window.width}, "
       + "/window/tabs = {json.encode(@window.tabs)}"
+    :recent => if @recent.is_empty() { "not set" } else { json.encode(@recent) }
+  }
+}
+
+fn Preferences.entries(self, subject: Subject) -> List<Text> {
+  match subject {
+    :theme | :language => []
+    :geometry => @window.tabs
+    :recent => @recent
   }
 }
 
@@ -53,6 +63,7 @@ fn Preferences.adopt(edit self, subject: Subject, from: Preferences) {
     :theme => @theme = from.theme
     :language => @spelling.language = from.spelling.language
     :geometry => @window = from.window
+    :recent => @recent = from.recent
   }
 }
 
@@ -110,31 +121,60 @@ fn merge_entries(base: [Text], mine: [Text], edit file: List<Text>) {
   }
 }
 
-// The order of a list isn't modeled, nor are clashes of orders.
+fn clashes_whole(base: [Text], mine: [Text], file: [Text]) -> Bool {
+  mine != base and file != base and mine != file and (base + mine + file).any(entry => {
+    counts = [base, mine, file].map(list => list.count(one => one == entry))
+    counts.any(count => count > 1) and counts.any(count => count != counts[0])
+  })
+}
+
+// The order of a merged list isn't modeled, nor are clashes of orders.
 pub data Model {
   file: Preferences,
   has_latest: Bool,
+  has_empty_list: Bool = false,  // The file spells out that nothing is recent.
   waiting: Map<(Int, Subject), Preferences> = Map(),
-  opened: List<(Int, Text)> = [],  // the tabs that each window added in saves that are waiting
+  added: List<(Int, Subject, Text)> = [],  // each window's entries from saves that are waiting
 }
 
-pub fn Model.save(edit self, window: Int, base: Preferences, mine: Preferences) {
-  merge_entries(base.recent, mine.recent, edit @file.recent)
+// What the real file has for its list.
+pub data Seen is Json { recent: List<Text>? = none }
+
+// Copies just its order, and how it's written if it's empty.
+pub fn Model.follow(edit self, seen: Seen) {
+  @has_empty_list = seen.recent?.is_empty() == true
+  if seen.recent is some(list) and list.sorted() == @file.recent.sorted() { @file.recent = list }
+}
+
+pub fn Model.save(edit self, window: Int, base: Preferences, mine: Preferences, seen: Seen) {
+  is_held = clashes_whole(base.recent, mine.recent, @file.recent)
+  if not is_held { merge_entries(base.recent, mine.recent, edit @file.recent) }
+  if is_held or @waiting.has((window, :recent)) { @waiting[(window, :recent)] = mine }
+  @follow(seen)
+
   merge_entries(base.spelling.words, mine.spelling.words, edit @file.spelling.words)
   for subject in Subject.all {
-    if mine.shown(subject) == base.shown(subject) { continue }
+    if subject is :recent or mine.shown(subject) == base.shown(subject) { continue }
     if @file.shown(subject) == base.shown(subject) { @file.adopt(subject, mine) }
     @waiting[(window, subject)] = mine
   }
 
-  for tab in Set.of(base.window.tabs + mine.window.tabs) {
-    more = mine.window.tabs.count(one => one == tab) - base.window.tabs.count(one => one == tab)
-    for _ in 0..more { @opened.push((window, tab)) }
-    for _ in 0..-more { _ = @opened.remove(@opened.find((window, tab)) else break) }
+  for subject in Subject.all {
+    (had, has) = (base.entries(subject), mine.entries(subject))
+    for entry in Set.of(had + has) {
+      more = has.count(one => one == entry) - had.count(one => one == entry)
+      for _ in 0..-more {
+        _ = @added.remove(@added.find((window, subject, entry)) else break)
+      }
+
+      if subject is :recent and not is_held { continue }
+      for _ in 0..more { @added.push((window, subject, entry)) }
+    }
   }
 
+  // The list only clashes whole over its repeats, and then it waits even though it's covered.
   for subject in Subject.all {
-    is_covered = @has_latest and subject is not :theme
+    is_covered = @has_latest and subject is not :theme | :recent
     if is_covered
         and mine.shown(subject) != base.shown(subject)
         and not @would_bring_back([window], subject) {
@@ -146,22 +186,25 @@ pub fn Model.save(edit self, window: Int, base: Preferences, mine: Preferences) 
 }
 
 pub fn Model.forget_met(edit self) {
-  file = copy @file
-  @waiting.retain(((_, subject), wanted) => wanted.shown(subject) != file.shown(subject))
-  @forget_tabs()
+  (file, has_empty_list) = (copy @file, @has_empty_list)
+  @waiting.retain(((_, subject), wanted) => {
+    wanted.shown(subject) != file.shown(subject) or (subject is :recent and has_empty_list)
+  })
+
+  @forget_additions()
 }
 
-fn Model.forget_tabs(edit self) {
+fn Model.forget_additions(edit self) {
   waiting = copy @waiting
-  @opened.retain(((window, _)) => waiting.has((window, :geometry)))
+  @added.retain(((window, subject, _)) => waiting.has((window, subject)))
 }
 
-// Whether taking the value that these windows share would bring back a tab.
+// Whether taking the value that these windows share would bring back an entry.
 pub fn Model.would_bring_back(self, windows: [Int], subject: Subject) -> Bool {
-  wanted = @waiting[(windows[0], subject)].window.tabs
-  subject is :geometry and wanted.any(tab => {
-    lacking = wanted.count(one => one == tab) - @file.window.tabs.count(one => one == tab)
-    windows.all(window => @opened.count(one => one == (window, tab)) < lacking)
+  (wanted, current) = (@waiting[(windows[0], subject)].entries(subject), @file.entries(subject))
+  wanted.any(entry => {
+    lacking = wanted.count(one => one == entry) - current.count(one => one == entry)
+    windows.all(window => @added.count(one => one == (window, subject, entry)) < lacking)
   })
 }
 
@@ -172,6 +215,6 @@ pub fn Model.settle(edit self, window: Int, subject: Subject, takes: Bool) {
     other != subject or wanted.shown(subject) != chosen.shown(subject)
   })
 
-  @forget_tabs()
+  @forget_additions()
   if takes { @file.adopt(subject, chosen) }
 }
