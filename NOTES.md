@@ -18,6 +18,7 @@
 11. A save never undoes a member that its window didn't change, except in a group that it wins by "latest", and each edit or removal is in the file or in the list of clashes.
 12. A window only wins a setting or a group that "latest" covers, and that it changed in that save.
 13. Comments never stop a valid save or `take`.
+14. In an ordered list outside a group, my adding or removing a repeated entry is in the file or waiting, and an older window's save never undoes it.
 
 ## Other rules
 - The format is JSON alone: one object, with comments and trailing commas allowed. INI, TOML and YAML are refused.
@@ -44,7 +45,8 @@
 - Even with `--restore`, taking a member or an entry is refused if the list is now in a group, or has become something other than an array, or if it would repeat an identity under a new key.
 - "latest" covers a group only if it covers each of the group's names, and those of any group that overlaps it. Otherwise all of it clashes as before. That goes too for an object that's declared a single value, or is a value in another version.
 - In a covered keyed list, removing an entry wins over an earlier edit to it. To tell what a whole list would undo, repeats of an identity are matched by counting from the front.
-- A waiting order that's covered is won once its window adds, removes or moves an entry of that list, and a waiting whole list once its window changes it at all, even if that change merges by itself. An edit to a keyed entry wins no order and no other member. A waiting group that's no longer one, or a waiting entry that the file has again, is only won a setting or a member at a time.
+- A waiting order that's covered is won once its window adds, removes or moves an entry of that list, and a waiting whole list once its window changes it at all, even if that change merges by itself. But while a list that clashed over its repeats is waiting, its window wins neither it nor its order. An edit to a keyed entry wins no order and no other member. A waiting group that's no longer one, or a waiting entry that the file has again, is only won a setting or a member at a time.
+- Outside a group, "latest" doesn't let a single value replace a list in which the file has added or removed a repeated entry.
 - A window that wins the removal of an object's last setting removes the object too, if its copy lacks it.
 - While a clash in the ledger is damaged, merges, `clashes` and `take` are refused, with its number. `drop` removes it.
 - A copy's path is `FILE.windows/NUMBER-TAG/FILE`, with a random tag. A window from before there were tags keeps `FILE.windows/NUMBER/FILE`.

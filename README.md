@@ -32,7 +32,7 @@ An older window's value may have a list or a set with entries that you've since 
 | Kind | Which settings | How it's merged | It clashes if |
 |-|-|-|-|
 | Single value | Strings, numbers, booleans, null, arrays of just numbers, and any array or object that you declare | Whole | Two windows changed it differently |
-| Ordered list | Other arrays | Additions, removals and moves all count | No order honors both windows' moves. Only the order waits |
+| Ordered list | Other arrays | Additions, removals and moves all count | No order honors both windows' moves, and then only the order waits. Or over [repeated entries](#repeated-entries) |
 | Keyed list | Those that you declare | As an ordered list, but by identity, and each entry by its members | As an ordered list does, or two windows changed one member differently, or one edited an entry that another removed |
 | Set | Those that you declare | Additions and removals count, and order doesn't | Never, while it stays an array |
 | Group | Those that you declare | All of it from one window | Two windows changed any parts of it, and disagree |
@@ -51,6 +51,11 @@ An object's members are settings of their own. To say otherwise, write `settings
 ```
 
 **Without a key, an entry is known by its whole value,** so editing an object in a list removes one entry and adds another. If one window removes `{"path": "a", "line": 1}` and an older one changes its line, that path is back in the list, with no clash. If two windows edit it differently, it's there twice. So give such a list a key. If you declare it under `"singles"` instead, two windows' changes to it clash, and you choose one whole list. A single value has no entries, so `take` won't warn you of any that it brings back.
+
+## Repeated entries
+Repeats, such as a toolbar's separators, can't always be told apart. An entry is *repeated* if it's there more than once in the file, in the window's save, or in what that window last loaded or saved. If the file and the window have both changed an ordered list, differently, and either has changed how often a repeated entry is there, **the list clashes whole.** The file keeps its list and the window's waits, even under "latest". That includes a keyed list's entries that have no identity, but not sets or groups. `take` counts each repeat to tell what it would bring back.
+
+**Repeats that are only moved don't clash this way.** While each is there as often as before, the list is merged as usual, and repeats are matched by counting from the front. So one may end up in a place that neither window chose. Removing one separator and adding another elsewhere counts as a move.
 
 ## Keyed lists
 Under `"keys"`, name the member that tells a list's entries apart. Its value is an entry's *identity*, if it's a string or a number. Any other entry is known by its whole value. A keyed list can't also be a set or a single value.

@@ -12,6 +12,10 @@ pub data Additions {
   // For a window's number and an array, each entry as often as it was added.
   waiting: Map<(Int, Key), List<Text>> = Map(),
   replaced: Map<(Int, Key), Replaced> = Map(),  // wherever those include objects
+
+  // The waiting lists that clashed over their repeats. A window may only remember one of those,
+  // though it has no more of them than the file does.
+  unclear: Set<(Int, Key)> = Set(),
 }
 
 // The objects that left an array. In a keyed list, an addition that has the identity of one of them
@@ -132,12 +136,14 @@ fn covers(scope: Scope, window: Int, key: Key) -> Bool {
 pub fn Additions.forget_inside(edit self, scope: Scope) {
   @waiting.retain(((window, key), _) => not covers(scope, window, key))
   @replaced.retain(((window, key), _) => not covers(scope, window, key))
+  @unclear.retain(((window, key)) => not covers(scope, window, key))
 }
 
 // The file now has the window's whole value for these settings.
 pub fn Additions.forget_won(edit self, winner: Int, won: Set<Key>) {
   @waiting.retain(((window, key), _) => window != winner or not won.has(key))
   @replaced.retain(((window, key), _) => window != winner or not won.has(key))
+  @unclear.retain(((window, key)) => window != winner or not won.has(key))
 }
 
 // These entries of keyed lists were settled by themselves.
@@ -152,6 +158,7 @@ pub fn Additions.forget_entries(edit self, settled: [(Int, Key, Spot)]) {
 pub fn Additions.forget_outside(edit self, scope: Scope) {
   @waiting.retain(((window, key), _) => covers(scope, window, key))
   @replaced.retain(((window, key), _) => covers(scope, window, key))
+  @unclear.retain(((window, key)) => covers(scope, window, key))
 }
 
 pub data WouldBringBack { entries: Map<Key, List<Text>> }

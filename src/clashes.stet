@@ -137,6 +137,14 @@ pub fn Clashes.record(
 
   @added.note(window, base, mine, combined.held, rules.keying)
   @added.forget_won(window, combined.won.values)
+  for key, held in combined.held {
+    if held is :value
+        and not combined.groups.grouping.has(key)
+        and versions.clashes_over_repeats(key, base, mine, file, rules) {
+      @added.unclear.add((window, key))
+    }
+  }
+
   subjects = widen(@subjects_of(window, combined), mine)
   @renew(window, subjects, mine, file, rules)
 }

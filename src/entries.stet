@@ -84,6 +84,21 @@ fn select(base: [Text], mine: [Text], file: [Text], proposed: [Text]) -> List<Te
   selected
 }
 
+// The entries that one of the lists repeats, and that `side` has more or less often than `base`.
+pub fn recounted(base: [Text], side: [Text], other: [Text]) -> List<Text> {
+  claim every entry: Text {
+    result.has(entry)
+      == (times(side, entry) != times(base, entry)
+        and (times(base, entry) > 1 or times(side, entry) > 1 or times(other, entry) > 1))
+  }
+
+  (in_base, in_side, in_other) = (tally(base), tally(side), tally(other))
+  (in_base.keys() + in_side.keys()).filter(entry => {
+    (had, has) = (count_in(in_base, entry), count_in(in_side, entry))
+    has != had and (had > 1 or has > 1 or count_in(in_other, entry) > 1)
+  })
+}
+
 // Leaves out one entry for each that's in `others`.
 pub fn without(entries: [Text], others: [Text]) -> List<Text> {
   claim every entry: Text {

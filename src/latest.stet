@@ -4,7 +4,7 @@ import ./additions { Additions, times_at }
 import ./clashes { Clashes, Part, is_reordered }
 import ./keyed
 import ./keys { Key }
-import ./merge { Grouping, Held, Merged, Settings, times_in }
+import ./merge { Grouping, Held, Merged, Settings, has_recounted, is_recounted, times_in }
 import ./treatments { Group, Groups, Rules, is_covered, is_in }
 import ./versions { Version }
 
@@ -46,6 +46,22 @@ pub spec fn is_remembered(
   times_in(mine.at(key), entry) > times_at(file, key, entry) + added
 }
 
+// The file's list has gained or lost a repeated entry, or the window's is waiting for such a
+// reason.
+pub spec fn has_repeats_at_stake(
+  key: Key,
+  base: Version,
+  mine: Version,
+  file: Version,
+  window: Int,
+  waiting: Clashes,
+) -> Bool {
+  waiting.added.unclear.has((window, key))
+    or (file.at(key) is some(:list(_)) and any entry: Text {
+      is_recounted(entry, base.at(key), file.at(key), mine.at(key))
+    })
+}
+
 // Puts what the window wins into the merged settings, and stops holding it.
 pub fn Save.win(self, edit merged: Merged) -> Won {
   proved require every key, part in merged.held {
@@ -55,6 +71,10 @@ pub fn Save.win(self, edit merged: Merged) -> Won {
   claim if @mine.settings == @base.settings { merged.settings == (old merged).settings }
   claim @may_win(result.values, (old merged).held)
   claim every key in result.orders { @may_reorder(key) and (old merged).held.get(key) != :value }
+  claim every key: Key {
+    if result.has(key) and not @groups.grouping.has(key) { not @undoes_repeats(key) }
+  }
+
   claim every key, _ in merged.held { (old merged).held.has(key) }
   claim every key in result.values {
     merged.settings.get(key) == @mine.at(key) and not merged.held.has(key)
@@ -99,7 +119,9 @@ spec fn Save.may_win(self, values: Set<Key>, held: Map<Key, Held>) -> Bool {
     }
     and every key, part in held {
       if part is :value and @mine.at(key) is some(:single(_)) and is_covered(key, @rules) {
-        grouping.has(key) or values.has(key)
+        grouping.has(key)
+          or values.has(key)
+          or has_repeats_at_stake(key, @base, @mine, @file, @window, @waiting)
       }
     }
 }
@@ -107,12 +129,16 @@ spec fn Save.may_win(self, values: Set<Key>, held: Map<Key, Held>) -> Bool {
 fn Save.values_won(self, held: Map<Key, Held>) -> Set<Key> {
   proved require every key, _ in held { @mine.at(key) != @base.at(key) }
   claim @may_win(result, held)
+  claim every key in result { @groups.grouping.has(key) or not @undoes_repeats(key) }
 
   clashing = @covered_values(held)
   added = @additions_if_held(clashing)
   numbers = @groups_won(clashing.keys(), added)
   alone = clashing.keys().filter(key => {
-    not @groups.grouping.has(key) and not @brings_back(key, added) and not @undoes_a_member(key)
+    not @groups.grouping.has(key)
+      and not @brings_back(key, added)
+      and not @undoes_a_member(key)
+      and not @waits_for_repeats(key)
   })
 
   grouped = @groups.grouping.keys().filter(key => numbers.has(@groups.grouping[key]))
@@ -129,7 +155,10 @@ fn Save.values_won(self, held: Map<Key, Held>) -> Set<Key> {
   values = Set.of(alone + grouped)
 
   prove every key, _ in clashing {
-    @mine.at(key) is not some(:single(_)) or @groups.grouping.has(key) or values.has(key)
+    @mine.at(key) is not some(:single(_))
+      or @groups.grouping.has(key)
+      or values.has(key)
+      or has_repeats_at_stake(key, @base, @mine, @file, @window, @waiting)
   }
 
   values
@@ -266,6 +295,18 @@ fn Save.undoes_a_member(self, key: Key) -> Bool {
     and keyed.would_undo(@base.entries_at(key), @mine.entries_at(key), @file.entries_at(key), by)
 }
 
+spec fn Save.undoes_repeats(self, key: Key) -> Bool {
+  has_recounted(@base.at(key), @file.at(key), @mine.at(key), @rules.keying.get(key))
+}
+
+// Neither such a list nor its order is won, since either could put back a repeat that was removed.
+fn Save.waits_for_repeats(self, key: Key) -> Bool {
+  claim if @undoes_repeats(key) { result }
+
+  @waiting.added.unclear.has((@window, key))
+    or versions.clashes_over_repeats(key, @base, @mine, @file, @rules)
+}
+
 fn put_values(edit settings: Settings, won: Set<Key>, mine: Settings) {
   claim every key: Key {
     settings.get(key) == if won.has(key) { mine.get(key) } else { (old settings).get(key) }
@@ -302,10 +343,11 @@ fn Save.orders_won(self, held: Map<Key, Held>) -> Set<Key> {
   }
 
   claim every key in result { @may_reorder(key) and held.get(key) != :value }
+  claim every key in result { not @undoes_repeats(key) }
 
   clashing = held.keys().filter(key => has_order(held.get(key)))
     + @changed_again(:order).filter(key => held.get(key) != :value and @is_rearranged(key))
-  Set.of(clashing.filter(key => @rules.is_latest(key)))
+  Set.of(clashing.filter(key => @rules.is_latest(key) and not @waits_for_repeats(key)))
 }
 
 // An edit to an entry of a keyed list doesn't make another order.

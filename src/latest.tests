@@ -264,14 +264,28 @@ fn letters(word: Str) -> Text {
   "\{\"l\":[{word.char_list().map(one => "\"{one}\"").join(",")}]}"
 }
 
-test "winning an order gives the same file as taking it" (seed: u64) {
+// With all six letters, a list's repeats are only moved.
+type Length = Int where 5 <= it <= 6
+
+fn entries_in(text: Str) -> List<Text> { document.parse(text).entries_at("/l") }
+
+fn clashes_whole(loaded: Str, saved: Str, current: Str) -> Bool {
+  (base, mine, file) = (entries_in(loaded), entries_in(saved), entries_in(current))
+  mine != base
+    and file != base
+    and mine != file
+    and (changes_a_repeat(base, mine, file) or changes_a_repeat(base, file, mine))
+}
+
+test "winning an order gives the same file as taking it" (seed: u64, size: Length) {
   var rng = random.new(seed)
   [loaded, current, saved] = List.filled_by(3, _ => {
-    letters(rng.sample(["a", "a", "b", "c", "d", "e"], 5).join(""))
+    letters(rng.sample(["a", "a", "b", "c", "d", "e"], size).join(""))
   }) else panic("there are three")
 
   start(`{"latest":["/l"]}`, loaded, current)
   save(saved)
+  if clashes_whole(loaded, saved, current) { return expect_file(current, "/l") }
   won = io.read_text("s")
   expect settling.count(place()) == 0
 
@@ -294,14 +308,16 @@ test "a waiting order is won once its own window changes the list's entries" {
   expect_file(tabs("{saved} d1"))
 }
 
-test "a waiting order that's won is over, even if it has repeats" (seed: u64) {
+test "a waiting order that's won is over, even if it has repeats" (seed: u64, size: Length) {
   var rng = random.new(seed)
-  texts = List.filled_by(4, _ => letters(rng.sample(["a", "a", "b", "b", "c", "d"], 5).join("")))
+  texts = List.filled_by(4, _ => letters(rng.sample(["a", "a", "b", "b", "c", "d"], size).join("")))
   start(`{}`, texts[0], texts[1])
   save(texts[2])
   io.save("s.rules", `{"latest":["/l"]}`)
+  may_wait = clashes_whole(texts[0], texts[2], texts[1])
+    or clashes_whole(texts[2], texts[3], io.read_text("s"))
   save(texts[3])
-  expect texts[3] == texts[2] or settling.count(place()) == 0
+  expect texts[3] == texts[2] or may_wait or settling.count(place()) == 0
 }
 
 test "a waiting list is won by its next change, unless that would bring back an entry" {
@@ -328,6 +344,19 @@ fn remembers(base: Version, mine: Version, file: Version, key: Key) -> Bool {
   })
 }
 
+// Whether the setting clashed by itself, and over the repeats of a list.
+fn is_over_repeats(subject: Group, base: Version, mine: Version, file: Version) -> Bool {
+  key = subject.name
+  values = [base, mine, file].map(version => copy version.settings.get(key))
+  if subject.roots != [key] or values.has(:section) { return false }
+  (had, wanted, current) = (list_at(base, key), list_at(mine, key), list_at(file, key))
+  if values.all(value => value is none | some(:list(_))) {
+    return changes_a_repeat(had, current, wanted) or changes_a_repeat(had, wanted, current)
+  }
+
+  values[2] is some(:list(_)) and changes_a_repeat(had, current, wanted)
+}
+
 test "a save only differs from one without the rule in its covered clashes" (
   teams: Teams,
   names: Names,
@@ -344,7 +373,9 @@ test "a save only differs from one without the rule in its covered clashes" (
     roots = clash.offer.subject.roots
     returns_one = clash.offer.part is :value
       and mine.settings.any((key, _) => is_under(key, roots) and remembers(base, mine, file, key))
-    if returns_one or not roots.all(root => is_under(root, covered)) {
+    if returns_one
+        or is_over_repeats(clash.offer.subject, base, mine, file)
+        or not roots.all(root => is_under(root, covered)) {
       left.push(clash.offer)
       continue
     }
@@ -376,7 +407,7 @@ fn any_bar(edit rng: random.Rng) -> List<Text> {
 }
 
 fn bar_text(bar: [Text]) -> Text { "\{\"l\":[{bar.join(",")}]}" }
-fn file_bar() -> List<Text> { document.parse(io.read("s")).entries_at("/l") }
+fn file_bar() -> List<Text> { entries_in(io.read_text("s")) }
 
 fn changes_a_repeat(base: [Text], side: [Text], other: [Text]) -> Bool {
   (base + side).any(entry => {
@@ -389,7 +420,7 @@ fn is_waiting_whole(window: Int, bar: [Text]) -> Bool {
   store.open(place()).ledger.clashes.list.any(clash => {
     clash.windows.has(window)
       and clash.offer.part is :value
-      and document.parse(clash.offer.excerpt).entries_at("/l") == bar
+      and entries_in(clash.offer.excerpt) == bar
   })
 }
 
@@ -426,4 +457,26 @@ test "adding or removing a repeat is in the file or waiting, and no later save u
 
     if rng.chance(0.2) { settling.drop(place(), none) }
   }
+}
+
+test "another kind of value doesn't win over a repeat that the file has gained or lost" {
+  (current, wins) = each(("a--", false), ("a", false), ("a-b-", true))
+  start(`{"latest":["/l"]}`, letters(if current == "a--" { "a-" } else { "a--" }), letters(current))
+  save(`{"l":false}`)
+  if wins { expect_file(`{"l":false}`) } else { expect_file(letters(current), "/l") }
+}
+
+test "once a clash over repeats is dropped, its window wins that list's order again" {
+  start(`{"latest":["/l"]}`, letters("a-b-c"), letters("a-bc"))
+  save(letters("ab-c"))
+  settling.drop(place(), if each(false, true) { none } else { [1] })
+  save(letters("ba-c"))
+  expect_file(letters("ba-c"))
+}
+
+test "a keyed list's members wait with its separators, even beside a repeated identity" {
+  bars = [tabs("a1"), tabs("a5"), tabs(each("a9", "a9 a2"))].map(text => text.replace("]", `,"-"]`))
+  start(by_id, bars[0].replace("[", `["-",`), bars[1])
+  save(bars[2])
+  expect_file(bars[1], "/l")
 }

@@ -60,18 +60,16 @@ pub fn merge(
     }
   }
 
-  // Repeats can't be told apart, so a list in which one was added or removed is never mixed with
-  // another. The file's stays as it is, and the window's is written whole or held whole.
-  claim every key: Key, entry: Text {
-    (had, wanted, current) = (base.get(key), mine.get(key), file.get(key))
-    if are_lists(had, wanted, current)
-        and entries_of(wanted) != entries_of(current)
-        and has_no_identity(entry, keying.get(key)) {
-      (not is_recounted(entry, had, current, wanted) or result.settings.get(key) == current)
-        and (not is_recounted(entry, had, wanted, current)
-          or result.settings.get(key) == wanted
-          or result.held.get(key) == :value)
-    }
+  // A list in which a repeated entry was added or removed is never mixed with another.
+  claim every key: Key {
+    keeps_repeats(
+      base.get(key),
+      mine.get(key),
+      file.get(key),
+      keying.get(key),
+      result.settings.get(key),
+      result.held.get(key),
+    )
   }
 
   // A single value that someone else has set, changed or removed is never overwritten.
@@ -153,6 +151,17 @@ pub fn merge(
         or is_one_sided(base.get(done), mine.get(done), file.get(done), settings.get(done), entry)
     }
 
+    invariant every done in changed[..at] {
+      keeps_repeats(
+        base.get(done),
+        mine.get(done),
+        file.get(done),
+        keying.get(done),
+        settings.get(done),
+        held.get(done),
+      )
+    }
+
     outcome = outcome_at(key, base, mine, file, grouping, contested, keying)
     if outcome.value is some(value) { settings[key] = value } else { _ = settings.swap_remove(key) }
     if outcome.held is some(part) { held[key] = part }
@@ -210,6 +219,16 @@ fn outcome_at(
       result.held,
     )
 
+  claim grouping.has(key)
+    or keeps_repeats(
+      base.get(key),
+      mine.get(key),
+      file.get(key),
+      keying.get(key),
+      result.value,
+      result.held,
+    )
+
   group = grouping.get(key)
     else return merge_value(base.get(key), mine.get(key), file.get(key), keying.get(key))
   if contested.has(group) { return Outcome { value: file.get(key), held: :value } }
@@ -225,6 +244,8 @@ fn merge_value(base: Value?, mine: Value?, file: Value?, key_member: Text? = non
       or is_keyed_merge(base, mine, file, key_member, result.value, result.held)
   }
 
+  claim keeps_repeats(base, mine, file, key_member, result.value, result.held)
+
   if file == base or file == mine { return Outcome { value: mine } }
   if is_set(base) and is_set(mine) and is_set(file) {
     merged = entries.merge_set(entries_of(base), entries_of(mine), entries_of(file))
@@ -232,6 +253,7 @@ fn merge_value(base: Value?, mine: Value?, file: Value?, key_member: Text? = non
   }
 
   if is_list(base) and is_list(mine) and is_list(file) {
+    if clashes_over_repeats(base, mine, file, key_member) { return merge_whole(base, mine, file) }
     if key_member is some(by) { return merge_keyed(base, mine, file, by) }
     merged = entries.merge_list(entries_of(base), entries_of(mine), entries_of(file))
     return Outcome {
@@ -249,9 +271,39 @@ fn merge_keyed(base: Value?, mine: Value?, file: Value?, by: Text) -> Outcome {
     return keyed_outcome(merged, mine, file)
   }
 
-  // An identity is repeated, so the list is one value.
+  merge_whole(base, mine, file)  // An identity is repeated.
+}
+
+// Merges a list as one value.
+fn merge_whole(base: Value?, mine: Value?, file: Value?) -> Outcome {
+  (had, wanted, current) = (entries_of(base), entries_of(mine), entries_of(file))
   if current == had { return Outcome { value: mine } }
   Outcome { value: file, held: if wanted == had or wanted == current { none } else { :value } }
+}
+
+// Counting can't tell which of a list's repeats was added or removed. So the list can't be merged
+// by entry, and no other value may replace it unasked.
+pub fn clashes_over_repeats(base: Value?, mine: Value?, file: Value?, key_member: Text?) -> Bool {
+  claim if has_recounted(base, file, mine, key_member) { result }
+
+  if not (is_list(base) and is_list(mine) and is_list(file)) {
+    return file is some(:list(_)) and changes_repeats(base, file, mine, key_member)
+  }
+
+  entries_of(mine) != entries_of(file)
+    and (changes_repeats(base, mine, file, key_member)
+      or changes_repeats(base, file, mine, key_member))
+}
+
+// Whether `side` has added or removed a repeated entry that has no identity.
+fn changes_repeats(base: Value?, side: Value?, other: Value?, key_member: Text?) -> Bool {
+  claim result == any entry: Text {
+    is_recounted(entry, base, side, other) and has_no_identity(entry, key_member)
+  }
+
+  recounted = entries.recounted(entries_of(base), entries_of(side), entries_of(other))
+  by = key_member else return not recounted.is_empty()
+  recounted.any(entry => keyed.name_of(entry, by) == entry)
 }
 
 fn keyed_outcome(merged: keyed.Merged, mine: Value?, file: Value?) -> Outcome {
@@ -326,6 +378,31 @@ pub spec fn times_in(value: Value?, entry: Text) -> Int {
 pub spec fn is_recounted(entry: Text, base: Value?, side: Value?, other: Value?) -> Bool {
   times_in(side, entry) != times_in(base, entry)
     and (times_in(base, entry) > 1 or times_in(side, entry) > 1 or times_in(other, entry) > 1)
+}
+
+// `side` is an ordered list that has added or removed a repeated entry, and `other` has other
+// entries.
+pub spec fn has_recounted(base: Value?, side: Value?, other: Value?, key_member: Text?) -> Bool {
+  (side is some(:list(_)) or are_lists(base, side, other))
+    and entries_of(side) != entries_of(other)
+    and any entry: Text {
+      is_recounted(entry, base, side, other) and has_no_identity(entry, key_member)
+    }
+}
+
+// Such a list stays as it is if it's the file's, and is written whole or held whole if it's the
+// window's.
+spec fn keeps_repeats(
+  base: Value?,
+  mine: Value?,
+  file: Value?,
+  key_member: Text?,
+  merged: Value?,
+  held: Held?,
+) -> Bool {
+  (not has_recounted(base, file, mine, key_member)
+      or (merged == file and held is none | some(:value)))
+    and (not has_recounted(base, mine, file, key_member) or merged == mine or held == :value)
 }
 
 spec fn has_no_identity(entry: Text, key_member: Text?) -> Bool {

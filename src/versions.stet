@@ -4,8 +4,8 @@ import ./document { Document }
 import ./entries { merged_times }
 import ./keyed { Keying, Spot }
 import ./keys { Key, is_at_or_below, is_below }
-import ./latest { Save, Won, is_changed, is_remembered }
-import ./merge { Held, Settings, Value, is_keyed_merge, is_recounted, times_in }
+import ./latest { Save, Won, has_repeats_at_stake, is_changed, is_remembered }
+import ./merge { Held, Settings, Value, has_recounted, is_keyed_merge, times_in }
 import ./syntax { Block, Node }
 import ./treatments { Groups, Rules, is_covered, is_in, is_number, is_reshaped }
 
@@ -84,11 +84,13 @@ pub fn combine(
     rules.keying.has(key) or not is_remembered(entry, key, base, mine, file, window, waiting)
   }
 
-  // Outside a group, a covered single value that the window set always reaches the file.
+  // Outside a group, a covered single value that the window set reaches the file, unless it would
+  // replace a list's repeats.
   claim every key: Key {
     is_set = mine.at(key) is some(:single(_)) and mine.at(key) != base.at(key)
     if is_set and is_covered(key, rules) and not result.groups.grouping.has(key) {
       stands(settings_after(file, result.rewritten), key, mine.at(key))
+        or has_repeats_at_stake(key, base, mine, file, window, waiting)
     }
   }
 
@@ -137,14 +139,10 @@ pub fn combine(
   }
 
   // Outside a group, no save undoes the adding or removing of a repeated entry, even by a win.
-  claim every key: Key, entry: Text {
-    if file.at(key) is some(:list(_))
-        and mine.at(key) is none | some(:list(_) | :single(_))
-        and not rules.keying.has(key)
-        and not result.groups.grouping.has(key)
-        and is_recounted(entry, base.at(key), file.at(key), mine.at(key)) {
-      after = settings_after(file, result.rewritten)
-      after.get(key) == file.at(key) or (file.at(key) == :list([]) and has_entries_of(none, after.get(key)))
+  claim every key: Key {
+    if has_recounted(base.at(key), file.at(key), mine.at(key), rules.keying.get(key))
+        and not result.groups.grouping.has(key) {
+      stands(settings_after(file, result.rewritten), key, file.at(key))
     }
   }
 
@@ -211,6 +209,13 @@ pub fn combine(
       or times_in(merged.settings.get(key), entry) == times_in(plain.settings.get(key), entry)
   }
 
+  prove every key: Key {
+    if has_recounted(base.at(key), file.at(key), mine.at(key), rules.keying.get(key))
+        and not groups.grouping.has(key) {
+      merged.settings.get(key) == file.at(key)
+    }
+  }
+
   rewritten = file.rewrite(merged.settings, mine.document, rules, rules.keying)
   spec written = settings_after(file, rewritten)
   prove every key: Key {
@@ -250,6 +255,21 @@ proof fn keeps_entries(
 }
 
 pub spec fn Version.at(self, key: Key) -> Value? { @settings.get(key) }
+
+pub fn clashes_over_repeats(
+  key: Key,
+  base: Version,
+  mine: Version,
+  file: Version,
+  rules: Rules,
+) -> Bool {
+  merge.clashes_over_repeats(
+    base.settings.get(key),
+    mine.settings.get(key),
+    file.settings.get(key),
+    rules.keying.get(key),
+  )
+}
 
 // What the array there holds, even if it's a single value, as a list of just numbers is. A set has
 // each member once.
