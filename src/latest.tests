@@ -382,6 +382,7 @@ test "a save only differs from one without the rule in its covered clashes" (
 
     expected.retain((key, _) => not is_under(key, roots))
     for key, value in clash.offer.proposed(versions.parse(io.read("s"), rules), rules) {
+      for parent in keys.parents(key) { expected[parent] = :section }
       expected[key] = value
     }
   }
