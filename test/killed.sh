@@ -30,3 +30,59 @@ for _ in 1 2 3 4 5 6 7 8; do
   sh soon "$is_recovered"
   same "$(cat s.json)" '{"font":14}'
 done
+
+# `sh patient COPY` saves once it's told to.
+cat > patient <<'END'
+touch started
+sh soon '[ -e go ]'
+sed -i s/11/14/ "$1"
+END
+
+# Each command that recovers windows has to leave the copy until its editor has quit.
+outlasts() {
+  "$PROGRAM" recover s.json
+  "$PROGRAM" run s.json true
+  "$PROGRAM" open s.json --pid $$ > /dev/null
+  "$PROGRAM" close s.json --pid $$
+  touch go
+  sh soon "$is_recovered"
+  same "$(cat s.json)" '{"font":14}'
+}
+
+reset() {
+  rm -f started go
+  echo '{"font":11}' > s.json
+}
+
+# However the editor goes on from there, and whether it's the program or was left running by it.
+for program in \
+  'kill -9 $PPID; exec sh patient "$0"' \
+  'kill -9 $PPID; exec env -i sh patient "$0"' \
+  'kill -9 $PPID; sh patient "$0" &' \
+  'kill -9 $PPID; setsid -f setsid -f sh patient "$0"' \
+  'run=$PPID; (kill -9 $run; exec sh patient "$0") &' \
+  'run=$PPID; (sleep 0.2; kill -9 $run; sh patient "$0" &) &'
+do
+  echo "$program"
+  reset
+  "$PROGRAM" run s.json sh -c "$program" {} || same $? 137
+  sh soon '[ -e started ]'
+  outlasts
+done
+
+# Whenever the kill comes, and with a recovery right behind it, the program has its copy if it starts.
+for delay in $(seq 0 2 40); do
+  reset
+  {
+    timeout --foreground -s KILL "$(printf 0.%03d1 "$delay")" "$PROGRAM" run s.json sh patient {} || true
+    "$PROGRAM" recover s.json
+    touch recovered
+  } | { cat; touch ended; } &
+
+  # The pipe closes once nothing is left that could start the program.
+  sh soon '[ -e recovered ]'
+  sh soon '[ -e started ] || [ -e ended ]'
+  if [ -e started ]; then outlasts; else sh soon "$is_recovered"; fi
+  wait
+  rm recovered ended
+done
