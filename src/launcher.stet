@@ -3,6 +3,7 @@ import exec
 import file_watch
 import io
 import sockets
+import system
 import tasks
 import unix
 import ./places { Place, Unreadable, WindowId }
@@ -12,6 +13,10 @@ import ./windows
 // The terminal sends SIGINT and SIGQUIT to the application itself, so those are only waited out.
 const forwarded: List<unix.SignalKind> = [:term, :hup, :usr1, :usr2]
 const received: List<unix.SignalKind> = forwarded + [:int, :quit, :chld]
+
+// `run` starts its application through this program, with this as the first argument.
+const this_program = "/proc/self/exe"
+pub const as_program = "--as-program-of"
 
 type Launch {
   place: Place,
@@ -28,9 +33,9 @@ pub fn run(place: Place, window: WindowId, program: Str, arguments: [Text]) -> u
     // The watch starts first, so that no save is missed.
     var watch = start_watch(place, window)
     var launch = start(place, window, program, arguments) catch NotStarted(e) {
-      io.print_error("manywin: can't run {program}: {e.reason}")
+      exit_code = e.report(program)
       windows.close(place, window)
-      return e.exit_code
+      return exit_code
     }
 
     launch.supervise(edit watch, signals)
@@ -39,29 +44,53 @@ pub fn run(place: Place, window: WindowId, program: Str, arguments: [Text]) -> u
 
 data NotStarted { exit_code: u8 = 126, reason: Text }
 
+fn not_started(reason: system.FsError) -> NotStarted {
+  match reason {
+    :invalid => NotStarted { reason: "it isn't a program" }
+    :missing => NotStarted { exit_code: 127, reason: "there's no such program" }
+    else => NotStarted { reason: "{reason}" }
+  }
+}
+
+fn NotStarted.report(self, program: Str) -> u8 {
+  io.print_error("manywin: can't run {program}: {@reason}")
+  @exit_code
+}
+
 fn start(place: Place, window: WindowId, program: Str, arguments: [Text]) -> Launch {
   // Many editors fork and let their first process exit. As a subreaper, we inherit the rest.
   if Exec.adopt_orphans() is :failed(reason) { fail NotStarted { reason: "{reason}" } }
   bystanders = identify_all(running_orphans())
 
-  path = place.copy_file(window).display()
   options = exec.Start {
     input: :inherit,
     output: :inherit,
     error: :inherit,
     group: :inherit,
     passes_inherited_fds: true,
-    settings: [exec.any_env("MANYWIN_FILE", path)],
   }
 
   // It's detached so that her editor survives if this helper is killed.
-  command = exec.any_program(program, arguments.map(argument => with_path(argument, path)))
-  match exec.start_detached(command, options) {
+  words = [copy as_program, place.file().display(), window.name(), copy program] + arguments
+  match exec.start_detached(exec.any_program(this_program, words), options) {
     :started(child) => Launch { place, window, child, bystanders }
-    :not_runnable => fail NotStarted { reason: "it isn't a program" }
-    :failed(:missing) => fail NotStarted { exit_code: 127, reason: "there's no such program" }
-    :failed(reason) => fail NotStarted { reason: "{reason}" }
+    :not_runnable => fail not_started(:invalid)
+    :failed(reason) => fail not_started(reason)
   }
+}
+
+// This runs in the child of `run`. It writes itself into the ledger, which a killed `run` couldn't
+// do for it, and only then turns into the application. It returns if that can't be started.
+pub fn become_program(place: Place, window: WindowId, program: Str, arguments: [Text]) -> u8 {
+  process = processes.identify(Process.pid()) else panic("this process is running")
+  path = place.copy_file(windows.set_program(place, window, process)).display()
+  options = exec.Start {
+    passes_inherited_fds: true,
+    settings: [exec.any_env("MANYWIN_FILE", path)],
+  }
+
+  command = exec.any_program(program, arguments.map(argument => with_path(argument, path)))
+  not_started(exec.replace(command, options)).report(program)
 }
 
 // Braces anywhere else are left alone, since they may be part of a script or some JSON.
@@ -78,12 +107,6 @@ fn Launch.supervise(
   edit watch: file_watch.TreeWatch?,
   signals: sockets.SignalQueue,
 ) -> u8 {
-  for program in identify_all([Exec.pid(@child)]) {
-    windows.set_program(@place, @window, program) catch e {
-      io.print_error("manywin: can't record who uses window {@window.number}: {e}")
-    }
-  }
-
   loop {
     if @exit_code is none and Exec.has_ended(@child) { @exit_code = exit_code_of(@child) }
     orphans = running_orphans().filter(pid => not @is_bystander(pid))

@@ -1,5 +1,6 @@
 // manywin lets several copies of an application share one settings file.
 import cli
+import exec
 import io
 import system
 import unix
@@ -16,6 +17,9 @@ claim never uses Store.commit_with_file except [windows.merge_copy, settling.acc
 // A copy is only removed without being merged if she asks for that.
 claim never uses windows.forget except [windows.merge_and_forget, windows.discard]
 claim never uses windows.discard except [discard]
+
+// The child of `run` only turns into the application once it's in the ledger.
+claim before exec.replace(_, _) { windows.set_program returned _ }
 
 // Lets several copies of an application save one JSON settings file, by merging each one's changes.
 type Action =
@@ -151,9 +155,21 @@ fn perform(action: Action) -> u8 {
   0
 }
 
+fn follow_command_line() -> u8 {
+  // Only `run` gives this one, so the help leaves it out.
+  words = Env.args()
+  if words is [flag, file, name, program, ..]
+      and flag == launcher.as_program
+      and places.window_named(name) is some(window) {
+    arguments = words[4..].map(word => copy word[..])
+    return launcher.become_program(places.locate("{file}"), window, program, arguments)
+  }
+
+  perform(cli.read<Action>("manywin") catch e { return cli.report(e) })
+}
+
 fn main() -> u8 {
-  action = cli.read<Action>("manywin") catch e { return cli.report(e) }
-  perform(action) catch e {
+  follow_command_line() catch e {
     io.print_error("manywin: {e}")
     1
   }

@@ -39,6 +39,12 @@ pub fn WindowId.name(self) -> Text {
   if @tag is some(tag) { "{@number}-{tag.hex(16)}" } else { "{@number}" }
 }
 
+pub fn window_named(name: Str) -> WindowId? {
+  (number, tag) = name.cut('-')
+  window = WindowId { number: try number.parse_digits(10), tag: tag?.parse_digits(16) }
+  if window.name() == name { window } else { none }
+}
+
 pub fn Place.copy_folder(self, window: WindowId) -> Path {
   @beside("{@name}.windows/{window.name()}")
 }
@@ -49,11 +55,7 @@ pub fn Place.copy_file(self, window: WindowId) -> Path {
 
 // The windows that have a folder, whether or not the ledger has them.
 pub fn Place.windows_on_disk(self) -> List<WindowId> {
-  io.list_names(@state()).filter_map(name => {
-    (number, tag) = name.cut('-')
-    window = WindowId { number: try number.parse_digits(10), tag: tag?.parse_digits(16) }
-    if window.name() == name { window } else { none }
-  })
+  io.list_names(@state()).filter_map(name => window_named(name))
 }
 
 // A file has something in it that can't be used.

@@ -248,15 +248,22 @@ pub fn set_owners(place: Place, id: WindowId, owners: [ProcessId]) {
   })
 }
 
-pub fn set_program(place: Place, id: WindowId, program: ProcessId) {
+// Makes the process the window's program, and returns the window. That's a new one if a recovery
+// has come first, because its `run` was killed.
+pub fn set_program(place: Place, id: WindowId, program: ProcessId) -> WindowId {
   take_turn(place, turn => {
+    window =
+      copy turn.ledger.windows.first_where(known => known.id() == id) else add(edit turn, program)
+
     var ledger = copy turn.ledger
-    for edit window in ledger.windows {
-      if window.id() != id { continue }
-      window.owners.push(program)
-      window.program = program
+    for edit known in ledger.windows {
+      if known.id() != window.id() { continue }
+      known.owners.push_unique(program)
+      known.program = program
     }
 
     turn.commit(ledger)
+    make_copy(place, window)
+    window.id()
   })
 }

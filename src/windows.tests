@@ -212,3 +212,16 @@ test "whatever is deleted or inherited, a window only ever acts on its own copy"
     }
   }
 }
+
+test "a program whose window was recovered before it started gets a new one" {
+  Fs.files["/proc/sys/kernel/random/boot_id"] = "first".bytes
+  io.save("s", `{"a": 0}`)
+  place = places.locate("s")
+  (opened, program, is_late) =
+    (open_new(place, process(901)), start_process(902), each(false, true))
+  if is_late { expect close_abandoned(place).is_empty() }
+  window = set_program(place, opened, program)
+  expect (window != opened) == is_late and find(place, 902) == window
+  expect close_abandoned(place).is_empty()
+  expect io.read_text(place.copy_file(window)) == `{"a": 0}`
+}

@@ -74,6 +74,5 @@ END
 done
 
 # The program itself can name its window by its pid.
-"$PROGRAM" run s.json sh -ec 'sh soon "\"\$PROGRAM\" status s.json | grep -q \"process $$,\""
-  [ "$("$PROGRAM" open s.json --pid $$)" = "$MANYWIN_FILE" ]
+"$PROGRAM" run s.json sh -ec '[ "$("$PROGRAM" open s.json --pid $$)" = "$MANYWIN_FILE" ]
   "$PROGRAM" save s.json --pid $$'
