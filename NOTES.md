@@ -19,6 +19,7 @@
 12. A window only wins a setting or a group that "latest" covers, and that it changed in that save.
 13. Comments never stop a valid save or `take`.
 14. In an ordered list outside a group, my adding or removing a repeated entry is in the file or waiting, and an older window's save never undoes it.
+15. No copy is removed while its program is running, except by its own `close` or a `discard`.
 
 ## Other rules
 - The format is JSON alone: one object, with comments and trailing commas allowed. INI, TOML and YAML are refused.
@@ -60,4 +61,5 @@
 - `run` waits for every process that its program leaves running, since many editors fork, but not for the children that it had when it started. After SIGTERM or SIGHUP it waits only for the program itself, as it does after Ctrl-C once that has exited. The window then stays open for the rest.
 - `run` sees a save when a file in the copy's folder is closed or renamed into place. An application that keeps its copy open is merged when it exits.
 - `run` passes on SIGTERM, SIGHUP, SIGUSR1 and SIGUSR2, and leaves SIGINT and SIGQUIT to the terminal. Its program survives if it's killed.
+- Once `run` has gone, its window stays open for the program, for the processes that `run` had inherited, and for any later one that was started with that copy in `MANYWIN_FILE`. If it's killed so early that a recovery comes before the program has started, the program gets a new window.
 - All of a file's windows have to belong to one user, on one machine and in one pid namespace. Any other window would be taken to have quit.

@@ -86,7 +86,7 @@ pub fn become_program(place: Place, window: WindowId, program: Str, arguments: [
   path = place.copy_file(windows.set_program(place, window, process)).display()
   options = exec.Start {
     passes_inherited_fds: true,
-    settings: [exec.any_env("MANYWIN_FILE", path)],
+    settings: [exec.any_env(places.copy_variable, path)],
   }
 
   command = exec.any_program(program, arguments.map(argument => with_path(argument, path)))

@@ -53,6 +53,9 @@ pub fn Place.copy_file(self, window: WindowId) -> Path {
   @beside("{@name}.windows/{window.name()}/{@name}")
 }
 
+// The variable in which `run` gives its program that path.
+pub const copy_variable = "MANYWIN_FILE"
+
 // The windows that have a folder, whether or not the ledger has them.
 pub fn Place.windows_on_disk(self) -> List<WindowId> {
   io.list_names(@state()).filter_map(name => window_named(name))

@@ -190,26 +190,28 @@ pub fn lost_copies(place: Place) -> List<Path> {
   })
 }
 
-fn running_owner(window: Window) -> Pid? {
+fn running_owner(place: Place, window: Window) -> Pid? {
   for owner in reverse window.owners {
     if owner.is_running() { return owner.pid }
   }
 
-  none
+  // Once its `run` is killed, nobody records what the program leaves running.
+  program = try window.program
+  program.find_heir("{places.copy_variable}={place.copy_file(window.id()).display()}")
 }
 
 // Closes the windows whose processes are gone, and returns what went wrong for each that's left.
 pub fn close_abandoned(place: Place) -> List<Text> {
   // A window is judged by the owners that it has while the lock is held, since `run` changes them.
   claim before merge_copy(turn, closed) {
-    any running_owner(window) returned owner {
+    any running_owner(_, window) returned owner {
       owner is none and window.id() == closed and turn.ledger.windows.has(window)
     }
   }
 
   var problems = List<Text>()
   for window in all(place) {
-    if running_owner(window) is not none { continue }
+    if running_owner(place, window) is not none { continue }
     close_if_abandoned(place, window.id()) catch e {
       problems.push("window {window.number} has quit, but can't be merged: {e}")
     }
@@ -221,13 +223,13 @@ pub fn close_abandoned(place: Place) -> List<Text> {
 fn close_if_abandoned(place: Place, id: WindowId) {
   take_turn(place, turn => {
     window = turn.ledger.windows.first_where(known => known.id() == id) else return
-    if running_owner(window) is none { merge_and_forget(edit turn, id) }
+    if running_owner(place, window) is none { merge_and_forget(edit turn, id) }
   })
 }
 
 pub fn describe(place: Place, window: Window) -> Text {
   path = place.copy_file(window.id())
-  owner = if running_owner(window) is some(pid) { "process {pid}" } else { "has quit" }
+  owner = if running_owner(place, window) is some(pid) { "process {pid}" } else { "has quit" }
   state = match read_copy(place, window.id()) {
     none => "copy missing"
     some(bytes) if bytes == window.base.bytes => "nothing to merge"

@@ -225,3 +225,17 @@ test "a program whose window was recovered before it started gets a new one" {
   expect close_abandoned(place).is_empty()
   expect io.read_text(place.copy_file(window)) == `{"a": 0}`
 }
+
+test "a process that the program left keeps its window open, though nobody recorded it" {
+  Fs.files["/proc/sys/kernel/random/boot_id"] = "first".bytes
+  place = places.locate("s")
+  window = set_program(place, open_new(place, process(901)), process(902))
+  (ending, start_time, is_heir) = each(("", 5, true), ("", 4, false), (".old", 5, false))
+  Machine.processes[903] = ProcessInfo { name: "editor", parent: 1, memory: 1, start_time }
+  io.make_folders("/proc/903")
+  io.save("/proc/903/environ", "A=1\0MANYWIN_FILE={place.copy_file(window).display()}{ending}\0")
+  expect close_abandoned(place).is_empty() and io.exists(place.copy_file(window)) == is_heir
+
+  _ = Machine.processes.swap_remove(903)
+  expect close_abandoned(place).is_empty() and all(place).is_empty()
+}
