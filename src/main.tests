@@ -189,6 +189,25 @@ test "a rule that can't be followed is refused, and not ignored" with scenarios 
   })
 }
 
+test "a name inside an array is refused, even if it isn't a position" with scenarios {
+  (rules, name) = each(
+    (`{"keys":{"/recent":"file"},"latest":["/recent/line"]}`, "/recent/line"),
+    (`{"latest":["/recent/*/line"]}`, "/recent/*/line"),
+    (`{"groups":{"cursor":["/recent/line","/find"]}}`, "/recent/line"),
+  )
+  with_file(`{"recent":[{"file":"a","line":1}],"find":{"line":1}}`, () => {
+    write_file("s.rules", rules)
+    stderr = "manywin: /here/s.rules: {name} is inside an array, so name all of /recent\n"
+    expect run_command("open s --pid 901") == CommandResult { exit_code: 1, stderr }
+
+    write_file(
+      "s.rules",
+      `{"keys":{"/recent":"file"},"latest":["/recent","/find/line","/absent/line"]}`,
+    )
+    _ = succeed("open s --pid 901")
+  })
+}
+
 test "an array isn't taken if a group has since named a place in it" with scenarios {
   with_windows(`{"at": null, "size": 0}`, () => {
     save_as(1, `{"at": false, "size": 1}`)
