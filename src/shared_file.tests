@@ -27,19 +27,18 @@ fn look_up(node: Node, steps: [Text]) -> Found {
   match node {
     :object(block) if block.by_name.get(step) is some(at) =>
       look_up(block.items[at].node, steps[1..])
-    :array(block) if step.to_int() is some(at) and not block.items.is_empty() => {
-      Found { value: block.items.get(at)?.node.normal(), is_in_array: true }
-    }
+    :array(block) if not block.items.is_empty() => Found { is_in_array: true }
     else => Found {}
   }
 }
 
+fn found_at(text: Str, pointer: Str) -> Found {
+  steps = pointer[1..].split('/').map(step => copy step)
+  look_up(document.parse(text).node_at("/{steps[0]}") else return Found {}, steps[1..])
+}
+
 fn found_in(text: Str, spots: [Spot]) -> List<Found> {
-  written = document.parse(text)
-  spots.map(spot => {
-    steps = spot.pointer[1..].split('/').map(step => copy step)
-    look_up(written.node_at("/{steps[0]}") else return Found {}, steps[1..])
-  })
+  spots.map(spot => found_at(text, spot.pointer))
 }
 
 fn as_json(spots: [Spot]) -> Text { json.encode(spots.map(spot => copy spot.pointer)) }
@@ -69,5 +68,27 @@ test "whatever a group or a single names comes whole from one side, or the rules
   expect [mine, file].any(side => found_in(side.text(), group) == found_in(merged, group))
   for single in singles {
     expect [mine, file].any(side => found_in(side.text(), [single]) == found_in(merged, [single]))
+  }
+}
+
+test "in any part of the rules, a name is refused exactly if it reaches inside an array" (
+  spot: Spot,
+  file: Sample,
+) {
+  name = spot.pointer + each("", "/*", "/-", "/", "/line/0")
+  part = each(
+    `"singles":[@]`,
+    `"sets":[@]`,
+    `"lists":[@]`,
+    `"keys":{@:"id"}`,
+    `"groups":{"g":[@]}`,
+    `"latest":[@]`,
+  )
+  io.save("s", file.text())
+  io.save("s.rules", "\{{part.replace("@", json.quote(name))}}")
+  if found_at(file.text(), name).is_in_array {
+    expect load(places.locate("s")) fails Unreadable { path: "/here/s.rules", .. }
+  } else {
+    _ = load(places.locate("s"))
   }
 }
