@@ -37,7 +37,7 @@ An older window's value may have a list or a set with entries that you've since 
 | Set | Those that you declare | Additions and removals count, and order doesn't | Never, while it stays an array |
 | Group | Those that you declare | All of it from one window | Two windows changed any parts of it, and disagree |
 
-An object's members are settings of their own. To say otherwise, write `settings.json.rules` beside the file, or beside its target if it's a link. Each part is optional. Names are JSON Pointers, and one in a group covers all that's below it. A name can't reach inside an array, as `/position/0` would: merges are refused until you name the whole array.
+An object's members are settings of their own. To say otherwise, write `settings.json.rules` beside the file, or beside its target if it's a link. Each part is optional. Names are JSON Pointers, and one in a group covers all that's below it. A name can't reach inside an array, as `/position/0`, `/recent/line` or `/recent/*/line` would. Once that array has an item, opens and merges are refused until you name all of it.
 
 ```json
 {

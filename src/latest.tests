@@ -357,12 +357,19 @@ fn is_over_repeats(subject: Group, base: Version, mine: Version, file: Version) 
   values[2] is some(:list(_)) and changes_a_repeat(had, current, wanted)
 }
 
+// Leaves out the names that would be refused.
+fn fitting(names: [samples.Spot], files: [Sample]) -> List<samples.Spot> {
+  names.filter(spot => not files.any(file => samples.is_inside_array(spot.key, file.members)))
+}
+
 test "a save only differs from one without the rule in its covered clashes" (
   teams: Teams,
   names: Names,
   files: [Sample; 3],
 ) {
-  (plain, covered) = (samples.rules_with(teams), names.map(spot => copy spot.key))
+  var plain = samples.rules_with(teams.map(team => fitting(team, files)))
+  if fitting([:a_b], files).is_empty() { plain = plain.replace(`, "/a/b"]`, "]") }
+  covered = fitting(names, files).map(spot => copy spot.key)
   rules = treatments.parse(plain)
   [base, mine, file] =
     files.map(one => versions.parse(one.text(), rules)) else panic("it has three")

@@ -65,3 +65,11 @@ pub fn rules_with(teams: Teams) -> Text {
 pub fn is_under(key: Str, roots: [Text]) -> Bool {
   roots.any(root => "{key}/".starts_with("{root}/"))
 }
+
+// The rules are refused if they have such a name. No sample's pointer has more than two steps.
+pub fn is_inside_array(key: Str, members: Map<Name, Member>) -> Bool {
+  members.any((name, member) => {
+    is_filled = member is :leaf(:names([_, ..]) | :numbers([_, ..]))
+    is_filled and key.starts_with("/{name.name}/")
+  })
+}

@@ -3,7 +3,7 @@ import random
 import system { FakeDisk }
 import ./additions { WouldBringBack }
 import ./clashes { Refusal }
-import ./places { WindowId }
+import ./places { Unreadable, WindowId }
 import ./processes { ProcessId }
 import ./samples { Leaf, Member, Name, Sample, Teams, is_under }
 import ./store
@@ -261,6 +261,12 @@ fn Office.check_report(self) {
   }
 }
 
+// The rules name something inside one of these arrays.
+fn is_misfit(members: Members, teams: Teams) -> Bool {
+  named = teams.flat_map(team => team) + [samples.Spot.a_b]
+  named.any(spot => samples.is_inside_array(spot.key, members))
+}
+
 // A seed chooses the steps, since it takes a long run for clashes to pile up and interfere.
 test "each change is in the file or in the list of clashes, until she settles it" (
   teams: Teams,
@@ -280,15 +286,29 @@ test "each change is in the file or in the list of clashes, until she settles it
       2 => {
         var members = members_of(office.file())
         change(edit members, edit rng)
+        before = io.read("s")
         io.save("s", text_of(members))
+        if is_misfit(members, teams) {
+          expect report(office.place) fails Unreadable { path: "/here/s.rules", .. }
+          io.save("s", before)
+        }
+
         office.check()
         office.check_report()
       }
       else => {
         var members = members_of(office.latest[seats[seat].number])
         for _ in 0..=rng.below(2) { change(edit members, edit rng) }
-        office.save(seats[seat], members, closes: step == 3)
-        if step == 3 { seats[seat] = office.open(seat) }
+        if is_misfit(members, teams) {
+          io.save(office.place.copy_file(seats[seat]), text_of(members))
+          expect windows.close(office.place, seats[seat]) fails Unreadable {
+            path: "/here/s.rules",
+            ..,
+          }
+        } else {
+          office.save(seats[seat], members, closes: step == 3)
+          if step == 3 { seats[seat] = office.open(seat) }
+        }
       }
     }
 

@@ -92,12 +92,11 @@ fn key_for(pointer: Str) -> Key {
 }
 
 // An array's entries aren't settings, so a rule about one would do nothing. Only a file can show
-// whether the 0 in /a/0 is a position or a name.
+// whether the /a in /a/b is an array.
 pub fn Rules.check_fit(self, written: Document) {
   for key in @arrays.keys() + @groups.flat_map(group => group.roots) + @latest.keys() {
     for parent in keys.parents(key) {
-      is_position = keys.steps(key[parent.size..])[0].parse_digits(10) is not none
-      if is_position and not written.entries_at(parent).is_empty() {
+      if not written.entries_at(parent).is_empty() {
         fail Malformed { reason: "{key} is inside an array, so name all of {parent}" }
       }
     }
