@@ -1,8 +1,7 @@
 # Notes
 
 ## Open questions
-- Should "latest" win even where that brings back a removed entry? Its ticket doesn't name rules 3 and 10, so they stand. A covered group or list that `take` would refuse without `--restore` still waits, and so does an edit to a keyed entry that the file no longer has.
-- Should a covered keyed list that clashes as one value, as when an identity is repeated, always be replaced? Rule 11 stands, so it waits if that would undo a member that its window didn't change, or drop an entry that someone else added.
+- Should "latest" let a single value, such as `false`, replace a list in which the file has added or removed a repeated entry? The rule on repeats speaks of two lists, but rule 14 has no exception. So outside a group that value waits.
 
 ## Rules that must always hold
 1. A window that changed nothing leaves my file exactly as it found it.
@@ -47,7 +46,6 @@
 - "latest" covers a group only if it covers each of the group's names, and those of any group that overlaps it. Otherwise all of it clashes as before. That goes too for an object that's declared a single value, or is a value in another version.
 - In a covered keyed list, removing an entry wins over an earlier edit to it. To tell what a whole list would undo, repeats of an identity are matched by counting from the front.
 - A waiting order that's covered is won once its window adds, removes or moves an entry of that list, and a waiting whole list once its window changes it at all, even if that change merges by itself. But while a list that clashed over its repeats is waiting, its window wins neither it nor its order. An edit to a keyed entry wins no order and no other member. A waiting group that's no longer one, or a waiting entry that the file has again, is only won a setting or a member at a time.
-- Outside a group, "latest" doesn't let a single value replace a list in which the file has added or removed a repeated entry.
 - A window that wins the removal of an object's last setting removes the object too, if its copy lacks it.
 - While a clash in the ledger is damaged, merges, `clashes` and `take` are refused, with its number. `drop` removes it.
 - A copy's path is `FILE.windows/NUMBER-TAG/FILE`, with a random tag. A window from before there were tags keeps `FILE.windows/NUMBER/FILE`.

@@ -15,6 +15,14 @@ Here `sed` plays two editors. The inner one opens, saves and quits while the out
       sed -i "s/plain/light/; s/11/14/" "$MANYWIN_FILE"'
     cat settings.json    # {"theme": "dark", "font": 14, "recent": ["b.txt"]}
 
+Every `run` gets a new copy, even if another window starts it. If `run` is killed, the window stays open while the application runs, and is recovered once that has quit.
+
+There are some limits:
+- **A SIGTERM to the whole process group can reach the editor twice,** since `run` passes its own on. An editor that quits at once on a second one may lose its last save.
+- **A new shared file gets the usual mode,** rather than its copy's. If it's to be private, create it with that mode first.
+- **A comment that you type in a window isn't kept.** Write it in the shared file.
+- Once `run` is killed, a process that the editor leaves in the background is known by its `MANYWIN_FILE`. One that drops or hides that variable doesn't keep the window open, unless `run` had already recorded it.
+
 ## Settling clashes
 Both changed the theme, so the file kept the first value and the other is waiting:
 
@@ -100,7 +108,7 @@ Under `"latest"`, name the settings for which the newest value will do. Each nam
 - If two orders clash, the window's is used, as if you had taken it.
 - Adding the rule settles nothing. A waiting clash stays until you settle it, the file has its value, or its window changes that setting again.
 
-**A win never brings back an entry that you removed.** So a covered group or list still waits if `take` would need `--restore` for it, and so does an edit to a keyed entry that the file no longer has. A keyed list that clashes as one value, as when it repeats an identity, also waits if it would undo a member that the window didn't change, or drop an entry that someone else added. But an array that's a single value, such as one of just numbers or one inside a keyed entry, has no entries: the winner's replaces it, even with items that you removed.
+**A win never brings back an entry that you removed.** So a covered group or list still waits if `take` would need `--restore` for it, and so do an edit to a keyed entry that the file no longer has, and a list that clashes over its repeats. A keyed list that clashes as one value, as when it repeats an identity, also waits if it would undo a member that the window didn't change, or drop an entry that someone else added. But an array that's a single value, such as one of just numbers or one inside a keyed entry, has no entries: the winner's replaces it, even with items that you removed.
 
 ## From an application or a script
 
@@ -126,6 +134,7 @@ The proofs are about one save or one `take`. They share these limits:
 - A window whose settings haven't changed produces no new file, and has nothing held back.
 - Except where the window wins by "latest", a setting that it didn't change keeps the file's value. So does a single value that someone else changed.
 - With the same exception, a set or a list with no key only gains entries that the window added, and only loses those that it removed.
+- Outside a group, a list in which the file has added or removed a repeated entry stays exactly as it is if the window's differs, even under "latest". If the window has added or removed one, its list is written whole or held back whole. That it then waits under "latest", and goes on waiting through later saves, is only tested. So is that other lists don't clash whole.
 - Each group in the rules comes whole from the window or whole from the file, however groups overlap or nest.
 - Each changed value, addition and removal is either made or held back. Keyed lists have their own rules, below.
 - A change is only held back if someone else changed that setting or its group. A setting is only in a group if the rules say so, or if it's at or below one that changed between an object and a value.
@@ -143,7 +152,7 @@ The proofs are about one save or one `take`. They share these limits:
 **Proved of "latest":**
 - A window only wins a value or an order that's covered, and only if it changed that setting or its group in that save.
 - The file gets each value that's won. Winning an order adds and removes nothing.
-- A covered single value that the window set always reaches the file, unless it's in a group or you declared it under `"singles"`.
+- A covered single value that the window set always reaches the file, unless it's in a group, you declared it under `"singles"`, or it would replace a list that clashes over its repeats.
 - A set or a list with no key that's won whole only gains entries that the window added in this save, or is recorded as adding in one that's still waiting.
 - The step that wins a keyed list's members adds no entry. It gives the window just the members and removals that clashed, and leaves an edit to a removed entry waiting. That the step is run, and that its answer reaches the file and the list of clashes, are only tested.
 - Also only tested: that every other covered change is won whenever it should be, that a won order is the window's, that a change with no clash merges as before, and what a keyed list that's won whole may bring back or undo.
@@ -163,16 +172,17 @@ The proofs are about one save or one `take`. They share these limits:
 - A save only counts once its clashes are recorded, together with any change to the file.
 - `close` only removes a copy once it has been merged, or found to be missing or unchanged. Only `discard` skips the merge.
 - A recovery only merges a window whose processes were found, under the lock, to have quit.
-- Only tested: telling whether a process has quit, and giving a merge the right versions of the file and the right ledger.
+- `run` only starts its program on a window that it has just made, and its child only turns into that program after the step that records it in the ledger.
+- Only tested: which window a process is given or recorded in, telling whether a process has quit or left others running, and giving a merge the right versions of the file and the right ledger.
 
 **Checked on every call,** or the program stops without saving:
 - The new text reads back as exactly the settings that the save or `take` chose.
-- It has each of the file's comments, except those that go with a setting or an entry that was removed or replaced, and it has no others. That an edited entry of a keyed list keeps the comments inside it is checked too. That last check can stop a correct save, as REVIEWS.md shows. Where a comment stands is only tested, by examples.
+- It has each of the file's comments, except those that go with a setting or an entry that was removed or replaced, and it has no others. That an edited entry of a keyed list keeps the comments inside it is checked too. That these checks let every correct save through, and where a comment stands, are only tested.
 
 **Only tested:**
-- With generated inputs: reading JSON, that two windows' additions and removals don't clash, that groups are only joined if they overlap, that whatever a group or a single names comes whole from one side, and when a `take` is refused for splitting a group or lacking its object. The order of a merged list is tried for every two orders of four entries.
+- With generated inputs: reading JSON, that two windows' additions and removals don't clash, that groups are only joined if they overlap, that whatever a group or a single names comes whole from one side, that a name is refused just if it's inside an array, that comments never stop or change a save or a `take`, and when a `take` is refused for splitting a group or lacking its object. The order of a merged list is tried for every two orders of four entries.
 - With generated runs of three windows and edits by hand: that each change stays in the file or the list through later saves, closes, takes and drops, that a `take` brings back only the entries that its refusal named, and that the commands agree with a plain model while windows save, close, die and reopen.
 - With generated runs on a keyed list: that its members and clashes agree with a plain model, and that no identity doubles or returns and no edit is lost, while identities repeat and the rules change.
-- With "latest": both of those models again, the runs with repeats, and generated saves compared with the same save without the rule.
-- With generated deletions of the ledger or its folder: that no path is given out twice, and a window only ever acts on its own copy.
-- With examples, simulated faults and real processes: reading the rules, refusing a name inside an array, the layout of a merged file, damaged files, ledgers from earlier releases, links, pipes and devices, the lock, recovery from kills and power cuts, and following processes and signals.
+- With "latest": both of those models again, the runs with repeats, runs that add and remove separators, and generated saves compared with the same save without the rule.
+- With generated deletions of the ledger or its folder, and processes that a `run` inherits: that no path is given out twice, and a window only ever acts on its own copy.
+- With examples, simulated faults and real processes: reading the rules, the layout of a merged file, damaged files, ledgers from earlier releases, links, pipes and devices, the lock, recovery from kills and power cuts, windows that start other windows, and following processes and signals.
