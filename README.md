@@ -134,7 +134,7 @@ The proofs are about one save or one `take`. They share these limits:
 - A window whose settings haven't changed produces no new file, and has nothing held back.
 - Except where the window wins by "latest", a setting that it didn't change keeps the file's value. So does a single value that someone else changed.
 - With the same exception, a set or a list with no key only gains entries that the window added, and only loses those that it removed.
-- Outside a group, a list in which the file has added or removed a repeated entry stays exactly as it is if the window's differs, even under "latest". If the window has added or removed one, its list is written whole or held back whole. That it then waits under "latest", and goes on waiting through later saves, is only tested. So is that other lists don't clash whole.
+- Outside a group, a list in which the file has added or removed a repeated entry stays exactly as it is if the window's differs, even under "latest". If the window has added or removed one, its list is taken whole or held back whole, before anything is won. That it then waits under "latest", and goes on waiting through later saves, is only tested. So is that other lists don't clash whole.
 - Each group in the rules comes whole from the window or whole from the file, however groups overlap or nest.
 - Each changed value, addition and removal is either made or held back. Keyed lists have their own rules, below.
 - A change is only held back if someone else changed that setting or its group. A setting is only in a group if the rules say so, or if it's at or below one that changed between an object and a value.
@@ -152,7 +152,7 @@ The proofs are about one save or one `take`. They share these limits:
 **Proved of "latest":**
 - A window only wins a value or an order that's covered, and only if it changed that setting or its group in that save.
 - The file gets each value that's won. Winning an order adds and removes nothing.
-- A covered single value that the window set always reaches the file, unless it's in a group, you declared it under `"singles"`, or it would replace a list that clashes over its repeats.
+- A covered single value that the window set always reaches the file, unless it's in a group, you declared it under `"singles"`, or it would replace a list whose repeats have changed or are waiting.
 - A set or a list with no key that's won whole only gains entries that the window added in this save, or is recorded as adding in one that's still waiting.
 - The step that wins a keyed list's members adds no entry. It gives the window just the members and removals that clashed, and leaves an edit to a removed entry waiting. That the step is run, and that its answer reaches the file and the list of clashes, are only tested.
 - Also only tested: that every other covered change is won whenever it should be, that a won order is the window's, that a change with no clash merges as before, and what a keyed list that's won whole may bring back or undo.
@@ -172,7 +172,7 @@ The proofs are about one save or one `take`. They share these limits:
 - A save only counts once its clashes are recorded, together with any change to the file.
 - `close` only removes a copy once it has been merged, or found to be missing or unchanged. Only `discard` skips the merge.
 - A recovery only merges a window whose processes were found, under the lock, to have quit.
-- `run` only starts its program on a window that it has just made, and its child only turns into that program after the step that records it in the ledger.
+- `run` always makes a new window before it starts anything, and its child only turns into the program after the step that records it in the ledger.
 - Only tested: which window a process is given or recorded in, telling whether a process has quit or left others running, and giving a merge the right versions of the file and the right ledger.
 
 **Checked on every call,** or the program stops without saving:
