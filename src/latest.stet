@@ -95,6 +95,7 @@ pub fn Save.win(self, edit merged: Merged) -> Won {
   if @rules.latest.is_empty() { return Won {} }
 
   values = @values_won(merged.held)
+  prove every key: Key { @mine.settings != @base.settings or not values.has(key) }
   put_values(edit merged.settings, values, @mine.settings)
   merged.held.retain((key, _) => not values.has(key))
   orders = @orders_won(merged.held).difference(values)
