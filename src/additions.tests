@@ -1,42 +1,25 @@
 // Which takes are refused, in the cases that generated runs seldom reach.
 import io
-import system { FakeDisk }
 import ./clashes { Refusal }
-import ./places { Place }
-import ./processes { ProcessId }
 import ./settling
 import ./store
-import ./windows
+import ./tests/support/fake_disk { clashes_in_ledger, place, save, start }
+import ./tests/support/shorthand { keyed_entries }
 
-with Fs, Disk, FileInfo, FileControl = FakeDisk.new()
+with fake_disk
 
 const grouped = `{"groups": {"g": ["/w", "/l"]}}`
-
-fn place() -> Place { places.locate("s") }
-
-fn open_window(number: Int) -> places.WindowId {
-  windows.open(place(), ProcessId { pid: 1, start_time: number, boot: "" })
-}
 
 fn text_of(width: Int, list: Str) -> Text { "\{\"w\": {width}, \"l\": {list}}" }
 
 // Windows 1 and 2 load the first list. Then the file gets the second, and another width.
-fn start(rules: Str, loaded: Str, current: Str) {
-  io.save("s.rules", rules)
-  io.save("s", text_of(0, loaded))
-  for number in 1..=2 { _ = open_window(number) }
-  io.save("s", text_of(9, current))
+fn start_list(rules: Str, loaded: Str, current: Str) {
+  start(rules, text_of(0, loaded), text_of(9, current))
 }
 
-fn save(number: Int, list: Str, width: Int = 1) {
-  window = open_window(number)
-  io.save(place().copy_file(window), text_of(width, list))
-  windows.save(place(), window)
-}
+fn save_list(number: Int, list: Str, width: Int = 1) { save(text_of(width, list), number) }
 
-fn numbers() -> List<Int> {
-  store.open(place()).ledger.clashes.list.map(clash => clash.number)
-}
+fn numbers() -> List<Int> { clashes_in_ledger().map(clash => clash.number) }
 
 // Takes a clash, and returns the entries that it was refused for.
 fn refused_for(number: Int) -> Text {
@@ -60,36 +43,36 @@ test "entries are counted in each version's array, whatever kind that's read as"
     (`[1.0,"x"]`, `["x",1e0]`, `[1,"x"]`, ""),
   )
 
-  start(grouped, loaded, current)
-  save(1, saved)
+  start_list(grouped, loaded, current)
+  save_list(1, saved)
   expect refused_for(1) == returning
 }
 
 test "the rules say what's a list or a set, and repeating a set's member doesn't add it" {
   (kind, returning) = each(("sets", "1"), ("lists", "1"), ("singles", ""))
-  start("\{\"{kind}\": [\"/l\"], {grouped[1..]}", "[1,2]", "[2]")
-  save(1, "[1,1,2,3]")
+  start_list("\{\"{kind}\": [\"/l\"], {grouped[1..]}", "[1,2]", "[2]")
+  save_list(1, "[1,1,2,3]")
   expect refused_for(1) == returning
 }
 
 test "a number that was added to a list of just numbers is still that window's addition" {
-  start(grouped, "[1]", "[1]")
-  save(1, "[1,2]")
-  save(1, `[1,2,"x"]`)
+  start_list(grouped, "[1]", "[1]")
+  save_list(1, "[1,2]")
+  save_list(1, `[1,2,"x"]`)
   expect refused_for(2) == ""
 }
 
 test "a window's removal undoes its addition, and adding an entry again counts" {
   (first, returning) = each((`["a","a"]`, `"a"`), (`[]`, ""))
-  start(grouped, `["a"]`, `[]`)
-  save(1, first)
-  save(1, `["a"]`)
+  start_list(grouped, `["a"]`, `[]`)
+  save_list(1, first)
+  save_list(1, `["a"]`)
   expect refused_for(2) == returning
 }
 
 test "an addition that was dropped or taken doesn't count in the next clash" {
-  start(grouped, `[]`, `[]`)
-  save(1, `["c"]`)
+  start_list(grouped, `[]`, `[]`)
+  save_list(1, `["c"]`)
   match each(0..4) {
     0 => settling.drop(place(), [1])
     1 => settling.drop(place(), none)
@@ -101,42 +84,42 @@ test "an addition that was dropped or taken doesn't count in the next clash" {
   }
 
   io.save("s", text_of(9, `[]`))
-  save(1, `["c","d"]`)
+  save_list(1, `["c","d"]`)
   expect refused_for(2) == `"c"`
 }
 
 test "an addition that's merged doesn't count, though an earlier save is still waiting" {
-  start(`{}`, `["a"]`, "false")
-  save(1, `["a","c"]`, width: 0)
+  start_list(`{}`, `["a"]`, "false")
+  save_list(1, `["a","c"]`, width: 0)
   io.save("s", text_of(9, `["a"]`))
-  save(1, `["a","c","d"]`, width: 0)
+  save_list(1, `["a","c","d"]`, width: 0)
   expect io.read_text("s").contains(`"d"`)
   io.save("s", text_of(9, `["a"]`))
   expect refused_for(2) == `"d"`
 }
 
 test "two windows that share a clash don't add one entry twice" {
-  start(grouped, `["a"]`, `[]`)
-  for number in 1..=2 { save(number, `["a","a"]`) }
+  start_list(grouped, `["a"]`, `[]`)
+  for number in 1..=2 { save_list(number, `["a","a"]`) }
   expect numbers() == [1] and refused_for(1) == `"a"`
 }
 
 test "a window's addition counts for a shared clash only while it's one of that clash's windows" {
-  start(grouped, `[]`, `[]`)
-  save(1, `["c"]`)
+  start_list(grouped, `[]`, `[]`)
+  save_list(1, `["c"]`)
   settling.drop(place(), [1])
-  for number in 1..=2 { save(number, `["c"]`, width: 2) }
+  for number in 1..=2 { save_list(number, `["c"]`, width: 2) }
   expect numbers() == [2]
   moves_on = each(false, true)
-  if moves_on { save(2, `["c"]`, width: 3) }
+  if moves_on { save_list(2, `["c"]`, width: 3) }
   expect refused_for(2) == if moves_on { `"c"` } else { "" }
 }
 
 test "an addition that's in two overlapping clashes is only taken once" {
-  start(`{}`, `[]`, "false")
-  save(1, `["c"]`, width: 0)
+  start_list(`{}`, `[]`, "false")
+  save_list(1, `["c"]`, width: 0)
   io.save("s.rules", grouped)
-  save(1, `["c"]`)
+  save_list(1, `["c"]`)
   expect numbers() == [1, 2]
   io.save("s.rules", `{}`)
   expect refused_for(1) == ""
@@ -145,18 +128,15 @@ test "an addition that's in two overlapping clashes is only taken once" {
 }
 
 test "another refusal comes first, and --restore doesn't override it" {
-  start(`{}`, `["a"]`, "false")
-  save(1, `["a","c"]`, width: 0)
+  start_list(`{}`, `["a"]`, "false")
+  save_list(1, `["a","c"]`, width: 0)
   io.save("s.rules", grouped)
   expect settling.accept(place(), 1, restore: each(false, true)) fails Refusal.splits_group
 }
 
 const grouped_and_keyed = `{"groups": {"g": ["/w", "/l"]}, "keys": {"/l": "id"}}`
 
-// Reads "a1 b2" as entries with those ids and lines.
-fn tabs(words: Str) -> Text {
-  "[{words.words().map(word => "\{\"id\":\"{word[..1]}\",\"line\":{word[1..]}}").join(",")}]"
-}
+fn keyed_list(words: Str) -> Text { "[{keyed_entries(words)}]" }
 
 test "a keyed list's entries come back by identity, even if its rule is newer than the clash" {
   (loaded, current, saves, returning) = each(
@@ -169,27 +149,27 @@ test "a keyed list's entries come back by identity, even if its rule is newer th
     ("a1 a2", "a1", "a1 a3", `[id="a"]`),
   )
 
-  start(each(grouped, grouped_and_keyed), tabs(loaded), tabs(current))
-  for saved in saves.split(',') { save(1, tabs(saved)) }
+  start_list(each(grouped, grouped_and_keyed), keyed_list(loaded), keyed_list(current))
+  for saved in saves.split(',') { save_list(1, keyed_list(saved)) }
   io.save("s.rules", grouped_and_keyed)
   expect refused_for(numbers()[0]) == returning
 }
 
 test "adding an identity again counts, while another addition is waiting" {
-  start(grouped_and_keyed, tabs("a1"), tabs(""))
-  for saved in ["a2 c1", "c1", "a3 c1"] { save(1, tabs(saved)) }
+  start_list(grouped_and_keyed, keyed_list("a1"), keyed_list(""))
+  for saved in ["a2 c1", "c1", "a3 c1"] { save_list(1, keyed_list(saved)) }
   expect refused_for(3) == ""
 }
 
 test "an addition that's waiting in a whole list still counts once it's edited" {
-  start(`{"keys": {"/l": "id"}}`, tabs("a1 b1"), tabs("b2"))
-  for saved in ["a1 b1 c1 c1", "a2 b1 c1", "a3 b1 c2"] { save(1, tabs(saved), width: 0) }
+  start_list(`{"keys": {"/l": "id"}}`, keyed_list("a1 b1"), keyed_list("b2"))
+  for saved in ["a1 b1 c1 c1", "a2 b1 c1", "a3 b1 c2"] { save_list(1, keyed_list(saved), width: 0) }
   expect refused_for(3) == `[id="a"]`
 }
 
 test "an addition that was settled as a lone entry doesn't count for the whole list" {
-  start(`{"keys": {"/l": "id"}}`, tabs("b1"), tabs("b2"))
-  for saved in ["b1 c1 c1", "b1 c1", "b1 c2"] { save(1, tabs(saved), width: 0) }
+  start_list(`{"keys": {"/l": "id"}}`, keyed_list("b1"), keyed_list("b2"))
+  for saved in ["b1 c1 c1", "b1 c1", "b1 c2"] { save_list(1, keyed_list(saved), width: 0) }
   expect numbers() == [3, 4] and refused_for(4) == `[id="c"]`
   if each(false, true) {
     settling.drop(place(), [4])
@@ -197,34 +177,34 @@ test "an addition that was settled as a lone entry doesn't count for the whole l
     settling.accept(place(), 4, restore: true)
   }
 
-  io.save("s", text_of(9, tabs("b2")))
+  io.save("s", text_of(9, keyed_list("b2")))
   expect refused_for(3) == `[id="c"]`
 }
 
 test "a record of an addition that's damaged doesn't count" {
-  start(grouped_and_keyed, tabs(""), tabs(""))
-  save(1, tabs("c1"))
+  start_list(grouped_and_keyed, keyed_list(""), keyed_list(""))
+  save_list(1, keyed_list("c1"))
   io.save(place().ledger(), io.read_text(place().ledger()).replace(`["{\"id`, `["{id`))
   expect refused_for(1) == `[id="c"]`
 }
 
 test "an edit that changed the identity under another key is still an edit" {
-  start(grouped_and_keyed.replace("id", "line"), tabs("a1"), tabs(""))
-  save(1, tabs("a2"))
+  start_list(grouped_and_keyed.replace("id", "line"), keyed_list("a1"), keyed_list(""))
+  save_list(1, keyed_list("a2"))
   io.save("s.rules", grouped_and_keyed)
   expect refused_for(1) == `[id="a"]`
 }
 
 test "once the key is removed, an edit is an addition again" {
-  start(grouped_and_keyed, tabs("a1 b1"), tabs("b2"))
-  save(1, tabs("a2 b1 c1"))
+  start_list(grouped_and_keyed, keyed_list("a1 b1"), keyed_list("b2"))
+  save_list(1, keyed_list("a2 b1 c1"))
   io.save("s.rules", grouped)
   expect refused_for(1) == `{"id":"b","line":1}`
 }
 
 test "an addition that an earlier release recorded may have been an edit" {
-  start(grouped, tabs("a1"), tabs(""))
-  save(1, `[{"id":"a","line":2},{"other":1}]`)
+  start_list(grouped, keyed_list("a1"), keyed_list(""))
+  save_list(1, `[{"id":"a","line":2},{"other":1}]`)
   var ledger = copy store.open(place()).ledger
   ledger.clashes.added.replaced.clear()
   {
@@ -233,7 +213,7 @@ test "an addition that an earlier release recorded may have been an edit" {
   }
 
   io.save("s.rules", grouped_and_keyed)
-  if each(false, true) { save(1, `[{"id":"a","line":3},{"other":1},{"id":"c"}]`) }
+  if each(false, true) { save_list(1, `[{"id":"a","line":3},{"other":1},{"id":"c"}]`) }
   expect refused_for(numbers()[0]) == `[id="a"]`
 }
 

@@ -2,41 +2,15 @@
 import io
 import json
 import random
-import system { FakeDisk }
 import ./additions { WouldBringBack }
 import ./document
-import ./places { Place, Unreadable, WindowId }
-import ./processes { ProcessId }
+import ./places { Unreadable }
 import ./samples { Sample, Teams, is_under }
 import ./settling
-import ./store
-import ./windows
+import ./tests/support/fake_disk { clashes_in_ledger, expect_file, place, save, start }
+import ./tests/support/shorthand { file_of, letters, tabs }
 
-with Fs, Disk, FileInfo, FileControl = FakeDisk.new()
-
-fn place() -> Place { places.locate("s") }
-
-fn window(number: Int) -> WindowId {
-  windows.open(place(), ProcessId { pid: 1, start_time: number, boot: "" })
-}
-
-fn save(text: Str, number: Int = 1) {
-  io.save(place().copy_file(window(number)), text)
-  windows.save(place(), window(number))
-}
-
-// Windows 1 and 2 load the first text, and then the file gets the second.
-fn start(rules: Str, loaded: Str, current: Str) {
-  io.save("s.rules", rules)
-  io.save("s", loaded)
-  for number in 1..=2 { _ = window(number) }
-  io.save("s", current)
-}
-
-fn expect_file(text: Str, waiting: Str = "") {
-  expect io.read_text("s").words().list().join("") == text
-  expect settling.report(place()).filter(line => not line.starts_with(" ")).join(" ") == waiting
-}
+with fake_disk
 
 test "a covered setting is won, and another clashes in the same save" {
   start(
@@ -167,16 +141,6 @@ test "adding the rule settles nothing, and a win leaves other windows' clashes" 
 
 const by_id = `{"keys":{"/l":"id"},"latest":["/l"]}`
 
-// Reads "a1 b2p" as entries with those ids and lines, of which the second is pinned.
-fn tabs(words: Str) -> Text {
-  written = words.words().map(word => {
-    pin = if word.ends_with("p") { `,"pin":true` } else { "" }
-    "\{\"id\":\"{word[..1]}\",\"line\":{word[1..2]}{pin}}"
-  })
-
-  "\{\"l\":[{written.join(",")}]}"
-}
-
 test "a keyed list's members and removals win, but an edit brings no entry back" {
   (loaded, current, saved, merged, waiting) = each(
     ("a1 b1", "c1 a5p b4", "a9 b1 d1", "c1 a9p b4 d1", ""),
@@ -258,10 +222,6 @@ test "an order is won while an edit to a removed entry waits" {
   start(by_id, tabs("a1 b1 c1 d1"), tabs("b5 a1 c1"))
   save(tabs("d9 a1 c1 b1"))
   expect_file(tabs("a1 c1 b5"), `/l[id="d"]`)
-}
-
-fn letters(word: Str) -> Text {
-  "\{\"l\":[{word.char_list().map(one => "\"{one}\"").join(",")}]}"
 }
 
 // With all six letters, a list's repeats are only moved.
@@ -376,7 +336,7 @@ test "a save only differs from one without the rule in its covered clashes" (
   start(plain, files[0].text(), files[2].text())
   save(files[1].text())
   var expected = versions.parse(io.read("s"), rules).settings, left = List<clashes.Offer>()
-  for clash in copy store.open(place()).ledger.clashes.list {
+  for clash in clashes_in_ledger() {
     roots = clash.offer.subject.roots
     returns_one = clash.offer.part is :value
       and mine.settings.any((key, _) => is_under(key, roots) and remembers(base, mine, file, key))
@@ -398,7 +358,7 @@ test "a save only differs from one without the rule in its covered clashes" (
   io.save("s", files[2].text())
   io.save("s.rules", "\{\"latest\": {json.encode(covered)}, {plain[1..]}")
   save(files[1].text(), 2)
-  expect store.open(place()).ledger.clashes.list.map(clash => clash.offer) == left
+  expect clashes_in_ledger().map(clash => clash.offer) == left
 
   // Unlike a take, the save may also remove a section that it has emptied.
   found = versions.parse(io.read("s"), rules).settings
@@ -414,7 +374,7 @@ fn any_bar(edit rng: random.Rng) -> List<Text> {
   rng.sample([`"-"`, `"-"`, `"-"`, `"a"`, `"a"`, `"b"`, `{"id":1}`, `{"id":2}`], rng.below(7))
 }
 
-fn bar_text(bar: [Text]) -> Text { "\{\"l\":[{bar.join(",")}]}" }
+fn bar_text(bar: [Text]) -> Text { file_of(bar.join(",")) }
 fn file_bar() -> List<Text> { entries_in(io.read_text("s")) }
 
 fn changes_a_repeat(base: [Text], side: [Text], other: [Text]) -> Bool {
@@ -425,7 +385,7 @@ fn changes_a_repeat(base: [Text], side: [Text], other: [Text]) -> Bool {
 }
 
 fn is_waiting_whole(window: Int, bar: [Text]) -> Bool {
-  store.open(place()).ledger.clashes.list.any(clash => {
+  clashes_in_ledger().any(clash => {
     clash.windows.has(window)
       and clash.offer.part is :value
       and entries_in(clash.offer.excerpt) == bar

@@ -3,6 +3,8 @@ import json
 import sim
 import unix { FakeMachine, ProcessInfo }
 import ./model { Edit, Few, Model, Subject }
+import ./tests/support/clash_list { Listed }
+import ./tests/support/shorthand { keyed_entries }
 import server/scenarios {
   CommandResult, check_all_or_nothing, check_concurrent, main_host, read_file, remove_file,
   run_command, write_file,
@@ -53,6 +55,10 @@ fn with_windows(text: Str, scene: fn()) {
 
     scene()
   })
+}
+
+fn listed_clashes() -> List<Listed> {
+  clash_list.parse(succeed("clashes s").lines().map(line => copy line))
 }
 
 fn write_copy(window: Int, text: Str) { write_file(copy_of(window), text) }
@@ -475,30 +481,11 @@ test "three windows never lose an entry, bring one back or mix a group" (
   })
 }
 
-// One of the values that `clashes` lists. It has no subject if it's an order.
-data Listed { number: Int, subject: Subject?, windows: List<Int>, value: Text }
-
-fn listed_clashes() -> List<Listed> {
-  var listed = List<Listed>(), subject: Subject? = none
-  for line in succeed("clashes s").lines() {
-    if not line.starts_with(" ") {
-      subject = copy Subject.all.first_where(one => one.heading == line)
-      expect subject is not none
-    }
-
-    (number, some(rest)) = (line.strip_prefix("  [") else continue).cut(']') else continue
-    (source, some(value)) = rest.cut_text(": ") else panic("each clash has a value")
-    is_order = source.starts_with(" as ordered by")
-    expect not is_order or subject == :recent
-    listed.push(Listed {
-      number: number.to_int() else panic("each clash has a number"),
-      subject: if is_order { none } else { subject },
-      windows: source.words().filter_map(word => word.to_int()),
-      value,
-    })
-  }
-
-  listed
+// It's none for an order, which the model leaves out.
+fn subject_of(clash: Listed) -> Subject? {
+  subject = copy Subject.all.first_where(one => one.heading == clash.heading)
+  expect subject is not none and (not clash.is_order or subject == :recent)
+  if clash.is_order { none } else { subject }
 }
 
 // A process, and the window that it opened last.
@@ -606,7 +593,7 @@ fn Day.live_through(edit self, event: Event) {
       clash = listed[choice % listed.size]
       var command = "{if takes { "take" } else { "drop" }} s {clash.number}"
       if takes
-          and clash.subject is some(subject)
+          and subject_of(clash) is some(subject)
           and @model.would_bring_back(clash.windows, subject) {
         before = (read_file("s"), listed_clashes())
         expect run_command(command).exit_code == 1 and (read_file("s"), listed_clashes()) == before
@@ -615,7 +602,7 @@ fn Day.live_through(edit self, event: Event) {
       }
 
       _ = succeed(command)
-      if clash.subject is some(subject) { @model.settle(clash.windows[0], subject, takes) }
+      if subject_of(clash) is some(subject) { @model.settle(clash.windows[0], subject, takes) }
     }
     :recovered => {
       @merge_the_dead()
@@ -628,10 +615,10 @@ fn Day.live_through(edit self, event: Event) {
   expect shared_preferences().without_order() == @model.file.without_order()
   var waiting = Set<(Int, Subject, Text)>()
   for clash in listed_clashes() {
-    expect clash.subject is not none
+    expect subject_of(clash) is not none
       or not @model.has_latest
       or clash.windows.all(window => @may_wait_in_order.has(window))
-    subject = clash.subject else continue
+    subject = subject_of(clash) else continue
     for window in clash.windows { waiting.add((window, subject, clash.value)) }
   }
 
@@ -904,10 +891,7 @@ test "a damaged clash on an entry is reported" with scenarios {
   })
 }
 
-// Reads "a1 b2" as entries with those files and lines.
-fn files(words: Str) -> Text {
-  words.words().map(word => "\{\"file\":\"{word[..1]}\",\"line\":{word[1..]}}").join(",")
-}
+fn files(words: Str) -> Text { keyed_entries(words, "file") }
 
 test "an order goes by identity and changes no member, even as its rule comes or goes"
     with scenarios {

@@ -1,16 +1,14 @@
 // Follows the list of clashes on a fake disk, while several windows come and go.
 import random
-import system { FakeDisk }
 import ./additions { WouldBringBack }
 import ./clashes { Refusal }
 import ./places { Unreadable, WindowId }
-import ./processes { ProcessId }
 import ./samples { Leaf, Member, Name, Sample, Teams, is_under }
-import ./store
+import ./tests/support/fake_disk { clashes_in_ledger, open_window }
 import ./versions
 import ./windows
 
-with Fs, Disk, FileInfo, FileControl = FakeDisk.new()
+with fake_disk
 
 type Members = Map<Name, Member>
 
@@ -87,14 +85,13 @@ type Office {
 }
 
 fn Office.file(self) -> Settings { shared_file.load(@place).version.settings }
-fn Office.waiting(self) -> List<Clash> { copy store.open(@place).ledger.clashes.list }
 
 fn Office.read(self, text: Str) -> Settings {
   versions.parse(text, shared_file.load(@place).rules).settings
 }
 
 fn Office.open(edit self, seat: Int) -> WindowId {
-  window = windows.open(@place, ProcessId { pid: 1, start_time: seat, boot: "" })
+  window = open_window(seat)
   @latest[window.number] = @file()
   window
 }
@@ -184,10 +181,10 @@ fn holds(clash: Clash, addition: Addition) -> Bool {
 // Takes the clash, with --restore if it needs that. Returns false if it's refused for another
 // reason.
 fn Office.accept(self, clash: Clash) -> Bool {
-  (before, waiting) = (@file(), @waiting())
+  (before, waiting) = (@file(), clashes_in_ledger())
   var named = List<(Key, Text)>()
   accept(@place, clash.number, restore: false) catch e {
-    expect @file() == before and @waiting() == waiting
+    expect @file() == before and clashes_in_ledger() == waiting
     WouldBringBack(refusal) = e else {
       expect accept(@place, clash.number, restore: true) fails Refusal(_)
       return false
@@ -215,7 +212,7 @@ fn Office.settle(edit self, clash: Clash, takes: Bool) {
     drop(@place, [clash.number])
   }
 
-  expect not @waiting().any(other => other.number == clash.number)
+  expect not clashes_in_ledger().any(other => other.number == clash.number)
   @debts.retain(debt => not answers(clash, debt))
   @additions.retain(one => not holds(clash, one))
 }
@@ -227,7 +224,7 @@ fn within(settings: Settings, roots: [Key]) -> Settings {
 }
 
 fn Office.check(edit self) {
-  (file, waiting) = (@file(), @waiting())
+  (file, waiting) = (@file(), clashes_in_ledger())
   @debts = Set.of(@debts.keys().filter(debt => @is_unpaid(debt, file)))
   for debt in @debts { expect waiting.any(clash => answers(clash, debt)) }
   @additions.retain(one => waiting.any(clash => holds(clash, one)))
@@ -251,7 +248,7 @@ fn Office.check(edit self) {
 // The report has a heading for each setting or group, and a line for each value that's waiting.
 fn Office.check_report(self) {
   lines = report(@place)
-  (file, waiting) = (@file(), @waiting())
+  (file, waiting) = (@file(), clashes_in_ledger())
   subjects = Set.of(waiting.map(clash => clash.offer.subject.roots.sorted()))
   expect lines.size == 2 * subjects.size + waiting.size
   for clash in waiting {
@@ -280,7 +277,7 @@ test "each change is in the file or in the list of clashes, until she settles it
   for _ in 0..30 {
     (seat, step) = (rng.below(3), rng.below(10))
     match step {
-      0 | 1 => if rng.choice(office.waiting()) is some(clash) {
+      0 | 1 => if rng.choice(clashes_in_ledger()) is some(clash) {
         office.settle(clash, takes: step == 0)
       }
       2 => {

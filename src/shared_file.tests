@@ -1,12 +1,11 @@
 // Sets the rules, read as plain JSON Pointers, beside what a save does to the file.
 import json
-import system { FakeDisk }
-import ./processes { ProcessId }
 import ./samples { Sample }
 import ./syntax { Node }
+import ./tests/support/fake_disk { open_window }
 import ./windows
 
-with Fs, Disk, FileInfo, FileControl = FakeDisk.new()
+with fake_disk
 
 table Spot | pointer: Str {
   a        | "/a"
@@ -52,7 +51,7 @@ test "whatever a group or a single names comes whole from one side, or the rules
 ) {
   place = places.locate("s")
   io.save("s", base.text())
-  window = windows.open(place, ProcessId { pid: 1, start_time: 1, boot: "" })
+  window = open_window(1)
   io.save(place.copy_file(window), mine.text() + "\n")
   io.save("s", file.text())
   io.save("s.rules", "\{\"singles\": {as_json(singles)}, \"groups\": \{\"g\": {as_json(group)}}}")

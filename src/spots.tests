@@ -1,15 +1,15 @@
 // Follows a keyed list on a fake disk, while three windows and a person edit it and settle clashes.
 import io
 import random
-import system { FakeDisk }
 import ./additions { WouldBringBack }
 import ./document
 import ./places { Place, WindowId }
-import ./processes { ProcessId }
 import ./settling
+import ./tests/support/clash_list { Listed }
+import ./tests/support/fake_disk { open_window }
 import ./windows
 
-with Fs, Disk, FileInfo, FileControl = FakeDisk.new()
+with fake_disk
 
 // A tab's members are JSON, by name. Its identity is the one called id.
 type Tab = Map<Text, Text>
@@ -59,29 +59,7 @@ fn change(edit tabs: List<Tab>, edit rng: random.Rng, may_repeat: Bool) {
   }
 }
 
-// One window's value in the list of clashes.
-data Line { number: Int, heading: Text, window: Int, is_order: Bool, value: Text }
-
-fn listed(place: Place) -> List<Line> {
-  var lines = List<Line>(), heading = ""
-  for line in settling.report(place) {
-    if not line.starts_with(" ") { heading = line }
-    (number, some(rest)) = (line.strip_prefix("  [") else continue).cut(']') else continue
-    (source, some(value)) = rest.cut_text(": ") else panic("each clash has a value")
-    for window in source.words().filter_map(word => word.to_int()) {
-      is_order = source.contains("ordered")
-      lines.push(Line {
-        number: number.to_int() else panic("it's a number"),
-        heading,
-        window,
-        is_order,
-        value,
-      })
-    }
-  }
-
-  lines
-}
+fn listed(place: Place) -> List<Listed> { clash_list.parse(settling.report(place)) }
 
 fn heading_of(id: Str, name: Str = "") -> Text {
   "/l[id={id}]" + if name.is_empty() { "" } else { "/{name}" }
@@ -98,7 +76,7 @@ fn Desk.new(rules: Str) -> Desk {
     file_text(ids[..3].map(id => Map.of_pairs([("id", copy id), ("at", "0")])), " // c\n"),
   )
   for seat in 0..3 {
-    window = windows.open(desk.place, ProcessId { pid: 1, start_time: seat, boot: "" })
+    window = open_window(seat)
     desk.seats.push(window)
     desk.saved[window.number] = read_tabs(desk.place)
   }
@@ -160,7 +138,7 @@ fn Model.save(edit self, window: Int, base: [Tab], mine: [Tab]) {
   }
 }
 
-fn Model.settle(edit self, desk: Desk, chosen: Line, takes: Bool) {
+fn Model.settle(edit self, desk: Desk, chosen: Listed, takes: Bool) {
   for (window, id, name) in @waiting.keys() {
     wanted = find(desk.saved[window], id)
     if (heading_of(id, name), shown(wanted, name)) != (chosen.heading, chosen.value) { continue }
@@ -239,7 +217,8 @@ fn check_with_model(seed: u64, has_latest: Bool) {
     })
 
     lines = listed(desk.place).filter(line => not line.is_order)
-    expect lines.map(line => (line.window, line.heading, line.value)).sorted() == expected.sorted()
+    found = lines.flat_map(line => line.windows.map(window => (window, line.heading, line.value)))
+    expect found.sorted() == expected.sorted()
   }
 }
 
@@ -324,9 +303,10 @@ fn check_with_repeats(seed: u64, has_latest: Bool) {
 
         for id in ids {
           if rules > 1 or count(after, id) <= count(before, id) { continue }
-          expect count(after, id) <= max(1, count(desk.saved[line.window], id))
-          expect restore
-            or lines.any(one => one.number == line.number and added.has((one.window, id)))
+          expect line.windows.all(
+            window => count(after, id) <= max(1, count(desk.saved[window], id))
+          )
+          expect restore or line.windows.any(window => added.has((window, id)))
         }
       }
       else => {
@@ -335,7 +315,7 @@ fn check_with_repeats(seed: u64, has_latest: Bool) {
         added.extend(
           ids.filter(id => count(mine, id) > count(base, id)).map(id => (window, copy id))
         )
-        waiting = listed(desk.place).filter(line => line.window == window and not line.is_order)
+        waiting = listed(desk.place).filter(line => line.windows.has(window) and not line.is_order)
         after = read_tabs(desk.place)
         is_won_whole = is_covered and mine != base and after == mine
         if rules <= 1 and not is_won_whole {
