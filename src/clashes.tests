@@ -1,4 +1,4 @@
-import ./samples { Sample, Teams, is_under }
+import ./tests/support/samples { Sample, Teams, is_under }
 
 data Desk { file: Version, rules: Rules, clashes: Clashes = Clashes {} }
 

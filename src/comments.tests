@@ -1,6 +1,6 @@
 import random
 import ./clashes { Clashes }
-import ./samples { Name }
+import ./tests/support/samples { Name }
 import ./treatments
 import ./versions { Version }
 

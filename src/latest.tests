@@ -5,7 +5,7 @@ import random
 import ./additions { WouldBringBack }
 import ./document
 import ./places { Unreadable }
-import ./samples { Sample, Teams, is_under }
+import ./tests/support/samples { Sample, Teams, is_under }
 import ./settling
 import ./tests/support/fake_disk { clashes_in_ledger, expect_file, place, save, start }
 import ./tests/support/shorthand { file_of, letters, tabs }
@@ -290,7 +290,7 @@ test "a waiting list is won by its next change, unless that would bring back an 
   if has_entry { expect_file(letters("abc")) } else { expect_file(letters("zc"), "/l") }
 }
 
-type Names = List<samples.Spot> where it.size <= 4
+type Names = List<samples.SamplePath> where it.size <= 4
 
 fn list_at(version: Version, key: Key) -> List<Text> {
   if version.settings.get(key) is some(:list(found) | :set(found)) { found } else { [] }
@@ -318,8 +318,8 @@ fn is_over_repeats(subject: Group, base: Version, mine: Version, file: Version) 
 }
 
 // Leaves out the names that would be refused.
-fn fitting(names: [samples.Spot], files: [Sample]) -> List<samples.Spot> {
-  names.filter(spot => not files.any(file => samples.is_inside_array(spot.key, file.members)))
+fn fitting(names: [samples.SamplePath], files: [Sample]) -> List<samples.SamplePath> {
+  names.filter(name => not files.any(file => samples.is_inside_array(name.key, file.members)))
 }
 
 test "a save only differs from one without the rule in its covered clashes" (
@@ -329,7 +329,7 @@ test "a save only differs from one without the rule in its covered clashes" (
 ) {
   var plain = samples.rules_with(teams.map(team => fitting(team, files)))
   if fitting([:a_b], files).is_empty() { plain = plain.replace(`, "/a/b"]`, "]") }
-  covered = fitting(names, files).map(spot => copy spot.key)
+  covered = fitting(names, files).map(name => copy name.key)
   rules = treatments.parse(plain)
   [base, mine, file] =
     files.map(one => versions.parse(one.text(), rules)) else panic("it has three")

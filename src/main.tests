@@ -2,7 +2,7 @@
 import json
 import sim
 import unix { FakeMachine, ProcessInfo }
-import ./model { Edit, Few, Model, Subject }
+import ./tests/support/model { Edit, Few, Model, Subject }
 import ./tests/support/clash_list { Listed }
 import ./tests/support/shorthand { keyed_entries }
 import server/scenarios {

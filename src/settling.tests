@@ -3,7 +3,7 @@ import random
 import ./additions { WouldBringBack }
 import ./clashes { Refusal }
 import ./places { Unreadable, WindowId }
-import ./samples { Leaf, Member, Name, Sample, Teams, is_under }
+import ./tests/support/samples { Leaf, Member, Name, Sample, Teams, is_under }
 import ./tests/support/fake_disk { clashes_in_ledger, open_window }
 import ./versions
 import ./windows
@@ -260,8 +260,8 @@ fn Office.check_report(self) {
 
 // The rules name something inside one of these arrays.
 fn is_misfit(members: Members, teams: Teams) -> Bool {
-  named = teams.flat_map(team => team) + [samples.Spot.a_b]
-  named.any(spot => samples.is_inside_array(spot.key, members))
+  named = teams.flat_map(team => team) + [samples.SamplePath.a_b]
+  named.any(name => samples.is_inside_array(name.key, members))
 }
 
 // A seed chooses the steps, since it takes a long run for clashes to pile up and interfere.

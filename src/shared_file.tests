@@ -1,23 +1,23 @@
 // Sets the rules, read as plain JSON Pointers, beside what a save does to the file.
 import json
-import ./samples { Sample }
+import ./tests/support/samples { Sample }
 import ./syntax { Node }
 import ./tests/support/fake_disk { open_window }
 import ./windows
 
 with fake_disk
 
-table Spot | pointer: Str {
-  a        | "/a"
-  b        | "/b"
-  a_a      | "/a/a"
-  a_0      | "/a/0"
-  b_1      | "/b/1"
-  c_a      | "/c/a"
-  c_a_0    | "/c/a/0"
+table RuleName | pointer: Str {
+  a            | "/a"
+  b            | "/b"
+  a_a          | "/a/a"
+  a_0          | "/a/0"
+  b_1          | "/b/1"
+  c_a          | "/c/a"
+  c_a_0        | "/c/a/0"
 }
 
-type Spots = List<Spot> where it.size <= 3
+type RuleNames = List<RuleName> where it.size <= 3
 
 data Found { value: Text? = none, is_in_array: Bool = false }
 
@@ -36,15 +36,15 @@ fn found_at(text: Str, pointer: Str) -> Found {
   look_up(document.parse(text).node_at("/{steps[0]}") else return Found {}, steps[1..])
 }
 
-fn found_in(text: Str, spots: [Spot]) -> List<Found> {
-  spots.map(spot => found_at(text, spot.pointer))
+fn found_in(text: Str, names: [RuleName]) -> List<Found> {
+  names.map(name => found_at(text, name.pointer))
 }
 
-fn as_json(spots: [Spot]) -> Text { json.encode(spots.map(spot => copy spot.pointer)) }
+fn as_json(names: [RuleName]) -> Text { json.encode(names.map(name => copy name.pointer)) }
 
 test "whatever a group or a single names comes whole from one side, or the rules are refused" (
-  group: Spots,
-  singles: Spots,
+  group: RuleNames,
+  singles: RuleNames,
   base: Sample,
   mine: Sample,
   file: Sample,
@@ -71,10 +71,10 @@ test "whatever a group or a single names comes whole from one side, or the rules
 }
 
 test "in any part of the rules, a name is refused exactly if it reaches inside an array" (
-  spot: Spot,
+  start: RuleName,
   file: Sample,
 ) {
-  name = spot.pointer + each("", "/*", "/-", "/", "/line/0")
+  name = start.pointer + each("", "/*", "/-", "/", "/line/0")
   part = each(
     `"singles":[@]`,
     `"sets":[@]`,

@@ -1,4 +1,4 @@
-import ./samples { Sample, Teams, is_under }
+import ./tests/support/samples { Sample, Teams, is_under }
 
 fn settings_of(text: Str) -> Settings { document.parse(text).settings() }
 
@@ -87,7 +87,7 @@ test "two settings share a group only if a chain of overlapping groups links the
 ) {
   all = files.map(file => settings_of(file.text()))
   all_keys = Set.of(all.flat_map(settings => settings.keys()))
-  var parts = teams.map(team => team.map(spot => copy spot.key))
+  var parts = teams.map(team => team.map(name => copy name.key))
   for key in all_keys {
     values = all.filter_map(settings => settings.get(key))
     if 0 < values.count(value => value is :section) < values.size { parts.push([key]) }

@@ -1,5 +1,5 @@
-import ./commented { Comment, Style, Writer }
-import ./samples { Sample }
+import ./tests/support/commented_samples { Comment, Style, Writer }
+import ./tests/support/samples { Sample }
 
 // The file's new text, or none if it's left alone.
 fn saved(base: Str, mine: Str, file: Str) -> Text? {

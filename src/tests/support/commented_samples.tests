@@ -1,5 +1,5 @@
 // Generated settings files with comments in every place that can have one.
-import ./keys { Key }
+import ../../keys { Key }
 import ./samples { Leaf, Member, Name }
 
 pub type Style = bare | block | line

@@ -40,22 +40,23 @@ pub fn digit(is_one: Bool) -> Text {
 
 fn spaced(items: [Text], gap: Gap) -> Text { gap.text + items.join(",{gap.text}") + gap.text }
 
-pub table Spot | key: Str {
-  a            | "/a"
-  b            | "/b"
-  c            | "/c"
-  a_a          | "/a/a"
-  a_b          | "/a/b"
-  c_a          | "/c/a"
+// The settings that generated rules may name.
+pub table SamplePath | key: Str {
+  a                  | "/a"
+  b                  | "/b"
+  c                  | "/c"
+  a_a                | "/a/a"
+  a_b                | "/a/b"
+  c_a                | "/c/a"
 }
 
 // Generated groups, which may overlap, nest, or hold a list, a set or a section.
-pub type Teams = List<List<Spot>> where it.size <= 3
+pub type Teams = List<List<SamplePath>> where it.size <= 3
 
 pub fn rules_with(teams: Teams) -> Text {
   var groups = List<Text>()
   for number, team in teams {
-    groups.push("\"g{number}\": [{team.map(spot => "\"{spot.key}\"").join(",")}]")
+    groups.push("\"g{number}\": [{team.map(path => "\"{path.key}\"").join(",")}]")
   }
 
   "\{\"sets\": [\"/b\", \"/a/b\"], \"groups\": \{{groups.join(",")}}}"
