@@ -1,0 +1,46 @@
+// Ledgers that were deleted, or written by an earlier release.
+import server/scenarios { main_host, read_file, remove_file, run_command, write_file }
+import /src/main { copy_of, machine, save_as, succeed, with_file, write_copy }
+
+with Machine = machine()
+
+test "an older window's save isn't merged as a new window's, once the ledger is gone"
+    with scenarios {
+  loaded = `{"theme": "plain", "recent": ["a", "b"]}`
+  with_file(loaded, () => {
+    older = succeed("open s --pid 901").trim()
+    _ = succeed("open s --pid 902")
+    write_copy(2, `{"theme": "dark", "recent": ["b"]}`)
+    _ = succeed("close s --pid 902")
+    for path in [copy_of(1), "s.windows/ledger.json"] { remove_file(path) }
+    main_host().edit_disk(disk => disk.folders.retain((path, _) => not path.contains("s.windows")))
+
+    _ = succeed("open s --pid 903")
+    expect succeed("status s").starts_with("window 1 (process 903, ")
+    write_file(older.trim_prefix("/here/"), loaded)
+    _ = succeed("close s --pid 903")
+    expect read_file("s") == `{"theme": "dark", "recent": ["b"]}`
+
+    outcome = run_command(each("save s --pid 901", "close s --pid 901"))
+    expect outcome.exit_code == 1 and outcome.stderr.contains("{older} has to be merged by hand")
+    expect read_file(older) == loaded
+  })
+}
+
+const untagged_ledger = `
+  {"ledger": {"last_window": 1, "windows": [
+    {"number": 1, "owners": [{"pid": 901, "start_time": 5, "boot": "first"}], "base": "{\"a\": 0}"}
+  ]}}
+  `
+
+test "a window that was opened before there were tags still works" with scenarios {
+  with_file(`{"a": 0, "b": 0}`, () => {
+    write_file("s.windows/ledger.json", untagged_ledger)
+    write_file("s.windows/1/s", `{"a": 1}`)
+    _ = succeed("open s --pid 902")
+    save_as(2, `{"a": 0, "b": 2}`)
+    expect succeed("open s --pid 901") == "/here/s.windows/1/s\n"
+    _ = succeed("close s --pid 901")
+    expect read_file("s") == `{"a": 1, "b": 2}` and read_file("s.windows/1/s") is none
+  })
+}
