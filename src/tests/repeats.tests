@@ -1,6 +1,12 @@
 // Lists in which a repeated entry was added or removed.
+import io
 import json
+import random
 import server/scenarios { read_file, write_file }
+import /src/settling
+import ./support/fake_disk { clashes_in_ledger, expect_file, place, save, start }
+import ./support/repeats_model { changes_a_repeat, entries_in }
+import ./support/shorthand { file_of, letters, tabs }
 import /src/main { expect_listed, expect_take_refused, machine, save_as, succeed, with_windows }
 
 with Machine = machine()
@@ -68,4 +74,83 @@ test "a list that waits for its repeats isn't won by a later save, nor is its or
     save_as(1, bar(saved))
     expect_bar_waiting(merged, 2, saved)
   })
+}
+
+const by_id = `{"keys":{"/l":"id"},"latest":["/l"]}`
+
+test "another kind of value doesn't win over a repeat that the file has gained or lost"
+    with fake_disk {
+  (current, wins) = each(("a--", false), ("a", false), ("a-b-", true))
+  start(`{"latest":["/l"]}`, letters(if current == "a--" { "a-" } else { "a--" }), letters(current))
+  save(`{"l":false}`)
+  if wins { expect_file(`{"l":false}`) } else { expect_file(letters(current), "/l") }
+}
+
+test "once a clash over repeats is dropped, its window wins that list's order again"
+    with fake_disk {
+  start(`{"latest":["/l"]}`, letters("a-b-c"), letters("a-bc"))
+  save(letters("ab-c"))
+  settling.drop(place(), if each(false, true) { none } else { [1] })
+  save(letters("ba-c"))
+  expect_file(letters("ba-c"))
+}
+
+test "a keyed list's members wait with its separators, even beside a repeated identity"
+    with fake_disk {
+  bars = [tabs("a1"), tabs("a5"), tabs(each("a9", "a9 a2"))].map(text => text.replace("]", `,"-"]`))
+  start(by_id, bars[0].replace("[", `["-",`), bars[1])
+  save(bars[2])
+  expect_file(bars[1], "/l")
+}
+
+// Mostly separators and other plain entries. Under a key, the objects have identities.
+fn any_bar(edit rng: random.Rng) -> List<Text> {
+  rng.sample([`"-"`, `"-"`, `"-"`, `"a"`, `"a"`, `"b"`, `{"id":1}`, `{"id":2}`], rng.below(7))
+}
+
+fn bar_text(bar: [Text]) -> Text { file_of(bar.join(",")) }
+
+fn file_bar() -> List<Text> { entries_in(io.read_text("s")) }
+
+fn is_waiting_whole(window: Int, bar: [Text]) -> Bool {
+  clashes_in_ledger().any(clash => {
+    clash.windows.has(window)
+      and clash.offer.part is :value
+      and entries_in(clash.offer.excerpt) == bar
+  })
+}
+
+test "adding or removing a repeat is in the file or waiting, and no later save undoes it" (
+  seed: u64,
+) with fake_disk {
+  set_time_limit(120s)
+  var rng = random.new(seed)
+  loaded = any_bar(edit rng)
+  start(`{}`, bar_text(loaded), bar_text(loaded))
+  var saved = List.filled(2, loaded)
+  for step in 0..12 {
+    io.save("s.rules", [`{}`, `{"latest":["/l"]}`, `{"keys":{"/l":"id"}}`, by_id][rng.below(4)])
+    seat = rng.below(2)
+    (base, before) = (copy saved[seat], file_bar())
+    (was_waiting, only_adds) = (is_waiting_whole(seat + 1, base), rng.chance(0.4))
+    mine = if only_adds { base + ["\"new {step}\""] } else { any_bar(edit rng) }
+    saved[seat] = mine
+    save(bar_text(mine), seat + 1)
+
+    (after, is_waiting) = (file_bar(), is_waiting_whole(seat + 1, mine))
+    if changes_a_repeat(base, before, mine) { expect after == before }
+    if changes_a_repeat(base, mine, before) { expect after == mine or is_waiting }
+
+    // A list that waits goes on waiting, and no other does.
+    if was_waiting and only_adds {
+      expect is_waiting and after.filter(entry => entry != mine.last()) == before
+    }
+
+    if is_waiting and not was_waiting {
+      expect before != base
+      expect changes_a_repeat(base, before, mine) or changes_a_repeat(base, mine, before)
+    }
+
+    if rng.chance(0.2) { settling.drop(place(), none) }
+  }
 }
