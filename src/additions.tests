@@ -127,7 +127,7 @@ test "an addition that's in two overlapping clashes is only taken once" {
   expect refused_for(2) == `"c"`
 }
 
-test "another refusal comes first, and --restore doesn't override it" {
+test "a take that splits a group is refused for that first, even with --restore" {
   start_list(`{}`, `["a"]`, "false")
   save_list(1, `["a","c"]`, width: 0)
   io.save("s.rules", grouped)

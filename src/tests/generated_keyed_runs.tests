@@ -1,13 +1,14 @@
 // Follows a keyed list on a fake disk, while three windows and a person edit it and settle clashes.
 import io
 import random
-import ./additions { WouldBringBack }
-import ./document
-import ./places { Place, WindowId }
-import ./settling
-import ./tests/support/clash_list { Listed }
-import ./tests/support/fake_disk { open_window }
-import ./windows
+import /src/additions { WouldBringBack }
+import /src/clashes { Refusal }
+import /src/document
+import /src/places { Place, WindowId }
+import /src/settling
+import ./support/clash_list { Listed }
+import ./support/fake_disk { open_window }
+import /src/windows
 
 with fake_disk
 
@@ -100,7 +101,7 @@ fn Desk.edit_by_hand(self, edit rng: random.Rng, may_repeat: Bool) {
   io.save("s", file_text(tabs, " // c\n"))
 }
 
-// What the ticket asks of a list that repeats no identity, leaving out its order.
+// What README.md asks of a list that repeats no identity, leaving out its order.
 data Model {
   file: Map<Text, Tab>,
   is_covered: Bool = false,                 // by "latest"
@@ -158,7 +159,9 @@ test "a keyed list and its clashes agree with a plain model" (seed: u64) {
   check_with_model(seed, has_latest: false)
 }
 
-test "they agree with it too while latest comes and goes" (seed: u64) {
+test "a keyed list and its clashes agree with a plain model while latest comes and goes" (
+  seed: u64,
+) {
   set_time_limit(120s)
   check_with_model(seed, has_latest: true)
 }
@@ -226,7 +229,7 @@ fn values_of(tabs: [Tab], id: Str, name: Str) -> List<Text> {
   tabs.filter(tab => tab["id"] == id).map(tab => shown(tab, name))
 }
 
-// The ticket's three rules that must hold, of one save.
+// One save doubles no identity, brings back no entry, and neither undoes nor loses an edit.
 fn check_save(base: [Tab], mine: [Tab], before: [Tab], after: [Tab], waiting: [Text]) {
   for id in ids {
     expect count(after, id) <= max(1, max(count(before, id), count(mine, id)))
@@ -274,7 +277,7 @@ test "whatever is repeated and however the rules change, no entry doubles or ret
   check_with_repeats(seed, has_latest: false)
 }
 
-test "nor does one where the latest save wins" (seed: u64) {
+test "where the latest save wins, no entry doubles or returns as the rules change" (seed: u64) {
   set_time_limit(120s)
   check_with_repeats(seed, has_latest: true)
 }
