@@ -1,16 +1,8 @@
 #!/bin/sh
 # Deletes s.json.windows under a `run`, and then opens another window, which also gets number 1.
 set -eu
-
-same() { [ "$1" = "$2" ] || { echo "expected $2, but got $1"; exit 1; }; }
-
-cat > soon <<'END'
-for _ in $(seq 600); do
-  if eval "$1"; then exit; fi
-  sleep 0.05
-done
-exit 1
-END
+cp "$(dirname "$0")/helpers.sh" .
+. ./helpers.sh
 
 # The old window saves what it had loaded, and makes its folder again.
 echo '{"theme":"plain","recent":["a","b"]}' > s.json
@@ -30,11 +22,11 @@ same "$(cat "$(cat old-path)")" '{"theme":"plain","recent":["a","b"]}'
 
 # The old window quits instead.
 echo '{"font":11}' > t.json
-"$PROGRAM" run t.json sh -c 'echo $$ > old-pid; sh soon "[ -e new-open ]"' &
+"$PROGRAM" run t.json sh -c '. ./helpers.sh; echo $$ > old-pid; soon "[ -e new-open ]"' &
 old=$!
-sh soon '[ -s old-pid ] && "$PROGRAM" status t.json | grep -q "process $(cat old-pid),"'
+soon '[ -s old-pid ] && "$PROGRAM" status t.json | grep -q "process $(cat old-pid),"'
 rm -r t.json.windows
-"$PROGRAM" run t.json sh -c 'touch new-open; sh soon "[ -e old-gone ]"
+"$PROGRAM" run t.json sh -c '. ./helpers.sh; touch new-open; soon "[ -e old-gone ]"
   sed -i s/11/14/ "$MANYWIN_FILE"' &
 new=$!
 wait "$old"

@@ -1,8 +1,7 @@
 #!/bin/sh
 # Tries $PROGRAM on a real disk: inodes, modes, links, and many processes at once.
 set -eu
-
-same() { [ "$1" = "$2" ] || { echo "expected $2, but got $1"; exit 1; }; }
+. "$(dirname "$0")/helpers.sh"
 
 mkdir dotfiles
 echo '{"a": 0}' > dotfiles/real.json

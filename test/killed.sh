@@ -1,17 +1,8 @@
 #!/bin/sh
 # Kills `run` as early as it can. The copy has to last as long as its program does.
 set -eu
-
-same() { [ "$1" = "$2" ] || { echo "expected $2, but got $1"; exit 1; }; }
-
-cat > soon <<'END'
-for _ in $(seq 3000); do
-  if eval "$1"; then exit; fi
-  sleep 0.01
-done
-echo "never true: $1"
-exit 1
-END
+cp "$(dirname "$0")/helpers.sh" .
+. ./helpers.sh
 
 is_recovered='"$PROGRAM" recover s.json && [ -z "$("$PROGRAM" status s.json)" ]'
 
@@ -26,15 +17,16 @@ for _ in 1 2 3 4 5 6 7 8; do
   rm -f done
   echo '{"font":11}' > s.json
   "$PROGRAM" run s.json sh editor || same $? 137
-  sh soon '[ -e done ]'
-  sh soon "$is_recovered"
+  soon '[ -e done ]'
+  soon "$is_recovered"
   same "$(cat s.json)" '{"font":14}'
 done
 
 # `sh patient COPY` saves once it's told to.
 cat > patient <<'END'
+. ./helpers.sh
 touch started
-sh soon '[ -e go ]'
+soon '[ -e go ]'
 sed -i s/11/14/ "$1"
 END
 
@@ -45,7 +37,7 @@ outlasts() {
   "$PROGRAM" open s.json --pid $$ > /dev/null
   "$PROGRAM" close s.json --pid $$
   touch go
-  sh soon "$is_recovered"
+  soon "$is_recovered"
   same "$(cat s.json)" '{"font":14}'
 }
 
@@ -66,7 +58,7 @@ do
   echo "$program"
   reset
   "$PROGRAM" run s.json sh -c "$program" {} || same $? 137
-  sh soon '[ -e started ]'
+  soon '[ -e started ]'
   outlasts
 done
 
@@ -80,9 +72,9 @@ for delay in $(seq 0 2 40); do
   } | { cat; touch ended; } &
 
   # The pipe closes once nothing is left that could start the program.
-  sh soon '[ -e recovered ]'
-  sh soon '[ -e started ] || [ -e ended ]'
-  if [ -e started ]; then outlasts; else sh soon "$is_recovered"; fi
+  soon '[ -e recovered ]'
+  soon '[ -e started ] || [ -e ended ]'
+  if [ -e started ]; then outlasts; else soon "$is_recovered"; fi
   wait
   rm recovered ended
 done

@@ -1,17 +1,7 @@
 #!/bin/sh
 # Tries `run` with real processes, signals and inotify.
 set -eu
-
-same() { [ "$1" = "$2" ] || { echo "expected $2, but got $1"; exit 1; }; }
-
-soon() {
-  for _ in $(seq 600); do
-    if "$@"; then return; fi
-    sleep 0.05
-  done
-  echo "never true: $*"
-  exit 1
-}
+. "$(dirname "$0")/helpers.sh"
 
 exit_code() { "$@" 2> /dev/null && echo 0 || echo $?; }
 is_listed() { "$PROGRAM" status s.json | grep -q "process $(cat "pid-$1"),"; }
@@ -34,10 +24,10 @@ echo '{}' > s.json
 "$PROGRAM" run s.json sh -c 'touch opened; for _ in $(seq 600); do
   if grep -q left s.json; then exec sh editor right; fi; sleep 0.05; done' &
 right=$!
-soon test -e opened
+soon '[ -e opened ]'
 "$PROGRAM" run s.json -- sh editor left &
 left=$!
-soon grep -q 'right started' s.json
+soon 'grep -q "right started" s.json'
 kill "$left"
 touch quit-right
 for helper in "$left" "$right"; do
@@ -51,7 +41,7 @@ same "$("$PROGRAM" status s.json)" ''
 # An editor that forks into the background is followed to its end.
 "$PROGRAM" run s.json setsid -f sh editor forked &
 helper=$!
-soon grep -q 'forked started' s.json
+soon 'grep -q "forked started" s.json'
 touch quit-forked
 wait "$helper"
 grep -q 'forked finished' s.json
@@ -66,8 +56,8 @@ outlive() {
   shift
   "$PROGRAM" run s.json "$@" editor "$signal" &
   helper=$!
-  soon grep -q "$signal started" s.json
-  soon is_listed "$signal"
+  soon 'grep -q "$signal started" s.json'
+  soon 'is_listed "$signal"'
   kill -s "$signal" "$helper"
   wait "$helper" 2> /dev/null || same $? 137
   same "$(exit_code is_recovered)" 1

@@ -1,30 +1,24 @@
 #!/bin/sh
 # Opens windows from inside other windows, whose `run` has inherited the processes that open them.
 set -eu
-
-same() { [ "$1" = "$2" ] || { echo "expected $2, but got $1"; exit 1; }; }
-
-cat > soon <<'END'
-for _ in $(seq 600); do
-  if eval "$1"; then exit; fi
-  sleep 0.05
-done
-exit 1
-END
+cp "$(dirname "$0")/helpers.sh" .
+. ./helpers.sh
 
 # `sh inherited PID` waits until the program has exited, and `run` has recorded that process.
 cat > inherited <<'END'
-sh soon "[ \$(cut -d ' ' -f 4 /proc/$1/stat) = $RUN ] && grep -q '\"pid\": *$1,' s.json.windows/ledger.json"
+. ./helpers.sh
+soon "[ \$(cut -d ' ' -f 4 /proc/$1/stat) = $RUN ] && grep -q '\"pid\": *$1,' s.json.windows/ledger.json"
 END
 
 # An editor goes into the background, and starts a second window.
 echo '{"theme":"plain","font":11}' > s.json
 cat > first <<'END'
+. ./helpers.sh
 loaded=$(cat "$MANYWIN_FILE")
-sh soon '[ -e second-saved ]'
+soon '[ -e second-saved ]'
 echo "$loaded" | sed s/11/14/ > "$MANYWIN_FILE"
 touch first-saved
-sh soon '[ ! -e /proc/$(cat second-pid) ]'
+soon '[ ! -e /proc/$(cat second-pid) ]'
 echo "$loaded" | sed s/11/16/ > "$MANYWIN_FILE"
 END
 cat > second <<'END'
@@ -32,7 +26,8 @@ echo $$ > second-pid
 sh inherited $$
 exec "$PROGRAM" run s.json sh -c 'sed -i s/plain/dark/ "$MANYWIN_FILE"
   touch second-saved
-  sh soon "[ -e first-saved ]"'
+  . ./helpers.sh
+  soon "[ -e first-saved ]"'
 END
 "$PROGRAM" run s.json sh -c 'export RUN=$PPID; sh first & sh second &'
 same "$(cat s.json)" '{"theme":"dark","font":16}'
@@ -59,7 +54,7 @@ sh inherited $$
 "$PROGRAM" close s.json --pid $$ 2> /dev/null || echo refused
 [ -e "$MANYWIN_FILE" ] && echo kept
 END
-said=$("$PROGRAM" run s.json sh -c 'export RUN=$PPID; sh script & sh soon "[ -e opened ]"')
+said=$("$PROGRAM" run s.json sh -c '. ./helpers.sh; export RUN=$PPID; sh script & soon "[ -e opened ]"')
 same "$(uniq -c copies | awk '{ print $1 }')" 2
 same "$(echo $said)" 'refused kept'
 
