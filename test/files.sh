@@ -15,6 +15,17 @@ echo '{ "a":0.0 }' > "$copy"
 "$PROGRAM" save link.json --pid $$
 same "$(stat -c '%i %y %z' dotfiles/real.json)" "$before"
 
+# Nor does it undo another window's change, or bring in a comment.
+printf '{\n  // mine\n  "font": 11, "theme": "plain",\n}\n' > s.json
+older=$("$PROGRAM" open s.json --pid $$)
+"$PROGRAM" run s.json sed -i s/plain/dark/ {}
+before=$(stat -c '%i %y' s.json)
+printf '%s\n' '{"theme":"pl\u0061in", /* typed */ "font":11.0}' > "$older"
+"$PROGRAM" close s.json --pid $$
+same "$(stat -c '%i %y' s.json)" "$before"
+same "$(cat s.json)" "$(printf '{\n  // mine\n  "font": 11, "theme": "dark",\n}')"
+same "$("$PROGRAM" clashes s.json)" ''
+
 # Both names lead to one window, and a merge keeps the link and the mode.
 echo '{"a": 1}' > "$copy"
 "$PROGRAM" save dotfiles/real.json --pid $$

@@ -80,6 +80,11 @@ same "$(exit_code "$PROGRAM" run s.json ./editor)" 126
 same "$(exit_code "$PROGRAM" run s.json sh -c 'kill -KILL $$')" 137
 same "$("$PROGRAM" status s.json)" ''
 
+# The path can be an option's value, and the changes count whatever the program exits with.
+echo '{"font": 11}' > t.json
+same "$(exit_code "$PROGRAM" run t.json sh -c 'sed -i s/11/14/ "${0#--settings=}"; exit 7' --settings={})" 7
+same "$(cat t.json)" '{"font": 14}'
+
 # If a script becomes `run`, its own window's changes count, even if nothing can be started.
 same "$(exit_code sh -c 'echo "{\"edited\": 1}" > "$("$PROGRAM" open s.json --pid $$)"
   exec "$PROGRAM" run s.json ./missing')" 127
@@ -89,3 +94,13 @@ grep -q edited s.json
 cp s.json before
 same "$(exit_code "$PROGRAM" run s.json truncate -s 0 {})" 1
 cmp s.json before
+
+# Its broken copy stays until it's discarded.
+same "$(exit_code "$PROGRAM" run t.json sh -c 'echo "{\"font\": 1" > "$MANYWIN_FILE"')" 1
+same "$(exit_code "$PROGRAM" recover t.json)" 1
+same "$("$PROGRAM" status t.json | cut -d : -f 1)" 'window 2 (has quit, not merged yet)'
+same "$(cat t.json.windows/2-*/t.json)" '{"font": 1'
+"$PROGRAM" discard t.json 2
+"$PROGRAM" recover t.json
+same "$("$PROGRAM" status t.json)" ''
+same "$(cat t.json)" '{"font": 14}'

@@ -154,3 +154,17 @@ test "adding or removing a repeat is in the file or waiting, and no later save u
     if rng.chance(0.2) { settling.drop(place(), none) }
   }
 }
+
+test "a value that isn't a list waits for one list's repeats, and wins another" with scenarios {
+  with_windows(`{"bar": ["cut", "-", "copy", "-", "paste"], "menu": ["a", "b"]}`, () => {
+    write_file("s.rules", `{"latest":["/bar","/menu"]}`)
+    save_as(2, `{"bar":["cut","-","copy","paste"],"menu":["a"]}`)
+    save_as(1, `{"bar":false,"menu":false}`)
+    expect read_file("s") == `{"bar": ["cut", "-", "copy", "paste"], "menu": false}`
+    expect_listed([
+      "/bar",
+      `  in the file: ["cut","-","copy","paste"]`,
+      "  [1] from window 1: false",
+    ])
+  })
+}

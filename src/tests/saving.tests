@@ -100,3 +100,16 @@ test "the latest change wins at a save, a close or a recovery, and only once" wi
     expect_listed([])
   })
 }
+
+test "shuffling a set or repeating its member isn't a change to it" with scenarios {
+  with_windows(`{"words": ["yak", "zoo"]}`, () => {
+    write_file("s.rules", `{"sets":["/words"]}`)
+    save_as(2, `{"words":["zoo","yak","moo"]}`)
+    for saved in [`{"words":["ant","zoo","ant"]}`, `{"words":["zoo","ant"]}`] {
+      save_as(1, saved)
+      expect read_file("s") == `{"words": ["zoo", "moo", "ant"]}`
+    }
+
+    expect_listed([])
+  })
+}

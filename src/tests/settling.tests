@@ -1,7 +1,7 @@
 // Listing, taking and dropping clashes.
 import server/scenarios { check_concurrent, read_file, run_command, write_file }
 import /src/main {
-  copy_of, expect_take_refused, machine, save_as, succeed, with_windows, write_copy,
+  copy_of, expect_listed, expect_take_refused, machine, save_as, succeed, with_windows, write_copy,
 }
 
 with Machine = machine()
@@ -130,5 +130,35 @@ test "a position has no entries to bring back" with scenarios {
     save_as(1, `{"at": [10, 20], "size": [900, 600]}`)
     _ = succeed("take s 1")
     expect read_file("s") == `{"at": [10, 20], "size": [900, 600]}`
+  })
+}
+
+test "a waiting order is shown and taken without an entry that was removed" with scenarios {
+  with_windows(`{"tabs": ["a", "b", "c", "d"]}`, () => {
+    save_as(2, `{"tabs":["a","c","b"]}`)
+    save_as(1, `{"tabs":["b","a","c","d"]}`)
+    expect_listed([
+      "/tabs",
+      `  in the file: ["a","c","b"]`,
+      `  [1] as ordered by window 1: ["b","a","c"]`,
+    ])
+
+    _ = succeed("take s 1")
+    expect read_file("s") == `{"tabs": ["b", "a", "c"]}`
+    expect_listed([])
+  })
+}
+
+test "a drop keeps the file's value, and leaves the window's other clashes" with scenarios {
+  with_windows(`{"theme": "plain", "font": 11}`, () => {
+    save_as(2, `{"theme":"dark","font":12}`)
+    save_as(1, `{"theme":"light","font":11}`)
+    save_as(1, `{"theme":"light","font":14}`)
+    expect ["1 9", "1 --all", "1"].map(words => run_command("drop s {words}").exit_code)
+      == [1, 2, 0]
+    expect_listed(["/font", "  in the file: 12", "  [2] from window 1: 14"])
+    _ = succeed("drop s --all")
+    expect_listed([])
+    expect read_file("s") == `{"theme": "dark", "font": 12}`
   })
 }
