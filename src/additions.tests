@@ -1,6 +1,6 @@
 // Which takes are refused, in the cases that generated runs seldom reach.
 import io
-import ./clashes { Refusal }
+import ./taking { Refusal }
 import ./settling
 import ./store
 import ./tests/support/fake_disk { clashes_in_ledger, place, save, start }

@@ -1,6 +1,4 @@
 // The list of changes that couldn't be merged, and wait for the user to take or drop them.
-part proofs/clashes
-
 import ./additions { Additions, Scope }
 import ./document { Document }
 import ./entries
@@ -11,7 +9,7 @@ import ./merge { Held, Settings, Value, times_in }
 import ./spots
 import ./syntax { Block, Item, Node }
 import ./treatments { Group, Rules, is_in }
-import ./versions { Combined, Version, settings_after, stands }
+import ./versions { Combined, Version }
 
 // How much of its subject an offer is for. Only a value's subject can be more than one list.
 pub type Part = value | order | entry(Spot)
@@ -80,19 +78,6 @@ pub fn scope_of(list: [Clash]) -> Scope {
   }
 
   scope
-}
-
-pub table Refusal | message: Str {
-  splits_group    | "it would change only part of a group"
-  section_is_gone | "the section that it belongs in has become a value"
-  list_is_gone    | "the list that it belongs in has become something else"
-  entry_is_gone   | "the file no longer has its entry"
-  is_ambiguous    | "the file has that identity twice"
-  makes_a_repeat  | "it would give the list one identity twice"
-}
-
-pub Refusal is Shown {
-  fn text(self) -> Text { "that can't be taken, since {@message}" }
 }
 
 // Adds what a window's save left held. The window's earlier offers move on to its latest values,
@@ -404,12 +389,12 @@ pub fn Offer.is_intact(self) -> Bool {
   }
 }
 
-fn Offer.written(self) -> Document {
+pub fn Offer.written(self) -> Document {
   document.parse(@excerpt) catch e { panic("a clash's excerpt is broken: {e.reason}") }
 }
 
 // The window's entry, if the offer is for one or for its member.
-fn Offer.entry(self) -> Node? { @written().items_at(@subject.roots[0]).first()?.node }
+pub fn Offer.entry(self) -> Node? { @written().items_at(@subject.roots[0]).first()?.node }
 
 // A list that has lost its key still goes by the one that it had when it clashed.
 pub fn Offer.keying(self, rules: Rules) -> Keying {
@@ -447,7 +432,7 @@ pub fn Offer.current(self, file: Version, rules: Rules) -> Settings {
 }
 
 // The subject's settings as the window had them.
-fn Offer.wanted(self, rules: Rules) -> Settings {
+pub fn Offer.wanted(self, rules: Rules) -> Settings {
   claim rules.has_classified(result)
   claim every key, _ in result { is_in(key, @subject) }
 
@@ -494,119 +479,12 @@ pub spec fn is_reordered(before: Value?, after: Value?, may_differ: Bool) -> Boo
   after == before or (may_differ and has_same_entries(before, after))
 }
 
-spec fn has_same_entries(before: Value?, after: Value?) -> Bool {
+pub spec fn has_same_entries(before: Value?, after: Value?) -> Bool {
   before is some(:list(_))
     and after is some(:list(_))
     and every entry: Text { times_in(after, entry) == times_in(before, entry) }
 }
 
-fn with_values(take settings: Settings, subject: Group, wanted: Settings) -> Settings {
-  proved require every key, _ in wanted { is_in(key, subject) }
-  claim if succeeds {
-    every key: Key {
-      result.get(key) == if is_in(key, subject) { wanted.get(key) } else { (old settings).get(key) }
-    }
-  }
-
-  settings.retain((key, _) => not subject.covers(key))
-  for key, value in wanted {
-    check_sections(settings, key)
-    settings[key] = value
-  }
-
-  settings
-}
-
-fn check_sections(settings: Settings, key: Key) {
-  if keys.parents(key).any(parent => settings.get(parent) is not none | some(:section)) {
-    fail Refusal.section_is_gone
-  }
-}
-
-fn with_spot(file: Version, key: Key, spot: Spot, wanted: Node?, rules: Rules) -> Settings {
-  var settings = copy file.settings
-  (had, list) = (file.document.entries_at(key), spots.with_taken(file, key, spot, wanted))
-  if list != had {
-    check_sections(settings, key)
-    if rules.keying.get(key) is some(by) {
-      spots.check_repeats(keyed.identities_of(had, by), keyed.identities_of(list, by))
-    }
-
-    settings[key] = :list(list)
-  }
-
-  settings
-}
-
 fn Offer.is_met(self, file: Version, rules: Rules) -> Bool {
   @proposed(file, rules) == @current(file, rules)
-}
-
-// Returns the file with the offer taken, or none if that changes nothing.
-pub fn Offer.apply(self, file: Version, rules: Rules) -> Version? {
-  proved require rules.has_classified(file.settings)
-
-  // Every other setting is left alone.
-  claim if succeeds {
-    every key: Key {
-      is_in(key, @subject) or stands(settings_after(file, result), key, file.at(key))
-    }
-  }
-
-  // She gets all of the value that the list of clashes shows.
-  claim if succeeds and @part is :value {
-    every key: Key {
-      if is_in(key, @subject) {
-        stands(settings_after(file, result), key, @proposed(file, rules).get(key))
-      }
-    }
-  }
-
-  // Taking an order changes nothing but the order of a list, so no entry leaves or comes back.
-  claim if succeeds and @part is :order {
-    every key: Key {
-      after = settings_after(file, result)
-      stands(after, key, file.at(key)) or has_same_entries(file.at(key), after.get(key))
-    }
-  }
-
-  // Each group in the rules stays as it is, or comes whole from the offer.
-  claim if succeeds {
-    every group in rules.groups, a: Key, b: Key {
-      after = settings_after(file, result)
-      if is_in(a, group) and is_in(b, group) {
-        stands(after, a, file.at(a)) or stands(after, b, @wanted(rules).get(b))
-      }
-    }
-  }
-
-  target = match @part {
-    :value => with_values(file.settings, @subject, @wanted(rules))
-    :order => with_order(file.settings, @subject.roots, @wanted(rules), @keying(rules))
-    :entry(spot) => with_spot(file, @subject.roots[0], spot, @entry(), rules)
-  }
-
-  proof if @part is :order { lists_stay_lists(rules, file.settings, target) }
-  replaced = if @part is :value { @subject } else { none }
-  check_groups(rules.groups, replaced, merge.changed_keys(file.settings, target))
-  var keying = @keying(rules)
-  if @part is :entry(spot) { keying[@subject.roots[0]] = spot.by }
-  file.rewrite(target, @written(), rules, keying)
-}
-
-// A change may only touch the groups that it replaces whole. An order replaces none, since it would
-// mix the file's entries with the window's arrangement of them.
-fn check_groups(groups: [Group], replaced: Group?, changed: [Key]) {
-  claim if succeeds {
-    every group in groups, key in changed, other: Key {
-      if is_in(key, group) and is_in(other, group) {
-        replaced is some(subject) and is_in(other, subject)
-      }
-    }
-  }
-
-  for group in groups {
-    is_whole = replaced is some(subject) and group.roots.all(root => subject.covers(root))
-    if not is_whole and changed.any(key => group.covers(key)) { fail Refusal.splits_group }
-  }
 }

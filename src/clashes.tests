@@ -1,3 +1,4 @@
+import ./taking { Refusal }
 import ./tests/support/samples { Sample, Teams, is_under }
 
 data Desk { file: Version, rules: Rules, clashes: Clashes = Clashes {} }
@@ -17,7 +18,7 @@ fn Desk.save(edit self, window: Int, base: Str, saved: Str) {
 fn Desk.numbers(self) -> List<Int> { @clashes.list.map(clash => clash.number) }
 
 fn Desk.with_first_taken(self) -> Text? {
-  @clashes.list[0].offer.apply(@file, @rules)?.document.text()
+  taking.apply(@clashes.list[0].offer, @file, @rules)?.document.text()
 }
 
 test "a window's later value replaces its earlier one, and agreeing ends the clash" {
@@ -91,7 +92,7 @@ test "taking every clash gives each single value that the window changed" (
   desk.save(7, base.text(), mine.text())
   for clash in desk.clashes.list {
     desk.file =
-      clash.offer.apply(desk.file, desk.rules) else panic("a listed clash changes the file")
+      taking.apply(clash.offer, desk.file, desk.rules) else panic("a listed clash changes the file")
   }
 
   (before, after) =
@@ -141,7 +142,7 @@ fn with_sorted_lists(take settings: Settings) -> Settings {
 // Checks what taking the offer does to the file. `mine` is the last save of the offer's window.
 fn Desk.check_taking(self, offer: Offer, mine: Version, may_be_stale: Bool) {
   roots = offer.subject.roots
-  taken = (offer.apply(@file, @rules) else @file) catch refusal {
+  taken = (taking.apply(offer, @file, @rules) else @file) catch refusal {
     expect may_be_stale
     expect match refusal {
       :splits_group => @rules.groups.any(group => {

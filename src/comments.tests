@@ -1,6 +1,7 @@
 import random
 import ./clashes { Clashes }
 import ./tests/support/samples { Name }
+import ./taking
 import ./treatments
 import ./versions { Version }
 
@@ -99,7 +100,10 @@ fn saved_and_taken(rules_text: Str, texts: [Text]) -> List<Version> {
   saved = copy combined.rewritten else file
   waiting.record(1, combined, base, mine, saved, rules)
   var found: List<Version> = [copy saved]
-  for clash in waiting.list { found.push(clash.offer.apply(saved, rules) else saved) }
+  for clash in waiting.list {
+    found.push(taking.apply(clash.offer, saved, rules) else saved)
+  }
+
   found
 }
 

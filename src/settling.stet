@@ -9,6 +9,7 @@ import ./merge { Settings, Value }
 import ./places { Place }
 import ./shared_file { SharedFile, take_turn }
 import ./store { Store }
+import ./taking
 
 pub data NoSuchClash { number: Int }
 
@@ -84,7 +85,7 @@ pub fn accept(place: Place, number: Int, restore: Bool) {
   if not io.exists(place.state()) { fail NoSuchClash { number } }
   take_turn(place, turn => {
     claim before Store.commit_with_file(_, _, _, text) {
-      any Offer.apply(_, _, _) returned taken {
+      any taking.apply(_, _, _) returned taken {
         taken is some(version) and text == version.document.text()
       }
     }
@@ -110,7 +111,8 @@ pub fn accept(place: Place, number: Int, restore: Bool) {
     var ledger = copy turn.ledger
     clash = remove(edit ledger.clashes, [number])[0]
     shared = shared_file.load(place, turn.ledger.clashes)
-    settled = clash.offer.apply(shared.version, shared.rules) else return turn.commit(ledger)
+    settled =
+      taking.apply(clash.offer, shared.version, shared.rules) else return turn.commit(ledger)
     shared_file.check_rules_fit(place, shared.rules, settled)
 
     // This comes last, so that she's only told of --restore where it would work.

@@ -1,7 +1,7 @@
 // Follows the list of clashes on a fake disk, while several windows come and go.
 import random
 import ./additions { WouldBringBack }
-import ./clashes { Refusal }
+import ./taking { Refusal }
 import ./places { Unreadable, WindowId }
 import ./tests/support/samples { Leaf, Member, Name, Sample, Teams, is_under }
 import ./tests/support/fake_disk { clashes_in_ledger, open_window }

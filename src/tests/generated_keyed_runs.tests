@@ -2,7 +2,7 @@
 import io
 import random
 import /src/additions { WouldBringBack }
-import /src/clashes { Refusal }
+import /src/taking { Refusal }
 import /src/document
 import /src/places { Place, WindowId }
 import /src/settling

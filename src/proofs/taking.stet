@@ -1,4 +1,4 @@
-part of clashes
+part of taking
 
 // Whether an array is read as a list depends on its entries, and not on their order.
 proof fn lists_stay_lists(rules: Rules, before: Settings, after: Settings) {
@@ -16,7 +16,7 @@ proof fn lists_stay_lists(rules: Rules, before: Settings, after: Settings) {
 }
 
 proof fn same_members(a: List<Text>, b: List<Text>) {
-  require every entry: Text { entries.times(a, entry) == entries.times(b, entry) }
+  require every entry: Text { times(a, entry) == times(b, entry) }
   claim every entry: Text { a.has(entry) == b.has(entry) }
   claim a.is_empty() == b.is_empty()
 }

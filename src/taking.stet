@@ -1,0 +1,162 @@
+// Puts what an offer holds into the file, or refuses to if it no longer fits there.
+part proofs/taking
+
+import ./clashes { Offer, has_same_entries, is_reordered }
+import ./entries { times, without }
+import ./keyed { Spot }
+import ./keys { Key }
+import ./merge { Settings }
+import ./syntax { Node }
+import ./treatments { Group, Rules, is_in }
+import ./versions { Version, settings_after, stands }
+
+pub table Refusal | message: Str {
+  splits_group    | "it would change only part of a group"
+  section_is_gone | "the section that it belongs in has become a value"
+  list_is_gone    | "the list that it belongs in has become something else"
+  entry_is_gone   | "the file no longer has its entry"
+  is_ambiguous    | "the file has that identity twice"
+  makes_a_repeat  | "it would give the list one identity twice"
+}
+
+pub Refusal is Shown {
+  fn text(self) -> Text { "that can't be taken, since {@message}" }
+}
+
+// Returns the file with the offer taken, or none if that changes nothing.
+pub fn apply(offer: Offer, file: Version, rules: Rules) -> Version? {
+  proved require rules.has_classified(file.settings)
+
+  // Every other setting is left alone.
+  claim if succeeds {
+    every key: Key {
+      is_in(key, offer.subject) or stands(settings_after(file, result), key, file.at(key))
+    }
+  }
+
+  // She gets all of the value that the list of clashes shows.
+  claim if succeeds and offer.part is :value {
+    every key: Key {
+      if is_in(key, offer.subject) {
+        stands(settings_after(file, result), key, offer.proposed(file, rules).get(key))
+      }
+    }
+  }
+
+  // Taking an order changes nothing but the order of a list, so no entry leaves or comes back.
+  claim if succeeds and offer.part is :order {
+    every key: Key {
+      after = settings_after(file, result)
+      stands(after, key, file.at(key)) or has_same_entries(file.at(key), after.get(key))
+    }
+  }
+
+  // Each group in the rules stays as it is, or comes whole from the offer.
+  claim if succeeds {
+    every group in rules.groups, a: Key, b: Key {
+      after = settings_after(file, result)
+      if is_in(a, group) and is_in(b, group) {
+        stands(after, a, file.at(a)) or stands(after, b, offer.wanted(rules).get(b))
+      }
+    }
+  }
+
+  target = match offer.part {
+    :value => with_values(file.settings, offer.subject, offer.wanted(rules))
+    :order => clashes.with_order(
+      file.settings,
+      offer.subject.roots,
+      offer.wanted(rules),
+      offer.keying(rules),
+    )
+    :entry(spot) => with_spot(file, offer.subject.roots[0], spot, offer.entry(), rules)
+  }
+
+  proof if offer.part is :order { lists_stay_lists(rules, file.settings, target) }
+  replaced = if offer.part is :value { offer.subject } else { none }
+  check_groups(rules.groups, replaced, merge.changed_keys(file.settings, target))
+  var keying = offer.keying(rules)
+  if offer.part is :entry(spot) { keying[offer.subject.roots[0]] = spot.by }
+  file.rewrite(target, offer.written(), rules, keying)
+}
+
+fn with_values(take settings: Settings, subject: Group, wanted: Settings) -> Settings {
+  proved require every key, _ in wanted { is_in(key, subject) }
+  claim if succeeds {
+    every key: Key {
+      result.get(key) == if is_in(key, subject) { wanted.get(key) } else { (old settings).get(key) }
+    }
+  }
+
+  settings.retain((key, _) => not subject.covers(key))
+  for key, value in wanted {
+    check_sections(settings, key)
+    settings[key] = value
+  }
+
+  settings
+}
+
+fn check_sections(settings: Settings, key: Key) {
+  if keys.parents(key).any(parent => settings.get(parent) is not none | some(:section)) {
+    fail Refusal.section_is_gone
+  }
+}
+
+fn with_spot(file: Version, key: Key, spot: Spot, wanted: Node?, rules: Rules) -> Settings {
+  var settings = copy file.settings
+  (had, list) = (file.document.entries_at(key), with_taken(file, key, spot, wanted))
+  if list != had {
+    check_sections(settings, key)
+    if rules.keying.get(key) is some(by) {
+      check_repeats(keyed.identities_of(had, by), keyed.identities_of(list, by))
+    }
+
+    settings[key] = :list(list)
+  }
+
+  settings
+}
+
+// The file's list, once the spot is as it is in `wanted`, the window's entry.
+fn with_taken(file: Version, key: Key, spot: Spot, wanted: Node?) -> List<Text> {
+  if file.document.node_at(key) is some(:scalar(_) | :object(_)) { fail Refusal.list_is_gone }
+  var list = file.document.entries_at(key)
+  match (file.positions(key, spot), wanted) {
+    ([], _) if spot.member is not none => fail Refusal.entry_is_gone
+    ([], none) => {}
+    ([], some(entry)) => list.push(entry.normal())
+    ([at], none) => _ = list.remove(at)
+    ([at], some(entry)) => list[at] = spot.put_into(list[at], entry)
+    else => fail Refusal.is_ambiguous
+  }
+
+  list
+}
+
+// Under a key that's newer than the clash, another entry may have the identity that a take gives.
+fn check_repeats(before: [Text], after: [Text]) {
+  claim succeeds
+    == every identity: Text { times(after, identity) <= max(times(before, identity), 1) }
+
+  for identity in without(after, before) {
+    if after.count(other => other == identity) > 1 { fail Refusal.makes_a_repeat }
+  }
+}
+
+// A change may only touch the groups that it replaces whole. An order replaces none, since it would
+// mix the file's entries with the window's arrangement of them.
+fn check_groups(groups: [Group], replaced: Group?, changed: [Key]) {
+  claim if succeeds {
+    every group in groups, key in changed, other: Key {
+      if is_in(key, group) and is_in(other, group) {
+        replaced is some(subject) and is_in(other, subject)
+      }
+    }
+  }
+
+  for group in groups {
+    is_whole = replaced is some(subject) and group.roots.all(root => subject.covers(root))
+    if not is_whole and changed.any(key => group.covers(key)) { fail Refusal.splits_group }
+  }
+}
