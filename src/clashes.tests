@@ -1,3 +1,4 @@
+import ./merge { Settings }
 import ./taking { Refusal }
 import ./tests/support/samples { Sample, Teams, is_under }
 

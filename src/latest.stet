@@ -1,10 +1,11 @@
 // Lets a window win the clashes of its save that "latest" covers. That never brings back an entry
 // which the window only remembered, so such a change waits as any other does.
 import ./additions { Additions, times_at }
-import ./clashes { Clashes, Part, is_reordered }
+import ./clashes { Clashes }
 import ./keyed
 import ./keys { Key }
 import ./merge { Grouping, Held, Merged, Settings, has_recounted, is_recounted, times_in }
+import ./offers { Part, is_reordered }
 import ./treatments { Group, Groups, Rules, is_covered, is_in }
 import ./versions { Version }
 
@@ -100,8 +101,7 @@ pub fn Save.win(self, edit merged: Merged) -> Won {
   merged.held.retain((key, _) => not values.has(key))
   orders = @orders_won(merged.held).difference(values)
   @win_spots(edit merged)
-  merged.settings =
-    clashes.with_order(merged.settings, orders.keys(), @mine.settings, @rules.keying)
+  merged.settings = offers.with_order(merged.settings, orders.keys(), @mine.settings, @rules.keying)
   release_orders(edit merged.held, orders)
   Won { values, orders }
 }

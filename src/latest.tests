@@ -325,7 +325,7 @@ test "a save only differs from one without the rule in its covered clashes" (
     files.map(one => versions.parse(one.text(), rules)) else panic("it has three")
   start(plain, files[0].text(), files[2].text())
   save(files[1].text())
-  var expected = versions.parse(io.read("s"), rules).settings, left = List<clashes.Offer>()
+  var expected = versions.parse(io.read("s"), rules).settings, left = List<offers.Offer>()
   for clash in clashes_in_ledger() {
     roots = clash.offer.subject.roots
     returns_one = clash.offer.part is :value

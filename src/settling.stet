@@ -2,10 +2,11 @@
 import io
 import printf
 import ./additions { Additions }
-import ./clashes { Clash, Clashes, Offer }
+import ./clashes { Clash, Clashes }
 import ./keyed { Spot }
 import ./keys { Key }
 import ./merge { Settings, Value }
+import ./offers { Offer }
 import ./places { Place }
 import ./shared_file { SharedFile, take_turn }
 import ./store { Store }

@@ -1,11 +1,11 @@
 // Puts what an offer holds into the file, or refuses to if it no longer fits there.
 part proofs/taking
 
-import ./clashes { Offer, has_same_entries, is_reordered }
 import ./entries { times, without }
 import ./keyed { Spot }
 import ./keys { Key }
 import ./merge { Settings }
+import ./offers { Offer, has_same_entries, is_reordered }
 import ./syntax { Node }
 import ./treatments { Group, Rules, is_in }
 import ./versions { Version, settings_after, stands }
@@ -63,7 +63,7 @@ pub fn apply(offer: Offer, file: Version, rules: Rules) -> Version? {
 
   target = match offer.part {
     :value => with_values(file.settings, offer.subject, offer.wanted(rules))
-    :order => clashes.with_order(
+    :order => offers.with_order(
       file.settings,
       offer.subject.roots,
       offer.wanted(rules),

@@ -6,6 +6,7 @@ import ./keyed { Keying, Spot }
 import ./keys { Key, is_at_or_below, is_below }
 import ./latest { Save, Won, has_repeats_at_stake, is_changed, is_remembered }
 import ./merge { Held, Settings, Value, has_recounted, is_keyed_merge, times_in }
+import ./offers
 import ./syntax { Block, Node }
 import ./treatments { Groups, Rules, is_covered, is_in, is_number, is_reshaped }
 
@@ -200,7 +201,7 @@ pub fn combine(
   prove every key: Key {
     won.values.has(key)
       or rules.keying.has(key)
-      or clashes.is_reordered(plain.settings.get(key), merged.settings.get(key), true)
+      or offers.is_reordered(plain.settings.get(key), merged.settings.get(key), true)
   }
 
   prove every key: Key, entry: Text {

@@ -1,0 +1,165 @@
+// An offer is a window's side of a clash. This says what one means, against the file as it is now.
+import ./document { Document }
+import ./entries
+import ./keyed { Keying, Spot }
+import ./keys { Key }
+import ./merge { Settings, Value, times_in }
+import ./syntax { Block, Item, Node }
+import ./treatments { Group, Rules, is_in }
+import ./versions { Version }
+
+// How much of its subject an offer is for. Only a value's subject can be more than one list.
+pub type Part = value | order | entry(Spot)
+
+// What a window wanted for one setting or one group.
+pub data Offer {
+  subject: Group,
+  part: Part,
+  excerpt: Text,             // a settings file with just the subject's values
+  key_member: Text? = none,  // what an order's list was keyed by
+}
+
+pub fn offer_of(version: Version, subject: Group, part: Part, rules: Rules) -> Offer {
+  key_member = if part is :order and subject.roots is [key] { rules.keying.get(key) } else { none }
+  Offer { subject, part, excerpt: excerpt(version, subject.roots, part), key_member }
+}
+
+fn excerpt(version: Version, roots: [Key], part: Part) -> Text {
+  var written = document.empty()
+  for root in roots {
+    if part is :entry(spot) {
+      items = version.entries_for(root, spot).map(node => Item { node })
+      written.put(root, :array(Block { items }))
+    } else if version.document.node_at(root) is some(node) {
+      written.put(root, node)
+    }
+  }
+
+  written.text()
+}
+
+// Whether an offer that was read from the ledger can be used. The other methods rely on it.
+pub fn Offer.is_intact(self) -> Bool {
+  written = document.parse(@excerpt) catch _ { return false }
+  if not @subject.roots.all(root => root.starts_with("/")) { return false }
+  :entry(spot) = @part else return true
+  [key] = @subject.roots else return false
+  match written.items_at(key) {
+    [] => spot.member is none
+    [item] => keyed.identity_of(item.node, spot.by) == spot.identity
+    else => false
+  }
+}
+
+pub fn Offer.written(self) -> Document {
+  document.parse(@excerpt) catch e { panic("a clash's excerpt is broken: {e.reason}") }
+}
+
+// The window's entry, if the offer is for one or for its member.
+pub fn Offer.entry(self) -> Node? { @written().items_at(@subject.roots[0]).first()?.node }
+
+// A list that has lost its key still goes by the one that it had when it clashed.
+pub fn Offer.keying(self, rules: Rules) -> Keying {
+  var keying = copy rules.keying
+  key_member = if @part is :entry(spot) { spot.by } else { @key_member }
+  if key_member is some(by) and @subject.roots is [key] and not keying.has(key) { keying[key] = by }
+  keying
+}
+
+pub fn Offer.heading(self) -> Text {
+  if @part is :entry(spot) { heading_of(@subject.roots[0], spot) } else { @subject.name }
+}
+
+// An offer without its spelling or its subject's name, which can differ from one merge to the next.
+pub data Meaning { roots: List<Key>, part: Part, values: List<(Key, Value)> }
+
+pub fn Offer.meaning(self, rules: Rules) -> Meaning {
+  var settings = rules.classify(@written().settings())
+
+  // An edit isn't a move, so it doesn't make another order.
+  if @part is :order {
+    for key, edit value in settings {
+      if value is :list(found) { value = :list(keyed.names_of(found, key, @keying(rules))) }
+    }
+  }
+
+  values = settings.keys().sorted().map(key => (key, settings[key]))
+  Meaning { roots: @subject.roots.sorted(), part: @part, values }
+}
+
+// What the file has for the subject.
+pub fn Offer.current(self, file: Version, rules: Rules) -> Settings {
+  :entry(spot) = @part else return rules.classify(file.document.settings_within(@subject.roots))
+  as_setting(@subject.roots[0], spot, file.entries_for(@subject.roots[0], spot))
+}
+
+// The subject's settings as the window had them.
+pub fn Offer.wanted(self, rules: Rules) -> Settings {
+  claim rules.has_classified(result)
+  claim every key, _ in result { is_in(key, @subject) }
+
+  rules.classify(@written().settings_within(@subject.roots))
+}
+
+// What the file would have for the subject if the offer were taken.
+pub fn Offer.proposed(self, file: Version, rules: Rules) -> Settings {
+  match @part {
+    :value => @wanted(rules)
+    :order => with_order(@current(file, rules), @subject.roots, @wanted(rules), @keying(rules))
+    :entry(spot) =>
+      as_setting(@subject.roots[0], spot, if @entry() is some(entry) { [entry] } else { [] })
+  }
+}
+
+pub fn Offer.is_met(self, file: Version, rules: Rules) -> Bool {
+  @proposed(file, rules) == @current(file, rules)
+}
+
+// Only the lists that clashed are reordered, and not those in a section that has replaced one.
+pub fn with_order(
+  take settings: Settings,
+  lists: [Key],
+  wanted: Settings,
+  keying: Keying,
+) -> Settings {
+  claim every other: Key {
+    is_reordered((old settings).get(other), result.get(other), lists.has(other))
+  }
+
+  for key in lists {
+    if settings.get(key) is some(:list(found)) and wanted.get(key) is some(:list(preferred)) {
+      own = if keying.get(key) is some(by) {
+        keyed.counterparts(found, preferred, by)
+      } else {
+        preferred
+      }
+
+      settings[key] = :list(entries.reorder(own, found))
+    }
+  }
+
+  settings
+}
+
+pub spec fn is_reordered(before: Value?, after: Value?, may_differ: Bool) -> Bool {
+  after == before or (may_differ and has_same_entries(before, after))
+}
+
+pub spec fn has_same_entries(before: Value?, after: Value?) -> Bool {
+  before is some(:list(_))
+    and after is some(:list(_))
+    and every entry: Text { times_in(after, entry) == times_in(before, entry) }
+}
+
+fn heading_of(key: Key, spot: Spot) -> Text {
+  key + spot.identity + (spot.member.map(name => "/{name}") else "")
+}
+
+// What these entries have at the spot, as a setting that's named by its heading.
+fn as_setting(key: Key, spot: Spot, found: [Node]) -> Settings {
+  values = found.map(entry => spot.value_in(entry))
+  if values is [] | [none] { return Map() }
+  Map.of_pairs([
+    (heading_of(key, spot), :single(values.map(one => one else "not set").join(" and "))),
+  ])
+}
