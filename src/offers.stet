@@ -1,4 +1,5 @@
 // An offer is a window's side of a clash. This says what one means, against the file as it is now.
+import json { Json }
 import ./document { Document }
 import ./entries
 import ./keyed { Keying, Spot }
@@ -12,16 +13,18 @@ import ./versions { Version }
 pub type Part = value | order | entry(Spot)
 
 // What a window wanted for one setting or one group.
-pub data Offer {
-  subject: Group,
-  part: Part,
-  excerpt: Text,             // a settings file with just the subject's values
-  key_member: Text? = none,  // what an order's list was keyed by
+pub type Offer {
+  pub readonly subject: Group,
+  pub readonly part: Part,
+  pub readonly excerpt: Text,  // a settings file with just the subject's values
+  order_key: Text? = none,     // Read this through `own_keying`.
 }
 
+pub Offer is Json { order_key as "key_member" }
+
 pub fn offer_of(version: Version, subject: Group, part: Part, rules: Rules) -> Offer {
-  key_member = if part is :order and subject.roots is [key] { rules.keying.get(key) } else { none }
-  Offer { subject, part, excerpt: excerpt(version, subject.roots, part), key_member }
+  order_key = if part is :order and subject.roots is [key] { rules.keying.get(key) } else { none }
+  Offer { subject, part, excerpt: excerpt(version, subject.roots, part), order_key }
 }
 
 fn excerpt(version: Version, roots: [Key], part: Part) -> Text {
@@ -58,12 +61,25 @@ pub fn Offer.written(self) -> Document {
 // The window's entry, if the offer is for one or for its member.
 pub fn Offer.entry(self) -> Node? { @written().items_at(@subject.roots[0]).first()?.node }
 
-// A list that has lost its key still goes by the one that it had when it clashed.
+// The key that its list had when it clashed, if any. An entry's is part of the name of its spot.
+fn Offer.own_keying(self) -> Keying {
+  key_member = if @part is :entry(spot) { spot.by } else { @order_key }
+  (some(by), [key]) = (key_member, @subject.roots) else return Map()
+  Map.of_pairs([(key, by)])
+}
+
+// What tells entries apart, to order or count them. A list that has lost its key goes by the
+// offer's.
 pub fn Offer.keying(self, rules: Rules) -> Keying {
   var keying = copy rules.keying
-  key_member = if @part is :entry(spot) { spot.by } else { @key_member }
-  if key_member is some(by) and @subject.roots is [key] and not keying.has(key) { keying[key] = by }
+  for key, by in @own_keying() { _ = keying.get_or_insert(key, by) }
   keying
+}
+
+// The same, to edit the file's text. An entry is edited under the key that it's found by, even if
+// its list has another now.
+pub fn Offer.keying_for_edit(self, rules: Rules) -> Keying {
+  if @part is :entry(_) { @own_keying() } else { @keying(rules) }
 }
 
 pub fn Offer.heading(self) -> Text {

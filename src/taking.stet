@@ -75,9 +75,7 @@ pub fn apply(offer: Offer, file: Version, rules: Rules) -> Version? {
   proof if offer.part is :order { lists_stay_lists(rules, file.settings, target) }
   replaced = if offer.part is :value { offer.subject } else { none }
   check_groups(rules.groups, replaced, merge.changed_keys(file.settings, target))
-  var keying = offer.keying(rules)
-  if offer.part is :entry(spot) { keying[offer.subject.roots[0]] = spot.by }
-  file.rewrite(target, offer.written(), rules, keying)
+  file.rewrite(target, offer.written(), rules, offer.keying_for_edit(rules))
 }
 
 fn with_values(take settings: Settings, subject: Group, wanted: Settings) -> Settings {
