@@ -4,7 +4,7 @@ import json { Json }
 import ./entries { times, without }
 import ./keyed { Keying, Spot, names_of }
 import ./keys { Key }
-import ./merge { Held }
+import ./merge { Held, is_whole }
 import ./versions { Version }
 
 // These have whole values whatever the rules are, since a list may gain or lose its key meanwhile.
@@ -59,7 +59,7 @@ pub fn Additions.note(
 ) {
   claim every other: Int, key: Key, entry: Text {
     before = (old self).times_added(other, key, entry)
-    is_keyed_merge = other == window and keying.has(key) and held.get(key) != :value
+    is_keyed_merge = other == window and keying.has(key) and not is_whole(held.get(key))
     is_keyed_merge
       or @times_added(other, key, entry)
         == if other == window and mine.at(key) != base.at(key) {
@@ -74,13 +74,14 @@ pub fn Additions.note(
     invariant every other: Int, done: Key, entry: Text {
       before = (old self).times_added(other, done, entry)
       is_done = other == window and changed.has(done) and not _rest.has(done)
-      is_keyed_merge = other == window and keying.has(done) and held.get(done) != :value
+      is_keyed_merge = other == window and keying.has(done) and not is_whole(held.get(done))
       is_keyed_merge
         or @times_added(other, done, entry)
           == if is_done { after_save(before, base, mine, done, entry, held) } else { before }
     }
 
-    is_held = held.get(key) == :value
+    is_held = held.get(key) is some(:value | :repeats)
+    if held.get(key) == :repeats { @unclear.add((window, key)) }
     if not is_held and not @waiting.has((window, key)) { continue }
 
     (had, has) = (base.entries_at(key), mine.entries_at(key))
@@ -123,7 +124,7 @@ spec fn after_save(
   held: Map<Key, Held>,
 ) -> Int {
   gain = times_at(mine, key, entry) - times_at(base, key, entry)
-  if gain > 0 and held.get(key) != :value { before } else { max(before + gain, 0) }
+  if gain > 0 and not is_whole(held.get(key)) { before } else { max(before + gain, 0) }
 }
 
 // The windows and the roots of some waiting values.

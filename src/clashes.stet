@@ -3,7 +3,7 @@ import ./additions { Additions, Scope }
 import ./keyed { Spot }
 import ./keys { Key }
 import ./latest { Won }
-import ./merge { Held }
+import ./merge { Held, is_whole }
 import ./offers { Meaning, Offer, Part, offer_of }
 import ./treatments { Group, Rules, is_in }
 import ./versions { Combined, Version }
@@ -87,14 +87,6 @@ pub fn Clashes.record(
 
   @added.note(window, base, mine, combined.held, rules.keying)
   @added.forget_won(window, combined.won.values)
-  for key, held in combined.held {
-    if held is :value
-        and not combined.groups.grouping.has(key)
-        and versions.clashes_over_repeats(key, base, mine, file, rules) {
-      @added.unclear.add((window, key))
-    }
-  }
-
   subjects = widen(@subjects_of(window, combined), mine)
   @renew(window, subjects, mine, file, rules)
 }
@@ -232,7 +224,7 @@ fn add_parts(edit subjects: Set<(Group, Part)>, subject: Group, held: Held) {
 
 spec fn has_part(held: Held, part: Part) -> Bool {
   match part {
-    :value => held is :value
+    :value => is_whole(held)
     :order => held is :order or (held is :keyed(waiting) and waiting.has_order)
     :entry(spot) => held is :keyed(waiting) and waiting.spots.has(spot)
   }
@@ -242,7 +234,7 @@ fn parts_of(held: Held) -> List<Part> {
   claim every part: Part { result.has(part) == has_part(held, part) }
 
   match held {
-    :value => [:value]
+    :value | :repeats => [:value]
     :order => [:order]
     :keyed(waiting) => {
       waiting.spots.map(spot => Part.entry(spot))

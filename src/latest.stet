@@ -4,8 +4,9 @@ import ./additions { Additions, times_at }
 import ./clashes { Clashes }
 import ./keyed
 import ./keys { Key }
-import ./merge { Grouping, Held, Merged, Settings, has_recounted, is_recounted, times_in }
+import ./merge { Grouping, Held, Merged, Settings, is_whole, times_in }
 import ./offers { Part, is_reordered }
+import ./repeats { clashes_over_repeats, has_recounted, is_recounted }
 import ./treatments { Group, Groups, Rules, is_covered, is_in }
 import ./versions { Version }
 
@@ -71,7 +72,10 @@ pub fn Save.win(self, edit merged: Merged) -> Won {
 
   claim if @mine.settings == @base.settings { merged.settings == (old merged).settings }
   claim @may_win(result.values, (old merged).held)
-  claim every key in result.orders { @may_reorder(key) and (old merged).held.get(key) != :value }
+  claim every key in result.orders {
+    @may_reorder(key) and not is_whole((old merged).held.get(key))
+  }
+
   claim every key: Key {
     if result.has(key) and not @groups.grouping.has(key) { not @undoes_repeats(key) }
   }
@@ -90,7 +94,9 @@ pub fn Save.win(self, edit merged: Merged) -> Won {
         (old merged).settings.get(key),
         merged.settings.get(key),
         result.orders.has(key),
-      ) and (merged.held.get(key) == was_held or (result.orders.has(key) and was_held != :value)))
+      )
+        and (merged.held.get(key) == was_held
+          or (result.orders.has(key) and not is_whole(was_held))))
   }
 
   if @rules.latest.is_empty() { return Won {} }
@@ -119,7 +125,7 @@ spec fn Save.may_win(self, values: Set<Key>, held: Map<Key, Held>) -> Bool {
         or not is_remembered(entry, key, @base, @mine, @file, @window, @waiting)
     }
     and every key, part in held {
-      if part is :value and @mine.at(key) is some(:single(_)) and is_covered(key, @rules) {
+      if is_whole(part) and @mine.at(key) is some(:single(_)) and is_covered(key, @rules) {
         grouping.has(key)
           or values.has(key)
           or has_repeats_at_stake(key, @base, @mine, @file, @window, @waiting)
@@ -173,22 +179,22 @@ proof fn covers_members(key: Key, group: Group, rules: Rules) {
 // The covered settings that the window changed, and whose whole values would be left waiting.
 fn Save.covered_values(self, held: Map<Key, Held>) -> Map<Key, Held> {
   claim every key, part in result {
-    part is :value and is_covered(key, @rules) and (held.has(key) or @mine.at(key) != @base.at(key))
+    is_whole(part) and is_covered(key, @rules) and (held.has(key) or @mine.at(key) != @base.at(key))
   }
 
   claim every key, part in held {
-    if part is :value and is_covered(key, @rules) { result.has(key) }
+    if is_whole(part) and is_covered(key, @rules) { result.has(key) }
   }
 
   var clashing = copy held
   for key in @changed_again(:value) {
     invariant every other, _ in clashing { held.has(other) or @mine.at(other) != @base.at(other) }
-    invariant every other, part in held { part is not :value or clashing.get(other) == :value }
+    invariant every other, part in held { not is_whole(part) or is_whole(clashing.get(other)) }
 
     clashing[key] = :value
   }
 
-  clashing.retain((key, part) => part is :value and @rules.is_latest(key))
+  clashing.retain((key, part) => part is :value | :repeats and @rules.is_latest(key))
   clashing
 }
 
@@ -305,7 +311,12 @@ fn Save.waits_for_repeats(self, key: Key) -> Bool {
   claim if @undoes_repeats(key) { result }
 
   @waiting.added.unclear.has((@window, key))
-    or versions.clashes_over_repeats(key, @base, @mine, @file, @rules)
+    or clashes_over_repeats(
+      @base.settings.get(key),
+      @mine.settings.get(key),
+      @file.settings.get(key),
+      @rules.keying.get(key),
+    )
 }
 
 fn put_values(edit settings: Settings, won: Set<Key>, mine: Settings) {
@@ -343,11 +354,11 @@ fn Save.orders_won(self, held: Map<Key, Held>) -> Set<Key> {
     @mine.at(key) != @base.at(key) and (part is :value or not @groups.grouping.has(key))
   }
 
-  claim every key in result { @may_reorder(key) and held.get(key) != :value }
+  claim every key in result { @may_reorder(key) and not is_whole(held.get(key)) }
   claim every key in result { not @undoes_repeats(key) }
 
-  clashing = held.keys().filter(key => has_order(held.get(key)))
-    + @changed_again(:order).filter(key => held.get(key) != :value and @is_rearranged(key))
+  clashing = held.keys().filter(key => has_order(held.get(key))) + @changed_again(:order)
+    .filter(key => held.get(key) is not some(:value | :repeats) and @is_rearranged(key))
   Set.of(clashing.filter(key => @rules.is_latest(key) and not @waits_for_repeats(key)))
 }
 

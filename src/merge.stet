@@ -3,6 +3,7 @@
 import ./entries { merged_times, times }
 import ./keyed { Keying }
 import ./keys { Key }
+import ./repeats { clashes_over_repeats, keeps_repeats }
 
 // Each Text is JSON in its one normal spelling, so that respelling a value isn't a change.
 pub type Value =
@@ -17,7 +18,13 @@ pub type Settings = Map<Key, Value>
 pub type Grouping = Map<Key, Int>
 
 // The part of a change that clashed, and is left for the user to settle.
-pub type Held = value | order | keyed(keyed.Waiting)
+pub type Held =
+  | value    // all of it
+  | repeats  // all of it, since a repeated entry was added or removed
+  | order
+  | keyed(keyed.Waiting)
+
+pub spec fn is_whole(held: Held?) -> Bool { held is some(:value | :repeats) }
 
 pub data Merged { settings: Settings, held: Map<Key, Held> }
 
@@ -81,7 +88,7 @@ pub fn merge(
   // Each change is made or held.
   claim every key: Key {
     mine.get(key) == base.get(key)
-      or result.held.get(key) == :value
+      or is_whole(result.held.get(key))
       or has_change(base.get(key), mine.get(key), file.get(key), result.settings.get(key))
       or is_keyed_merge(
         base.get(key),
@@ -103,14 +110,15 @@ pub fn merge(
   // A single value that the window set is written or held, even where a keyed list was.
   claim every key: Key {
     if mine.get(key) is some(:single(_)) and mine.get(key) != base.get(key) {
-      result.settings.get(key) == mine.get(key) or result.held.get(key) == :value
+      result.settings.get(key) == mine.get(key) or is_whole(result.held.get(key))
     }
   }
 
   // Only a list outside a group is held in part.
   claim every key, part in result.held {
     part is :value
-      or (not grouping.has(key) and are_lists(base.get(key), mine.get(key), file.get(key)))
+      or (not grouping.has(key)
+        and (part is :repeats or are_lists(base.get(key), mine.get(key), file.get(key))))
   }
 
   // A merge doesn't make a list out of anything else.
@@ -134,7 +142,7 @@ pub fn merge(
     }
 
     invariant every done in changed[..at] {
-      held.get(done) == :value
+      is_whole(held.get(done))
         or has_change(base.get(done), mine.get(done), file.get(done), settings.get(done))
         or is_keyed_merge(
           base.get(done),
@@ -208,7 +216,7 @@ fn outcome_at(
       or is_one_sided(base.get(key), mine.get(key), file.get(key), result.value, entry)
   }
 
-  claim result.held == :value
+  claim is_whole(result.held)
     or has_change(base.get(key), mine.get(key), file.get(key), result.value)
     or is_keyed_merge(
       base.get(key),
@@ -237,7 +245,7 @@ fn outcome_at(
 
 fn merge_value(base: Value?, mine: Value?, file: Value?, key_member: Text? = none) -> Outcome {
   claim if file == base or file == mine { result.value == mine and result.held is none }
-  claim if result.held == :value {
+  claim if is_whole(result.held) {
     result.value == file
   } else {
     has_change(base, mine, file, result.value)
@@ -252,8 +260,9 @@ fn merge_value(base: Value?, mine: Value?, file: Value?, key_member: Text? = non
     return Outcome { value: unless_removed(:set(merged), mine, file) }
   }
 
+  is_over_repeats = clashes_over_repeats(base, mine, file, key_member)
   if is_list(base) and is_list(mine) and is_list(file) {
-    if clashes_over_repeats(base, mine, file, key_member) { return merge_whole(base, mine, file) }
+    if is_over_repeats { return merge_whole(base, mine, file, :repeats) }
     if key_member is some(by) { return merge_keyed(base, mine, file, by) }
     merged = entries.merge_list(entries_of(base), entries_of(mine), entries_of(file))
     return Outcome {
@@ -262,7 +271,7 @@ fn merge_value(base: Value?, mine: Value?, file: Value?, key_member: Text? = non
     }
   }
 
-  Outcome { value: file, held: :value }
+  Outcome { value: file, held: if is_over_repeats { :repeats } else { :value } }
 }
 
 fn merge_keyed(base: Value?, mine: Value?, file: Value?, by: Text) -> Outcome {
@@ -271,39 +280,14 @@ fn merge_keyed(base: Value?, mine: Value?, file: Value?, by: Text) -> Outcome {
     return keyed_outcome(merged, mine, file)
   }
 
-  merge_whole(base, mine, file)  // An identity is repeated.
+  merge_whole(base, mine, file, :value)  // An identity is repeated.
 }
 
 // Merges a list as one value.
-fn merge_whole(base: Value?, mine: Value?, file: Value?) -> Outcome {
+fn merge_whole(base: Value?, mine: Value?, file: Value?, if_held: Held) -> Outcome {
   (had, wanted, current) = (entries_of(base), entries_of(mine), entries_of(file))
   if current == had { return Outcome { value: mine } }
-  Outcome { value: file, held: if wanted == had or wanted == current { none } else { :value } }
-}
-
-// Counting can't tell which of a list's repeats was added or removed. So the list can't be merged
-// by entry, and no other value may replace it unasked.
-pub fn clashes_over_repeats(base: Value?, mine: Value?, file: Value?, key_member: Text?) -> Bool {
-  claim if has_recounted(base, file, mine, key_member) { result }
-
-  if not (is_list(base) and is_list(mine) and is_list(file)) {
-    return file is some(:list(_)) and changes_repeats(base, file, mine, key_member)
-  }
-
-  entries_of(mine) != entries_of(file)
-    and (changes_repeats(base, mine, file, key_member)
-      or changes_repeats(base, file, mine, key_member))
-}
-
-// Whether `side` has added or removed a repeated entry that has no identity.
-fn changes_repeats(base: Value?, side: Value?, other: Value?, key_member: Text?) -> Bool {
-  claim result == any entry: Text {
-    is_recounted(entry, base, side, other) and has_no_identity(entry, key_member)
-  }
-
-  recounted = entries.recounted(entries_of(base), entries_of(side), entries_of(other))
-  by = key_member else return not recounted.is_empty()
-  recounted.any(entry => keyed.name_of(entry, by) == entry)
+  Outcome { value: file, held: if wanted == had or wanted == current { none } else { if_held } }
 }
 
 fn keyed_outcome(merged: keyed.Merged, mine: Value?, file: Value?) -> Outcome {
@@ -356,13 +340,13 @@ pub spec fn is_keyed_merge(
 
 // Many applications leave out an empty list, so a missing one counts as empty.
 fn is_set(value: Value?) -> Bool { value is none | some(:set(_)) }
-fn is_list(value: Value?) -> Bool { value is none | some(:list(_)) }
+pub fn is_list(value: Value?) -> Bool { value is none | some(:list(_)) }
 
 pub spec fn are_lists(base: Value?, mine: Value?, file: Value?) -> Bool {
   is_list(base) and is_list(mine) and is_list(file)
 }
 
-fn entries_of(value: Value?) -> List<Text> {
+pub fn entries_of(value: Value?) -> List<Text> {
   if value is some(:set(found) | :list(found)) { found } else { [] }
 }
 
@@ -372,42 +356,6 @@ fn unless_removed(take merged: Value, mine: Value?, file: Value?) -> Value? {
 
 pub spec fn times_in(value: Value?, entry: Text) -> Int {
   if value is some(:set(found) | :list(found)) { times(found, entry) } else { 0 }
-}
-
-// The entry is repeated in one of the three versions, and `side` has changed how often it's there.
-pub spec fn is_recounted(entry: Text, base: Value?, side: Value?, other: Value?) -> Bool {
-  times_in(side, entry) != times_in(base, entry)
-    and (times_in(base, entry) > 1 or times_in(side, entry) > 1 or times_in(other, entry) > 1)
-}
-
-// `side` is an ordered list that has added or removed a repeated entry, and `other` has other
-// entries.
-pub spec fn has_recounted(base: Value?, side: Value?, other: Value?, key_member: Text?) -> Bool {
-  (side is some(:list(_)) or are_lists(base, side, other))
-    and entries_of(side) != entries_of(other)
-    and any entry: Text {
-      is_recounted(entry, base, side, other) and has_no_identity(entry, key_member)
-    }
-}
-
-// Such a list stays as it is if it's the file's, and is written whole or held whole if it's the
-// window's.
-spec fn keeps_repeats(
-  base: Value?,
-  mine: Value?,
-  file: Value?,
-  key_member: Text?,
-  merged: Value?,
-  held: Held?,
-) -> Bool {
-  (not has_recounted(base, file, mine, key_member)
-      or (merged == file and held is none | some(:value)))
-    and (not has_recounted(base, mine, file, key_member) or merged == mine or held == :value)
-}
-
-spec fn has_no_identity(entry: Text, key_member: Text?) -> Bool {
-  some(by) = key_member else return true
-  keyed.name_of(entry, by) returns _ and keyed.name_of(entry, by) == entry
 }
 
 // The entry only comes or goes in the file as it did in the window.

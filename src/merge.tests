@@ -28,6 +28,12 @@ test "a missing list counts as empty" {
   expect merge_value(none, :set(["b"]), :set(["a"])) == Outcome { value: :set(["a", "b"]) }
 }
 
+test "a clash over repeats is told from any other" {
+  (base, file) = (Value.list(["a", "-", "-"]), Value.list(["a", "-"]))
+  mine = each(Value.list(["-", "-"]), :single("false"))
+  expect merge_value(base, mine, file) == Outcome { value: file, held: :repeats }
+}
+
 test "a list clashes with what isn't one" {
   expect merge_value(:list(["a"]), :list(["a", "b"]), :single("false"))
     == Outcome { value: :single("false"), held: :value }

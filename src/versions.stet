@@ -5,8 +5,9 @@ import ./entries { merged_times }
 import ./keyed { Keying, Spot }
 import ./keys { Key, is_at_or_below, is_below }
 import ./latest { Save, Won, has_repeats_at_stake, is_changed, is_remembered }
-import ./merge { Held, Settings, Value, has_recounted, is_keyed_merge, times_in }
+import ./merge { Held, Settings, Value, is_keyed_merge, is_whole, times_in }
 import ./offers
+import ./repeats { has_recounted }
 import ./syntax { Block, Node }
 import ./treatments { Groups, Rules, is_covered, is_in, is_number, is_reshaped }
 
@@ -151,7 +152,7 @@ pub fn combine(
   claim every key: Key {
     after = settings_after(file, result.rewritten)
     mine.at(key) == base.at(key)
-      or result.held.get(key) == :value
+      or is_whole(result.held.get(key))
       or stands(after, key, mine.at(key))
       or has_entry_changes(base.at(key), mine.at(key), file.at(key), after.get(key))
       or (result.won.orders.has(key) and has_entries_of(mine.at(key), after.get(key)))
@@ -256,21 +257,6 @@ proof fn keeps_entries(
 }
 
 pub spec fn Version.at(self, key: Key) -> Value? { @settings.get(key) }
-
-pub fn clashes_over_repeats(
-  key: Key,
-  base: Version,
-  mine: Version,
-  file: Version,
-  rules: Rules,
-) -> Bool {
-  merge.clashes_over_repeats(
-    base.settings.get(key),
-    mine.settings.get(key),
-    file.settings.get(key),
-    rules.keying.get(key),
-  )
-}
 
 // What the array there holds, even if it's a single value, as a list of just numbers is. A set has
 // each member once.
