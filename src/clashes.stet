@@ -1,8 +1,9 @@
 // The list of changes that couldn't be merged, and wait for the user to take or drop them.
-import ./additions { Additions, Scope }
+import json { Json }
 import ./keyed { Spot }
 import ./keys { Key }
 import ./latest { Won }
+import ./list_notes { ListNotes, Scope }
 import ./merge { Held, is_whole }
 import ./offers { Meaning, Offer, Part, offer_of }
 import ./treatments { Group, Rules, is_in }
@@ -22,7 +23,9 @@ pub fn Clash.whole_entries(self) -> List<(Int, Key, Spot)> {
   if spot.member is none { @windows.map(window => (window, key, spot)) } else { [] }
 }
 
-pub data Clashes { list: List<Clash> = [], last_number: Int = 0, added: Additions = Additions {} }
+pub data Clashes { list: List<Clash> = [], last_number: Int = 0, notes: ListNotes = ListNotes {} }
+
+pub Clashes is Json { notes as "added" }
 
 // The list of each waiting entry or member, with the key that it clashed under.
 pub fn Clashes.keyed_lists(self) -> List<(Key, Text)> {
@@ -32,7 +35,7 @@ pub fn Clashes.keyed_lists(self) -> List<(Key, Text)> {
   })
 }
 
-// Where these clashes' additions are. Only a whole value has any.
+// Where these clashes' notes are. Only a whole value has any.
 pub fn scope_of(list: [Clash]) -> Scope {
   var scope: Scope = Set()
   for clash in list {
@@ -85,8 +88,8 @@ pub fn Clashes.record(
     other == window or is_over(clash.offer, file, rules) or is_kept(@list, clash, other)
   }
 
-  @added.note(window, base, mine, combined.held, rules.keying)
-  @added.forget_won(window, combined.won.values)
+  @notes.note_save(window, base, mine, combined.held, rules.keying)
+  @notes.forget_won(window, combined.won.values)
   subjects = widen(@subjects_of(window, combined), mine)
   @renew(window, subjects, mine, file, rules)
 }
@@ -332,5 +335,5 @@ pub fn Clashes.forget_met(edit self, file: Version, rules: Rules) {
   claim every clash in old @list { @list.has(clash) or is_over(clash.offer, file, rules) }
 
   @list.retain(clash => not clash.offer.is_met(file, rules))
-  @added.forget_outside(scope_of(@list))
+  @notes.forget_outside(scope_of(@list))
 }

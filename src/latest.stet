@@ -1,6 +1,6 @@
 // Lets a window win the clashes of its save that "latest" covers. That never brings back an entry
 // which the window only remembered, so such a change waits as any other does.
-import ./additions { Additions, times_at }
+import ./list_notes { ListNotes, times_at }
 import ./clashes { Clashes }
 import ./keyed
 import ./keys { Key }
@@ -44,7 +44,7 @@ pub spec fn is_remembered(
   waiting: Clashes,
 ) -> Bool {
   gain = times_at(mine, key, entry) - times_at(base, key, entry)
-  added = max(waiting.added.times_added(window, key, entry) + gain, 0)
+  added = max(waiting.notes.times_added(window, key, entry) + gain, 0)
   times_in(mine.at(key), entry) > times_at(file, key, entry) + added
 }
 
@@ -58,7 +58,7 @@ pub spec fn has_repeats_at_stake(
   window: Int,
   waiting: Clashes,
 ) -> Bool {
-  waiting.added.unclear.has((window, key))
+  waiting.notes.is_over_repeats(window, key)
     or (file.at(key) is some(:list(_)) and any entry: Text {
       is_recounted(entry, base.at(key), file.at(key), mine.at(key))
     })
@@ -139,11 +139,11 @@ fn Save.values_won(self, held: Map<Key, Held>) -> Set<Key> {
   claim every key in result { @groups.grouping.has(key) or not @undoes_repeats(key) }
 
   clashing = @covered_values(held)
-  added = @additions_if_held(clashing)
-  numbers = @groups_won(clashing.keys(), added)
+  notes = @notes_if_held(clashing)
+  numbers = @groups_won(clashing.keys(), notes)
   alone = clashing.keys().filter(key => {
     not @groups.grouping.has(key)
-      and not @brings_back(key, added)
+      and not @brings_back(key, notes)
       and not @undoes_a_member(key)
       and not @waits_for_repeats(key)
   })
@@ -154,9 +154,9 @@ fn Save.values_won(self, held: Map<Key, Held>) -> Set<Key> {
   }
 
   prove every key in grouped { is_changed(key, @base, @mine, @groups.grouping) }
-  prove every key in grouped { @is_fresh(key, added) }
+  prove every key in grouped { @is_fresh(key, notes) }
   prove every key in alone {
-    @is_fresh(key, added) and clashing.has(key) and not @groups.grouping.has(key)
+    @is_fresh(key, notes) and clashing.has(key) and not @groups.grouping.has(key)
   }
 
   values = Set.of(alone + grouped)
@@ -199,28 +199,28 @@ fn Save.covered_values(self, held: Map<Key, Held>) -> Map<Key, Held> {
 }
 
 // The additions that a `take` would count, if these values were left waiting.
-fn Save.additions_if_held(self, clashing: Map<Key, Held>) -> Additions {
+fn Save.notes_if_held(self, clashing: Map<Key, Held>) -> ListNotes {
   claim every key: Key, entry: Text {
     if @is_fresh(key, result) and not @rules.keying.has(key) {
       not is_remembered(entry, key, @base, @mine, @file, @window, @waiting)
     }
   }
 
-  var added = copy @waiting.added
-  added.note(@window, @base, @mine, clashing, @rules.keying)
-  added
+  var notes = copy @waiting.notes
+  notes.note_save(@window, @base, @mine, clashing, @rules.keying)
+  notes
 }
 
 // A group comes whole from one window, so it's won whole or not at all.
-fn Save.groups_won(self, clashing: [Key], added: Additions) -> Set<Int> {
+fn Save.groups_won(self, clashing: [Key], notes: ListNotes) -> Set<Int> {
   claim every number in result {
     any key in clashing { @groups.grouping.get(key) == number }
   }
 
-  claim every number in result { @covers_group(number) and @is_all_fresh(number, added) }
+  claim every number in result { @covers_group(number) and @is_all_fresh(number, notes) }
   claim every key in clashing {
     if @groups.grouping.get(key) is some(number) and @covers_group(number) {
-      result.has(number) or not @is_all_fresh(number, added)
+      result.has(number) or not @is_all_fresh(number, notes)
     }
   }
 
@@ -230,15 +230,15 @@ fn Save.groups_won(self, clashing: [Key], added: Additions) -> Set<Int> {
   }
 
   covered = Set.of(numbers.keys().filter(number => @is_latest_group(number)))
-  refused = @groups_that_bring_back(covered, added)
-  prove every number in covered { refused.has(number) != @is_all_fresh(number, added) }
+  refused = @groups_that_bring_back(covered, notes)
+  prove every number in covered { refused.has(number) != @is_all_fresh(number, notes) }
   won = covered.difference(refused)
   prove every number: Int {
     won.has(number) == (covered.has(number) and not refused.has(number))
   }
 
-  prove every number in won { @is_all_fresh(number, added) }
-  prove every number in covered { won.has(number) or not @is_all_fresh(number, added) }
+  prove every number in won { @is_all_fresh(number, notes) }
+  prove every number in covered { won.has(number) or not @is_all_fresh(number, notes) }
   prove every key in clashing {
     if @groups.grouping.get(key) is some(number) and @covers_group(number) { covered.has(number) }
   }
@@ -257,40 +257,40 @@ fn Save.is_latest_group(self, number: Int) -> Bool {
   @groups.by_number[number].roots.all(root => @rules.is_latest(root))
 }
 
-spec fn Save.is_all_fresh(self, number: Int, added: Additions) -> Bool {
+spec fn Save.is_all_fresh(self, number: Int, notes: ListNotes) -> Bool {
   opaque
-  every key, own in @groups.grouping { own != number or @is_fresh(key, added) }
+  every key, own in @groups.grouping { own != number or @is_fresh(key, notes) }
 }
 
-fn Save.groups_that_bring_back(self, numbers: Set<Int>, added: Additions) -> Set<Int> {
-  claim every number in numbers { result.has(number) != @is_all_fresh(number, added) }
+fn Save.groups_that_bring_back(self, numbers: Set<Int>, notes: ListNotes) -> Set<Int> {
+  claim every number in numbers { result.has(number) != @is_all_fresh(number, notes) }
 
   var found = Set<Int>()
   for key, number in @groups.grouping {
-    invariant every done in found { not @is_all_fresh(done, added) }
+    invariant every done in found { not @is_all_fresh(done, notes) }
     invariant every done, own in @groups.grouping {
-      _rest.has(done) or not numbers.has(own) or found.has(own) or @is_fresh(done, added)
+      _rest.has(done) or not numbers.has(own) or found.has(own) or @is_fresh(done, notes)
     }
 
-    if numbers.has(number) and @brings_back(key, added) { found.add(number) }
+    if numbers.has(number) and @brings_back(key, notes) { found.add(number) }
   }
 
   found
 }
 
 // A `take` would let in all of the entries that the window has there.
-spec fn Save.is_fresh(self, key: Key, added: Additions) -> Bool {
+spec fn Save.is_fresh(self, key: Key, notes: ListNotes) -> Bool {
   opaque
   every entry: Text {
-    added.may_take([@window], @file, @mine, @rules.keying, key, entry)
+    notes.may_take([@window], @file, @mine, @rules.keying, key, entry)
   }
 }
 
-fn Save.brings_back(self, key: Key, added: Additions) -> Bool {
-  claim result != @is_fresh(key, added)
+fn Save.brings_back(self, key: Key, notes: ListNotes) -> Bool {
+  claim result != @is_fresh(key, notes)
   claim if @mine.at(key) is some(:single(_)) { not result }
 
-  not added.returning([@window], @file, @mine, @rules.keying, key).is_empty()
+  not notes.returning([@window], @file, @mine, @rules.keying, key).is_empty()
 }
 
 // A keyed list clashes as one value if it repeats an identity.
@@ -310,7 +310,7 @@ spec fn Save.undoes_repeats(self, key: Key) -> Bool {
 fn Save.waits_for_repeats(self, key: Key) -> Bool {
   claim if @undoes_repeats(key) { result }
 
-  @waiting.added.unclear.has((@window, key))
+  @waiting.notes.is_over_repeats(@window, key)
     or clashes_over_repeats(
       @base.settings.get(key),
       @mine.settings.get(key),

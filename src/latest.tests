@@ -2,7 +2,7 @@
 import io
 import json
 import random
-import ./additions { WouldBringBack }
+import ./list_notes { WouldBringBack }
 import ./places { Unreadable }
 import ./tests/support/repeats_model { changes_a_repeat, clashes_whole }
 import ./tests/support/samples { Sample, Teams, is_under }

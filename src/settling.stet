@@ -1,7 +1,7 @@
 // Shows the list of clashes, and carries out what the user decides about them.
 import io
 import printf
-import ./additions { Additions }
+import ./list_notes { ListNotes }
 import ./clashes { Clash, Clashes }
 import ./keyed { Spot }
 import ./keys { Key }
@@ -94,9 +94,9 @@ pub fn accept(place: Place, number: Int, restore: Bool) {
     // Without --restore, what's written was checked against the additions of this clash's windows.
     claim before Store.commit_with_file(store, _, _, text) {
       restore
-        or any Additions.check_taking(added, windows, _, taken, _) returned _ {
+        or any ListNotes.check_taking(notes, windows, _, taken, _) returned _ {
           text == taken.document.text()
-            and added == store.ledger.clashes.added
+            and notes == store.ledger.clashes.notes
             and store.ledger.clashes.list.any(
               clash => clash.number == number
                 and if clash.offer.part is :entry(_) {
@@ -118,7 +118,7 @@ pub fn accept(place: Place, number: Int, restore: Bool) {
 
     // This comes last, so that she's only told of --restore where it would work.
     if not restore {
-      turn.ledger.clashes.added.check_taking(
+      turn.ledger.clashes.notes.check_taking(
         clash.adders(),
         shared.version,
         settled,
@@ -141,7 +141,7 @@ pub fn drop(place: Place, numbers: List<Int>?) {
       _ = remove(edit ledger.clashes, Set.of(chosen).keys())
     } else {
       ledger.clashes.list.clear()
-      ledger.clashes.added = Additions {}
+      ledger.clashes.notes = ListNotes {}
     }
 
     turn.commit(ledger)
@@ -156,7 +156,7 @@ fn remove(edit waiting: Clashes, numbers: [Int]) -> List<Clash> {
     removed.push(waiting.list.remove(at))
   }
 
-  waiting.added.forget_inside(clashes.scope_of(removed))
-  waiting.added.forget_entries(removed.flat_map(clash => clash.whole_entries()))
+  waiting.notes.forget_inside(clashes.scope_of(removed))
+  waiting.notes.forget_entries(removed.flat_map(clash => clash.whole_entries()))
   removed
 }

@@ -1,6 +1,6 @@
 // Follows the list of clashes on a fake disk, while several windows come and go.
 import random
-import ./additions { WouldBringBack }
+import ./list_notes { WouldBringBack }
 import ./taking { Refusal }
 import ./places { Unreadable, WindowId }
 import ./tests/support/samples { Leaf, Member, Name, Sample, Teams, is_under }

@@ -50,3 +50,41 @@ test "a ledger whose next number would overflow is refused" {
   ).bytes
   expect open(places.locate("s")) fails Unreadable { reason: "its numbering is damaged", .. }
 }
+
+// It has every field that a release has written.
+const full_ledger = `
+  {"ledger":{
+    "windows":[{
+      "number":1,"tag":7,
+      "owners":[{"pid":1,"start_time":5,"boot":"b"},{"pid":2,"start_time":6,"boot":"b"}],
+      "program":{"pid":2,"start_time":6,"boot":"b"},
+      "base":"{}"
+    },{"number":2,"owners":[],"base":"{}"}],
+    "last_window":2,
+    "clashes":{
+      "list":[
+        {"number":1,"windows":[1],"offer":{
+          "subject":{"name":"/l","roots":["/l"]},"part":"order","excerpt":"{}","key_member":"id"
+        }},
+        {"number":2,"windows":[1,2],"offer":{
+          "subject":{"name":"/l","roots":["/l"]},
+          "part":{"entry":{"by":"id","identity":"[id=1]","member":"x"}},
+          "excerpt":"{}"
+        }}
+      ],
+      "last_number":2,
+      "added":{
+        "waiting":[[[1,"/l"],["1"]],[[2,"/l"],["{}"]]],
+        "replaced":[[[2,"/l"],{"objects":["{}"],"by":"id"}]],
+        "unclear":[[1,"/l"],[1,"/m"]]
+      }
+    }
+  }}
+  `
+
+test "a ledger is written as earlier releases spell it, so a `run` of theirs can still read it" {
+  Fs.files["s.windows/ledger.json"] = full_ledger.bytes
+  place = places.locate("s")
+  write_ledger(place, read_ledger(place))
+  expect io.read_text(place.ledger()) == full_ledger.words().list().join("")
+}

@@ -1,7 +1,7 @@
 // Follows a keyed list on a fake disk, while three windows and a person edit it and settle clashes.
 import io
 import random
-import /src/additions { WouldBringBack }
+import /src/list_notes { WouldBringBack }
 import /src/taking { Refusal }
 import /src/document
 import /src/places { Place, WindowId }

@@ -206,7 +206,7 @@ test "an addition that an earlier release recorded may have been an edit" {
   start_list(grouped, keyed_list("a1"), keyed_list(""))
   save_list(1, `[{"id":"a","line":2},{"other":1}]`)
   var ledger = copy store.open(place()).ledger
-  ledger.clashes.added.replaced.clear()
+  for _, edit note in ledger.clashes.notes.by_list { note.replaced = none }
   {
     var turn = store.open(place())
     turn.commit(ledger)

@@ -1,5 +1,5 @@
-// Tells the entries that a window added, in saves that are still waiting, from those that it only
-// remembered. A waiting value has both kinds, and taking it mustn't bring back the second.
+// What's known of a list while a window's value for it waits. Above all, that tells the entries
+// that the window added from those that it only remembered, which a take mustn't bring back.
 import json { Json }
 import ./entries { times, without }
 import ./keyed { Keying, Spot, names_of }
@@ -7,40 +7,44 @@ import ./keys { Key }
 import ./merge { Held, is_whole }
 import ./versions { Version }
 
-// These have whole values whatever the rules are, since a list may gain or lose its key meanwhile.
-pub data Additions {
-  // For a window's number and an array, each entry as often as it was added.
-  waiting: Map<(Int, Key), List<Text>> = Map(),
-  replaced: Map<(Int, Key), Replaced> = Map(),  // wherever those include objects
+pub data ListNotes { by_list: Map<(Int, Key), Note> = Map() }  // by a window's number and an array
 
-  // The waiting lists that clashed over their repeats. A window may only remember one of those,
-  // though it has no more of them than the file does.
-  unclear: Set<(Int, Key)> = Set(),
+// It has whole values whatever the rules are, since a list may gain or lose its key meanwhile.
+data Note {
+  added: List<Text> = [],      // each entry, as often as the waiting saves added it
+  replaced: Replaced? = none,  // only kept if those include objects
+
+  // The list clashed over its repeats. The window may only remember one of those, though it has no
+  // more of them than the file does.
+  is_over_repeats: Bool = false,
 }
 
 // The objects that left an array. In a keyed list, an addition that has the identity of one of them
 // was only an edit. If the list had a key then, they're only those that matter under that key.
 data Replaced { objects: List<Text>, by: Text? }
 
-pub Additions is Json { omits_defaults = true }
+const blank = Note {}
 
-fn Additions.of(self, window: Int, key: Key) -> List<Text> { @waiting.get((window, key)) else [] }
+fn ListNotes.of(self, window: Int, key: Key) -> read Note { @by_list.get((window, key)) else blank }
+
+pub fn ListNotes.is_over_repeats(self, window: Int, key: Key) -> Bool {
+  @of(window, key).is_over_repeats
+}
 
 // Without a record that suits this key, as from an earlier release, any addition may be an edit.
-fn Additions.replaced_in(self, window: Int, key: Key, by: Text?) -> List<Text> {
-  known = @replaced.get((window, key)) else return @of(window, key)
-  if known.by is none or known.by == by { known.objects } else { @of(window, key) }
+fn Note.replaced_under(self, by: Text?) -> List<Text> {
+  known = @replaced else return @added
+  if known.by is none or known.by == by { known.objects } else { @added }
 }
 
-// What the window's additions are known by, leaving out its edits to a keyed list.
-fn Additions.new_in(self, window: Int, key: Key, keying: Keying) -> List<Text> {
-  by = keying.get(key) else return @of(window, key)
-  edited = keyed.identities_of(@replaced_in(window, key, by), by)
-  without(names_of(@of(window, key), key, keying), edited)
+// What the additions are known by, leaving out the edits to a keyed list.
+fn Note.new_entries(self, key: Key, keying: Keying) -> List<Text> {
+  by = keying.get(key) else return @added
+  without(names_of(@added, key, keying), keyed.identities_of(@replaced_under(by), by))
 }
 
-pub spec fn Additions.times_added(self, window: Int, key: Key, entry: Text) -> Int {
-  if @waiting.get((window, key)) is some(added) { times(added, entry) } else { 0 }
+pub spec fn ListNotes.times_added(self, window: Int, key: Key, entry: Text) -> Int {
+  if @by_list.get((window, key)) is some(note) { times(note.added, entry) } else { 0 }
 }
 
 pub spec fn times_at(version: Version, key: Key, entry: Text) -> Int {
@@ -49,7 +53,7 @@ pub spec fn times_at(version: Version, key: Key, entry: Text) -> Int {
 
 // A save's additions only wait if it's held, but its removals undo earlier additions either way.
 // In a keyed list, an addition that's edited goes on waiting with its new value.
-pub fn Additions.note(
+pub fn ListNotes.note_save(
   edit self,
   window: Int,
   base: Version,
@@ -80,37 +84,38 @@ pub fn Additions.note(
           == if is_done { after_save(before, base, mine, done, entry, held) } else { before }
     }
 
-    is_held = held.get(key) is some(:value | :repeats)
-    if held.get(key) == :repeats { @unclear.add((window, key)) }
-    if not is_held and not @waiting.has((window, key)) { continue }
-
-    (had, has) = (base.entries_at(key), mine.entries_at(key))
-    removed = without(had, has)
-    var added = without(@of(window, key), removed)
-    by = keying.get(key)
-    if is_held {
-      added += without(has, had)
-    } else if by is some(member) {
-      added += keyed.counterparts(without(has, had), without(@of(window, key), added), member)
-    }
-
-    if added.any(is_object) {
-      var objects = @replaced_in(window, key, by) + without(removed, @of(window, key))
-      objects.retain(is_object)
-
-      // An identity that has left the list can be added again.
-      if by is some(member) { objects = keyed.counterparts(objects, added, member) }
-      @replaced[(window, key)] = Replaced { objects, by }
+    if held.get(key) is not some(:value | :repeats) and not @by_list.has((window, key)) { continue }
+    note = @of(window, key)
+      .updated(base.entries_at(key), mine.entries_at(key), held.get(key), keying.get(key))
+    if note == blank {
+      _ = @by_list.swap_remove((window, key))
     } else {
-      _ = @replaced.swap_remove((window, key))
-    }
-
-    if added.is_empty() {
-      _ = @waiting.swap_remove((window, key))
-    } else {
-      @waiting[(window, key)] = added
+      @by_list[(window, key)] = note
     }
   }
+}
+
+// The note after a save that took the window's array from `had` to `has`.
+fn Note.updated(self, had: [Text], has: [Text], held: Held?, by: Text?) -> Note {
+  removed = without(had, has)
+  var added = without(@added, removed)
+  if held is some(:value | :repeats) {
+    added += without(has, had)
+  } else if by is some(member) {
+    added += keyed.counterparts(without(has, had), without(@added, added), member)
+  }
+
+  var replaced: Replaced? = none
+  if added.any(is_object) {
+    var objects = @replaced_under(by) + without(removed, @added)
+    objects.retain(is_object)
+
+    // An identity that has left the list can be added again.
+    if by is some(member) { objects = keyed.counterparts(objects, added, member) }
+    replaced = Replaced { objects, by }
+  }
+
+  Note { added, replaced, is_over_repeats: @is_over_repeats or held == :repeats }
 }
 
 fn is_object(entry: Text) -> Bool { entry.starts_with("\{") }
@@ -134,32 +139,26 @@ fn covers(scope: Scope, window: Int, key: Key) -> Bool {
   scope.has((window, key)) or keys.parents(key).any(parent => scope.has((window, parent)))
 }
 
-pub fn Additions.forget_inside(edit self, scope: Scope) {
-  @waiting.retain(((window, key), _) => not covers(scope, window, key))
-  @replaced.retain(((window, key), _) => not covers(scope, window, key))
-  @unclear.retain(((window, key)) => not covers(scope, window, key))
+pub fn ListNotes.forget_inside(edit self, scope: Scope) {
+  @by_list.retain(((window, key), _) => not covers(scope, window, key))
 }
 
 // The file now has the window's whole value for these settings.
-pub fn Additions.forget_won(edit self, winner: Int, won: Set<Key>) {
-  @waiting.retain(((window, key), _) => window != winner or not won.has(key))
-  @replaced.retain(((window, key), _) => window != winner or not won.has(key))
-  @unclear.retain(((window, key)) => window != winner or not won.has(key))
+pub fn ListNotes.forget_won(edit self, winner: Int, won: Set<Key>) {
+  @by_list.retain(((window, key), _) => window != winner or not won.has(key))
 }
 
 // These entries of keyed lists were settled by themselves.
-pub fn Additions.forget_entries(edit self, settled: [(Int, Key, Spot)]) {
+pub fn ListNotes.forget_entries(edit self, settled: [(Int, Key, Spot)]) {
   for (window, key, by), same in settled.group_by(((window, key, spot)) => (window, key, spot.by)) {
-    edit added = @waiting.get((window, key)) else continue
+    edit note = @by_list.get((window, key)) else continue
     identities = Set.of(same.map(((_, _, spot)) => spot.identity))
-    added.retain(entry => not identities.has(keyed.name_of(entry, by)))
+    note.added.retain(entry => not identities.has(keyed.name_of(entry, by)))
   }
 }
 
-pub fn Additions.forget_outside(edit self, scope: Scope) {
-  @waiting.retain(((window, key), _) => covers(scope, window, key))
-  @replaced.retain(((window, key), _) => covers(scope, window, key))
-  @unclear.retain(((window, key)) => covers(scope, window, key))
+pub fn ListNotes.forget_outside(edit self, scope: Scope) {
+  @by_list.retain(((window, key), _) => covers(scope, window, key))
 }
 
 pub data WouldBringBack { entries: Map<Key, List<Text>> }
@@ -172,7 +171,7 @@ pub WouldBringBack is Shown {
 }
 
 // Fails if a list or a set in `taken` has an entry that the file lacks and `windows` didn't add.
-pub fn Additions.check_taking(self, windows: [Int], file: Version, taken: Version, keying: Keying) {
+pub fn ListNotes.check_taking(self, windows: [Int], file: Version, taken: Version, keying: Keying) {
   claim succeeds
     == every key: Key, entry: Text { @may_take(windows, file, taken, keying, key, entry) }
 
@@ -190,7 +189,7 @@ pub fn Additions.check_taking(self, windows: [Int], file: Version, taken: Versio
   if not by_key.is_empty() { fail WouldBringBack { entries: by_key } }
 }
 
-pub fn Additions.returning(
+pub fn ListNotes.returning(
   self,
   windows: [Int],
   file: Version,
@@ -203,12 +202,12 @@ pub fn Additions.returning(
   }
 
   some(:list(wanted) | :set(wanted)) = taken.settings.get(key) else return []
-  allowed = names_of(file.entries_at(key), key, keying) + @of_any(windows, key, keying)
+  allowed = names_of(file.entries_at(key), key, keying) + @added_by_any(windows, key, keying)
   without(names_of(wanted, key, keying), allowed)
 }
 
 // The file has the entry as often already, or would with the additions of one of these windows.
-pub spec fn Additions.may_take(
+pub spec fn ListNotes.may_take(
   self,
   windows: [Int],
   file: Version,
@@ -223,14 +222,14 @@ pub spec fn Additions.may_take(
   lacking <= 0 or any window in windows { lacking <= @times_new(window, key, keying, entry) }
 }
 
-spec fn Additions.times_new(self, window: Int, key: Key, keying: Keying, name: Text) -> Int {
+spec fn ListNotes.times_new(self, window: Int, key: Key, keying: Keying, name: Text) -> Int {
   by = keying.get(key) else return @times_added(window, key, name)
-  edits = times(keyed.identities_of(@replaced_in(window, key, by), by), name)
-  max(times(names_of(@of(window, key), key, keying), name) - edits, 0)
+  edits = times(keyed.identities_of(@of(window, key).replaced_under(by), by), name)
+  max(times(names_of(@of(window, key).added, key, keying), name) - edits, 0)
 }
 
 // As in a merge, an addition that two windows both made counts once.
-fn Additions.of_any(self, windows: [Int], key: Key, keying: Keying) -> List<Text> {
+fn ListNotes.added_by_any(self, windows: [Int], key: Key, keying: Keying) -> List<Text> {
   claim every window in windows, entry: Text {
     times(result, entry) >= @times_new(window, key, keying, entry)
   }
@@ -242,6 +241,42 @@ fn Additions.of_any(self, windows: [Int], key: Key, keying: Keying) -> List<Text
   }
 
   var added = List<Text>()
-  for window in windows { added += without(@new_in(window, key, keying), added) }
+  for window in windows {
+    added += without(@of(window, key).new_entries(key, keying), added)
+  }
+
   added
+}
+
+// The ledger has a table for each field of a note, under the names that earlier releases read.
+data Tables {
+  waiting: Map<(Int, Key), List<Text>> = Map(),
+  replaced: Map<(Int, Key), Replaced> = Map(),
+  unclear: Set<(Int, Key)> = Set(),
+}
+
+pub Tables is Json { omits_defaults = true }
+
+pub ListNotes is StandIn {
+  fn stand_in(self) -> Tables {
+    var tables = Tables {}
+    for list, note in @by_list {
+      if not note.added.is_empty() { tables.waiting[list] = note.added }
+      if note.replaced is some(replaced) { tables.replaced[list] = replaced }
+      if note.is_over_repeats { tables.unclear.add(list) }
+    }
+
+    tables
+  }
+
+  fn from_stand_in(take tables: Tables) -> ListNotes? {
+    var by_list = Map<(Int, Key), Note>()
+    for list, added in take tables.waiting { by_list[list] = Note { added } }
+    for list, replaced in take tables.replaced {
+      by_list.get_or_insert(list, blank).replaced = replaced
+    }
+
+    for list in tables.unclear { by_list.get_or_insert(list, blank).is_over_repeats = true }
+    ListNotes { by_list }
+  }
 }
