@@ -1,7 +1,7 @@
 // The list of changes that couldn't be merged, and wait for the user to take or drop them.
 import json { Json }
 import ./keyed { Spot }
-import ./keys { Key }
+import ./setting_paths { SettingPath }
 import ./latest { Won }
 import ./list_notes { ListNotes, Scope }
 import ./merge { Held, is_whole }
@@ -18,9 +18,9 @@ pub fn Clash.adders(self) -> List<Int> {
 }
 
 // The entry that it holds for each of its windows, if it's for a whole one.
-pub fn Clash.whole_entries(self) -> List<(Int, Key, Spot)> {
-  (:entry(spot), [key]) = (@offer.part, @offer.subject.roots) else return []
-  if spot.member is none { @windows.map(window => (window, key, spot)) } else { [] }
+pub fn Clash.whole_entries(self) -> List<(Int, SettingPath, Spot)> {
+  (:entry(spot), [path]) = (@offer.part, @offer.subject.roots) else return []
+  if spot.member is none { @windows.map(window => (window, path, spot)) } else { [] }
 }
 
 pub data Clashes { list: List<Clash> = [], last_number: Int = 0, notes: ListNotes = ListNotes {} }
@@ -28,7 +28,7 @@ pub data Clashes { list: List<Clash> = [], last_number: Int = 0, notes: ListNote
 pub Clashes is Json { notes as "added" }
 
 // The list of each waiting entry or member, with the key that it clashed under.
-pub fn Clashes.keyed_lists(self) -> List<(Key, Text)> {
+pub fn Clashes.keyed_lists(self) -> List<(SettingPath, Text)> {
   @list.filter_map(clash => {
     :entry(spot) = clash.offer.part else return none
     (clash.offer.subject.roots[0], spot.by)
@@ -60,10 +60,10 @@ pub fn Clashes.record(
   rules: Rules,
 ) {
   // Each change that was held is in an offer of this window's.
-  claim every key, held in combined.held, part: Part {
+  claim every path, held in combined.held, part: Part {
     if has_part(held, part) {
       any subject: Group, wide: Part {
-        is_in(key, subject)
+        is_in(path, subject)
           and includes(wide, part)
           and is_offered(@list, window, subject, wide, mine, file, rules)
       }
@@ -73,8 +73,8 @@ pub fn Clashes.record(
   // So is each setting that it had waiting, with its latest value, except for an order that it won.
   claim every clash in old @list {
     is_won = clash.offer.part is :order
-      and clash.offer.subject.roots is [key]
-      and combined.won.orders.has(key)
+      and clash.offer.subject.roots is [path]
+      and combined.won.orders.has(path)
     if clash.windows.has(window) and not is_won {
       any wide: Part {
         includes(wide, clash.offer.part)
@@ -175,7 +175,7 @@ spec fn is_over(offer: Offer, file: Version, rules: Rules) -> Bool {
 // following it a second time can move them again.
 fn Clash.goes_on(self, window: Int, won: Won) -> Bool {
   @windows.has(window)
-    and not (@offer.part is :order and @offer.subject.roots is [key] and won.orders.has(key))
+    and not (@offer.part is :order and @offer.subject.roots is [path] and won.orders.has(path))
 }
 
 // What the window had waiting, and then what its save left held.
@@ -184,9 +184,9 @@ fn Clashes.subjects_of(self, window: Int, combined: Combined) -> List<(Group, Pa
     if clash.goes_on(window, combined.won) { result.has((clash.offer.subject, clash.offer.part)) }
   }
 
-  claim every key, held in combined.held, part: Part {
+  claim every path, held in combined.held, part: Part {
     if has_part(held, part) {
-      any subject: Group { is_in(key, subject) and result.has((subject, part)) }
+      any subject: Group { is_in(path, subject) and result.has((subject, part)) }
     }
   }
 
@@ -199,7 +199,7 @@ fn Clashes.subjects_of(self, window: Int, combined: Combined) -> List<(Group, Pa
     if clash.goes_on(window, combined.won) { subjects.add((clash.offer.subject, clash.offer.part)) }
   }
 
-  for key, part in combined.held {
+  for path, part in combined.held {
     invariant every done in @list {
       if done.goes_on(window, combined.won) { subjects.has((done.offer.subject, done.offer.part)) }
     }
@@ -210,7 +210,7 @@ fn Clashes.subjects_of(self, window: Int, combined: Combined) -> List<(Group, Pa
         or any subject: Group { is_in(done, subject) and subjects.has((subject, one)) }
     }
 
-    add_parts(edit subjects, combined.groups.subject_of(key), part)
+    add_parts(edit subjects, combined.groups.subject_of(path), part)
   }
 
   subjects.keys()

@@ -98,15 +98,15 @@ test "taking every clash gives each single value that the window changed" (
 
   (before, after) =
     (versions.parse(base.text(), desk.rules), versions.parse(mine.text(), desk.rules))
-  for key, value in after.settings {
-    if value is :single(_) and before.settings.get(key) != value {
-      expect desk.file.settings.get(key) == value
+  for path, value in after.settings {
+    if value is :single(_) and before.settings.get(path) != value {
+      expect desk.file.settings.get(path) == value
     }
   }
 
-  for key, value in before.settings {
-    if value is :single(_) and not after.settings.has(key) {
-      expect not desk.file.settings.has(key)
+  for path, value in before.settings {
+    if value is :single(_) and not after.settings.has(path) {
+      expect not desk.file.settings.has(path)
     }
   }
 }
@@ -126,9 +126,9 @@ test "a clash of orders is over once its list has become a section" {
   expect desk.clashes.list.map(clash => clash.offer.part) == [:value]
 }
 
-fn part_of(version: Version, is_wanted: fn(Key) -> Bool) -> Settings {
+fn part_of(version: Version, is_wanted: fn(SettingPath) -> Bool) -> Settings {
   var part = copy version.settings
-  part.retain((key, _) => is_wanted(key))
+  part.retain((path, _) => is_wanted(path))
   part
 }
 
@@ -150,8 +150,8 @@ fn Desk.check_taking(self, offer: Offer, mine: Version, may_be_stale: Bool) {
         group.roots.any(root => is_under(root, roots) or roots.any(own => is_under(own, [root])))
           and (offer.part is :order or not group.roots.all(root => is_under(root, roots)))
       })
-      :section_is_gone => @file.settings.any((key, value) => {
-        value is not :section and roots.any(root => root != key and is_under(root, [key]))
+      :section_is_gone => @file.settings.any((path, value) => {
+        value is not :section and roots.any(root => root != path and is_under(root, [path]))
       })
       else => false  // The rest are about keyed lists.
     }
@@ -160,23 +160,23 @@ fn Desk.check_taking(self, offer: Offer, mine: Version, may_be_stale: Bool) {
   }
 
   // Every other setting is left alone. A section is only made for a setting that needs it.
-  inside = part_of(taken, key => is_under(key, roots))
-  expect part_of(@file, key => not is_under(key, roots)) == part_of(taken, key => {
-    not is_under(key, roots)
-      and (@file.settings.has(key) or not inside.any((inner, _) => is_under(inner, [key])))
+  inside = part_of(taken, path => is_under(path, roots))
+  expect part_of(@file, path => not is_under(path, roots)) == part_of(taken, path => {
+    not is_under(path, roots)
+      and (@file.settings.has(path) or not inside.any((inner, _) => is_under(inner, [path])))
   })
 
   // She gets what the list of clashes showed her.
   expect inside == offer.proposed(@file, @rules)
   match offer.part {
-    :value => expect inside == part_of(mine, key => is_under(key, roots))
+    :value => expect inside == part_of(mine, path => is_under(path, roots))
     :order => expect with_sorted_lists(taken.settings) == with_sorted_lists(@file.settings)
     :entry(_) => panic("these rules have no keys")
   }
 
   for group in @rules.groups {
-    wholes = [@file, mine].map(version => part_of(version, key => is_under(key, group.roots)))
-    expect wholes.has(part_of(taken, key => is_under(key, group.roots)))
+    wholes = [@file, mine].map(version => part_of(version, path => is_under(path, group.roots)))
+    expect wholes.has(part_of(taken, path => is_under(path, group.roots)))
   }
 }
 

@@ -3,7 +3,7 @@ import scan
 import ./comments
 import ./entries { without }
 import ./keyed
-import ./keys { Key, is_at_or_below }
+import ./setting_paths { SettingPath, is_at_or_below }
 import ./merge { Settings }
 import ./syntax { Block, Item, Node }
 
@@ -69,10 +69,10 @@ pub fn Document.settings(self) -> Settings {
   settings
 }
 
-// Just the settings at these keys and below them.
-pub fn Document.settings_within(self, roots: [Key]) -> Settings {
-  claim every key, _ in result {
-    any root in roots { is_at_or_below(key, root) }
+// Just the settings at these paths and below them.
+pub fn Document.settings_within(self, roots: [SettingPath]) -> Settings {
+  claim every path, _ in result {
+    any root in roots { is_at_or_below(path, root) }
   }
 
   var settings: Settings = Map()
@@ -83,24 +83,24 @@ pub fn Document.settings_within(self, roots: [Key]) -> Settings {
   settings
 }
 
-fn add_settings(edit settings: Settings, key: Key, node: Node) {
+fn add_settings(edit settings: Settings, path: SettingPath, node: Node) {
   claim every added, _ in settings {
-    (old settings).has(added) or key.is_empty() or is_at_or_below(added, key)
+    (old settings).has(added) or path.is_empty() or is_at_or_below(added, path)
   }
 
   match node {
-    :scalar(_) => settings[key] = :single(node.normal())
-    :array(block) => settings[key] = :list(block.present().map(item => item.node.normal()))
+    :scalar(_) => settings[path] = :single(node.normal())
+    :array(block) => settings[path] = :list(block.present().map(item => item.node.normal()))
     :object(block) => {
-      settings[key] = :section
+      settings[path] = :section
       for name, at in block.by_name {
-        add_settings(edit settings, "{key}/{name}", block.items[at].node)
+        add_settings(edit settings, "{path}/{name}", block.items[at].node)
       }
     }
   }
 }
 
-pub fn Document.node_at(self, key: Key) -> Node? { find(@root, keys.steps(key)) }
+pub fn Document.node_at(self, path: SettingPath) -> Node? { find(@root, setting_paths.steps(path)) }
 
 fn find(block: Block, steps: [Text]) -> read Node? {
   from block
@@ -111,25 +111,25 @@ fn find(block: Block, steps: [Text]) -> read Node? {
   find(inner, steps[1..])
 }
 
-fn Document.array_at(self, key: Key) -> Block {
-  if @node_at(key) is some(:array(block)) { block } else { Block {} }
+fn Document.array_at(self, path: SettingPath) -> Block {
+  if @node_at(path) is some(:array(block)) { block } else { Block {} }
 }
 
 // It's empty if the setting isn't an array.
-pub fn Document.items_at(self, key: Key) -> [Item] {
+pub fn Document.items_at(self, path: SettingPath) -> [Item] {
   from self
 
-  if find(@root, keys.steps(key)) is some(:array(block)) { block.items } else { [] }
+  if find(@root, setting_paths.steps(path)) is some(:array(block)) { block.items } else { [] }
 }
 
 // The entries in the order that they're written. It's empty if the setting isn't an array.
-pub fn Document.entries_at(self, key: Key) -> List<Text> {
-  @array_at(key).present().map(item => item.node.normal())
+pub fn Document.entries_at(self, path: SettingPath) -> List<Text> {
+  @array_at(path).present().map(item => item.node.normal())
 }
 
-// Any sections that are missing on the way to the key are added.
-pub fn Document.put(edit self, key: Key, take node: Node) {
-  put_below(edit @root, keys.steps(key), node, @layout.indent, @layout.line_end)
+// Any sections that are missing on the way to the path are added.
+pub fn Document.put(edit self, path: SettingPath, take node: Node) {
+  put_below(edit @root, setting_paths.steps(path), node, @layout.indent, @layout.line_end)
 }
 
 // `margin` starts a line at the depth of the block's own braces.
@@ -153,25 +153,25 @@ fn put_below(edit block: Block, steps: [Text], take node: Node, indent: Str, mar
 }
 
 // Gives the setting the value that it has in `donor`.
-pub fn Document.put_whole(edit self, key: Key, donor: Document) {
-  node = donor.node_at(key) else panic("a new value is the donor's")
-  :array(donated) = node else return @put(key, node)
-  var own = @array_at(key)
+pub fn Document.put_whole(edit self, path: SettingPath, donor: Document) {
+  node = donor.node_at(path) else panic("a new value is the donor's")
+  :array(donated) = node else return @put(path, node)
+  var own = @array_at(path)
   has_same_places = own.items.size == donated.items.size
     and (own.items + donated.items).all(item => item.node is :scalar(_))
-  if not has_same_places { return @put_entries(key, donor.entries_at(key), donor) }
+  if not has_same_places { return @put_entries(path, donor.entries_at(path), donor) }
 
   // In a position or a color, a comment is about the place and not the number that's in it.
   for at, edit item in own.items {
     if item.node.normal() != donated.items[at].node.normal() { item.node = donated.items[at].node }
   }
 
-  @put(key, :array(own))
+  @put(path, :array(own))
 }
 
 // Makes the setting an array of these entries, each spelled as it is here or else in `donor`.
-pub fn Document.put_entries(edit self, key: Key, entries: [Text], donor: Document) {
-  (own, donated) = (@array_at(key), donor.array_at(key))
+pub fn Document.put_entries(edit self, path: SettingPath, entries: [Text], donor: Document) {
+  (own, donated) = (@array_at(path), donor.array_at(path))
   has_style = not own.items.is_empty() or not own.closing.is_blank()
   style = if has_style { own } else { donated }
   var pool = own.present() + donated.present(), unused = Map<Text, List<Size>>()
@@ -211,7 +211,7 @@ pub fn Document.put_entries(edit self, key: Key, entries: [Text], donor: Documen
 
   var closing = if has_style { own.closing } else { comments.strip(donated.closing, edit freed) }
   if items.is_empty() and closing.is_blank() { closing = "" }
-  @put(key, :array(Block { items, closing, has_last_comma: style.has_last_comma }))
+  @put(path, :array(Block { items, closing, has_last_comma: style.has_last_comma }))
 }
 
 // The comments above a removed entry may be about something else, so they stay. They're listed
@@ -231,8 +231,14 @@ fn comments_left(items: [Item], kept: Set<Size>) -> Map<Int, List<Item>> {
 
 // As `put_entries`, but an entry that only changes its members is edited where it's written. Each
 // new member is one that `donor` has for that identity.
-pub fn Document.put_keyed(edit self, key: Key, entries: [Text], by: Text, donor: Document) {
-  var own = @array_at(key), arriving = Map<Text, List<Text>>(), leaving = Map<Text, Int>()
+pub fn Document.put_keyed(
+  edit self,
+  path: SettingPath,
+  entries: [Text],
+  by: Text,
+  donor: Document,
+) {
+  var own = @array_at(path), arriving = Map<Text, List<Text>>(), leaving = Map<Text, Int>()
   had = own.items.map(item => item.node.normal())
   for entry in without(had, entries) { leaving.increment(entry) }
   for entry in reverse without(entries, had) {
@@ -240,7 +246,7 @@ pub fn Document.put_keyed(edit self, key: Key, entries: [Text], by: Text, donor:
   }
 
   // If the donor repeats an identity, only the whole value tells which of them is meant.
-  donated = donor.array_at(key).items
+  donated = donor.array_at(path).items
   var sources = Map<Text, Size>()
   for at, item in donated {
     sources[item.node.normal()] = at
@@ -259,9 +265,9 @@ pub fn Document.put_keyed(edit self, key: Key, entries: [Text], by: Text, donor:
   }
 
   is_done =
-    @node_at(key) is some(:array(_)) and own.items.map(item => item.node.normal()) == entries
-  @put(key, :array(own))
-  if not is_done { @put_entries(key, entries, donor) }
+    @node_at(path) is some(:array(_)) and own.items.map(item => item.node.normal()) == entries
+  @put(path, :array(own))
+  if not is_done { @put_entries(path, entries, donor) }
 }
 
 // Edits an entry as a small file of its own, so that it keeps its comments and layout.
@@ -269,19 +275,19 @@ fn with_members(entry: Node, wanted: Node, source: Node) -> Node {
   (before, donor) = (of_entry(entry), of_entry(source))
   (had, has) = (before.settings(), of_entry(wanted).settings())
   var edited = copy before
-  for key, _ in donor.settings() {
-    value = has.get(key) else continue
-    if had.get(key) == value { continue }
+  for path, _ in donor.settings() {
+    value = has.get(path) else continue
+    if had.get(path) == value { continue }
     if value is :section {
-      edited.put(key, :object(Block {}))
+      edited.put(path, :object(Block {}))
     } else {
-      edited.put_whole(key, donor)
+      edited.put_whole(path, donor)
     }
   }
 
   // This comes second, since a new member copies the spacing that a removal may close up.
-  for key in reverse had.keys() {
-    if not has.has(key) and edited.node_at(key) is not none { edited.remove(key) }
+  for path in reverse had.keys() {
+    if not has.has(path) and edited.node_at(path) is not none { edited.remove(path) }
   }
 
   if not edited.has_comments_of(before) { panic("an edited entry has other comments") }
@@ -306,7 +312,9 @@ fn later_spacing(block: Block) -> Text? {
   if block.items.size == 1 and gap.is_empty() { " " } else { gap }
 }
 
-pub fn Document.remove(edit self, key: Key) { remove_below(edit @root, keys.steps(key)) }
+pub fn Document.remove(edit self, path: SettingPath) {
+  remove_below(edit @root, setting_paths.steps(path))
+}
 
 fn remove_below(edit block: Block, steps: [Text]) {
   at = block.by_name[steps[0]]

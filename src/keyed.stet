@@ -1,14 +1,14 @@
 // A keyed list knows its entries by one of their members. Throughout the program, `by` is that
-// member's name, spelled as a step of a key.
+// member's name, spelled as a step of a path.
 import json
 import scan
 import ./entries { merged_times, times, without }
-import ./keys { Key }
+import ./setting_paths { SettingPath }
 import ./merge { changed_keys }
 import ./syntax { Block, Node }
 
 // The member that each keyed list goes by.
-pub type Keying = Map<Key, Text>
+pub type Keying = Map<SettingPath, Text>
 
 // An identity is spelled as in a heading: [file="a.txt"]. That isn't JSON, so it can't be mistaken
 // for an entry that's known by its whole value.
@@ -28,11 +28,11 @@ fn identity_in(entry: Str, by: Text) -> Text? {
 // What an entry is known by: its identity, or else its whole value.
 pub fn name_of(entry: Text, by: Text) -> Text { identity_in(entry, by) else entry }
 
-// The same for each entry of the array at `key`, which needn't be a keyed list.
-pub fn names_of(list: [Text], key: Key, keying: Keying) -> List<Text> {
-  claim keying.has(key) or result == list
+// The same for each entry of the array at `path`, which needn't be a keyed list.
+pub fn names_of(list: [Text], path: SettingPath, keying: Keying) -> List<Text> {
+  claim keying.has(path) or result == list
 
-  by = keying.get(key) else return copy list
+  by = keying.get(path) else return copy list
   list.map(entry => name_of(entry, by))
 }
 

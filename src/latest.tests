@@ -282,24 +282,24 @@ test "a waiting list is won by its next change, unless that would bring back an 
 
 type Names = List<samples.SamplePath> where it.size <= 4
 
-fn list_at(version: Version, key: Key) -> List<Text> {
-  if version.settings.get(key) is some(:list(found) | :set(found)) { found } else { [] }
+fn list_at(version: Version, path: SettingPath) -> List<Text> {
+  if version.settings.get(path) is some(:list(found) | :set(found)) { found } else { [] }
 }
 
 // Whether the window's list has an entry more often than the file and its own additions explain.
-fn remembers(base: Version, mine: Version, file: Version, key: Key) -> Bool {
-  list_at(mine, key).any(entry => {
-    counts = [base, mine, file].map(version => version.entries_at(key).count(one => one == entry))
+fn remembers(base: Version, mine: Version, file: Version, path: SettingPath) -> Bool {
+  list_at(mine, path).any(entry => {
+    counts = [base, mine, file].map(version => version.entries_at(path).count(one => one == entry))
     min(counts[0], counts[1]) > counts[2]
   })
 }
 
 // Whether the setting clashed by itself, and over the repeats of a list.
 fn is_over_repeats(subject: Group, base: Version, mine: Version, file: Version) -> Bool {
-  key = subject.name
-  values = [base, mine, file].map(version => copy version.settings.get(key))
-  if subject.roots != [key] or values.has(:section) { return false }
-  (had, wanted, current) = (list_at(base, key), list_at(mine, key), list_at(file, key))
+  path = subject.name
+  values = [base, mine, file].map(version => copy version.settings.get(path))
+  if subject.roots != [path] or values.has(:section) { return false }
+  (had, wanted, current) = (list_at(base, path), list_at(mine, path), list_at(file, path))
   if values.all(value => value is none | some(:list(_))) {
     return changes_a_repeat(had, current, wanted) or changes_a_repeat(had, wanted, current)
   }
@@ -309,7 +309,7 @@ fn is_over_repeats(subject: Group, base: Version, mine: Version, file: Version) 
 
 // Leaves out the names that would be refused.
 fn fitting(names: [samples.SamplePath], files: [Sample]) -> List<samples.SamplePath> {
-  names.filter(name => not files.any(file => samples.is_inside_array(name.key, file.members)))
+  names.filter(name => not files.any(file => samples.is_inside_array(name.path, file.members)))
 }
 
 test "a save only differs from one without the rule in its covered clashes" (
@@ -319,7 +319,7 @@ test "a save only differs from one without the rule in its covered clashes" (
 ) {
   var plain = samples.rules_with(teams.map(team => fitting(team, files)))
   if fitting([:a_b], files).is_empty() { plain = plain.replace(`, "/a/b"]`, "]") }
-  covered = fitting(names, files).map(name => copy name.key)
+  covered = fitting(names, files).map(name => copy name.path)
   rules = treatments.parse(plain)
   [base, mine, file] =
     files.map(one => versions.parse(one.text(), rules)) else panic("it has three")
@@ -329,7 +329,9 @@ test "a save only differs from one without the rule in its covered clashes" (
   for clash in clashes_in_ledger() {
     roots = clash.offer.subject.roots
     returns_one = clash.offer.part is :value
-      and mine.settings.any((key, _) => is_under(key, roots) and remembers(base, mine, file, key))
+      and mine.settings.any(
+        (path, _) => is_under(path, roots) and remembers(base, mine, file, path)
+      )
     if returns_one
         or is_over_repeats(clash.offer.subject, base, mine, file)
         or not roots.all(root => is_under(root, covered)) {
@@ -337,10 +339,10 @@ test "a save only differs from one without the rule in its covered clashes" (
       continue
     }
 
-    expected.retain((key, _) => not is_under(key, roots))
-    for key, value in clash.offer.proposed(versions.parse(io.read("s"), rules), rules) {
-      for parent in keys.parents(key) { expected[parent] = :section }
-      expected[key] = value
+    expected.retain((path, _) => not is_under(path, roots))
+    for path, value in clash.offer.proposed(versions.parse(io.read("s"), rules), rules) {
+      for parent in setting_paths.parents(path) { expected[parent] = :section }
+      expected[path] = value
     }
   }
 
@@ -352,8 +354,11 @@ test "a save only differs from one without the rule in its covered clashes" (
 
   // Unlike a take, the save may also remove a section that it has emptied.
   found = versions.parse(io.read("s"), rules).settings
-  expected.retain((key, value) => {
-    value is not :section or found.has(key) or mine.settings.has(key) or not base.settings.has(key)
+  expected.retain((path, value) => {
+    value is not :section
+      or found.has(path)
+      or mine.settings.has(path)
+      or not base.settings.has(path)
   })
 
   expect found == expected

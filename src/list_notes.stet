@@ -3,11 +3,12 @@
 import json { Json }
 import ./entries { times, without }
 import ./keyed { Keying, Spot, names_of }
-import ./keys { Key }
+import ./setting_paths { SettingPath }
 import ./merge { Held, is_whole }
 import ./versions { Version }
 
-pub data ListNotes { by_list: Map<(Int, Key), Note> = Map() }  // by a window's number and an array
+// by a window's number and an array
+pub data ListNotes { by_list: Map<(Int, SettingPath), Note> = Map() }
 
 // It has whole values whatever the rules are, since a list may gain or lose its key meanwhile.
 data Note {
@@ -25,10 +26,12 @@ data Replaced { objects: List<Text>, by: Text? }
 
 const blank = Note {}
 
-fn ListNotes.of(self, window: Int, key: Key) -> read Note { @by_list.get((window, key)) else blank }
+fn ListNotes.of(self, window: Int, path: SettingPath) -> read Note {
+  @by_list.get((window, path)) else blank
+}
 
-pub fn ListNotes.is_over_repeats(self, window: Int, key: Key) -> Bool {
-  @of(window, key).is_over_repeats
+pub fn ListNotes.is_over_repeats(self, window: Int, path: SettingPath) -> Bool {
+  @of(window, path).is_over_repeats
 }
 
 // Without a record that suits this key, as from an earlier release, any addition may be an edit.
@@ -38,17 +41,17 @@ fn Note.replaced_under(self, by: Text?) -> List<Text> {
 }
 
 // What the additions are known by, leaving out the edits to a keyed list.
-fn Note.new_entries(self, key: Key, keying: Keying) -> List<Text> {
-  by = keying.get(key) else return @added
-  without(names_of(@added, key, keying), keyed.identities_of(@replaced_under(by), by))
+fn Note.new_entries(self, path: SettingPath, keying: Keying) -> List<Text> {
+  by = keying.get(path) else return @added
+  without(names_of(@added, path, keying), keyed.identities_of(@replaced_under(by), by))
 }
 
-pub spec fn ListNotes.times_added(self, window: Int, key: Key, entry: Text) -> Int {
-  if @by_list.get((window, key)) is some(note) { times(note.added, entry) } else { 0 }
+pub spec fn ListNotes.times_added(self, window: Int, path: SettingPath, entry: Text) -> Int {
+  if @by_list.get((window, path)) is some(note) { times(note.added, entry) } else { 0 }
 }
 
-pub spec fn times_at(version: Version, key: Key, entry: Text) -> Int {
-  times(version.entries_at(key), entry)
+pub spec fn times_at(version: Version, path: SettingPath, entry: Text) -> Int {
+  times(version.entries_at(path), entry)
 }
 
 // A save's additions only wait if it's held, but its removals undo earlier additions either way.
@@ -58,24 +61,24 @@ pub fn ListNotes.note_save(
   window: Int,
   base: Version,
   mine: Version,
-  held: Map<Key, Held>,
+  held: Map<SettingPath, Held>,
   keying: Keying,
 ) {
-  claim every other: Int, key: Key, entry: Text {
-    before = (old self).times_added(other, key, entry)
-    is_keyed_merge = other == window and keying.has(key) and not is_whole(held.get(key))
+  claim every other: Int, path: SettingPath, entry: Text {
+    before = (old self).times_added(other, path, entry)
+    is_keyed_merge = other == window and keying.has(path) and not is_whole(held.get(path))
     is_keyed_merge
-      or @times_added(other, key, entry)
-        == if other == window and mine.at(key) != base.at(key) {
-          after_save(before, base, mine, key, entry, held)
+      or @times_added(other, path, entry)
+        == if other == window and mine.at(path) != base.at(path) {
+          after_save(before, base, mine, path, entry, held)
         } else {
           before
         }
   }
 
   changed = Set.of(merge.changed_keys(base.settings, mine.settings))
-  for key in changed {
-    invariant every other: Int, done: Key, entry: Text {
+  for path in changed {
+    invariant every other: Int, done: SettingPath, entry: Text {
       before = (old self).times_added(other, done, entry)
       is_done = other == window and changed.has(done) and not _rest.has(done)
       is_keyed_merge = other == window and keying.has(done) and not is_whole(held.get(done))
@@ -84,13 +87,16 @@ pub fn ListNotes.note_save(
           == if is_done { after_save(before, base, mine, done, entry, held) } else { before }
     }
 
-    if held.get(key) is not some(:value | :repeats) and not @by_list.has((window, key)) { continue }
-    note = @of(window, key)
-      .updated(base.entries_at(key), mine.entries_at(key), held.get(key), keying.get(key))
+    if held.get(path) is not some(:value | :repeats) and not @by_list.has((window, path)) {
+      continue
+    }
+
+    note = @of(window, path)
+      .updated(base.entries_at(path), mine.entries_at(path), held.get(path), keying.get(path))
     if note == blank {
-      _ = @by_list.swap_remove((window, key))
+      _ = @by_list.swap_remove((window, path))
     } else {
-      @by_list[(window, key)] = note
+      @by_list[(window, path)] = note
     }
   }
 }
@@ -124,48 +130,51 @@ spec fn after_save(
   before: Int,
   base: Version,
   mine: Version,
-  key: Key,
+  path: SettingPath,
   entry: Text,
-  held: Map<Key, Held>,
+  held: Map<SettingPath, Held>,
 ) -> Int {
-  gain = times_at(mine, key, entry) - times_at(base, key, entry)
-  if gain > 0 and not is_whole(held.get(key)) { before } else { max(before + gain, 0) }
+  gain = times_at(mine, path, entry) - times_at(base, path, entry)
+  if gain > 0 and not is_whole(held.get(path)) { before } else { max(before + gain, 0) }
 }
 
 // The windows and the roots of some waiting values.
-pub type Scope = Set<(Int, Key)>
+pub type Scope = Set<(Int, SettingPath)>
 
-fn covers(scope: Scope, window: Int, key: Key) -> Bool {
-  scope.has((window, key)) or keys.parents(key).any(parent => scope.has((window, parent)))
+fn covers(scope: Scope, window: Int, path: SettingPath) -> Bool {
+  scope.has((window, path))
+    or setting_paths.parents(path).any(parent => scope.has((window, parent)))
 }
 
 pub fn ListNotes.forget_inside(edit self, scope: Scope) {
-  @by_list.retain(((window, key), _) => not covers(scope, window, key))
+  @by_list.retain(((window, path), _) => not covers(scope, window, path))
 }
 
 // The file now has the window's whole value for these settings.
-pub fn ListNotes.forget_won(edit self, winner: Int, won: Set<Key>) {
-  @by_list.retain(((window, key), _) => window != winner or not won.has(key))
+pub fn ListNotes.forget_won(edit self, winner: Int, won: Set<SettingPath>) {
+  @by_list.retain(((window, path), _) => window != winner or not won.has(path))
 }
 
 // These entries of keyed lists were settled by themselves.
-pub fn ListNotes.forget_entries(edit self, settled: [(Int, Key, Spot)]) {
-  for (window, key, by), same in settled.group_by(((window, key, spot)) => (window, key, spot.by)) {
-    edit note = @by_list.get((window, key)) else continue
+pub fn ListNotes.forget_entries(edit self, settled: [(Int, SettingPath, Spot)]) {
+  for (window, path, by), same in settled.group_by(
+    ((window, path, spot)) => (window, path, spot.by)
+  ) {
+    edit note = @by_list.get((window, path)) else continue
     identities = Set.of(same.map(((_, _, spot)) => spot.identity))
     note.added.retain(entry => not identities.has(keyed.name_of(entry, by)))
   }
 }
 
 pub fn ListNotes.forget_outside(edit self, scope: Scope) {
-  @by_list.retain(((window, key), _) => covers(scope, window, key))
+  @by_list.retain(((window, path), _) => covers(scope, window, path))
 }
 
-pub data WouldBringBack { entries: Map<Key, List<Text>> }
+pub data WouldBringBack { entries: Map<SettingPath, List<Text>> }
 
 pub WouldBringBack is Shown {
   fn text(self) -> Text {
-    named = @entries.map((key, returning) => "{returning.join(", ")} to {key}").join(" and ")
+    named = @entries.map((path, returning) => "{returning.join(", ")} to {path}").join(" and ")
     "that would bring back {named}, which the file no longer has; to take it anyway, add --restore"
   }
 }
@@ -173,20 +182,20 @@ pub WouldBringBack is Shown {
 // Fails if a list or a set in `taken` has an entry that the file lacks and `windows` didn't add.
 pub fn ListNotes.check_taking(self, windows: [Int], file: Version, taken: Version, keying: Keying) {
   claim succeeds
-    == every key: Key, entry: Text { @may_take(windows, file, taken, keying, key, entry) }
+    == every path: SettingPath, entry: Text { @may_take(windows, file, taken, keying, path, entry) }
 
-  var by_key = Map<Key, List<Text>>()
+  var by_path = Map<SettingPath, List<Text>>()
   changed = merge.changed_keys(file.settings, taken.settings)
-  for at, key in changed {
-    invariant by_key.is_empty() == every done in changed[..at], entry: Text {
+  for at, path in changed {
+    invariant by_path.is_empty() == every done in changed[..at], entry: Text {
       @may_take(windows, file, taken, keying, done, entry)
     }
 
-    returning = @returning(windows, file, taken, keying, key)
-    if not returning.is_empty() { by_key[key] = returning }
+    returning = @returning(windows, file, taken, keying, path)
+    if not returning.is_empty() { by_path[path] = returning }
   }
 
-  if not by_key.is_empty() { fail WouldBringBack { entries: by_key } }
+  if not by_path.is_empty() { fail WouldBringBack { entries: by_path } }
 }
 
 pub fn ListNotes.returning(
@@ -195,15 +204,15 @@ pub fn ListNotes.returning(
   file: Version,
   taken: Version,
   keying: Keying,
-  key: Key,
+  path: SettingPath,
 ) -> List<Text> {
   claim every entry: Text {
-    result.has(entry) != @may_take(windows, file, taken, keying, key, entry)
+    result.has(entry) != @may_take(windows, file, taken, keying, path, entry)
   }
 
-  some(:list(wanted) | :set(wanted)) = taken.settings.get(key) else return []
-  allowed = names_of(file.entries_at(key), key, keying) + @added_by_any(windows, key, keying)
-  without(names_of(wanted, key, keying), allowed)
+  some(:list(wanted) | :set(wanted)) = taken.settings.get(path) else return []
+  allowed = names_of(file.entries_at(path), path, keying) + @added_by_any(windows, path, keying)
+  without(names_of(wanted, path, keying), allowed)
 }
 
 // The file has the entry as often already, or would with the additions of one of these windows.
@@ -213,36 +222,42 @@ pub spec fn ListNotes.may_take(
   file: Version,
   taken: Version,
   keying: Keying,
-  key: Key,
+  path: SettingPath,
   entry: Text,
 ) -> Bool {
-  some(:list(wanted) | :set(wanted)) = taken.at(key) else return true
-  lacking = times(names_of(wanted, key, keying), entry)
-    - times(names_of(file.entries_at(key), key, keying), entry)
-  lacking <= 0 or any window in windows { lacking <= @times_new(window, key, keying, entry) }
+  some(:list(wanted) | :set(wanted)) = taken.at(path) else return true
+  lacking = times(names_of(wanted, path, keying), entry)
+    - times(names_of(file.entries_at(path), path, keying), entry)
+  lacking <= 0 or any window in windows { lacking <= @times_new(window, path, keying, entry) }
 }
 
-spec fn ListNotes.times_new(self, window: Int, key: Key, keying: Keying, name: Text) -> Int {
-  by = keying.get(key) else return @times_added(window, key, name)
-  edits = times(keyed.identities_of(@of(window, key).replaced_under(by), by), name)
-  max(times(names_of(@of(window, key).added, key, keying), name) - edits, 0)
+spec fn ListNotes.times_new(
+  self,
+  window: Int,
+  path: SettingPath,
+  keying: Keying,
+  name: Text,
+) -> Int {
+  by = keying.get(path) else return @times_added(window, path, name)
+  edits = times(keyed.identities_of(@of(window, path).replaced_under(by), by), name)
+  max(times(names_of(@of(window, path).added, path, keying), name) - edits, 0)
 }
 
 // As in a merge, an addition that two windows both made counts once.
-fn ListNotes.added_by_any(self, windows: [Int], key: Key, keying: Keying) -> List<Text> {
+fn ListNotes.added_by_any(self, windows: [Int], path: SettingPath, keying: Keying) -> List<Text> {
   claim every window in windows, entry: Text {
-    times(result, entry) >= @times_new(window, key, keying, entry)
+    times(result, entry) >= @times_new(window, path, keying, entry)
   }
 
   claim every entry: Text {
     times(result, entry) == 0 or any window in windows {
-      times(result, entry) == @times_new(window, key, keying, entry)
+      times(result, entry) == @times_new(window, path, keying, entry)
     }
   }
 
   var added = List<Text>()
   for window in windows {
-    added += without(@of(window, key).new_entries(key, keying), added)
+    added += without(@of(window, path).new_entries(path, keying), added)
   }
 
   added
@@ -250,9 +265,9 @@ fn ListNotes.added_by_any(self, windows: [Int], key: Key, keying: Keying) -> Lis
 
 // The ledger has a table for each field of a note, under the names that earlier releases read.
 data Tables {
-  waiting: Map<(Int, Key), List<Text>> = Map(),
-  replaced: Map<(Int, Key), Replaced> = Map(),
-  unclear: Set<(Int, Key)> = Set(),
+  waiting: Map<(Int, SettingPath), List<Text>> = Map(),
+  replaced: Map<(Int, SettingPath), Replaced> = Map(),
+  unclear: Set<(Int, SettingPath)> = Set(),
 }
 
 pub Tables is Json { omits_defaults = true }
@@ -270,7 +285,7 @@ pub ListNotes is StandIn {
   }
 
   fn from_stand_in(take tables: Tables) -> ListNotes? {
-    var by_list = Map<(Int, Key), Note>()
+    var by_list = Map<(Int, SettingPath), Note>()
     for list, added in take tables.waiting { by_list[list] = Note { added } }
     for list, replaced in take tables.replaced {
       by_list.get_or_insert(list, blank).replaced = replaced

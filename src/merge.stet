@@ -2,7 +2,7 @@
 // window loaded or last saved, `mine` is what it saves now, and `file` is what the shared file has.
 import ./entries { merged_times, times }
 import ./keyed { Keying }
-import ./keys { Key }
+import ./setting_paths { SettingPath }
 import ./repeats { clashes_over_repeats, keeps_repeats }
 
 // Each Text is JSON in its one normal spelling, so that respelling a value isn't a change.
@@ -12,10 +12,10 @@ pub type Value =
   | set(List<Text>)
   | list(List<Text>)
 
-pub type Settings = Map<Key, Value>
+pub type Settings = Map<SettingPath, Value>
 
-// The number of the group that each key is in, if any.
-pub type Grouping = Map<Key, Int>
+// The number of the group that each setting is in, if any.
+pub type Grouping = Map<SettingPath, Int>
 
 // The part of a change that clashed, and is left for the user to settle.
 pub type Held =
@@ -26,7 +26,7 @@ pub type Held =
 
 pub spec fn is_whole(held: Held?) -> Bool { held is some(:value | :repeats) }
 
-pub data Merged { settings: Settings, held: Map<Key, Held> }
+pub data Merged { settings: Settings, held: Map<SettingPath, Held> }
 
 data Outcome { value: Value?, held: Held? = none }
 
@@ -40,99 +40,101 @@ pub fn merge(
   claim if mine == base { result.settings == file and result.held.is_empty() }
 
   // A window never undoes a setting that it didn't change, or makes a clash of it.
-  claim every key: Key {
-    if mine.get(key) == base.get(key) {
-      result.settings.get(key) == file.get(key) and not result.held.has(key)
+  claim every path: SettingPath {
+    if mine.get(path) == base.get(path) {
+      result.settings.get(path) == file.get(path) and not result.held.has(path)
     }
   }
 
   // A group comes whole from the window or whole from the file.
-  claim every a: Key, b: Key {
+  claim every a: SettingPath, b: SettingPath {
     if grouping.has(a) and grouping.get(b) == grouping.get(a) {
       result.settings.get(a) == file.get(a) or result.settings.get(b) == mine.get(b)
     }
   }
 
   // A list or a set only gains an entry that this window added. keyed.stet says so of keyed lists.
-  claim every key: Key, entry: Text {
-    if not keying.has(key) and times_in(mine.get(key), entry) <= times_in(base.get(key), entry) {
-      times_in(result.settings.get(key), entry) <= times_in(file.get(key), entry)
+  claim every path: SettingPath, entry: Text {
+    if not keying.has(path) and times_in(mine.get(path), entry) <= times_in(base.get(path), entry) {
+      times_in(result.settings.get(path), entry) <= times_in(file.get(path), entry)
     }
   }
 
   // It only loses an entry that this window removed.
-  claim every key: Key, entry: Text {
-    if not keying.has(key) and times_in(mine.get(key), entry) >= times_in(base.get(key), entry) {
-      times_in(result.settings.get(key), entry) >= times_in(file.get(key), entry)
+  claim every path: SettingPath, entry: Text {
+    if not keying.has(path) and times_in(mine.get(path), entry) >= times_in(base.get(path), entry) {
+      times_in(result.settings.get(path), entry) >= times_in(file.get(path), entry)
     }
   }
 
   // A list in which a repeated entry was added or removed is never mixed with another.
-  claim every key: Key {
+  claim every path: SettingPath {
     keeps_repeats(
-      base.get(key),
-      mine.get(key),
-      file.get(key),
-      keying.get(key),
-      result.settings.get(key),
-      result.held.get(key),
+      base.get(path),
+      mine.get(path),
+      file.get(path),
+      keying.get(path),
+      result.settings.get(path),
+      result.held.get(path),
     )
   }
 
   // A single value that someone else has set, changed or removed is never overwritten.
-  claim every key: Key {
-    is_single = base.get(key) is some(:single(_)) or file.get(key) is some(:single(_))
-    if is_single and file.get(key) != base.get(key) { result.settings.get(key) == file.get(key) }
+  claim every path: SettingPath {
+    is_single = base.get(path) is some(:single(_)) or file.get(path) is some(:single(_))
+    if is_single and file.get(path) != base.get(path) {
+      result.settings.get(path) == file.get(path)
+    }
   }
 
   // Each change is made or held.
-  claim every key: Key {
-    mine.get(key) == base.get(key)
-      or is_whole(result.held.get(key))
-      or has_change(base.get(key), mine.get(key), file.get(key), result.settings.get(key))
+  claim every path: SettingPath {
+    mine.get(path) == base.get(path)
+      or is_whole(result.held.get(path))
+      or has_change(base.get(path), mine.get(path), file.get(path), result.settings.get(path))
       or is_keyed_merge(
-        base.get(key),
-        mine.get(key),
-        file.get(key),
-        keying.get(key),
-        result.settings.get(key),
-        result.held.get(key),
+        base.get(path),
+        mine.get(path),
+        file.get(path),
+        keying.get(path),
+        result.settings.get(path),
+        result.held.get(path),
       )
   }
 
   // A change is only held if someone else changed that setting or its group.
-  claim every key, _ in result.held {
-    file.get(key) != base.get(key) or any other, group in grouping {
-      grouping.get(key) == group and file.get(other) != base.get(other)
+  claim every path, _ in result.held {
+    file.get(path) != base.get(path) or any other, group in grouping {
+      grouping.get(path) == group and file.get(other) != base.get(other)
     }
   }
 
   // A single value that the window set is written or held, even where a keyed list was.
-  claim every key: Key {
-    if mine.get(key) is some(:single(_)) and mine.get(key) != base.get(key) {
-      result.settings.get(key) == mine.get(key) or is_whole(result.held.get(key))
+  claim every path: SettingPath {
+    if mine.get(path) is some(:single(_)) and mine.get(path) != base.get(path) {
+      result.settings.get(path) == mine.get(path) or is_whole(result.held.get(path))
     }
   }
 
   // Only a list outside a group is held in part.
-  claim every key, part in result.held {
+  claim every path, part in result.held {
     part is :value
-      or (not grouping.has(key)
-        and (part is :repeats or are_lists(base.get(key), mine.get(key), file.get(key))))
+      or (not grouping.has(path)
+        and (part is :repeats or are_lists(base.get(path), mine.get(path), file.get(path))))
   }
 
   // A merge doesn't make a list out of anything else.
-  claim every key: Key {
-    if result.settings.get(key) is some(:list(_)) {
-      mine.get(key) is some(:list(_)) or file.get(key) is some(:list(_))
+  claim every path: SettingPath {
+    if result.settings.get(path) is some(:list(_)) {
+      mine.get(path) is some(:list(_)) or file.get(path) is some(:list(_))
     }
   }
 
   contested = changed_groups(base, file, grouping)
   changed = changed_keys(base, mine)
-  var settings = copy file, held = Map<Key, Held>()
-  for at, key in changed {
-    invariant every done: Key {
+  var settings = copy file, held = Map<SettingPath, Held>()
+  for at, path in changed {
+    invariant every done: SettingPath {
       if changed[..at].has(done) {
         expected = outcome_at(done, base, mine, file, grouping, contested, keying)
         settings.get(done) == expected.value and held.get(done) == expected.held
@@ -154,7 +156,7 @@ pub fn merge(
         )
     }
 
-    invariant every done: Key, entry: Text {
+    invariant every done: SettingPath, entry: Text {
       keying.has(done)
         or is_one_sided(base.get(done), mine.get(done), file.get(done), settings.get(done), entry)
     }
@@ -170,39 +172,44 @@ pub fn merge(
       )
     }
 
-    outcome = outcome_at(key, base, mine, file, grouping, contested, keying)
-    if outcome.value is some(value) { settings[key] = value } else { _ = settings.swap_remove(key) }
-    if outcome.held is some(part) { held[key] = part }
+    outcome = outcome_at(path, base, mine, file, grouping, contested, keying)
+    if outcome.value is some(value) {
+      settings[path] = value
+    } else {
+      _ = settings.swap_remove(path)
+    }
+
+    if outcome.held is some(part) { held[path] = part }
   }
 
   Merged { settings, held }
 }
 
-// The keys that were removed, and then those that were added or given another value.
-pub fn changed_keys<V: Equal + Copy>(before: Map<Key, V>, after: Map<Key, V>) -> List<Key> {
-  claim every key: Key { result.has(key) == (after.get(key) != before.get(key)) }
+// The paths or names that were removed, and then those that were added or given another value.
+pub fn changed_keys<V: Equal + Copy>(before: Map<Text, V>, after: Map<Text, V>) -> List<Text> {
+  claim every name: Text { result.has(name) == (after.get(name) != before.get(name)) }
 
-  before.keys().filter(key => not after.has(key))
-    + after.keys().filter(key => after.get(key) != before.get(key))
+  before.keys().filter(name => not after.has(name))
+    + after.keys().filter(name => after.get(name) != before.get(name))
 }
 
 fn changed_groups(base: Settings, file: Settings, grouping: Grouping) -> Set<Int> {
-  claim every key, group in grouping { file.get(key) == base.get(key) or result.has(group) }
+  claim every path, group in grouping { file.get(path) == base.get(path) or result.has(group) }
   claim every found in result {
-    any key, group in grouping { group == found and file.get(key) != base.get(key) }
+    any path, group in grouping { group == found and file.get(path) != base.get(path) }
   }
 
   var groups = Set<Int>()
-  for key, group in grouping {
-    if file.get(key) != base.get(key) { groups.add(group) }
+  for path, group in grouping {
+    if file.get(path) != base.get(path) { groups.add(group) }
   }
 
   groups
 }
 
-// What becomes of a key that the window changed. The file has changed the `contested` groups.
+// What becomes of a setting that the window changed. The file has changed the `contested` groups.
 fn outcome_at(
-  key: Key,
+  path: SettingPath,
   base: Settings,
   mine: Settings,
   file: Settings,
@@ -211,36 +218,36 @@ fn outcome_at(
   keying: Keying,
 ) -> Outcome {
   claim every entry: Text {
-    keying.has(key)
-      or grouping.has(key)
-      or is_one_sided(base.get(key), mine.get(key), file.get(key), result.value, entry)
+    keying.has(path)
+      or grouping.has(path)
+      or is_one_sided(base.get(path), mine.get(path), file.get(path), result.value, entry)
   }
 
   claim is_whole(result.held)
-    or has_change(base.get(key), mine.get(key), file.get(key), result.value)
+    or has_change(base.get(path), mine.get(path), file.get(path), result.value)
     or is_keyed_merge(
-      base.get(key),
-      mine.get(key),
-      file.get(key),
-      keying.get(key),
+      base.get(path),
+      mine.get(path),
+      file.get(path),
+      keying.get(path),
       result.value,
       result.held,
     )
 
-  claim grouping.has(key)
+  claim grouping.has(path)
     or keeps_repeats(
-      base.get(key),
-      mine.get(key),
-      file.get(key),
-      keying.get(key),
+      base.get(path),
+      mine.get(path),
+      file.get(path),
+      keying.get(path),
       result.value,
       result.held,
     )
 
-  group = grouping.get(key)
-    else return merge_value(base.get(key), mine.get(key), file.get(key), keying.get(key))
-  if contested.has(group) { return Outcome { value: file.get(key), held: :value } }
-  Outcome { value: mine.get(key) }
+  group = grouping.get(path)
+    else return merge_value(base.get(path), mine.get(path), file.get(path), keying.get(path))
+  if contested.has(group) { return Outcome { value: file.get(path), held: :value } }
+  Outcome { value: mine.get(path) }
 }
 
 fn merge_value(base: Value?, mine: Value?, file: Value?, key_member: Text? = none) -> Outcome {
@@ -297,29 +304,29 @@ fn keyed_outcome(merged: keyed.Merged, mine: Value?, file: Value?) -> Outcome {
   }
 }
 
-// Gives the window the members and the removals that are held in the keyed list at `key`.
-pub fn Merged.win_spots(edit self, key: Key, by: Text, mine: Value?, file: Value?) {
-  claim every other: Key {
-    if other == key and (old @held).get(key) is some(:keyed(_)) {
-      @held.get(key) is none | some(:keyed(_))
+// Gives the window the members and the removals that are held in the keyed list at `path`.
+pub fn Merged.win_spots(edit self, path: SettingPath, by: Text, mine: Value?, file: Value?) {
+  claim every other: SettingPath {
+    if other == path and (old @held).get(path) is some(:keyed(_)) {
+      @held.get(path) is none | some(:keyed(_))
     } else {
       @settings.get(other) == (old @settings).get(other)
         and @held.get(other) == (old @held).get(other)
     }
   }
 
-  some(:keyed(waiting)) = @held.get(key) else return
+  some(:keyed(waiting)) = @held.get(path) else return
   if waiting.spots.is_empty() { return }
 
-  merged = keyed.Merged { entries: entries_of(@settings.get(key)), waiting }
+  merged = keyed.Merged { entries: entries_of(@settings.get(path)), waiting }
   outcome = keyed_outcome(keyed.win(merged, entries_of(mine), by), mine, file)
   if outcome.value is some(value) {
-    @settings[key] = value
+    @settings[path] = value
   } else {
-    @settings.retain((other, _) => other != key)  // New settings are written in this order.
+    @settings.retain((other, _) => other != path)  // New settings are written in this order.
   }
 
-  if outcome.held is some(part) { @held[key] = part } else { _ = @held.swap_remove(key) }
+  if outcome.held is some(part) { @held[path] = part } else { _ = @held.swap_remove(path) }
 }
 
 // The list has what merging by identity gave, and what that left waiting is held.

@@ -1,6 +1,6 @@
 // Reads "x=1 y=2" as two single values.
 fn singles(text: Str) -> Settings {
-  var settings = Map<Key, Value>()
+  var settings = Map<SettingPath, Value>()
   for word in text.words() { settings[word[..1]] = :single(word[2..]) }
   settings
 }

@@ -3,7 +3,7 @@ import json { Json }
 import ./document { Document }
 import ./entries
 import ./keyed { Keying, Spot }
-import ./keys { Key }
+import ./setting_paths { SettingPath }
 import ./merge { Settings, Value, times_in }
 import ./syntax { Block, Item, Node }
 import ./treatments { Group, Rules, is_in }
@@ -23,11 +23,11 @@ pub type Offer {
 pub Offer is Json { order_key as "key_member" }
 
 pub fn offer_of(version: Version, subject: Group, part: Part, rules: Rules) -> Offer {
-  order_key = if part is :order and subject.roots is [key] { rules.keying.get(key) } else { none }
+  order_key = if part is :order and subject.roots is [path] { rules.keying.get(path) } else { none }
   Offer { subject, part, excerpt: excerpt(version, subject.roots, part), order_key }
 }
 
-fn excerpt(version: Version, roots: [Key], part: Part) -> Text {
+fn excerpt(version: Version, roots: [SettingPath], part: Part) -> Text {
   var written = document.empty()
   for root in roots {
     if part is :entry(spot) {
@@ -46,8 +46,8 @@ pub fn Offer.is_intact(self) -> Bool {
   written = document.parse(@excerpt) catch _ { return false }
   if not @subject.roots.all(root => root.starts_with("/")) { return false }
   :entry(spot) = @part else return true
-  [key] = @subject.roots else return false
-  match written.items_at(key) {
+  [path] = @subject.roots else return false
+  match written.items_at(path) {
     [] => spot.member is none
     [item] => keyed.identity_of(item.node, spot.by) == spot.identity
     else => false
@@ -64,15 +64,15 @@ pub fn Offer.entry(self) -> Node? { @written().items_at(@subject.roots[0]).first
 // The key that its list had when it clashed, if any. An entry's is part of the name of its spot.
 fn Offer.own_keying(self) -> Keying {
   key_member = if @part is :entry(spot) { spot.by } else { @order_key }
-  (some(by), [key]) = (key_member, @subject.roots) else return Map()
-  Map.of_pairs([(key, by)])
+  (some(by), [path]) = (key_member, @subject.roots) else return Map()
+  Map.of_pairs([(path, by)])
 }
 
 // What tells entries apart, to order or count them. A list that has lost its key goes by the
 // offer's.
 pub fn Offer.keying(self, rules: Rules) -> Keying {
   var keying = copy rules.keying
-  for key, by in @own_keying() { _ = keying.get_or_insert(key, by) }
+  for path, by in @own_keying() { _ = keying.get_or_insert(path, by) }
   keying
 }
 
@@ -87,19 +87,19 @@ pub fn Offer.heading(self) -> Text {
 }
 
 // An offer without its spelling or its subject's name, which can differ from one merge to the next.
-pub data Meaning { roots: List<Key>, part: Part, values: List<(Key, Value)> }
+pub data Meaning { roots: List<SettingPath>, part: Part, values: List<(SettingPath, Value)> }
 
 pub fn Offer.meaning(self, rules: Rules) -> Meaning {
   var settings = rules.classify(@written().settings())
 
   // An edit isn't a move, so it doesn't make another order.
   if @part is :order {
-    for key, edit value in settings {
-      if value is :list(found) { value = :list(keyed.names_of(found, key, @keying(rules))) }
+    for path, edit value in settings {
+      if value is :list(found) { value = :list(keyed.names_of(found, path, @keying(rules))) }
     }
   }
 
-  values = settings.keys().sorted().map(key => (key, settings[key]))
+  values = settings.keys().sorted().map(path => (path, settings[path]))
   Meaning { roots: @subject.roots.sorted(), part: @part, values }
 }
 
@@ -112,7 +112,7 @@ pub fn Offer.current(self, file: Version, rules: Rules) -> Settings {
 // The subject's settings as the window had them.
 pub fn Offer.wanted(self, rules: Rules) -> Settings {
   claim rules.has_classified(result)
-  claim every key, _ in result { is_in(key, @subject) }
+  claim every path, _ in result { is_in(path, @subject) }
 
   rules.classify(@written().settings_within(@subject.roots))
 }
@@ -134,23 +134,23 @@ pub fn Offer.is_met(self, file: Version, rules: Rules) -> Bool {
 // Only the lists that clashed are reordered, and not those in a section that has replaced one.
 pub fn with_order(
   take settings: Settings,
-  lists: [Key],
+  lists: [SettingPath],
   wanted: Settings,
   keying: Keying,
 ) -> Settings {
-  claim every other: Key {
+  claim every other: SettingPath {
     is_reordered((old settings).get(other), result.get(other), lists.has(other))
   }
 
-  for key in lists {
-    if settings.get(key) is some(:list(found)) and wanted.get(key) is some(:list(preferred)) {
-      own = if keying.get(key) is some(by) {
+  for path in lists {
+    if settings.get(path) is some(:list(found)) and wanted.get(path) is some(:list(preferred)) {
+      own = if keying.get(path) is some(by) {
         keyed.counterparts(found, preferred, by)
       } else {
         preferred
       }
 
-      settings[key] = :list(entries.reorder(own, found))
+      settings[path] = :list(entries.reorder(own, found))
     }
   }
 
@@ -167,15 +167,15 @@ pub spec fn has_same_entries(before: Value?, after: Value?) -> Bool {
     and every entry: Text { times_in(after, entry) == times_in(before, entry) }
 }
 
-fn heading_of(key: Key, spot: Spot) -> Text {
-  key + spot.identity + (spot.member.map(name => "/{name}") else "")
+fn heading_of(path: SettingPath, spot: Spot) -> Text {
+  path + spot.identity + (spot.member.map(name => "/{name}") else "")
 }
 
 // What these entries have at the spot, as a setting that's named by its heading.
-fn as_setting(key: Key, spot: Spot, found: [Node]) -> Settings {
+fn as_setting(path: SettingPath, spot: Spot, found: [Node]) -> Settings {
   values = found.map(entry => spot.value_in(entry))
   if values is [] | [none] { return Map() }
   Map.of_pairs([
-    (heading_of(key, spot), :single(values.map(one => one else "not set").join(" and "))),
+    (heading_of(path, spot), :single(values.map(one => one else "not set").join(" and "))),
   ])
 }

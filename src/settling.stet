@@ -4,7 +4,7 @@ import printf
 import ./list_notes { ListNotes }
 import ./clashes { Clash, Clashes }
 import ./keyed { Spot }
-import ./keys { Key }
+import ./setting_paths { SettingPath }
 import ./merge { Settings, Value }
 import ./offers { Offer }
 import ./places { Place }
@@ -46,7 +46,7 @@ pub fn report(place: Place) -> List<Text> {
 }
 
 // The offers for one place share a heading.
-fn place_of(offer: Offer) -> (List<Key>, Spot?) {
+fn place_of(offer: Offer) -> (List<SettingPath>, Spot?) {
   (offer.subject.roots.sorted(), if offer.part is :entry(spot) { spot } else { none })
 }
 
@@ -59,10 +59,10 @@ fn describe_clash(clash: Clash, heading: Str, shared: SharedFile) -> Text {
 
 fn describe(settings: Settings, heading: Str) -> Text {
   if settings.is_empty() { return "not set" }
-  filled_sections = Set.of(settings.keys().flat_map(key => keys.parents(key)))
-  parts = settings.filter_map((key, value) => {
-    if filled_sections.has(key) { return none }
-    if key == heading { as_json(value) } else { "{key} = {as_json(value)}" }
+  filled_sections = Set.of(settings.keys().flat_map(path => setting_paths.parents(path)))
+  parts = settings.filter_map((path, value) => {
+    if filled_sections.has(path) { return none }
+    if path == heading { as_json(value) } else { "{path} = {as_json(value)}" }
   })
 
   parts.join(", ")

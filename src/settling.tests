@@ -47,8 +47,8 @@ fn name_of(word: Str) -> Name {
 
 fn members_of(settings: Settings) -> Members {
   var members: Members = Map()
-  for key, value in settings {
-    names = keys.steps(key).map(step => name_of(step))
+  for path, value in settings {
+    names = setting_paths.steps(path).map(step => name_of(step))
     leaf: Leaf = match value {
       :section => {
         members[names[0]] = :section(Map())
@@ -70,11 +70,11 @@ fn members_of(settings: Settings) -> Members {
 
 // A change that a window saved and the file doesn't have: to a setting, or to the order of a pair
 // of its entries.
-data Debt { window: Int, key: Key, pair: (Text, Text)? = none }
+data Debt { window: Int, path: SettingPath, pair: (Text, Text)? = none }
 
 // An entry that a window added in a save that may still be waiting. It certainly is if the file
 // lacked the entry after that save.
-data Addition { window: Int, key: Key, entry: Text, is_certain: Bool }
+data Addition { window: Int, path: SettingPath, entry: Text, is_certain: Bool }
 
 type Office {
   place: Place,
@@ -105,12 +105,12 @@ fn entries_in(value: Value?) -> List<Text>? {
 }
 
 // The entries that `after` has and `before` lacks. No list here repeats one.
-fn gained(before: Settings, after: Settings) -> List<(Key, Text)> {
-  after.keys().flat_map(key => {
-    had = entries_in(before.get(key)) else []
-    (entries_in(after.get(key)) else [])
+fn gained(before: Settings, after: Settings) -> List<(SettingPath, Text)> {
+  after.keys().flat_map(path => {
+    had = entries_in(before.get(path)) else []
+    (entries_in(after.get(path)) else [])
       .filter(entry => not had.has(entry))
-      .map(entry => (key, entry))
+      .map(entry => (path, entry))
   })
 }
 
@@ -135,23 +135,23 @@ fn Office.save(edit self, id: WindowId, members: Members, closes: Bool) {
 
   after = @file()
   (removed, merged, lacking) = (gained(mine, base), gained(before, after), gained(after, mine))
-  @additions.retain(one => one.window != window or not removed.has((one.key, one.entry)))
-  for (key, entry) in gained(base, mine) {
-    if merged.has((key, entry)) { continue }
-    @additions.push(Addition { window, key, entry, is_certain: lacking.has((key, entry)) })
+  @additions.retain(one => one.window != window or not removed.has((one.path, one.entry)))
+  for (path, entry) in gained(base, mine) {
+    if merged.has((path, entry)) { continue }
+    @additions.push(Addition { window, path, entry, is_certain: lacking.has((path, entry)) })
   }
 
-  for key in base.keys() + mine.keys() {
-    (was, value) = (base.get(key), mine.get(key))
+  for path in base.keys() + mine.keys() {
+    (was, value) = (base.get(path), mine.get(path))
     if was == value { continue }
-    is_merged_by_entry = entries_in(before.get(key)) is not none
-      and has_entry_changes(was, value, after.get(key)) == true
-    if not is_merged_by_entry { @debts.add(Debt { window, key }) }
+    is_merged_by_entry = entries_in(before.get(path)) is not none
+      and has_entry_changes(was, value, after.get(path)) == true
+    if not is_merged_by_entry { @debts.add(Debt { window, path }) }
     found = entries_in(value) else []
     for at, first in found {
       for second in found[at + 1..] {
         if is_in_order(was, (first, second)) == false {
-          @debts.add(Debt { window, key, pair: (first, second) })
+          @debts.add(Debt { window, path, pair: (first, second) })
         }
       }
     }
@@ -159,7 +159,7 @@ fn Office.save(edit self, id: WindowId, members: Members, closes: Bool) {
 }
 
 fn Office.is_unpaid(self, debt: Debt, file: Settings) -> Bool {
-  (mine, now) = (@latest[debt.window].get(debt.key), file.get(debt.key))
+  (mine, now) = (@latest[debt.window].get(debt.path), file.get(debt.path))
   if debt.pair is some(pair) {
     return is_in_order(mine, pair) == true and is_in_order(now, pair) == false
   }
@@ -170,19 +170,19 @@ fn Office.is_unpaid(self, debt: Debt, file: Settings) -> Bool {
 
 fn answers(clash: Clash, debt: Debt) -> Bool {
   clash.windows.has(debt.window)
-    and is_under(debt.key, clash.offer.subject.roots)
+    and is_under(debt.path, clash.offer.subject.roots)
     and (clash.offer.part is :value or debt.pair is not none)
 }
 
 fn holds(clash: Clash, addition: Addition) -> Bool {
-  answers(clash, Debt { window: addition.window, key: addition.key })
+  answers(clash, Debt { window: addition.window, path: addition.path })
 }
 
 // Takes the clash, with --restore if it needs that. Returns false if it's refused for another
 // reason.
 fn Office.accept(self, clash: Clash) -> Bool {
   (before, waiting) = (@file(), clashes_in_ledger())
-  var named = List<(Key, Text)>()
+  var named = List<(SettingPath, Text)>()
   accept(@place, clash.number, restore: false) catch e {
     expect @file() == before and clashes_in_ledger() == waiting
     WouldBringBack(refusal) = e else {
@@ -190,7 +190,7 @@ fn Office.accept(self, clash: Clash) -> Bool {
       return false
     }
 
-    for key, returning in refusal.entries { named += returning.map(entry => (key, entry)) }
+    for path, returning in refusal.entries { named += returning.map(entry => (path, entry)) }
     accept(@place, clash.number, restore: true)
   }
 
@@ -198,7 +198,7 @@ fn Office.accept(self, clash: Clash) -> Bool {
   new_entries = gained(before, @file())
   expect named.all(entry => new_entries.has(entry))
   for entry in new_entries {
-    own = @additions.filter(one => holds(clash, one) and (one.key, one.entry) == entry)
+    own = @additions.filter(one => holds(clash, one) and (one.path, one.entry) == entry)
     expect if named.has(entry) { not own.any(one => one.is_certain) } else { not own.is_empty() }
   }
 
@@ -217,9 +217,9 @@ fn Office.settle(edit self, clash: Clash, takes: Bool) {
   @additions.retain(one => not holds(clash, one))
 }
 
-fn within(settings: Settings, roots: [Key]) -> Settings {
+fn within(settings: Settings, roots: [SettingPath]) -> Settings {
   var part = copy settings
-  part.retain((key, _) => is_under(key, roots))
+  part.retain((path, _) => is_under(path, roots))
   part
 }
 
@@ -229,7 +229,7 @@ fn Office.check(edit self) {
   for debt in @debts { expect waiting.any(clash => answers(clash, debt)) }
   @additions.retain(one => waiting.any(clash => holds(clash, one)))
 
-  var values = Set<(List<Key>, Bool, List<(Key, Value)>)>()
+  var values = Set<(List<SettingPath>, Bool, List<(SettingPath, Value)>)>()
   for clash in waiting {
     expect @shown.get_or_insert(clash.number, clash.offer) == clash.offer
 
@@ -238,8 +238,11 @@ fn Office.check(edit self) {
     offered = within(@read(clash.offer.excerpt), roots)
     expect not clash.windows.is_empty()
     for window in clash.windows { expect within(@latest[window], roots) == offered }
-    meaning =
-      (roots, clash.offer.part is :order, offered.keys().sorted().map(key => (key, offered[key])))
+    meaning = (
+      roots,
+      clash.offer.part is :order,
+      offered.keys().sorted().map(path => (path, offered[path])),
+    )
     expect not values.has(meaning)
     values.add(meaning)
   }
@@ -261,7 +264,7 @@ fn Office.check_report(self) {
 // The rules name something inside one of these arrays.
 fn is_misfit(members: Members, teams: Teams) -> Bool {
   named = teams.flat_map(team => team) + [samples.SamplePath.a_b]
-  named.any(name => samples.is_inside_array(name.key, members))
+  named.any(name => samples.is_inside_array(name.path, members))
 }
 
 // A seed chooses the steps, since it takes a long run for clashes to pile up and interfere.

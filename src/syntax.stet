@@ -72,7 +72,7 @@ fn parse_block(edit input: scan.Scanner, is_object: Bool) -> Block {
   block
 }
 
-// Returns the name as one step of a key. As in a JSON Pointer, ~ becomes ~0 and / becomes ~1.
+// Returns the name as one step of a path. As in a JSON Pointer, ~ becomes ~0 and / becomes ~1.
 fn parse_label(edit input: scan.Scanner) -> Text {
   if input.peek_byte() != '"' { fail input.error("expected a name in quotes") }
   quoted = parse_scalar(edit input)

@@ -3,7 +3,7 @@ part proofs/taking
 
 import ./entries { times, without }
 import ./keyed { Spot }
-import ./keys { Key }
+import ./setting_paths { SettingPath }
 import ./merge { Settings }
 import ./offers { Offer, has_same_entries, is_reordered }
 import ./syntax { Node }
@@ -29,31 +29,31 @@ pub fn apply(offer: Offer, file: Version, rules: Rules) -> Version? {
 
   // Every other setting is left alone.
   claim if succeeds {
-    every key: Key {
-      is_in(key, offer.subject) or stands(settings_after(file, result), key, file.at(key))
+    every path: SettingPath {
+      is_in(path, offer.subject) or stands(settings_after(file, result), path, file.at(path))
     }
   }
 
   // She gets all of the value that the list of clashes shows.
   claim if succeeds and offer.part is :value {
-    every key: Key {
-      if is_in(key, offer.subject) {
-        stands(settings_after(file, result), key, offer.proposed(file, rules).get(key))
+    every path: SettingPath {
+      if is_in(path, offer.subject) {
+        stands(settings_after(file, result), path, offer.proposed(file, rules).get(path))
       }
     }
   }
 
   // Taking an order changes nothing but the order of a list, so no entry leaves or comes back.
   claim if succeeds and offer.part is :order {
-    every key: Key {
+    every path: SettingPath {
       after = settings_after(file, result)
-      stands(after, key, file.at(key)) or has_same_entries(file.at(key), after.get(key))
+      stands(after, path, file.at(path)) or has_same_entries(file.at(path), after.get(path))
     }
   }
 
   // Each group in the rules stays as it is, or comes whole from the offer.
   claim if succeeds {
-    every group in rules.groups, a: Key, b: Key {
+    every group in rules.groups, a: SettingPath, b: SettingPath {
       after = settings_after(file, result)
       if is_in(a, group) and is_in(b, group) {
         stands(after, a, file.at(a)) or stands(after, b, offer.wanted(rules).get(b))
@@ -79,48 +79,55 @@ pub fn apply(offer: Offer, file: Version, rules: Rules) -> Version? {
 }
 
 fn with_values(take settings: Settings, subject: Group, wanted: Settings) -> Settings {
-  proved require every key, _ in wanted { is_in(key, subject) }
+  proved require every path, _ in wanted { is_in(path, subject) }
   claim if succeeds {
-    every key: Key {
-      result.get(key) == if is_in(key, subject) { wanted.get(key) } else { (old settings).get(key) }
+    every path: SettingPath {
+      result.get(path)
+        == if is_in(path, subject) { wanted.get(path) } else { (old settings).get(path) }
     }
   }
 
-  settings.retain((key, _) => not subject.covers(key))
-  for key, value in wanted {
-    check_sections(settings, key)
-    settings[key] = value
+  settings.retain((path, _) => not subject.covers(path))
+  for path, value in wanted {
+    check_sections(settings, path)
+    settings[path] = value
   }
 
   settings
 }
 
-fn check_sections(settings: Settings, key: Key) {
-  if keys.parents(key).any(parent => settings.get(parent) is not none | some(:section)) {
+fn check_sections(settings: Settings, path: SettingPath) {
+  if setting_paths.parents(path).any(parent => settings.get(parent) is not none | some(:section)) {
     fail Refusal.section_is_gone
   }
 }
 
-fn with_spot(file: Version, key: Key, spot: Spot, wanted: Node?, rules: Rules) -> Settings {
+fn with_spot(
+  file: Version,
+  path: SettingPath,
+  spot: Spot,
+  wanted: Node?,
+  rules: Rules,
+) -> Settings {
   var settings = copy file.settings
-  (had, list) = (file.document.entries_at(key), with_taken(file, key, spot, wanted))
+  (had, list) = (file.document.entries_at(path), with_taken(file, path, spot, wanted))
   if list != had {
-    check_sections(settings, key)
-    if rules.keying.get(key) is some(by) {
+    check_sections(settings, path)
+    if rules.keying.get(path) is some(by) {
       check_repeats(keyed.identities_of(had, by), keyed.identities_of(list, by))
     }
 
-    settings[key] = :list(list)
+    settings[path] = :list(list)
   }
 
   settings
 }
 
 // The file's list, once the spot is as it is in `wanted`, the window's entry.
-fn with_taken(file: Version, key: Key, spot: Spot, wanted: Node?) -> List<Text> {
-  if file.document.node_at(key) is some(:scalar(_) | :object(_)) { fail Refusal.list_is_gone }
-  var list = file.document.entries_at(key)
-  match (file.positions(key, spot), wanted) {
+fn with_taken(file: Version, path: SettingPath, spot: Spot, wanted: Node?) -> List<Text> {
+  if file.document.node_at(path) is some(:scalar(_) | :object(_)) { fail Refusal.list_is_gone }
+  var list = file.document.entries_at(path)
+  match (file.positions(path, spot), wanted) {
     ([], _) if spot.member is not none => fail Refusal.entry_is_gone
     ([], none) => {}
     ([], some(entry)) => list.push(entry.normal())
@@ -144,10 +151,10 @@ fn check_repeats(before: [Text], after: [Text]) {
 
 // A change may only touch the groups that it replaces whole. An order replaces none, since it would
 // mix the file's entries with the window's arrangement of them.
-fn check_groups(groups: [Group], replaced: Group?, changed: [Key]) {
+fn check_groups(groups: [Group], replaced: Group?, changed: [SettingPath]) {
   claim if succeeds {
-    every group in groups, key in changed, other: Key {
-      if is_in(key, group) and is_in(other, group) {
+    every group in groups, path in changed, other: SettingPath {
+      if is_in(path, group) and is_in(other, group) {
         replaced is some(subject) and is_in(other, subject)
       }
     }
@@ -155,6 +162,6 @@ fn check_groups(groups: [Group], replaced: Group?, changed: [Key]) {
 
   for group in groups {
     is_whole = replaced is some(subject) and group.roots.all(root => subject.covers(root))
-    if not is_whole and changed.any(key => group.covers(key)) { fail Refusal.splits_group }
+    if not is_whole and changed.any(path => group.covers(path)) { fail Refusal.splits_group }
   }
 }

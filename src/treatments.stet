@@ -3,7 +3,7 @@ import graph
 import json { Json }
 import ./document { Document, Malformed }
 import ./keyed { Keying }
-import ./keys { Key, is_at_or_below, is_below }
+import ./setting_paths { SettingPath, is_at_or_below, is_below }
 import ./merge { Grouping, Settings, Value }
 
 type Pointer = Text
@@ -22,26 +22,26 @@ data RulesFile is Json {
 type Treatment = single | set | list
 
 // The settings at and below `roots`, which change together.
-pub data Group { name: Text, roots: List<Key> }
+pub data Group { name: Text, roots: List<SettingPath> }
 
-pub spec fn is_in(key: Key, group: Group) -> Bool {
-  any root in group.roots { is_at_or_below(key, root) }
+pub spec fn is_in(path: SettingPath, group: Group) -> Bool {
+  any root in group.roots { is_at_or_below(path, root) }
 }
 
-pub fn Group.covers(self, key: Key) -> Bool {
-  claim result == is_in(key, self)
+pub fn Group.covers(self, path: SettingPath) -> Bool {
+  claim result == is_in(path, self)
 
-  @roots.any(root => keys.is_within(key, root))
+  @roots.any(root => setting_paths.is_within(path, root))
 }
 
 pub type Rules {
-  arrays: Map<Key, Treatment>,
+  arrays: Map<SettingPath, Treatment>,
   pub readonly keying: Keying,
   // the lists to index, each with a key that it has or had
-  pub looked_up: Set<(Key, Text)> = Set(),
+  pub looked_up: Set<(SettingPath, Text)> = Set(),
 
   pub readonly groups: List<Group>,
-  pub readonly latest: Set<Key> = Set(),  // The latest save wins at and below these.
+  pub readonly latest: Set<SettingPath> = Set(),  // The latest save wins at and below these.
 }
 
 pub fn defaults() -> Rules { Rules { arrays: Map(), keying: Map(), groups: [] } }
@@ -52,24 +52,24 @@ pub fn parse(bytes: [u8]) -> Rules {
   }
 
   var rules = defaults()
-  rules.latest.extend(written.latest.map(pointer => key_for(pointer)))
+  rules.latest.extend(written.latest.map(pointer => path_for(pointer)))
   rules.declare(written.singles, :single)
   rules.declare(written.sets, :set)
   rules.declare(written.lists + written.keys.keys(), :list)
   for pointer, member in written.keys {
-    (key, by) = (key_for(pointer), key_for(member).replace("~", "~0").replace("/", "~1"))
-    rules.keying[key] = by
-    rules.looked_up.add((key, by))
+    (path, by) = (path_for(pointer), path_for(member).replace("~", "~0").replace("/", "~1"))
+    rules.keying[path] = by
+    rules.looked_up.add((path, by))
   }
 
   for name, pointers in written.groups {
-    rules.groups.push(Group { name, roots: pointers.map(pointer => key_for(pointer)) })
+    rules.groups.push(Group { name, roots: pointers.map(pointer => path_for(pointer)) })
   }
 
   // A single value may be an object, whose members then change together as a group's do.
-  for key in written.singles.map(pointer => key_for(pointer)) {
-    if not rules.groups.any(group => group.covers(key)) {
-      rules.groups.push(Group { name: key, roots: [key] })
+  for path in written.singles.map(pointer => path_for(pointer)) {
+    if not rules.groups.any(group => group.covers(path)) {
+      rules.groups.push(Group { name: path, roots: [path] })
     }
   }
 
@@ -78,15 +78,15 @@ pub fn parse(bytes: [u8]) -> Rules {
 
 fn Rules.declare(edit self, pointers: [Pointer], treatment: Treatment) {
   for pointer in pointers {
-    key = key_for(pointer)
-    if @arrays.get_or_insert(key, treatment) != treatment {
-      fail Malformed { reason: "{key} is given two treatments" }
+    path = path_for(pointer)
+    if @arrays.get_or_insert(path, treatment) != treatment {
+      fail Malformed { reason: "{path} is given two treatments" }
     }
   }
 }
 
-// A key spells its names as JSON does, so a backslash or a quote in one is escaped.
-fn key_for(pointer: Str) -> Key {
+// A path spells its names as JSON does, so a backslash or a quote in one is escaped.
+fn path_for(pointer: Str) -> SettingPath {
   quoted = json.normalize(json.quote(pointer)) catch _ { panic("a quoted string is JSON") }
   quoted[1..quoted.size - 1]
 }
@@ -94,33 +94,33 @@ fn key_for(pointer: Str) -> Key {
 // An array's entries aren't settings, so a rule about one would do nothing. Only a file can show
 // whether the /a in /a/b is an array.
 pub fn Rules.check_fit(self, written: Document) {
-  for key in @arrays.keys() + @groups.flat_map(group => group.roots) + @latest.keys() {
-    for parent in keys.parents(key) {
+  for path in @arrays.keys() + @groups.flat_map(group => group.roots) + @latest.keys() {
+    for parent in setting_paths.parents(path) {
       if not written.entries_at(parent).is_empty() {
-        fail Malformed { reason: "{key} is inside an array, so name all of {parent}" }
+        fail Malformed { reason: "{path} is inside an array, so name all of {parent}" }
       }
     }
   }
 }
 
-pub spec fn is_covered(key: Key, rules: Rules) -> Bool {
-  any name in rules.latest { is_at_or_below(key, name) }
+pub spec fn is_covered(path: SettingPath, rules: Rules) -> Bool {
+  any name in rules.latest { is_at_or_below(path, name) }
 }
 
-pub fn Rules.is_latest(self, key: Key) -> Bool {
-  claim result == is_covered(key, self)
+pub fn Rules.is_latest(self, path: SettingPath) -> Bool {
+  claim result == is_covered(path, self)
 
-  @latest.has(key) or keys.parents(key).any(parent => @latest.has(parent))
+  @latest.has(path) or setting_paths.parents(path).any(parent => @latest.has(parent))
 }
 
 // Turns the lists that are really sets or single values into those.
 pub fn Rules.classify(self, take settings: Settings) -> Settings {
-  claim every key: Key { @reads_as(key, (old settings).get(key), result.get(key)) }
+  claim every path: SettingPath { @reads_as(path, (old settings).get(path), result.get(path)) }
   claim @has_classified(result)
 
-  for key, edit value in settings {
+  for path, edit value in settings {
     :list(entries) = value else continue
-    match @treatment(key, entries) {
+    match @treatment(path, entries) {
       :single => value = :single("[{entries.join(",")}]")
       :set => value = :set(Set.of(entries).keys().sorted())
       :list => {}
@@ -130,9 +130,9 @@ pub fn Rules.classify(self, take settings: Settings) -> Settings {
   settings
 }
 
-pub spec fn Rules.reads_as(self, key: Key, written: Value?, read: Value?) -> Bool {
+pub spec fn Rules.reads_as(self, path: SettingPath, written: Value?, read: Value?) -> Bool {
   some(:list(entries)) = written else return read == written
-  match @treatment(key, entries) {
+  match @treatment(path, entries) {
     :single => read is some(:single(_))
     :set => read is some(:set(_))
     :list => read == written
@@ -141,14 +141,14 @@ pub spec fn Rules.reads_as(self, key: Key, written: Value?, read: Value?) -> Boo
 
 // Each list that's left is really a list.
 pub spec fn Rules.has_classified(self, settings: Settings) -> Bool {
-  every key, value in settings {
-    if value is :list(entries) { @treatment(key, entries) is :list }
+  every path, value in settings {
+    if value is :list(entries) { @treatment(path, entries) is :list }
   }
 }
 
 // An array of numbers is usually a position or a color, which merging by entry would ruin.
-fn Rules.treatment(self, key: Key, entries: [Text]) -> Treatment {
-  if @arrays.get(key) is some(declared) { return declared }
+fn Rules.treatment(self, path: SettingPath, entries: [Text]) -> Treatment {
+  if @arrays.get(path) is some(declared) { return declared }
   if not entries.is_empty() and entries.all(entry => is_number(entry)) { :single } else { :list }
 }
 
@@ -156,22 +156,22 @@ pub fn is_number(entry: Text) -> Bool { entry.get(0) is some('0'..='9' | '-') }
 
 pub type Groups { pub readonly grouping: Grouping, pub readonly by_number: Map<Int, Group> }
   // The group that a clash is listed under covers the setting that clashed.
-  claim every key, number in @grouping {
-    @by_number.get(number) is some(group) and is_in(key, group)
+  claim every path, number in @grouping {
+    @by_number.get(number) is some(group) and is_in(path, group)
   }
 
 // The setting's group, or else the setting by itself.
-pub fn Groups.subject_of(self, key: Key) -> Group {
-  claim is_in(key, result)
+pub fn Groups.subject_of(self, path: SettingPath) -> Group {
+  claim is_in(path, result)
 
-  number = @grouping.get(key) else return Group { name: key, roots: [key] }
+  number = @grouping.get(path) else return Group { name: path, roots: [path] }
   @by_number[number]
 }
 
 // The setting is a section in one version and a value in another.
-pub spec fn is_reshaped(key: Key, base: Settings, mine: Settings, file: Settings) -> Bool {
-  (base.get(key) == :section or mine.get(key) == :section or file.get(key) == :section)
-    and (is_value(base.get(key)) or is_value(mine.get(key)) or is_value(file.get(key)))
+pub spec fn is_reshaped(path: SettingPath, base: Settings, mine: Settings, file: Settings) -> Bool {
+  (base.get(path) == :section or mine.get(path) == :section or file.get(path) == :section)
+    and (is_value(base.get(path)) or is_value(mine.get(path)) or is_value(file.get(path)))
 }
 
 spec fn is_value(value: Value?) -> Bool { value is not none | some(:section) }
@@ -180,7 +180,7 @@ spec fn is_value(value: Value?) -> Bool { value is not none | some(:section) }
 // a value in another is a group with all that's in it. Groups that overlap become one.
 pub fn Rules.groups_for(self, base: Settings, mine: Settings, file: Settings) -> Groups {
   // All of a declared group's settings get one number.
-  claim every group in @groups, a: Key, b: Key {
+  claim every group in @groups, a: SettingPath, b: SettingPath {
     if is_in(a, group)
         and (base.has(a) or mine.has(a) or file.has(a))
         and is_in(b, group)
@@ -190,26 +190,31 @@ pub fn Rules.groups_for(self, base: Settings, mine: Settings, file: Settings) ->
   }
 
   // No setting is put in a group without a reason.
-  claim every key, _ in result.grouping {
-    any group in @groups { is_in(key, group) } or any root: Key {
-      is_at_or_below(key, root) and is_reshaped(root, base, mine, file)
+  claim every path, _ in result.grouping {
+    any group in @groups { is_in(path, group) } or any root: SettingPath {
+      is_at_or_below(path, root) and is_reshaped(root, base, mine, file)
     }
   }
 
-  all_keys = Set.of(base.keys() + mine.keys() + file.keys())
-  parts = @groups + reshaped(all_keys, base, mine, file)
-  join(parts, all_keys)
+  all_paths = Set.of(base.keys() + mine.keys() + file.keys())
+  parts = @groups + reshaped(all_paths, base, mine, file)
+  join(parts, all_paths)
 }
 
-fn reshaped(all_keys: Set<Key>, base: Settings, mine: Settings, file: Settings) -> List<Group> {
+fn reshaped(
+  all_paths: Set<SettingPath>,
+  base: Settings,
+  mine: Settings,
+  file: Settings,
+) -> List<Group> {
   claim every part in result, root in part.roots { is_reshaped(root, base, mine, file) }
 
   var parts = List<Group>()
-  for key in all_keys {
-    values = [base.get(key), mine.get(key), file.get(key)]
+  for path in all_paths {
+    values = [base.get(path), mine.get(path), file.get(path)]
     if values.any(value => value is some(:section))
         and values.any(value => value is some(:single(_) | :set(_) | :list(_))) {
-      parts.push(Group { name: key, roots: [key] })
+      parts.push(Group { name: path, roots: [path] })
     }
   }
 
@@ -217,32 +222,32 @@ fn reshaped(all_keys: Set<Key>, base: Settings, mine: Settings, file: Settings) 
 }
 
 // For each root, the position of a part that has it.
-type Owners = Map<Key, Size>
+type Owners = Map<SettingPath, Size>
 
 spec fn are_owners(owners: Owners, parts: [Group]) -> Bool {
   every root, at in owners { at < parts.size and parts[at].roots.has(root) }
     and every part in parts, root in part.roots { owners.has(root) }
 }
 
-fn join(parts: [Group], all_keys: Set<Key>) -> Groups {
-  claim every part in parts, a in all_keys, b in all_keys {
+fn join(parts: [Group], all_paths: Set<SettingPath>) -> Groups {
+  claim every part in parts, a in all_paths, b in all_paths {
     if is_in(a, part) and is_in(b, part) {
       result.grouping.has(a) and result.grouping.get(b) == result.grouping.get(a)
     }
   }
 
-  claim every key, _ in result.grouping {
-    any part in parts { is_in(key, part) }
+  claim every path, _ in result.grouping {
+    any part in parts { is_in(path, part) }
   }
 
   owners = owners_of(parts)
   numbers = numbers_of(parts, owners)
   by_number = joined_groups(parts, owners, numbers)
-  grouping = grouping_of(all_keys, owners, numbers)
+  grouping = grouping_of(all_paths, owners, numbers)
 
-  // A key has the same outermost root as any root that it's below.
-  prove every at, part in parts, key in all_keys {
-    if is_in(key, part) { grouping.get(key) == numbers[at] }
+  // A path has the same outermost root as any root that it's below.
+  prove every at, part in parts, path in all_paths {
+    if is_in(path, part) { grouping.get(path) == numbers[at] }
   }
 
   Groups { grouping, by_number }
@@ -291,7 +296,7 @@ fn numbers_of(parts: [Group], owners: Owners) -> List<Size> {
   joined.labels(parts.size)
 }
 
-spec fn is_joined(joined: graph.UnionFind, at: Int, root: Key, owners: Owners) -> Bool {
+spec fn is_joined(joined: graph.UnionFind, at: Int, root: SettingPath, owners: Owners) -> Bool {
   any top, owner in owners {
     is_outermost(top, root, owners) and joined.smallest_in_set(owner) == joined.smallest_in_set(at)
   }
@@ -317,7 +322,7 @@ fn joined_groups(parts: [Group], owners: Owners, numbers: [Size]) -> Map<Int, Gr
   by_number
 }
 
-fn add_outermost(edit known: List<Key>, roots: [Key], owners: Owners) {
+fn add_outermost(edit known: List<SettingPath>, roots: [SettingPath], owners: Owners) {
   claim every root in old known { known.has(root) }
   claim every root in roots {
     if is_outermost(root, root, owners) { known.has(root) }
@@ -328,42 +333,42 @@ fn add_outermost(edit known: List<Key>, roots: [Key], owners: Owners) {
   }
 }
 
-spec fn has_root(by_number: Map<Int, Group>, number: Int, root: Key) -> Bool {
+spec fn has_root(by_number: Map<Int, Group>, number: Int, root: SettingPath) -> Bool {
   by_number.get(number) is some(group) and group.roots.has(root)
 }
 
-fn grouping_of(all_keys: Set<Key>, owners: Owners, numbers: [Size]) -> Grouping {
+fn grouping_of(all_paths: Set<SettingPath>, owners: Owners, numbers: [Size]) -> Grouping {
   proved require every _, owner in owners { owner < numbers.size }
-  claim every key in all_keys, top, owner in owners {
-    if is_outermost(top, key, owners) { result.get(key) == numbers[owner] }
+  claim every path in all_paths, top, owner in owners {
+    if is_outermost(top, path, owners) { result.get(path) == numbers[owner] }
   }
 
-  claim every key, number in result {
-    any top, owner in owners { is_outermost(top, key, owners) and number == numbers[owner] }
+  claim every path, number in result {
+    any top, owner in owners { is_outermost(top, path, owners) and number == numbers[owner] }
   }
 
   var grouping: Grouping = Map()
-  for key in all_keys {
-    if outermost_root(owners, key) is some(top) { grouping[key] = numbers[owners[top]] }
+  for path in all_paths {
+    if outermost_root(owners, path) is some(top) { grouping[path] = numbers[owners[top]] }
   }
 
   grouping
 }
 
-// Of the roots that the key is at or below, `top` is the shortest.
-spec fn is_outermost(top: Key, key: Key, owners: Owners) -> Bool {
-  owners.has(top) and is_at_or_below(key, top) and every other: Key {
+// Of the roots that the path is at or below, `top` is the shortest.
+spec fn is_outermost(top: SettingPath, path: SettingPath, owners: Owners) -> Bool {
+  owners.has(top) and is_at_or_below(path, top) and every other: SettingPath {
     if is_below(top, other) { not owners.has(other) }
   }
 }
 
-fn outermost_root(owners: Owners, key: Key) -> Key? {
-  claim every top: Key { (result == top) == is_outermost(top, key, owners) }
+fn outermost_root(owners: Owners, path: SettingPath) -> SettingPath? {
+  claim every top: SettingPath { (result == top) == is_outermost(top, path, owners) }
 
-  sections = keys.parents(key)
+  sections = setting_paths.parents(path)
   for parent in sections {
     if owners.has(parent) { return parent }
   }
 
-  if owners.has(key) { key } else { none }
+  if owners.has(path) { path } else { none }
 }

@@ -47,8 +47,8 @@ test "a number in a pointer may be a name, but not a position" {
 
 test "a name under latest covers what's below it, and can't be inside an array" {
   rules = parse(`{"latest": ["/a/0", "/q\""], "sets": ["/q\""]}`)
-  expect ["/a/0", "/a/0/b/c", `/q\"`].all(key => rules.is_latest(key))
-  expect not ["/a", "/a/00", "/q"].any(key => rules.is_latest(key))
+  expect ["/a/0", "/a/0/b/c", `/q\"`].all(path => rules.is_latest(path))
+  expect not ["/a", "/a/00", "/q"].any(path => rules.is_latest(path))
   rules.check_fit(document.parse(`{"a": {"0": 1}}`))
   expect rules.check_fit(document.parse(`{"a": [1]}`)) fails Malformed { .. }
 }
@@ -86,18 +86,18 @@ test "two settings share a group only if a chain of overlapping groups links the
   files: [Sample; 3],
 ) {
   all = files.map(file => settings_of(file.text()))
-  all_keys = Set.of(all.flat_map(settings => settings.keys()))
-  var parts = teams.map(team => team.map(name => copy name.key))
-  for key in all_keys {
-    values = all.filter_map(settings => settings.get(key))
-    if 0 < values.count(value => value is :section) < values.size { parts.push([key]) }
+  all_paths = Set.of(all.flat_map(settings => settings.keys()))
+  var parts = teams.map(team => team.map(name => copy name.path))
+  for path in all_paths {
+    values = all.filter_map(settings => settings.get(path))
+    if 0 < values.count(value => value is :section) < values.size { parts.push([path]) }
   }
 
   grouping = parse(samples.rules_with(teams)).groups_for(all[0], all[1], all[2]).grouping
-  for key in all_keys {
-    linked = reach(parts.filter(part => is_under(key, part)).flat_map(part => part), parts)
-    for other in all_keys {
-      expect (grouping.has(key) and grouping.get(other) == grouping.get(key))
+  for path in all_paths {
+    linked = reach(parts.filter(part => is_under(path, part)).flat_map(part => part), parts)
+    for other in all_paths {
+      expect (grouping.has(path) and grouping.get(other) == grouping.get(path))
         == is_under(other, linked)
     }
   }

@@ -3,7 +3,7 @@ import ./clashes { Clashes }
 import ./document { Document }
 import ./entries { merged_times }
 import ./keyed { Keying, Spot }
-import ./keys { Key, is_at_or_below, is_below }
+import ./setting_paths { SettingPath, is_at_or_below, is_below }
 import ./latest { Save, Won, has_repeats_at_stake, is_changed, is_remembered }
 import ./merge { Held, Settings, Value, is_keyed_merge, is_whole, times_in }
 import ./offers
@@ -15,15 +15,16 @@ import ./treatments { Groups, Rules, is_covered, is_in, is_number, is_reshaped }
 pub data Version {
   document: Document,
   settings: Settings,
-  indexes: Map<(Key, Text), Index> = Map(),  // for a list and its key, so as not to search it
+  // for a list and its key, so as not to search it
+  indexes: Map<(SettingPath, Text), Index> = Map(),
 }
 
 // Where the entries with each identity are.
 type Index = Map<Text, List<Size>>
 
-fn index_of(written: Document, key: Key, by: Text) -> Index {
+fn index_of(written: Document, path: SettingPath, by: Text) -> Index {
   var index: Index = Map()
-  for at, item in written.items_at(key) {
+  for at, item in written.items_at(path) {
     if keyed.identity_of(item.node, by) is some(identity) {
       index.get_or_insert(identity, []).push(at)
     }
@@ -32,28 +33,29 @@ fn index_of(written: Document, key: Key, by: Text) -> Index {
   index
 }
 
-// Where the list at `key` has the spot's identity.
-pub fn Version.positions(self, key: Key, spot: Spot) -> List<Size> {
-  if @indexes.get((key, spot.by)) is some(index) { return index.get(spot.identity) else [] }
-  index_of(@document, key, spot.by).get(spot.identity) else []
+// Where the list at `path` has the spot's identity.
+pub fn Version.positions(self, path: SettingPath, spot: Spot) -> List<Size> {
+  if @indexes.get((path, spot.by)) is some(index) { return index.get(spot.identity) else [] }
+  index_of(@document, path, spot.by).get(spot.identity) else []
 }
 
 // Those entries, without the members that the spot isn't about.
-pub fn Version.entries_for(self, key: Key, spot: Spot) -> List<Node> {
-  @positions(key, spot).map(at => spot.cut_from(@document.items_at(key)[at].node))
+pub fn Version.entries_for(self, path: SettingPath, spot: Spot) -> List<Node> {
+  @positions(path, spot).map(at => spot.cut_from(@document.items_at(path)[at].node))
 }
 
 pub fn parse(bytes: [u8], rules: Rules) -> Version {
   claim if succeeds { rules.has_classified(result.settings) }
 
   written = document.parse(bytes)
-  indexes = Map.of(rules.looked_up.keys(), ((key, by)) => ((key, by), index_of(written, key, by)))
+  indexes =
+    Map.of(rules.looked_up.keys(), ((path, by)) => ((path, by), index_of(written, path, by)))
   Version { settings: rules.classify(written.settings()), document: written, indexes }
 }
 
 pub data Combined {
   rewritten: Version?,  // none if the file is to be left as it is
-  held: Map<Key, Held>,
+  held: Map<SettingPath, Held>,
   won: Won,
   groups: Groups,
 }
@@ -70,49 +72,51 @@ pub fn combine(
   claim if mine.settings == base.settings { result.rewritten is none and result.held.is_empty() }
 
   // A window only wins a setting that's covered, and only if it changed that or its group.
-  claim every key: Key {
-    if result.won.has(key) {
-      is_covered(key, rules) and is_changed(key, base, mine, result.groups.grouping)
+  claim every path: SettingPath {
+    if result.won.has(path) {
+      is_covered(path, rules) and is_changed(path, base, mine, result.groups.grouping)
     }
   }
 
   // It then has its value in the file, and nothing held.
-  claim every key in result.won.values {
-    stands(settings_after(file, result.rewritten), key, mine.at(key)) and not result.held.has(key)
+  claim every path in result.won.values {
+    stands(settings_after(file, result.rewritten), path, mine.at(path))
+      and not result.held.has(path)
   }
 
   // That value has no entry that the window only remembered.
-  claim every key in result.won.values, entry: Text {
-    rules.keying.has(key) or not is_remembered(entry, key, base, mine, file, window, waiting)
+  claim every path in result.won.values, entry: Text {
+    rules.keying.has(path) or not is_remembered(entry, path, base, mine, file, window, waiting)
   }
 
   // Outside a group, a covered single value that the window set reaches the file, unless it would
   // replace a list's repeats.
-  claim every key: Key {
-    is_set = mine.at(key) is some(:single(_)) and mine.at(key) != base.at(key)
-    if is_set and is_covered(key, rules) and not result.groups.grouping.has(key) {
-      stands(settings_after(file, result.rewritten), key, mine.at(key))
-        or has_repeats_at_stake(key, base, mine, file, window, waiting)
+  claim every path: SettingPath {
+    is_set = mine.at(path) is some(:single(_)) and mine.at(path) != base.at(path)
+    if is_set and is_covered(path, rules) and not result.groups.grouping.has(path) {
+      stands(settings_after(file, result.rewritten), path, mine.at(path))
+        or has_repeats_at_stake(path, base, mine, file, window, waiting)
     }
   }
 
   // A window never undoes a setting that it didn't change or win, or makes a clash of it.
-  claim every key: Key {
-    if mine.at(key) == base.at(key) and not result.won.values.has(key) {
-      stands(settings_after(file, result.rewritten), key, file.at(key)) and not result.held.has(key)
+  claim every path: SettingPath {
+    if mine.at(path) == base.at(path) and not result.won.values.has(path) {
+      stands(settings_after(file, result.rewritten), path, file.at(path))
+        and not result.held.has(path)
     }
   }
 
   // A single value that someone else has set, changed or removed is only overwritten by a win.
-  claim every key: Key {
-    is_single = base.at(key) is some(:single(_)) or file.at(key) is some(:single(_))
-    if is_single and file.at(key) != base.at(key) and not result.won.has(key) {
-      stands(settings_after(file, result.rewritten), key, file.at(key))
+  claim every path: SettingPath {
+    is_single = base.at(path) is some(:single(_)) or file.at(path) is some(:single(_))
+    if is_single and file.at(path) != base.at(path) and not result.won.has(path) {
+      stands(settings_after(file, result.rewritten), path, file.at(path))
     }
   }
 
   // Each group in the rules comes whole from the window or whole from the file.
-  claim every group in rules.groups, a: Key, b: Key {
+  claim every group in rules.groups, a: SettingPath, b: SettingPath {
     after = settings_after(file, result.rewritten)
     if is_in(a, group) and is_in(b, group) {
       stands(after, a, file.at(a)) or stands(after, b, mine.at(b))
@@ -121,66 +125,66 @@ pub fn combine(
 
   // A list or a set that isn't won whole only gains an entry that this save added. keyed.stet says
   // so of keyed lists.
-  claim every key: Key, entry: Text {
-    now = settings_after(file, result.rewritten).get(key)
-    if not rules.keying.has(key)
-        and not result.won.values.has(key)
-        and times_in(mine.at(key), entry) <= times_in(base.at(key), entry) {
-      times_in(now, entry) <= times_in(file.at(key), entry)
+  claim every path: SettingPath, entry: Text {
+    now = settings_after(file, result.rewritten).get(path)
+    if not rules.keying.has(path)
+        and not result.won.values.has(path)
+        and times_in(mine.at(path), entry) <= times_in(base.at(path), entry) {
+      times_in(now, entry) <= times_in(file.at(path), entry)
     }
   }
 
   // It only loses an entry that this window removed.
-  claim every key: Key, entry: Text {
-    now = settings_after(file, result.rewritten).get(key)
-    if not rules.keying.has(key)
-        and not result.won.values.has(key)
-        and times_in(mine.at(key), entry) >= times_in(base.at(key), entry) {
-      times_in(now, entry) >= times_in(file.at(key), entry) or is_uncounted(now, entry)
+  claim every path: SettingPath, entry: Text {
+    now = settings_after(file, result.rewritten).get(path)
+    if not rules.keying.has(path)
+        and not result.won.values.has(path)
+        and times_in(mine.at(path), entry) >= times_in(base.at(path), entry) {
+      times_in(now, entry) >= times_in(file.at(path), entry) or is_uncounted(now, entry)
     }
   }
 
   // Outside a group, no save undoes the adding or removing of a repeated entry, even by a win.
-  claim every key: Key {
-    if has_recounted(base.at(key), file.at(key), mine.at(key), rules.keying.get(key))
-        and not result.groups.grouping.has(key) {
-      stands(settings_after(file, result.rewritten), key, file.at(key))
+  claim every path: SettingPath {
+    if has_recounted(base.at(path), file.at(path), mine.at(path), rules.keying.get(path))
+        and not result.groups.grouping.has(path) {
+      stands(settings_after(file, result.rewritten), path, file.at(path))
     }
   }
 
   // Each change is made or held. keyed.stet says what a win then does to a keyed list.
-  claim every key: Key {
+  claim every path: SettingPath {
     after = settings_after(file, result.rewritten)
-    mine.at(key) == base.at(key)
-      or is_whole(result.held.get(key))
-      or stands(after, key, mine.at(key))
-      or has_entry_changes(base.at(key), mine.at(key), file.at(key), after.get(key))
-      or (result.won.orders.has(key) and has_entries_of(mine.at(key), after.get(key)))
-      or (rules.keying.has(key) and is_covered(key, rules))
+    mine.at(path) == base.at(path)
+      or is_whole(result.held.get(path))
+      or stands(after, path, mine.at(path))
+      or has_entry_changes(base.at(path), mine.at(path), file.at(path), after.get(path))
+      or (result.won.orders.has(path) and has_entries_of(mine.at(path), after.get(path)))
+      or (rules.keying.has(path) and is_covered(path, rules))
       or any merged: Value? {
         is_keyed_merge(
-          base.at(key),
-          mine.at(key),
-          file.at(key),
-          rules.keying.get(key),
+          base.at(path),
+          mine.at(path),
+          file.at(path),
+          rules.keying.get(path),
           merged,
-          result.held.get(key),
-        ) and is_written(after, key, merged, rules)
+          result.held.get(path),
+        ) and is_written(after, path, merged, rules)
       }
   }
 
   // A change is only held if someone else changed that setting, or it's in a group that they
   // changed.
-  claim every key, _ in result.held {
+  claim every path, _ in result.held {
     grouping = result.groups.grouping
-    file.at(key) != base.at(key) or any other, number in grouping {
-      grouping.get(key) == number and file.at(other) != base.at(other)
+    file.at(path) != base.at(path) or any other, number in grouping {
+      grouping.get(path) == number and file.at(other) != base.at(other)
     }
   }
 
-  claim every key, _ in result.groups.grouping {
-    any group in rules.groups { is_in(key, group) } or any root: Key {
-      is_at_or_below(key, root) and is_reshaped(root, base.settings, mine.settings, file.settings)
+  claim every path, _ in result.groups.grouping {
+    any group in rules.groups { is_in(path, group) } or any root: SettingPath {
+      is_at_or_below(path, root) and is_reshaped(root, base.settings, mine.settings, file.settings)
     }
   }
 
@@ -189,50 +193,50 @@ pub fn combine(
     merge.merge(base.settings, mine.settings, file.settings, groups.grouping, rules.keying)
   spec plain = merged
   won = Save { window, base, mine, file, rules, groups, waiting }.win(edit merged)
-  prove every key, _ in groups.grouping {
-    won.values.has(key) or merged.settings.get(key) == plain.settings.get(key)
+  prove every path, _ in groups.grouping {
+    won.values.has(path) or merged.settings.get(path) == plain.settings.get(path)
   }
 
-  prove every a, number in groups.grouping, b: Key {
+  prove every a, number in groups.grouping, b: SettingPath {
     if groups.grouping.get(b) == number {
       merged.settings.get(a) == file.at(a) or merged.settings.get(b) == mine.at(b)
     }
   }
 
-  prove every key: Key {
-    won.values.has(key)
-      or rules.keying.has(key)
-      or offers.is_reordered(plain.settings.get(key), merged.settings.get(key), true)
+  prove every path: SettingPath {
+    won.values.has(path)
+      or rules.keying.has(path)
+      or offers.is_reordered(plain.settings.get(path), merged.settings.get(path), true)
   }
 
-  prove every key: Key, entry: Text {
-    won.values.has(key)
-      or rules.keying.has(key)
-      or times_in(merged.settings.get(key), entry) == times_in(plain.settings.get(key), entry)
+  prove every path: SettingPath, entry: Text {
+    won.values.has(path)
+      or rules.keying.has(path)
+      or times_in(merged.settings.get(path), entry) == times_in(plain.settings.get(path), entry)
   }
 
-  prove every key: Key {
-    if has_recounted(base.at(key), file.at(key), mine.at(key), rules.keying.get(key))
-        and not groups.grouping.has(key) {
-      merged.settings.get(key) == file.at(key)
+  prove every path: SettingPath {
+    if has_recounted(base.at(path), file.at(path), mine.at(path), rules.keying.get(path))
+        and not groups.grouping.has(path) {
+      merged.settings.get(path) == file.at(path)
     }
   }
 
   rewritten = file.rewrite(merged.settings, mine.document, rules, rules.keying)
   spec written = settings_after(file, rewritten)
-  prove every key: Key {
-    if not won.values.has(key) and not rules.keying.has(key) {
-      has_entries_of(plain.settings.get(key), written.get(key))
+  prove every path: SettingPath {
+    if not won.values.has(path) and not rules.keying.has(path) {
+      has_entries_of(plain.settings.get(path), written.get(path))
     }
   } by {
-    keeps_entries(key, merged.settings.get(key), written, mine, file, rules)
+    keeps_entries(path, merged.settings.get(path), written, mine, file, rules)
   }
 
-  prove every key: Key {
-    won.has(key)
-      or (rules.keying.has(key) and is_covered(key, rules))
-      or (merged.settings.get(key) == plain.settings.get(key)
-        and merged.held.get(key) == plain.held.get(key))
+  prove every path: SettingPath {
+    won.has(path)
+      or (rules.keying.has(path) and is_covered(path, rules))
+      or (merged.settings.get(path) == plain.settings.get(path)
+        and merged.held.get(path) == plain.held.get(path))
   }
 
   Combined { rewritten, held: merged.held, won, groups }
@@ -240,7 +244,7 @@ pub fn combine(
 
 // A list is only read back as something else if it's left with just numbers.
 proof fn keeps_entries(
-  key: Key,
+  path: SettingPath,
   value: Value?,
   written: Settings,
   mine: Version,
@@ -248,27 +252,27 @@ proof fn keeps_entries(
   rules: Rules,
 ) {
   require rules.has_classified(mine.settings), rules.has_classified(file.settings)
-  require is_written(written, key, value, rules)
+  require is_written(written, path, value, rules)
   require if value is some(:list(_)) {
-    mine.at(key) is some(:list(_)) or file.at(key) is some(:list(_))
+    mine.at(path) is some(:list(_)) or file.at(path) is some(:list(_))
   }
 
-  claim has_entries_of(value, written.get(key))
+  claim has_entries_of(value, written.get(path))
 }
 
-pub spec fn Version.at(self, key: Key) -> Value? { @settings.get(key) }
+pub spec fn Version.at(self, path: SettingPath) -> Value? { @settings.get(path) }
 
 // What the array there holds, even if it's a single value, as a list of just numbers is. A set has
 // each member once.
-pub fn Version.entries_at(self, key: Key) -> List<Text> {
+pub fn Version.entries_at(self, path: SettingPath) -> List<Text> {
   claim every entry: Text {
-    @at(key) is some(:single(_)) or entries.times(result, entry) == times_in(@at(key), entry)
+    @at(path) is some(:single(_)) or entries.times(result, entry) == times_in(@at(path), entry)
   }
 
-  value = @settings.get(key) else return []
+  value = @settings.get(path) else return []
   match value {
     :list(found) | :set(found) => found
-    :single(_) => @document.entries_at(key)
+    :single(_) => @document.entries_at(path)
     :section => []
   }
 }
@@ -299,21 +303,21 @@ pub spec fn settings_after(file: Version, rewritten: Version?) -> Settings {
 }
 
 // The setting has this value. In place of none, it may be a section that other settings are in.
-pub spec fn stands(settings: Settings, key: Key, value: Value?) -> Bool {
-  settings.get(key) == value
-    or (value is none and settings.get(key) == :section and has_members(settings, key))
+pub spec fn stands(settings: Settings, path: SettingPath, value: Value?) -> Bool {
+  settings.get(path) == value
+    or (value is none and settings.get(path) == :section and has_members(settings, path))
 }
 
-spec fn has_members(settings: Settings, section: Key) -> Bool {
-  any key, _ in settings { is_below(key, section) }
+spec fn has_members(settings: Settings, section: SettingPath) -> Bool {
+  any path, _ in settings { is_below(path, section) }
 }
 
 // The same, except that a list may be read back as something else, as one of just numbers is.
-pub spec fn is_written(settings: Settings, key: Key, value: Value?, rules: Rules) -> Bool {
+pub spec fn is_written(settings: Settings, path: SettingPath, value: Value?, rules: Rules) -> Bool {
   if value is some(:list(_)) {
-    rules.reads_as(key, value, settings.get(key))
+    rules.reads_as(path, value, settings.get(path))
   } else {
-    stands(settings, key, value)
+    stands(settings, path, value)
   }
 }
 
@@ -328,8 +332,8 @@ pub fn Version.rewrite(
 ) -> Version? {
   proved require rules.has_classified(@settings)
   claim if target == @settings { result is none }
-  claim every key: Key {
-    is_written(settings_after(self, result), key, target.get(key), rules)
+  claim every path: SettingPath {
+    is_written(settings_after(self, result), path, target.get(path), rules)
   }
 
   claim rules.has_classified(settings_after(self, result))
@@ -341,22 +345,22 @@ pub fn Version.rewrite(
 
   // A section comes before its members, so removals go backward and additions forward.
   var edited = copy @document
-  for key in reverse changed {
-    if not complete.has(key) { edited.remove(key) }
+  for path in reverse changed {
+    if not complete.has(path) { edited.remove(path) }
   }
 
-  for key in changed {
-    match complete.get(key) else continue {
-      :section => edited.put(key, :object(Block {}))
-      :single(_) => edited.put_whole(key, donor)
-      :list(entries) => match keying.get(key) {
-        some(by) => edited.put_keyed(key, entries, by, donor)
-        none => edited.put_entries(key, entries, donor)
+  for path in changed {
+    match complete.get(path) else continue {
+      :section => edited.put(path, :object(Block {}))
+      :single(_) => edited.put_whole(path, donor)
+      :list(entries) => match keying.get(path) {
+        some(by) => edited.put_keyed(path, entries, by, donor)
+        none => edited.put_entries(path, entries, donor)
       }
       :set(members) => {
         wanted = Set.of(members)
-        in_written_order = Set.of(edited.entries_at(key) + donor.entries_at(key)).keys()
-        edited.put_entries(key, in_written_order.filter(entry => wanted.has(entry)), donor)
+        in_written_order = Set.of(edited.entries_at(path) + donor.entries_at(path)).keys()
+        edited.put_entries(path, in_written_order.filter(entry => wanted.has(entry)), donor)
       }
     }
   }
@@ -372,16 +376,16 @@ pub fn Version.rewrite(
 
 // A section that one window removed has to stay if another window has put something in it.
 fn with_sections(settings: Settings) -> Settings {
-  claim every key: Key { stands(result, key, settings.get(key)) }
+  claim every path: SettingPath { stands(result, path, settings.get(path)) }
 
   var complete: Settings = Map()
-  for key, value in settings {
+  for path, value in settings {
     invariant every done, wanted in settings { _rest.has(done) or complete.get(done) == wanted }
     invariant every added, found in complete { is_due(settings, added, found) }
 
     spec earlier = complete
-    for parent in keys.parents(key) {
-      invariant every done: Key {
+    for parent in setting_paths.parents(path) {
+      invariant every done: SettingPath {
         if earlier.has(done) { complete.has(done) }
       }
 
@@ -391,13 +395,13 @@ fn with_sections(settings: Settings) -> Settings {
       complete[parent] = :section
     }
 
-    complete[key] = value
+    complete[path] = value
   }
 
   complete
 }
 
-spec fn is_due(settings: Settings, key: Key, value: Value) -> Bool {
-  settings.get(key) == value
-    or (value is :section and not settings.has(key) and has_members(settings, key))
+spec fn is_due(settings: Settings, path: SettingPath, value: Value) -> Bool {
+  settings.get(path) == value
+    or (value is :section and not settings.has(path) and has_members(settings, path))
 }

@@ -79,16 +79,16 @@ test "a window that's alone saves just what it has" (base: Sample, mine: Sample)
 
 // Whether the comment's setting or entry is still there. It's none if that's left open.
 fn is_lasting(comment: Comment, before: Document, after: Document) -> Bool? {
-  if comment.key.is_empty() { return true }
-  now = after.node_at(comment.key) else return false
+  if comment.path.is_empty() { return true }
+  now = after.node_at(comment.path) else return false
   if not comment.is_inside { return true }
-  if (before.node_at(comment.key), now) is not (some(:object(_)), :object(_))
+  if (before.node_at(comment.path), now) is not (some(:object(_)), :object(_))
       | (some(:array(_)), :array(_)) {
     return false
   }
 
   entry = comment.entry else return true
-  (had, has) = (before.entries_at(comment.key), after.entries_at(comment.key))
+  (had, has) = (before.entries_at(comment.path), after.entries_at(comment.path))
   if has.count(one => one == entry) >= had.count(one => one == entry) { return true }
 
   // Another of the same entry may be the one that left, or a new one may have taken its place.

@@ -3,15 +3,15 @@ part of taking
 // Whether an array is read as a list depends on its entries, and not on their order.
 proof fn lists_stay_lists(rules: Rules, before: Settings, after: Settings) {
   require rules.has_classified(before)
-  require every key: Key { is_reordered(before.get(key), after.get(key), true) }
+  require every path: SettingPath { is_reordered(before.get(path), after.get(path), true) }
   claim rules.has_classified(after)
 
-  prove every key, value in after {
-    if value is :list(has) and before.get(key) is some(:list(had)) {
+  prove every path, value in after {
+    if value is :list(has) and before.get(path) is some(:list(had)) {
       every entry: Text { has.has(entry) == had.has(entry) } and has.is_empty() == had.is_empty()
     }
   } by {
-    if value is :list(has) and before.get(key) is some(:list(had)) { same_members(has, had) }
+    if value is :list(has) and before.get(path) is some(:list(had)) { same_members(has, had) }
   }
 }
 

@@ -1,35 +1,35 @@
 // Generated settings files with comments in every place that can have one.
-import ../../keys { Key }
+import ../../setting_paths { SettingPath }
 import ./samples { Leaf, Member, Name }
 
 pub type Style = bare | block | line
 
-// A comment belongs to the setting at `key`, or to one of its entries. One that's `is_inside` the
+// A comment belongs to the setting at `path`, or to one of its entries. One that's `is_inside` the
 // setting's brackets or braces belongs to those.
-pub data Comment { text: Text, key: Key, is_inside: Bool = false, entry: Text? = none }
+pub data Comment { text: Text, path: SettingPath, is_inside: Bool = false, entry: Text? = none }
 
 // Each comment's text is the author's name and a number. The styles are used in turn.
 pub data Writer { author: Text, styles: List<Style>, places: Int = 0, comments: List<Comment> = [] }
 
 pub fn Writer.file(edit self, members: Map<Name, Member>) -> Text {
-  whole = Comment { text: "", key: "", is_inside: true }
+  whole = Comment { text: "", path: "", is_inside: true }
   lead = @loose(whole)
   body = @object("", members)
   lead + body + @loose(whole)
 }
 
-fn Writer.object(edit self, key: Key, members: Map<Name, Member>) -> Text {
-  inside = Comment { text: "", key, is_inside: true }
+fn Writer.object(edit self, path: SettingPath, members: Map<Name, Member>) -> Text {
+  inside = Comment { text: "", path, is_inside: true }
   var out = "\{"
   for at, name in members.keys() {
-    owner = Comment { text: "", key: "{key}/{name.name}" }
+    owner = Comment { text: "", path: "{path}/{name.name}" }
     out.add(@loose(inside))
     out.add("\"{name.name}\"")
     out.add(@loose(owner))
     out.add(":")
     out.add(match members[name] {
-      :leaf(leaf) => @leaf(owner.key, leaf)
-      :section(inner) => @object(owner.key, Map.of(inner.keys(), one => (one, :leaf(inner[one]))))
+      :leaf(leaf) => @leaf(owner.path, leaf)
+      :section(inner) => @object(owner.path, Map.of(inner.keys(), one => (one, :leaf(inner[one]))))
     })
 
     out.add(@ending(owner, is_last: at == members.size - 1))
@@ -38,14 +38,14 @@ fn Writer.object(edit self, key: Key, members: Map<Name, Member>) -> Text {
   out + @loose(inside) + "}"
 }
 
-fn Writer.leaf(edit self, key: Key, leaf: Leaf) -> Text {
+fn Writer.leaf(edit self, path: SettingPath, leaf: Leaf) -> Text {
   entries = match leaf {
     :number(is_one) => return samples.digit(is_one)
     :names(names) => names.map(name => "\"{name.name}\"")
     :numbers(bits) => bits.map(samples.digit)
   }
 
-  inside = Comment { text: "", key, is_inside: true }
+  inside = Comment { text: "", path, is_inside: true }
   var out = "["
   for at, entry in entries {
     out.add(@loose(inside))

@@ -41,7 +41,7 @@ pub fn digit(is_one: Bool) -> Text {
 fn spaced(items: [Text], gap: Gap) -> Text { gap.text + items.join(",{gap.text}") + gap.text }
 
 // The settings that generated rules may name.
-pub table SamplePath | key: Str {
+pub table SamplePath | path: Str {
   a                  | "/a"
   b                  | "/b"
   c                  | "/c"
@@ -56,21 +56,21 @@ pub type Teams = List<List<SamplePath>> where it.size <= 3
 pub fn rules_with(teams: Teams) -> Text {
   var groups = List<Text>()
   for number, team in teams {
-    groups.push("\"g{number}\": [{team.map(path => "\"{path.key}\"").join(",")}]")
+    groups.push("\"g{number}\": [{team.map(name => "\"{name.path}\"").join(",")}]")
   }
 
   "\{\"sets\": [\"/b\", \"/a/b\"], \"groups\": \{{groups.join(",")}}}"
 }
 
-// This is the tests' own, so that it doesn't share a mistake with keys.stet.
-pub fn is_under(key: Str, roots: [Text]) -> Bool {
-  roots.any(root => "{key}/".starts_with("{root}/"))
+// This is the tests' own, so that it doesn't share a mistake with setting_paths.stet.
+pub fn is_under(path: Str, roots: [Text]) -> Bool {
+  roots.any(root => "{path}/".starts_with("{root}/"))
 }
 
 // The rules are refused if they have such a name. No sample's pointer has more than two steps.
-pub fn is_inside_array(key: Str, members: Map<Name, Member>) -> Bool {
+pub fn is_inside_array(path: Str, members: Map<Name, Member>) -> Bool {
   members.any((name, member) => {
     is_filled = member is :leaf(:names([_, ..]) | :numbers([_, ..]))
-    is_filled and key.starts_with("/{name.name}/")
+    is_filled and path.starts_with("/{name.name}/")
   })
 }
