@@ -31,7 +31,7 @@ pub Clashes is Json { notes as "added" }
 pub fn Clashes.keyed_lists(self) -> List<(SettingPath, Text)> {
   @list.filter_map(clash => {
     :entry(spot) = clash.offer.part else return none
-    (clash.offer.subject.roots[0], spot.by)
+    (clash.offer.subject.roots[0], spot.key_member)
   })
 }
 

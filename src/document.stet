@@ -235,14 +235,14 @@ pub fn Document.put_keyed(
   edit self,
   path: SettingPath,
   entries: [Text],
-  by: Text,
+  key_member: Text,
   donor: Document,
 ) {
   var own = @array_at(path), arriving = Map<Text, List<Text>>(), leaving = Map<Text, Int>()
   had = own.items.map(item => item.node.normal())
   for entry in without(had, entries) { leaving.increment(entry) }
   for entry in reverse without(entries, had) {
-    arriving.get_or_insert(keyed.name_of(entry, by), []).push(entry)
+    arriving.get_or_insert(keyed.name_of(entry, key_member), []).push(entry)
   }
 
   // If the donor repeats an identity, only the whole value tells which of them is meant.
@@ -250,12 +250,12 @@ pub fn Document.put_keyed(
   var sources = Map<Text, Size>()
   for at, item in donated {
     sources[item.node.normal()] = at
-    if keyed.identity_of(item.node, by) is some(identity) { sources[identity] = at }
+    if keyed.identity_of(item.node, key_member) is some(identity) { sources[identity] = at }
   }
 
   for at, edit item in own.items {
     edit left = leaving.get(had[at]) else continue
-    identity = keyed.identity_of(item.node, by) else continue
+    identity = keyed.identity_of(item.node, key_member) else continue
     edit successors = arriving.get(identity) else continue
     if left == 0 { continue }
     wanted = successors.pop() else continue

@@ -1,6 +1,6 @@
-// A keyed list knows its entries by one of their members. Throughout the program, `by` is that
-// member's name, spelled as a step of a path.
-import json
+// A keyed list knows its entries by one of their members. Throughout the program, `key_member` is
+// that member's name, spelled as a step of a path.
+import json { Json }
 import scan
 import ./entries { merged_times, times, without }
 import ./setting_paths { SettingPath }
@@ -12,39 +12,43 @@ pub type Keying = Map<SettingPath, Text>
 
 // An identity is spelled as in a heading: [file="a.txt"]. That isn't JSON, so it can't be mistaken
 // for an entry that's known by its whole value.
-pub fn identity_of(entry: Node, by: Text) -> Text? {
+pub fn identity_of(entry: Node, key_member: Text) -> Text? {
   :object(block) = entry else return none
-  value = block.items[try block.by_name.get(by)].node
+  value = block.items[try block.by_name.get(key_member)].node
   :scalar(spelling) = value else return none
-  if spelling.get(0) is some('"' | '0'..='9' | '-') { "[{by}={value.normal()}]" } else { none }
+  if spelling.get(0) is some('"' | '0'..='9' | '-') {
+    "[{key_member}={value.normal()}]"
+  } else {
+    none
+  }
 }
 
 // Some entries come from the ledger, where damage may have left one that isn't JSON.
-fn identity_in(entry: Str, by: Text) -> Text? {
+fn identity_in(entry: Str, key_member: Text) -> Text? {
   var input = scan.new(entry)
-  identity_of(syntax.parse_node(edit input) catch _ { return none }, by)
+  identity_of(syntax.parse_node(edit input) catch _ { return none }, key_member)
 }
 
 // What an entry is known by: its identity, or else its whole value.
-pub fn name_of(entry: Text, by: Text) -> Text { identity_in(entry, by) else entry }
+pub fn name_of(entry: Text, key_member: Text) -> Text { identity_in(entry, key_member) else entry }
 
 // The same for each entry of the array at `path`, which needn't be a keyed list.
 pub fn names_of(list: [Text], path: SettingPath, keying: Keying) -> List<Text> {
   claim keying.has(path) or result == list
 
-  by = keying.get(path) else return copy list
-  list.map(entry => name_of(entry, by))
+  key_member = keying.get(path) else return copy list
+  list.map(entry => name_of(entry, key_member))
 }
 
-pub fn identities_of(list: [Text], by: Text) -> List<Text> {
-  list.filter_map(entry => identity_in(entry, by))
+pub fn identities_of(list: [Text], key_member: Text) -> List<Text> {
+  list.filter_map(entry => identity_in(entry, key_member))
 }
 
 // For each of `others` in turn, the next entry of `list` that's known by the same name, if any.
-pub fn counterparts(list: [Text], others: [Text], by: Text) -> List<Text> {
-  var unused = list.reversed().group_by(entry => name_of(entry, by)), found = List<Text>()
+pub fn counterparts(list: [Text], others: [Text], key_member: Text) -> List<Text> {
+  var unused = list.reversed().group_by(entry => name_of(entry, key_member)), found = List<Text>()
   for other in others {
-    edit same = unused.get(name_of(other, by)) else continue
+    edit same = unused.get(name_of(other, key_member)) else continue
     found.push(same.pop() else continue)
   }
 
@@ -78,11 +82,11 @@ spec fn Split.lists_once(self, identity: Text) -> Bool {
   times(@names, identity) == if @by_identity.has(identity) { 1 } else { 0 }
 }
 
-fn split(list: [Text], by: Text) -> Split? {
+fn split(list: [Text], key_member: Text) -> Split? {
   var parts = Split { names: [], by_identity: Map() }
   for entry in list {
     node = parse(entry)
-    if identity_of(node, by) is some(identity) {
+    if identity_of(node, key_member) is some(identity) {
       if parts.by_identity.has(identity) { return none }
       parts.by_identity[identity] = members_of(node)
       parts.names.push(identity)
@@ -99,7 +103,9 @@ fn Split.joined(self) -> List<Text> {
 }
 
 // An entry of a keyed list, or one of its members.
-pub data Spot { by: Text, identity: Text, member: Text? = none }
+pub data Spot { key_member: Text, identity: Text, member: Text? = none }
+
+pub Spot is Json { key_member as "by" }
 
 pub fn Spot.entry(self) -> Spot { Spot { ..self, member: none } }
 
@@ -124,7 +130,7 @@ pub fn Spot.put_into(self, entry: Text, source: Node) -> Text {
 pub fn Spot.cut_from(self, entry: Node) -> Node {
   (some(member), :object(block)) = (@member, entry) else return entry
   var part = Block {}
-  for name in [@by, member] {
+  for name in [@key_member, member] {
     at = block.by_name.get(name) else continue
     part.by_name[name] = part.items.size
     part.items.push(block.items[at])
@@ -139,12 +145,17 @@ pub data Waiting { spots: List<Spot> = [], has_order: Bool = false }
 pub data Merged { entries: List<Text>, waiting: Waiting }
 
 // Returns none if a version has one identity twice.
-pub fn merge_list(base: [Text], mine: [Text], file: [Text], by: Text) -> Merged? {
-  (merged, waiting) = merge_split(try split(base, by), try split(mine, by), try split(file, by), by)
+pub fn merge_list(base: [Text], mine: [Text], file: [Text], key_member: Text) -> Merged? {
+  (merged, waiting) = merge_split(
+    try split(base, key_member),
+    try split(mine, key_member),
+    try split(file, key_member),
+    key_member,
+  )
   Merged { entries: merged.joined(), waiting }
 }
 
-fn merge_split(base: Split, mine: Split, file: Split, by: Text) -> (Split, Waiting) {
+fn merge_split(base: Split, mine: Split, file: Split, key_member: Text) -> (Split, Waiting) {
   // An identity is listed once if its entry is kept, and otherwise not at all.
   claim every identity: Text {
     if base.lists_once(identity) and mine.lists_once(identity) and file.lists_once(identity) {
@@ -160,10 +171,12 @@ fn merge_split(base: Split, mine: Split, file: Split, by: Text) -> (Split, Waiti
   }
 
   claim is_merge(
-    base.by_identity, mine.by_identity, file.by_identity, result.0.by_identity, result.1.spots, by,
+    base.by_identity, mine.by_identity, file.by_identity, result.0.by_identity, result.1.spots,
+    key_member,
   )
 
-  (by_identity, spots) = merge_entries(base.by_identity, mine.by_identity, file.by_identity, by)
+  (by_identity, spots) =
+    merge_entries(base.by_identity, mine.by_identity, file.by_identity, key_member)
 
   // An entry whose removal waits keeps its place, as it would if the file had added it.
   staying =
@@ -178,7 +191,7 @@ spec fn is_merge(
   file: ByIdentity,
   merged: ByIdentity,
   spots: [Spot],
-  by: Text,
+  key_member: Text,
 ) -> Bool {
   every identity: Text {
     undoes_nothing(base.get(identity), mine.get(identity), file.get(identity), merged.get(identity))
@@ -186,8 +199,8 @@ spec fn is_merge(
     and every identity: Text, name: Text {
       // Each addition, edit and removal is made, or else it waits.
       not is_unmade(name, base.get(identity), mine.get(identity), merged.get(identity))
-        or spots.has(Spot { by, identity })
-        or spots.has(Spot { by, identity, member: name })
+        or spots.has(Spot { key_member, identity })
+        or spots.has(Spot { key_member, identity, member: name })
     }
     and every spot in spots {
       // Nothing waits unless both sides changed that entry.
@@ -224,9 +237,9 @@ fn merge_entries(
   base: ByIdentity,
   mine: ByIdentity,
   file: ByIdentity,
-  by: Text,
+  key_member: Text,
 ) -> (ByIdentity, List<Spot>) {
-  claim is_merge(base, mine, file, result.0, result.1, by)
+  claim is_merge(base, mine, file, result.0, result.1, key_member)
 
   var merged = copy file, spots = List<Spot>()
   changed = changed_keys(base, mine)
@@ -241,8 +254,8 @@ fn merge_entries(
 
     invariant every done in changed[..at], name: Text {
       not is_unmade(name, base.get(done), mine.get(done), merged.get(done))
-        or spots.has(Spot { by, identity: done })
-        or spots.has(Spot { by, identity: done, member: name })
+        or spots.has(Spot { key_member, identity: done })
+        or spots.has(Spot { key_member, identity: done, member: name })
     }
 
     invariant every spot in spots {
@@ -250,7 +263,7 @@ fn merge_entries(
     }
 
     outcome = merge_entry(base.get(identity), mine.get(identity), file.get(identity))
-    spots += outcome.held.map(member => Spot { by, identity, member })
+    spots += outcome.held.map(member => Spot { key_member, identity, member })
     if outcome.entry is some(members) {
       merged[identity] = members
     } else {
@@ -326,9 +339,9 @@ spec fn is_clash(name: Text, base: Members, mine: Members, file: Members) -> Boo
 }
 
 // Gives the window the members and the removals that its merge left waiting.
-pub fn win(merged: Merged, mine: [Text], by: Text) -> Merged {
-  var parts = split(merged.entries, by) else panic("a merge by identity repeats none")
-  wanted = split(mine, by) else panic("a list that repeats an identity isn't merged by it")
+pub fn win(merged: Merged, mine: [Text], key_member: Text) -> Merged {
+  var parts = split(merged.entries, key_member) else panic("a merge by identity repeats none")
+  wanted = split(mine, key_member) else panic("a list that repeats an identity isn't merged by it")
   spots = win_spots(edit parts.by_identity, wanted.by_identity, merged.waiting.spots)
   gone =
     merged.waiting.spots.map(spot => spot.identity).filter(one => not parts.by_identity.has(one))
@@ -404,9 +417,9 @@ fn win_spot(edit merged: ByIdentity, mine: ByIdentity, spot: Spot) -> Bool {
 
 // Whether putting the window's whole list in place of the file's would undo a member that the
 // window didn't change, or drop an entry that it never had.
-pub fn would_undo(base: [Text], mine: [Text], file: [Text], by: Text) -> Bool {
-  (in_base, in_mine) = (occurrences(base, by), occurrences(mine, by))
-  occurrences(file, by).any((one, current) => {
+pub fn would_undo(base: [Text], mine: [Text], file: [Text], key_member: Text) -> Bool {
+  (in_base, in_mine) = (occurrences(base, key_member), occurrences(mine, key_member))
+  occurrences(file, key_member).any((one, current) => {
     wanted = in_mine.get(one) else return not in_base.has(one)
     had = in_base.get(one) else Map()
     changed_keys(current, wanted).any(name => wanted.get(name) == had.get(name))
@@ -414,10 +427,10 @@ pub fn would_undo(base: [Text], mine: [Text], file: [Text], by: Text) -> Bool {
 }
 
 // Repeats are told apart by counting them from the front. An entry with no identity has no members.
-fn occurrences(list: [Text], by: Text) -> Map<(Text, Int), Members> {
+fn occurrences(list: [Text], key_member: Text) -> Map<(Text, Int), Members> {
   var seen = Map<Text, Int>(), found = Map<(Text, Int), Members>()
   for entry in list {
-    name = name_of(entry, by)
+    name = name_of(entry, key_member)
     seen.increment(name)
     found[(name, seen[name])] = if name == entry { Map() } else { members_of(parse(entry)) }
   }

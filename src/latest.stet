@@ -304,9 +304,14 @@ fn Save.brings_back(self, path: SettingPath, notes: ListNotes) -> Bool {
 fn Save.undoes_a_member(self, path: SettingPath) -> Bool {
   claim if @mine.at(path) is some(:single(_)) { not result }
 
-  by = @rules.keying.get(path) else return false
+  key_member = @rules.keying.get(path) else return false
   @mine.settings.get(path) is none | some(:list(_))
-    and keyed.would_undo(@base.entries_at(path), @mine.entries_at(path), @file.entries_at(path), by)
+    and keyed.would_undo(
+      @base.entries_at(path),
+      @mine.entries_at(path),
+      @file.entries_at(path),
+      key_member,
+    )
 }
 
 spec fn Save.undoes_repeats(self, path: SettingPath) -> Bool {
@@ -345,9 +350,9 @@ fn Save.win_spots(self, edit merged: Merged) {
         and merged.held.get(path) == was_held)
   }
 
-  for path, by in @rules.keying {
+  for path, key_member in @rules.keying {
     if @rules.is_latest(path) {
-      merged.win_spots(path, by, @mine.settings.get(path), @file.settings.get(path))
+      merged.win_spots(path, key_member, @mine.settings.get(path), @file.settings.get(path))
     }
   }
 }

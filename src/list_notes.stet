@@ -22,7 +22,9 @@ data Note {
 
 // The objects that left an array. In a keyed list, an addition that has the identity of one of them
 // was only an edit. If the list had a key then, they're only those that matter under that key.
-data Replaced { objects: List<Text>, by: Text? }
+data Replaced { objects: List<Text>, key_member: Text? }
+
+pub Replaced is Json { key_member as "by" }
 
 const blank = Note {}
 
@@ -35,15 +37,18 @@ pub fn ListNotes.is_over_repeats(self, window: Int, path: SettingPath) -> Bool {
 }
 
 // Without a record that suits this key, as from an earlier release, any addition may be an edit.
-fn Note.replaced_under(self, by: Text?) -> List<Text> {
+fn Note.replaced_under(self, key_member: Text?) -> List<Text> {
   known = @replaced else return @added
-  if known.by is none or known.by == by { known.objects } else { @added }
+  if known.key_member is none or known.key_member == key_member { known.objects } else { @added }
 }
 
 // What the additions are known by, leaving out the edits to a keyed list.
 fn Note.new_entries(self, path: SettingPath, keying: Keying) -> List<Text> {
-  by = keying.get(path) else return @added
-  without(names_of(@added, path, keying), keyed.identities_of(@replaced_under(by), by))
+  key_member = keying.get(path) else return @added
+  without(
+    names_of(@added, path, keying),
+    keyed.identities_of(@replaced_under(key_member), key_member),
+  )
 }
 
 pub spec fn ListNotes.times_added(self, window: Int, path: SettingPath, entry: Text) -> Int {
@@ -102,23 +107,23 @@ pub fn ListNotes.note_save(
 }
 
 // The note after a save that took the window's array from `had` to `has`.
-fn Note.updated(self, had: [Text], has: [Text], held: Held?, by: Text?) -> Note {
+fn Note.updated(self, had: [Text], has: [Text], held: Held?, key_member: Text?) -> Note {
   removed = without(had, has)
   var added = without(@added, removed)
   if held is some(:value | :repeats) {
     added += without(has, had)
-  } else if by is some(member) {
+  } else if key_member is some(member) {
     added += keyed.counterparts(without(has, had), without(@added, added), member)
   }
 
   var replaced: Replaced? = none
   if added.any(is_object) {
-    var objects = @replaced_under(by) + without(removed, @added)
+    var objects = @replaced_under(key_member) + without(removed, @added)
     objects.retain(is_object)
 
     // An identity that has left the list can be added again.
-    if by is some(member) { objects = keyed.counterparts(objects, added, member) }
-    replaced = Replaced { objects, by }
+    if key_member is some(member) { objects = keyed.counterparts(objects, added, member) }
+    replaced = Replaced { objects, key_member }
   }
 
   Note { added, replaced, is_over_repeats: @is_over_repeats or held == :repeats }
@@ -157,12 +162,12 @@ pub fn ListNotes.forget_won(edit self, winner: Int, won: Set<SettingPath>) {
 
 // These entries of keyed lists were settled by themselves.
 pub fn ListNotes.forget_entries(edit self, settled: [(Int, SettingPath, Spot)]) {
-  for (window, path, by), same in settled.group_by(
-    ((window, path, spot)) => (window, path, spot.by)
+  for (window, path, key_member), same in settled.group_by(
+    ((window, path, spot)) => (window, path, spot.key_member)
   ) {
     edit note = @by_list.get((window, path)) else continue
     identities = Set.of(same.map(((_, _, spot)) => spot.identity))
-    note.added.retain(entry => not identities.has(keyed.name_of(entry, by)))
+    note.added.retain(entry => not identities.has(keyed.name_of(entry, key_member)))
   }
 }
 
@@ -238,8 +243,8 @@ spec fn ListNotes.times_new(
   keying: Keying,
   name: Text,
 ) -> Int {
-  by = keying.get(path) else return @times_added(window, path, name)
-  edits = times(keyed.identities_of(@of(window, path).replaced_under(by), by), name)
+  key_member = keying.get(path) else return @times_added(window, path, name)
+  edits = times(keyed.identities_of(@of(window, path).replaced_under(key_member), key_member), name)
   max(times(names_of(@of(window, path).added, path, keying), name) - edits, 0)
 }
 

@@ -270,7 +270,7 @@ fn merge_value(base: Value?, mine: Value?, file: Value?, key_member: Text? = non
   is_over_repeats = clashes_over_repeats(base, mine, file, key_member)
   if is_list(base) and is_list(mine) and is_list(file) {
     if is_over_repeats { return merge_whole(base, mine, file, :repeats) }
-    if key_member is some(by) { return merge_keyed(base, mine, file, by) }
+    if key_member is some(member) { return merge_keyed(base, mine, file, member) }
     merged = entries.merge_list(entries_of(base), entries_of(mine), entries_of(file))
     return Outcome {
       value: unless_removed(:list(merged.entries), mine, file),
@@ -281,9 +281,9 @@ fn merge_value(base: Value?, mine: Value?, file: Value?, key_member: Text? = non
   Outcome { value: file, held: if is_over_repeats { :repeats } else { :value } }
 }
 
-fn merge_keyed(base: Value?, mine: Value?, file: Value?, by: Text) -> Outcome {
+fn merge_keyed(base: Value?, mine: Value?, file: Value?, key_member: Text) -> Outcome {
   (had, wanted, current) = (entries_of(base), entries_of(mine), entries_of(file))
-  if keyed.merge_list(had, wanted, current, by) is some(merged) {
+  if keyed.merge_list(had, wanted, current, key_member) is some(merged) {
     return keyed_outcome(merged, mine, file)
   }
 
@@ -305,7 +305,13 @@ fn keyed_outcome(merged: keyed.Merged, mine: Value?, file: Value?) -> Outcome {
 }
 
 // Gives the window the members and the removals that are held in the keyed list at `path`.
-pub fn Merged.win_spots(edit self, path: SettingPath, by: Text, mine: Value?, file: Value?) {
+pub fn Merged.win_spots(
+  edit self,
+  path: SettingPath,
+  key_member: Text,
+  mine: Value?,
+  file: Value?,
+) {
   claim every other: SettingPath {
     if other == path and (old @held).get(path) is some(:keyed(_)) {
       @held.get(path) is none | some(:keyed(_))
@@ -319,7 +325,7 @@ pub fn Merged.win_spots(edit self, path: SettingPath, by: Text, mine: Value?, fi
   if waiting.spots.is_empty() { return }
 
   merged = keyed.Merged { entries: entries_of(@settings.get(path)), waiting }
-  outcome = keyed_outcome(keyed.win(merged, entries_of(mine), by), mine, file)
+  outcome = keyed_outcome(keyed.win(merged, entries_of(mine), key_member), mine, file)
   if outcome.value is some(value) {
     @settings[path] = value
   } else {
@@ -338,9 +344,10 @@ pub spec fn is_keyed_merge(
   merged: Value?,
   held: Held?,
 ) -> Bool {
-  some(by) = key_member else return false
-  keyed.merge_list(entries_of(base), entries_of(mine), entries_of(file), by) returns _
-    and keyed.merge_list(entries_of(base), entries_of(mine), entries_of(file), by) is some(found)
+  some(member) = key_member else return false
+  keyed.merge_list(entries_of(base), entries_of(mine), entries_of(file), member) returns _
+    and keyed.merge_list(entries_of(base), entries_of(mine), entries_of(file), member)
+      is some(found)
     and (merged == :list(found.entries) or (merged is none and found.entries.is_empty()))
     and (held == :keyed(found.waiting) or (held is none and found.waiting == keyed.Waiting {}))
 }

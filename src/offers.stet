@@ -49,7 +49,7 @@ pub fn Offer.is_intact(self) -> Bool {
   [path] = @subject.roots else return false
   match written.items_at(path) {
     [] => spot.member is none
-    [item] => keyed.identity_of(item.node, spot.by) == spot.identity
+    [item] => keyed.identity_of(item.node, spot.key_member) == spot.identity
     else => false
   }
 }
@@ -63,16 +63,16 @@ pub fn Offer.entry(self) -> Node? { @written().items_at(@subject.roots[0]).first
 
 // The key that its list had when it clashed, if any. An entry's is part of the name of its spot.
 fn Offer.own_keying(self) -> Keying {
-  key_member = if @part is :entry(spot) { spot.by } else { @order_key }
-  (some(by), [path]) = (key_member, @subject.roots) else return Map()
-  Map.of_pairs([(path, by)])
+  key_member = if @part is :entry(spot) { spot.key_member } else { @order_key }
+  (some(member), [path]) = (key_member, @subject.roots) else return Map()
+  Map.of_pairs([(path, member)])
 }
 
 // What tells entries apart, to order or count them. A list that has lost its key goes by the
 // offer's.
 pub fn Offer.keying(self, rules: Rules) -> Keying {
   var keying = copy rules.keying
-  for path, by in @own_keying() { _ = keying.get_or_insert(path, by) }
+  for path, key_member in @own_keying() { _ = keying.get_or_insert(path, key_member) }
   keying
 }
 
@@ -144,8 +144,8 @@ pub fn with_order(
 
   for path in lists {
     if settings.get(path) is some(:list(found)) and wanted.get(path) is some(:list(preferred)) {
-      own = if keying.get(path) is some(by) {
-        keyed.counterparts(found, preferred, by)
+      own = if keying.get(path) is some(key_member) {
+        keyed.counterparts(found, preferred, key_member)
       } else {
         preferred
       }

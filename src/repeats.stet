@@ -24,8 +24,8 @@ fn changes_repeats(base: Value?, side: Value?, other: Value?, key_member: Text?)
   }
 
   recounted = entries.recounted(entries_of(base), entries_of(side), entries_of(other))
-  by = key_member else return not recounted.is_empty()
-  recounted.any(entry => keyed.name_of(entry, by) == entry)
+  member = key_member else return not recounted.is_empty()
+  recounted.any(entry => keyed.name_of(entry, member) == entry)
 }
 
 // The entry is repeated in one of the three versions, and `side` has changed how often it's there.
@@ -60,6 +60,6 @@ pub spec fn keeps_repeats(
 }
 
 spec fn has_no_identity(entry: Text, key_member: Text?) -> Bool {
-  some(by) = key_member else return true
-  keyed.name_of(entry, by) returns _ and keyed.name_of(entry, by) == entry
+  some(member) = key_member else return true
+  keyed.name_of(entry, member) returns _ and keyed.name_of(entry, member) == entry
 }

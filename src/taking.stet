@@ -113,8 +113,8 @@ fn with_spot(
   (had, list) = (file.document.entries_at(path), with_taken(file, path, spot, wanted))
   if list != had {
     check_sections(settings, path)
-    if rules.keying.get(path) is some(by) {
-      check_repeats(keyed.identities_of(had, by), keyed.identities_of(list, by))
+    if rules.keying.get(path) is some(key_member) {
+      check_repeats(keyed.identities_of(had, key_member), keyed.identities_of(list, key_member))
     }
 
     settings[path] = :list(list)

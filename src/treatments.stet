@@ -57,9 +57,9 @@ pub fn parse(bytes: [u8]) -> Rules {
   rules.declare(written.sets, :set)
   rules.declare(written.lists + written.keys.keys(), :list)
   for pointer, member in written.keys {
-    (path, by) = (path_for(pointer), path_for(member).replace("~", "~0").replace("/", "~1"))
-    rules.keying[path] = by
-    rules.looked_up.add((path, by))
+    (path, key_member) = (path_for(pointer), path_for(member).replace("~", "~0").replace("/", "~1"))
+    rules.keying[path] = key_member
+    rules.looked_up.add((path, key_member))
   }
 
   for name, pointers in written.groups {

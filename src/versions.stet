@@ -22,10 +22,10 @@ pub data Version {
 // Where the entries with each identity are.
 type Index = Map<Text, List<Size>>
 
-fn index_of(written: Document, path: SettingPath, by: Text) -> Index {
+fn index_of(written: Document, path: SettingPath, key_member: Text) -> Index {
   var index: Index = Map()
   for at, item in written.items_at(path) {
-    if keyed.identity_of(item.node, by) is some(identity) {
+    if keyed.identity_of(item.node, key_member) is some(identity) {
       index.get_or_insert(identity, []).push(at)
     }
   }
@@ -35,8 +35,11 @@ fn index_of(written: Document, path: SettingPath, by: Text) -> Index {
 
 // Where the list at `path` has the spot's identity.
 pub fn Version.positions(self, path: SettingPath, spot: Spot) -> List<Size> {
-  if @indexes.get((path, spot.by)) is some(index) { return index.get(spot.identity) else [] }
-  index_of(@document, path, spot.by).get(spot.identity) else []
+  if @indexes.get((path, spot.key_member)) is some(index) {
+    return index.get(spot.identity) else []
+  }
+
+  index_of(@document, path, spot.key_member).get(spot.identity) else []
 }
 
 // Those entries, without the members that the spot isn't about.
@@ -48,8 +51,10 @@ pub fn parse(bytes: [u8], rules: Rules) -> Version {
   claim if succeeds { rules.has_classified(result.settings) }
 
   written = document.parse(bytes)
-  indexes =
-    Map.of(rules.looked_up.keys(), ((path, by)) => ((path, by), index_of(written, path, by)))
+  indexes = Map.of(
+    rules.looked_up.keys(),
+    ((path, key_member)) => ((path, key_member), index_of(written, path, key_member)),
+  )
   Version { settings: rules.classify(written.settings()), document: written, indexes }
 }
 
@@ -354,7 +359,7 @@ pub fn Version.rewrite(
       :section => edited.put(path, :object(Block {}))
       :single(_) => edited.put_whole(path, donor)
       :list(entries) => match keying.get(path) {
-        some(by) => edited.put_keyed(path, entries, by, donor)
+        some(key_member) => edited.put_keyed(path, entries, key_member, donor)
         none => edited.put_entries(path, entries, donor)
       }
       :set(members) => {
