@@ -1,6 +1,6 @@
 // The list of changes that couldn't be merged, and wait for the user to take or drop them.
 import json { Json }
-import ./keyed { Spot }
+import ./keyed { KeyedList, Spot }
 import ./setting_paths { SettingPath }
 import ./latest { Won }
 import ./list_notes { ListNotes, Scope }
@@ -28,7 +28,7 @@ pub data Clashes { list: List<Clash> = [], last_number: Int = 0, notes: ListNote
 pub Clashes is Json { notes as "added" }
 
 // The list of each waiting entry or member, with the key that it clashed under.
-pub fn Clashes.keyed_lists(self) -> List<(SettingPath, Text)> {
+pub fn Clashes.keyed_lists(self) -> List<KeyedList> {
   @list.filter_map(clash => {
     :entry(spot) = clash.offer.part else return none
     (clash.offer.subject.roots[0], spot.key_member)
@@ -228,8 +228,8 @@ fn add_parts(edit subjects: Set<(Group, Part)>, subject: Group, held: Held) {
 spec fn has_part(held: Held, part: Part) -> Bool {
   match part {
     :value => is_whole(held)
-    :order => held is :order or (held is :keyed(waiting) and waiting.has_order)
-    :entry(spot) => held is :keyed(waiting) and waiting.spots.has(spot)
+    :order => held is :order or (held is :keyed(parts) and parts.has_order)
+    :entry(spot) => held is :keyed(parts) and parts.spots.has(spot)
   }
 }
 
@@ -239,9 +239,8 @@ fn parts_of(held: Held) -> List<Part> {
   match held {
     :value | :repeats => [:value]
     :order => [:order]
-    :keyed(waiting) => {
-      waiting.spots.map(spot => Part.entry(spot))
-        + if waiting.has_order { [Part.order] } else { [] }
+    :keyed(parts) => {
+      parts.spots.map(spot => Part.entry(spot)) + if parts.has_order { [Part.order] } else { [] }
     }
   }
 }
@@ -268,7 +267,7 @@ fn widen(subjects: [(Group, Part)], mine: Version) -> List<(Group, Part)> {
   widened
 }
 
-fn widest(subject: Group, part: Part, waiting: Set<(Group, Part)>, mine: Version) -> Part {
+fn widest(subject: Group, part: Part, spots_waiting: Set<(Group, Part)>, mine: Version) -> Part {
   claim includes(result, part)
 
   :entry(spot) = part else return part
@@ -276,7 +275,7 @@ fn widest(subject: Group, part: Part, waiting: Set<(Group, Part)>, mine: Version
   whole = Part.entry(spot.entry())
   if count > 1 {
     :value
-  } else if count == 0 or waiting.has((subject, whole)) {
+  } else if count == 0 or spots_waiting.has((subject, whole)) {
     whole
   } else {
     part

@@ -10,6 +10,9 @@ import ./syntax { Block, Node }
 // The member that each keyed list goes by.
 pub type Keying = Map<SettingPath, Text>
 
+// A list's path, with a key that it has or had.
+pub type KeyedList = (SettingPath, Text)
+
 // An identity is spelled as in a heading: [file="a.txt"]. That isn't JSON, so it can't be mistaken
 // for an entry that's known by its whole value.
 pub fn identity_of(entry: Node, key_member: Text) -> Text? {
@@ -140,22 +143,22 @@ pub fn Spot.cut_from(self, entry: Node) -> Node {
 }
 
 // The parts of a window's change to a keyed list that clashed.
-pub data Waiting { spots: List<Spot> = [], has_order: Bool = false }
+pub data HeldParts { spots: List<Spot> = [], has_order: Bool = false }
 
-pub data Merged { entries: List<Text>, waiting: Waiting }
+pub data Merged { entries: List<Text>, held: HeldParts }
 
 // Returns none if a version has one identity twice.
 pub fn merge_list(base: [Text], mine: [Text], file: [Text], key_member: Text) -> Merged? {
-  (merged, waiting) = merge_split(
+  (merged, held) = merge_split(
     try split(base, key_member),
     try split(mine, key_member),
     try split(file, key_member),
     key_member,
   )
-  Merged { entries: merged.joined(), waiting }
+  Merged { entries: merged.joined(), held }
 }
 
-fn merge_split(base: Split, mine: Split, file: Split, key_member: Text) -> (Split, Waiting) {
+fn merge_split(base: Split, mine: Split, file: Split, key_member: Text) -> (Split, HeldParts) {
   // An identity is listed once if its entry is kept, and otherwise not at all.
   claim every identity: Text {
     if base.lists_once(identity) and mine.lists_once(identity) and file.lists_once(identity) {
@@ -182,7 +185,7 @@ fn merge_split(base: Split, mine: Split, file: Split, key_member: Text) -> (Spli
   staying =
     base.by_identity.keys().filter(one => by_identity.has(one) and not mine.by_identity.has(one))
   merged = entries.merge_list(without(base.names, staying), mine.names, file.names)
-  (Split { names: merged.entries, by_identity }, Waiting { spots, has_order: merged.is_clash })
+  (Split { names: merged.entries, by_identity }, HeldParts { spots, has_order: merged.is_clash })
 }
 
 spec fn is_merge(
@@ -342,11 +345,10 @@ spec fn is_clash(name: Text, base: Members, mine: Members, file: Members) -> Boo
 pub fn win(merged: Merged, mine: [Text], key_member: Text) -> Merged {
   var parts = split(merged.entries, key_member) else panic("a merge by identity repeats none")
   wanted = split(mine, key_member) else panic("a list that repeats an identity isn't merged by it")
-  spots = win_spots(edit parts.by_identity, wanted.by_identity, merged.waiting.spots)
-  gone =
-    merged.waiting.spots.map(spot => spot.identity).filter(one => not parts.by_identity.has(one))
+  spots = win_spots(edit parts.by_identity, wanted.by_identity, merged.held.spots)
+  gone = merged.held.spots.map(spot => spot.identity).filter(one => not parts.by_identity.has(one))
   parts.names = without(parts.names, gone)
-  Merged { entries: parts.joined(), waiting: Waiting { ..merged.waiting, spots } }
+  Merged { entries: parts.joined(), held: HeldParts { ..merged.held, spots } }
 }
 
 // Returns those that still wait, which are the edits to entries that were removed.

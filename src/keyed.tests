@@ -9,9 +9,9 @@ fn list_of(words: Str) -> List<Text> {
 
 fn expect_merge(base: Str, mine: Str, file: Str, merged: Str, waiting: Str = "") {
   found = merge_list(list_of(base), list_of(mine), list_of(file), "id") else panic("it's repeated")
-  headings = found.waiting.spots.map(spot => spot.identity + (spot.member else ""))
+  headings = found.held.spots.map(spot => spot.identity + (spot.member else ""))
   expect found.entries == list_of(merged) and headings.join(" ") == waiting
-  expect not found.waiting.has_order
+  expect not found.held.has_order
 }
 
 test "only a string or a number is an identity, however it's spelled" {
@@ -54,5 +54,5 @@ test "a repeated identity in any version leaves the list unmerged" {
 test "an order can wait beside a member" {
   merged = try merge_list(list_of("a: b: c:"), list_of("b: a:x=1 c:"), list_of("a:x=2 c: b:"), "id")
   expect merged.entries == list_of("a:x=2 c: b:")
-  expect merged.waiting.has_order and merged.waiting.spots.size == 1
+  expect merged.held.has_order and merged.held.spots.size == 1
 }

@@ -17,7 +17,7 @@ pub data Save {
   file: read Version,
   rules: read Rules,
   groups: read Groups,
-  waiting: read Clashes,  // from before this save
+  earlier_clashes: read Clashes,
 }
 
 // The settings that got the window's whole value, and the lists that got its order.
@@ -46,10 +46,10 @@ pub spec fn is_remembered(
   mine: Version,
   file: Version,
   window: Int,
-  waiting: Clashes,
+  earlier_clashes: Clashes,
 ) -> Bool {
   gain = times_at(mine, path, entry) - times_at(base, path, entry)
-  added = max(waiting.notes.times_added(window, path, entry) + gain, 0)
+  added = max(earlier_clashes.notes.times_added(window, path, entry) + gain, 0)
   times_in(mine.at(path), entry) > times_at(file, path, entry) + added
 }
 
@@ -61,9 +61,9 @@ pub spec fn has_repeats_at_stake(
   mine: Version,
   file: Version,
   window: Int,
-  waiting: Clashes,
+  earlier_clashes: Clashes,
 ) -> Bool {
-  waiting.notes.is_over_repeats(window, path)
+  earlier_clashes.notes.is_over_repeats(window, path)
     or (file.at(path) is some(:list(_)) and any entry: Text {
       is_recounted(entry, base.at(path), file.at(path), mine.at(path))
     })
@@ -127,13 +127,13 @@ spec fn Save.may_win(self, values: Set<SettingPath>, held: Map<SettingPath, Held
     }
     and every path in values, entry: Text {
       @rules.keying.has(path)
-        or not is_remembered(entry, path, @base, @mine, @file, @window, @waiting)
+        or not is_remembered(entry, path, @base, @mine, @file, @window, @earlier_clashes)
     }
     and every path, part in held {
       if is_whole(part) and @mine.at(path) is some(:single(_)) and is_covered(path, @rules) {
         grouping.has(path)
           or values.has(path)
-          or has_repeats_at_stake(path, @base, @mine, @file, @window, @waiting)
+          or has_repeats_at_stake(path, @base, @mine, @file, @window, @earlier_clashes)
       }
     }
 }
@@ -170,7 +170,7 @@ fn Save.values_won(self, held: Map<SettingPath, Held>) -> Set<SettingPath> {
     @mine.at(path) is not some(:single(_))
       or @groups.grouping.has(path)
       or values.has(path)
-      or has_repeats_at_stake(path, @base, @mine, @file, @window, @waiting)
+      or has_repeats_at_stake(path, @base, @mine, @file, @window, @earlier_clashes)
   }
 
   values
@@ -209,11 +209,11 @@ fn Save.covered_values(self, held: Map<SettingPath, Held>) -> Map<SettingPath, H
 fn Save.notes_if_held(self, clashing: Map<SettingPath, Held>) -> ListNotes {
   claim every path: SettingPath, entry: Text {
     if @is_fresh(path, result) and not @rules.keying.has(path) {
-      not is_remembered(entry, path, @base, @mine, @file, @window, @waiting)
+      not is_remembered(entry, path, @base, @mine, @file, @window, @earlier_clashes)
     }
   }
 
-  var notes = copy @waiting.notes
+  var notes = copy @earlier_clashes.notes
   notes.note_save(@window, @base, @mine, clashing, @rules.keying)
   notes
 }
@@ -322,7 +322,7 @@ spec fn Save.undoes_repeats(self, path: SettingPath) -> Bool {
 fn Save.waits_for_repeats(self, path: SettingPath) -> Bool {
   claim if @undoes_repeats(path) { result }
 
-  @waiting.notes.is_over_repeats(@window, path)
+  @earlier_clashes.notes.is_over_repeats(@window, path)
     or clashes_over_repeats(
       @base.settings.get(path),
       @mine.settings.get(path),
@@ -387,7 +387,7 @@ fn Save.changed_again(self, part: Part) -> List<SettingPath> {
     @mine.at(path) != @base.at(path) and not @groups.grouping.has(path)
   }
 
-  @waiting.list.filter_map(clash => {
+  @earlier_clashes.list.filter_map(clash => {
     if clash.offer.part != part or not clash.windows.has(@window) { return none }
     [path] = clash.offer.subject.roots else return none
     is_changed = @mine.settings.get(path) != @base.settings.get(path)
@@ -396,7 +396,7 @@ fn Save.changed_again(self, part: Part) -> List<SettingPath> {
 }
 
 fn has_order(held: Held?) -> Bool {
-  held == :order or (held is some(:keyed(waiting)) and waiting.has_order)
+  held == :order or (held is some(:keyed(parts)) and parts.has_order)
 }
 
 fn release_orders(edit held: Map<SettingPath, Held>, won: Set<SettingPath>) {
@@ -404,8 +404,8 @@ fn release_orders(edit held: Map<SettingPath, Held>, won: Set<SettingPath>) {
   claim every path, _ in held { (old held).has(path) }
 
   for path in won {
-    if edit held.get(path) is some(:keyed(waiting)) and not waiting.spots.is_empty() {
-      waiting.has_order = false
+    if edit held.get(path) is some(:keyed(parts)) and not parts.spots.is_empty() {
+      parts.has_order = false
     } else {
       _ = held.swap_remove(path)
     }

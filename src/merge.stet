@@ -22,7 +22,7 @@ pub type Held =
   | value    // all of it
   | repeats  // all of it, since a repeated entry was added or removed
   | order
-  | keyed(keyed.Waiting)
+  | keyed(keyed.HeldParts)
 
 pub spec fn is_whole(held: Held?) -> Bool { held is some(:value | :repeats) }
 
@@ -300,7 +300,7 @@ fn merge_whole(base: Value?, mine: Value?, file: Value?, if_held: Held) -> Outco
 fn keyed_outcome(merged: keyed.Merged, mine: Value?, file: Value?) -> Outcome {
   Outcome {
     value: unless_removed(:list(merged.entries), mine, file),
-    held: if merged.waiting == keyed.Waiting {} { none } else { :keyed(merged.waiting) },
+    held: if merged.held == keyed.HeldParts {} { none } else { :keyed(merged.held) },
   }
 }
 
@@ -321,10 +321,10 @@ pub fn Merged.win_spots(
     }
   }
 
-  some(:keyed(waiting)) = @held.get(path) else return
-  if waiting.spots.is_empty() { return }
+  some(:keyed(parts)) = @held.get(path) else return
+  if parts.spots.is_empty() { return }
 
-  merged = keyed.Merged { entries: entries_of(@settings.get(path)), waiting }
+  merged = keyed.Merged { entries: entries_of(@settings.get(path)), held: parts }
   outcome = keyed_outcome(keyed.win(merged, entries_of(mine), key_member), mine, file)
   if outcome.value is some(value) {
     @settings[path] = value
@@ -349,7 +349,7 @@ pub spec fn is_keyed_merge(
     and keyed.merge_list(entries_of(base), entries_of(mine), entries_of(file), member)
       is some(found)
     and (merged == :list(found.entries) or (merged is none and found.entries.is_empty()))
-    and (held == :keyed(found.waiting) or (held is none and found.waiting == keyed.Waiting {}))
+    and (held == :keyed(found.held) or (held is none and found.held == keyed.HeldParts {}))
 }
 
 // Many applications leave out an empty list, so a missing one counts as empty.

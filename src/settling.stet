@@ -149,14 +149,14 @@ pub fn drop(place: Place, numbers: List<Int>?) {
 }
 
 // Their additions stop waiting too, even where another clash of the same window overlaps them.
-fn remove(edit waiting: Clashes, numbers: [Int]) -> List<Clash> {
+fn remove(edit unsettled: Clashes, numbers: [Int]) -> List<Clash> {
   var removed = List<Clash>()
   for number in numbers {
-    at = waiting.list.find_where(clash => clash.number == number) else fail NoSuchClash { number }
-    removed.push(waiting.list.remove(at))
+    at = unsettled.list.find_where(clash => clash.number == number) else fail NoSuchClash { number }
+    removed.push(unsettled.list.remove(at))
   }
 
-  waiting.notes.forget_inside(clashes.scope_of(removed))
-  waiting.notes.forget_entries(removed.flat_map(clash => clash.whole_entries()))
+  unsettled.notes.forget_inside(clashes.scope_of(removed))
+  unsettled.notes.forget_entries(removed.flat_map(clash => clash.whole_entries()))
   removed
 }

@@ -10,18 +10,20 @@ import ./versions { Version }
 
 pub data SharedFile { bytes: List<u8>?, version: Version, rules: Rules }
 
-// A missing or blank file has no settings. It's indexed for the clashes that are `waiting`.
-pub fn load(place: Place, waiting: Clashes = Clashes {}) -> SharedFile {
+// A missing or blank file has no settings. It's indexed for its keyed lists, and for those
+// that the `unsettled` clashes are about.
+pub fn load(place: Place, unsettled: Clashes = Clashes {}) -> SharedFile {
   // Its target has its own lock, ledger and rules, and a merge here would replace the link.
   if places.is_link(place.file()) {
     fail Unreadable { path: place.file().display(), reason: "it has been replaced by a link" }
   }
 
-  var rules = load_rules(place)
-  rules.looked_up.extend(waiting.keyed_lists())
+  rules = load_rules(place)
+  keyed_now = rules.keying.map((path, key_member) => (path, key_member))
+  to_index = Set.of(keyed_now + unsettled.keyed_lists()).keys()
   bytes = places.read_if_exists(place.file())
   if bytes is some(written) and not written.trim().is_empty() {
-    version = versions.parse(written, rules) catch e {
+    version = versions.parse(written, rules, to_index) catch e {
       check_is_finished(place, bytes)
       fail Unreadable { path: place.file().display(), reason: e.reason }
     }
@@ -31,7 +33,11 @@ pub fn load(place: Place, waiting: Clashes = Clashes {}) -> SharedFile {
   }
 
   check_is_finished(place, bytes)
-  SharedFile { bytes, version: Version { document: document.empty(), settings: Map() }, rules }
+  version = versions.parse(document.empty_text, rules, to_index) catch _ {
+    panic("an empty object is JSON")
+  }
+
+  SharedFile { bytes, version, rules }
 }
 
 // A file looks blank or broken for a moment while another program rewrites it in place.

@@ -37,9 +37,6 @@ pub fn Group.covers(self, path: SettingPath) -> Bool {
 pub type Rules {
   arrays: Map<SettingPath, Treatment>,
   pub readonly keying: Keying,
-  // the lists to index, each with a key that it has or had
-  pub looked_up: Set<(SettingPath, Text)> = Set(),
-
   pub readonly groups: List<Group>,
   pub readonly latest: Set<SettingPath> = Set(),  // The latest save wins at and below these.
 }
@@ -57,9 +54,7 @@ pub fn parse(bytes: [u8]) -> Rules {
   rules.declare(written.sets, :set)
   rules.declare(written.lists + written.keys.keys(), :list)
   for pointer, member in written.keys {
-    (path, key_member) = (path_for(pointer), path_for(member).replace("~", "~0").replace("/", "~1"))
-    rules.keying[path] = key_member
-    rules.looked_up.add((path, key_member))
+    rules.keying[path_for(pointer)] = path_for(member).replace("~", "~0").replace("/", "~1")
   }
 
   for name, pointers in written.groups {

@@ -2,7 +2,7 @@
 import ./clashes { Clashes }
 import ./document { Document }
 import ./entries { merged_times }
-import ./keyed { Keying, Spot }
+import ./keyed { KeyedList, Keying, Spot }
 import ./setting_paths { SettingPath, is_at_or_below, is_below }
 import ./latest { Save, Won, has_repeats_at_stake, is_changed, is_remembered }
 import ./merge { Held, Settings, Value, is_keyed_merge, is_whole, times_in }
@@ -15,8 +15,7 @@ import ./treatments { Groups, Rules, is_covered, is_in, is_number, is_reshaped }
 pub data Version {
   document: Document,
   settings: Settings,
-  // for a list and its key, so as not to search it
-  indexes: Map<(SettingPath, Text), Index> = Map(),
+  indexes: Map<KeyedList, Index>,  // so as not to search those lists
 }
 
 // Where the entries with each identity are.
@@ -47,16 +46,16 @@ pub fn Version.entries_for(self, path: SettingPath, spot: Spot) -> List<Node> {
   @positions(path, spot).map(at => spot.cut_from(@document.items_at(path)[at].node))
 }
 
-pub fn parse(bytes: [u8], rules: Rules) -> Version {
+// It indexes the lists in which waiting entries will be looked up.
+pub fn parse(bytes: [u8], rules: Rules, to_index: [KeyedList] = []) -> Version {
   claim if succeeds { rules.has_classified(result.settings) }
 
   written = document.parse(bytes)
-  indexes = Map.of(
-    rules.looked_up.keys(),
-    ((path, key_member)) => ((path, key_member), index_of(written, path, key_member)),
-  )
+  indexes = Map.of(to_index, list => (list, index_of(written, list.0, list.1)))
   Version { settings: rules.classify(written.settings()), document: written, indexes }
 }
+
+pub fn Version.indexed_lists(self) -> List<KeyedList> { @indexes.keys() }
 
 pub data Combined {
   rewritten: Version?,  // none if the file is to be left as it is
@@ -71,7 +70,7 @@ pub fn combine(
   file: Version,
   rules: Rules,
   window: Int,
-  waiting: Clashes,
+  earlier_clashes: Clashes,
 ) -> Combined {
   proved require rules.has_classified(mine.settings), rules.has_classified(file.settings)
   claim if mine.settings == base.settings { result.rewritten is none and result.held.is_empty() }
@@ -91,7 +90,8 @@ pub fn combine(
 
   // That value has no entry that the window only remembered.
   claim every path in result.won.values, entry: Text {
-    rules.keying.has(path) or not is_remembered(entry, path, base, mine, file, window, waiting)
+    rules.keying.has(path)
+      or not is_remembered(entry, path, base, mine, file, window, earlier_clashes)
   }
 
   // Outside a group, a covered single value that the window set reaches the file, unless it would
@@ -100,7 +100,7 @@ pub fn combine(
     is_set = mine.at(path) is some(:single(_)) and mine.at(path) != base.at(path)
     if is_set and is_covered(path, rules) and not result.groups.grouping.has(path) {
       stands(settings_after(file, result.rewritten), path, mine.at(path))
-        or has_repeats_at_stake(path, base, mine, file, window, waiting)
+        or has_repeats_at_stake(path, base, mine, file, window, earlier_clashes)
     }
   }
 
@@ -197,7 +197,7 @@ pub fn combine(
   var merged =
     merge.merge(base.settings, mine.settings, file.settings, groups.grouping, rules.keying)
   spec plain = merged
-  won = Save { window, base, mine, file, rules, groups, waiting }.win(edit merged)
+  won = Save { window, base, mine, file, rules, groups, earlier_clashes }.win(edit merged)
   prove every path, _ in groups.grouping {
     won.values.has(path) or merged.settings.get(path) == plain.settings.get(path)
   }
@@ -372,7 +372,10 @@ pub fn Version.rewrite(
 
   // Editing text isn't proved, so what's about to be saved is read back first.
   text = edited.text()
-  reread = parse(text, rules) catch e { panic("the merged text is broken: {e.reason}") }
+  reread = parse(text, rules, @indexed_lists()) catch e {
+    panic("the merged text is broken: {e.reason}")
+  }
+
   if reread.document.text() != text { panic("the merged text isn't written as it was read") }
   if reread.settings != rules.classify(complete) { panic("the merged text has other settings") }
   if not reread.document.has_comments_of(@document) { panic("the merged text has other comments") }

@@ -115,7 +115,7 @@ fn merge_copy(edit turn: Store, id: WindowId) {
 
   turn.check_clashes()
   shared = shared_file.load(place, ledger.clashes)
-  mine = versions.parse(bytes, shared.rules) catch e {
+  mine = versions.parse(bytes, shared.rules, shared.version.indexed_lists()) catch e {
     fail Unreadable { path: path.display(), reason: e.reason }
   }
 
