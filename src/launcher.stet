@@ -82,8 +82,7 @@ fn start(place: Place, window: WindowId, program: Str, arguments: [Text]) -> Lau
 // This runs in the child of `run`. It writes itself into the ledger, which a killed `run` couldn't
 // do for it, and only then turns into the application. It returns if that can't be started.
 pub fn become_program(place: Place, window: WindowId, program: Str, arguments: [Text]) -> u8 {
-  process = processes.identify(Process.pid()) else panic("this process is running")
-  path = place.copy_file(windows.set_program(place, window, process)).display()
+  path = place.copy_file(windows.set_program(place, window, this_process())).display()
   options = exec.Start {
     passes_inherited_fds: true,
     settings: [exec.any_env(places.copy_variable, path)],
@@ -153,9 +152,13 @@ fn Launch.save(self) {
 
 // Keeps other commands from closing the window under these processes, should this one be killed.
 fn Launch.share_window(self, pids: [Int]) {
-  windows.set_owners(@place, @window, identify_all([Process.pid()] + pids)) catch e {
+  windows.set_keepers(@place, @window, this_process(), identify_all(pids)) catch e {
     io.print_error("manywin: can't record who uses window {@window.number}: {e}")
   }
+}
+
+fn this_process() -> ProcessId {
+  processes.identify(Process.pid()) else panic("this process is running")
 }
 
 fn identify_all(pids: [Int]) -> List<ProcessId> {

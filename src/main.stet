@@ -93,7 +93,7 @@ fn run(place: Place, words: [Text]) -> u8 {
 
 fn with_window<E>(file: cli.File, owner: Owner, work: fn(Place, WindowId) fails E) {
   place = locate(file)
-  window = windows.find(place, owner.pid) else {
+  window = windows.owned_by_pid(place, owner.pid) else {
     // Only the ledger said whose a copy was, so any that it has lost may be this process's.
     lost = windows.lost_copies(place).map(path => "; {path.display()} has to be merged by hand")
     fail Refused { message: "process {owner.pid} has no copy of {file.text()}{lost.join("")}" }

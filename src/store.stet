@@ -15,17 +15,22 @@ import ./processes { ProcessId }
 pub data Window {
   number: Int,
   tag: Int? = none,
-  owners: List<ProcessId>,     // It's in use as long as any of these runs. The first one opened it.
+  keepers: List<ProcessId>,    // It stays open while any of these runs. Its opener comes first.
   program: ProcessId? = none,  // the one that `run` started
   base: Text,                  // what it loaded or last saved
 }
 
+pub Window is Json { keepers as "owners" }
+
 pub fn Window.id(self) -> WindowId { WindowId { number: @number, tag: @tag } }
 
-// The processes whose window it is. Its other owners are whatever its program left running, which
-// may be scripts or other windows, so they only keep it open.
-pub fn Window.users(self) -> List<ProcessId> {
-  @owners.filter(owner => owner == @owners[0] or owner == @program)
+// The process that it was made for, by `open` or by `run`.
+pub fn Window.opener(self) -> ProcessId? { @keepers.first() }
+
+// The processes whose window it is. Its other keepers are whatever its program left running, which
+// may be scripts or other windows.
+pub fn Window.owners(self) -> List<ProcessId> {
+  @keepers.filter(keeper => keeper == @opener() or keeper == @program)
 }
 
 pub data Ledger { windows: List<Window> = [], last_window: Int = 0, clashes: Clashes = Clashes {} }

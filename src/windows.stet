@@ -11,7 +11,7 @@ import ./versions
 // Returns the process's window, which is new unless it had one.
 pub fn open(place: Place, owner: ProcessId) -> WindowId {
   take_turn(place, turn => {
-    window = window_of(turn.ledger.windows, owner) else add(edit turn, owner)
+    window = owned_by(turn.ledger.windows, owner) else add(edit turn, owner)
     make_copy(place, window)
     window.id()
   })
@@ -27,8 +27,8 @@ pub fn open_new(place: Place, owner: ProcessId) -> WindowId {
 }
 
 // A process that has become a `run` may have two, and then it keeps the one that it had.
-fn window_of(windows: [Window], user: ProcessId) -> Window? {
-  copy windows.first_where(window => window.users().has(user))
+fn owned_by(windows: [Window], owner: ProcessId) -> Window? {
+  copy windows.first_where(window => window.owners().has(owner))
 }
 
 // The ledger is written first, so after a crash it may have a window that has no copy yet.
@@ -42,7 +42,7 @@ fn make_copy(place: Place, window: Window) {
   }
 }
 
-fn add(edit turn: Store, owner: ProcessId) -> Window {
+fn add(edit turn: Store, opener: ProcessId) -> Window {
   base = shared_file.load(turn.place).version.document.text()
   var ledger = copy turn.ledger
   ledger.last_window += 1
@@ -52,21 +52,22 @@ fn add(edit turn: Store, owner: ProcessId) -> Window {
   while in_use.has(ledger.last_window) { ledger.last_window += 1 }
 
   tag = clock.random_id(Int.max_value())
-  window = Window { number: ledger.last_window, tag, owners: [owner], base }
+  window = Window { number: ledger.last_window, tag, keepers: [opener], base }
   ledger.windows.push(window)
   turn.commit(ledger)
   window
 }
 
-// The window of the latest process with this pid, whether or not that's still running.
-pub fn find(place: Place, pid: Pid) -> WindowId? {
+// The window of the latest owner with this pid, whether or not that's still running.
+pub fn owned_by_pid(place: Place, pid: Pid) -> WindowId? {
   windows = all(place)
-  users = windows.flat_map(window => window.users())
-  window_of(windows, try users.last_where(user => user.pid == pid))?.id()
+  owners = windows.flat_map(window => window.owners())
+  owned_by(windows, try owners.last_where(owner => owner.pid == pid))?.id()
 }
 
+// Unlike `owned_by`, this leaves out a window whose program the process is.
 pub fn opened_by(place: Place, process: ProcessId) -> WindowId? {
-  all(place).first_where(window => window.owners.first() == process)?.id()
+  all(place).first_where(window => window.opener() == process)?.id()
 }
 
 // Merges what has changed in the window's copy since it was loaded or last saved.
@@ -190,9 +191,9 @@ pub fn lost_copies(place: Place) -> List<Path> {
   })
 }
 
-fn running_owner(place: Place, window: Window) -> Pid? {
-  for owner in reverse window.owners {
-    if owner.is_running() { return owner.pid }
+fn running_keeper(place: Place, window: Window) -> Pid? {
+  for keeper in reverse window.keepers {
+    if keeper.is_running() { return keeper.pid }
   }
 
   // Once its `run` is killed, nobody records what the program leaves running.
@@ -202,16 +203,16 @@ fn running_owner(place: Place, window: Window) -> Pid? {
 
 // Closes the windows whose processes are gone, and returns what went wrong for each that's left.
 pub fn close_abandoned(place: Place) -> List<Text> {
-  // A window is judged by the owners that it has while the lock is held, since `run` changes them.
+  // A window is judged by the keepers that it has while the lock is held, since `run` changes them.
   claim before merge_copy(turn, closed) {
-    any running_owner(_, window) returned owner {
-      owner is none and window.id() == closed and turn.ledger.windows.has(window)
+    any running_keeper(_, window) returned keeper {
+      keeper is none and window.id() == closed and turn.ledger.windows.has(window)
     }
   }
 
   var problems = List<Text>()
   for window in all(place) {
-    if running_owner(place, window) is not none { continue }
+    if running_keeper(place, window) is not none { continue }
     close_if_abandoned(place, window.id()) catch e {
       problems.push("window {window.number} has quit, but can't be merged: {e}")
     }
@@ -223,27 +224,27 @@ pub fn close_abandoned(place: Place) -> List<Text> {
 fn close_if_abandoned(place: Place, id: WindowId) {
   take_turn(place, turn => {
     window = turn.ledger.windows.first_where(known => known.id() == id) else return
-    if running_owner(place, window) is none { merge_and_forget(edit turn, id) }
+    if running_keeper(place, window) is none { merge_and_forget(edit turn, id) }
   })
 }
 
 pub fn describe(place: Place, window: Window) -> Text {
   path = place.copy_file(window.id())
-  owner = if running_owner(place, window) is some(pid) { "process {pid}" } else { "has quit" }
+  keeper = if running_keeper(place, window) is some(pid) { "process {pid}" } else { "has quit" }
   state = match read_copy(place, window.id()) {
     none => "copy missing"
     some(bytes) if bytes == window.base.bytes => "nothing to merge"
     some(_) => "not merged yet"
   }
 
-  "window {window.number} ({owner}, {state}): {path.display()}"
+  "window {window.number} ({keeper}, {state}): {path.display()}"
 }
 
-pub fn set_owners(place: Place, id: WindowId, owners: [ProcessId]) {
+pub fn set_keepers(place: Place, id: WindowId, opener: ProcessId, others: [ProcessId]) {
   take_turn(place, turn => {
     var ledger = copy turn.ledger
     for edit window in ledger.windows {
-      if window.id() == id { window.owners = owners }
+      if window.id() == id { window.keepers = [copy opener] + others }
     }
 
     turn.commit(ledger)
@@ -260,7 +261,7 @@ pub fn set_program(place: Place, id: WindowId, program: ProcessId) -> WindowId {
     var ledger = copy turn.ledger
     for edit known in ledger.windows {
       if known.id() != window.id() { continue }
-      known.owners.push_unique(program)
+      known.keepers.push_unique(program)
       known.program = program
     }
 

@@ -49,7 +49,7 @@ test "a window that changes hands during a recovery stays open" {
     () => { expect close_abandoned(place).is_empty() },
     () => {
       _ = tasks.sleep(550ms)
-      set_owners(place, window, [start_process(903)])
+      set_keepers(place, window, start_process(903), [])
       _ = Machine.processes.swap_remove(902)
     },
   )
@@ -188,11 +188,11 @@ test "whatever is deleted or inherited, a window only ever acts on its own copy"
       }
       :inherit(seat, other) => {
         inherited = [editors[other].owner, process(101 + at)]
-        set_owners(place, editors[seat].window, [editors[seat].owner] + inherited)
+        set_keepers(place, editors[seat].window, editors[seat].owner, inherited)
       }
       :hand_over(seat) => {
         editors[seat].owner = process(100 + at)
-        set_owners(place, editors[seat].window, [editors[seat].owner])
+        set_keepers(place, editors[seat].window, editors[seat].owner, [])
       }
       :delete(loss) => {
         io.remove_tree(if loss is :ledger { place.ledger() } else { place.state() })
@@ -205,10 +205,11 @@ test "whatever is deleted or inherited, a window only ever acts on its own copy"
     }
 
     expect file_entries().sorted() == merged.sorted()
-    expect find(place, 101 + at) is none
+    expect owned_by_pid(place, 101 + at) is none
     for editor in editors {
       expect read_copy(place, editor.window)?.utf8_lossy() == editor.on_disk
-      expect find(place, editor.owner.pid) == if editor.is_lost { none } else { editor.window }
+      expect owned_by_pid(place, editor.owner.pid)
+        == if editor.is_lost { none } else { editor.window }
     }
   }
 }
@@ -221,7 +222,7 @@ test "a program whose window was recovered before it started gets a new one" {
     (open_new(place, process(901)), start_process(902), each(false, true))
   if is_late { expect close_abandoned(place).is_empty() }
   window = set_program(place, opened, program)
-  expect (window != opened) == is_late and find(place, 902) == window
+  expect (window != opened) == is_late and owned_by_pid(place, 902) == window
   expect close_abandoned(place).is_empty()
   expect io.read_text(place.copy_file(window)) == `{"a": 0}`
 }
