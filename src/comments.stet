@@ -94,7 +94,7 @@ fn add_lasting(edit lasting: Tally, before: Block, after: Block) {
 fn add_lasting_of_array(edit lasting: Tally, before: Block, after: Block) {
   add_loose(edit lasting, before)
   var gained = Map<Text, Int>()
-  for item in after.present() { gained.increment(item.node.normal()) }
+  for item in after.items { gained.increment(item.node.normal()) }
   for item in before.items { gained.get_or_insert(item.node.normal(), 0) -= 1 }
   for item in before.items {
     if gained[item.node.normal()] >= 0 { add_attached(edit lasting, item) }

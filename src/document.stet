@@ -90,7 +90,7 @@ fn add_settings(edit settings: Settings, path: SettingPath, node: Node) {
 
   match node {
     :scalar(_) => settings[path] = :single(node.normal())
-    :array(block) => settings[path] = :list(block.present().map(item => item.node.normal()))
+    :array(block) => settings[path] = :list(block.items.map(item => item.node.normal()))
     :object(block) => {
       settings[path] = :section
       for name, at in block.by_name {
@@ -124,7 +124,7 @@ pub fn Document.items_at(self, path: SettingPath) -> [Item] {
 
 // The entries in the order that they're written. It's empty if the setting isn't an array.
 pub fn Document.entries_at(self, path: SettingPath) -> List<Text> {
-  @array_at(path).present().map(item => item.node.normal())
+  @items_at(path).map(item => item.node.normal())
 }
 
 // Any sections that are missing on the way to the path are added.
@@ -172,61 +172,85 @@ pub fn Document.put_whole(edit self, path: SettingPath, donor: Document) {
 // Makes the setting an array of these entries, each spelled as it is here or else in `donor`.
 pub fn Document.put_entries(edit self, path: SettingPath, entries: [Text], donor: Document) {
   (own, donated) = (@array_at(path), donor.array_at(path))
-  has_style = not own.items.is_empty() or not own.closing.is_blank()
-  style = if has_style { own } else { donated }
-  var pool = own.present() + donated.present(), unused = Map<Text, List<Size>>()
-  for at, item in reverse pool { unused.get_or_insert(item.node.normal(), []).push(at) }
-
-  chosen =
-    entries.map(entry => unused[entry].pop() else panic("each entry is in one of the arrays"))
+  sources = sources_of(entries, own.items, donated.items)
+  var moves: Moves = Map()
+  for at, source in sources {
+    if source is :own(origin) { moves[origin] = at }
+  }
 
   // Editing an entry removes it and adds another, which may keep the first one's comments.
-  own_count = own.present().size
   var freed: comments.Tally = Map()
-  for _, places in unused {
-    for at in places {
-      if at < own_count { comments.add_attached(edit freed, pool[at]) }
-    }
+  for at, item in own.items {
+    if not moves.has(at) { comments.add_attached(edit freed, item) }
   }
 
-  above_removed = comments_left(pool[..own_count], Set.of(chosen))
-  var items = copy above_removed.get(-1) else []
-  for nth, at in chosen {
-    var item = if at < own_count {
-      copy pool[at]
-    } else {
-      comments.strip_item(pool[at], edit freed)
-    }
-
-    usual = if nth == 0 {
-      style.items.first().map(first => spacing(first))
-    } else {
-      later_spacing(style)
-    }
-
-    if item.lead.is_blank() and usual is some(lead) { item.lead = lead }
-    items.push(item)
-    items.extend(above_removed.get(at) else continue)
+  var items = List<Item>()
+  for source in sources {
+    items.push(match source {
+      :own(at) => own.items[at]
+      :donated(at) => comments.strip_item(donated.items[at], edit freed)
+    })
   }
 
-  var closing = if has_style { own.closing } else { comments.strip(donated.closing, edit freed) }
-  if items.is_empty() and closing.is_blank() { closing = "" }
-  @put(path, :array(Block { items, closing, has_last_comma: style.has_last_comma }))
+  has_style = not own.items.is_empty() or not own.closing.is_blank()
+  style = if has_style { own } else { donated }
+  closing = if has_style { own.closing } else { comments.strip(donated.closing, edit freed) }
+  var array = Block { items, closing, has_last_comma: style.has_last_comma }
+  space_like(edit array, style)
+  put_comments(edit array, comments_left(own.items, moves))
+  if array.items.is_empty() and array.closing.is_blank() { array.closing = "" }
+  @put(path, :array(array))
 }
 
-// The comments above a removed entry may be about something else, so they stay. They're listed
-// under the last entry before them that's kept, or under -1 if there's none.
-fn comments_left(items: [Item], kept: Set<Size>) -> Map<Int, List<Item>> {
-  var left = Map<Int, List<Item>>(), last_kept = -1
-  for at, item in items {
-    if kept.has(at) {
-      last_kept = at
+// Where an entry's item is, in the document's own array or in the donor's.
+type Source = own(Size) | donated(Size)
+
+// Each item is used once. The own ones go first, and repeats go from the front.
+fn sources_of(entries: [Text], own: [Item], donated: [Item]) -> List<Source> {
+  var unused = Map<Text, List<Source>>()
+  for at, item in reverse donated {
+    unused.get_or_insert(item.node.normal(), []).push(:donated(at))
+  }
+
+  for at, item in reverse own { unused.get_or_insert(item.node.normal(), []).push(:own(at)) }
+  entries.map(entry => unused[entry].pop() else panic("each entry is in one of the arrays"))
+}
+
+// Spaces the items as `style` does, except for those with a comment before them.
+fn space_like(edit array: Block, style: Block) {
+  first = spacing(style.items.first() else return)
+  later = later_spacing(style) else return
+  for at, edit item in array.items {
+    if item.lead.is_blank() {
+      item.lead = if at == 0 { first } else { later }
+    }
+  }
+}
+
+// Where each item of a block that's kept is now, by the position that it had.
+type Moves = Map<Size, Size>
+
+// The comments above a removed item may be about something else, so they stay. They follow the last
+// item before them that's kept, or else come first. Each is listed by the position after it.
+fn comments_left(earlier: [Item], moves: Moves) -> Map<Size, Text> {
+  var left = Map<Size, Text>(), next = 0
+  for origin, item in earlier {
+    if moves.get(origin) is some(at) {
+      next = at + 1
     } else if not item.lead.is_blank() {
-      left.get_or_insert(last_kept, []).push(Item { ..item, is_removed: true })
+      syntax.add_below(edit left.get_or_insert(next, ""), item.lead.trim_end())
     }
   }
 
   left
+}
+
+fn put_comments(edit block: Block, take left: Map<Size, Text>) {
+  for at, edit text in left {
+    edit gap = if at < block.items.size { block.items[at].lead } else { block.closing }
+    syntax.add_below(edit text, gap)
+    gap = text
+  }
 }
 
 // As `put_entries`, but an entry that only changes its members is edited where it's written. Each
@@ -286,9 +310,9 @@ fn with_members(entry: Node, wanted: Node, source: Node) -> Node {
   }
 
   // This comes second, since a new member copies the spacing that a removal may close up.
-  for path in reverse had.keys() {
-    if not has.has(path) and edited.node_at(path) is not none { edited.remove(path) }
-  }
+  removed = had.keys().filter(path => not has.has(path))
+  for path in reverse removed { edited.close_up_after(path) }
+  edited.remove(removed)
 
   if not edited.has_comments_of(before) { panic("an edited entry has other comments") }
   :object(edited.root)
@@ -312,25 +336,53 @@ fn later_spacing(block: Block) -> Text? {
   if block.items.size == 1 and gap.is_empty() { " " } else { gap }
 }
 
-pub fn Document.remove(edit self, path: SettingPath) {
-  remove_below(edit @root, setting_paths.steps(path))
+// Call this on each setting that's to be removed, from the last to the first. On one line, the next
+// member then closes up to the brace as this one did.
+pub fn Document.close_up_after(edit self, path: SettingPath) {
+  steps = setting_paths.steps(path)
+  edit_section(edit @root, steps[..steps.size - 1], block => {
+    at = block.by_name[steps[steps.size - 1]]
+    if block.items[at].lead.is_empty()
+        and edit block.items.get(at + 1) is some(next)
+        and next.lead == " " {
+      next.lead = ""
+    }
+  })
 }
 
-fn remove_below(edit block: Block, steps: [Text]) {
-  at = block.by_name[steps[0]]
-  edit member = block.items[at]
-  if steps.size > 1 {
-    :object(inner) = edit member.node else panic("only a setting that's there is removed")
-    return remove_below(edit inner, steps[1..])
+// This is an edit's last step, since a new member copies the spacing of those that were there. It
+// takes all of the paths at once, so that it only goes through each object once.
+pub fn Document.remove(edit self, paths: [SettingPath]) {
+  var by_section = Map<SettingPath, Set<Text>>()
+  for path in paths {
+    (section, some(name)) = path.cut_last('/') else panic("a path starts with a slash")
+    by_section.get_or_insert(section, Set()).add(name)
   }
 
-  member.is_removed = true
-  _ = block.by_name.swap_remove(steps[0])
-
-  // On one line, the next member closes up to the brace as this one did.
-  if block.items[at].lead.is_empty()
-      and edit block.items.get(at + 1) is some(next)
-      and next.lead == " " {
-    next.lead = ""
+  for section, names in by_section {
+    steps = if section.is_empty() { [] } else { setting_paths.steps(section) }
+    edit_section(edit @root, steps, block => remove_members(edit block, names))
   }
+}
+
+fn remove_members(edit block: Block, names: Set<Text>) {
+  block.by_name.retain((name, _) => not names.has(name))
+  var moves: Moves = Map()
+  for at, origin in block.by_name.values().sorted() { moves[origin] = at }
+  for _, edit at in block.by_name { at = moves[at] }
+
+  earlier = replace(edit block.items, [])
+  left = comments_left(earlier, moves)
+  for origin, item in take earlier {
+    if moves.has(origin) { block.items.push(item) }
+  }
+
+  put_comments(edit block, left)
+}
+
+// It does nothing if the section has gone, or has become a value.
+fn edit_section(edit block: Block, steps: [Text], change: fn(edit Block)) {
+  [name, ..] = steps else return change(edit block)
+  at = block.by_name.get(name) else return
+  if edit block.items[at].node is :object(inner) { edit_section(edit inner, steps[1..], change) }
 }

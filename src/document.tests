@@ -27,7 +27,7 @@ test "a new setting follows the file's layout" {
 }
 
 test "the comments above a removed setting stay" {
-  expect edited("\{\n  \"a\": 1,\n  // later\n  \"b\": 2}", document => document.remove("/b"))
+  expect edited("\{\n  \"a\": 1,\n  // later\n  \"b\": 2}", document => document.remove(["/b"]))
     == "\{\n  \"a\": 1\n  // later\n}"
 }
 

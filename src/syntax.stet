@@ -18,12 +18,8 @@ pub data Item {
   label: Text = "",  // a member's name and colon, as they're written
   node: Node,
   before_comma: Text = "",
-  remark: Text = "",         // a comment that ends its line
-  is_removed: Bool = false,  // If so, only the comments in `lead` are written.
+  remark: Text = "",  // a comment that ends its line
 }
-
-// An edit leaves a removed item in `items`, for the comments above it.
-pub fn Block.present(self) -> List<Item> { @items.filter(item => not item.is_removed) }
 
 const spaces = ascii_set(" \t\r\n")
 const indentation = ascii_set(" \t")
@@ -160,27 +156,24 @@ pub fn Block.object_text(self) -> Text {
 
 fn Block.write(self, edit out: Text, opener: Str, closer: Str) {
   out.add(opener)
-  last = @items.find_last_where(item => not item.is_removed)
   var is_after_comment = false
   for at, item in @items {
-    if item.is_removed and item.lead.is_blank() { continue }
-    write_gap(
-      edit out,
-      if item.is_removed { item.lead.trim_end() } else { item.lead },
-      is_after_comment,
-    )
-    is_after_comment = item.is_removed or not item.remark.is_empty()
-    if item.is_removed { continue }
-
+    write_gap(edit out, item.lead, is_after_comment)
     out.add(item.label)
     item.node.write(edit out)
     out.add(item.before_comma)
-    if at != last or @has_last_comma { out.add(",") }
+    if at < @items.size - 1 or @has_last_comma { out.add(",") }
     out.add(item.remark)
+    is_after_comment = not item.remark.is_empty()
   }
 
   write_gap(edit out, @closing, is_after_comment)
   out.add(closer)
+}
+
+// Adds a gap on a line below any comments that are there already.
+pub fn add_below(edit comments: Text, gap: Str) {
+  write_gap(edit comments, gap, not comments.is_empty())
 }
 
 // Once items have moved, a line comment could swallow what follows it.
@@ -197,11 +190,7 @@ pub fn Node.normal(self) -> Text {
 fn Node.strict(self) -> Text {
   match self {
     :scalar(text) => text
-    :array(block) => {
-      entries =
-        block.items.filter_map(item => if item.is_removed { none } else { item.node.strict() })
-      "[{entries.join(",")}]"
-    }
+    :array(block) => "[{block.items.map(item => item.node.strict()).join(",")}]"
     :object(block) => {
       members = block.by_name.map((name, at) => label_for(name) + block.items[at].node.strict())
       "\{{members.join(",")}}"

@@ -348,12 +348,11 @@ pub fn Version.rewrite(
   changed = merge.changed_keys(@settings, complete)
   if changed.is_empty() { return none }
 
-  // A section comes before its members, so removals go backward and additions forward.
   var edited = copy @document
-  for path in reverse changed {
-    if not complete.has(path) { edited.remove(path) }
-  }
+  removed = changed.filter(path => not complete.has(path))
+  for path in reverse removed { edited.close_up_after(path) }
 
+  // A section comes before its members.
   for path in changed {
     match complete.get(path) else continue {
       :section => edited.put(path, :object(Block {}))
@@ -369,6 +368,8 @@ pub fn Version.rewrite(
       }
     }
   }
+
+  edited.remove(removed)
 
   // Editing text isn't proved, so what's about to be saved is read back first.
   text = edited.text()

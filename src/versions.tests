@@ -47,6 +47,16 @@ test "the end of a comment isn't copied as if it were indentation" {
     == "\{// page\u{c}\r\"a\": 1,\r\"e\": 2}"
 }
 
+test "a new setting is spaced as the removed ones were, and goes below their comments" {
+  (file, mine, merged) = each(
+    (`{"a": 1}`, `{"e": 2}`, `{ "e": 2}`),
+    (`{"a": 1, "e": 1}`, `{"e": 1, "f": 2}`, `{"e": 1,"f": 2}`),
+    ("\{\n\t// one\n\t\"a\": 1\n}", `{"e": 2}`, "\{\n\t// one\n\t\"e\": 2\n}"),
+    (`{/* x */ "a": 1, /* y */ "e": 1}`, `{}`, "\{/* x */\n /* y */\n}"),
+  )
+  expect saved(file, mine, file) == merged
+}
+
 test "a set keeps the file's order, with new members last" {
   expect saved(`{"b": ["y", "z"]}`, `{"b": ["a", "z"]}`, `{"b": ["z", "y", "m"]}`)
     == `{"b": ["z", "m", "a"]}`
