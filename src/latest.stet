@@ -145,35 +145,61 @@ fn Save.values_won(self, held: Map<SettingPath, Held>) -> Set<SettingPath> {
 
   clashing = @covered_values(held)
   notes = @notes_if_held(clashing)
-  numbers = @groups_won(clashing.keys(), notes)
-  alone = clashing.keys().filter(path => {
+  alone = @lone_values_won(clashing, notes)
+  grouped = @grouped_values_won(clashing, notes)
+  Set.of(alone + grouped)
+}
+
+fn Save.lone_values_won(
+  self,
+  clashing: Map<SettingPath, Held>,
+  notes: ListNotes,
+) -> List<SettingPath> {
+  claim every path in result {
+    clashing.has(path)
+      and not @groups.grouping.has(path)
+      and @is_fresh(path, notes)
+      and not @undoes_repeats(path)
+  }
+
+  // Only a list's repeats can keep a single value from winning.
+  claim every path, _ in clashing {
+    if @mine.at(path) is some(:single(_)) and not @groups.grouping.has(path) {
+      result.has(path) or has_repeats_at_stake(path, @base, @mine, @file, @window, @earlier_clashes)
+    }
+  }
+
+  clashing.keys().filter(path => {
     not @groups.grouping.has(path)
       and not @brings_back(path, notes)
       and not @undoes_a_member(path)
       and not @waits_for_repeats(path)
   })
+}
 
-  grouped = @groups.grouping.keys().filter(path => numbers.has(@groups.grouping[path]))
-  prove every path in grouped { is_covered(path, @rules) } by {
+// Every setting of the groups that are won.
+fn Save.grouped_values_won(
+  self,
+  clashing: Map<SettingPath, Held>,
+  notes: ListNotes,
+) -> List<SettingPath> {
+  claim every path in result { is_covered(path, @rules) } by {
     covers_members(path, @groups.by_number[@groups.grouping[path]], @rules)
   }
 
-  prove every path in grouped { is_changed(path, @base, @mine, @groups.grouping) }
-  prove every path in grouped { @is_fresh(path, notes) }
-  prove every path in alone {
-    @is_fresh(path, notes) and clashing.has(path) and not @groups.grouping.has(path)
+  claim every path in result { @groups.grouping.has(path) and @is_fresh(path, notes) }
+
+  // Each is in a group that clashed, and has the rest of that group with it.
+  claim every path in result {
+    any other, _ in clashing { @groups.grouping.get(other) == @groups.grouping.get(path) }
   }
 
-  values = Set.of(alone + grouped)
-
-  prove every path, _ in clashing {
-    @mine.at(path) is not some(:single(_))
-      or @groups.grouping.has(path)
-      or values.has(path)
-      or has_repeats_at_stake(path, @base, @mine, @file, @window, @earlier_clashes)
+  claim every path in result, other, number in @groups.grouping {
+    @groups.grouping.get(path) != number or result.has(other)
   }
 
-  values
+  numbers = @groups_won(clashing.keys(), notes)
+  @groups.grouping.keys().filter(path => numbers.has(@groups.grouping[path]))
 }
 
 proof fn covers_members(path: SettingPath, group: Group, rules: Rules) {
@@ -231,26 +257,22 @@ fn Save.groups_won(self, clashing: [SettingPath], notes: ListNotes) -> Set<Int> 
     }
   }
 
-  numbers = Set.of(clashing.filter_map(path => @groups.grouping.get(path)))
-  prove every path in clashing {
-    if @groups.grouping.get(path) is some(number) { numbers.has(number) }
+  covered = @covered_groups(clashing)
+  covered.difference(@groups_that_bring_back(covered, notes))
+}
+
+// The groups that these settings are in, if "latest" covers them.
+fn Save.covered_groups(self, paths: [SettingPath]) -> Set<Int> {
+  claim every number in result {
+    @covers_group(number) and any path in paths { @groups.grouping.get(path) == number }
   }
 
-  covered = Set.of(numbers.keys().filter(number => @is_latest_group(number)))
-  refused = @groups_that_bring_back(covered, notes)
-  prove every number in covered { refused.has(number) != @is_all_fresh(number, notes) }
-  won = covered.difference(refused)
-  prove every number: Int {
-    won.has(number) == (covered.has(number) and not refused.has(number))
+  claim every path in paths {
+    if @groups.grouping.get(path) is some(number) and @covers_group(number) { result.has(number) }
   }
 
-  prove every number in won { @is_all_fresh(number, notes) }
-  prove every number in covered { won.has(number) or not @is_all_fresh(number, notes) }
-  prove every path in clashing {
-    if @groups.grouping.get(path) is some(number) and @covers_group(number) { covered.has(number) }
-  }
-
-  won
+  numbers = Set.of(paths.filter_map(path => @groups.grouping.get(path)))
+  Set.of(numbers.keys().filter(number => @is_latest_group(number)))
 }
 
 spec fn Save.covers_group(self, number: Int) -> Bool {
