@@ -172,6 +172,12 @@ pub fn merge(
       )
     }
 
+    invariant every done in changed[..at] {
+      if mine.get(done) is some(:single(_)) {
+        settings.get(done) == mine.get(done) or is_whole(held.get(done))
+      }
+    }
+
     outcome = outcome_at(path, base, mine, file, grouping, contested, keying)
     if outcome.value is some(value) {
       settings[path] = value
@@ -243,6 +249,14 @@ fn outcome_at(
       result.value,
       result.held,
     )
+
+  claim if mine.get(path) is some(:single(_)) {
+    result.value == mine.get(path) or is_whole(result.held)
+  }
+
+  claim if result.value is some(:list(_)) {
+    mine.get(path) is some(:list(_)) or file.get(path) is some(:list(_))
+  }
 
   group = grouping.get(path)
     else return merge_value(base.get(path), mine.get(path), file.get(path), keying.get(path))
