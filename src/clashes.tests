@@ -11,7 +11,7 @@ fn Desk.new(file: Str) -> Desk {
 
 fn Desk.save(edit self, window: Int, base: Str, saved: Str) {
   (loaded, mine) = (versions.parse(base, @rules), versions.parse(saved, @rules))
-  combined = versions.combine(loaded, mine, @file, @rules, window, @clashes)
+  combined = saving.combine(loaded, mine, @file, @rules, window, @clashes)
   if combined.rewritten is some(file) { @file = file }
   @clashes.record(window, combined, loaded, mine, @file, @rules)
 }

@@ -1,6 +1,7 @@
 import random
 import ./clashes { Clashes }
 import ./tests/support/samples { Name }
+import ./saving
 import ./taking
 import ./treatments
 import ./versions { Version }
@@ -96,7 +97,7 @@ fn saved_and_taken(rules_text: Str, texts: [Text]) -> List<Version> {
   rules = treatments.parse(rules_text)
   [base, mine, file] = texts.map(text => versions.parse(text, rules)) else panic("it has three")
   var waiting = Clashes {}
-  combined = versions.combine(base, mine, file, rules, 1, waiting)
+  combined = saving.combine(base, mine, file, rules, 1, waiting)
   saved = copy combined.rewritten else file
   waiting.record(1, combined, base, mine, saved, rules)
   var found: List<Version> = [copy saved]

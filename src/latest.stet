@@ -86,27 +86,13 @@ pub fn Save.win(self, edit merged: Merged) -> Won {
   }
 
   claim every path, _ in merged.held { (old merged).held.has(path) }
-  claim every path in result.values {
-    merged.settings.get(path) == @mine.at(path) and not merged.held.has(path)
-  }
-
-  // Apart from those values and the members of covered keyed lists, only orders change.
-  claim every path: SettingPath {
-    was_held = (old merged).held.get(path)
-    result.values.has(path)
-      or (was_held is some(:keyed(_)) and @rules.keying.has(path) and is_covered(path, @rules))
-      or (is_reordered(
-        (old merged).settings.get(path),
-        merged.settings.get(path),
-        result.orders.has(path),
-      )
-        and (merged.held.get(path) == was_held
-          or (result.orders.has(path) and not is_whole(was_held))))
-  }
+  claim @changes_only_wins(old merged, merged, result)
 
   if @rules.latest.is_empty() { return Won {} }
 
   values = @values_won(merged.held)
+
+  // For the first claim: a window that changed nothing wins nothing.
   prove every path: SettingPath { @mine.settings != @base.settings or not values.has(path) }
   put_values(edit merged.settings, values, @mine.settings)
   merged.held.retain((path, _) => not values.has(path))
@@ -117,7 +103,23 @@ pub fn Save.win(self, edit merged: Merged) -> Won {
   Won { values, orders }
 }
 
-spec fn Save.may_win(self, values: Set<SettingPath>, held: Map<SettingPath, Held>) -> Bool {
+// Each value that's won is the window's, and isn't held. Apart from those and the members of
+// covered keyed lists, only orders change.
+pub spec fn Save.changes_only_wins(self, before: Merged, after: Merged, won: Won) -> Bool {
+  every path in won.values {
+    after.settings.get(path) == @mine.at(path) and not after.held.has(path)
+  }
+    and every path: SettingPath {
+      was_held = before.held.get(path)
+      is_order_won = won.orders.has(path)
+      won.values.has(path)
+        or (was_held is some(:keyed(_)) and @rules.keying.has(path) and is_covered(path, @rules))
+        or (is_reordered(before.settings.get(path), after.settings.get(path), is_order_won)
+          and (after.held.get(path) == was_held or (is_order_won and not is_whole(was_held))))
+    }
+}
+
+pub spec fn Save.may_win(self, values: Set<SettingPath>, held: Map<SettingPath, Held>) -> Bool {
   grouping = @groups.grouping
   every path in values {
     is_covered(path, @rules) and is_changed(path, @base, @mine, grouping)
@@ -336,7 +338,7 @@ fn Save.undoes_a_member(self, path: SettingPath) -> Bool {
     )
 }
 
-spec fn Save.undoes_repeats(self, path: SettingPath) -> Bool {
+pub spec fn Save.undoes_repeats(self, path: SettingPath) -> Bool {
   has_recounted(@base.at(path), @file.at(path), @mine.at(path), @rules.keying.get(path))
 }
 

@@ -1,17 +1,13 @@
-// Carries a merge of settings back into the text of the shared file.
-import ./clashes { Clashes }
+// One version of the settings file, and how its text is edited to have other settings.
 import ./document { Document }
-import ./entries { merged_times }
+import ./entries
 import ./keyed { KeyedList, Keying, Spot }
-import ./setting_paths { SettingPath, is_at_or_below, is_below }
-import ./latest { Save, Won, has_repeats_at_stake, is_changed, is_remembered }
-import ./merge { Held, Settings, Value, is_keyed_merge, is_whole, times_in }
-import ./offers
-import ./repeats { has_recounted }
+import ./merge { Settings, Value, times_in }
+import ./setting_paths { SettingPath, is_below }
 import ./syntax { Block, Node }
-import ./treatments { Groups, Rules, is_covered, is_in, is_number, is_reshaped }
+import ./treatments { Rules }
 
-// One version of the settings file, both as it's written and as what it means.
+// It's kept both as it's written and as what it means.
 pub data Version {
   document: Document,
   settings: Settings,
@@ -57,214 +53,6 @@ pub fn parse(bytes: [u8], rules: Rules, to_index: [KeyedList] = []) -> Version {
 
 pub fn Version.indexed_lists(self) -> List<KeyedList> { @indexes.keys() }
 
-pub data Combined {
-  rewritten: Version?,  // none if the file is to be left as it is
-  held: Map<SettingPath, Held>,
-  won: Won,
-  groups: Groups,
-}
-
-pub fn combine(
-  base: Version,
-  mine: Version,
-  file: Version,
-  rules: Rules,
-  window: Int,
-  earlier_clashes: Clashes,
-) -> Combined {
-  proved require rules.has_classified(mine.settings), rules.has_classified(file.settings)
-  claim if mine.settings == base.settings { result.rewritten is none and result.held.is_empty() }
-
-  // A window only wins a setting that's covered, and only if it changed that or its group.
-  claim every path: SettingPath {
-    if result.won.has(path) {
-      is_covered(path, rules) and is_changed(path, base, mine, result.groups.grouping)
-    }
-  }
-
-  // It then has its value in the file, and nothing held.
-  claim every path in result.won.values {
-    stands(settings_after(file, result.rewritten), path, mine.at(path))
-      and not result.held.has(path)
-  }
-
-  // That value has no entry that the window only remembered.
-  claim every path in result.won.values, entry: Text {
-    rules.keying.has(path)
-      or not is_remembered(entry, path, base, mine, file, window, earlier_clashes)
-  }
-
-  // Outside a group, a covered single value that the window set reaches the file, unless it would
-  // replace a list's repeats.
-  claim every path: SettingPath {
-    is_set = mine.at(path) is some(:single(_)) and mine.at(path) != base.at(path)
-    if is_set and is_covered(path, rules) and not result.groups.grouping.has(path) {
-      stands(settings_after(file, result.rewritten), path, mine.at(path))
-        or has_repeats_at_stake(path, base, mine, file, window, earlier_clashes)
-    }
-  }
-
-  // A window never undoes a setting that it didn't change or win, or makes a clash of it.
-  claim every path: SettingPath {
-    if mine.at(path) == base.at(path) and not result.won.values.has(path) {
-      stands(settings_after(file, result.rewritten), path, file.at(path))
-        and not result.held.has(path)
-    }
-  }
-
-  // A single value that someone else has set, changed or removed is only overwritten by a win.
-  claim every path: SettingPath {
-    is_single = base.at(path) is some(:single(_)) or file.at(path) is some(:single(_))
-    if is_single and file.at(path) != base.at(path) and not result.won.has(path) {
-      stands(settings_after(file, result.rewritten), path, file.at(path))
-    }
-  }
-
-  // Each group in the rules comes whole from the window or whole from the file.
-  claim every group in rules.groups, a: SettingPath, b: SettingPath {
-    after = settings_after(file, result.rewritten)
-    if is_in(a, group) and is_in(b, group) {
-      stands(after, a, file.at(a)) or stands(after, b, mine.at(b))
-    }
-  }
-
-  // A list or a set that isn't won whole only gains an entry that this save added. keyed.stet says
-  // so of keyed lists.
-  claim every path: SettingPath, entry: Text {
-    now = settings_after(file, result.rewritten).get(path)
-    if not rules.keying.has(path)
-        and not result.won.values.has(path)
-        and times_in(mine.at(path), entry) <= times_in(base.at(path), entry) {
-      times_in(now, entry) <= times_in(file.at(path), entry)
-    }
-  }
-
-  // It only loses an entry that this window removed.
-  claim every path: SettingPath, entry: Text {
-    now = settings_after(file, result.rewritten).get(path)
-    if not rules.keying.has(path)
-        and not result.won.values.has(path)
-        and times_in(mine.at(path), entry) >= times_in(base.at(path), entry) {
-      times_in(now, entry) >= times_in(file.at(path), entry) or is_uncounted(now, entry)
-    }
-  }
-
-  // Outside a group, no save undoes the adding or removing of a repeated entry, even by a win.
-  claim every path: SettingPath {
-    if has_recounted(base.at(path), file.at(path), mine.at(path), rules.keying.get(path))
-        and not result.groups.grouping.has(path) {
-      stands(settings_after(file, result.rewritten), path, file.at(path))
-    }
-  }
-
-  // Each change is made or held. keyed.stet says what a win then does to a keyed list.
-  claim every path: SettingPath {
-    after = settings_after(file, result.rewritten)
-    mine.at(path) == base.at(path)
-      or is_whole(result.held.get(path))
-      or stands(after, path, mine.at(path))
-      or has_entry_changes(base.at(path), mine.at(path), file.at(path), after.get(path))
-      or (result.won.orders.has(path) and has_entries_of(mine.at(path), after.get(path)))
-      or (rules.keying.has(path) and is_covered(path, rules))
-      or any merged: Value? {
-        is_keyed_merge(
-          base.at(path),
-          mine.at(path),
-          file.at(path),
-          rules.keying.get(path),
-          merged,
-          result.held.get(path),
-        ) and is_written(after, path, merged, rules)
-      }
-  }
-
-  // A change is only held if someone else changed that setting, or it's in a group that they
-  // changed.
-  claim every path, _ in result.held {
-    grouping = result.groups.grouping
-    file.at(path) != base.at(path) or any other, number in grouping {
-      grouping.get(path) == number and file.at(other) != base.at(other)
-    }
-  }
-
-  claim every path, _ in result.groups.grouping {
-    any group in rules.groups { is_in(path, group) } or any root: SettingPath {
-      is_at_or_below(path, root) and is_reshaped(root, base.settings, mine.settings, file.settings)
-    }
-  }
-
-  groups = rules.groups_for(base.settings, mine.settings, file.settings)
-  var merged =
-    merge.merge(base.settings, mine.settings, file.settings, groups.grouping, rules.keying)
-  spec plain = merged
-  won = Save { window, base, mine, file, rules, groups, earlier_clashes }.win(edit merged)
-  prove every path, _ in groups.grouping {
-    won.values.has(path) or merged.settings.get(path) == plain.settings.get(path)
-  }
-
-  prove every a, number in groups.grouping, b: SettingPath {
-    if groups.grouping.get(b) == number {
-      merged.settings.get(a) == file.at(a) or merged.settings.get(b) == mine.at(b)
-    }
-  }
-
-  prove every path: SettingPath {
-    won.values.has(path)
-      or rules.keying.has(path)
-      or offers.is_reordered(plain.settings.get(path), merged.settings.get(path), true)
-  }
-
-  prove every path: SettingPath, entry: Text {
-    won.values.has(path)
-      or rules.keying.has(path)
-      or times_in(merged.settings.get(path), entry) == times_in(plain.settings.get(path), entry)
-  }
-
-  prove every path: SettingPath {
-    if has_recounted(base.at(path), file.at(path), mine.at(path), rules.keying.get(path))
-        and not groups.grouping.has(path) {
-      merged.settings.get(path) == file.at(path)
-    }
-  }
-
-  rewritten = file.rewrite(merged.settings, mine.document, rules, rules.keying)
-  spec written = settings_after(file, rewritten)
-  prove every path: SettingPath {
-    if not won.values.has(path) and not rules.keying.has(path) {
-      has_entries_of(plain.settings.get(path), written.get(path))
-    }
-  } by {
-    keeps_entries(path, merged.settings.get(path), written, mine, file, rules)
-  }
-
-  prove every path: SettingPath {
-    won.has(path)
-      or (rules.keying.has(path) and is_covered(path, rules))
-      or (merged.settings.get(path) == plain.settings.get(path)
-        and merged.held.get(path) == plain.held.get(path))
-  }
-
-  Combined { rewritten, held: merged.held, won, groups }
-}
-
-// A list is only read back as something else if it's left with just numbers.
-proof fn keeps_entries(
-  path: SettingPath,
-  value: Value?,
-  written: Settings,
-  mine: Version,
-  file: Version,
-  rules: Rules,
-) {
-  require rules.has_classified(mine.settings), rules.has_classified(file.settings)
-  require is_written(written, path, value, rules)
-  require if value is some(:list(_)) {
-    mine.at(path) is some(:list(_)) or file.at(path) is some(:list(_))
-  }
-
-  claim has_entries_of(value, written.get(path))
-}
-
 pub spec fn Version.at(self, path: SettingPath) -> Value? { @settings.get(path) }
 
 // What the array there holds, even if it's a single value, as a list of just numbers is. A set has
@@ -279,26 +67,6 @@ pub fn Version.entries_at(self, path: SettingPath) -> List<Text> {
     :list(found) | :set(found) => found
     :single(_) => @document.entries_at(path)
     :section => []
-  }
-}
-
-// A list that's left with just numbers is read back as a single value, which has no entries.
-spec fn is_uncounted(value: Value?, entry: Text) -> Bool {
-  value is some(:single(_)) and is_number(entry)
-}
-
-// The window has a list or a set, and the file now has both sides' additions and removals.
-spec fn has_entry_changes(base: Value?, mine: Value?, file: Value?, now: Value?) -> Bool {
-  mine is none | some(:set(_) | :list(_)) and every entry: Text {
-    is_uncounted(now, entry)
-      or times_in(now, entry)
-        == merged_times(times_in(base, entry), times_in(mine, entry), times_in(file, entry))
-  }
-}
-
-spec fn has_entries_of(mine: Value?, now: Value?) -> Bool {
-  every entry: Text {
-    is_uncounted(now, entry) or times_in(now, entry) == times_in(mine, entry)
   }
 }
 

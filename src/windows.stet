@@ -4,6 +4,7 @@ import io
 import ./clashes { Clashes }
 import ./places { Place, Unreadable, WindowId }
 import ./processes { Pid, ProcessId }
+import ./saving
 import ./shared_file { take_turn }
 import ./store { Store, Window }
 import ./versions
@@ -76,7 +77,7 @@ pub fn save(place: Place, id: WindowId) { take_turn(place, turn => merge_copy(ed
 fn merge_copy(edit turn: Store, id: WindowId) {
   // The file is only replaced by what the merge made of it, so never if the window changed nothing.
   claim before Store.commit_with_file(_, _, _, text) {
-    any versions.combine(_, _, _, _, _, _) returned combined {
+    any saving.combine(_, _, _, _, _, _) returned combined {
       combined.rewritten is some(merged) and text == merged.document.text()
     }
   }
@@ -85,7 +86,7 @@ fn merge_copy(edit turn: Store, id: WindowId) {
   claim before Store.commit_with_file(_, _, _, _) { Clashes.record returned _ }
   claim before Store.commit(_, _) {
     Clashes.record returned _
-      and every versions.combine(_, _, _, _, _, _) returned combined { combined.rewritten is none }
+      and every saving.combine(_, _, _, _, _, _) returned combined { combined.rewritten is none }
   }
 
   // It only succeeds if the copy's changes were committed, or it has looked and found none.
@@ -125,7 +126,7 @@ fn merge_copy(edit turn: Store, id: WindowId) {
     fail Unreadable { path: place.ledger().display(), reason: e.reason }
   }
 
-  combined = versions.combine(base, mine, shared.version, shared.rules, id.number, ledger.clashes)
+  combined = saving.combine(base, mine, shared.version, shared.rules, id.number, ledger.clashes)
   ledger.clashes.record(
     id.number,
     combined,

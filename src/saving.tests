@@ -1,3 +1,4 @@
+import ./document { Document }
 import ./tests/support/commented_samples { Comment, Style, Writer }
 import ./tests/support/samples { Sample }
 
@@ -5,9 +6,9 @@ import ./tests/support/samples { Sample }
 fn saved(base: Str, mine: Str, file: Str) -> Text? {
   rules = treatments.parse(samples.rules_text)
   combine(
-    parse(base, rules),
-    parse(mine, rules),
-    parse(file, rules),
+    versions.parse(base, rules),
+    versions.parse(mine, rules),
+    versions.parse(file, rules),
     rules,
     1,
     Clashes {},
@@ -84,7 +85,7 @@ test "any three versions merge, with the group whole" (base: Sample, mine: Sampl
 test "a window that's alone saves just what it has" (base: Sample, mine: Sample) {
   rules = treatments.parse(samples.rules_text)
   merged = saved(base.text(), mine.text(), base.text()) else base.text()
-  expect parse(merged, rules).settings == parse(mine.text(), rules).settings
+  expect versions.parse(merged, rules).settings == versions.parse(mine.text(), rules).settings
 }
 
 // Whether the comment's setting or entry is still there. It's none if that's left open.
