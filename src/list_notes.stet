@@ -270,18 +270,25 @@ fn ListNotes.added_by_any(self, windows: [Int], path: SettingPath, keying: Keyin
 
 // The ledger has a table for each field of a note, under the names that earlier releases read.
 data Tables {
-  waiting: Map<(Int, SettingPath), List<Text>> = Map(),
+  waiting: Map<(Int, SettingPath), Note> = Map(),
   replaced: Map<(Int, SettingPath), Replaced> = Map(),
   unclear: Set<(Int, SettingPath)> = Set(),
 }
 
 pub Tables is Json { omits_defaults = true }
 
+// The first table only spells `added`. It holds whole notes so that reading needn't build it again.
+pub Note is StandIn {
+  fn stand_in(self) -> List<Text> { copy @added }
+  fn from_stand_in(take added: List<Text>) -> Note? { Note { added } }
+}
+
 pub ListNotes is StandIn {
   fn stand_in(self) -> Tables {
     var tables = Tables {}
+    tables.waiting.reserve(@by_list.size)
     for list, note in @by_list {
-      if not note.added.is_empty() { tables.waiting[list] = note.added }
+      if not note.added.is_empty() { tables.waiting[list] = Note { added: note.added } }
       if note.replaced is some(replaced) { tables.replaced[list] = replaced }
       if note.is_over_repeats { tables.unclear.add(list) }
     }
@@ -290,8 +297,7 @@ pub ListNotes is StandIn {
   }
 
   fn from_stand_in(take tables: Tables) -> ListNotes? {
-    var by_list = Map<(Int, SettingPath), Note>()
-    for list, added in take tables.waiting { by_list[list] = Note { added } }
+    var by_list = take tables.waiting
     for list, replaced in take tables.replaced {
       by_list.get_or_insert(list, blank).replaced = replaced
     }
