@@ -393,9 +393,20 @@ fn Save.orders_won(self, held: Map<SettingPath, Held>) -> Set<SettingPath> {
   claim every path in result { @may_reorder(path) and not is_whole(held.get(path)) }
   claim every path in result { not @undoes_repeats(path) }
 
-  clashing = held.keys().filter(path => has_order(held.get(path))) + @changed_again(:order)
-    .filter(path => held.get(path) is not some(:value | :repeats) and @is_rearranged(path))
-  Set.of(clashing.filter(path => @rules.is_latest(path) and not @waits_for_repeats(path)))
+  held_now = held.keys().filter(path => has_order(held.get(path)))
+  rearranged = @changed_again(:order).filter(path => {
+    held.get(path) is not some(:value | :repeats) and @is_rearranged(path)
+  })
+
+  Set.of(@winnable_orders(held_now + rearranged))
+}
+
+fn Save.winnable_orders(self, lists: [SettingPath]) -> List<SettingPath> {
+  claim every path in result {
+    lists.has(path) and is_covered(path, @rules) and not @undoes_repeats(path)
+  }
+
+  lists.filter(path => @rules.is_latest(path) and not @waits_for_repeats(path))
 }
 
 // An edit to an entry of a keyed list doesn't make another order.
