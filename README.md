@@ -1,40 +1,68 @@
 # manywin
 
-Lets several copies of an application on Linux save the same settings file, so that the last to quit doesn't erase the rest. Each copy, or *window*, works on a private file. manywin remembers what that window loaded and, under a lock, merges only what it changed. The file is JSON, and its comments and layout are kept.
+When several copies of an application share one settings file, the last one to quit usually erases what the others saved. manywin prevents that. It gives each running copy, called a *window*, a private copy of the file, and merges only what that window changed back into the shared one. If two windows changed the same setting differently, that's a *clash*: the file keeps the value that was saved first, and the other waits for you to choose.
 
+It runs on Linux. The file has to be JSON, and its comments and layout are kept.
+
+## Getting started
 Build it with `stet build`, and put tmp/main on your PATH as `manywin`.
 
-## Running an application
-Start each copy through `run`, and tell the application to keep its settings in `{}`, which is also in `$MANYWIN_FILE`. Each save is merged as it happens. For an editor with a `--settings` option, the launcher would be `manywin run settings.json editor --settings={}`.
+Then try this in an empty folder. `sed` plays two editors. The outer one starts first. The inner one changes the theme, removes a recent file and quits. The outer one, which still has the old settings, then changes the font.
 
-Here `sed` plays two editors. The inner one opens, saves and quits while the outer one is running:
+```sh
+echo '{"theme": "plain", "font": 11, "recent": ["a.txt", "b.txt"]}' > settings.json
+manywin run settings.json sh -c '
+  manywin run settings.json sed -i "s/plain/dark/; s/\"a.txt\", //" {}
+  sed -i s/11/14/ "$MANYWIN_FILE"'
+cat settings.json
+```
 
-    echo '{"theme": "plain", "font": 11, "recent": ["a.txt", "b.txt"]}' > settings.json
-    manywin run settings.json sh -c '
-      manywin run settings.json sed -i "s/plain/dark/; s/\"a.txt\", //" {}
-      sed -i "s/plain/light/; s/11/14/" "$MANYWIN_FILE"'
-    cat settings.json    # {"theme": "dark", "font": 14, "recent": ["b.txt"]}
+It prints one line, which has all three changes:
 
-Every `run` gets a new copy, even if another window starts it. If `run` is killed, the window stays open while the application runs, and is recovered once that has quit.
+```text
+{"theme": "dark", "font": 14, "recent": ["b.txt"]}
+```
 
-There are some limits:
-- **A SIGTERM to the whole process group can reach the editor twice,** since `run` passes its own on. An editor that quits at once on a second one may lose its last save.
-- **A new shared file gets the usual mode,** rather than its copy's. If it's to be private, create it with that mode first.
-- **A comment that you type in a window isn't kept.** Write it in the shared file.
-- Once `run` is killed, a process that the editor leaves in the background is known by its `MANYWIN_FILE`. One that drops or hides that variable doesn't keep the window open, unless `run` had already recorded it.
+To use a real application, start each copy through `run`, and tell it to keep its settings in `{}`. manywin replaces that with the path of the private copy, which is also in `$MANYWIN_FILE`. For an editor with a `--settings` option, the launcher would be `manywin run settings.json editor --settings={}`.
+
+Each save is merged as it happens. Every `run` gets a new copy of the file as it is then, even if another window starts it, and doesn't see what the others save later. If `run` is killed, the application carries on, and its changes are merged once it has quit.
 
 ## Settling clashes
-Both changed the theme, so the file kept the first value and the other is waiting:
+In the same folder, let both editors change the theme:
 
-    manywin clashes settings.json
-    # /theme
-    #   in the file: "dark"
-    #   [1] from window 1: "light"
-    manywin take settings.json 1
+```sh
+manywin run settings.json sh -c '
+  manywin run settings.json sed -i s/dark/blue/ {}
+  sed -i s/dark/light/ "$MANYWIN_FILE"'
+manywin clashes settings.json
+```
 
-To keep the file's value, use `drop FILE NUMBER...` or `drop FILE --all`.
+`run` says on standard error that there's a clash to settle, and `clashes` lists it:
 
-An older window's value may have a list or a set with entries that you've since removed, as when a group holds your tabs. `take` refuses that, names the entries and keeps the clash. It only lets in entries that one of the clash's windows added in a save that's still waiting. To take the value with all of its entries, use `take FILE NUMBER --restore`.
+```text
+/theme
+  in the file: "blue"
+  [1] from window 3: "light"
+```
+
+`manywin take settings.json 1` puts the waiting value in the file. To keep the file's value, use `manywin drop settings.json 1`, which takes several numbers, or `--all`.
+
+A waiting value may have a list or a set with entries that you've since removed, as when an older window's group holds your tabs. `take` then refuses, names those entries and keeps the clash. The only entries that it lets in are those that one of the clash's windows added in a save that's still waiting. To take the value with all of its entries, add `--restore`.
+
+## From an application or a script
+A program can also manage its own window, in place of `run`:
+
+```sh
+copy=$(manywin open settings.json --pid $$)
+sed -i s/14/12/ "$copy"
+manywin save settings.json --pid $$     # as often as you like
+manywin status settings.json            # lists the windows
+manywin close settings.json --pid $$
+```
+
+If a process dies first, its copy is merged by the next `open` or `run`, or by `recover FILE`. A copy that isn't valid JSON stays in `settings.json.windows/` until you mend it or use `discard FILE WINDOW`.
+
+Commands exit with 0, even after a clash, with 1 after a failure, and with 2 for a wrong command line. Unless it fails, `run` exits as its program did, by a shell's numbering.
 
 ## How settings are treated
 | Kind | Which settings | How it's merged | It clashes if |
@@ -58,33 +86,32 @@ An object's members are settings of their own. To say otherwise, write `settings
 }
 ```
 
-**Without a key, an entry is known by its whole value,** so editing an object in a list removes one entry and adds another. If one window removes `{"path": "a", "line": 1}` and an older one changes its line, that path is back in the list, with no clash. If two windows edit it differently, it's there twice. So give such a list a key. If you declare it under `"singles"` instead, two windows' changes to it clash, and you choose one whole list. A single value has no entries, so `take` won't warn you of any that it brings back.
-
-## Repeated entries
-Repeats, such as a toolbar's separators, can't always be told apart. An entry is *repeated* if it's there more than once in the file, in the window's save, or in what that window last loaded or saved. If the file and the window have both changed an ordered list, differently, and either has changed how often a repeated entry is there, **the list clashes whole.** The file keeps its list and the window's waits, even under "latest". That includes a keyed list's entries that have no identity, but not sets or groups. `take` counts each repeat to tell what it would bring back.
-
-**Repeats that are only moved don't clash this way.** While each is there as often as before, the list is merged as usual, and repeats are matched by counting from the front. So one may end up in a place that neither window chose. Removing one separator and adding another elsewhere counts as a move.
-
 ## Keyed lists
-Under `"keys"`, name the member that tells a list's entries apart. Its value is an entry's *identity*, if it's a string or a number. Any other entry is known by its whole value. A keyed list can't also be a set or a single value.
+If a list's entries are objects, name the member that tells them apart under `"keys"`. Its value is an entry's *identity*, if it's a string or a number. Any other entry is known by its whole value. A keyed list can't also be a set or a single value.
 
 Here the inner editor pins a.txt, moves its cursor and removes b.txt. The outer one moves both cursors:
 
-    echo '{"keys": {"/recent": "file"}}' > editor.json.rules
-    echo '{"recent": [{"file": "a.txt", "line": 1, "pin": false}, {"file": "b.txt", "line": 1}]}' > editor.json
-    manywin run editor.json sh -c '
-      manywin run editor.json sed -i "s/1, .*]/5, \"pin\": true}]/" {}
-      sed -i "s/1/9/g" "$MANYWIN_FILE"'
-    cat editor.json    # {"recent": [{"file": "a.txt", "line": 5, "pin": true}]}
-    manywin clashes editor.json
-    # /recent[file="a.txt"]/line
-    #   in the file: 5
-    #   [1] from window 1: 9
-    # /recent[file="b.txt"]
-    #   in the file: not set
-    #   [2] from window 1: {"file":"b.txt","line":9}
-    manywin take editor.json 1              # changes just that line
-    manywin take editor.json 2 --restore    # puts b.txt back, at the end
+```sh
+echo '{"keys": {"/recent": "file"}}' > editor.json.rules
+echo '{"recent": [{"file": "a.txt", "line": 1, "pin": false}, {"file": "b.txt", "line": 1}]}' > editor.json
+manywin run editor.json sh -c '
+  manywin run editor.json sed -i "s/1, .*]/5, \"pin\": true}]/" {}
+  sed -i "s/1/9/g" "$MANYWIN_FILE"'
+cat editor.json
+manywin clashes editor.json
+```
+
+```text
+{"recent": [{"file": "a.txt", "line": 5, "pin": true}]}
+/recent[file="a.txt"]/line
+  in the file: 5
+  [1] from window 1: 9
+/recent[file="b.txt"]
+  in the file: not set
+  [2] from window 1: {"file":"b.txt","line":9}
+```
+
+`manywin take editor.json 1` changes just that line, and `manywin take editor.json 2 --restore` puts b.txt back, at the end.
 
 - Each member is a single value, even an array or an object. An edited entry keeps its place, its comments and its layout. Changing its identity removes it and adds another.
 - If two windows add one identity, there's one entry with the members of both.
@@ -95,12 +122,20 @@ Here the inner editor pins a.txt, moves its cursor and removes b.txt. The outer 
 ## Letting the latest save win
 Under `"latest"`, name the settings for which the newest value will do. Each name *covers* that setting and all that's below it. Where a save, a close or a recovery would leave a clash on something that's covered, that window's value goes into the file, and the one that it replaces is gone.
 
-    echo '{"latest": ["/lastDir"]}' > app.json.rules
-    echo '{"lastDir": "/home", "font": 11}' > app.json
-    manywin run app.json sh -c '
-      manywin run app.json sed -i "s/home/etc/; s/11/12/" {}
-      sed -i "s/home/srv/; s/11/14/" "$MANYWIN_FILE"'
-    cat app.json    # {"lastDir": "/srv", "font": 12}, and only the font is waiting
+```sh
+echo '{"latest": ["/lastDir"]}' > app.json.rules
+echo '{"lastDir": "/home", "font": 11}' > app.json
+manywin run app.json sh -c '
+  manywin run app.json sed -i "s/home/etc/; s/11/12/" {}
+  sed -i "s/home/srv/; s/11/14/" "$MANYWIN_FILE"'
+cat app.json
+```
+
+The later folder wins, and only the font is left waiting:
+
+```text
+{"lastDir": "/srv", "font": 12}
+```
 
 - A window only wins what it changed in that save. Removing a setting is a change too.
 - A group is covered if all of its names are. It's replaced whole, even in the parts that the window left alone.
@@ -110,79 +145,38 @@ Under `"latest"`, name the settings for which the newest value will do. Each nam
 
 **A win never brings back an entry that you removed.** So a covered group or list still waits if `take` would need `--restore` for it, and so do an edit to a keyed entry that the file no longer has, and a list that clashes over its repeats. A keyed list that clashes as one value, as when it repeats an identity, also waits if it would undo a member that the window didn't change, or drop an entry that someone else added. But an array that's a single value, such as one of just numbers or one inside a keyed entry, has no entries: the winner's replaces it, even with items that you removed.
 
-## From an application or a script
+## Repeated entries
+Repeats, such as a toolbar's separators, can't always be told apart. An entry is *repeated* if it's there more than once in the file, in the window's save, or in what that window last loaded or saved. If the file and the window have both changed an ordered list, differently, and either has changed how often a repeated entry is there, **the list clashes whole.** The file keeps its list and the window's waits, even under "latest". That includes a keyed list's entries that have no identity, but not sets or groups. `take` counts each repeat to tell what it would bring back.
 
-    copy=$(manywin open settings.json --pid $$)
-    sed -i s/14/12/ "$copy"
-    manywin save settings.json --pid $$     # as often as you like
-    manywin status settings.json            # lists the windows
-    manywin close settings.json --pid $$
+**Repeats that are only moved don't clash this way.** While each is there as often as before, the list is merged as usual, and repeats are matched by counting from the front. So one may end up in a place that neither window chose. Removing one separator and adding another elsewhere counts as a move.
 
-If a process dies first, its copy is merged by the next `open` or `run`, or by `recover FILE`. A copy that isn't valid JSON stays in `settings.json.windows/` until you mend it or use `discard FILE WINDOW`.
-
-Commands exit with 0, even after a clash, with 1 after a failure, and with 2 for a wrong command line. Unless it fails, `run` exits as its program did, by a shell's numbering.
+## Limits
+- **A comment that you type in a window isn't kept.** Write it in the shared file.
+- **Without a key, an entry is known by its whole value,** so editing an object in a list removes one entry and adds another. If one window removes `{"path": "a", "line": 1}` and an older one changes its line, that path is back in the list, with no clash. If two windows edit it differently, it's there twice. So give such a list a key. If you declare it under `"singles"` instead, two windows' changes to it clash, and you choose one whole list. A single value has no entries, so `take` won't warn you of any that it brings back.
+- **An array that's a single value has no entries,** so nothing keeps an item that you removed out of it. That includes a list that's left with just numbers.
+- **An object that you removed can stay, or come back,** to hold a setting that another window put in it.
+- **A new shared file gets the usual mode,** rather than its copy's. If it's to be private, create it with that mode first.
+- **A SIGTERM to the whole process group can reach the editor twice,** since `run` passes its own on. An editor that quits at once on a second one may lose its last save.
+- **Once `run` is killed, a process that the editor leaves in the background is known by its `MANYWIN_FILE`.** One that drops or hides that variable doesn't keep the window open, unless `run` had already recorded it.
 
 ## How it's checked
-The proofs are about one save or one `take`. They share these limits:
-- They start once the files and the rules have been read, and end at the settings that the new text reads back as. So they rely on the first check under "Checked on every call".
-- They say what a command does if it finishes, and not that it will finish. It may stop without saving.
-- An array that's a single value has no entries, so nothing here keeps a removed item out of one. That includes a list that's left with just numbers.
-- A single value that you declare is treated as a group. Making it one is only tested.
-- An object may be kept or made in order to hold another setting.
+The proofs are about one command at a time. They start once the files and the rules have been read, and say what the command does if it finishes, but not that it will. Editing the file's text isn't proved. Instead it's checked on every call: a save or a `take` reads its new text back, and stops without saving if that has the wrong settings, or has gained a comment or lost one that should stay.
 
-**Proved of a save:**
-- A window whose settings haven't changed produces no new file, and has nothing held back.
-- Except where the window wins by "latest", a setting that it didn't change keeps the file's value. So does a single value that someone else changed.
-- With the same exception, a set or a list with no key only gains entries that the window added, and only loses those that it removed.
-- Outside a group, a list in which the file has added or removed a repeated entry stays exactly as it is if the window's differs, even under "latest". If the window has added or removed one, its list is taken whole or held back whole, before anything is won. That it then waits under "latest", and goes on waiting through later saves, is only tested. So is that other lists don't clash whole.
-- Each group in the rules comes whole from the window or whole from the file, however groups overlap or nest.
-- Each changed value, addition and removal is either made or held back. Keyed lists have their own rules, below.
-- A change is only held back if someone else changed that setting or its group. A setting is only in a group if the rules say so, or if it's at or below one that changed between an object and a value.
-- Whatever is held back reaches the list of clashes, unless it's found to be in the file already. A member may be listed as its whole entry or list, and an entry as its list.
-- The window's earlier clashes move on to its latest values, except for an order that it won. Other windows' clashes stay, under their numbers, until they're found to be in the file.
-- Only tested: copying a window's values into a clash, and comparing clashes with each other and with the file.
+Everything else is only tested, with examples, generated runs of several windows, simulated crashes and real processes. These are the rules that must always hold, as NOTES.md numbers them:
 
-**Proved of a keyed list** that's merged by identity, before anything is won by "latest":
-- An entry only arrives if the window added it, so an edit never brings one back. It only leaves if the window removed it and nobody else had edited it.
-- A member only changes if the window changed it and nobody else had.
-- Each addition, edit and removal is made or waits. An entry or its member only waits if both sides changed that entry.
-- Each entry that's kept is listed once. Those with no identity are added and removed as in an ordered list.
-- Only tested: taking entries apart into members and putting them together again, noticing a repeated identity, and the order of the entries.
+| Rule | Proved | Only tested |
+|-|-|-|
+| 1. A window that changed nothing leaves the file alone. | Unchanged settings give no new text, and only a save's or a `take`'s new text replaces the file. | A new layout or spelling isn't a change. |
+| 2. A window never undoes what it didn't change. | This holds of every setting, unless the window wins its group. It also holds of members, in the step that merges entries by identity. | Keyed entries are taken apart and put together correctly. A keyed list that's won whole undoes no member. |
+| 3. A removed entry doesn't return. | A list or a set with no key only gains what the window added in that save, or, for a win, what manywin has noted as its waiting additions. A `take` without `--restore` only lets in such noted additions. Merging by identity never brings an entry back for an edit. | Those notes are dropped once a clash is settled, and tell a keyed list's edits from its additions. A keyed list that's replaced whole brings nothing back. |
+| 4. A group comes whole from one window. | This holds of every save and `take`, however groups overlap. | An object under `"singles"` is treated as a group. |
+| 5. No change is lost. | Apart from keyed lists under "latest", each changed value, addition and removal reaches the file or the list of clashes. Later saves keep it listed, with its window's latest value, until that's found in the file. Outside a group, no save undoes the file's adding or removing of a repeated entry. | The order of a list is right, and so is a keyed list under "latest". A clash holds the right value, and is compared with the file correctly. A list that clashes over its repeats goes on waiting under "latest". A refused `take` changes nothing. |
+| 6. A window only wins what's covered, if it changed that or its group. | This holds of values, groups and orders, and the file gets each value that's won. | The members of a keyed list are won correctly, and every change that should win does. |
+| 7. No identity is doubled. | Merging by identity lists each entry once, if no version had it twice. | A repeated identity is noticed, and neither a win nor a `take` makes one. |
+| 8. Comments never stop a save or a `take`. | Nothing is proved. | All of it is tested. |
+| 9. A crash never leaves half a file or half a save. | Nothing is proved. | All of it is tested. |
+| 10. An unreadable file isn't taken for an empty one. | Nothing is proved. | All of it is tested. |
+| 11. Two windows never share a copy. | `run` makes a new window before it starts anything. | Each window has its own path, and a process is matched to the right one. |
+| 12. No copy is removed while its program runs. | A recovery only closes a window whose processes it has found, under the lock, to have quit. | It tells correctly whether they have. |
 
-**Proved of "latest":**
-- A window only wins a value or an order that's covered, and only if it changed that setting or its group in that save.
-- The file gets each value that's won. Winning an order adds and removes nothing.
-- A covered single value that the window set always reaches the file, unless it's in a group, you declared it under `"singles"`, or it would replace a list whose repeats have changed or are waiting.
-- A set or a list with no key that's won whole only gains entries that the window added in this save, or is recorded as adding in one that's still waiting.
-- The step that wins a keyed list's members adds no entry. It gives the window just the members and removals that clashed, and leaves an edit to a removed entry waiting. That the step is run, and that its answer reaches the file and the list of clashes, are only tested.
-- Also only tested: that every other covered change is won whenever it should be, that a won order is the window's, that a change with no clash merges as before, and what a keyed list that's won whole may bring back or undo.
-
-**Proved of a `take` that isn't refused:**
-- Every setting outside the clash is left alone.
-- Taking a value gives the file all of that value. Taking an order adds and removes nothing, and changes no member. What taking a member or an entry does inside its list is only tested.
-- Each group in the rules stays as it is, or comes whole from the clash.
-
-**Proved of the entries that a `take` adds:**
-- Without `--restore`, a list or a set only gains entries that one of the clash's windows is recorded as adding. The check for that always lets those in. A keyed list's entries are counted by identity, and no record counts for a clash on just one entry or member.
-- A window's additions are only recorded if that change was held back, and its removals cancel them. Other windows' records are left alone. For a keyed list, that's only proved of a save that's held back whole.
-- Only tested: reading an identity, choosing the key to read it by, telling a keyed list's edits from its additions, forgetting the records when their clash ends, and reading the items of an array that's a single value.
-
-**Proved of the commands:**
-- Only a save or a `take` asks for the shared file to be replaced, and only with the text of its result.
-- A save only counts once its clashes are recorded, together with any change to the file.
-- `close` only removes a copy once it has been merged, or found to be missing or unchanged. Only `discard` skips the merge.
-- A recovery only merges a window whose processes were found, under the lock, to have quit.
-- `run` always makes a new window before it starts anything, and its child only turns into the program after the step that records it in the ledger.
-- Only tested: which window a process is given or recorded in, telling whether a process has quit or left others running, and giving a merge the right versions of the file and the right ledger.
-
-**Checked on every call,** or the program stops without saving:
-- The new text reads back as exactly the settings that the save or `take` chose.
-- It has each of the file's comments, except those that go with a setting or an entry that was removed or replaced, and it has no others. That an edited entry of a keyed list keeps the comments inside it is checked too. That these checks let every correct save through, and where a comment stands, are only tested.
-
-**Only tested:**
-- With generated inputs: reading JSON, that two windows' additions and removals don't clash, that groups are only joined if they overlap, that whatever a group or a single names comes whole from one side, that a name is refused just if it's inside an array, that comments never stop or change a save or a `take`, and when a `take` is refused for splitting a group or lacking its object. The order of a merged list is tried for every two orders of four entries.
-- With generated runs of three windows and edits by hand: that each change stays in the file or the list through later saves, closes, takes and drops, that a `take` brings back only the entries that its refusal named, and that the commands agree with a plain model while windows save, close, die and reopen.
-- With generated runs on a keyed list: that its members and clashes agree with a plain model, and that no identity doubles or returns and no edit is lost, while identities repeat and the rules change.
-- With "latest": both of those models again, the runs with repeats, runs that add and remove separators, and generated saves compared with the same save without the rule.
-- With generated deletions of the ledger or its folder, and processes that a `run` inherits: that no path is given out twice, and a window only ever acts on its own copy.
-- With examples, simulated faults and real processes: reading the rules, the layout of a merged file, damaged files, ledgers from earlier releases, links, pipes and devices, the lock, recovery from kills and power cuts, windows that start other windows, and following processes and signals.
+It's also proved that a `take` leaves every setting outside its clash alone, that taking a whole value gives the file all of it, and that taking an order adds and removes nothing. What taking a member or an entry does inside its list is only tested.
