@@ -76,25 +76,5 @@ proof fn wins_keep_gains_and_losses(
     if not won.values.has(path) and not save.rules.keying.has(path) {
       has_entries_of(plain.settings.get(path), written.get(path))
     }
-  } by {
-    keeps_entries(path, merged.settings.get(path), written, save.mine, save.file, save.rules)
   }
-}
-
-// A list is only read back as something else if it's left with just numbers.
-proof fn keeps_entries(
-  path: SettingPath,
-  value: Value?,
-  written: Settings,
-  mine: Version,
-  file: Version,
-  rules: Rules,
-) {
-  require rules.has_classified(mine.settings), rules.has_classified(file.settings)
-  require is_written(written, path, value, rules)
-  require if value is some(:list(_)) {
-    mine.at(path) is some(:list(_)) or file.at(path) is some(:list(_))
-  }
-
-  claim has_entries_of(value, written.get(path))
 }
