@@ -1,12 +1,12 @@
 // The list of changes that couldn't be merged, and wait for the user to take or drop them.
 import json { Json }
 import ./keyed { KeyedList, Spot }
-import ./saving { Combined }
-import ./setting_paths { SettingPath }
 import ./latest { Won }
 import ./list_notes { ListNotes, Scope }
 import ./merge { Held, is_whole }
 import ./offers { Meaning, Offer, Part, offer_of }
+import ./saving { Combined }
+import ./setting_paths { SettingPath }
 import ./treatments { Group, Rules, is_in }
 import ./versions { Version }
 

@@ -1,8 +1,8 @@
 import random
 import ./clashes { Clashes }
-import ./tests/support/samples { Name }
 import ./saving
 import ./taking
+import ./tests/support/samples { Name }
 import ./treatments
 import ./versions { Version }
 

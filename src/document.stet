@@ -3,8 +3,8 @@ import scan
 import ./comments
 import ./entries { without }
 import ./keyed
-import ./setting_paths { SettingPath, is_at_or_below }
 import ./merge { Settings }
+import ./setting_paths { SettingPath, is_at_or_below }
 import ./syntax { Block, Item, Node }
 
 pub type Document { lead: Text, root: Block, closing: Text, layout: Layout }

@@ -3,8 +3,8 @@
 import json { Json }
 import scan
 import ./entries { merged_times, times, without }
-import ./setting_paths { SettingPath }
 import ./merge { changed_keys }
+import ./setting_paths { SettingPath }
 import ./syntax { Block, Node }
 
 // The member that each keyed list goes by.

@@ -1,12 +1,12 @@
 // Lets a window win the clashes of its save that "latest" covers. That never brings back an entry
 // which the window only remembered, so such a change waits as any other does.
-import ./list_notes { ListNotes, times_at }
 import ./clashes { Clashes }
 import ./keyed
-import ./setting_paths { SettingPath }
+import ./list_notes { ListNotes, times_at }
 import ./merge { Grouping, Held, Merged, Settings, is_whole, times_in }
 import ./offers { Part, is_reordered }
 import ./repeats { clashes_over_repeats, has_recounted, is_recounted }
+import ./setting_paths { SettingPath }
 import ./treatments { Group, Groups, Rules, is_covered, is_in }
 import ./versions { Version }
 

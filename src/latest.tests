@@ -4,10 +4,10 @@ import json
 import random
 import ./list_notes { WouldBringBack }
 import ./places { Unreadable }
-import ./tests/support/repeats_model { changes_a_repeat, clashes_whole }
-import ./tests/support/samples { Sample, Teams, is_under }
 import ./settling
 import ./tests/support/fake_disk { clashes_in_ledger, expect_file, place, save, start }
+import ./tests/support/repeats_model { changes_a_repeat, clashes_whole }
+import ./tests/support/samples { Sample, Teams, is_under }
 import ./tests/support/shorthand { letters, tabs }
 
 with fake_disk

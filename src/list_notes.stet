@@ -3,11 +3,11 @@
 import json { Json }
 import ./entries { times, without }
 import ./keyed { Keying, Spot, names_of }
-import ./setting_paths { SettingPath }
 import ./merge { Held, is_whole }
+import ./setting_paths { SettingPath }
 import ./versions { Version }
 
-// by a window's number and an array
+// Each note is under a window's number and an array's path.
 pub data ListNotes { by_list: Map<(Int, SettingPath), Note> = Map() }
 
 // It has whole values whatever the rules are, since a list may gain or lose its key meanwhile.

@@ -1,8 +1,8 @@
 // Which takes are refused, in the cases that generated runs seldom reach.
 import io
-import ./taking { Refusal }
 import ./settling
 import ./store
+import ./taking { Refusal }
 import ./tests/support/fake_disk { clashes_in_ledger, place, save, start }
 import ./tests/support/shorthand { keyed_entries }
 

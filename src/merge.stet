@@ -2,8 +2,8 @@
 // window loaded or last saved, `mine` is what it saves now, and `file` is what the shared file has.
 import ./entries { merged_times, times }
 import ./keyed { Keying }
-import ./setting_paths { SettingPath }
 import ./repeats { clashes_over_repeats, keeps_repeats }
+import ./setting_paths { SettingPath }
 
 // Each Text is JSON in its one normal spelling, so that respelling a value isn't a change.
 pub type Value =

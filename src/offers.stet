@@ -3,8 +3,8 @@ import json { Json }
 import ./document { Document }
 import ./entries
 import ./keyed { Keying, Spot }
-import ./setting_paths { SettingPath }
 import ./merge { Settings, Value, times_in }
+import ./setting_paths { SettingPath }
 import ./syntax { Block, Item, Node }
 import ./treatments { Group, Rules, is_in }
 import ./versions { Version }

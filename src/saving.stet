@@ -56,7 +56,7 @@ pub fn combine(
   won = save.win(edit merged)
   rewritten = file.rewrite(merged.settings, mine.document, rules, rules.keying)
 
-  // Each lemma carries the claim that it's named for from the plain merge, past what was won.
+  // These carry the plain merge's claims past what was won. Each says which claim it serves.
   proof {
     wins_keep_groups_whole(save, plain, merged, won)
     wins_undo_no_repeats(save, plain, merged, won)

@@ -1,13 +1,13 @@
 // Shows the list of clashes, and carries out what the user decides about them.
 import io
 import printf
-import ./list_notes { ListNotes }
 import ./clashes { Clash, Clashes }
 import ./keyed { Spot }
-import ./setting_paths { SettingPath }
+import ./list_notes { ListNotes }
 import ./merge { Settings, Value }
 import ./offers { Offer }
 import ./places { Place }
+import ./setting_paths { SettingPath }
 import ./shared_file { SharedFile, take_turn }
 import ./store { Store }
 import ./taking

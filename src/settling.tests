@@ -1,10 +1,10 @@
 // Follows the list of clashes on a fake disk, while several windows come and go.
 import random
 import ./list_notes { WouldBringBack }
-import ./taking { Refusal }
 import ./places { Unreadable, WindowId }
-import ./tests/support/samples { Leaf, Member, Name, Sample, Teams, is_under }
+import ./taking { Refusal }
 import ./tests/support/fake_disk { clashes_in_ledger, open_window }
+import ./tests/support/samples { Leaf, Member, Name, Sample, Teams, is_under }
 import ./versions
 import ./windows
 

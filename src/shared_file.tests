@@ -1,8 +1,8 @@
 // Sets the rules, read as plain JSON Pointers, beside what a save does to the file.
 import json
-import ./tests/support/samples { Sample }
 import ./syntax { Node }
 import ./tests/support/fake_disk { open_window }
+import ./tests/support/samples { Sample }
 import ./windows
 
 with fake_disk

@@ -3,9 +3,9 @@ part proofs/taking
 
 import ./entries { times, without }
 import ./keyed { Spot }
-import ./setting_paths { SettingPath }
 import ./merge { Settings }
 import ./offers { Offer, has_same_entries, is_reordered }
+import ./setting_paths { SettingPath }
 import ./syntax { Node }
 import ./treatments { Group, Rules, is_in }
 import ./versions { Version, settings_after, stands }

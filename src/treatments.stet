@@ -3,8 +3,8 @@ import graph
 import json { Json }
 import ./document { Document, Malformed }
 import ./keyed { Keying }
-import ./setting_paths { SettingPath, is_at_or_below, is_below }
 import ./merge { Grouping, Settings, Value }
+import ./setting_paths { SettingPath, is_at_or_below, is_below }
 
 type Pointer = Text
   where it.starts_with("/"), "has to start with a slash, as in /window/width",

@@ -1,14 +1,14 @@
 // Follows a keyed list on a fake disk, while three windows and a person edit it and settle clashes.
 import io
 import random
-import /src/list_notes { WouldBringBack }
-import /src/taking { Refusal }
 import /src/document
+import /src/list_notes { WouldBringBack }
 import /src/places { Place, WindowId }
 import /src/settling
+import /src/taking { Refusal }
+import /src/windows
 import ./support/clash_list { Listed }
 import ./support/fake_disk { open_window }
-import /src/windows
 
 with fake_disk
 

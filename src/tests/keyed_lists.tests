@@ -1,8 +1,8 @@
 // Merging keyed lists, and settling the clashes on their entries and members.
 import json
 import server/scenarios { CommandResult, read_file, run_command, write_file }
-import ./support/shorthand { keyed_entries }
 import /src/main { expect_listed, expect_take_refused, machine, save_as, succeed, with_windows }
+import ./support/shorthand { keyed_entries }
 
 with Machine = machine()
 

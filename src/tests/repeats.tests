@@ -3,11 +3,11 @@ import io
 import json
 import random
 import server/scenarios { read_file, write_file }
+import /src/main { expect_listed, expect_take_refused, machine, save_as, succeed, with_windows }
 import /src/settling
 import ./support/fake_disk { clashes_in_ledger, expect_file, place, save, start }
 import ./support/repeats_model { changes_a_repeat, entries_in }
 import ./support/shorthand { file_of, letters, tabs }
-import /src/main { expect_listed, expect_take_refused, machine, save_as, succeed, with_windows }
 
 with Machine = machine()
 
